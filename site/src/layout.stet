@@ -1,0 +1,112 @@
+// Where every copy is. Only this file can change a layout, so the rules on the type hold whatever
+// the code that chooses the places may try. Items and drives are known by their positions.
+import ./cluster { PartId }
+import ./drives { Drive }
+import ./policy { Policy }
+
+// `homes` lists the drives that have a copy of each item, and `loads` counts each drive's copies.
+pub type Layout {
+  pub readonly drives: List<Drive>,
+  pub readonly policy: Policy,
+  pub readonly homes: List<List<Size>>,
+  pub readonly loads: List<Int>,
+}
+  claim @homes.size == @policy.item_count and @loads.size == @drives.size
+  claim every held in @homes { held.size <= @policy.copies }
+  claim every held in @homes {
+    every drive in held { drive < @drives.size }
+  }
+  // Two copies of one item never share a zone at the chosen level.
+  claim every held in @homes { are_apart(held, @drives, @policy) }
+  // No drive is overfilled.
+  claim every drive in 0..@drives.size { @loads[drive] == copies_on(drive, @homes) }
+  claim every drive in 0..@drives.size { @loads[drive] * @policy.item_gb <= @drives[drive].gb }
+
+spec fn are_apart(held: [Size], all: [Drive], wanted: Policy) -> Bool {
+  every later in 0..held.size {
+    every earlier in 0..later {
+      all.get(held[earlier])?.zone(wanted.level) != all.get(held[later])?.zone(wanted.level)
+    }
+  }
+}
+
+spec fn copies_on(drive: Int, homes: [List<Size>]) -> Int {
+  homes.sum(held => held.count(home => home == drive))
+}
+
+// Nothing is placed yet.
+pub fn Layout.new(all: [Drive], wanted: Policy) -> Layout {
+  claim result.drives == all and result.policy == wanted
+
+  Layout {
+    drives: all,
+    policy: wanted,
+    homes: List.filled(wanted.item_count, List<Size>()),
+    loads: List.filled(all.size, 0),
+  }
+}
+
+pub fn Layout.has_room(self, drive: Size) -> Bool {
+  (@loads[drive] + 1) * @policy.item_gb <= @drives[drive].gb
+}
+
+pub fn Layout.zone_of(self, drive: Size) -> PartId { @drives[drive].zone(@policy.level) }
+
+pub fn Layout.has_copy_in(self, item: Size, zone: PartId) -> Bool {
+  @homes[item].any(drive => @zone_of(drive) == zone)
+}
+
+pub fn Layout.can_take(self, item: Size, drive: Size) -> Bool {
+  @has_room(drive) and not @has_copy_in(item, @zone_of(drive))
+}
+
+// Returns false, and changes nothing, if the copy isn't wanted or would break a rule.
+pub fn Layout.add(edit self, item: Size, drive: Size) -> Bool {
+  if @homes[item].size == @policy.copies or not @can_take(item, drive) { return false }
+  @homes[item].push(drive)
+  @loads[drive] += 1
+  true
+}
+
+pub fn Layout.remove(edit self, item: Size, drive: Size) {
+  at = @homes[item].find(drive) else panic("the drive has no copy of that item")
+  _ = @homes[item].remove(at)
+  @loads[drive] -= 1
+}
+
+// The homes by the drives' ids, which stay the same when the equipment changes.
+pub fn Layout.home_ids(self) -> List<List<PartId>> {
+  @homes.map(held => held.map(drive => @drives[drive].id))
+}
+
+pub fn Layout.placed_count(self) -> Int { @homes.sum(held => held.size) }
+
+pub data Shortfall { key item: Size, missing: Int }
+
+// Each item that lacks some copies, once, with how many it lacks.
+pub fn Layout.unplaced(self) -> List<Shortfall> {
+  claim every short in result {
+    short.item < @homes.size
+      and short.missing > 0
+      and @homes[short.item].size + short.missing == @policy.copies
+  }
+
+  claim every item in 0..@homes.size {
+    @homes[item].size == @policy.copies or result.any(short => short.item == item)
+  }
+
+  // No copy goes missing without a word.
+  claim @placed_count() + result.sum(short => short.missing) == @policy.item_count * @policy.copies
+
+  var found = List<Shortfall>()
+  for item, held in @homes {
+    invariant @homes[..item].sum(it => it.size) + found.sum(it => it.missing)
+      == item * @policy.copies
+
+    if held.size < @policy.copies {
+      found.push(Shortfall { item, missing: @policy.copies - held.size })
+    }
+  }
+
+  found
+}
