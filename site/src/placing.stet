@@ -1,0 +1,133 @@
+// Chooses a drive for each copy. A Layout refuses any choice that breaks a rule, so what's left to
+// get right here is to fill the drives evenly, and to find room whenever there is any.
+import random
+import ./cluster { PartId }
+import ./drives { Drive }
+import ./layout { Layout }
+import ./policy { Policy }
+
+// Places the sample data. A copy stays on its drive in `earlier` if it can.
+pub fn place(all: [Drive], wanted: Policy, earlier: [List<PartId>] = []) -> Layout {
+  fill(keep(all, wanted, earlier), List.filled(wanted.item_count, Size(wanted.copies)))
+}
+
+// The copies that can stay where they were. Of two that now share a zone, the first one stays.
+pub fn keep(all: [Drive], wanted: Policy, earlier: [List<PartId>]) -> Layout {
+  var positions = Map<PartId, Size>()
+  for position, drive in all { positions[drive.id] = position }
+
+  var kept = Layout(all, wanted)
+  for item in 0..min(earlier.size, wanted.item_count) {
+    for id in earlier[item] {
+      if positions.get(id) is some(drive) { _ = kept.add(item, drive) }
+    }
+  }
+
+  kept
+}
+
+// Brings each item up to its target number of copies, as far as any arrangement could. If room
+// runs out, it's the later items that go short.
+pub fn fill(take start: Layout, targets: [Size]) -> Layout {
+  var placer = Placer { placed: start, chance: random.new(1) }
+  for drive in 0..placer.placed.drives.size { placer.enqueue(drive) }
+
+  for item, target in targets {
+    for _ in placer.placed.homes[item].size..target {
+      if not placer.add_copy(item) { break }
+    }
+  }
+
+  placer.placed
+}
+
+// `queue` has the drives that have room, with the emptiest first. `dead_ends` has the zones where a
+// search has failed to make room, which no later search can do either.
+type Placer {
+  placed: Layout,
+  chance: random.Rng,
+  queue: List<Turn> = [],
+  dead_ends: Set<PartId> = Set(),
+}
+
+data Turn { drive: Size, fullness: F64 }
+
+// One link in a chain of moves: `item` would leave `drive` to the item of the link `leaves_to`.
+data Link { item: Size, drive: Size, leaves_to: Size? }
+
+// The noise stops the same few drives from always holding copies of the same items.
+fn Placer.enqueue(edit self, drive: Size) {
+  if not @placed.has_room(drive) { return }
+  load = F64(@placed.loads[drive]) + @chance.float()
+  fullness = load / F64(@placed.drives[drive].gb)
+  @queue.insert(@queue.partition_point(turn => turn.fullness < fullness), Turn { drive, fullness })
+}
+
+fn Placer.open_drive(self, item: Size) -> Size? {
+  @queue.first_where(turn => @placed.can_take(item, turn.drive))?.drive
+}
+
+fn Placer.store(edit self, item: Size, drive: Size) {
+  if not @placed.add(item, drive) { panic("the layout refused a copy") }
+  @queue.retain(turn => turn.drive != drive)
+  @enqueue(drive)
+}
+
+fn Placer.add_copy(edit self, item: Size) -> Bool {
+  drive = @open_drive(item) else return @make_room(item)
+  @store(item, drive)
+  true
+}
+
+// All the free space is in zones that have the item already. So this looks, breadth first, for the
+// shortest chain of other copies that can each step aside, the last of them into free space.
+fn Placer.make_room(edit self, item: Size) -> Bool {
+  var search = Search { zones: copy @dead_ends, items: Set.of([item]) }
+  search.widen(@placed, item, none)
+
+  var next: Size = 0
+  while next < search.links.size {
+    if @open_drive(search.links[next].item) is some(drive) {
+      @store(item, @shift(search.links, next, drive))
+      return true
+    }
+
+    search.widen(@placed, search.links[next].item, next)
+    next += 1
+  }
+
+  @dead_ends = search.zones
+  false
+}
+
+// Moves the link's item to `target`, and so on back along the chain. Returns the drive that's
+// freed.
+fn Placer.shift(edit self, links: [Link], at: Size, target: Size) -> Size {
+  link = links[at]
+  @placed.remove(link.item, link.drive)
+  @store(link.item, target)
+  earlier = link.leaves_to else return link.drive
+  @shift(links, earlier, link.drive)
+}
+
+// The zones and the items that a search has reached.
+type Search { zones: Set<PartId>, items: Set<Size>, links: List<Link> = [] }
+
+// Adds a link for each copy that could give its place to `item`.
+fn Search.widen(edit self, placed: Layout, item: Size, leaves_to: Size?) {
+  var entered = Set<PartId>()
+  for drive in 0..placed.drives.size {
+    zone = placed.zone_of(drive)
+    if @zones.has(zone) or placed.has_copy_in(item, zone) { continue }
+    @zones.add(zone)
+    entered.add(zone)
+  }
+
+  if entered.is_empty() { return }
+  for other, held in placed.homes {
+    if @items.has(other) { continue }
+    drive = held.first_where(it => entered.has(placed.zone_of(it))) else continue
+    @items.add(other)
+    @links.push(Link { item: other, drive, leaves_to })
+  }
+}
