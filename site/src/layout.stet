@@ -110,3 +110,20 @@ pub fn Layout.unplaced(self) -> List<Shortfall> {
 
   found
 }
+
+// A copy leaves one drive for another, or for none if there's no room.
+pub data Transfer { item: Size, from: PartId, to: PartId? }
+
+// The copies that aren't on the same drives in a later layout of the same items.
+pub fn Layout.transfers_to(self, later: Layout) -> List<Transfer> {
+  (before, after) = (@home_ids(), later.home_ids())
+  var found = List<Transfer>()
+  for item, held in before {
+    arrivals = after[item].filter(id => not held.has(id))
+    for n, from in held.filter(id => not after[item].has(id)) {
+      found.push(Transfer { item, from, to: arrivals.get(n) })
+    }
+  }
+
+  found
+}

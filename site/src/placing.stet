@@ -6,9 +6,14 @@ import ./drives { Drive }
 import ./layout { Layout }
 import ./policy { Policy }
 
-// Places the sample data. A copy stays on its drive in `earlier` if it can.
+// Places the sample data. A copy stays on its drive in `earlier` if it can. If room runs out,
+// the first items get all their copies, and the later ones get what's left.
 pub fn place(all: [Drive], wanted: Policy, earlier: [List<PartId>] = []) -> Layout {
-  fill(keep(all, wanted, earlier), List.filled(wanted.item_count, Size(wanted.copies)))
+  known = earlier[..min(earlier.size, wanted.item_count)]
+  had = known.map(held => Size(min(held.size, wanted.copies)))
+  var placer = Placer(restore(keep(all, wanted, known), had))
+  for item in 0..wanted.item_count { placer.top_up(item, wanted.copies) }
+  placer.placed
 }
 
 // The copies that can stay where they were. Of two that now share a zone, the first one stays.
@@ -17,8 +22,8 @@ pub fn keep(all: [Drive], wanted: Policy, earlier: [List<PartId>]) -> Layout {
   for position, drive in all { positions[drive.id] = position }
 
   var kept = Layout(all, wanted)
-  for item in 0..min(earlier.size, wanted.item_count) {
-    for id in earlier[item] {
+  for item, held in earlier {
+    for id in held {
       if positions.get(id) is some(drive) { _ = kept.add(item, drive) }
     }
   }
@@ -26,18 +31,13 @@ pub fn keep(all: [Drive], wanted: Policy, earlier: [List<PartId>]) -> Layout {
   kept
 }
 
-// Brings each item up to its target number of copies, as far as any arrangement could. If room
-// runs out, it's the later items that go short.
-pub fn fill(take start: Layout, targets: [Size]) -> Layout {
-  var placer = Placer { placed: start, chance: random.new(1) }
-  for drive in 0..placer.placed.drives.size { placer.enqueue(drive) }
+// Brings each item back up to its target number of copies, as far as any arrangement could.
+pub fn restore(take start: Layout, targets: [Size]) -> Layout {
+  var placer = Placer(start)
 
-  for item, target in targets {
-    for _ in placer.placed.homes[item].size..target {
-      if not placer.add_copy(item) { break }
-    }
-  }
-
+  // The free space is used first, so that no copy is disturbed unless that saves another.
+  for item, target in targets { placer.top_up(item, target, may_displace: false) }
+  for item, target in targets { placer.top_up(item, target) }
   placer.placed
 }
 
@@ -54,6 +54,12 @@ data Turn { drive: Size, fullness: F64 }
 
 // One link in a chain of moves: `item` would leave `drive` to the item of the link `leaves_to`.
 data Link { item: Size, drive: Size, leaves_to: Size? }
+
+fn Placer.new(take placed: Layout) -> Placer {
+  var placer = Placer { placed, chance: random.new(1) }
+  for drive in 0..placer.placed.drives.size { placer.enqueue(drive) }
+  placer
+}
 
 // The noise stops the same few drives from always holding copies of the same items.
 fn Placer.enqueue(edit self, drive: Size) {
@@ -73,10 +79,14 @@ fn Placer.store(edit self, item: Size, drive: Size) {
   @enqueue(drive)
 }
 
-fn Placer.add_copy(edit self, item: Size) -> Bool {
-  drive = @open_drive(item) else return @make_room(item)
-  @store(item, drive)
-  true
+fn Placer.top_up(edit self, item: Size, target: Size, may_displace: Bool = true) {
+  while @placed.homes[item].size < target {
+    if @open_drive(item) is some(drive) {
+      @store(item, drive)
+    } else if not may_displace or not @make_room(item) {
+      return
+    }
+  }
 }
 
 // All the free space is in zones that have the item already. So this looks, breadth first, for the

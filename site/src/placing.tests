@@ -41,7 +41,7 @@ test "a copy steps aside when the only free space is in a zone that has the item
 test "two copies step aside in turn when one isn't enough" {
   all = one_drive_in_each_rack([1000, 2000, 3000])
   kept = keep(all, Policy { item_count: 3 }, [[0, 2], [1], [1, 2]])
-  expect fill(kept, [2, 1, 3]).homes == [[2, 1], [2], [1, 2, 0]]
+  expect restore(kept, [2, 1, 3]).homes == [[2, 1], [2], [1, 2, 0]]
 }
 
 test "drives fill in proportion to their sizes" {

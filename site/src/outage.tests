@@ -1,0 +1,48 @@
+import ./capacity { usable }
+import ./drives { drives_of }
+import ./policy { Policy }
+import ./small { Case, Pick }
+
+// Drive n is alone in rack 20 + n. The last of the four items was never stored.
+fn three_racks(last_gb: Int) -> Layout {
+  all = [
+    Drive { id: 1, machine: 11, rack: 21, site: 31, gb: 3000 },
+    Drive { id: 2, machine: 12, rack: 22, site: 31, gb: 3000 },
+    Drive { id: 3, machine: 13, rack: 23, site: 32, gb: last_gb },
+  ]
+  placing.keep(all, Policy { copies: 2, item_count: 4 }, [[1, 2], [2, 3], [1, 3]])
+}
+
+test "the copies of a failed rack are rebuilt if there's room" {
+  found = assess(three_racks(3000), [21])
+  expect found.fates == [:rebuilt, :untouched, :rebuilt, :untouched]
+  expect (found.to_rebuild, found.no_room, found.displaced) == (2, 0, 0)
+}
+
+test "free space in the wrong zone is no help" {
+  found = assess(three_racks(2000), [21])
+  expect found.fates == [:stuck, :untouched, :rebuilt, :untouched]
+  expect (found.to_rebuild, found.no_room) == (2, 1)
+}
+
+test "an item is lost to one site, or to branches of different levels, and isn't rebuilt" {
+  failed: List<PartId> = each([31], [1, 22], [11, 2, 31])
+  found = assess(three_racks(9000), failed)
+  expect found.fates == [:lost, :stuck, :stuck, :untouched]
+  expect found.recovered.homes[0].is_empty() and found.to_rebuild == 2
+}
+
+test "recovery succeeds just when what survives would fit on what's left" (
+  case: Case,
+  picks: [Pick],
+) {
+  placed = placing.place(drives_of(case.equipment()), case.wanted())
+  if not placed.unplaced().is_empty() { return }
+
+  failed = picks.map(small.machine_id)
+  found = assess(placed, failed)
+  working = placed.drives.filter(drive => not failed.has(drive.machine))
+  surviving = case.item_count - found.count(:lost)
+  expect (found.no_room == 0) == (surviving <= usable(case.rooms(working), case.copies))
+  expect (found.no_room == 0) == (found.count(:stuck) == 0)
+}
