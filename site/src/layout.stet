@@ -81,6 +81,15 @@ pub fn Layout.home_ids(self) -> List<List<PartId>> {
 
 pub fn Layout.placed_count(self) -> Int { @homes.sum(held => held.size) }
 
+pub fn Layout.copies_under(self, branch: PartId) -> Int {
+  var total = 0
+  for at, drive in @drives {
+    if drive.is_under(branch) { total += @loads[at] }
+  }
+
+  total
+}
+
 pub data Shortfall { key item: Size, missing: Int }
 
 // Each item that lacks some copies, once, with how many it lacks.

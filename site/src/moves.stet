@@ -1,0 +1,52 @@
+// What it costs to carry a drive, a machine or a rack to another place, with its data on it.
+import ./cluster { PartId }
+import ./drives { drives_of }
+import ./layout { Layout, Transfer }
+import ./placing
+import ./plan { Plan }
+
+// Of the copies that are `carried`, the `clashes` arrive in a zone that has their item already.
+// `transfers` has those, and any others that step aside to make room for them.
+pub data Move {
+  part: PartId,
+  parent: PartId?,
+  outcome: Plan,
+  carried: Int,
+  clashes: Int,
+  transfers: List<Transfer>,
+}
+
+// `placed` is the plan's layout. Returns none if the part can't go in that parent.
+pub fn consider(
+  current: Plan,
+  placed: Layout,
+  part: PartId,
+  parent: PartId?,
+  before: PartId? = none,
+) -> Move? {
+  var equipment = current.equipment
+  if not equipment.move(part, parent, before: before) { return none }
+
+  // Of two copies that clash, the one that was there first stays.
+  earlier = placed.homes.map(held => {
+    held
+      .map(at => placed.drives[at])
+      .sorted_by(drive => drive.is_under(part))
+      .map(drive => drive.id)
+  })
+
+  all = drives_of(equipment)
+  settled = placing.place(all, current.policy, earlier)
+  Move {
+    part,
+    parent,
+    outcome: Plan { equipment, policy: current.policy, pinned: settled.home_ids() },
+    carried: placed.copies_under(part),
+    clashes: placed.placed_count() - placing.keep(all, current.policy, earlier).placed_count(),
+    transfers: placed.transfers_to(settled),
+  }
+}
+
+pub fn Move.displaced(self) -> Int { @transfers.size - @clashes }
+
+pub fn Move.no_room(self) -> Int { @transfers.count(transfer => transfer.to is none) }
