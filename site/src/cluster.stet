@@ -137,3 +137,16 @@ proof fn order_is_no_matter(parts: [Part], reordered: [Part]) {
 }
 
 fn Cluster.position(self, id: PartId) -> Size? { @parts.find_where(part => part.id == id) }
+
+// Drives are numbered within their machine, and the rest across the whole cluster.
+pub fn Cluster.unused_name(self, parent: PartId?, level: Level) -> Text {
+  rivals = @parts.filter(part => level != :drive or part.parent == parent)
+  taken = Set.of(rivals.map(part => part.name))
+  var number = 1
+  while taken.has(numbered_name(level, number)) { number += 1 }
+  numbered_name(level, number)
+}
+
+fn numbered_name(level: Level, number: Int) -> Text {
+  if level == :machine { "node-{number.zero_pad(2)}" } else { "{level.title} {number}" }
+}
