@@ -1,0 +1,39 @@
+.page { display: flex; flex-direction: column; min-height: 100dvh }
+
+header {
+  display: flex;
+  flex-wrap: wrap;
+  align-items: center;
+  gap: 4px 16px;
+  padding: 8px 16px;
+  border-bottom: 1px solid var(--border);
+  background: var(--card);
+}
+
+h1 { display: flex; align-items: center; gap: 8px; margin: 0; font-size: 17px }
+h1 :global(svg) { color: var(--stored) }
+.tagline { color: var(--muted-foreground) }
+
+main { display: grid; grid-template: "middle" "right" "left" / minmax(0, 1fr); gap: 14px; align-items: start; padding: 14px }
+main > div { display: flex; flex-direction: column; gap: 14px }
+.left { grid-area: left }
+.middle { grid-area: middle }
+.right { grid-area: right }
+
+@media (width < 1100px) {
+  .tagline { display: none }
+}
+
+@media (width >= 800px) {
+  main { grid-template: "middle right" auto "middle left" 1fr / minmax(0, 1fr) 300px }
+}
+
+/* The sides stay in view, so that a switch far down the floor still shows what it does. */
+@media (width >= 1200px) {
+  main { grid-template: "left middle right" / 280px minmax(0, 1fr) 300px }
+  .left, .right { position: sticky; top: 14px; max-height: calc(100dvh - 78px); overflow-y: auto }
+}
+
+@media (prefers-reduced-motion: reduce) {
+  .page :global(*) { transition: none !important }
+}

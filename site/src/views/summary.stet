@@ -1,0 +1,66 @@
+// The answer: how much is usable, where the rest goes, and why.
+import ../model
+import ../words
+import ./skyline { Skyline }
+
+pub view Summary() {
+  <section class="panel summary" aria-label="Usable storage">
+    <div class="figures">
+      <p class="headline">
+        <strong id="usable">{words.size(model.room.usable)}</strong>
+        <span id="raw">"usable, of {words.size(model.room.raw())} raw"</span>
+      </p>
+      <Breakdown/>
+      <p id="reason">{reason()}</p>
+      if model.room.usable > 0 { <p id="headroom" class="hint">{headroom()}</p> }
+    </div>
+    if model.room.raw() > 0 { <Skyline/> }
+  </section>
+}
+
+view Breakdown() {
+  live shares: List<(Literal, Text, Int)> = [
+    ("paint-stored", "usable", model.room.usable),
+    ("paint-spare", "extra copies", model.room.extra_copies()),
+    ("paint-stranded", "stranded", model.room.stranded()),
+  ]
+
+  <div class="breakdown">
+    for (paint, label, gb) in @shares key label {
+      if gb > 0 { <span class={paint} style.flex-grow={gb}></span> }
+    }
+  </div>
+  <ul class="legend" id="shares">
+    for (paint, label, gb) in @shares key label {
+      <li><span class="swatch {paint}"></span>"{words.size(gb)} {label}"</li>
+    }
+  </ul>
+}
+
+fn reason() -> Text {
+  (room, level, copies) = (model.room, model.wanted.level, model.wanted.copies)
+  if room.zones.is_empty() {
+    return "Add some equipment to the outline to see what it can hold."
+  }
+
+  if room.zones.size < copies {
+    return "{copies} copies need {copies} {level.plural} with drives, and you have {room.zones.size}."
+  }
+
+  too_big = room.zones.keys().filter(zone => room.stranded_in(zone) > 0)
+  culprit = match too_big {
+    [] => return "Nothing is stranded: no {level.name} outweighs the rest."
+    [zone] => "{words.place(model.equipment, zone)} outweighs"
+    else => "{words.zones(too_big.size, level)} outweigh"
+  }
+
+  "{culprit} the rest, and a {level.name} may hold only one copy of anything. "
+    + "Another {words.size(room.to_balance)} in smaller or new {level.plural} would put it all to use."
+}
+
+fn headroom() -> Text {
+  (safe, zone) = (model.room.safe_to_fill, model.wanted.level.name)
+  if model.wanted.copies == 1 { return "With one copy, nothing that fails can be rebuilt." }
+  if safe == 0 { return "There's no spare {zone} to rebuild in if one fails." }
+  "Store up to {words.size(safe)} to leave room to rebuild after any one {zone} fails."
+}

@@ -1,0 +1,39 @@
+// How sizes and counts are written.
+import ./cluster { Cluster, Level, PartId }
+
+// Terabytes are rounded down to two places, so that a figure never promises too much.
+pub fn terabytes(gb: Int) -> Text {
+  (whole, hundredths) = ((gb / 1000).with_commas(), gb % 1000 / 10)
+  if hundredths == 0 { return whole }
+  if hundredths % 10 == 0 {
+    "{whole}.{hundredths / 10}"
+  } else {
+    "{whole}.{hundredths.zero_pad(2)}"
+  }
+}
+
+pub fn size(gb: Int) -> Text {
+  if 0 < gb < 1000 { "{gb} GB" } else { "{terabytes(gb)} TB" }
+}
+
+pub fn copies(count: Int) -> Text { count.with_noun("copy", "copies") }
+
+pub fn items(count: Int) -> Text { count.with_noun("item", "items") }
+
+pub fn zones(count: Int, level: Level) -> Text { count.with_noun(level.name, level.plural) }
+
+// A drive's name alone doesn't say which it is, so it comes with its machine's.
+pub fn place(equipment: Cluster, id: PartId) -> Text {
+  match equipment.path_to(id) {
+    [_, _, machine, drive] => "{machine.name} / {drive.name}"
+    else => equipment.name_of(id)
+  }
+}
+
+// A length for a drawing, to a tenth of a percent.
+pub fn percent(part: Int, whole: Int) -> F64 {
+  if whole == 0 { 0.0 } else { (1000.0 * F64(part) / F64(whole)).round() / 10.0 }
+}
+
+expect [0, 960, 7680, 1050, 2500].map(size) == ["0 TB", "960 GB", "7.68 TB", "1.05 TB", "2.5 TB"]
+expect size(1_234_999) == "1,234.99 TB"
