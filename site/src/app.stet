@@ -1,7 +1,9 @@
 import icons { Icon }
 import widgets/tooltips
 import ./views/controls { Controls }
+import ./views/floor { Floor }
 import ./views/summary { Summary }
+import ./views/verdict { Verdict }
 
 view Page() {
   <div class="page">
@@ -13,6 +15,10 @@ view Page() {
       <div class="middle">
         <Controls/>
         <Summary/>
+        <Floor/>
+      </div>
+      <div class="right">
+        <Verdict/>
       </div>
     </main>
     <tooltips.Tooltips/>

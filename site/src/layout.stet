@@ -81,6 +81,13 @@ pub fn Layout.home_ids(self) -> List<List<PartId>> {
 
 pub fn Layout.placed_count(self) -> Int { @homes.sum(held => held.size) }
 
+pub fn Layout.position(self, id: PartId) -> Size? { @drives.find_where(drive => drive.id == id) }
+
+// A drive that isn't in the layout holds nothing.
+pub fn Layout.load_of(self, id: PartId) -> Int {
+  if @position(id) is some(at) { @loads[at] } else { 0 }
+}
+
 pub fn Layout.copies_under(self, branch: PartId) -> Int {
   var total = 0
   for at, drive in @drives {

@@ -1,6 +1,8 @@
 // The page's state, and all that follows from it.
+import ./cluster { Cluster, PartId }
 import ./drives { drives_of }
 import ./examples { Example }
+import ./outage
 import ./placing
 import ./policy { Policy }
 import ./space { measure }
@@ -13,5 +15,19 @@ pub live all_drives = drives_of(@equipment)
 pub live room = measure(@all_drives, @wanted.level, @wanted.copies)
 live pinned = @current.pinned
 pub live placed = placing.place(@all_drives, @wanted, @pinned)
+pub live failed = outage.failed_branches(@equipment)
+pub live damage = outage.assess(@placed, @failed)
 
 pub fn set_policy(next: Policy) { @current = @current.with_policy(next) }
+
+pub fn change_equipment(change: fn(edit Cluster)) {
+  var changed = @equipment
+  change(edit changed)
+  @current = @current.with_equipment(changed)
+}
+
+pub fn set_off(ids: [PartId], is_off: Bool) {
+  change_equipment(it => {
+    for id in ids { it.set_off(id, is_off) }
+  })
+}

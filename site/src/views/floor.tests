@@ -1,0 +1,49 @@
+import test_tabs { css, open_tab }
+
+with test_tabs
+
+// Rack 1 is part 2. It has a copy of all 48 items, and the other racks have room for only 120
+// copies in all, since Rack 3 can use just 48 of its 64 TB.
+test "switching off the big rack loses nothing, but leaves too little room" {
+  tab = open_tab("/")
+  tab.click("Power to Rack 1")
+  expect tab.texts(css("#verdict b")) == ["Nothing is lost", "No room to recover fully"]
+  expect tab.is_visible("24 of 48 copies can't be rebuilt. Every rack that could take one is full.")
+  expect tab.count(css(".bay.down")) == 16 and tab.count(css("#part-2 .bay.down")) == 16
+
+  tab.click("Switch all on")
+  expect tab.count(css("#verdict b, .bay.down")) == 0
+}
+
+test "the smallest rack can be rebuilt on the others" {
+  tab = open_tab("/")
+  tab.click("Power to Rack 4")
+  expect tab.texts(css("#verdict b")) == ["Nothing is lost", "There's room to recover"]
+}
+
+test "a rack stays off when its site comes back" {
+  tab = open_tab("/")
+  tab.click("Power to Rack 3")
+  tab.click("Power to Bergen")
+  expect tab.has_text(css("#verdict"), "3 copies can't be kept apart in 2 racks.")
+
+  tab.click("Power to Oslo")
+  expect tab.texts(css("#verdict b, #verdict span"))
+    == ["48 items lost", "That's 48 TB with no copy left."]
+
+  tab.click("Power to Bergen")
+  expect tab.is_visible("Off: Oslo, Rack 3")
+}
+
+// Part 25 is a 4 TB drive of Rack 2, which has to fill up when Rack 4 is off.
+test "the floor shows each branch's size and each drive's contents" {
+  tab = open_tab("/")
+  expect tab.texts(css(".plate small")) == ["272 TB", "224 TB", "48 TB", "88 TB", "64 TB", "24 TB"]
+  expect tab.attribute(css("#part-4 .paint-stranded"), "style") == "height: 69.6%;"
+
+  tab.click("Power to Rack 4")
+  expect tab.attribute(css("#part-25"), "aria-label") == "Drive 1: 3 copies, 3 TB of 4 TB"
+  expect tab.attribute(css("#part-25 .paint-stored"), "style") == "height: 75%;"
+  expect tab.attribute(css("#part-25 .paint-rebuilt"), "style") == "height: 25%;"
+  expect tab.attribute(css("#part-25 .paint-stranded"), "style") == "height: 0%;"
+}

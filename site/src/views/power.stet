@@ -1,0 +1,17 @@
+import icons { Icon }
+import ../cluster { Part }
+import ../model
+
+pub view PowerSwitch(part: Part) {
+  <button
+    class="plain power"
+    type="button"
+    role="switch"
+    aria-checked={not part.is_off}
+    aria-label="Power to {part.name}"
+    data-tip={if part.is_off { "Switch on" } else { "Switch off" }}
+    on.click={model.set_off([part.id], not part.is_off)}
+  >
+    <Icon name={icons.power}/>
+  </button>
+}

@@ -1,0 +1,81 @@
+// What the branches that are switched off would cost.
+import ../model
+import ../words
+
+pub view Verdict() {
+  <section class="panel" aria-label="Failure drill" tabindex="-1">
+    <header>
+      <h2>"Failure drill"</h2>
+      if not model.failed.is_empty() {
+        <button class="small" on.click={model.set_off(model.failed, false)}>"Switch all on"</button>
+      }
+    </header>
+    <div id="verdict" class="findings" role="status">
+      if model.failed.is_empty() {
+        <p class="hint">
+          "Press any power button to see what's lost, and whether the rest has room to recover."
+        </p>
+      } else {
+        <p class="hint">
+          "Off: {model.failed.map(id => words.place(model.equipment, id)).join(", ")}"
+        </p>
+        <Losses/>
+        <Recovery/>
+      }
+    </div>
+  </section>
+}
+
+view Losses() {
+  lost = model.damage.count(:lost)
+
+  if lost == 0 {
+    <p class="finding good"><b>"Nothing is lost"</b></p>
+  } else {
+    <p class="finding bad">
+      <b>"{words.items(lost)} lost"</b>
+      <span>"That's {words.size(lost * model.wanted.item_gb)} with no copy left."</span>
+    </p>
+  }
+}
+
+view Recovery() {
+  damage = model.damage
+
+  if damage.no_room > 0 {
+    <p class="finding risky">
+      <b>"No room to recover fully"</b>
+      <span>
+        "{damage.no_room.with_commas()} of {words.copies(damage.to_rebuild)} can't be rebuilt. {obstacle()}"
+      </span>
+    </p>
+  } else if damage.to_rebuild > 0 {
+    <p class="finding good">
+      <b>
+        if damage.count(:lost) > 0 {
+          "The other items can recover"
+        } else {
+          "There's room to recover"
+        }
+      </b>
+      <span>
+        "{words.copies(damage.to_rebuild)} to rebuild, which is {words.size(damage.to_rebuild * model.wanted.item_gb)}."
+      </span>
+    </p>
+  }
+  if damage.displaced > 0 {
+    <p class="hint">
+      "To make room, {words.copies(damage.displaced)} on working drives must move too."
+    </p>
+  }
+}
+
+fn obstacle() -> Text {
+  level = model.wanted.level
+  left = Set.of(model.damage.recovered.drives.map(drive => drive.zone(level))).size
+  if left < model.wanted.copies {
+    return "{words.copies(model.wanted.copies)} can't be kept apart in {words.zones(left, level)}."
+  }
+
+  "Every {level.name} that could take one is full."
+}
