@@ -48,6 +48,12 @@ p { margin: 0 }
 .paint-spare { background: var(--spare) }
 .paint-stranded { background: var(--hatch) }
 .paint-rebuilt { background: var(--rebuilt) }
+.paint-short { background: linear-gradient(#f0a92e55 50%, var(--stranded) 50%) }
+.paint-lost { background: radial-gradient(circle, var(--card) 24%, transparent 28%) var(--lost) }
+.paint-unstored { box-shadow: inset 0 0 0 1px var(--input) }
+
+.pair { display: grid; grid-auto-flow: column; grid-auto-columns: minmax(0, 1fr); gap: 10px }
+.pair :is(input, select) { width: 100%; min-width: 0 }
 
 .findings { display: flex; flex-direction: column; gap: 6px; overflow-wrap: anywhere }
 .finding { display: grid; gap: 2px; padding: 8px 12px; border-radius: 8px }

@@ -1,7 +1,10 @@
 import icons { Icon }
 import widgets/tooltips
+import ./model
 import ./views/controls { Controls }
 import ./views/floor { Floor }
+import ./views/lists { LostList, UnplacedList }
+import ./views/sample { Sample }
 import ./views/summary { Summary }
 import ./views/verdict { Verdict }
 
@@ -16,9 +19,12 @@ view Page() {
         <Controls/>
         <Summary/>
         <Floor/>
+        if model.damage.count(:lost) > 0 { <LostList/> }
+        if not model.unplaced.is_empty() { <UnplacedList/> }
       </div>
       <div class="right">
         <Verdict/>
+        <Sample/>
       </div>
     </main>
     <tooltips.Tooltips/>

@@ -15,8 +15,25 @@ pub live all_drives = drives_of(@equipment)
 pub live room = measure(@all_drives, @wanted.level, @wanted.copies)
 live pinned = @current.pinned
 pub live placed = placing.place(@all_drives, @wanted, @pinned)
+pub live unplaced = @placed.unplaced()
 pub live failed = outage.failed_branches(@equipment)
 pub live damage = outage.assess(@placed, @failed)
+
+var picked_item: Size? = none
+
+pub live traced: Size? = if @picked_item is some(item) and item < @wanted.item_count {
+  item
+} else {
+  none
+}
+
+pub live traced_drives: List<PartId> = if @traced is some(item) {
+  @placed.home_ids()[item]
+} else {
+  []
+}
+
+pub fn trace_item(item: Size?) { @picked_item = item }
 
 pub fn set_policy(next: Policy) { @current = @current.with_policy(next) }
 

@@ -2,6 +2,7 @@
 import ./capacity { Copies }
 import ./cluster { Level, PartId }
 import ./drives { Drive }
+import ./policy { Policy }
 
 // The sizes are in gigabytes. `zones` has the size of each zone that has any drives.
 pub data Space { zones: Map<PartId, Size>, usable: Size, safe_to_fill: Size, to_balance: Size }
@@ -29,4 +30,10 @@ pub fn Space.extra_copies(self) -> Int { @raw() - @stranded() - @usable }
 
 pub fn size_under(all: [Drive], branch: PartId) -> Int {
   all.sum(drive => if drive.is_under(branch) { drive.gb } else { 0 })
+}
+
+// How many items can get all their copies. An item isn't split, so a drive's odd end goes unused.
+pub fn items_that_fit(all: [Drive], wanted: Policy) -> Size {
+  trimmed = all.map(drive => Drive { ..drive, gb: drive.gb - drive.gb % wanted.item_gb })
+  measure(trimmed, wanted.level, wanted.copies).usable / wanted.item_gb
 }

@@ -8,3 +8,6 @@
 .down .paint-stored { background: #e5484d }
 .down .paint-stranded { opacity: 0.25 }
 .size { display: block; overflow: hidden; color: #b9c4d3; font-size: 10px; line-height: 1.4; text-align: center }
+
+.traced .gauge { box-shadow: 0 0 0 2px white, 0 0 12px 3px #fffa }
+.traced .size { color: white; font-weight: 700 }

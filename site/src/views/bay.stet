@@ -20,6 +20,7 @@ pub view Bay(part: Part) {
     id="part-{part.id}"
     class="plain bay"
     class.down={is_down(drive, model.failed)}
+    class.traced={model.traced_drives.has(part.id)}
     aria-label={description}
     data-tip={description}
     tabindex="-1"

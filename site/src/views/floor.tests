@@ -29,7 +29,7 @@ test "a rack stays off when its site comes back" {
 
   tab.click("Power to Oslo")
   expect tab.texts(css("#verdict b, #verdict span"))
-    == ["48 items lost", "That's 48 TB with no copy left."]
+    == ["48 items lost", "That's 48 TB with no copy left. See the list"]
 
   tab.click("Power to Bergen")
   expect tab.is_visible("Off: Oslo, Rack 3")

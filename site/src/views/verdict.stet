@@ -34,7 +34,10 @@ view Losses() {
   } else {
     <p class="finding bad">
       <b>"{words.items(lost)} lost"</b>
-      <span>"That's {words.size(lost * model.wanted.item_gb)} with no copy left."</span>
+      <span>
+        "That's {words.size(lost * model.wanted.item_gb)} with no copy left. "
+        <a href="#lost">"See the list"</a>
+      </span>
     </p>
   }
 }

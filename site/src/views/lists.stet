@@ -1,0 +1,69 @@
+// The lists behind the figures. Each appears only while it has rows.
+import fields
+import extra/data_table
+import ../cluster { PartId }
+import ../model
+import ../words
+
+data UnplacedRow { item: Int, missing: Int, reason: Text }
+data LostRow { item: Int, drives: Text }
+
+pub UnplacedRow is fields.Fields
+pub LostRow is fields.Fields
+
+pub view UnplacedList() {
+  live rows = model.unplaced.map(short => {
+    UnplacedRow { item: short.item + 1, missing: short.missing, reason: why_unplaced(short.item) }
+  })
+
+  live columns = [
+    data_table.column("item", "Item"),
+    data_table.column("missing", "Copies missing"),
+    data_table.column("reason", "Why", cell_class: "wrap"),
+  ]
+  live table = data_table.table(@rows, row => "{row.item}", @columns, is_paged: false)
+
+  <section class="panel" id="unplaced">
+    <h2>"Copies that can't be placed"</h2>
+    <data_table.Table table={@table} label="Copies that can't be placed" style.max-height="20rem"/>
+  </section>
+}
+
+fn why_unplaced(item: Size) -> Text {
+  (copies, zone) = (model.placed.homes[item].size, model.wanted.level.name)
+  if copies == 0 { return "No drive has room, so it isn't stored at all" }
+  if copies == model.room.zones.size {
+    "Every {zone} has a copy already"
+  } else {
+    "No other {zone} has room"
+  }
+}
+
+pub view LostList() {
+  live rows = lost_rows()
+  live columns = [
+    data_table.column("item", "Item"),
+    data_table.column("drives", "Its copies were on", cell_class: "wrap"),
+  ]
+  live table = data_table.table(@rows, row => "{row.item}", @columns, is_paged: false)
+
+  <section class="panel" id="lost">
+    <h2>"Lost items"</h2>
+    <data_table.Table table={@table} label="Lost items" style.max-height="20rem"/>
+  </section>
+}
+
+fn lost_rows() -> List<LostRow> {
+  var rows = List<LostRow>()
+  for item, held in model.placed.home_ids() {
+    if model.damage.fates[item] != :lost { continue }
+    rows.push(LostRow { item: item + 1, drives: held.map(id => drive_name(id)).join(", ") })
+  }
+
+  rows
+}
+
+// A list can name thousands of drives, so each name is worked out once.
+live drive_names = Map.of(model.all_drives, it => (it.id, words.place(model.equipment, it.id)))
+
+fn drive_name(id: PartId) -> Text { @drive_names.get(id) else panic("the drive has gone") }

@@ -1,0 +1,65 @@
+// How much sample data there is, and whether it fits.
+import ../model
+import ../policy { ItemSize, Policy, max_items }
+import ../space { items_that_fit }
+import ../words
+import ./item_map { ItemMap }
+
+const usual_sizes: List<ItemSize> = [10, 100, 250, 500, 1000, 2000, 4000]
+
+pub view Sample() {
+  live fitting = items_that_fit(model.all_drives, model.wanted)
+  live fullest = min(@fitting, max_items)
+  live missing = model.unplaced.sum(short => short.missing)
+
+  <section class="panel" aria-label="Sample data">
+    <header>
+      <h2>"Sample data"</h2>
+      <button
+        class="small"
+        disabled={@fullest == model.wanted.item_count or @fullest == 0}
+        on.click={model.set_policy(Policy { ..model.wanted, item_count: @fullest })}
+      >
+        "Fill to the limit"
+      </button>
+    </header>
+    <Amounts/>
+    <div id="fit" class="findings" role="status">
+      if @missing > 0 {
+        <p class="finding risky">
+          <b>"{words.copies(@missing)} can't be placed"</b>
+          <span>
+            "There's room for {words.items(@fitting)}. " <a href="#unplaced">"See which"</a>
+          </span>
+        </p>
+      } else {
+        <p class="hint">"Every copy is placed. There's room for {words.items(@fitting)}."</p>
+      }
+    </div>
+    if model.wanted.item_count > 0 { <ItemMap/> }
+  </section>
+}
+
+view Amounts() {
+  <div class="pair">
+    <label>
+      "Items"
+      <input
+        inputmode="numeric"
+        value={model.wanted.item_count}
+        on.change={model.set_policy(Policy { ..model.wanted, item_count: value })}
+      />
+    </label>
+    <label>
+      "Size of each"
+      <select
+        value={model.wanted.item_gb}
+        on.change={model.set_policy(Policy { ..model.wanted, item_gb: value })}
+      >
+        for gb in Set.of(usual_sizes + [model.wanted.item_gb]) {
+          <option value="{gb}">{words.size(gb)}</option>
+        }
+      </select>
+    </label>
+  </div>
+}

@@ -1,0 +1,64 @@
+import test_tabs { css, open_tab }
+
+with test_tabs
+
+test "the copies beyond the limit are counted and listed" {
+  tab = open_tab("/")
+  tab.type("Items", "70")
+  tab.press("enter")
+  expect tab.texts(css("#fit b")) == ["4 copies can't be placed"]
+  expect tab.texts(css("#healths li")) == ["68 whole", "2 short of copies"]
+  expect tab.texts(css("#unplaced td"))
+    == ["69", "2", "No other rack has room", "70", "2", "No other rack has room"]
+
+  tab.click("Fill to the limit")
+  expect tab.value("Items") == "68" and tab.count(css("#unplaced")) == 0
+}
+
+// Without node-12's drives of 2 TB, the racks hold 56, 12, 16 and 4 items.
+test "an item isn't split over drives" {
+  tab = open_tab("/")
+  tab.type("Size of each", "4 TB")
+  expect tab.has_text(css("#fit"), "There's room for 16 items.")
+  expect tab.texts(css("#healths li")) == ["16 whole", "32 short of copies"]
+}
+
+test "a count that makes no sense changes nothing" {
+  tab = open_tab("/")
+  tab.type("Items", each("", "-1", "2001", "lots"))
+  tab.press("enter")
+  expect tab.texts(css("#healths li")) == ["48 whole"]
+}
+
+test "an item that was never stored isn't called lost" {
+  tab = open_tab("/")
+  tab.type("Items", "230")
+  tab.press("enter")
+  tab.click("Power to Rack 1")
+  expect tab.texts(css("#healths li")) == ["68 short of copies", "156 lost", "6 never stored"]
+  expect tab.texts(css("#lost td"))[0] == "69"
+}
+
+test "an item is lost when the last of its traced drives goes, and not before" {
+  tab = open_tab("/")
+  tab.click("Item 1, whole")
+  paths = tab.texts(css(".trace p")).map(path => path.split_text(" / ").list().map(it => Text(it)))
+  expect paths.size == 3 and tab.count(css(".bay.traced")) == 3
+
+  for path in paths {
+    expect tab.count(css("#lost")) == 0
+    tab.click("Power to {path[2]}")
+  }
+
+  expect tab.count(css(".bay.traced.down")) == 3 and tab.is_checked("Item 1, lost")
+  drives = paths.map(path => "{path[2]} / {path[3]}").join(", ")
+  expect tab.texts(css("#lost td"))[..2] == ["1", drives]
+}
+
+test "tracing ends when its item goes" {
+  tab = open_tab("/")
+  tab.click("Item 48, whole")
+  tab.type("Items", "47")
+  tab.press("enter")
+  expect tab.count(css(".trace, .traced")) == 0
+}
