@@ -1,9 +1,13 @@
 import icons { Icon }
+import widgets/toasts
 import widgets/tooltips
+import ./editing
 import ./model
 import ./views/controls { Controls }
 import ./views/floor { Floor }
+import ./views/inspector { Inspector }
 import ./views/lists { LostList, UnplacedList }
+import ./views/outline { Outline }
 import ./views/sample { Sample }
 import ./views/summary { Summary }
 import ./views/verdict { Verdict }
@@ -15,6 +19,16 @@ view Page() {
       <p class="tagline">"How much can you really store once copies must be kept apart?"</p>
     </header>
     <main>
+      <div class="left">
+        <Outline/>
+        if editing.selected is some(part) {
+          <Inspector part={part}/>
+        } else if not model.equipment.parts.is_empty() {
+          <p class="panel hint">
+            "Pick any part to rename it, add to it or set the size of its drives."
+          </p>
+        }
+      </div>
       <div class="middle">
         <Controls/>
         <Summary/>
@@ -27,6 +41,7 @@ view Page() {
         <Sample/>
       </div>
     </main>
+    <toasts.ToastList/>
     <tooltips.Tooltips/>
   </div>
 }

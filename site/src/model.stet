@@ -37,10 +37,12 @@ pub fn trace_item(item: Size?) { @picked_item = item }
 
 pub fn set_policy(next: Policy) { @current = @current.with_policy(next) }
 
+pub fn set_equipment(take next: Cluster) { @current = @current.with_equipment(next) }
+
 pub fn change_equipment(change: fn(edit Cluster)) {
   var changed = @equipment
   change(edit changed)
-  @current = @current.with_equipment(changed)
+  set_equipment(changed)
 }
 
 pub fn set_off(ids: [PartId], is_off: Bool) {

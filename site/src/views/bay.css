@@ -11,3 +11,4 @@
 
 .traced .gauge { box-shadow: 0 0 0 2px white, 0 0 12px 3px #fffa }
 .traced .size { color: white; font-weight: 700 }
+.selected { outline: 2px solid var(--stored); outline-offset: 1px }

@@ -1,5 +1,6 @@
 // One drive on the floor, drawn as a gauge.
 import ../cluster { Part }
+import ../editing
 import ../model
 import ../outage { is_down }
 import ../words { percent }
@@ -21,9 +22,11 @@ pub view Bay(part: Part) {
     class="plain bay"
     class.down={is_down(drive, model.failed)}
     class.traced={model.traced_drives.has(part.id)}
+    class.selected={editing.selected?.id == part.id}
     aria-label={description}
     data-tip={description}
     tabindex="-1"
+    on.click={editing.select(part.id)}
   >
     <span class="gauge">
       <span class="paint-stranded" style.height="{stranded}%"></span>

@@ -2,7 +2,7 @@
 .inside { display: flex; flex-wrap: wrap; gap: 3px }
 .plate { display: flex; align-items: center; gap: 4px }
 .plate small { flex: none; color: var(--muted-foreground); font-size: 11px }
-.name { flex: 1; width: 0; overflow: hidden; font-weight: 600; text-overflow: ellipsis; white-space: nowrap }
+.name { display: block; flex: 1; text-align: start; cursor: pointer; width: 0; overflow: hidden; font-weight: 600; text-overflow: ellipsis; white-space: nowrap }
 .hint { padding: 8px; text-align: center }
 
 .is-site { flex: 1 1 auto; min-width: 150px; padding: 4px 6px 8px; border-radius: 10px; background: var(--secondary) }
@@ -34,3 +34,4 @@
 
 .off { box-shadow: 0 0 0 2px var(--lost) }
 .off .name { color: var(--muted-foreground); text-decoration: line-through }
+.selected { outline: 2px solid var(--stored) }

@@ -1,5 +1,6 @@
 // The equipment as it stands in its rooms, with each drive showing how full it is.
 import ../cluster { Part }
+import ../editing
 import ../model
 import ../space { size_under }
 import ../words
@@ -30,9 +31,14 @@ pub view Floor() {
 view Branch(part: Part) {
   live inside = model.equipment.children(part.id)
 
-  <div id="part-{part.id}" class="is-{part.level.name}" class.off={part.is_off}>
+  <div
+    id="part-{part.id}"
+    class="is-{part.level.name}"
+    class.off={part.is_off}
+    class.selected={editing.selected?.id == part.id}
+  >
     <div class="plate">
-      <span class="name">{part.name}</span>
+      <button class="plain name" on.click={editing.select(part.id)}>{part.name}</button>
       if part.level != :machine {
         <small>{words.size(size_under(model.all_drives, part.id))}</small>
       }

@@ -1,0 +1,73 @@
+// The fields and buttons for the selected part.
+import icons { Icon }
+import ../cluster { Gigabytes, Part }
+import ../editing
+import ../model
+import ../words
+import ./outline { LevelIcon }
+import ./power { PowerSwitch }
+
+type Terabytes = Decimal(2)
+
+pub view Inspector(part: Part) {
+  <section class="panel inspector" id="inspector" aria-label="Selected {part.level.name}">
+    <header>
+      <h2><LevelIcon level={part.level}/>{part.level.title}</h2>
+      <span class="hint">"holds {words.copies(model.placed.copies_under(part.id))}"</span>
+      <PowerSwitch part={part}/>
+    </header>
+    <div class="pair" key={part.id}>
+      <label>"Name" <input value={part.name} on.change={editing.rename(part.id, value)}/></label>
+      <SizeField part={part}/>
+    </div>
+    <div class="buttons">
+      if part.level.below is some(below) {
+        <button class="small primary" on.click={editing.add_inside(part)}>
+          <Icon name={icons.plus}/>"Add {below.name}"
+        </button>
+      }
+      <button class="small" on.click={editing.duplicate(part)}>"Duplicate"</button>
+      <button
+        class="small icon ghost remove"
+        aria-label="Remove"
+        data-tip="Remove"
+        on.click={editing.remove(part)}
+      >
+        <Icon name={icons.trash_2}/>
+      </button>
+    </div>
+  </section>
+}
+
+// For a branch, this sets all the drives in it at once.
+view SizeField(part: Part) {
+  var is_refused = false
+  live sizes = model.all_drives.filter(drive => drive.is_under(part.id)).map(drive => drive.gb)
+
+  fn enter(typed: Str) {
+    gb = read_size(typed)
+    @is_refused = gb is none
+    if gb is some(size) { editing.resize_drives(part.id, size) }
+  }
+
+  first = @sizes.first() else return
+
+  <label>
+    if part.level == :drive { "Size in TB" } else { "TB per drive" }
+    <input
+      inputmode="decimal"
+      placeholder="Mixed"
+      value={if @sizes.all(gb => gb == first) { words.terabytes(first) } else { "" }}
+      on.change={enter(value)}
+    />
+    if @is_refused {
+      <small class="danger" role="alert">"Use 0.01 to 1000, with up to 2 decimals."</small>
+    }
+  </label>
+}
+
+fn read_size(typed: Str) -> Gigabytes? {
+  size = try Terabytes.read(typed.trim())
+  if size.units <= 0 { return none }
+  Gigabytes.of(try size.units.checked_mul(10))
+}

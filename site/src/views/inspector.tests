@@ -1,0 +1,66 @@
+import test_tabs { css, open_tab }
+
+with test_tabs
+
+expect read_size(" 7.68 ") == 7680 and read_size("1000") == 1_000_000
+
+test "a drive that's picked on the floor can be resized" {
+  tab = open_tab("/")
+  tab.click(css("#part-25"))
+  expect tab.value("Size in TB") == "4"
+  tab.type("Size in TB", "7.68")
+  tab.press("enter")
+  expect tab.texts(css("#usable, #raw")) == ["69.84 TB", "usable, of 363.68 TB raw"]
+}
+
+test "a size that makes no sense is refused, with a reason" {
+  tab = open_tab("/")
+  tab.click(css("#part-25"))
+  for typed in ["", "0", "-4", "big", "1000.01", "1.234"] {
+    tab.type("Size in TB", typed)
+    tab.press("enter")
+    expect tab.is_visible("Use 0.01 to 1000, with up to 2 decimals.")
+    expect tab.texts(css("#usable")) == ["68 TB"]
+  }
+}
+
+test "what's typed goes to its own part when another is picked" {
+  tab = open_tab("/")
+  tab.click(css(".outline .name", text: "Rack 4"))
+  expect tab.value("TB per drive") == ""
+  tab.type("TB per drive", "10")
+  tab.click(css(".outline .name", text: "Rack 1"))
+  expect tab.texts(css(".is-rack > .plate small")) == ["224 TB", "48 TB", "64 TB", "80 TB"]
+  expect tab.texts(css(".outline small"))[..3] == ["272 TB", "224 TB", "64 TB"]
+  expect tab.is_visible("holds 48 copies")
+}
+
+test "a part can be renamed, but not to nothing" {
+  tab = open_tab("/")
+  tab.click(css(".floor .name", text: "Rack 1"))
+  tab.type("Name", " Big one ")
+  tab.press("enter")
+  tab.type("Name", "  ")
+  tab.press("enter")
+  expect tab.value("Name") == "Big one" and tab.has_text(css("#reason"), "Big one outweighs")
+}
+
+test "a third site is built from the top down" {
+  tab = open_tab("/")
+  for button in ["Add site", "Add rack", "Add machine", "Add drive", "Duplicate"] {
+    tab.click(button)
+  }
+
+  expect tab.value("Name") == "node-14"
+  expect tab.texts(css("[data-level=site] small")) == ["80 TB"]
+}
+
+test "removing a rack that's off ends its outage" {
+  tab = open_tab("/")
+  tab.click(css(".floor .name", text: "Rack 4"))
+  tab.click(css("#inspector .power"))
+  expect tab.is_visible("Off: Rack 4")
+  tab.click("Remove")
+  expect tab.count(css("#verdict b, #inspector")) == 0
+  expect tab.texts(css("#usable")) == ["48 TB"]
+}

@@ -1,0 +1,75 @@
+// The equipment as a tree, in which parts are picked and added.
+import icons { Icon }
+import extra/tree_view
+import extra/viewers/trees
+import ../cluster { Level, Part, PartId }
+import ../editing
+import ../model
+import ../space { size_under }
+import ../words
+
+pub view Outline() {
+  live content =
+    trees.from_records(model.equipment.parts, item_for, part => part.parent.map(id => "{id}"))
+  live selected = editing.selected.map(part => "{part.id}")
+  live tree = tree_view.tree(
+    @content,
+    selected: @selected,
+    selects_branches: true,
+    on.select: editing.select(part_id(value)),
+  )
+
+  <section class="panel outline" aria-label="Outline">
+    <header>
+      <h2>"Outline"</h2>
+      <button class="small" on.click={editing.add_inside(none)}>
+        <Icon name={icons.plus}/>"Add site"
+      </button>
+    </header>
+    if model.equipment.parts.is_empty() {
+      <p class="hint">"Begin with a site, and then give it racks and machines."</p>
+    } else {
+      <tree_view.Rows tree={@tree} label="Equipment" class="tree">
+        view row(it) {
+          <tree_view.TreeRow tree={@tree} row={it}><RowText id={it.id}/></tree_view.TreeRow>
+        }
+      </tree_view.Rows>
+    }
+  </section>
+}
+
+view RowText(id: Str) {
+  part = part_for(id) else return
+  stranded = model.room.stranded_in(part.id)
+
+  <span class="line" class.off={model.equipment.path_to(part.id).any(it => it.is_off)}>
+    <LevelIcon level={part.level}/>
+    <span class="name">{part.name}</span>
+    if stranded > 0 {
+      <span class="swatch paint-stranded" data-tip="{words.size(stranded)} stranded"></span>
+    }
+    <small>{words.size(size_under(model.all_drives, part.id))}</small>
+  </span>
+}
+
+pub view LevelIcon(level: Level) {
+  match level {
+    :site => <Icon name={icons.map_pin}/>
+    :rack => <Icon name={icons.server}/>
+    :machine => <Icon name={icons.cpu}/>
+    :drive => <Icon name={icons.hard_drive}/>
+  }
+}
+
+fn item_for(part: Part) -> trees.Item {
+  trees.Item {
+    id: "{part.id}",
+    label: part.name,
+    is_branch: part.level != :drive,
+    starts_open: part.level is :site | :rack,
+  }
+}
+
+fn part_id(row_id: Str) -> PartId? { PartId.of(try row_id.to_int()) }
+
+fn part_for(row_id: Str) -> Part? { model.equipment.get(try part_id(row_id)) }
