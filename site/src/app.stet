@@ -3,10 +3,12 @@ import widgets/toasts
 import widgets/tooltips
 import ./editing
 import ./model
+import ./moving
 import ./views/controls { Controls }
 import ./views/floor { Floor }
 import ./views/inspector { Inspector }
-import ./views/lists { LostList, UnplacedList }
+import ./views/lists { LostList, MovedList, UnplacedList }
+import ./views/move_report { MoveReport }
 import ./views/outline { Outline }
 import ./views/sample { Sample }
 import ./views/summary { Summary }
@@ -35,9 +37,13 @@ view Page() {
         <Floor/>
         if model.damage.count(:lost) > 0 { <LostList/> }
         if not model.unplaced.is_empty() { <UnplacedList/> }
+        if moving.report is some(move) and not move.transfers.is_empty() {
+          <MovedList transfers={move.transfers}/>
+        }
       </div>
       <div class="right">
         <Verdict/>
+        if moving.report is some(move) { <MoveReport move={move}/> }
         <Sample/>
       </div>
     </main>

@@ -4,6 +4,7 @@ import ./drives { drives_of }
 import ./examples { Example }
 import ./outage
 import ./placing
+import ./plan { Plan }
 import ./policy { Policy }
 import ./space { measure }
 
@@ -35,9 +36,11 @@ pub live traced_drives: List<PartId> = if @traced is some(item) {
 
 pub fn trace_item(item: Size?) { @picked_item = item }
 
-pub fn set_policy(next: Policy) { @current = @current.with_policy(next) }
+pub fn revise(take next: Plan) { @current = next }
 
-pub fn set_equipment(take next: Cluster) { @current = @current.with_equipment(next) }
+pub fn set_policy(next: Policy) { revise(@current.with_policy(next)) }
+
+pub fn set_equipment(take next: Cluster) { revise(@current.with_equipment(next)) }
 
 pub fn change_equipment(change: fn(edit Cluster)) {
   var changed = @equipment

@@ -4,6 +4,7 @@ import ./drives { drives_of }
 import ./layout { Layout, Transfer }
 import ./placing
 import ./plan { Plan }
+import ./space { measure }
 
 // Of the copies that are `carried`, the `clashes` arrive in a zone that has their item already.
 // `transfers` has those, and any others that step aside to make room for them.
@@ -14,6 +15,8 @@ pub data Move {
   carried: Int,
   clashes: Int,
   transfers: List<Transfer>,
+  usable_before: Size,
+  usable_after: Size,
 }
 
 // `placed` is the plan's layout. Returns none if the part can't go in that parent.
@@ -44,6 +47,8 @@ pub fn consider(
     carried: placed.copies_under(part),
     clashes: placed.placed_count() - placing.keep(all, current.policy, earlier).placed_count(),
     transfers: placed.transfers_to(settled),
+    usable_before: measure(placed.drives, current.policy.level, current.policy.copies).usable,
+    usable_after: measure(all, current.policy.level, current.policy.copies).usable,
   }
 }
 

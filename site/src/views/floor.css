@@ -35,3 +35,14 @@
 .off { box-shadow: 0 0 0 2px var(--lost) }
 .off .name { color: var(--muted-foreground); text-decoration: line-through }
 .selected { outline: 2px solid var(--stored) }
+
+.sites { user-select: none }
+.is-machine, .is-machine .name, .is-rack > .plate { cursor: grab }
+.plate > :global(svg) { flex: none; margin-inline-end: -2px; color: var(--muted-foreground) }
+/* This keeps tooltips away during a drag. */
+.carrying { cursor: grabbing }
+.carrying > * { pointer-events: none }
+.held { opacity: 0.35 }
+.receptive { outline: 2px dashed var(--stored); outline-offset: 1px }
+.target { outline: 3px solid var(--stored); box-shadow: 0 0 18px var(--stored) }
+h2 .hint { font-weight: 400; letter-spacing: 0 }

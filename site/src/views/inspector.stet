@@ -1,8 +1,9 @@
 // The fields and buttons for the selected part.
 import icons { Icon }
-import ../cluster { Gigabytes, Part }
+import ../cluster { Gigabytes, Level, Part, PartId }
 import ../editing
 import ../model
+import ../moving
 import ../words
 import ./outline { LevelIcon }
 import ./power { PowerSwitch }
@@ -20,6 +21,9 @@ pub view Inspector(part: Part) {
       <label>"Name" <input value={part.name} on.change={editing.rename(part.id, value)}/></label>
       <SizeField part={part}/>
     </div>
+    if part.parent is some(parent) and part.level.above is some(level) {
+      <ParentField part={part} parent={parent} level={level}/>
+    }
     <div class="buttons">
       if part.level.below is some(below) {
         <button class="small primary" on.click={editing.add_inside(part)}>
@@ -37,6 +41,17 @@ pub view Inspector(part: Part) {
       </button>
     </div>
   </section>
+}
+
+view ParentField(part: Part, parent: PartId, level: Level) {
+  <label class="parent">
+    "In {level.name}"
+    <select value={parent} on.change={moving.move_part(part, value)}>
+      for branch in model.equipment.at_level(level) {
+        <option value="{branch.id}">{branch.name}</option>
+      }
+    </select>
+  </label>
 }
 
 // For a branch, this sets all the drives in it at once.

@@ -2,14 +2,17 @@
 import fields
 import extra/data_table
 import ../cluster { PartId }
+import ../layout { Transfer }
 import ../model
 import ../words
 
 data UnplacedRow { item: Int, missing: Int, reason: Text }
 data LostRow { item: Int, drives: Text }
+data MovedRow { item: Int, from: Text, to: Text, drive: PartId }
 
 pub UnplacedRow is fields.Fields
 pub LostRow is fields.Fields
+pub MovedRow is fields.Fields
 
 pub view UnplacedList() {
   live rows = model.unplaced.map(short => {
@@ -17,8 +20,8 @@ pub view UnplacedList() {
   })
 
   live columns = [
-    data_table.column("item", "Item"),
-    data_table.column("missing", "Copies missing"),
+    data_table.column("item", "Item", width: 90),
+    data_table.column("missing", "Copies missing", width: 160),
     data_table.column("reason", "Why", cell_class: "wrap"),
   ]
   live table = data_table.table(@rows, row => "{row.item}", @columns, is_paged: false)
@@ -42,7 +45,7 @@ fn why_unplaced(item: Size) -> Text {
 pub view LostList() {
   live rows = lost_rows()
   live columns = [
-    data_table.column("item", "Item"),
+    data_table.column("item", "Item", width: 90),
     data_table.column("drives", "Its copies were on", cell_class: "wrap"),
   ]
   live table = data_table.table(@rows, row => "{row.item}", @columns, is_paged: false)
@@ -61,6 +64,25 @@ fn lost_rows() -> List<LostRow> {
   }
 
   rows
+}
+
+pub view MovedList(transfers: [Transfer]) {
+  live rows = transfers.map(it => {
+    to = if it.to is some(id) { drive_name(id) } else { "Nowhere: there's no room" }
+    MovedRow { item: it.item + 1, from: drive_name(it.from), to, drive: it.from }
+  })
+
+  live columns = [
+    data_table.column("item", "Item", width: 90),
+    data_table.column("from", "From"),
+    data_table.column("to", "To"),
+  ]
+  live table = data_table.table(@rows, row => "{row.item} {row.drive}", @columns, is_paged: false)
+
+  <section class="panel" id="moved">
+    <h2>"Copies that had to move"</h2>
+    <data_table.Table table={@table} label="Copies that had to move" style.max-height="20rem"/>
+  </section>
 }
 
 // A list can name thousands of drives, so each name is worked out once.

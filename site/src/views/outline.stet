@@ -1,10 +1,12 @@
-// The equipment as a tree, in which parts are picked and added.
+// The equipment as a tree, in which parts are picked, added and moved.
 import icons { Icon }
 import extra/tree_view
+import extra/tree_view/movable
 import extra/viewers/trees
 import ../cluster { Level, Part, PartId }
 import ../editing
 import ../model
+import ../moving
 import ../space { size_under }
 import ../words
 
@@ -29,11 +31,9 @@ pub view Outline() {
     if model.equipment.parts.is_empty() {
       <p class="hint">"Begin with a site, and then give it racks and machines."</p>
     } else {
-      <tree_view.Rows tree={@tree} label="Equipment" class="tree">
-        view row(it) {
-          <tree_view.TreeRow tree={@tree} row={it}><RowText id={it.id}/></tree_view.TreeRow>
-        }
-      </tree_view.Rows>
+      <movable.Movable tree={@tree} label="Equipment" class="tree" on.move={move_row(value)}>
+        view text(row) { <RowText id={row.id}/> }
+      </movable.Movable>
     }
   </section>
 }
@@ -58,6 +58,17 @@ pub view LevelIcon(level: Level) {
     :rack => <Icon name={icons.server}/>
     :machine => <Icon name={icons.cpu}/>
     :drive => <Icon name={icons.hard_drive}/>
+  }
+}
+
+// A machine that's dropped on another machine goes beside it, and likewise at the other levels.
+fn move_row(move: movable.Move) {
+  part = part_for(move.id) else return
+  parent = part_for(move.parent else "")
+  if parent is some(peer) and peer.level == part.level {
+    moving.move_part(part, peer.parent, before: peer.id)
+  } else {
+    moving.move_part(part, parent?.id, before: part_id(move.before else ""))
   }
 }
 

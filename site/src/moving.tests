@@ -1,0 +1,85 @@
+import test_tabs { BrowserTab, css, open_tab }
+
+with test_tabs
+
+// Part 3 is node-01, and 24 is node-05. Racks 1 and 4 are parts 2 and 56.
+fn carry(tab: BrowserTab, machine: Int, rack: Int) {
+  tab.point_at(css("#part-{machine}"), 40, 10)
+  tab.pointer_down()
+  tab.point_at(css("#part-{rack}"), 30, 10)
+  tab.point_at(css("#part-{rack}"), 40, 12)
+}
+
+fn open_wide() -> BrowserTab {
+  tab = open_tab("/")
+  tab.resize(1400, 1000)
+  tab
+}
+
+fn rack_sizes(tab: BrowserTab) -> List<Text> { tab.texts(css(".is-rack > .plate small")) }
+
+// Rack 1 has a copy of every item, so all 10 copies on node-05 clash there.
+test "a drag counts the copies before the drop, and the drop moves just those" {
+  tab = open_wide()
+  carry(tab, 24, 2)
+  expect tab.texts(css(".carried b")) == ["10 copies must move"]
+  expect tab.texts(css(".carried .usable-change")) == ["Usable space: 68 TB → 56 TB"]
+  expect tab.texts(css("#usable")) == ["68 TB"]
+
+  tab.pointer_up()
+  expect tab.texts(css("#last-move b")) == ["10 copies must move"]
+  expect rack_sizes(tab) == ["240 TB", "32 TB", "64 TB", "24 TB"]
+  sources = tab.texts(css("#moved td:nth-child(2)"))
+  expect sources.size == 10 and sources.all(name => name.starts_with("node-05"))
+
+  tab.click(css(".floor .name", text: "node-05"))
+  expect tab.is_visible("holds 0 copies")
+}
+
+test "a drag that's canceled, or dropped where it began, changes nothing" {
+  tab = open_wide()
+  carry(tab, 3, 56)
+  expect tab.count(css(".carried, .target")) == 2
+  tab.press("escape")
+  tab.pointer_up()
+
+  carry(tab, 3, 2)
+  tab.pointer_up()
+  expect tab.count(css(".carried, .target, #last-move")) == 0
+  expect rack_sizes(tab) == ["224 TB", "48 TB", "64 TB", "24 TB"]
+}
+
+test "a machine moves for free when machines are the zones" {
+  tab = open_wide()
+  tab.click(css("[data-level=machine]"))
+  carry(tab, 3, 56)
+  tab.pointer_up()
+  expect tab.texts(css("#last-move b")) == ["No copies need to move"]
+
+  tab.click("Power to Oslo")
+  expect tab.count(css("#last-move")) == 1
+  tab.click("2 copies")
+  expect tab.count(css("#last-move")) == 0
+}
+
+// Racks 2 and 4 are left with 40 TB between them, for one copy of 48 items.
+test "a move by the list of racks reports the copies that it leaves no room for" {
+  tab = open_wide()
+  for machine in ["node-05", "node-06"] {
+    tab.click(css(".floor .name", text: machine))
+    tab.type("In rack", "Rack 1")
+  }
+
+  expect tab.is_visible("There's no room for 8 copies")
+  expect tab.is_visible("8 copies can't be placed")
+}
+
+test "in the outline, a machine goes in a rack and not in a site" {
+  tab = open_wide()
+  tab.drag(css(".outline .name", text: "node-01"), css(".outline .name", text: "Bergen"))
+  expect tab.is_visible("A machine has to go in a rack.")
+  tab.drag(css(".outline .name", text: "node-01"), css(".outline .name", text: "Rack 4"))
+  tab.drag(css(".outline .name", text: "node-02"), css(".outline .name", text: "node-06"))
+  expect rack_sizes(tab) == ["96 TB", "112 TB", "64 TB", "88 TB"]
+  expect tab.texts(css("#usable")) == ["120 TB"]
+}

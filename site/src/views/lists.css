@@ -1,0 +1,1 @@
+section { --background: var(--card); scroll-margin: 14px }

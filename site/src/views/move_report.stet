@@ -1,0 +1,52 @@
+import ../model
+import ../moves { Move }
+import ../words
+
+pub view MoveReport(move: Move) {
+  <section class="panel" aria-label="Last move">
+    <h2>"Last move"</h2>
+    <div id="last-move" class="findings" role="status"><MoveCost move={move}/></div>
+    if not move.transfers.is_empty() { <a href="#moved">"See the copies"</a> }
+  </section>
+}
+
+// The same words describe a move before and after the drop.
+pub view MoveCost(move: Move) {
+  (part, zone) = (words.place(model.equipment, move.part), model.wanted.level.name)
+
+  if move.parent is some(parent) {
+    <p class="hint">"{part} → {model.equipment.name_of(parent)}"</p>
+  }
+
+  if move.clashes == 0 {
+    <p class="finding good">
+      <b>"No copies need to move"</b>
+      <span>
+        "It carries {words.copies(move.carried)}, and none lands in a {zone} that has its item."
+      </span>
+    </p>
+  } else {
+    <p class="finding risky">
+      <b>"{words.copies(move.clashes)} must move"</b>
+      <span>
+        "It carries {move.carried.with_commas()}, and that {zone} already has {move.clashes.with_commas()} of the same items."
+      </span>
+    </p>
+  }
+
+  if move.displaced() > 0 {
+    <p>"To make room, {move.displaced().with_commas()} more must move too."</p>
+  }
+  if move.no_room() > 0 {
+    <p class="finding bad"><b>"There's no room for {words.copies(move.no_room())}"</b></p>
+  }
+
+  <p class="usable-change">
+    if move.usable_after == move.usable_before {
+      "Usable space stays at {words.size(move.usable_after)}."
+    } else {
+      "Usable space: {words.size(move.usable_before)} → "
+      <strong>{words.size(move.usable_after)}</strong>
+    }
+  </p>
+}
