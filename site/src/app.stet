@@ -1,9 +1,11 @@
 import icons { Icon }
+import widgets/shortcuts
 import widgets/toasts
 import widgets/tooltips
 import ./editing
 import ./model
 import ./moving
+import ./saving
 import ./views/controls { Controls }
 import ./views/floor { Floor }
 import ./views/inspector { Inspector }
@@ -12,14 +14,37 @@ import ./views/move_report { MoveReport }
 import ./views/outline { Outline }
 import ./views/sample { Sample }
 import ./views/summary { Summary }
+import ./views/toolbar { Toolbar }
 import ./views/verdict { Verdict }
 
+type Shortcut = undo | redo
+
+const commands: List<shortcuts.Command<Shortcut>> = [
+  shortcuts.Command { id: Shortcut.undo, label: "Undo", keys: "mod+z" },
+  shortcuts.Command { id: Shortcut.redo, label: "Redo", keys: "mod+shift+z" },
+]
+
 view Page() {
-  <div class="page">
+  var listener = shortcuts.Listener()
+
+  <div
+    class="page"
+    on.keydown={
+      shortcut = @listener.press(event, commands) else return
+      match shortcut {
+        :undo => saving.undo_change()
+        :redo => saving.redo_change()
+      }
+    }
+  >
     <header>
       <h1><Icon name={icons.server}/>"Copies Across Racks"</h1>
       <p class="tagline">"How much can you really store once copies must be kept apart?"</p>
+      <Toolbar/>
     </header>
+    if saving.is_unreadable {
+      <p class="alert warning">"Your saved plan couldn't be read, so this is an example."</p>
+    }
     <main>
       <div class="left">
         <Outline/>

@@ -1,20 +1,17 @@
-// The page's state, and all that follows from it.
+// All that follows from the current plan, and the plain ways to change it.
 import ./cluster { Cluster, PartId }
 import ./drives { drives_of }
-import ./examples { Example }
 import ./outage
 import ./placing
-import ./plan { Plan }
 import ./policy { Policy }
+import ./saving
 import ./space { measure }
 
-pub var current = Example.lopsided.plan()
-
-pub live equipment = @current.equipment
-pub live wanted = @current.policy
+pub live equipment = saving.current.equipment
+pub live wanted = saving.current.policy
 pub live all_drives = drives_of(@equipment)
 pub live room = measure(@all_drives, @wanted.level, @wanted.copies)
-live pinned = @current.pinned
+live pinned = saving.current.pinned
 pub live placed = placing.place(@all_drives, @wanted, @pinned)
 pub live unplaced = @placed.unplaced()
 pub live failed = outage.failed_branches(@equipment)
@@ -36,11 +33,9 @@ pub live traced_drives: List<PartId> = if @traced is some(item) {
 
 pub fn trace_item(item: Size?) { @picked_item = item }
 
-pub fn revise(take next: Plan) { @current = next }
+pub fn set_policy(next: Policy) { saving.revise(saving.current.with_policy(next)) }
 
-pub fn set_policy(next: Policy) { revise(@current.with_policy(next)) }
-
-pub fn set_equipment(take next: Cluster) { revise(@current.with_equipment(next)) }
+pub fn set_equipment(take next: Cluster) { saving.revise(saving.current.with_equipment(next)) }
 
 pub fn change_equipment(change: fn(edit Cluster)) {
   var changed = @equipment

@@ -4,6 +4,7 @@ import ./cluster { Part, PartId }
 import ./drives { drives_of }
 import ./model
 import ./moves { Move }
+import ./saving
 
 var latest: Move? = none
 
@@ -11,13 +12,13 @@ var latest: Move? = none
 pub live report: Move? = if @latest is some(move) and is_current(move) { move } else { none }
 
 fn is_current(move: Move) -> Bool {
-  (move.outcome.policy, move.outcome.pinned) == (model.wanted, model.current.pinned)
+  (move.outcome.policy, move.outcome.pinned) == (model.wanted, saving.current.pinned)
     and drives_of(move.outcome.equipment) == model.all_drives
     and model.equipment.get(move.part)?.parent == move.parent
 }
 
 pub fn move_part(part: Part, parent: PartId?, before: PartId? = none) {
-  move = moves.consider(model.current, model.placed, part.id, parent, before: before) else {
+  move = moves.consider(saving.current, model.placed, part.id, parent, before: before) else {
     home = if part.level.above is some(above) { "in a {above.name}" } else { "at the top level" }
     toasts.show("A {part.level.name} has to go {home}.", kind: :warning)
     return
@@ -26,7 +27,7 @@ pub fn move_part(part: Part, parent: PartId?, before: PartId? = none) {
   if parent == part.parent {
     model.set_equipment(move.outcome.equipment)
   } else {
-    model.revise(move.outcome)
+    saving.revise(move.outcome)
     @latest = move
   }
 }

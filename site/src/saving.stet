@@ -1,0 +1,34 @@
+// Keeps the plan in the browser, with a history of its changes.
+import storage
+import extra/undo
+import ./examples { Example }
+import ./plan { Plan }
+
+// Each step is a whole plan, which can be large.
+const max_undo_steps = 200
+
+var history = undo.History<Plan>.new(max_steps: max_undo_steps)
+
+// Undoing past another tab's change would erase it.
+live slot = storage.slot("plan", Example.lopsided.plan(), on.outside_change: @history.clear())
+
+pub live current = @slot.value
+pub live is_unreadable = @slot.is_unreadable
+pub live can_undo = @history.can_undo()
+pub live can_redo = @history.can_redo()
+
+pub fn revise(next: Plan) {
+  if next == @current { return }
+  @history.record(@current)
+  @slot.set(next)
+}
+
+pub fn undo_change() {
+  var restored = copy @current
+  if @history.undo(edit restored) { @slot.set(restored) }
+}
+
+pub fn redo_change() {
+  var restored = copy @current
+  if @history.redo(edit restored) { @slot.set(restored) }
+}

@@ -1,0 +1,71 @@
+import json
+import test_tabs { css, open_tab }
+
+with test_tabs
+
+test "a move and an outage are just the same after a reload" {
+  tab = open_tab("/")
+  tab.click(css(".floor .name", text: "node-05"))
+  tab.type("In rack", "Rack 1")
+  tab.click("Power to Bergen")
+  tab.reload()
+  expect tab.texts(css("#usable")) == ["56 TB"] and tab.is_visible("Off: Bergen")
+  expect tab.attribute(css("#part-25"), "aria-label") == "Drive 1: 0 copies, 0 TB of 4 TB"
+}
+
+test "each change is one step to undo, and a choice that changes nothing is none" {
+  tab = open_tab("/")
+  tab.click("3 copies")
+  expect tab.is_disabled("Undo")
+
+  tab.click(css(".floor .name", text: "node-05"))
+  tab.type("In rack", "Rack 1")
+  tab.click("Remove")
+  tab.click("Undo")
+  expect tab.texts(css("#last-move b")) == ["10 copies must move"]
+  tab.press("ctrl+z")
+  expect tab.texts(css("#usable")) == ["68 TB"] and tab.count(css("#last-move")) == 0
+  expect tab.is_disabled("Undo")
+  tab.click("Redo")
+  expect tab.texts(css("#usable")) == ["56 TB"]
+}
+
+test "Undo can't erase another tab's work" {
+  (first, second) = (open_tab("/"), open_tab("/"))
+  first.click("2 copies")
+  second.click("1 copy")
+  expect first.texts(css("#usable")) == ["360 TB"] and first.is_disabled("Undo")
+}
+
+test "each example opens" {
+  tab = open_tab("/")
+  for at, usable in ["68 TB", "48 TB", "96 TB", "120 TB", "0 TB"] {
+    tab.click("Examples")
+    tab.click(Example.all[at].title)
+    expect tab.texts(css("#usable")) == [usable]
+  }
+
+  expect tab.is_visible("60 copies can't be placed")
+    and tab.is_visible("Your racks will stand here.")
+}
+
+test "a plan is downloaded and opened, and any other file is refused" {
+  tab = open_tab("/")
+  tab.click("Download")
+  expect json.try_decode<Plan>(tab.downloads()[0].text()) == Example.lopsided.plan()
+
+  tab.add_file("notes.json", "application/json", "[1, 2]".bytes)
+  tab.type(css("input[type=file]"), "notes.json")
+  expect tab.is_visible("That file isn't a plan from this page.")
+
+  tab.add_file("even.json", "application/json", json.encode(Example.even.plan()).bytes)
+  tab.type(css("input[type=file]"), "even.json")
+  expect tab.texts(css("#usable")) == ["120 TB"]
+}
+
+test "a saved plan that can't be read gives way to the example, with a warning" {
+  tab = open_tab("/")
+  tab.store(:local, "plan", "nonsense")
+  tab.reload()
+  expect tab.is_visible("Your saved plan couldn't be read, so this is an example.")
+}

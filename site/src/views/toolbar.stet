@@ -1,0 +1,72 @@
+// Undo and redo, the examples, and plans as files.
+import browser
+import icons { Icon }
+import json
+import uploads
+import widgets/menus
+import widgets/toasts
+import ../editing
+import ../examples { Example }
+import ../model
+import ../plan { Plan }
+import ../saving
+
+pub view Toolbar() {
+  <div class="row end" style.--gap="2px">
+    <button
+      class="ghost icon"
+      aria-label="Undo"
+      data-tip="Undo"
+      disabled={not saving.can_undo}
+      on.click={saving.undo_change()}
+    >
+      <Icon name={icons.undo_2}/>
+    </button>
+    <button
+      class="ghost icon"
+      aria-label="Redo"
+      data-tip="Redo"
+      disabled={not saving.can_redo}
+      on.click={saving.redo_change()}
+    >
+      <Icon name={icons.redo_2}/>
+    </button>
+    <uploads.FileButton
+      class="ghost"
+      accept=".json"
+      multiple={false}
+      on.files={for file in value { open_file(file) }}
+    >
+      "Open"
+    </uploads.FileButton>
+    <button class="ghost" on.click={download()}>"Download"</button>
+    <menus.Menu>
+      view label() { "Examples" <Icon name={icons.chevron_down}/> }
+      for example in Example.all {
+        <menus.MenuItem on.click={open_plan(example.plan())}>{example.title}</menus.MenuItem>
+      }
+    </menus.Menu>
+  </div>
+}
+
+fn open_plan(opened: Plan) {
+  if opened == saving.current { return }
+  saving.revise(opened)
+  editing.select(none)
+  model.trace_item(none)
+  toasts.show("Opened. Undo brings back the plan that you had.")
+}
+
+action open_file(file: File) {
+  queue if running
+
+  if await Files.read_text(file) is some(text) and json.try_decode<Plan>(text) is some(opened) {
+    open_plan(opened)
+  } else {
+    toasts.show("That file isn't a plan from this page.", kind: :error)
+  }
+}
+
+fn download() {
+  Files.download(File([json.encode(saving.current)], "copies-across-racks.json"))
+}
