@@ -6,3 +6,5 @@
 
 .breakdown { display: flex; gap: 2px; height: 14px; overflow: hidden; border-radius: 5px; background: var(--muted) }
 .breakdown span { flex-basis: 0; transition: flex-grow 0.3s }
+
+.suggestion { align-self: start; height: auto; background: var(--warning-soft); color: var(--warning); white-space: normal; overflow-wrap: anywhere }

@@ -1,5 +1,8 @@
 // The answer: how much is usable, where the rest goes, and why.
+import icons { Icon }
+import ../advice { best_move }
 import ../model
+import ../moving
 import ../words
 import ./skyline { Skyline }
 
@@ -12,7 +15,7 @@ pub view Summary() {
       </p>
       <Breakdown/>
       <p id="reason">{reason()}</p>
-      if model.room.usable > 0 { <p id="headroom" class="hint">{headroom()}</p> }
+      <Suggestion/>
     </div>
     if model.room.raw() > 0 { <Skyline/> }
   </section>
@@ -37,6 +40,17 @@ view Breakdown() {
   </ul>
 }
 
+view Suggestion() {
+  live found = best_move(model.all_drives, model.wanted)
+
+  if @found is some(it) and model.equipment.get(it.machine) is some(machine) {
+    <button class="small suggestion" on.click={moving.move_part(machine, it.rack)}>
+      <Icon name={icons.lightbulb}/>
+      "Move {machine.name} to {model.equipment.name_of(it.rack)}: +{words.size(it.gain)}"
+    </button>
+  }
+}
+
 fn reason() -> Text {
   (room, level, copies) = (model.room, model.wanted.level, model.wanted.copies)
   if room.zones.is_empty() {
@@ -56,11 +70,4 @@ fn reason() -> Text {
 
   "{culprit} the rest, and a {level.name} may hold only one copy of anything. "
     + "Another {words.size(room.to_balance)} in smaller or new {level.plural} would put it all to use."
-}
-
-fn headroom() -> Text {
-  (safe, zone) = (model.room.safe_to_fill, model.wanted.level.name)
-  if model.wanted.copies == 1 { return "With one copy, nothing that fails can be rebuilt." }
-  if safe == 0 { return "There's no spare {zone} to rebuild in if one fails." }
-  "Store up to {words.size(safe)} to leave room to rebuild after any one {zone} fails."
 }

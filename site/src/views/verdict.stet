@@ -23,6 +23,7 @@ pub view Verdict() {
         <Recovery/>
       }
     </div>
+    if model.room.usable > 0 and model.failed.is_empty() { <p id="headroom">{headroom()}</p> }
   </section>
 }
 
@@ -81,4 +82,11 @@ fn obstacle() -> Text {
   }
 
   "Every {level.name} that could take one is full."
+}
+
+fn headroom() -> Text {
+  (safe, zone) = (model.room.safe_to_fill, model.wanted.level.name)
+  if model.wanted.copies == 1 { return "With one copy, nothing that fails can be rebuilt." }
+  if safe == 0 { return "There's no spare {zone} to rebuild in if one fails." }
+  "Store up to {words.size(safe)} to leave room to rebuild after any one {zone} fails."
 }
