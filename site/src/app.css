@@ -24,6 +24,11 @@ main > div { display: flex; flex-direction: column; gap: 14px }
   .tagline { display: none }
 }
 
+/* The inspector and the verdict float over the foot of a narrow page. */
+@media (width < 1200px) {
+  main.overlaid { padding-bottom: 240px }
+}
+
 @media (width >= 800px) {
   main { grid-template: "middle right" auto "middle left" 1fr / minmax(0, 1fr) 300px }
 }

@@ -45,7 +45,7 @@ view Page() {
     if saving.is_unreadable {
       <p class="alert warning">"Your saved plan couldn't be read, so this is an example."</p>
     }
-    <main>
+    <main class.overlaid={editing.selected is not none or not model.failed.is_empty()}>
       <div class="left">
         <Outline/>
         if editing.selected is some(part) {

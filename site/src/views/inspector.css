@@ -6,3 +6,12 @@ h2 { display: flex; align-items: center; gap: 6px }
 .parent select { flex: 1; min-width: 0 }
 .buttons { display: flex; flex-wrap: wrap; gap: 4px }
 .remove { margin-inline-start: auto; color: var(--destructive) }
+
+@media (width >= 1200px) {
+  .close { display: none }
+}
+
+/* The outline is out of sight here, so a part that's picked on the floor is edited in place. */
+@media (width < 1200px) {
+  .inspector { position: fixed; z-index: 5; inset: auto 8px 8px auto; width: min(380px, 100vw - 16px); box-shadow: 0 8px 32px #0006 }
+}

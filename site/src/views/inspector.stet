@@ -16,6 +16,9 @@ pub view Inspector(part: Part) {
       <h2><LevelIcon level={part.level}/>{part.level.title}</h2>
       <span class="hint">"holds {words.copies(model.placed.copies_under(part.id))}"</span>
       <PowerSwitch part={part}/>
+      <button class="small icon ghost close" aria-label="Close" on.click={editing.select(none)}>
+        <Icon name={icons.x}/>
+      </button>
     </header>
     <div class="pair" key={part.id}>
       <label>"Name" <input value={part.name} on.change={editing.rename(part.id, value)}/></label>
