@@ -37,12 +37,14 @@ test "Undo can't erase another tab's work" {
   expect first.texts(css("#usable")) == ["360 TB"] and first.is_disabled("Undo")
 }
 
-test "each example opens" {
+test "each example opens, with its outline unfolded as far as the machines" {
   tab = open_tab("/")
+  tab.resize(1400, 1000)
   for at, usable in ["68 TB", "48 TB", "96 TB", "120 TB", "0 TB"] {
     tab.click("Examples")
     tab.click(Example.all[at].title)
     expect tab.texts(css("#usable")) == [usable]
+    expect tab.texts(css(".outline .name")) == tab.texts(css(".floor .name"))
   }
 
   expect tab.is_visible("60 copies can't be placed")

@@ -33,6 +33,9 @@ pub view Bay(part: Part) {
       <span class="paint-rebuilt" style.height="{percent(rebuilt * item_gb, part.gb)}%"></span>
       <span class="paint-stored" style.height="{percent(load * item_gb, part.gb)}%"></span>
     </span>
-    <span class="size">"{words.terabytes(part.gb)}T"</span>
+    // A size such as 15.36 leaves no room for its unit.
+    <span class="size">
+      {words.terabytes(part.gb)} if part.gb % 100 == 0 { "T" }
+    </span>
   </button>
 }

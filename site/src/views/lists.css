@@ -1,1 +1,2 @@
-section { --background: var(--card); scroll-margin: 14px }
+section { scroll-margin: 14px }
+section :global(:is(tr, th, td)) { background: var(--card) }

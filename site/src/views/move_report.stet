@@ -20,7 +20,9 @@ pub view MoveCost(move: Move) {
 
   if move.clashes == 0 {
     <p class="finding good">
-      <b>"No copies need to move"</b>
+      <b>
+        if move.transfers.is_empty() { "No copies need to move" } else { "No copies clash" }
+      </b>
       <span>
         "It carries {words.copies(move.carried)}, and none lands in a {zone} that has its item."
       </span>
@@ -35,7 +37,7 @@ pub view MoveCost(move: Move) {
   }
 
   if move.displaced() > 0 {
-    <p>"To make room, {move.displaced().with_commas()} more must move too."</p>
+    <p>"Making room for others moves another {words.copies(move.displaced())}."</p>
   }
   if move.no_room() > 0 {
     <p class="finding bad"><b>"There's no room for {words.copies(move.no_room())}"</b></p>

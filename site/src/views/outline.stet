@@ -11,9 +11,8 @@ import ../space { size_under }
 import ../words
 
 pub view Outline() {
-  live content =
-    trees.from_records(model.equipment.parts, item_for, part => part.parent.map(id => "{id}"))
-  live selected = editing.selected.map(part => "{part.id}")
+  live content = trees.from_records(model.equipment.parts, item_for, parent_row_id)
+  live selected = editing.selected.map(part => row_id(part.level, part.id))
   live tree = tree_view.tree(
     @content,
     selected: @selected,
@@ -74,13 +73,22 @@ fn move_row(move: movable.Move) {
 
 fn item_for(part: Part) -> trees.Item {
   trees.Item {
-    id: "{part.id}",
+    id: row_id(part.level, part.id),
     label: part.name,
     is_branch: part.level != :drive,
     starts_open: part.level is :site | :rack,
   }
 }
 
-fn part_id(row_id: Str) -> PartId? { PartId.of(try row_id.to_int()) }
+// The level is part of a row's id, so that a rack in a newly opened plan isn't left closed by a
+// machine that had the same number in the last one.
+fn row_id(level: Level, id: PartId) -> Text { "{level.name}-{id}" }
 
-fn part_for(row_id: Str) -> Part? { model.equipment.get(try part_id(row_id)) }
+fn parent_row_id(part: Part) -> Text? { row_id(try part.level.above, try part.parent) }
+
+fn part_id(row: Str) -> PartId? {
+  (_, some(number)) = row.cut('-') else return none
+  PartId.of(try number.to_int())
+}
+
+fn part_for(row: Str) -> Part? { model.equipment.get(try part_id(row)) }

@@ -3,7 +3,12 @@ import ../model
 import ../words
 
 pub view Verdict() {
-  <section class="panel" class.under-way={not model.failed.is_empty()} aria-label="Failure drill" tabindex="-1">
+  <section
+    class="panel"
+    class.under-way={not model.failed.is_empty()}
+    aria-label="Failure drill"
+    tabindex="-1"
+  >
     <header>
       <h2>"Failure drill"</h2>
       if not model.failed.is_empty() {
