@@ -23,6 +23,10 @@ pub fn Drive.is_under(self, branch: PartId) -> Bool {
 // The drives come in the order of their ids, so that reordering the outline moves no data.
 pub fn drives_of(equipment: Cluster) -> List<Drive> {
   claim every drive in result { is_as_nested(drive, equipment.parts) }
+  claim every part in equipment.parts {
+    part.level != :drive or result.any(drive => drive.id == part.id)
+  }
+
   claim result.size == equipment.parts.count(part => part.level == :drive)
 
   parts = equipment.parts.filter(part => part.level == :drive)

@@ -111,6 +111,8 @@ pub fn Layout.unplaced(self) -> List<Shortfall> {
     @homes[item].size == @policy.copies or result.any(short => short.item == item)
   }
 
+  claim every at in 1..result.size { result[at - 1].item < result[at].item }
+
   // No copy goes missing without a word.
   claim @placed_count() + result.sum(short => short.missing) == @policy.item_count * @policy.copies
 

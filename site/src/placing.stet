@@ -9,6 +9,8 @@ import ./policy { Policy }
 // Places the sample data. A copy stays on its drive in `earlier` if it can. If room runs out,
 // the first items get all their copies, and the later ones get what's left.
 pub fn place(all: [Drive], wanted: Policy, earlier: [List<PartId>] = []) -> Layout {
+  claim result.drives == all and result.policy == wanted
+
   known = earlier[..min(earlier.size, wanted.item_count)]
   had = known.map(held => Size(min(held.size, wanted.copies)))
   var placer = Placer(restore(keep(all, wanted, known), had))
@@ -113,6 +115,8 @@ fn Placer.make_room(edit self, item: Size) -> Bool {
 // Moves the link's item to `target`, and so on back along the chain. Returns the drive that's
 // freed.
 fn Placer.shift(edit self, links: [Link], at: Size, target: Size) -> Size {
+  claim @placed.drives == old @placed.drives and @placed.policy == old @placed.policy
+
   link = links[at]
   @placed.remove(link.item, link.drive)
   @store(link.item, target)
