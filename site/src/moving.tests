@@ -3,11 +3,11 @@ import test_tabs { BrowserTab, css, open_tab }
 with test_tabs
 
 // Part 3 is node-01, and 24 is node-05. Racks 1 and 4 are parts 2 and 56.
-fn carry(tab: BrowserTab, machine: Int, rack: Int) {
-  tab.point_at(css("#part-{machine}"), 40, 10)
+fn carry(tab: BrowserTab, part: Int, parent: Int) {
+  tab.point_at(css("#part-{part}"), 40, 10)
   tab.pointer_down()
-  tab.point_at(css("#part-{rack}"), 30, 10)
-  tab.point_at(css("#part-{rack}"), 40, 12)
+  tab.point_at(css("#part-{parent}"), 30, 10)
+  tab.point_at(css("#part-{parent}"), 40, 12)
 }
 
 fn open_wide() -> BrowserTab {
@@ -31,9 +31,34 @@ test "a drag counts the copies before the drop, and the drop moves just those" {
   expect rack_sizes(tab) == ["240 TB", "32 TB", "64 TB", "24 TB"]
   sources = tab.texts(css("#moved td:nth-child(2)"))
   expect sources.size == 10 and sources.all(name => name.starts_with("node-05"))
+  expect tab.is_visible("It carries 10, and that rack already has 10 of the same items.")
+
+  // The machines up to node-05 are now all in Rack 1.
+  targets = tab.texts(css("#moved td:nth-child(3)"))
+  expect targets.size == 10 and targets.all(name => name >= "node-06")
 
   tab.click(css(".floor .name", text: "node-05"))
   expect tab.is_visible("holds 0 copies")
+}
+
+test "only the copies that clash leave a machine" {
+  tab = open_wide()
+  carry(tab, 3, 56)
+  tab.pointer_up()
+  expect tab.is_visible("It carries 14, and that rack already has 4 of the same items.")
+  expect tab.texts(css("#last-move b")) == ["4 copies must move"]
+  tab.click(css(".floor .name", text: "node-01"))
+  expect tab.is_visible("holds 10 copies")
+}
+
+// Part 4 is a drive of 16 TB, and part 39 is Bergen.
+test "a drive and a whole rack can be carried too" {
+  tab = open_wide()
+  tab.drag(css("#part-4"), css("#part-24"))
+  expect rack_sizes(tab) == ["208 TB", "64 TB", "64 TB", "24 TB"]
+  carry(tab, 2, 39)
+  tab.pointer_up()
+  expect tab.texts(css(".is-site > .plate small")) == ["64 TB", "296 TB"]
 }
 
 test "a drag that's canceled, or dropped where it began, changes nothing" {

@@ -19,6 +19,10 @@ test "the smallest rack can be rebuilt on the others" {
   tab = open_tab("/")
   tab.click("Power to Rack 4")
   expect tab.texts(css("#verdict b")) == ["Nothing is lost", "There's room to recover"]
+
+  // Its drives hold 3, 3, 3, 3, 1, 1, 1 and 2 copies, each of a different item.
+  expect tab.is_visible("17 copies to rebuild, which is 17 TB.")
+  expect tab.texts(css("#healths li")) == ["31 whole", "17 rebuilt"]
 }
 
 test "a rack stays off when its site comes back" {
