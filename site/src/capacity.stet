@@ -51,16 +51,6 @@ pub proof fn whatever_is_stored_fits(zones: [Size], copies: Copies, amount: Size
   require held.size == zones.size and held.sum() == copies * amount
   require every z in 0..zones.size { held[z] <= zones[z] and held[z] <= amount }
   claim fits(zones, copies, amount)
-
-  holds_at_most(zones, amount, held)
-}
-
-proof fn holds_at_most(zones: [Size], amount: Size, held: [Size]) {
-  require held.size == zones.size
-  require every z in 0..zones.size { held[z] <= zones[z] and held[z] <= amount }
-  claim held.sum() <= zones.sum(room => min(room, amount))
-
-  if zones.size > 0 { holds_at_most(zones[1..], amount, held[1..]) }
 }
 
 proof fn more_fits_no_better(zones: [Size], copies: Copies, amount: Int) {
