@@ -58,6 +58,7 @@ p { margin: 0 }
 .findings { display: flex; flex-direction: column; gap: 6px; overflow-wrap: anywhere }
 .finding { display: grid; gap: 2px; padding: 8px 12px; border-radius: 8px }
 .finding span { color: var(--foreground); font-size: 13px }
+.finding a { white-space: nowrap }
 .good { background: var(--success-soft); color: var(--success) }
 .risky { background: var(--warning-soft); color: var(--warning) }
 .bad { background: var(--destructive-soft); color: var(--destructive) }

@@ -14,7 +14,14 @@ h1 { display: flex; align-items: center; gap: 8px; margin: 0; font-size: 17px }
 h1 :global(svg) { color: var(--stored) }
 .tagline { color: var(--muted-foreground) }
 
-main { display: grid; grid-template: "middle" "right" "left" / minmax(0, 1fr); gap: 14px; align-items: start; padding: 14px }
+main {
+  display: grid;
+  grid-template: "middle" "right" "left" / minmax(0, 1fr);
+  gap: 14px;
+  align-items: start;
+  padding: 14px;
+}
+
 main > div { display: flex; flex-direction: column; gap: 14px }
 .left { grid-area: left }
 .middle { grid-area: middle }

@@ -1,7 +1,14 @@
 .controls { display: flex; flex-wrap: wrap; gap: 10px 16px }
 fieldset { flex: 1 1 180px; display: block; min-width: 0; margin: 0; padding: 0; border: 0 }
 .levels { flex: 3 1 320px }
-legend { margin: 0 0 4px; padding: 0; color: var(--muted-foreground); font-size: 12.5px; font-weight: 500 }
+
+legend {
+  margin: 0 0 4px;
+  padding: 0;
+  color: var(--muted-foreground);
+  font-size: 12.5px;
+  font-weight: 500;
+}
 
 .choices { display: flex; gap: 2px; padding: 3px; border-radius: 11px; background: var(--accent) }
 

@@ -2,10 +2,29 @@
 .inside { display: flex; flex-wrap: wrap; gap: 3px }
 .plate { display: flex; align-items: center; gap: 4px }
 .plate small { flex: none; color: var(--muted-foreground); font-size: 11px }
-.name { display: block; flex: 1; text-align: start; cursor: pointer; width: 0; overflow: hidden; font-weight: 600; text-overflow: ellipsis; white-space: nowrap }
+
+.name {
+  display: block;
+  flex: 1;
+  text-align: start;
+  cursor: pointer;
+  width: 0;
+  overflow: hidden;
+  font-weight: 600;
+  text-overflow: ellipsis;
+  white-space: nowrap;
+}
+
 .hint { padding: 8px; text-align: center }
 
-.is-site { flex: 1 1 auto; min-width: 150px; padding: 4px 6px 8px; border-radius: 10px; background: var(--secondary) }
+.is-site {
+  flex: 1 1 auto;
+  min-width: 150px;
+  padding: 4px 6px 8px;
+  border-radius: 10px;
+  background: var(--secondary);
+}
+
 .is-site > .plate { padding: 0 4px 4px }
 .is-site > .inside { gap: 6px; align-items: start }
 

@@ -13,5 +13,11 @@ h2 { display: flex; align-items: center; gap: 6px }
 
 /* The outline is out of sight here, so a part that's picked on the floor is edited in place. */
 @media (width < 1200px) {
-  .inspector { position: fixed; z-index: 5; inset: auto 8px 8px auto; width: min(380px, 100vw - 16px); box-shadow: 0 8px 32px #0006 }
+  .inspector {
+    position: fixed;
+    z-index: 5;
+    inset: auto 8px 8px auto;
+    width: min(380px, 100vw - 16px);
+    box-shadow: 0 8px 32px #0006;
+  }
 }
