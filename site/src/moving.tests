@@ -36,34 +36,9 @@ test "a drag counts the copies before the drop, and the drop moves just those" {
   // The machines up to node-05 are now all in Rack 1.
   targets = tab.texts(css("#moved td:nth-child(3)"))
   expect targets.size == 10 and targets.all(name => name >= "node-06")
-  expect tab.is_visible("It carries 10, and that rack already has 10 of the same items.")
-
-  // The machines up to node-05 are now all in Rack 1.
-  targets = tab.texts(css("#moved td:nth-child(3)"))
-  expect targets.size == 10 and targets.all(name => name >= "node-06")
 
   tab.click(css(".floor .name", text: "node-05"))
   expect tab.is_visible("holds 0 copies")
-}
-
-test "only the copies that clash leave a machine" {
-  tab = open_wide()
-  carry(tab, 3, 56)
-  tab.pointer_up()
-  expect tab.is_visible("It carries 14, and that rack already has 4 of the same items.")
-  expect tab.texts(css("#last-move b")) == ["4 copies must move"]
-  tab.click(css(".floor .name", text: "node-01"))
-  expect tab.is_visible("holds 10 copies")
-}
-
-// Part 4 is a drive of 16 TB, and part 39 is Bergen.
-test "a drive and a whole rack can be carried too" {
-  tab = open_wide()
-  tab.drag(css("#part-4"), css("#part-24"))
-  expect rack_sizes(tab) == ["208 TB", "64 TB", "64 TB", "24 TB"]
-  carry(tab, 2, 39)
-  tab.pointer_up()
-  expect tab.texts(css(".is-site > .plate small")) == ["64 TB", "296 TB"]
 }
 
 test "only the copies that clash leave a machine" {
@@ -84,6 +59,13 @@ test "a machine can be carried by one of its drives, and a rack by its name" {
   carry(tab, 2, 39)
   tab.pointer_up()
   expect tab.texts(css(".is-site > .plate small")) == ["112 TB", "248 TB"]
+}
+
+test "a single drive moves by the list of machines" {
+  tab = open_wide()
+  tab.click(css("#part-4"))
+  tab.type("In machine", "node-05")
+  expect rack_sizes(tab) == ["208 TB", "64 TB", "64 TB", "24 TB"]
 }
 
 test "a drag that's canceled, or dropped where it began, changes nothing" {

@@ -23,10 +23,6 @@ test "the smallest rack can be rebuilt on the others" {
   // Its drives hold 3, 3, 3, 3, 1, 1, 1 and 2 copies, each of a different item.
   expect tab.is_visible("17 copies to rebuild, which is 17 TB.")
   expect tab.texts(css("#healths li")) == ["31 whole", "17 rebuilt"]
-
-  // Its drives hold 3, 3, 3, 3, 1, 1, 1 and 2 copies, each of a different item.
-  expect tab.is_visible("17 copies to rebuild, which is 17 TB.")
-  expect tab.texts(css("#healths li")) == ["31 whole", "17 rebuilt"]
 }
 
 test "a rack stays off when its site comes back" {

@@ -24,16 +24,6 @@ test "an item isn't split over drives" {
 
   tab.click("Power to Rack 1")
   expect tab.has_text(css("#verdict"), "That's 128 TB with no copy left.")
-
-  tab.click("Power to Rack 1")
-  expect tab.has_text(css("#verdict"), "That's 128 TB with no copy left.")
-}
-
-test "too few zones is given as the reason" {
-  tab = open_tab("/")
-  tab.click(css("[data-level=site]"))
-  expect tab.texts(css("#fit b")) == ["48 copies can't be placed"]
-  expect tab.texts(css("#unplaced td"))[..3] == ["1", "1", "Every site has a copy already"]
 }
 
 test "too few zones is given as the reason" {
