@@ -81,10 +81,29 @@ pub fn Cluster.add(
   name: Str,
   gb: Gigabytes = 0,
 ) -> PartId? {
+  claim never panics
+  claim (result is some(_)) == old (@parts.size < max_parts and is_at_home(level, parent, @parts))
+
   if @parts.size == max_parts or not is_at_home(level, parent, @parts) { return none }
-  id = PartId((@parts.max_by(part => part.id)?.id else 0) + 1)
+  id = @unused_id()
   @parts.push(Part { id, parent, level, name, gb })
   id
+}
+
+// The one after the highest. A plan from a file may have the last id there is, so then it's a gap.
+fn Cluster.unused_id(self) -> PartId {
+  claim never panics
+  claim every part in @parts { part.id != result }
+
+  if PartId.of((@parts.max_by(part => part.id)?.id else 0) + 1) is some(next) { return next }
+
+  ids = @parts.map(part => Int(part.id))
+  for id in 0..max_parts + 1 {
+    if not ids.has(id) { return id }
+  }
+
+  proof pigeonhole(range_list(0, max_parts + 1), id => id, ids)
+  panic("there are more ids than parts")
 }
 
 pub fn Cluster.rename(edit self, id: PartId, name: Str) {

@@ -1,0 +1,101 @@
+import test_tabs { BrowserTab, css, open_tab }
+
+// A file as someone might write it by hand, with two racks that each have a drive.
+const two_racks = """
+  \{"equipment": \{"parts": [
+    \{"id": 1, "parent": null, "level": "site", "name": "Oslo"},
+    \{"id": 2, "parent": 1, "level": "rack", "name": "A"},
+    \{"id": 3, "parent": 2, "level": "machine", "name": "a1"},
+    \{"id": 4, "parent": 3, "level": "drive", "name": "sda", "gb": 4000},
+    \{"id": 5, "parent": 1, "level": "rack", "name": "B"},
+    \{"id": 7, "parent": 6, "level": "drive", "name": "sdb", "gb": 3000},
+    \{"id": 6, "parent": 5, "level": "machine", "name": "b1"}]},
+  "policy": \{"copies": 2, "level": "rack", "item_count": 2, "item_gb": 1000},
+  "pinned": []}
+  """
+
+fn altered(from: Str, to: Str) -> Text {
+  expect two_racks.contains(from)
+  two_racks.replace(from, to)
+}
+
+fn open_file(text: Str) -> BrowserTab {
+  tab = open_tab("/")
+  tab.add_file("plan.json", "application/json", text.bytes)
+  tab.type(css("input[type=file]"), "plan.json")
+  tab
+}
+
+test "a file that's one slip from a plan isn't read" {
+  expect json.try_decode<Plan>(two_racks) is not none
+
+  (from, to) = each(
+    (`"id": 7`, `"id": 4`),
+    (`"id": 7`, `"id": -1`),
+    (`"id": 7`, `"id": 1099511627777`),
+    (`"id": 7, `, ""),
+    (`"parent": 6`, `"parent": 99`),
+    (`"parent": 6`, `"parent": 7`),
+    (`"parent": 6`, `"parent": 5`),
+    (`"parent": 6`, `"parent": null`),
+    (`"parent": null`, `"parent": 2`),
+    (`"site"`, `"region"`),
+    (`"Oslo"`, `null`),
+    (`4000`, `-1`),
+    (`4000`, `1000001`),
+    (`4000`, `4000.5`),
+    (`"copies": 2`, `"copies": 0`),
+    (`"copies": 2`, `"copies": 6`),
+    (`"item_count": 2`, `"item_count": -1`),
+    (`"item_count": 2`, `"item_count": 2001`),
+    (`"item_gb": 1000`, `"item_gb": 0`),
+    (`"item_gb": 1000`, `"item_gb": 1000001`),
+    (`"policy"`, `"polity"`),
+    (`[]`, `[[-1]]`),
+    (`[]`, `[4, 7]`),
+    (`[]}`, `[]`),
+  )
+  expect json.try_decode<Plan>(altered(from, to)) is none
+}
+
+test "a file may have 1,500 parts, and no more" {
+  count = each(1500, 1501)
+  sites = List.filled_by(count - 7, n => `{"id": ` + "{n + 8}" + `, "level": "site", "name": "S"},`)
+  opened = json.try_decode<Plan>(altered(`"parts": [`, `"parts": [` + sites.join("")))
+  expect opened?.equipment.parts.size == if count == 1500 { some(1500) } else { none }
+}
+
+test "a file that's nearly a plan leaves the page as it was" with test_tabs {
+  tab = open_file(altered(`"parent": 6`, `"parent": 5`))
+  expect tab.is_visible("That file isn't a plan from this page.")
+  expect tab.texts(css("#usable")) == ["68 TB"] and tab.is_disabled("Undo")
+}
+
+test "a plan at the edge of what's accepted opens, and can be worked on" with test_tabs {
+  set_time_limit(120s)
+  (from, to, usable, healths) = each(
+    (`"id": 7`, `"id": 1099511627776`, "3 TB", "2 whole"),
+    (`"id": 7`, `"id": 1099511627775`, "3 TB", "2 whole"),
+    (`"id": 7`, `"id": 0`, "3 TB", "2 whole"),
+    (`"Oslo"`, `""`, "3 TB", "2 whole"),
+    (`"b1"`, `"b1", "gb": 9000`, "3 TB", "2 whole"),
+    (`3000`, `0`, "0 TB", "2 short of copies"),
+    (`3000`, `1000000`, "4 TB", "2 whole"),
+    (`"copies": 2`, `"copies": 5`, "0 TB", "2 short of copies"),
+    (`"item_count": 2`, `"item_count": 0`, "3 TB", ""),
+    (`2, "item_gb": 1000`, `2000, "item_gb": 1`, "3 TB", "2,000 whole"),
+    (`"item_gb": 1000`, `"item_gb": 1000000`, "3 TB", "2 never stored"),
+    (`[]`, `[[4, 4, 4, 99, 2], [], [7], [7], [7]]`, "3 TB", "2 whole"),
+  )
+  tab = open_file(altered(from, to))
+  expect tab.texts(css("#usable")) == [usable]
+  expect tab.texts(css("#healths li")).join(", ") == healths
+
+  for button in ["Power to A", "Add site", "Add rack", "Add machine", "Duplicate"] {
+    tab.click(button)
+  }
+
+  tab.type("In rack", "A")
+  tab.reload()
+  expect (tab.count(css(".bay")), tab.count(css(".bay.down"))) == (10, 5)
+}
