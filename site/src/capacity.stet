@@ -12,8 +12,7 @@ fn has_room(zones: [Size], copies: Copies, amount: Int) -> Bool {
 
 // The most data that can be stored with every copy in a different zone.
 pub fn usable(zones: [Size], copies: Copies) -> Size {
-  claim fits(zones, copies, result)
-  claim every more: Int { more <= result or not fits(zones, copies, more) }
+  claim is_most_that_fits(zones, copies, result)
 
   // Nobody is promised more than they bought.
   claim result * copies <= zones.sum()
@@ -30,19 +29,48 @@ pub fn usable(zones: [Size], copies: Copies) -> Size {
 
 // The most data that could get all of its copies back after the loss of any one zone.
 pub fn usable_after_worst_loss(zones: [Size], copies: Copies) -> Size {
-  var rest = zones.sorted()
-  _ = rest.pop()
+  claim is_most_that_survives(zones, copies, result)
+
+  largest = zones.max() else return 0
+  worst = zones.find(largest) else panic("the largest zone isn't among the zones")
+  var rest = zones.list()
+  _ = rest.remove(worst)
   usable(rest, copies)
 }
 
 // How much has to be added outside the largest zone before none of that one is stranded.
 pub fn needed_to_balance(zones: [Size], copies: Copies) -> Size {
+  claim is_least_that_balances(zones, copies, result)
+
   largest = zones.max() else return 0
   max(0, largest * copies - zones.sum())
 }
 
-spec fn fits(zones: [Size], copies: Int, amount: Int) -> Bool {
+pub spec fn fits(zones: [Size], copies: Int, amount: Int) -> Bool {
   zones.sum(room => min(room, amount)) >= copies * amount
+}
+
+pub spec fn is_most_that_fits(zones: [Size], copies: Int, amount: Int) -> Bool {
+  fits(zones, copies, amount)
+    and every more: Int { more <= amount or not fits(zones, copies, more) }
+}
+
+// It fits whichever zone is lost, and there's a zone without which no more does.
+pub spec fn is_most_that_survives(zones: [Size], copies: Int, amount: Int) -> Bool {
+  if zones.is_empty() { return amount == 0 }
+  (every lost in 0..zones.size { fits(zones.without(lost), copies, amount) })
+    and any lost in 0..zones.size { is_most_that_fits(zones.without(lost), copies, amount) }
+}
+
+// Nothing is stranded once the data that fits can fill the largest zone. Adding `extra` does that,
+// however it's shared out, so long as no zone outgrows the largest. Adding any less doesn't.
+pub spec fn is_least_that_balances(zones: [Size], copies: Int, extra: Int) -> Bool {
+  largest = zones.max() else return extra == 0
+  every grown: List<Size> {
+    if grown.sum() >= zones.sum() and every room in grown { room <= largest } {
+      fits(grown, copies, largest) == (grown.sum() >= zones.sum() + extra)
+    }
+  }
 }
 
 // However the copies are shared out, with `held[z]` of them in zone z, the amount `fits`. So no
@@ -51,6 +79,22 @@ pub proof fn whatever_is_stored_fits(zones: [Size], copies: Copies, amount: Size
   require held.size == zones.size and held.sum() == copies * amount
   require every z in 0..zones.size { held[z] <= zones[z] and held[z] <= amount }
   claim fits(zones, copies, amount)
+}
+
+// Fewer than `copies` units are lost to rounding, and more is stranded just when there's an
+// imbalance.
+pub proof fn what_goes_unused(zones: [Size], copies: Copies, amount: Size, extra: Size) {
+  require is_most_that_fits(zones, copies, amount), is_least_that_balances(zones, copies, extra)
+  claim 0 <= zones.sum(room => min(room, amount)) - copies * amount < copies
+  claim (extra > 0) == (zones.sum(room => min(room, amount)) < zones.sum())
+
+  prove not fits(zones, copies, amount + 1)
+
+  sum_le(zones, room => min(room, amount), room => min(room, amount + 1))
+  if zones.max() is some(largest) {
+    prove fits(zones.list(), copies, largest) == (extra == 0)
+    prove (extra == 0) == (largest <= amount)
+  }
 }
 
 proof fn more_fits_no_better(zones: [Size], copies: Copies, amount: Int) {

@@ -82,7 +82,7 @@ pub fn Cluster.add(
   gb: Gigabytes = 0,
 ) -> PartId? {
   claim never panics
-  claim (result is some(_)) == old (@parts.size < max_parts and is_at_home(level, parent, @parts))
+  claim (result is not none) == old (@parts.size < max_parts and is_at_home(level, parent, @parts))
 
   if @parts.size == max_parts or not is_at_home(level, parent, @parts) { return none }
   id = @unused_id()

@@ -8,25 +8,60 @@ import ./policy { Policy }
 pub data Space { zones: Map<PartId, Size>, usable: Size, safe_to_fill: Size, to_balance: Size }
 
 pub fn measure(all: [Drive], level: Level, copies: Copies) -> Space {
+  claim every drive in all { result.zones.has(drive.zone(level)) }
+  claim every zone, gb in result.zones {
+    all.any(drive => drive.zone(level) == zone) and gb == zone_size(all, level, zone)
+  }
+
+  claim capacity.is_most_that_fits(result.zones.values(), copies, result.usable)
+  claim capacity.is_most_that_survives(result.zones.values(), copies, result.safe_to_fill)
+  claim capacity.is_least_that_balances(result.zones.values(), copies, result.to_balance)
+
+  // Every gigabyte is accounted for. All that isn't stranded holds copies, but for rounding.
+  claim result.raw() == all.sum(drive => drive.gb)
+  claim 0 <= result.extra_copies() - (copies - 1) * result.usable < copies
+
+  // Nobody is told to buy drives unless some space is stranded.
+  claim (result.to_balance > 0) == (result.stranded() > 0)
+
   var zones = Map<PartId, Size>()
-  for drive in all { zones.get_or_insert(drive.zone(level), 0) += drive.gb }
+  for drive in all {
+    invariant every zone, _ in zones { all.any(it => it.zone(level) == zone) }
+
+    zones.get_or_insert(drive.zone(level), 0) += drive.gb
+  }
 
   sizes = zones.values()
-  Space {
-    zones,
-    usable: capacity.usable(sizes, copies),
-    safe_to_fill: capacity.usable_after_worst_loss(sizes, copies),
-    to_balance: capacity.needed_to_balance(sizes, copies),
-  }
+  usable = capacity.usable(sizes, copies)
+  to_balance = capacity.needed_to_balance(sizes, copies)
+  proof capacity.what_goes_unused(sizes, copies, usable, to_balance)
+  Space { zones, usable, safe_to_fill: capacity.usable_after_worst_loss(sizes, copies), to_balance }
+}
+
+spec fn zone_size(all: [Drive], level: Level, zone: PartId) -> Int {
+  all.sum(drive => if drive.zone(level) == zone { drive.gb } else { 0 })
 }
 
 pub fn Space.raw(self) -> Int { @zones.values().sum() }
 
-pub fn Space.stranded_in(self, zone: PartId) -> Int { max(0, (@zones.get(zone) else 0) - @usable) }
+// A zone can hold one copy of all that's usable, and the rest of it is stranded.
+pub fn Space.stranded_in(self, zone: PartId) -> Int {
+  claim result == if @zones.get(zone) is some(gb) { gb - min(gb, @usable) } else { 0 }
 
-pub fn Space.stranded(self) -> Int { @zones.keys().sum(zone => @stranded_in(zone)) }
+  max(0, (@zones.get(zone) else 0) - @usable)
+}
 
-pub fn Space.extra_copies(self) -> Int { @raw() - @stranded() - @usable }
+pub fn Space.stranded(self) -> Int {
+  claim result == @raw() - @zones.values().sum(gb => min(gb, @usable))
+
+  @zones.values().sum(gb => max(0, gb - @usable))
+}
+
+pub fn Space.extra_copies(self) -> Int {
+  claim @usable + result + @stranded() == @raw()
+
+  @raw() - @stranded() - @usable
+}
 
 pub fn size_under(all: [Drive], branch: PartId) -> Int {
   all.sum(drive => if drive.is_under(branch) { drive.gb } else { 0 })

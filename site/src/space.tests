@@ -1,5 +1,8 @@
 import ./drives { drives_of }
 import ./examples { Example }
+import ./outage
+import ./placing
+import ./small { Case }
 
 fn lopsided(level: Level, copies: Copies) -> Space {
   measure(drives_of(Example.lopsided.plan().equipment), level, copies)
@@ -21,4 +24,40 @@ test "the same drives strand nothing when only the machines have to differ" {
 test "with fewer zones than copies, everything is stranded" {
   found = lopsided(:site, 3)
   expect (found.usable, found.stranded()) == (0, 360_000)
+}
+
+test "adding what's advised leaves nothing stranded, and adding less doesn't" (case: Case) {
+  var all = drives_of(case.equipment())
+  before = measure(all, case.level, case.copies)
+  if before.stranded() == 0 { return }
+
+  largest = before.zones.values().max() else 0
+  shortage = each(0, 1)
+  var to_buy = before.to_balance - shortage
+  while to_buy > 0 {
+    (id, gb) = (5000 + all.size, min(to_buy, largest))
+    all.push(Drive { id, machine: id, rack: id, site: id, gb })
+    to_buy -= gb
+  }
+
+  expect (measure(all, case.level, case.copies).stranded() == 0) == (shortage == 0)
+}
+
+test "what's safe to store is rebuilt after any one zone fails, and no more is" (case: Case) {
+  all = drives_of(case.equipment())
+  found = measure(all, case.level, case.copies)
+  excess = each(0, 1)
+  if case.copies == 1 or found.safe_to_fill + excess > min(found.usable, 100) { return }
+
+  wanted = Policy { ..case.wanted(), item_count: found.safe_to_fill + excess, item_gb: 1 }
+  placed = placing.place(all, wanted)
+  expect found.zones.all((zone, _) => outage.assess(placed, [zone]).no_room == 0) == (excess == 0)
+}
+
+test "the items that there's room for are all placed, and one more isn't" (case: Case) {
+  all = drives_of(case.equipment())
+  excess = each(0, 1)
+  item_count = items_that_fit(all, case.wanted()) + excess
+  placed = placing.place(all, Policy { ..case.wanted(), item_count })
+  expect placed.unplaced().is_empty() == (excess == 0)
 }

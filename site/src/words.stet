@@ -16,6 +16,11 @@ pub fn size(gb: Int) -> Text {
   if 0 < gb < 1000 { "{gb} GB" } else { "{terabytes(gb)} TB" }
 }
 
+// What has to be bought is rounded up instead, so that the figure is enough.
+pub fn needed_size(gb: Int) -> Text {
+  size(if gb < 1000 { gb } else { gb.round_up(10) })
+}
+
 pub fn copies(count: Int) -> Text { count.with_noun("copy", "copies") }
 
 pub fn items(count: Int) -> Text { count.with_noun("item", "items") }
@@ -37,3 +42,4 @@ pub fn percent(part: Int, whole: Int) -> F64 {
 
 expect [0, 960, 7680, 1050, 2500].map(size) == ["0 TB", "960 GB", "7.68 TB", "1.05 TB", "2.5 TB"]
 expect size(1_234_999) == "1,234.99 TB"
+expect [999, 1001, 1230].map(needed_size) == ["999 GB", "1.01 TB", "1.23 TB"]

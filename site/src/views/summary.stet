@@ -68,6 +68,8 @@ fn reason() -> Text {
     else => "{words.zones(too_big.size, level)} outweigh"
   }
 
+  largest = room.zones.values().max() else 0
   "{culprit} the rest, and a {level.name} may hold only one copy of anything. "
-    + "Another {words.size(room.to_balance)} in smaller or new {level.plural} would put it all to use."
+    + "Another {words.needed_size(room.to_balance)} in smaller or new {level.plural} would put it all to use, "
+    + "if none grows past {words.size(largest)}."
 }

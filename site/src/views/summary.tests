@@ -8,6 +8,7 @@ test "the first screen shows what a lopsided rack strands, and what would mend i
   expect tab.texts(css("#shares li")) == ["68 TB usable", "136 TB extra copies", "156 TB stranded"]
   expect tab.has_text(css("#reason"), "Rack 1 outweighs the rest")
   expect tab.has_text(css("#reason"), "Another 312 TB in")
+  expect tab.has_text(css("#reason"), "if none grows past 224 TB.")
   expect tab.has_text(css("#headroom"), "up to 24 TB")
   expect tab.texts(css(".levels small")) == ["0 TB", "68 TB", "120 TB", "120 TB"]
 }
