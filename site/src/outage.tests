@@ -1,6 +1,8 @@
 import ./capacity { usable }
 import ./drives { drives_of }
+import ./examples { Example }
 import ./policy { Policy }
+import ./reference
 import ./small { Case, Pick }
 
 // Drive n is alone in rack 20 + n. The last of the four items was never stored.
@@ -45,4 +47,41 @@ test "recovery succeeds just when what survives would fit on what's left" (
   surviving = case.item_count - found.count(:lost)
   expect (found.no_room == 0) == (surviving <= usable(case.rooms(working), case.copies))
   expect (found.no_room == 0) == (found.count(:stuck) == 0)
+}
+
+test "no healthy copy moves if the rebuilt ones can be arranged around them" {
+  even = Example.even.plan()
+  placed = placing.place(drives_of(even.equipment), Policy { ..even.policy, item_count: 96 })
+  found = assess(placed, [even.equipment.at_level(:rack)[2].id])
+  expect (found.to_rebuild, found.no_room, found.displaced) == (38, 0, 0)
+}
+
+fn expect_as_modeled(case: Case, failed: [PartId]) {
+  equipment = case.equipment()
+  placed = placing.place(drives_of(equipment), case.wanted())
+  working =
+    placed.drives.filter(it => equipment.path_to(it.id).all(part => not failed.has(part.id)))
+  left = placed.home_ids().map(held => held.filter(id => working.any(drive => drive.id == id)))
+  worths = List.filled_by(left.size, item => {
+    List.filled(if left[item].is_empty() { 0 } else { placed.homes[item].size }, 1)
+  })
+
+  best = reference.best(working, placed.policy, left, worths)
+
+  found = assess(placed, failed)
+  (wanted, healthy) = (worths.sum(it => it.size), left.sum(it => it.size))
+  expect found.to_rebuild == wanted - healthy
+  expect found.no_room == wanted - best.counts.sum()
+  expect found.displaced == healthy - best.stayed
+}
+
+// These are the ids of every site, rack and machine, and of the first few drives.
+type Branch = Int where 1 <= it <= 22
+
+test "the drill's three counts are the model's, whatever fails" (case: Case, failed: [Branch]) {
+  expect_as_modeled(case, failed.map(id => PartId(id)))
+}
+
+test "the drill's three counts are the model's in a crowded cluster" (seed: u32, failed: Branch) {
+  expect_as_modeled(small.crowded(seed), [failed])
 }

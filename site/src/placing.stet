@@ -1,9 +1,10 @@
 // Chooses a drive for each copy. A Layout refuses any choice that breaks a rule, so what's left to
-// get right here is to fill the drives evenly, and to find room whenever there is any.
+// get right here is to fill the drives evenly, and to make room by moving as few copies as it can.
 import random
 import ./cluster { PartId }
 import ./drives { Drive }
 import ./layout { Layout }
+import ./openings { can_place_more }
 import ./policy { Policy }
 
 // Places the sample data. A copy stays on its drive in `earlier` if it can. If room runs out,
@@ -12,10 +13,10 @@ pub fn place(all: [Drive], wanted: Policy, earlier: [List<PartId>] = []) -> Layo
   claim result.drives == all and result.policy == wanted
 
   known = earlier[..min(earlier.size, wanted.item_count)]
-  had = known.map(held => Size(min(held.size, wanted.copies)))
-  var placer = Placer(restore(keep(all, wanted, known), had))
-  for item in 0..wanted.item_count { placer.top_up(item, wanted.copies) }
-  placer.placed
+  var had = List.filled(wanted.item_count, Size(0))
+  for item, held in known { had[item] = min(held.size, wanted.copies) }
+  restored = restore(keep(all, wanted, known), had)
+  restore(restored, List.filled(wanted.item_count, Size(wanted.copies)))
 }
 
 // The copies that can stay where they were. Of two that now share a zone, the first one stays.
@@ -33,33 +34,44 @@ pub fn keep(all: [Drive], wanted: Policy, earlier: [List<PartId>]) -> Layout {
   kept
 }
 
-// Brings each item back up to its target number of copies, as far as any arrangement could.
-pub fn restore(take start: Layout, targets: [Size]) -> Layout {
+// Brings each item up to its target number of copies, as far as any arrangement could, and moves
+// the fewest copies of `start` that it can.
+pub fn restore(start: Layout, targets: [Size]) -> Layout {
   var placer = Placer(start)
 
-  // The free space is used first, so that no copy is disturbed unless that saves another.
-  for item, target in targets { placer.top_up(item, target, may_displace: false) }
-  for item, target in targets { placer.top_up(item, target) }
-  placer.placed
+  // Each round may disturb one more copy for each that it places, so the cheapest ways are used up
+  // first. A chain passes through one zone that lacks its item, and then only those that have it.
+  for budget in 0..=start.policy.copies {
+    for item, target in targets { placer.top_up(item, target, budget) }
+    if not can_place_more(placer.placed, targets) { return placer.placed }
+    placer.dead_ends.clear()
+  }
+
+  panic("there's room that the search didn't find")
 }
 
 // `queue` has the drives that have room, with the emptiest first. `dead_ends` has the zones where a
-// search has failed to make room, which no later search can do either.
+// search of this round has failed to make room, and what it had cost to get there.
 type Placer {
+  start: Layout,
   placed: Layout,
+  zones: Set<PartId>,
   chance: random.Rng,
   queue: List<Turn> = [],
-  dead_ends: Set<PartId> = Set(),
+  dead_ends: Map<PartId, Int> = Map(),
 }
 
 data Turn { drive: Size, fullness: F64 }
 
 // One link in a chain of moves: `item` would leave `drive` to the item of the link `leaves_to`.
-data Link { item: Size, drive: Size, leaves_to: Size? }
+// `cost` is how many more copies the chain has taken from where they started. One that was placed
+// since then is only a plan, and costs nothing to move.
+data Link { item: Size, drive: Size, cost: Int, leaves_to: Size? }
 
-fn Placer.new(take placed: Layout) -> Placer {
-  var placer = Placer { placed, chance: random.new(1) }
-  for drive in 0..placer.placed.drives.size { placer.enqueue(drive) }
+fn Placer.new(start: Layout) -> Placer {
+  zones = Set.of(start.drives.map(drive => drive.zone(start.policy.level)))
+  var placer = Placer { start, placed: start, zones, chance: random.new(1) }
+  for drive in 0..start.drives.size { placer.enqueue(drive) }
   placer
 }
 
@@ -81,35 +93,37 @@ fn Placer.store(edit self, item: Size, drive: Size) {
   @enqueue(drive)
 }
 
-fn Placer.top_up(edit self, item: Size, target: Size, may_displace: Bool = true) {
+fn Placer.top_up(edit self, item: Size, target: Size, budget: Int) {
   while @placed.homes[item].size < target {
-    if @open_drive(item) is some(drive) {
-      @store(item, drive)
-    } else if not may_displace or not @make_room(item) {
-      return
-    }
+    drive = @open_drive(item) else @make_room(item, budget) else return
+    @store(item, drive)
   }
 }
 
-// All the free space is in zones that have the item already. So this looks, breadth first, for the
-// shortest chain of other copies that can each step aside, the last of them into free space.
-fn Placer.make_room(edit self, item: Size) -> Bool {
-  var search = Search { zones: copy @dead_ends, items: Set.of([item]) }
-  search.widen(@placed, item, none)
+// All the free space is in zones that have the item already. So this looks for a chain of other
+// copies that can each step aside, the last of them into free space. Returns the drive that's
+// freed.
+fn Placer.make_room(edit self, item: Size, budget: Int) -> Size? {
+  var search = Search { zones: copy @dead_ends }
+  search.items[item] = 0
+  @widen(edit search, @zones, item, 0, none)
+
+  // The item has just entered every other zone for free, and no chain can beat that.
+  own_zones = Set.of(@placed.homes[item].map(drive => @placed.zone_of(drive)))
 
   var next: Size = 0
   while next < search.links.size {
-    if @open_drive(search.links[next].item) is some(drive) {
-      @store(item, @shift(search.links, next, drive))
-      return true
+    link = search.links[next]
+    if link.cost <= budget and @open_drive(link.item) is some(drive) {
+      return @shift(search.links, next, drive)
     }
 
-    search.widen(@placed, search.links[next].item, next)
+    @widen(edit search, own_zones, link.item, link.cost, next)
     next += 1
   }
 
   @dead_ends = search.zones
-  false
+  none
 }
 
 // Moves the link's item to `target`, and so on back along the chain. Returns the drive that's
@@ -118,30 +132,70 @@ fn Placer.shift(edit self, links: [Link], at: Size, target: Size) -> Size {
   claim @placed.drives == old @placed.drives and @placed.policy == old @placed.policy
 
   link = links[at]
-  @placed.remove(link.item, link.drive)
-  @store(link.item, target)
+  drive = @reclaim(link.item, target)
+  @relocate(link.item, link.drive, drive)
   earlier = link.leaves_to else return link.drive
   @shift(links, earlier, link.drive)
 }
 
-// The zones and the items that a search has reached.
-type Search { zones: Set<PartId>, items: Set<Size>, links: List<Link> = [] }
+fn Placer.relocate(edit self, item: Size, from: Size, to: Size) {
+  @placed.remove(item, from)
+  @store(item, to)
+}
 
-// Adds a link for each copy that could give its place to `item`.
-fn Search.widen(edit self, placed: Layout, item: Size, leaves_to: Size?) {
-  var entered = Set<PartId>()
-  for drive in 0..placed.drives.size {
-    zone = placed.zone_of(drive)
-    if @zones.has(zone) or placed.has_copy_in(item, zone) { continue }
-    @zones.add(zone)
-    entered.add(zone)
+// Returns the drive that the item should use in the zone of `freed`. A copy that's coming back to
+// the zone where it started gets its own drive again, so that it needn't move after all.
+fn Placer.reclaim(edit self, item: Size, freed: Size) -> Size {
+  zone = @start.zone_of(freed)
+  home = @start.homes[item].first_where(drive => @start.zone_of(drive) == zone) else return freed
+  if @placed.has_room(home) { return home }
+
+  for other in 0..@placed.homes.size {
+    if @placed.homes[other].has(home) and not @start.homes[other].has(home) {
+      @relocate(other, home, freed)
+      break
+    }
+  }
+
+  home
+}
+
+// The zones and the items that a search has reached, each with the least that it cost.
+type Search { zones: Map<PartId, Int>, items: Map<Size, Int> = Map(), links: List<Link> = [] }
+
+// Adds a link for each copy in `zones` that could give its place to `item`.
+fn Placer.widen(
+  self,
+  edit search: Search,
+  zones: Set<PartId>,
+  item: Size,
+  cost: Int,
+  leaves_to: Size?,
+) {
+  var entered = Map<PartId, Int>()
+  for zone in zones {
+    if @placed.has_copy_in(item, zone) { continue }
+    on_entry = if @start.has_copy_in(item, zone) { cost - 1 } else { cost }
+    if lower(edit search.zones, zone, on_entry) { entered[zone] = on_entry }
   }
 
   if entered.is_empty() { return }
-  for other, held in placed.homes {
-    if @items.has(other) { continue }
-    drive = held.first_where(it => entered.has(placed.zone_of(it))) else continue
-    @items.add(other)
-    @links.push(Link { item: other, drive, leaves_to })
+  for other, held in @placed.homes {
+    for drive in held {
+      on_entry = entered.get(@placed.zone_of(drive)) else continue
+      on_exit = if @start.homes[other].has(drive) { on_entry + 1 } else { on_entry }
+      if lower(edit search.items, other, on_exit) {
+        search.links.push(Link { item: other, drive, cost: on_exit, leaves_to })
+      }
+    }
   }
+}
+
+// Returns false if the key already has a cost that's as low.
+fn lower<K: Key + Copy>(edit costs: Map<K, Int>, key: K, cost: Int) -> Bool {
+  from key
+
+  if costs.get(key) is some(known) and known <= cost { return false }
+  costs[key] = cost
+  true
 }

@@ -1,5 +1,7 @@
+import random
 import ./capacity { usable }
 import ./drives { drives_of }
+import ./reference
 import ./small { Case }
 
 fn one_drive_in_each_rack(sizes: [Int]) -> List<Drive> {
@@ -47,4 +49,71 @@ test "two copies step aside in turn when one isn't enough" {
 test "drives fill in proportion to their sizes" {
   all = one_drive_in_each_rack([100_000, 200_000, 300_000])
   expect place(all, Policy { copies: 1, item_count: 300 }).loads == [50, 100, 150]
+}
+
+// Drives 2n and 2n + 1 share a rack, and their sizes count items.
+fn two_drives_in_each_rack(sizes: [Int], homes: [List<PartId>]) -> Layout {
+  all = List.filled_by(sizes.size, id => {
+    Drive { id, machine: 20 + id, rack: 40 + id / 2, site: 50, gb: sizes[id] }
+  })
+
+  keep(all, Policy { copies: 5, item_count: homes.size, item_gb: 1 }, homes)
+}
+
+// Each item is in most of a few racks, and only some drives have space left, so chains get long.
+fn packed(edit chance: random.Rng) -> Layout {
+  (rack_count, item_count) = (4 + chance.below(3), 3 + chance.below(6))
+  var homes = List.filled(item_count, List<PartId>()), sizes = List<Int>()
+  for edit held in homes {
+    for rack in 0..rack_count {
+      if chance.below(4) > 0 { held.push(2 * rack + chance.below(2)) }
+    }
+  }
+
+  for id in 0..2 * rack_count {
+    sizes.push(homes.count(held => held.has(id)) + if id < 4 { chance.below(2) } else { 0 })
+  }
+
+  two_drives_in_each_rack(sizes, homes)
+}
+
+fn expect_restored_as_modeled(start: Layout, targets: [Size]) {
+  worths = targets.map(target => List.filled(target, 1))
+  best = reference.best(start.drives, start.policy, start.home_ids(), worths)
+
+  restored = restore(start, targets)
+  expect restored.placed_count() == best.counts.sum()
+  expect start.transfers_to(restored).size == start.placed_count() - best.stayed
+}
+
+test "restoring places as many copies as the model, and moves as few" (seed: u32) {
+  var chance = random.new(seed), targets = List<Size>()
+  start = packed(edit chance)
+  for held in start.homes { targets.push(min(5, held.size + chance.below(2))) }
+  expect_restored_as_modeled(start, targets)
+}
+
+// The test above takes a long search to reach each of the next three cases.
+test "a copy that stepped aside goes back when that saves a move" {
+  start = two_drives_in_each_rack(
+    [3, 4, 2, 4, 3, 3, 2, 3],
+    [[1, 4, 6], [1, 3, 7], [5, 6], [0, 2, 4, 7], [1, 3, 5, 7], [0, 3, 4], [3, 5]],
+  )
+  expect_restored_as_modeled(start, [4, 4, 2, 5, 5, 4, 2])
+}
+
+test "a copy that goes back gets its own drive again" {
+  start = two_drives_in_each_rack(
+    [4, 3, 6, 2, 2, 1, 4, 2, 1, 4],
+    [[1, 3, 9], [0, 2, 7, 9], [1, 2, 6, 9], [0, 2, 4, 6], [0, 2, 7, 9], [2, 5, 6, 8], [4, 6]],
+  )
+  expect_restored_as_modeled(start, [3, 5, 4, 5, 4, 4, 3])
+}
+
+test "three copies step aside in turn when two aren't enough" {
+  start = two_drives_in_each_rack(
+    [6, 1, 5, 3, 2, 2, 3, 3, 3, 2],
+    [[0, 6], [0, 3, 4, 7], [0, 3, 5, 6, 9], [1, 2, 4, 7, 8], [2, 9], [0, 2, 6, 8], [0, 2, 5, 7, 8]],
+  )
+  expect_restored_as_modeled(start, [2, 4, 5, 5, 3, 5, 5])
 }

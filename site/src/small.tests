@@ -1,7 +1,8 @@
 // Small, crowded clusters for generated tests, in which zones often fill up and copies often clash.
-import ./capacity { Copies }
+import random
+import ./capacity { Copies, usable }
 import ./cluster { Cluster, Level, PartId }
-import ./drives { Drive }
+import ./drives { Drive, drives_of }
 import ./policy { Policy }
 
 pub type Pick = Int where 0 <= it <= 7
@@ -9,6 +10,19 @@ type Few = Int where 0 <= it <= 16
 
 // Each drive is a machine's number and a size, and each item takes 2 of that size.
 pub data Case { sizes: List<(Pick, Few)>, copies: Copies, level: Level, item_count: Few }
+
+// A generated Case is seldom near its limit. In this one, the sample about fills the drives.
+pub fn crowded(seed: u32) -> Case {
+  var chance = random.new(seed), sizes = List<(Pick, Few)>()
+  for _ in 0..6 + chance.below(8) {
+    sizes.push((Pick(chance.below(8)), Few(2 + chance.below(8))))
+  }
+
+  (copies, level) = (Copies(2 + chance.below(3)), Level.all[chance.below(4)])
+  empty = Case { sizes, copies, level, item_count: 0 }
+  limit = usable(empty.rooms(drives_of(empty.equipment())), copies)
+  Case { ..empty, item_count: (Int(limit) - 3 + chance.below(7)).clamp(1, 16) }
+}
 
 // There are always three sites, five racks and eight machines.
 pub fn Case.equipment(self) -> Cluster {

@@ -1,4 +1,7 @@
+import json
 import test_tabs { css, open_tab }
+import ../plan { Plan }
+import ../small { Case }
 
 with test_tabs
 
@@ -50,4 +53,31 @@ test "the floor shows each branch's size and each drive's contents" {
   expect tab.attribute(css("#part-25 .paint-stored"), "style") == "height: 75%;"
   expect tab.attribute(css("#part-25 .paint-rebuilt"), "style") == "height: 25%;"
   expect tab.attribute(css("#part-25 .paint-stranded"), "style") == "height: 0%;"
+}
+
+test "no healthy copy is said to move when the rebuilt ones fit around them" {
+  tab = open_tab("/")
+  tab.click("Examples")
+  tab.click("Five even racks")
+  tab.type("Items", "96")
+  tab.press("enter")
+  tab.click("Power to Rack 3")
+  expect tab.texts(css("#verdict span, #verdict .hint"))
+    == ["Off: Rack 3", "38 copies to rebuild, which is 38 TB."]
+}
+
+// Parts 17 to 20 are the drives of racks 0 to 3. The only free space is in rack 1, which has the
+// first item already, so the second item has to go there and leave its place to the first.
+test "a healthy copy that has to move is counted" {
+  case = Case { sizes: [(0, 2), (1, 4), (2, 2), (3, 2)], copies: 2, level: :rack, item_count: 2 }
+  tight = Plan { equipment: case.equipment(), policy: case.wanted(), pinned: [[17, 18], [19, 20]] }
+
+  tab = open_tab("/")
+  tab.store(:local, "plan", json.encode(tight))
+  tab.click("Power to rack 0")
+  expect tab.texts(css("#verdict span, #verdict .hint")) == [
+    "Off: rack 0",
+    "1 copy to rebuild, which is 2 GB.",
+    "To make room, 1 copy on working drives must move too.",
+  ]
 }
