@@ -1,3 +1,4 @@
+import ./capacity { Copies }
 import ./small { Case, Pick, machine_id, rack_id }
 
 fn layout_of(current: Plan) -> Layout {
@@ -43,4 +44,26 @@ test "what was counted is what happens, move after move" (case: Case, steps: [(P
 test "a machine can't go in another machine" (case: Case) {
   start = Plan { equipment: case.equipment(), policy: case.wanted() }
   expect consider(start, layout_of(start), machine_id(0), machine_id(1)) is none
+}
+
+// Machine n is alone in rack n, with two drives that hold `rooms[n]` items between them.
+fn racks_of(rooms: [Int], copies: Copies, item_count: Int) -> Plan {
+  sizes = List.filled_by(rooms.size, n => (Pick(n), small.Few(2 * (rooms[n] / 2))))
+    + List.filled_by(rooms.size, n => (Pick(n), small.Few(2 * rooms[n].ceil_div(2))))
+  case = Case { sizes, copies, level: :rack, item_count }
+  Plan { equipment: case.equipment(), policy: case.wanted() }
+}
+
+test "after a move that leaves too little room, the first items have all their copies" {
+  start = racks_of([13, 10, 6, 4], 3, 10)
+  move = consider(start, layout_of(start), machine_id(1), rack_id(0)) else panic("refused")
+  expect layout_of(move.outcome).homes.map(held => held.size) == [3, 3, 3, 3, 2, 2, 1, 1, 1, 1]
+  expect (move.clashes, move.no_room()) == (10, 10)
+}
+
+test "no item gives up its last copy to make an earlier one whole" {
+  var start = racks_of([2, 2], 2, 3)
+  expect start.equipment.move(machine_id(1), rack_id(0))
+  move = consider(start, layout_of(start), machine_id(1), rack_id(1)) else panic("refused")
+  expect layout_of(move.outcome).homes.map(held => held.size) == [2, 1, 1]
 }

@@ -1,4 +1,7 @@
+import json
 import test_tabs { BrowserTab, css, open_tab }
+import ./plan { Plan }
+import ./small { Case }
 
 with test_tabs
 
@@ -114,4 +117,27 @@ test "in the outline, a machine goes in a rack and not in a site" {
   tab.drag(css(".outline .name", text: "node-02"), css(".outline .name", text: "node-06"))
   expect rack_sizes(tab) == ["96 TB", "112 TB", "64 TB", "88 TB"]
   expect tab.texts(css("#usable")) == ["120 TB"]
+}
+
+// The racks hold 13, 10, 6 and 4 items, and machine 1 is the whole of the second.
+test "after a move that leaves too little room, as many items are whole as there's room for" {
+  case = Case {
+    sizes: [(0, 16), (0, 10), (1, 16), (1, 4), (2, 12), (3, 8)],
+    copies: 3,
+    level: :rack,
+    item_count: 10,
+  }
+
+  tab = open_wide()
+  tab.store(:local, "plan", json.encode(Plan {
+    equipment: case.equipment(),
+    policy: case.wanted(),
+  }))
+
+  tab.click(css(".floor .name", text: "machine 1"))
+  tab.type("In rack", "rack 0")
+  expect tab.has_text(css("#fit"), "There's room for 4 items.")
+  expect tab.texts(css("#healths li")) == ["4 whole", "6 short of copies"]
+  expect tab.texts(css("#last-move b")) == ["10 copies must move", "There's no room for 10 copies"]
+  expect tab.is_visible("Making room for others moves another 4 copies.")
 }

@@ -1,22 +1,21 @@
 // Chooses a drive for each copy. A Layout refuses any choice that breaks a rule, so what's left to
 // get right here is to fill the drives evenly, and to make room by moving as few copies as it can.
 import random
+import ./capacity { max_copies }
 import ./cluster { PartId }
 import ./drives { Drive }
 import ./layout { Layout }
 import ./openings { can_place_more }
 import ./policy { Policy }
+import ./shares { share_out }
 
-// Places the sample data. A copy stays on its drive in `earlier` if it can. If room runs out,
-// the first items get all their copies, and the later ones get what's left.
+// Places the sample data. A copy stays on its drive in `earlier` if it can. If room runs out, the
+// first items get all their copies and the later ones get what's left, but none loses its last.
 pub fn place(all: [Drive], wanted: Policy, earlier: [List<PartId>] = []) -> Layout {
   claim result.drives == all and result.policy == wanted
 
-  known = earlier[..min(earlier.size, wanted.item_count)]
-  var had = List.filled(wanted.item_count, Size(0))
-  for item, held in known { had[item] = min(held.size, wanted.copies) }
-  restored = restore(keep(all, wanted, known), had)
-  restore(restored, List.filled(wanted.item_count, Size(wanted.copies)))
+  kept = keep(all, wanted, earlier[..min(earlier.size, wanted.item_count)])
+  restore(kept, share_out(kept))
 }
 
 // The copies that can stay where they were. Of two that now share a zone, the first one stays.
@@ -35,14 +34,14 @@ pub fn keep(all: [Drive], wanted: Policy, earlier: [List<PartId>]) -> Layout {
 }
 
 // Brings each item up to its target number of copies, as far as any arrangement could, and moves
-// the fewest copies of `start` that it can.
+// the fewest copies of `start` that it can. An item that's over its target gives way to the others.
 pub fn restore(start: Layout, targets: [Size]) -> Layout {
-  var placer = Placer(start)
+  var placer = Placer(start, targets)
 
   // Each round may disturb one more copy for each that it places, so the cheapest ways are used up
   // first. A chain passes through one zone that lacks its item, and then only those that have it.
   for budget in 0..=start.policy.copies {
-    for item, target in targets { placer.top_up(item, target, budget) }
+    for item in 0..targets.size { placer.top_up(item, budget) }
     if not can_place_more(placer.placed, targets) { return placer.placed }
     placer.dead_ends.clear()
   }
@@ -55,6 +54,7 @@ pub fn restore(start: Layout, targets: [Size]) -> Layout {
 type Placer {
   start: Layout,
   placed: Layout,
+  targets: List<Size>,
   zones: Set<PartId>,
   chance: random.Rng,
   queue: List<Turn> = [],
@@ -68,9 +68,9 @@ data Turn { drive: Size, fullness: F64 }
 // since then is only a plan, and costs nothing to move.
 data Link { item: Size, drive: Size, cost: Int, leaves_to: Size? }
 
-fn Placer.new(start: Layout) -> Placer {
+fn Placer.new(start: Layout, targets: [Size]) -> Placer {
   zones = Set.of(start.drives.map(drive => drive.zone(start.policy.level)))
-  var placer = Placer { start, placed: start, zones, chance: random.new(1) }
+  var placer = Placer { start, placed: start, targets, zones, chance: random.new(1) }
   for drive in 0..start.drives.size { placer.enqueue(drive) }
   placer
 }
@@ -93,18 +93,18 @@ fn Placer.store(edit self, item: Size, drive: Size) {
   @enqueue(drive)
 }
 
-fn Placer.top_up(edit self, item: Size, target: Size, budget: Int) {
-  while @placed.homes[item].size < target {
+fn Placer.top_up(edit self, item: Size, budget: Int) {
+  while @placed.homes[item].size < @targets[item] {
     drive = @open_drive(item) else @make_room(item, budget) else return
     @store(item, drive)
   }
 }
 
 // All the free space is in zones that have the item already. So this looks for a chain of other
-// copies that can each step aside, the last of them into free space. Returns the drive that's
-// freed.
+// copies that can each step aside. The last goes into free space, or is dropped if it's one too
+// many. Returns the drive that's freed.
 fn Placer.make_room(edit self, item: Size, budget: Int) -> Size? {
-  var search = Search { zones: copy @dead_ends }
+  var search = Search { zones: copy @dead_ends, items: List.filled(@targets.size, unreached) }
   search.items[item] = 0
   @widen(edit search, @zones, item, 0, none)
 
@@ -114,9 +114,7 @@ fn Placer.make_room(edit self, item: Size, budget: Int) -> Size? {
   var next: Size = 0
   while next < search.links.size {
     link = search.links[next]
-    if link.cost <= budget and @open_drive(link.item) is some(drive) {
-      return @shift(search.links, next, drive)
-    }
+    if link.cost <= budget and @vacate(link.item, link.drive) { return @shift(search.links, next) }
 
     @widen(edit search, own_zones, link.item, link.cost, next)
     next += 1
@@ -126,16 +124,30 @@ fn Placer.make_room(edit self, item: Size, budget: Int) -> Size? {
   none
 }
 
-// Moves the link's item to `target`, and so on back along the chain. Returns the drive that's
-// freed.
-fn Placer.shift(edit self, links: [Link], at: Size, target: Size) -> Size {
-  claim @placed.drives == old @placed.drives and @placed.policy == old @placed.policy
+// Takes the item's copy off the drive, if that can be done without disturbing another.
+fn Placer.vacate(edit self, item: Size, drive: Size) -> Bool {
+  if @placed.homes[item].size > @targets[item] {
+    @placed.remove(item, drive)
+  } else {
+    target = @open_drive(item) else return false
+    @relocate(item, drive, target)
+  }
 
-  link = links[at]
-  drive = @reclaim(link.item, target)
-  @relocate(link.item, link.drive, drive)
-  earlier = link.leaves_to else return link.drive
-  @shift(links, earlier, link.drive)
+  true
+}
+
+// The link's item has left its drive, so each one before it in the chain moves up. Returns the
+// drive that's freed.
+fn Placer.shift(edit self, links: [Link], last: Size) -> Size {
+  var vacated = links[last]
+  while vacated.leaves_to is some(at) {
+    link = links[at]
+    drive = @reclaim(link.item, vacated.drive)
+    @relocate(link.item, link.drive, drive)
+    vacated = link
+  }
+
+  vacated.drive
 }
 
 fn Placer.relocate(edit self, item: Size, from: Size, to: Size) {
@@ -160,8 +172,11 @@ fn Placer.reclaim(edit self, item: Size, freed: Size) -> Size {
   home
 }
 
+// This is more than any round allows.
+const unreached = max_copies + 1
+
 // The zones and the items that a search has reached, each with the least that it cost.
-type Search { zones: Map<PartId, Int>, items: Map<Size, Int> = Map(), links: List<Link> = [] }
+type Search { zones: Map<PartId, Int>, items: List<Int>, links: List<Link> = [] }
 
 // Adds a link for each copy in `zones` that could give its place to `item`.
 fn Placer.widen(
@@ -176,7 +191,9 @@ fn Placer.widen(
   for zone in zones {
     if @placed.has_copy_in(item, zone) { continue }
     on_entry = if @start.has_copy_in(item, zone) { cost - 1 } else { cost }
-    if lower(edit search.zones, zone, on_entry) { entered[zone] = on_entry }
+    if on_entry >= (search.zones.get(zone) else unreached) { continue }
+    search.zones[zone] = on_entry
+    entered[zone] = on_entry
   }
 
   if entered.is_empty() { return }
@@ -184,18 +201,9 @@ fn Placer.widen(
     for drive in held {
       on_entry = entered.get(@placed.zone_of(drive)) else continue
       on_exit = if @start.homes[other].has(drive) { on_entry + 1 } else { on_entry }
-      if lower(edit search.items, other, on_exit) {
-        search.links.push(Link { item: other, drive, cost: on_exit, leaves_to })
-      }
+      if on_exit >= search.items[other] { continue }
+      search.items[other] = on_exit
+      search.links.push(Link { item: other, drive, cost: on_exit, leaves_to })
     }
   }
-}
-
-// Returns false if the key already has a cost that's as low.
-fn lower<K: Key + Copy>(edit costs: Map<K, Int>, key: K, cost: Int) -> Bool {
-  from key
-
-  if costs.get(key) is some(known) and known <= cost { return false }
-  costs[key] = cost
-  true
 }

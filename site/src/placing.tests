@@ -117,3 +117,18 @@ test "three copies step aside in turn when two aren't enough" {
   )
   expect_restored_as_modeled(start, [2, 4, 5, 5, 3, 5, 5])
 }
+
+test "from any arrangement, the first items get their copies, by the fewest moves" (seed: u32) {
+  case = small.crowded(seed)
+  var chance = random.new(seed), start = Layout(drives_of(case.equipment()), case.wanted())
+  for _ in 0..chance.below(4 * case.item_count * case.copies) {
+    _ = start.add(chance.below(case.item_count), chance.below(start.drives.size))
+  }
+
+  earlier = start.home_ids()
+  best = reference.best_in_order(start.drives, start.policy, earlier)
+  placed = place(start.drives, start.policy, earlier)
+  expect placed.homes.map(held => Int(held.size)) == best.counts
+  expect start.transfers_to(placed).size == start.placed_count() - best.stayed
+  expect place(start.drives, start.policy, placed.home_ids()) == placed
+}

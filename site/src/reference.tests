@@ -42,6 +42,17 @@ pub fn best(all: [Drive], wanted: Policy, earlier: [List<PartId>], worths: [List
   }
 }
 
+// An item's last copy outweighs all else, and after that an earlier item's outweighs a later one's.
+pub fn best_in_order(all: [Drive], wanted: Policy, earlier: [List<PartId>]) -> Best {
+  count = wanted.item_count
+  var worths = List.filled_by(count, item => List.filled(wanted.copies, Int(count - item)))
+  for item, held in earlier {
+    if not held.is_empty() { worths[item][0] = 1000 * count }
+  }
+
+  best(all, wanted, earlier, worths)
+}
+
 data Pipe { from: Size, to: Size, room: Int, cost: Int }
 
 // The pipes come in pairs, of which the second undoes the first.

@@ -6,7 +6,7 @@ import ./drives { Drive, drives_of }
 import ./policy { Policy }
 
 pub type Pick = Int where 0 <= it <= 7
-type Few = Int where 0 <= it <= 16
+pub type Few = Int where 0 <= it <= 16
 
 // Each drive is a machine's number and a size, and each item takes 2 of that size.
 pub data Case { sizes: List<(Pick, Few)>, copies: Copies, level: Level, item_count: Few }

@@ -67,8 +67,11 @@ pub fn size_under(all: [Drive], branch: PartId) -> Int {
   all.sum(drive => if drive.is_under(branch) { drive.gb } else { 0 })
 }
 
-// How many items can get all their copies. An item isn't split, so a drive's odd end goes unused.
-pub fn items_that_fit(all: [Drive], wanted: Policy) -> Size {
-  trimmed = all.map(drive => Drive { ..drive, gb: drive.gb - drive.gb % wanted.item_gb })
-  measure(trimmed, wanted.level, wanted.copies).usable / wanted.item_gb
+// The sizes count whole items. An item isn't split, so a drive's odd end goes unused.
+pub fn measure_in_items(all: [Drive], wanted: Policy) -> Space {
+  scaled = all.map(drive => Drive { ..drive, gb: drive.gb / wanted.item_gb })
+  measure(scaled, wanted.level, wanted.copies)
 }
+
+// How many items can get all their copies.
+pub fn items_that_fit(all: [Drive], wanted: Policy) -> Size { measure_in_items(all, wanted).usable }
