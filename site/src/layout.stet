@@ -22,16 +22,42 @@ pub type Layout {
   claim every drive in 0..@drives.size { @loads[drive] == copies_on(drive, @homes) }
   claim every drive in 0..@drives.size { @loads[drive] * @policy.item_gb <= @drives[drive].gb }
 
-spec fn are_apart(held: [Size], all: [Drive], wanted: Policy) -> Bool {
+pub spec fn are_apart(held: [Size], all: [Drive], wanted: Policy) -> Bool {
   every later in 0..held.size {
     every earlier in 0..later {
-      all.get(held[earlier])?.zone(wanted.level) != all.get(held[later])?.zone(wanted.level)
+      zone_at(all, held[earlier], wanted) != zone_at(all, held[later], wanted)
     }
   }
 }
 
-spec fn copies_on(drive: Int, homes: [List<Size>]) -> Int {
+pub spec fn zone_at(all: [Drive], drive: Size, wanted: Policy) -> PartId? {
+  all.get(drive)?.zone(wanted.level)
+}
+
+pub spec fn copies_on(drive: Int, homes: [List<Size>]) -> Int {
   homes.sum(held => held.count(home => home == drive))
+}
+
+// If each of some copies shares its zone with one of the `others`, there are as many of those.
+pub proof fn no_more_copies_than_zones(
+  held: [Size],
+  all: [Drive],
+  others: [Size],
+  other_drives: [Drive],
+  wanted: Policy,
+) {
+  require are_apart(held, all, wanted)
+  require every drive in held {
+    any other in others {
+      zone_at(other_drives, other, wanted) == zone_at(all, drive, wanted)
+    }
+  }
+
+  claim held.size <= others.size
+
+  zones = others.map(other => zone_at(other_drives, other, wanted))
+  prove every drive in held { zones.has(zone_at(all, drive, wanted)) }
+  pigeonhole(held, drive => zone_at(all, drive, wanted), zones)
 }
 
 // Nothing is placed yet.

@@ -1,9 +1,50 @@
 // Decides whether any rearrangement would place more copies. The search for one is in placing.
 import ./cluster { PartId }
-import ./layout { Layout }
+import ./layout { Layout, copies_on, zone_at }
+
+part proofs/openings
+
+// How many copies the items are short of their targets.
+pub spec fn lacking(homes: [List<Size>], targets: [Size]) -> Int {
+  held = homes.last() else return 0
+  item = homes.size - 1
+  lacking(homes[..item], targets) + max(0, (targets.get(item) else 0) - held.size)
+}
+
+// No arrangement on the same drives that keeps the rules comes closer to the targets.
+pub spec fn is_unbeatable(placed: Layout, targets: [Size]) -> Bool {
+  every other: Layout {
+    if other.drives == placed.drives and other.policy == placed.policy {
+      lacking(other.homes, targets) >= lacking(placed.homes, targets)
+    }
+  }
+}
+
+pub spec fn is_fullest(placed: Layout) -> Bool {
+  every other: Layout {
+    if other.drives == placed.drives and other.policy == placed.policy {
+      other.homes.sum(held => held.size) <= placed.homes.sum(held => held.size)
+    }
+  }
+}
+
+// Each drive is full, or is in a zone that has the item already.
+pub spec fn has_nowhere_to_go(placed: Layout, held: [Size]) -> Bool {
+  every at, drive in placed.drives {
+    (copies_on(at, placed.homes) + 1) * placed.policy.item_gb > drive.gb or any home in held {
+      zone_at(placed.drives, home, placed.policy) == drive.zone(placed.policy.level)
+    }
+  }
+}
 
 // Whether the items could be brought any closer to their target numbers of copies.
 pub fn can_place_more(placed: Layout, targets: [Size]) -> Bool {
+  require targets.size == placed.homes.size
+  claim result or is_unbeatable(placed, targets)
+  claim result or every item, held in placed.homes {
+    held.size >= targets[item] or has_nowhere_to_go(placed, held)
+  }
+
   // A zone is open if it has room, or has a copy that's spare or could go to another open zone.
   var open = Set<PartId>()
   for drive in 0..placed.drives.size {
@@ -11,14 +52,29 @@ pub fn can_place_more(placed: Layout, targets: [Size]) -> Bool {
   }
 
   loop {
+    invariant has_all_the_room(placed, open)
+
     known = copy open
     for item, held in placed.homes {
+      invariant every zone in known { open.has(zone) }
+      invariant every done in 0..item { is_settled(placed, done, targets[done], known, open) }
+
       is_spare = held.size > targets[item]
       if not is_spare and known.all(zone => placed.has_copy_in(item, zone)) { continue }
       if held.size < targets[item] { return true }
-      for drive in held { open.add(placed.zone_of(drive)) }
+      open_zones(edit open, placed, held)
     }
 
-    if open == known { return false }
+    if open == known {
+      proof closed_zones_are_the_limit(placed, targets, open)
+      return false
+    }
   }
+}
+
+fn open_zones(edit open: Set<PartId>, placed: Layout, held: [Size]) {
+  claim every zone in old open { open.has(zone) }
+  claim every drive in held { open.has(placed.zone_of(drive)) }
+
+  for drive in held { open.add(placed.zone_of(drive)) }
 }

@@ -5,17 +5,31 @@ import ./capacity { max_copies }
 import ./cluster { PartId }
 import ./drives { Drive }
 import ./layout { Layout }
-import ./openings { can_place_more }
+import ./openings { can_place_more, has_nowhere_to_go, is_unbeatable }
 import ./policy { Policy }
 import ./shares { share_out }
+
+part proofs/placing
 
 // Places the sample data. A copy stays on its drive in `earlier` if it can. If room runs out, the
 // first items get all their copies and the later ones get what's left, but none loses its last.
 pub fn place(all: [Drive], wanted: Policy, earlier: [List<PartId>] = []) -> Layout {
   claim result.drives == all and result.policy == wanted
 
+  // A copy is left out only if it has nowhere to go, and no arrangement places more of them.
+  claim every item, held in result.homes {
+    held.size == wanted.copies or has_nowhere_to_go(result, held)
+  }
+
+  claim openings.is_fullest(result)
+
   kept = keep(all, wanted, earlier[..min(earlier.size, wanted.item_count)])
-  restore(kept, share_out(kept))
+  placed = restore(kept, share_out(kept))
+
+  every_copy = List.filled(wanted.item_count, Size(wanted.copies))
+  if can_place_more(placed, every_copy) { panic("the shares left some room unused") }
+  proof openings.fewest_lacking_is_most_placed(placed, every_copy)
+  placed
 }
 
 // The copies that can stay where they were. Of two that now share a zone, the first one stays.
@@ -36,6 +50,11 @@ pub fn keep(all: [Drive], wanted: Policy, earlier: [List<PartId>]) -> Layout {
 // Brings each item up to its target number of copies, as far as any arrangement could, and moves
 // the fewest copies of `start` that it can. An item that's over its target gives way to the others.
 pub fn restore(start: Layout, targets: [Size]) -> Layout {
+  require targets.size == start.homes.size
+  claim result.drives == start.drives and result.policy == start.policy
+  claim is_on_the_way(start, result, targets)
+  claim is_unbeatable(result, targets)
+
   var placer = Placer(start, targets)
 
   // Each round may disturb one more copy for each that it places, so the cheapest ways are used up
@@ -47,6 +66,17 @@ pub fn restore(start: Layout, targets: [Size]) -> Layout {
   }
 
   panic("there's room that the search didn't find")
+}
+
+// Each item's number of copies is between what it started with and its target.
+pub spec fn is_on_the_way(start: Layout, now: Layout, targets: [Size]) -> Bool {
+  start.homes.size == targets.size
+    and now.homes.size == targets.size
+    and every item, target in targets {
+      min(start.homes[item].size, target)
+        <= now.homes[item].size
+        <= max(start.homes[item].size, target)
+    }
 }
 
 // `queue` has the drives that have room, with the emptiest first. `dead_ends` has the zones where a
@@ -94,6 +124,11 @@ fn Placer.store(edit self, item: Size, drive: Size) {
 }
 
 fn Placer.top_up(edit self, item: Size, budget: Int) {
+  claim is_same_job(old self, self)
+  claim if old @targets.size == old @placed.homes.size {
+    is_on_the_way(old @placed, @placed, @targets)
+  }
+
   while @placed.homes[item].size < @targets[item] {
     drive = @open_drive(item) else @make_room(item, budget) else return
     @store(item, drive)
@@ -104,6 +139,8 @@ fn Placer.top_up(edit self, item: Size, budget: Int) {
 // copies that can each step aside. The last goes into free space, or is dropped if it's one too
 // many. Returns the drive that's freed.
 fn Placer.make_room(edit self, item: Size, budget: Int) -> Size? {
+  claim is_same_job(old self, self) and drops_only_spares(old self, self)
+
   var search = Search { zones: copy @dead_ends, items: List.filled(@targets.size, unreached) }
   search.items[item] = 0
   @widen(edit search, @zones, item, 0, none)
@@ -113,6 +150,8 @@ fn Placer.make_room(edit self, item: Size, budget: Int) -> Size? {
 
   var next: Size = 0
   while next < search.links.size {
+    invariant is_same_job(old self, self) and has_same_counts(old self, self)
+
     link = search.links[next]
     if link.cost <= budget and @vacate(link.item, link.drive) { return @shift(search.links, next) }
 
@@ -126,6 +165,9 @@ fn Placer.make_room(edit self, item: Size, budget: Int) -> Size? {
 
 // Takes the item's copy off the drive, if that can be done without disturbing another.
 fn Placer.vacate(edit self, item: Size, drive: Size) -> Bool {
+  claim is_same_job(old self, self) and drops_only_spares(old self, self)
+  claim result or identical(self, old self)
+
   if @placed.homes[item].size > @targets[item] {
     @placed.remove(item, drive)
   } else {
@@ -139,8 +181,12 @@ fn Placer.vacate(edit self, item: Size, drive: Size) -> Bool {
 // The link's item has left its drive, so each one before it in the chain moves up. Returns the
 // drive that's freed.
 fn Placer.shift(edit self, links: [Link], last: Size) -> Size {
+  claim is_same_job(old self, self) and has_same_counts(old self, self)
+
   var vacated = links[last]
   while vacated.leaves_to is some(at) {
+    invariant is_same_job(old self, self) and has_same_counts(old self, self)
+
     link = links[at]
     drive = @reclaim(link.item, vacated.drive)
     @relocate(link.item, link.drive, drive)
@@ -151,6 +197,8 @@ fn Placer.shift(edit self, links: [Link], last: Size) -> Size {
 }
 
 fn Placer.relocate(edit self, item: Size, from: Size, to: Size) {
+  claim is_same_job(old self, self) and has_same_counts(old self, self)
+
   @placed.remove(item, from)
   @store(item, to)
 }
@@ -158,6 +206,8 @@ fn Placer.relocate(edit self, item: Size, from: Size, to: Size) {
 // Returns the drive that the item should use in the zone of `freed`. A copy that's coming back to
 // the zone where it started gets its own drive again, so that it needn't move after all.
 fn Placer.reclaim(edit self, item: Size, freed: Size) -> Size {
+  claim is_same_job(old self, self) and has_same_counts(old self, self)
+
   zone = @start.zone_of(freed)
   home = @start.homes[item].first_where(drive => @start.zone_of(drive) == zone) else return freed
   if @placed.has_room(home) { return home }

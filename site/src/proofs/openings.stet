@@ -1,0 +1,154 @@
+// The zones that aren't open are full. Each item with a copy there, or that's short, is in every
+// open zone already. So it can only gain a copy by taking a place from another that's in that fix.
+part of openings
+
+spec fn has_all_the_room(placed: Layout, open: Set<PartId>) -> Bool {
+  every drive in 0..placed.drives.size {
+    if placed.has_room(drive) { open.has(placed.zone_of(drive)) }
+  }
+}
+
+spec fn is_settled(
+  placed: Layout,
+  item: Size,
+  target: Size,
+  known: Set<PartId>,
+  open: Set<PartId>,
+) -> Bool {
+  held = placed.homes.get(item) else return false
+  (held.size <= target and every zone in known { placed.has_copy_in(item, zone) })
+    or (held.size >= target and every drive in held { open.has(placed.zone_of(drive)) })
+}
+
+spec fn is_closed(placed: Layout, open: Set<PartId>, drive: Size) -> Bool {
+  drive < placed.drives.size and not open.has(placed.drives[drive].zone(placed.policy.level))
+}
+
+// The copies that are on closed drives, among the first `end` drives.
+spec fn closed_count(placed: Layout, open: Set<PartId>, held: [Size], end: Int) -> Int {
+  held.count(drive => drive < end and is_closed(placed, open, drive))
+}
+
+spec fn closed_total(placed: Layout, open: Set<PartId>, homes: [List<Size>], end: Int) -> Int {
+  homes.sum(held => closed_count(placed, open, held, end))
+}
+
+proof fn closed_zones_are_the_limit(placed: Layout, targets: [Size], open: Set<PartId>) {
+  require targets.size == placed.homes.size, has_all_the_room(placed, open)
+  require every item, target in targets { is_settled(placed, item, target, open, open) }
+  claim is_unbeatable(placed, targets)
+
+  prove every other: Layout {
+    if other.drives == placed.drives and other.policy == placed.policy {
+      lacking(other.homes, targets) >= lacking(placed.homes, targets)
+    }
+  } by {
+    closed_drives_hold_no_more(placed, other, open, placed.drives.size)
+    gains_need_closed_drives(placed, other, targets, open, targets.size)
+  }
+}
+
+proof fn closed_drives_hold_no_more(placed: Layout, other: Layout, open: Set<PartId>, end: Size) {
+  require other.drives == placed.drives, other.policy == placed.policy
+  require end <= placed.drives.size, has_all_the_room(placed, open)
+  claim closed_total(placed, open, other.homes, end)
+    <= closed_total(placed, open, placed.homes, end)
+
+  if end > 0 {
+    closed_drives_hold_no_more(placed, other, open, end - 1)
+    one_more_drive(placed, open, placed.homes, end - 1)
+    one_more_drive(placed, open, other.homes, end - 1)
+    prove if is_closed(placed, open, end - 1) { other.loads[end - 1] <= placed.loads[end - 1] }
+  }
+}
+
+proof fn one_more_drive(placed: Layout, open: Set<PartId>, homes: [List<Size>], drive: Size) {
+  claim closed_total(placed, open, homes, drive + 1) - closed_total(placed, open, homes, drive)
+    == if is_closed(placed, open, drive) { layout.copies_on(drive, homes) } else { 0 }
+}
+
+proof fn gains_need_closed_drives(
+  placed: Layout,
+  other: Layout,
+  targets: [Size],
+  open: Set<PartId>,
+  end: Size,
+) {
+  require other.drives == placed.drives, other.policy == placed.policy
+  require end <= targets.size, targets.size == placed.homes.size
+  require every item, target in targets { is_settled(placed, item, target, open, open) }
+  claim lacking(placed.homes[..end], targets)
+      + closed_total(placed, open, placed.homes[..end], placed.drives.size)
+    <= lacking(other.homes[..end], targets)
+      + closed_total(placed, open, other.homes[..end], placed.drives.size)
+
+  if end > 0 {
+    gains_need_closed_drives(placed, other, targets, open, end - 1)
+    gain_needs_a_closed_drive(placed, other, end - 1, targets[end - 1], open)
+  }
+}
+
+proof fn gain_needs_a_closed_drive(
+  placed: Layout,
+  other: Layout,
+  item: Size,
+  target: Size,
+  open: Set<PartId>,
+) {
+  require other.drives == placed.drives, other.policy == placed.policy
+  require item < placed.homes.size, is_settled(placed, item, target, open, open)
+  claim max(0, target - placed.homes[item].size)
+      + closed_count(placed, open, placed.homes[item], placed.drives.size)
+    <= max(0, target - other.homes[item].size)
+      + closed_count(placed, open, other.homes[item], placed.drives.size)
+
+  if every zone in open { placed.has_copy_in(item, zone) } {
+    ours = placed.homes[item].filter(drive => not is_closed(placed, open, drive))
+    theirs = other.homes[item].filter(drive => not is_closed(placed, open, drive))
+    prove layout.are_apart(theirs, placed.drives, placed.policy)
+    prove every drive in theirs {
+      any own in ours {
+        zone_at(placed.drives, own, placed.policy) == zone_at(placed.drives, drive, placed.policy)
+      }
+    } by {
+      prove drive < placed.drives.size and open.has(placed.zone_of(drive))
+      prove placed.has_copy_in(item, placed.zone_of(drive))
+      if placed.homes[item].first_where(it => placed.zone_of(it) == placed.zone_of(drive))
+          is some(own) {
+        prove ours.has(own)
+      }
+    }
+
+    each_is_open_or_closed(placed, open, placed.homes[item])
+    each_is_open_or_closed(placed, open, other.homes[item])
+    layout.no_more_copies_than_zones(theirs, placed.drives, ours, placed.drives, placed.policy)
+  }
+}
+
+proof fn each_is_open_or_closed(placed: Layout, open: Set<PartId>, held: [Size]) {
+  claim held.filter(drive => not is_closed(placed, open, drive)).size
+    == held.size - closed_count(placed, open, held, placed.drives.size)
+}
+
+pub proof fn fewest_lacking_is_most_placed(placed: Layout, targets: [Size]) {
+  require targets.size == placed.homes.size,
+    every target in targets { target == placed.policy.copies }
+  require is_unbeatable(placed, targets)
+  claim is_fullest(placed)
+
+  lacking_is_the_difference(placed.homes, targets)
+  prove every other: Layout {
+    if other.drives == placed.drives and other.policy == placed.policy {
+      other.homes.sum(held => held.size) <= placed.homes.sum(held => held.size)
+    }
+  } by {
+    lacking_is_the_difference(other.homes, targets)
+  }
+}
+
+pub proof fn lacking_is_the_difference(homes: [List<Size>], targets: [Size]) {
+  require homes.size <= targets.size, every item, held in homes { held.size <= targets[item] }
+  claim lacking(homes, targets) == targets[..homes.size].sum() - homes.sum(held => held.size)
+
+  if homes.size > 0 { lacking_is_the_difference(homes[..homes.size - 1], targets) }
+}
