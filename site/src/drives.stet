@@ -28,6 +28,7 @@ pub fn drives_of(equipment: Cluster) -> List<Drive> {
   }
 
   claim result.size == equipment.parts.count(part => part.level == :drive)
+  claim result.all_distinct(drive => drive.id)
 
   parts = equipment.parts.filter(part => part.level == :drive)
   parts.map(part => locate(equipment, part)).sorted_by(drive => drive.id)

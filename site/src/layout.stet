@@ -34,6 +34,10 @@ pub spec fn zone_at(all: [Drive], drive: Size, wanted: Policy) -> PartId? {
   all.get(drive)?.zone(wanted.level)
 }
 
+pub spec fn ids_of(all: [Drive], held: [Size]) -> [PartId] {
+  held.map(drive => all.get(drive)?.id else 0)
+}
+
 pub spec fn copies_on(drive: Int, homes: [List<Size>]) -> Int {
   homes.sum(held => held.count(home => home == drive))
 }
@@ -102,6 +106,9 @@ pub fn Layout.remove(edit self, item: Size, drive: Size) {
 
 // The homes by the drives' ids, which stay the same when the equipment changes.
 pub fn Layout.home_ids(self) -> List<List<PartId>> {
+  claim result.size == @homes.size
+  claim every item, held in @homes { result[item] == ids_of(@drives, held) }
+
   @homes.map(held => held.map(drive => @drives[drive].id))
 }
 

@@ -4,7 +4,7 @@ import random
 import ./capacity { max_copies }
 import ./cluster { PartId }
 import ./drives { Drive }
-import ./layout { Layout }
+import ./layout { Layout, zone_at }
 import ./openings { can_place_more, has_nowhere_to_go, is_unbeatable }
 import ./policy { Policy }
 import ./shares { share_out }
@@ -17,7 +17,7 @@ pub fn place(all: [Drive], wanted: Policy, earlier: [List<PartId>] = []) -> Layo
   claim result.drives == all and result.policy == wanted
 
   // A copy is left out only if it has nowhere to go, and no arrangement places more of them.
-  claim every item, held in result.homes {
+  claim every held in result.homes {
     held.size == wanted.copies or has_nowhere_to_go(result, held)
   }
 
@@ -34,17 +34,80 @@ pub fn place(all: [Drive], wanted: Policy, earlier: [List<PartId>] = []) -> Layo
 
 // The copies that can stay where they were. Of two that now share a zone, the first one stays.
 pub fn keep(all: [Drive], wanted: Policy, earlier: [List<PartId>]) -> Layout {
-  var positions = Map<PartId, Size>()
-  for position, drive in all { positions[drive.id] = position }
-
-  var kept = Layout(all, wanted)
-  for item, held in earlier {
-    for id in held {
-      if positions.get(id) is some(drive) { _ = kept.add(item, drive) }
+  claim result.drives == all and result.policy == wanted
+  claim if could_hold(all, wanted, earlier) {
+    every item, held in earlier {
+      item < result.homes.size and is_kept(all, wanted, held, result.homes[item])
     }
   }
 
+  positions = positions_of(all)
+  var kept = Layout(all, wanted)
+  for item, held in earlier {
+    invariant every later in item..kept.homes.size { kept.homes[later].is_empty() }
+    invariant every at, drive in all { kept.loads[at] <= mentions(drive.id, earlier[..item]) }
+    invariant if could_hold(all, wanted, earlier) {
+      every done in 0..item { is_kept(all, wanted, earlier[done], kept.homes[done]) }
+    }
+
+    prove every drive in all {
+      mentions(drive.id, earlier[..item]) + held.count_of(drive.id) <= mentions(drive.id, earlier)
+    }
+
+    keep_item(edit kept, positions, item, held)
+  }
+
   kept
+}
+
+fn keep_item(edit kept: Layout, positions: Map<PartId, Size>, item: Size, held: [PartId]) {
+  proved require are_positions(positions, kept.drives)
+  claim kept.drives == old kept.drives and kept.policy == old kept.policy
+  claim adds_only(old kept, kept, item, held)
+  claim if has_room_for(old kept, item, held) {
+    is_kept(kept.drives, kept.policy, held, kept.homes[item])
+  }
+
+  for done, id in held {
+    invariant kept.drives == old kept.drives and kept.policy == old kept.policy
+    invariant adds_only(old kept, kept, item, held[..done])
+    invariant if has_room_for(old kept, item, held) {
+      kept.homes[item].size <= done
+        and is_kept(kept.drives, kept.policy, held[..done], kept.homes[item])
+    }
+
+    prove held[..done].count_of(id) < held.count_of(id)
+    if positions.get(id) is some(drive) { _ = kept.add(item, drive) }
+  }
+}
+
+fn positions_of(all: [Drive]) -> Map<PartId, Size> {
+  claim are_positions(result, all)
+
+  var positions = Map<PartId, Size>()
+  for position, drive in all { positions[drive.id] = position }
+  positions
+}
+
+// The copies in `earlier` break no rule on these drives, unless it's by sharing a zone.
+pub spec fn could_hold(all: [Drive], wanted: Policy, earlier: [List<PartId>]) -> Bool {
+  all.all_distinct(drive => drive.id)
+    and earlier.size <= wanted.item_count
+    and (every held in earlier { held.size <= wanted.copies })
+    and every drive in all { mentions(drive.id, earlier) * wanted.item_gb <= drive.gb }
+}
+
+pub spec fn mentions(id: PartId, earlier: [List<PartId>]) -> Int {
+  earlier.sum(held => held.count_of(id))
+}
+
+// The `homes` are among the drives that `held` names, and cover all the zones that those are in.
+pub spec fn is_kept(all: [Drive], wanted: Policy, held: [PartId], homes: [Size]) -> Bool {
+  (every home in homes { home < all.size and held.has(all[home].id) }) and every drive in all {
+    if held.has(drive.id) {
+      any home in homes { zone_at(all, home, wanted) == drive.zone(wanted.level) }
+    }
+  }
 }
 
 // Brings each item up to its target number of copies, as far as any arrangement could, and moves
