@@ -6,6 +6,9 @@ part proofs/openings
 
 // How many copies the items are short of their targets.
 pub spec fn lacking(homes: [List<Size>], targets: [Size]) -> Int {
+  claim result >= 0
+  claim (result == 0) == every at, copies in homes { copies.size >= (targets.get(at) else 0) }
+
   held = homes.last() else return 0
   item = homes.size - 1
   lacking(homes[..item], targets) + max(0, (targets.get(item) else 0) - held.size)

@@ -2,7 +2,10 @@
 import ./cluster { Cluster, Level, PartId }
 import ./drives { Drive }
 import ./layout { Layout }
+import ./openings { is_unbeatable, lacking }
 import ./placing
+
+part proofs/outage
 
 // What happens to one item. It's `stuck` if it survives but can't get back all that it had.
 pub type Fate = untouched | rebuilt | stuck | lost
@@ -44,11 +47,49 @@ pub fn assess(placed: Layout, failed: [PartId]) -> Outage {
       == every drive in held { not is_down(placed.drives[drive], failed) }
   }
 
+  // A rebuild can use all the working drives, and no others.
+  claim result.recovered.drives == placed.drives.filter(drive => not is_down(drive, failed))
+  claim result.recovered.policy == placed.policy
+
+  // The drives of a cluster always have different ids.
+  spec has_real_ids = placed.drives.all_distinct(drive => drive.id)
+
+  // A lost item gets no copies, a rebuilt one gets them all back, and no rebuild costs an item one.
+  claim if has_real_ids {
+    every item, held in placed.homes {
+      is_as_fated(
+        result.fates[item],
+        held.size,
+        healthy(placed, failed, held).size,
+        result.recovered.homes[item].size,
+      )
+    }
+  }
+
+  claim if has_real_ids {
+    result.to_rebuild
+      == owed(placed, failed).sum() - placed.homes.sum(held => healthy(placed, failed, held).size)
+  }
+
+  // Nobody is told that there's no room if any arrangement of the working drives would do better.
+  claim if has_real_ids {
+    result.no_room == lacking(result.recovered.homes, owed(placed, failed))
+      and is_unbeatable(result.recovered, owed(placed, failed))
+  }
+
+  // Nor is anyone told that there's room while an item would stay short.
+  claim if has_real_ids { (result.no_room == 0) == not result.fates.has(:stuck) }
+
   down = placed.drives.map(drive => is_down(drive, failed))
-  working = placed.drives.filter(drive => not is_down(drive, failed))
-  survivors = placing.keep(working, placed.policy, placed.home_ids())
+  survivors = survivors_of(placed, failed)
   targets = rebuild_targets(placed, survivors)
   recovered = placing.restore(survivors, targets)
+  prove if has_real_ids { targets == owed(placed, failed) }
+  prove if has_real_ids {
+    lacking(recovered.homes, targets) == targets.sum() - recovered.homes.sum(held => held.size)
+  } by {
+    openings.lacking_is_the_difference(recovered.homes, targets)
+  }
 
   Outage {
     fates: List.filled_by(
@@ -60,6 +101,48 @@ pub fn assess(placed: Layout, failed: [PartId]) -> Outage {
     displaced: survivors.transfers_to(recovered).size,
     recovered,
   }
+}
+
+spec fn healthy(placed: Layout, failed: [PartId], held: [Size]) -> [Size] {
+  held.filter(at => at < placed.drives.size and not is_down(placed.drives[at], failed))
+}
+
+// To recover is to give each surviving item as many copies as it had.
+spec fn owed(placed: Layout, failed: [PartId]) -> [Size] {
+  placed.homes.map(held => if healthy(placed, failed, held).is_empty() { 0 } else { held.size })
+}
+
+spec fn is_as_fated(told: Fate, before: Int, left: Int, afterward: Int) -> Bool {
+  match told {
+    :lost => afterward == 0
+    :stuck => left <= afterward < before
+    :untouched | :rebuilt => afterward == before
+  }
+}
+
+fn survivors_of(placed: Layout, failed: [PartId]) -> Layout {
+  claim result.drives == placed.drives.filter(drive => not is_down(drive, failed))
+  claim result.policy == placed.policy
+  claim if placed.drives.all_distinct(drive => drive.id) {
+    result.homes.map(held => Int(held.size))
+      == placed.homes.map(held => Int(healthy(placed, failed, held).size))
+  }
+
+  working = placed.drives.filter(drive => not is_down(drive, failed))
+  earlier = placed.home_ids()
+  kept = placing.keep(working, placed.policy, earlier)
+  prove if placed.drives.all_distinct(drive => drive.id) {
+    every item, held in placed.homes { kept.homes[item].size == healthy(placed, failed, held).size }
+  } by {
+    placing.still_fits(placed, working, earlier)
+    prove every item, held in placed.homes {
+      kept.homes[item].size == healthy(placed, failed, held).size
+    } by {
+      every_healthy_copy_is_kept(placed, failed, kept, item)
+    }
+  }
+
+  kept
 }
 
 // An item should get back as many copies as it had, so long as there's one left to copy from.

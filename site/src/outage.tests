@@ -73,6 +73,11 @@ fn expect_as_modeled(case: Case, failed: [PartId]) {
   expect found.to_rebuild == wanted - healthy
   expect found.no_room == wanted - best.counts.sum()
   expect found.displaced == healthy - best.stayed
+  expect found.recovered.drives == working
+  for item, held in found.recovered.homes {
+    expect held.is_empty() == left[item].is_empty()
+    expect (found.fates[item] == :stuck) == (held.size < worths[item].size)
+  }
 }
 
 // These are the ids of every site, rack and machine, and of the first few drives.
