@@ -1,4 +1,6 @@
-import ./capacity { Copies }
+import ./capacity { Copies, usable }
+import ./cluster { Cluster, Level }
+import ./reference
 import ./small { Case, Pick, machine_id, rack_id }
 
 fn layout_of(current: Plan) -> Layout {
@@ -39,6 +41,80 @@ test "what was counted is what happens, move after move" (case: Case, steps: [(P
     expect placed.transfers_to(layout_of(current)) == move.transfers
     if move.clashes == 0 and placed.unplaced().is_empty() { expect move.transfers.is_empty() }
   }
+}
+
+// Carries one of the parts of a level into one of the level above.
+data Step { level: Level, part: u8, parent: u8 }
+type Steps = List<Step> where it.size <= 4
+
+// The model finds zones in the outline, and not as the rules do.
+fn zone_in(current: Plan, drive: PartId) -> PartId {
+  current.equipment.path_to(drive)[Int(current.policy.level)].id
+}
+
+fn is_inside(equipment: Cluster, drive: PartId, branch: PartId) -> Bool {
+  equipment.path_to(drive).any(part => part.id == branch)
+}
+
+fn usable_in(current: Plan) -> Size {
+  var sizes = Map<PartId, Size>()
+  for drive in current.equipment.at_level(:drive) {
+    sizes.get_or_insert(zone_in(current, drive.id), 0) += drive.gb
+  }
+
+  usable(sizes.values(), current.policy.copies)
+}
+
+// Checks each figure of the move against the model, and returns the plan after it.
+fn moved_as_modeled(current: Plan, part: PartId, parent: PartId?) -> Plan {
+  placed = layout_of(current)
+  move = consider(current, placed, part, parent) else panic("any part of the level above will do")
+  (next, earlier) = (move.outcome, placed.home_ids())
+  expect next.equipment.get(part)?.parent == parent
+  expect (move.usable_before, move.usable_after) == (usable_in(current), usable_in(next))
+
+  var carried = 0, clashes = 0
+  for item, held in earlier {
+    for drive in held.filter(it => is_inside(current.equipment, it, part)) {
+      carried += 1
+      if held.any(other => other != drive and zone_in(next, other) == zone_in(next, drive)) {
+        clashes += 1
+        expect move.transfers.any(it => it.item == item and it.from == drive)
+      }
+    }
+  }
+
+  expect (move.carried, move.clashes) == (carried, clashes)
+
+  best = reference.best_in_order(drives_of(next.equipment), next.policy, earlier)
+  dropped = List.filled_by(earlier.size, item => max(0, earlier[item].size - best.counts[item]))
+  expect next.pinned.map(held => Int(held.size)) == best.counts
+  expect move.displaced() == placed.placed_count() - best.stayed - clashes
+  expect move.no_room() == dropped.sum()
+  expect layout_of(next).home_ids() == next.pinned
+  next
+}
+
+fn expect_as_modeled(case: Case, steps: [Step]) {
+  var current = Plan { equipment: case.equipment(), policy: case.wanted() }
+  for step in steps {
+    parts = current.equipment.at_level(step.level)
+    if parts.is_empty() { continue }
+    parent = step.level.above.map(above => {
+      parents = current.equipment.at_level(above)
+      parents[step.parent % parents.size].id
+    })
+
+    current = moved_as_modeled(current, parts[step.part % parts.size].id, parent)
+  }
+}
+
+test "moving any part costs what the model says" (case: Case, steps: Steps) {
+  expect_as_modeled(case, steps)
+}
+
+test "moving any part of a crowded cluster costs what the model says" (seed: u32, steps: Steps) {
+  expect_as_modeled(small.crowded(seed), steps)
 }
 
 test "a machine can't go in another machine" (case: Case) {
