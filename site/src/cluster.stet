@@ -127,7 +127,8 @@ pub fn Cluster.remove(edit self, id: PartId) {
 
 // Moves a part into `parent`, ahead of `before` or else last. Returns false if it can't go there.
 pub fn Cluster.move(edit self, id: PartId, parent: PartId?, before: PartId? = none) -> Bool {
-  claim result or identical(self, old self)
+  claim result == can_go(old self, id, parent)
+  claim if result { is_moved(old self, self, id, parent) } else { identical(self, old self) }
   claim @parts.size == old @parts.size
 
   from = @position(id) else return false
@@ -135,6 +136,21 @@ pub fn Cluster.move(edit self, id: PartId, parent: PartId?, before: PartId? = no
   @parts[from].parent = parent
   @put_before(from, before)
   true
+}
+
+pub spec fn can_go(equipment: Cluster, id: PartId, parent: PartId?) -> Bool {
+  any part in equipment.parts {
+    part.id == id and is_at_home(part.level, parent, equipment.parts)
+  }
+}
+
+// The parts are the same but for their order, and that one of them has a new parent.
+pub spec fn is_moved(before: Cluster, after: Cluster, id: PartId, parent: PartId?) -> Bool {
+  is_permutation(after.parts, before.parts.map(part => if part.id == id {
+    Part { ..part, parent }
+  } else {
+    part
+  }))
 }
 
 fn Cluster.put_before(edit self, from: Size, before: PartId?) {

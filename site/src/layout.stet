@@ -122,12 +122,27 @@ pub fn Layout.load_of(self, id: PartId) -> Int {
 }
 
 pub fn Layout.copies_under(self, branch: PartId) -> Int {
+  claim result == count_under(branch, @drives, @homes)
+
   var total = 0
   for at, drive in @drives {
+    invariant total == count_under(branch, @drives[..at], @homes)
+
+    proof one_more_under(branch, @drives, @homes, at)
     if drive.is_under(branch) { total += @loads[at] }
   }
 
   total
+}
+
+pub spec fn count_under(branch: PartId, all: [Drive], homes: [List<Size>]) -> Int {
+  homes.sum(held => held.count(at => at < all.size and all[at].is_under(branch)))
+}
+
+proof fn one_more_under(branch: PartId, all: [Drive], homes: [List<Size>], at: Size) {
+  require at < all.size
+  claim count_under(branch, all[..at + 1], homes) - count_under(branch, all[..at], homes)
+    == if all[at].is_under(branch) { copies_on(at, homes) } else { 0 }
 }
 
 pub data Shortfall { key item: Size, missing: Int }
@@ -167,14 +182,55 @@ pub data Transfer { item: Size, from: PartId, to: PartId? }
 
 // The copies that aren't on the same drives in a later layout of the same items.
 pub fn Layout.transfers_to(self, later: Layout) -> List<Transfer> {
+  claim are_the_transfers(result, @home_ids(), later.home_ids())
+
   (before, after) = (@home_ids(), later.home_ids())
   var found = List<Transfer>()
   for item, held in before {
+    invariant are_the_transfers(found, before[..item], after)
+
+    spec earlier = found
     arrivals = after[item].filter(id => not held.has(id))
-    for n, from in held.filter(id => not after[item].has(id)) {
+    leavers = held.filter(id => not after[item].has(id))
+    prove leavers.size == held.count(id => not holds(after, item, id))
+    for n, from in leavers {
+      invariant found.size == earlier.size + n and found[..earlier.size] == earlier
+      invariant every k in 0..n {
+        found[earlier.size + k] == Transfer { item, from: leavers[k], to: arrivals.get(k) }
+      }
+
       found.push(Transfer { item, from, to: arrivals.get(n) })
     }
   }
 
   found
+}
+
+// Each copy that has left its drive is listed once, and goes to a drive that's gained it, if any.
+pub spec fn are_the_transfers(
+  listed: [Transfer],
+  before: [List<PartId>],
+  after: [List<PartId>],
+) -> Bool {
+  listed.size == departures(before, after)
+    and (every item, held in before {
+      every id in held {
+        holds(after, item, id) or listed.any(it => it.item == item and it.from == id)
+      }
+    })
+    and every it in listed {
+      holds(before, it.item, it.from)
+        and not holds(after, it.item, it.from)
+        and if it.to is some(id) { holds(after, it.item, id) and not holds(before, it.item, id) }
+    }
+}
+
+pub spec fn departures(before: [List<PartId>], after: [List<PartId>]) -> Int {
+  held = before.last() else return 0
+  item = before.size - 1
+  departures(before[..item], after) + held.count(id => not holds(after, item, id))
+}
+
+spec fn holds(homes: [List<PartId>], item: Int, drive: PartId) -> Bool {
+  0 <= item < homes.size and homes[item].has(drive)
 }

@@ -27,6 +27,14 @@ pub fn consider(
   parent: PartId?,
   before: PartId? = none,
 ) -> Move? {
+  claim (result is not none) == cluster.can_go(current.equipment, part, parent)
+  claim if result is some(move) {
+    (move.part, move.parent, move.outcome.policy) == (part, parent, current.policy)
+      and cluster.is_moved(current.equipment, move.outcome.equipment, part, parent)
+      and move.carried == layout.count_under(part, placed.drives, placed.homes)
+      and layout.are_the_transfers(move.transfers, placed.home_ids(), move.outcome.pinned)
+  }
+
   var equipment = current.equipment
   if not equipment.move(part, parent, before: before) { return none }
 
