@@ -28,7 +28,7 @@ pub fn drives_of(equipment: Cluster) -> List<Drive> {
   }
 
   claim result.size == equipment.parts.count(part => part.level == :drive)
-  claim result.all_distinct(drive => drive.id)
+  claim are_the_drives(result, equipment)
 
   parts = equipment.parts.filter(part => part.level == :drive)
   parts.map(part => locate(equipment, part)).sorted_by(drive => drive.id)
@@ -52,4 +52,19 @@ spec fn is_as_nested(drive: Drive, parts: [Part]) -> Bool {
   parts.any(part => part.id == drive.id and part.parent == drive.machine and part.gb == drive.gb)
     and parts.any(part => part.id == drive.machine and part.parent == drive.rack)
     and parts.any(part => part.id == drive.rack and part.parent == drive.site)
+}
+
+// Each of the equipment's drives is there once, with its size, and nothing else is.
+pub spec fn are_the_drives(all: [Drive], equipment: Cluster) -> Bool {
+  all.all_distinct(drive => drive.id)
+    and (every drive in all {
+      any part in equipment.parts { is_same_drive(drive, part) }
+    })
+    and every part in equipment.parts {
+      part.level != :drive or any drive in all { is_same_drive(drive, part) }
+    }
+}
+
+spec fn is_same_drive(drive: Drive, part: Part) -> Bool {
+  part.level == :drive and part.id == drive.id and part.gb == drive.gb
 }

@@ -1,10 +1,12 @@
 // What it costs to carry a drive, a machine or a rack to another place, with its data on it.
-import ./cluster { PartId }
-import ./drives { drives_of }
+import ./cluster { Cluster, Level, PartId }
+import ./drives { Drive, are_the_drives, drives_of }
 import ./layout { Layout, Transfer }
 import ./placing
 import ./plan { Plan }
 import ./space { measure }
+
+part proofs/moves
 
 // Of the copies that are `carried`, the `clashes` arrive in a zone that has their item already.
 // `transfers` has those, and any others that step aside to make room for them.
@@ -35,28 +37,84 @@ pub fn consider(
       and layout.are_the_transfers(move.transfers, placed.home_ids(), move.outcome.pinned)
   }
 
+  spec is_the_plans_layout =
+    are_the_drives(placed.drives, current.equipment) and placed.policy == current.policy
+
+  // Each item can keep one copy in each zone that its drives end up in, and the others clash.
+  claim if is_the_plans_layout and result is some(move) {
+    move.clashes
+      == clash_count(drives_of(move.outcome.equipment), current.policy.level, placed.home_ids())
+  }
+
+  // No move destroys an item.
+  claim if is_the_plans_layout and result is some(move) {
+    every item, held in placed.homes { held.is_empty() or not move.outcome.pinned[item].is_empty() }
+  }
+
   var equipment = current.equipment
   if not equipment.move(part, parent, before: before) { return none }
 
-  // Of two copies that clash, the one that was there first stays.
-  earlier = placed.homes.map(held => {
-    held
-      .map(at => placed.drives[at])
-      .sorted_by(drive => drive.is_under(part))
-      .map(drive => drive.id)
-  })
-
   all = drives_of(equipment)
+  earlier = carried_last(placed, part)
+  kept = placing.keep(all, current.policy, earlier)
   settled = placing.place(all, current.policy, earlier)
+  prove if is_the_plans_layout {
+    placing.could_hold(all, current.policy, earlier)
+      and are_all_known(all, earlier)
+      and placed.placed_count() - kept.placed_count()
+        == clash_count(all, current.policy.level, placed.home_ids())
+  } by {
+    a_move_keeps_the_drives(current.equipment, equipment, part, parent, placed.drives, all)
+    placing.still_fits(placed, all, earlier)
+    no_drive_goes_missing(placed, all, earlier)
+    clashes_are_not_kept(placed, kept, earlier, placed.home_ids(), earlier.size)
+  }
+
   Move {
     part,
     parent,
     outcome: Plan { equipment, policy: current.policy, pinned: settled.home_ids() },
     carried: placed.copies_under(part),
-    clashes: placed.placed_count() - placing.keep(all, current.policy, earlier).placed_count(),
+    clashes: placed.placed_count() - kept.placed_count(),
     transfers: placed.transfers_to(settled),
     usable_before: measure(placed.drives, current.policy.level, current.policy.copies).usable,
     usable_after: measure(all, current.policy.level, current.policy.copies).usable,
+  }
+}
+
+// Each item's drives, in an order that lets the copy that was there first stay, of two that clash.
+fn carried_last(placed: Layout, part: PartId) -> List<List<PartId>> {
+  claim result.size == placed.homes.size
+  claim every item, held in placed.homes {
+    is_permutation(result[item], layout.ids_of(placed.drives, held))
+  }
+
+  placed.homes.map(held => {
+    held.sorted_by(at => placed.drives[at].is_under(part)).map(at => placed.drives[at].id)
+  })
+}
+
+spec fn clash_count(all: [Drive], level: Level, homes: [List<PartId>]) -> Int {
+  homes.sum(held => held.size - zones_with(all, level, held).size)
+}
+
+// The different zones that some drives are in.
+spec fn zones_with(all: [Drive], level: Level, held: [PartId]) -> [PartId] {
+  claim result.all_distinct(zone => zone)
+  claim every zone in result {
+    any drive in all { held.has(drive.id) and drive.zone(level) == zone }
+  }
+
+  claim every drive in all {
+    if held.has(drive.id) { result.has(drive.zone(level)) }
+  }
+
+  last = all.last() else return []
+  others = zones_with(all[..all.size - 1], level, held)
+  if held.has(last.id) and not others.has(last.zone(level)) {
+    others + [last.zone(level)]
+  } else {
+    others
   }
 }
 

@@ -23,8 +23,20 @@ pub fn place(all: [Drive], wanted: Policy, earlier: [List<PartId>] = []) -> Layo
 
   claim openings.is_fullest(result)
 
+  // An item that still has a drive is never left with no copy.
+  claim if could_hold(all, wanted, earlier) {
+    every item, held in earlier {
+      if any drive in all { held.has(drive.id) } { not result.homes[item].is_empty() }
+    }
+  }
+
   kept = keep(all, wanted, earlier[..min(earlier.size, wanted.item_count)])
+  prove if could_hold(all, wanted, earlier) {
+    earlier[..min(earlier.size, wanted.item_count)] == earlier
+  }
+
   placed = restore(kept, share_out(kept))
+  prove every item, held in kept.homes { held.is_empty() or not placed.homes[item].is_empty() }
 
   every_copy = List.filled(wanted.item_count, Size(wanted.copies))
   if can_place_more(placed, every_copy) { panic("the shares left some room unused") }

@@ -4,6 +4,9 @@ import ./space { measure_in_items }
 
 // Each item in turn gets all that it can, but an item that has a copy in `kept` keeps at least one.
 pub fn share_out(kept: Layout) -> List<Size> {
+  claim result.size == kept.homes.size
+  claim every item, held in kept.homes { held.is_empty() or result[item] > 0 }
+
   rooms = measure_in_items(kept.drives, kept.policy).zones.values().sorted()
   var unpromised =
     rooms.sum(room => min(room, kept.homes.size)) - kept.homes.count(held => not held.is_empty())

@@ -1,0 +1,97 @@
+part of moves
+
+spec fn have_same_sizes(before: [Drive], after: [Drive]) -> Bool {
+  (every drive in after {
+    any was in before { was.id == drive.id and was.gb == drive.gb }
+  })
+    and every was in before {
+      any drive in after { was.id == drive.id }
+    }
+}
+
+spec fn are_all_known(all: [Drive], earlier: [List<PartId>]) -> Bool {
+  every held in earlier {
+    held.is_empty() or any drive in all { held.has(drive.id) }
+  }
+}
+
+proof fn a_move_keeps_the_drives(
+  before: Cluster,
+  after: Cluster,
+  id: PartId,
+  parent: PartId?,
+  were: [Drive],
+  all: [Drive],
+) {
+  require cluster.is_moved(before, after, id, parent),
+    are_the_drives(were, before),
+    are_the_drives(all, after)
+  claim have_same_sizes(were, all)
+
+  prove every part in after.parts {
+    any was in before.parts {
+      (was.id, was.level, was.gb) == (part.id, part.level, part.gb)
+    }
+  }
+
+  prove every was in before.parts {
+    any part in after.parts {
+      (was.id, was.level, was.gb) == (part.id, part.level, part.gb)
+    }
+  }
+}
+
+proof fn no_drive_goes_missing(placed: Layout, all: [Drive], earlier: [List<PartId>]) {
+  require have_same_sizes(placed.drives, all), earlier.size == placed.homes.size
+  require every item, held in placed.homes {
+    is_permutation(earlier[item], layout.ids_of(placed.drives, held))
+  }
+
+  claim are_all_known(all, earlier)
+
+  prove every item, held in earlier {
+    if not held.is_empty() {
+      any drive in all { held.has(drive.id) }
+    }
+  } by {
+    first = placed.drives[placed.homes[item][0]]
+    prove layout.ids_of(placed.drives, placed.homes[item])[0] == first.id
+    prove held.has(first.id)
+  }
+}
+
+proof fn clashes_are_not_kept(
+  placed: Layout,
+  kept: Layout,
+  earlier: [List<PartId>],
+  ids: [List<PartId>],
+  end: Size,
+) {
+  require kept.policy == placed.policy,
+    end <= ids.size,
+    ids.size == placed.homes.size,
+    earlier.size == ids.size
+  require every item, held in ids {
+    held.size == placed.homes[item].size
+      and is_permutation(earlier[item], held)
+      and placing.is_kept(kept.drives, kept.policy, earlier[item], kept.homes[item])
+  }
+
+  claim placed.homes[..end].sum(held => held.size) - kept.homes[..end].sum(held => held.size)
+    == clash_count(kept.drives, kept.policy.level, ids[..end])
+
+  if end > 0 {
+    clashes_are_not_kept(placed, kept, earlier, ids, end - 1)
+    one_copy_is_kept_in_each_zone(kept, end - 1, ids[end - 1])
+  }
+}
+
+proof fn one_copy_is_kept_in_each_zone(kept: Layout, item: Size, held: [PartId]) {
+  require item < kept.homes.size, placing.is_kept(kept.drives, kept.policy, held, kept.homes[item])
+  claim kept.homes[item].size == zones_with(kept.drives, kept.policy.level, held).size
+
+  zones = zones_with(kept.drives, kept.policy.level, held)
+  used = kept.homes[item].map(home => layout.zone_at(kept.drives, home, kept.policy) else 0)
+  pigeonhole(used, zone => zone, zones)
+  pigeonhole(zones, zone => zone, used)
+}
