@@ -19,11 +19,9 @@ fn altered(from: Str, to: Str) -> Text {
   two_racks.replace(from, to)
 }
 
-fn open_file(text: Str) -> BrowserTab {
-  tab = open_tab("/")
+fn open_file(tab: BrowserTab, text: Str) {
   tab.add_file("plan.json", "application/json", text.bytes)
   tab.type(css("input[type=file]"), "plan.json")
-  tab
 }
 
 test "a file that's one slip from a plan isn't read" {
@@ -66,36 +64,55 @@ test "a file may have 1,500 parts, and no more" {
 }
 
 test "a file that's nearly a plan leaves the page as it was" with test_tabs {
-  tab = open_file(altered(`"parent": 6`, `"parent": 5`))
+  tab = open_tab("/")
+  open_file(tab, altered(`"parent": 6`, `"parent": 5`))
   expect tab.is_visible("That file isn't a plan from this page.")
   expect tab.texts(css("#usable")) == ["68 TB"] and tab.is_disabled("Undo")
 }
 
+// Each row is a change to the file, and then the usable space and the items that the page shows.
+const edges: List<(Str, Str, Str, Str)> = [
+  (`"id": 7`, `"id": 1099511627776`, "3 TB", "2 whole"),
+  (`"id": 7`, `"id": 1099511627775`, "3 TB", "2 whole"),
+  (`"id": 7`, `"id": 0`, "3 TB", "2 whole"),
+  (`"Oslo"`, `""`, "3 TB", "2 whole"),
+  (`"b1"`, `"b1", "gb": 9000`, "3 TB", "2 whole"),
+  (`3000`, `0`, "0 TB", "2 short of copies"),
+  (`3000`, `1000000`, "4 TB", "2 whole"),
+  (`"copies": 2`, `"copies": 5`, "0 TB", "2 short of copies"),
+  (`"item_count": 2`, `"item_count": 0`, "3 TB", ""),
+  (`2, "item_gb": 1000`, `2000, "item_gb": 1`, "3 TB", "2,000 whole"),
+  (`"item_gb": 1000`, `"item_gb": 1000000`, "3 TB", "2 never stored"),
+  (`[]`, `[[4, 4, 4, 99, 2], [], [7], [7], [7]]`, "3 TB", "2 whole"),
+]
+
 test "a plan at the edge of what's accepted opens, and can be worked on" with test_tabs {
-  set_time_limit(120s)
-  (from, to, usable, healths) = each(
-    (`"id": 7`, `"id": 1099511627776`, "3 TB", "2 whole"),
-    (`"id": 7`, `"id": 1099511627775`, "3 TB", "2 whole"),
-    (`"id": 7`, `"id": 0`, "3 TB", "2 whole"),
-    (`"Oslo"`, `""`, "3 TB", "2 whole"),
-    (`"b1"`, `"b1", "gb": 9000`, "3 TB", "2 whole"),
-    (`3000`, `0`, "0 TB", "2 short of copies"),
-    (`3000`, `1000000`, "4 TB", "2 whole"),
-    (`"copies": 2`, `"copies": 5`, "0 TB", "2 short of copies"),
-    (`"item_count": 2`, `"item_count": 0`, "3 TB", ""),
-    (`2, "item_gb": 1000`, `2000, "item_gb": 1`, "3 TB", "2,000 whole"),
-    (`"item_gb": 1000`, `"item_gb": 1000000`, "3 TB", "2 never stored"),
-    (`[]`, `[[4, 4, 4, 99, 2], [], [7], [7], [7]]`, "3 TB", "2 whole"),
-  )
-  tab = open_file(altered(from, to))
-  expect tab.texts(css("#usable")) == [usable]
-  expect tab.texts(css("#healths li")).join(", ") == healths
+  set_time_limit(5m)
+  tab = open_tab("/")
+  for (from, to, usable, healths) in edges {
+    open_file(tab, altered(from, to))
+    expect tab.texts(css("#usable")) == [usable]
+    expect tab.texts(css("#healths li")).join(", ") == healths
 
-  for button in ["Power to A", "Add site", "Add rack", "Add machine", "Duplicate"] {
-    tab.click(button)
+    for button in ["Power to A", "Add site", "Add rack", "Add machine", "Duplicate"] {
+      tab.click(button)
+    }
+
+    tab.type("In rack", "A")
+    tab.reload()
+    expect (tab.count(css(".bay")), tab.count(css(".bay.down"))) == (10, 5)
   }
+}
 
-  tab.type("In rack", "A")
-  tab.reload()
-  expect (tab.count(css(".bay")), tab.count(css(".bay.down"))) == (10, 5)
+test "moved copies stay put until the drives or the settings change" {
+  moved = json.decode<Plan>(altered(`[]`, `[[7, 4]]`))
+  var equipment = moved.equipment
+  equipment.rename(2, "West")
+  equipment.set_off(2, true)
+  expect moved.with_equipment(equipment) == Plan { ..moved, equipment }
+  expect moved.with_policy(moved.policy) == moved
+
+  equipment.resize(4, 5000)
+  expect moved.with_equipment(equipment).pinned.is_empty()
+  expect moved.with_policy(Policy { ..moved.policy, item_count: 3 }).pinned.is_empty()
 }
