@@ -141,3 +141,25 @@ test "after a move that leaves too little room, as many items are whole as there
   expect tab.texts(css("#last-move b")) == ["10 copies must move", "There's no room for 10 copies"]
   expect tab.is_visible("Making room for others moves another 4 copies.")
 }
+
+// Machine 5 holds one item. Once it's in a rack of its own, the first item gets that place.
+test "a copy that moves only to make room is counted apart" {
+  case = Case { sizes: [(0, 4), (5, 2)], copies: 2, level: :rack, item_count: 2 }
+  one_rack = Plan { equipment: case.equipment(), policy: case.wanted(), pinned: [[17], [18]] }
+  tab = open_wide()
+  tab.store(:local, "plan", json.encode(one_rack))
+  tab.click(css(".floor .name", text: "machine 5"))
+  tab.type("In rack", "rack 1")
+  expect tab.texts(css("#last-move b")) == ["No copies clash"]
+  expect tab.is_visible("Making room for others moves another 1 copy.")
+  expect tab.texts(css("#moved td")) == ["2", "machine 5 / drive", "machine 0 / drive"]
+}
+
+test "reordering the machines of a rack moves no data" {
+  tab = open_wide()
+  tab.drag(css(".outline .name", text: "node-03"), css(".outline .name", text: "node-01"))
+  expect tab.texts(css("#part-2 .is-machine .name")) == ["node-03", "node-01", "node-02", "node-04"]
+  expect tab.count(css("#last-move")) == 0
+  tab.click(css(".floor .name", text: "node-01"))
+  expect tab.is_visible("holds 14 copies")
+}

@@ -46,6 +46,7 @@ pub fn place(all: [Drive], wanted: Policy, earlier: [List<PartId>] = []) -> Layo
 
 // The copies that can stay where they were. Of two that now share a zone, the first one stays.
 pub fn keep(all: [Drive], wanted: Policy, earlier: [List<PartId>]) -> Layout {
+  require earlier.size <= wanted.item_count
   claim result.drives == all and result.policy == wanted
   claim if could_hold(all, wanted, earlier) {
     every item, held in earlier {
