@@ -89,12 +89,6 @@ pub proof fn what_goes_unused(zones: [Size], copies: Copies, amount: Size, extra
   claim (extra > 0) == (zones.sum(room => min(room, amount)) < zones.sum())
 
   prove not fits(zones, copies, amount + 1)
-
-  sum_le(zones, room => min(room, amount), room => min(room, amount + 1))
-  if zones.max() is some(largest) {
-    prove fits(zones.list(), copies, largest) == (extra == 0)
-    prove (extra == 0) == (largest <= amount)
-  }
 }
 
 proof fn more_fits_no_better(zones: [Size], copies: Copies, amount: Int) {

@@ -60,7 +60,6 @@ pub proof fn no_more_copies_than_zones(
   claim held.size <= others.size
 
   zones = others.map(other => zone_at(other_drives, other, wanted))
-  prove every drive in held { zones.has(zone_at(all, drive, wanted)) }
   pigeonhole(held, drive => zone_at(all, drive, wanted), zones)
 }
 
@@ -128,7 +127,6 @@ pub fn Layout.copies_under(self, branch: PartId) -> Int {
   for at, drive in @drives {
     invariant total == count_under(branch, @drives[..at], @homes)
 
-    proof one_more_under(branch, @drives, @homes, at)
     if drive.is_under(branch) { total += @loads[at] }
   }
 
@@ -137,12 +135,6 @@ pub fn Layout.copies_under(self, branch: PartId) -> Int {
 
 pub spec fn count_under(branch: PartId, all: [Drive], homes: [List<Size>]) -> Int {
   homes.sum(held => held.count(at => at < all.size and all[at].is_under(branch)))
-}
-
-proof fn one_more_under(branch: PartId, all: [Drive], homes: [List<Size>], at: Size) {
-  require at < all.size
-  claim count_under(branch, all[..at + 1], homes) - count_under(branch, all[..at], homes)
-    == if all[at].is_under(branch) { copies_on(at, homes) } else { 0 }
 }
 
 pub data Shortfall { key item: Size, missing: Int }

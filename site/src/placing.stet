@@ -31,13 +31,9 @@ pub fn place(all: [Drive], wanted: Policy, earlier: [List<PartId>] = []) -> Layo
   }
 
   kept = keep(all, wanted, earlier[..min(earlier.size, wanted.item_count)])
-  prove if could_hold(all, wanted, earlier) {
-    earlier[..min(earlier.size, wanted.item_count)] == earlier
-  }
-
   placed = restore(kept, share_out(kept))
-  prove every item, held in kept.homes { held.is_empty() or not placed.homes[item].is_empty() }
 
+  // Nothing proves that the shares use all the room, so the claims rest on this check.
   every_copy = List.filled(wanted.item_count, Size(wanted.copies))
   if can_place_more(placed, every_copy) { panic("the shares left some room unused") }
   proof openings.fewest_lacking_is_most_placed(placed, every_copy)
@@ -134,7 +130,7 @@ pub fn restore(start: Layout, targets: [Size]) -> Layout {
   var placer = Placer(start, targets)
 
   // Each round may disturb one more copy for each that it places, so the cheapest ways are used up
-  // first. A chain passes through one zone that lacks its item, and then only those that have it.
+  // first. No chain is longer than `copies`, since all its zones but the first have the item.
   for budget in 0..=start.policy.copies {
     for item in 0..targets.size { placer.top_up(item, budget) }
     if not can_place_more(placer.placed, targets) { return placer.placed }
@@ -226,8 +222,6 @@ fn Placer.make_room(edit self, item: Size, budget: Int) -> Size? {
 
   var next: Size = 0
   while next < search.links.size {
-    invariant is_same_job(old self, self) and has_same_counts(old self, self)
-
     link = search.links[next]
     if link.cost <= budget and @vacate(link.item, link.drive) { return @shift(search.links, next) }
 
@@ -261,8 +255,6 @@ fn Placer.shift(edit self, links: [Link], last: Size) -> Size {
 
   var vacated = links[last]
   while vacated.leaves_to is some(at) {
-    invariant is_same_job(old self, self) and has_same_counts(old self, self)
-
     link = links[at]
     drive = @reclaim(link.item, vacated.drive)
     @relocate(link.item, link.drive, drive)

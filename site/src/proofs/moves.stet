@@ -27,18 +27,6 @@ proof fn a_move_keeps_the_drives(
     are_the_drives(were, before),
     are_the_drives(all, after)
   claim have_same_sizes(were, all)
-
-  prove every part in after.parts {
-    any was in before.parts {
-      (was.id, was.level, was.gb) == (part.id, part.level, part.gb)
-    }
-  }
-
-  prove every was in before.parts {
-    any part in after.parts {
-      (was.id, was.level, was.gb) == (part.id, part.level, part.gb)
-    }
-  }
 }
 
 proof fn no_drive_goes_missing(placed: Layout, all: [Drive], earlier: [List<PartId>]) {
@@ -48,16 +36,6 @@ proof fn no_drive_goes_missing(placed: Layout, all: [Drive], earlier: [List<Part
   }
 
   claim are_all_known(all, earlier)
-
-  prove every item, held in earlier {
-    if not held.is_empty() {
-      any drive in all { held.has(drive.id) }
-    }
-  } by {
-    first = placed.drives[placed.homes[item][0]]
-    prove layout.ids_of(placed.drives, placed.homes[item])[0] == first.id
-    prove held.has(first.id)
-  }
 }
 
 proof fn clashes_are_not_kept(

@@ -56,8 +56,10 @@ proof fn closed_drives_hold_no_more(placed: Layout, other: Layout, open: Set<Par
 
   if end > 0 {
     closed_drives_hold_no_more(placed, other, open, end - 1)
-    one_more_drive(placed, open, placed.homes, end - 1)
+
+    // A closed drive adds its load to each total, and ours is full.
     one_more_drive(placed, open, other.homes, end - 1)
+    one_more_drive(placed, open, placed.homes, end - 1)
     prove if is_closed(placed, open, end - 1) { other.loads[end - 1] <= placed.loads[end - 1] }
   }
 }
@@ -137,13 +139,6 @@ pub proof fn fewest_lacking_is_most_placed(placed: Layout, targets: [Size]) {
   claim is_fullest(placed)
 
   lacking_is_the_difference(placed.homes, targets)
-  prove every other: Layout {
-    if other.drives == placed.drives and other.policy == placed.policy {
-      other.homes.sum(held => held.size) <= placed.homes.sum(held => held.size)
-    }
-  } by {
-    lacking_is_the_difference(other.homes, targets)
-  }
 }
 
 pub proof fn lacking_is_the_difference(homes: [List<Size>], targets: [Size]) {

@@ -74,7 +74,6 @@ proof fn mentions_are_copies(all: [Drive], at: Size, homes: [List<Size>], earlie
   if homes.size > 0 {
     last = homes.size - 1
     mentions_are_copies(all, at, homes[..last], earlier[..last])
-    permutation_count_of(earlier[last], layout.ids_of(all, homes[last]), all[at].id)
     an_id_is_one_drive(all, at, homes[last])
   }
 }
