@@ -5,6 +5,10 @@ A web page, with no server, that shows how much storage is really usable once ea
     stet run --watch    # serves the page, and prints its address
     stet release        # writes the site to site/dist
 
+## An open question
+
+When the sample doesn't fit, should a move delete a later item's last copy to make an earlier item whole? The page doesn't, since that would destroy data. So after a move in a badly overfull cluster, fewer items may be whole than "There's room for" says. Changing the number of items spreads them afresh.
+
 ## Using it
 
 - **Choose** the number of copies, and the level that keeps them apart. Hatched space is stranded.
@@ -25,28 +29,48 @@ These are **proved**, for every cluster:
 | No drive is overfilled. | layout.stet |
 | Each item that lacks copies is listed once, with how many it lacks, and no other item is. | layout.stet |
 | A stored item is reported lost exactly when all its copies are under branches that are off. | outage.stet |
+| A rebuild uses only working drives. It gives a lost item no copies, gives a rebuilt one as many as it had, and leaves none with fewer than survived. | outage.stet |
+| The drill counts exactly the copies to rebuild, and those that the rebuild left out. It finds room to recover just when every surviving item got its copies back. | outage.stet |
+| A move of any part is refused only if the part can't go there. It changes that part's parent and the outline's order, and nothing else in the equipment. | moves.stet |
+| A move counts exactly the copies that it carries and those that clash, and lists exactly those that leave their drives. It leaves every stored item at least one copy. | moves.stet |
 | Each part is in one of the level above it, and a drive's zones are the branches that it's really in. | cluster.stet, drives.stet |
-| Given the zones' sizes, the usable amount is the largest whose copies they have room for, with no zone holding more than one. No way of sharing out the copies stores more. | capacity.stet |
+| Adding one part never panics, whatever ids a file had. It's refused only if the outline is full or the part doesn't belong there. | cluster.stet |
+| A zone's size is the sum of its drives. The usable amount is the largest whose copies the zones have room for, with none holding more than one. No way of sharing out the copies stores more. | space.stet, capacity.stet |
+| What's stranded is what each zone has beyond the usable amount. Usable space, its extra copies and stranded space add up to the raw size. The extra copies include under 5 GB of rounding. | space.stet |
+| "Store up to" is the most that still fits whichever one zone is lost. | space.stet |
+| "Another … would put it all to use" is the least that does, however it's shared out, if no zone outgrows the largest. It's above zero just when something is stranded. | space.stet |
 
-The proofs are about what the rules return, and don't rule out a panic. They would also hold if nothing were ever placed. These are **only tested**:
+These are **checked on every call**, by a test in openings.stet that's proved never to pass a layout that could be bettered. If the search for room ever fell short, the page would panic and not show a wrong answer.
 
-- On generated clusters, that as many copies are placed as could be, that the verdict on recovery is right, and that a move's count is right and is what then happens.
-- On examples, adding up the zones' sizes, stranded space and the advice.
-- By page tests, what's drawn, and editing, dragging, saving and undo.
+- A copy is listed as unplaced only if every drive is full or is in a zone that has its item, and no arrangement places more copies.
+- No arrangement of the working drives rebuilds more copies than the drill does.
+
+A file or a saved plan is also checked as it's read, for its nesting, its ids and the limits below.
+
+The proofs stop at what the rules return. Apart from adding a part, they don't rule out a panic or show that a call ends. These are **only tested**:
+
+- On generated clusters, against a slow model in reference.tests:
+  - that the search finds the room, so the check above passes;
+  - that a rebuild or a move disturbs the fewest healthy copies, and counts them rightly;
+  - which items get their copies when the sample doesn't fit;
+  - that it's the arriving copy which leaves after a clash, a move's "no room" count, and its usable space before and after.
+- On generated clusters, that a move's list is what then happens, "There's room for … items", and that a suggested move gains what it says.
+- On examples, that drives fill evenly, and files that are nearly valid or at the limits.
+- By page tests, that the page gives the rules the right values and draws their answers, the rounding of sizes, and editing, dragging, saving and undo.
 
 ## Where the brief was silent
 
 - **An item with no copy placed is "never stored", and not "lost".** Read to the letter, the brief would call it lost with everything switched on. It's listed among the copies that can't be placed.
 - Usable space treats data as divisible, to the gigabyte. Sample items are all one size and aren't split over drives, so fewer of them may fit. A terabyte is 1,000 GB.
-- If the sample doesn't fit, the first items get all their copies, and the rest get what's left.
-- To recover is to give each surviving item as many copies as it had. Healthy copies may move to make room, and are counted.
+- If the sample doesn't fit, the first items get all their copies, and the rest get what's left. That holds after a move too, so a later item's copies may move or be dropped, but never its last one.
+- To recover is to give each surviving item as many copies as it had. As many are rebuilt as can be. The fewest healthy copies that allow that are moved, and they're counted.
 - A moved part takes its data along. A copy must move if it arrives in a zone that has its item already. Others move only to make room, and are counted apart. Any other change to the drives or the settings spreads the sample afresh.
 - Switching off is a drill. Usable space and moves are worked out with everything on.
 - The limits are 5 copies, 2,000 items, 1,500 parts and 1,000 TB a drive. Near them, a change can take a second or two.
 
 ## The code
 
-The rules are in the files that have no vars or views, which read best in this order: cluster, drives, capacity, space, layout, placing, outage and moves. The state is in saving, model, editing and moving, and the views are in site/src/views.
+The rules are in the files that have no vars or views, which read best in this order: cluster, drives, capacity, space, layout, openings, shares, placing, outage and moves. Their longer proofs are in site/src/proofs. The state is in saving, model, editing and moving, and the views are in site/src/views.
 
 The page uses Stet's look, tree_view, data_table, undo, uploads, icons, menus, toasts, tooltips and shortcuts. It leaves these:
 
