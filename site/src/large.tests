@@ -1,14 +1,18 @@
 // Clusters near the page's limits, in which no change may keep the page busy for long.
+import random
 import tasks
-import ./cluster { Cluster }
+import ./cluster { Cluster, Level }
 import ./drives { drives_of }
 import ./moves
+import ./outage
 import ./placing
 import ./plan { Plan }
 import ./policy { Policy }
 
-// A test counts this in steps, so it's the same on any machine.
-const patience = tasks.Limits { cpu: :total(2s) }
+// A test counts this time in steps, so it's the same on any machine.
+fn quickly<T: Owned + Copy>(work: fn() -> T) -> T {
+  tasks.isolated(limits: tasks.Limits { cpu: :total(2s) }, work)
+}
 
 // Each rack is its number of machines, the drives in each of those, and the size of each drive.
 fn site_of(racks: [(Int, Int, Int)]) -> Cluster {
@@ -40,7 +44,33 @@ test "a move is quick when the only free space is on hundreds of drives in two b
   racks = equipment.at_level(:rack)
   machine = equipment.children(racks[4].id)[1]
   start = Plan { equipment, policy }
-  move =
-    tasks.isolated(limits: patience, () => moves.consider(start, placed, machine.id, racks[0].id))
+  move = quickly(() => moves.consider(start, placed, machine.id, racks[0].id))
   expect (move?.carried, move?.clashes) == (512, 98)
+}
+
+// Two racks have most of the drives, and the small ones leave the sample short of room.
+fn lopsided(edit chance: random.Rng) -> Plan {
+  var racks = List<(Int, Int, Int)>()
+  for _ in 0..2 {
+    racks.push((20 + chance.below(25), 12, 1000 * (1 + chance.below(4))))
+  }
+
+  for _ in 0..2 + chance.below(4) {
+    racks.push((2 + chance.below(4), 8, 1000 * (1 + chance.below(8))))
+  }
+
+  level = if chance.below(4) > 0 { Level.rack } else { Level.all[chance.below(4)] }
+  policy = Policy { copies: 3 + chance.below(3), level, item_count: 2000, item_gb: 250 }
+  Plan { equipment: site_of(racks), policy }
+}
+
+test "spreading, moving and rebuilding are quick in a large lopsided cluster" (seed: u32) {
+  var chance = random.new(seed)
+  start = lopsided(edit chance)
+  (machines, racks) = (start.equipment.at_level(:machine), start.equipment.at_level(:rack))
+  (machine, rack) = (machines[chance.below(machines.size)], racks[chance.below(racks.size)])
+
+  placed = quickly(() => placing.place(drives_of(start.equipment), start.policy))
+  expect quickly(() => moves.consider(start, placed, machine.id, rack.id)) is not none
+  expect quickly(() => outage.assess(placed, [rack.id])).fates.size == 2000
 }
