@@ -189,6 +189,16 @@ fn Placer.open_drive(self, item: Size) -> Size? {
   @queue.first_where(turn => @placed.can_take(item, turn.drive))?.drive
 }
 
+// The drives come in the queue's order, and a zone that's full has none.
+fn Placer.emptiest_of_each_zone(self) -> List<Size> {
+  var found = Map<PartId, Size>()
+  for turn in @queue {
+    _ = found.get_or_insert(@placed.zone_of(turn.drive), turn.drive)
+  }
+
+  found.values()
+}
+
 fn Placer.store(edit self, item: Size, drive: Size) {
   if not @placed.add(item, drive) { panic("the layout refused a copy") }
   @queue.retain(turn => turn.drive != drive)
@@ -220,10 +230,15 @@ fn Placer.make_room(edit self, item: Size, budget: Int) -> Size? {
   // The item has just entered every other zone for free, and no chain can beat that.
   own_zones = Set.of(@placed.homes[item].map(drive => @placed.zone_of(drive)))
 
+  // Only those few zones have any free space, but it may be on hundreds of drives.
+  free = @emptiest_of_each_zone()
+
   var next: Size = 0
   while next < search.links.size {
     link = search.links[next]
-    if link.cost <= budget and @vacate(link.item, link.drive) { return @shift(search.links, next) }
+    if link.cost <= budget and @vacate(link.item, link.drive, free) {
+      return @shift(search.links, next)
+    }
 
     @widen(edit search, own_zones, link.item, link.cost, next)
     next += 1
@@ -233,15 +248,15 @@ fn Placer.make_room(edit self, item: Size, budget: Int) -> Size? {
   none
 }
 
-// Takes the item's copy off the drive, if that can be done without disturbing another.
-fn Placer.vacate(edit self, item: Size, drive: Size) -> Bool {
+// Takes the item's copy off the drive, if it's one too many or can go to one of the `free` drives.
+fn Placer.vacate(edit self, item: Size, drive: Size, free: [Size]) -> Bool {
   claim is_same_job(old self, self) and drops_only_spares(old self, self)
   claim result or identical(self, old self)
 
   if @placed.homes[item].size > @targets[item] {
     @placed.remove(item, drive)
   } else {
-    target = @open_drive(item) else return false
+    target = free.first_where(it => @placed.can_take(item, it)) else return false
     @relocate(item, drive, target)
   }
 
