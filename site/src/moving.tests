@@ -163,3 +163,13 @@ test "reordering the machines of a rack moves no data" {
   tab.click(css(".floor .name", text: "node-01"))
   expect tab.is_visible("holds 14 copies")
 }
+
+// A closed list changes at each press of an arrow. Dragging node-01 to Rack 4 moves 4 copies.
+test "the arrow keys don't carry a machine through the racks that they pass" {
+  tab = open_wide()
+  tab.click(css(".floor .name", text: "node-01"))
+  tab.focus("In rack")
+  for _ in 0..3 { tab.press("down") }
+  expect tab.texts(css(".finding b")) == ["4 copies must move"]
+  expect rack_sizes(tab) == ["224 TB", "48 TB", "64 TB", "24 TB"]
+}
