@@ -1,5 +1,7 @@
 import json
 import test_tabs { BrowserTab, css, open_tab }
+import ./examples { Example }
+import ./placing
 import ./plan { Plan }
 import ./small { Case }
 
@@ -172,4 +174,36 @@ test "the arrow keys don't carry a machine through the racks that they pass" {
   for _ in 0..3 { tab.press("down") }
   expect tab.texts(css(".finding b")) == ["4 copies must move"]
   expect rack_sizes(tab) == ["224 TB", "48 TB", "64 TB", "24 TB"]
+}
+
+// Each row is what to click, the part that this picks, and the field that moves it.
+const fields: List<(Str, PartId, Str)> = [
+  ("#part-2 > .plate .name", 2, "In site"),
+  ("#part-24 .name", 24, "In rack"),
+  ("#part-25", 25, "In machine"),
+]
+
+test "whatever keys choose a place, the move is previewed and then made in one step" {
+  set_time_limit(120s)
+  start = Example.lopsided.plan()
+  placed = placing.place(drives_of(start.equipment), start.policy)
+  tab = open_wide()
+  for (button, part, field) in fields {
+    for keys in ["down", "down down down", "end up down", "home down up end"] {
+      tab.click(css(button))
+      tab.focus(field)
+      for key in keys.split(' ') { tab.press(key) }
+      expect tab.is_disabled("Undo")
+
+      parent = PartId(tab.value(field).to_int() else panic("an option's value is an id"))
+      preview = tab.texts(css("#inspector .findings p"))
+      tab.press("tab")
+      tab.press("enter")
+      expect tab.texts(css("#last-move p")) == preview and tab.is_focused(field)
+      expect json.try_decode<Plan>(tab.stored(:local, "plan") else "")
+        == moves.consider(start, placed, part, parent)?.outcome
+
+      tab.click("Undo")
+    }
+  }
 }
