@@ -14,7 +14,7 @@ When the sample doesn't fit, should a move delete a later item's last copy to ma
 - **Choose** the number of copies, and the level that keeps them apart. Hatched space is stranded.
 - **Build** in the outline. Pick a part to rename it, add to it, duplicate it or size its drives.
 - **Switch off** any branches, to see what's lost and whether the rest has room to recover.
-- **Drag** a machine or a rack on the floor, to see how many copies must move before you drop it. Escape cancels. Those and single drives also move in the outline, or by a field such as "In rack".
+- **Drag** a machine or a rack on the floor, to see how many copies must move before you drop it. Escape cancels. Those and single drives also move in the outline, or by a field such as "In rack", which shows the same count until you press Move.
 - **Pick a square** of the sample data to find that item's copies.
 
 The plan is saved in the browser, and can be downloaded and opened as a file. Ctrl+Z undoes a change.

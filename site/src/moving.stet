@@ -17,6 +17,10 @@ fn is_current(move: Move) -> Bool {
     and model.equipment.get(move.part)?.parent == move.parent
 }
 
+pub fn preview(part: PartId, parent: PartId) -> Move? {
+  moves.consider(saving.current, model.placed, part, parent)
+}
+
 pub fn move_part(part: Part, parent: PartId?, before: PartId? = none) {
   move = moves.consider(saving.current, model.placed, part.id, parent, before: before) else {
     home = if part.level.above is some(above) { "in a {above.name}" } else { "at the top level" }

@@ -70,6 +70,7 @@ test "a single drive moves by the list of machines" {
   tab = open_wide()
   tab.click(css("#part-4"))
   tab.type("In machine", "node-05")
+  tab.click("Move")
   expect rack_sizes(tab) == ["208 TB", "64 TB", "64 TB", "24 TB"]
 }
 
@@ -105,6 +106,7 @@ test "a move by the list of racks reports the copies that it leaves no room for"
   for machine in ["node-05", "node-06"] {
     tab.click(css(".floor .name", text: machine))
     tab.type("In rack", "Rack 1")
+    tab.click("Move")
   }
 
   expect tab.is_visible("There's no room for 8 copies")
@@ -138,6 +140,7 @@ test "after a move that leaves too little room, as many items are whole as there
 
   tab.click(css(".floor .name", text: "machine 1"))
   tab.type("In rack", "rack 0")
+  tab.click("Move")
   expect tab.has_text(css("#fit"), "There's room for 4 items.")
   expect tab.texts(css("#healths li")) == ["4 whole", "6 short of copies"]
   expect tab.texts(css("#last-move b")) == ["10 copies must move", "There's no room for 10 copies"]
@@ -152,6 +155,7 @@ test "a copy that moves only to make room is counted apart" {
   tab.store(:local, "plan", json.encode(one_rack))
   tab.click(css(".floor .name", text: "machine 5"))
   tab.type("In rack", "rack 1")
+  tab.click("Move")
   expect tab.texts(css("#last-move b")) == ["No copies clash"]
   expect tab.is_visible("Making room for others moves another 1 copy.")
   expect tab.texts(css("#moved td")) == ["2", "machine 5 / drive", "machine 0 / drive"]

@@ -99,6 +99,7 @@ test "a plan at the edge of what's accepted opens, and can be worked on" with te
     }
 
     tab.type("In rack", "A")
+    tab.click("Move")
     tab.reload()
     expect (tab.count(css(".bay")), tab.count(css(".bay.down"))) == (10, 5)
   }

@@ -7,6 +7,7 @@ test "a move and an outage are just the same after a reload" {
   tab = open_tab("/")
   tab.click(css(".floor .name", text: "node-05"))
   tab.type("In rack", "Rack 1")
+  tab.click("Move")
   tab.click("Power to Bergen")
   tab.reload()
   expect tab.texts(css("#usable")) == ["56 TB"] and tab.is_visible("Off: Bergen")
@@ -20,6 +21,7 @@ test "each change is one step to undo, and a choice that changes nothing is none
 
   tab.click(css(".floor .name", text: "node-05"))
   tab.type("In rack", "Rack 1")
+  tab.click("Move")
   tab.click("Remove")
   tab.click("Undo")
   expect tab.texts(css("#last-move b")) == ["10 copies must move"]

@@ -6,7 +6,6 @@ import ../cluster { Part, PartId }
 import ../model
 import ../moves { Move }
 import ../moving
-import ../saving
 import ./move_report { MoveCost }
 
 var held_id: PartId? = none
@@ -64,9 +63,7 @@ task scroll_while_held {
   }
 }
 
-fn preview() -> Move? {
-  moves.consider(saving.current, model.placed, try @held_id, try @target)
-}
+fn preview() -> Move? { moving.preview(try @held_id, try @target) }
 
 // A card that follows the pointer, and says what a drop there would cost.
 pub view Carried(part: Part) {

@@ -18,6 +18,8 @@ h2 { display: flex; align-items: center; gap: 6px }
     z-index: 5;
     inset: auto 8px 8px auto;
     width: min(380px, 100vw - 16px);
+    max-height: calc(100dvh - 16px);
+    overflow-y: auto;
     box-shadow: 0 8px 32px #0006;
   }
 }

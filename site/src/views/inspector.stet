@@ -5,6 +5,7 @@ import ../editing
 import ../model
 import ../moving
 import ../words
+import ./move_report { MoveCost }
 import ./outline { LevelIcon }
 import ./power { PowerSwitch }
 
@@ -25,7 +26,7 @@ pub view Inspector(part: Part) {
       <SizeField part={part}/>
     </div>
     if part.parent is some(parent) and part.level.above is some(level) {
-      <ParentField part={part} parent={parent} level={level}/>
+      <ParentField key="{part.id} {parent}" part={part} parent={parent} level={level}/>
     }
     <div class="buttons">
       if part.level.below is some(below) {
@@ -46,15 +47,28 @@ pub view Inspector(part: Part) {
   </section>
 }
 
+// Choosing a place only shows the cost, since the arrow keys choose each one that they pass.
 view ParentField(part: Part, parent: PartId, level: Level) {
+  var chosen = parent
+  live proposed = if @chosen == parent { none } else { moving.preview(part.id, @chosen) }
+
+  fn confirm() {
+    moving.move_part(part, @chosen)
+    Window.focus("parent")
+  }
+
   <label class="parent">
     "In {level.name}"
-    <select value={parent} on.change={moving.move_part(part, value)}>
+    <select id="parent" value={@proposed?.parent else parent} on.change={@chosen = value}>
       for branch in model.equipment.at_level(level) {
         <option value="{branch.id}">{branch.name}</option>
       }
     </select>
   </label>
+  if @proposed is some(move) {
+    <div class="findings" role="status"><MoveCost move={move}/></div>
+    <button class="small primary" on.click={confirm()}>"Move"</button>
+  }
 }
 
 // For a branch, this sets all the drives in it at once.
