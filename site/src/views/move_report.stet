@@ -12,7 +12,7 @@ pub view MoveReport(move: Move) {
 
 // The same words describe a move before and after the drop.
 pub view MoveCost(move: Move) {
-  (part, zone) = (words.place(model.equipment, move.part), model.wanted.level.name)
+  (part, zone) = (model.equipment.name_of(move.part), model.wanted.level.name)
 
   if move.parent is some(parent) {
     <p class="hint">"{part} → {model.equipment.name_of(parent)}"</p>
