@@ -81,3 +81,12 @@ test "a healthy copy that has to move is counted" {
     "To make room, 1 copy on working drives must move too.",
   ]
 }
+
+// With two sites, each item has only two copies to get back. Rack 4 can't take all of Rack 3's.
+test "a rebuild that only lacks space doesn't blame the number of sites" {
+  tab = open_tab("/")
+  tab.click(css("[data-level=site]"))
+  tab.click("Power to Rack 3")
+  expect tab.texts(css("#verdict span"))
+    == ["24 of 35 copies can't be rebuilt. Every site that could take one is full."]
+}
