@@ -159,3 +159,15 @@ fn fate(held: [Size], down: [Bool], count_afterward: Size) -> Fate {
 }
 
 pub fn Outage.count(self, wanted: Fate) -> Size { @fates.count(it => it == wanted) }
+
+pub fn Outage.zones_left(self) -> Size {
+  Set.of(@recovered.drives.map(drive => drive.zone(@recovered.policy.level))).size
+}
+
+// Why some copies can't be rebuilt.
+pub type Obstacle = too_few_zones | full_zones
+
+pub fn Outage.obstacles(self) -> List<Obstacle> {
+  if @no_room == 0 { return [] }
+  if @zones_left() < @recovered.policy.copies { [:too_few_zones] } else { [:full_zones] }
+}

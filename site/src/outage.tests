@@ -90,3 +90,18 @@ test "the drill's three counts are the model's, whatever fails" (case: Case, fai
 test "the drill's three counts are the model's in a crowded cluster" (seed: u32, failed: Branch) {
   expect_as_modeled(small.crowded(seed), [failed])
 }
+
+test "full zones are blamed just when larger drives would help, and too few for the rest" (
+  seed: u32,
+  failed: [Branch],
+) {
+  case = small.crowded(seed)
+  off = failed.map(id => PartId(id))
+  placed = placing.place(drives_of(case.equipment()), case.wanted())
+  larger = placed.drives.map(drive => Drive { ..drive, gb: 1000 })
+  still_short = assess(placing.keep(larger, placed.policy, placed.home_ids()), off).no_room
+
+  found = assess(placed, off)
+  expect found.obstacles().has(:full_zones) == (still_short < found.no_room)
+  expect found.obstacles().has(:too_few_zones) == (still_short > 0)
+}

@@ -1,5 +1,6 @@
 // What the branches that are switched off would cost.
 import ../model
+import ../outage { Obstacle }
 import ../words
 
 pub view Verdict() {
@@ -52,10 +53,11 @@ view Recovery() {
   damage = model.damage
 
   if damage.no_room > 0 {
+    reasons = damage.obstacles().map(explain).join(" ")
     <p class="finding risky">
       <b>"No room to recover fully"</b>
       <span>
-        "{damage.no_room.with_commas()} of {words.copies(damage.to_rebuild)} can't be rebuilt. {obstacle()}"
+        "{damage.no_room.with_commas()} of {words.copies(damage.to_rebuild)} can't be rebuilt. {reasons}"
       </span>
     </p>
   } else if damage.to_rebuild > 0 {
@@ -79,14 +81,13 @@ view Recovery() {
   }
 }
 
-fn obstacle() -> Text {
-  level = model.wanted.level
-  left = Set.of(model.damage.recovered.drives.map(drive => drive.zone(level))).size
-  if left < model.wanted.copies {
-    return "{words.copies(model.wanted.copies)} can't be kept apart in {words.zones(left, level)}."
+fn explain(obstacle: Obstacle) -> Text {
+  (level, left) = (model.wanted.level, model.damage.zones_left())
+  match obstacle {
+    :too_few_zones =>
+      "{words.copies(model.wanted.copies)} can't be kept apart in {words.zones(left, level)}."
+    :full_zones => "Every {level.name} that could take one is full."
   }
-
-  "Every {level.name} that could take one is full."
 }
 
 fn headroom() -> Text {
