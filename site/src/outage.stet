@@ -167,7 +167,16 @@ pub fn Outage.zones_left(self) -> Size {
 // Why some copies can't be rebuilt.
 pub type Obstacle = too_few_zones | full_zones
 
-pub fn Outage.obstacles(self) -> List<Obstacle> {
-  if @no_room == 0 { return [] }
-  if @zones_left() < @recovered.policy.copies { [:too_few_zones] } else { [:full_zones] }
+// `placed` is the layout that was assessed. An item only needs a zone for each copy that it had,
+// which may be fewer than were asked for.
+pub fn Outage.obstacles(self, placed: Layout) -> List<Obstacle> {
+  zones = @zones_left()
+  var found = Set<Obstacle>()
+  for item, held in placed.homes {
+    if @fates[item] != :stuck { continue }
+    if held.size > zones { found.add(:too_few_zones) }
+    if @recovered.homes[item].size < min(held.size, zones) { found.add(:full_zones) }
+  }
+
+  Obstacle.all.filter(obstacle => found.has(obstacle))
 }

@@ -102,6 +102,6 @@ test "full zones are blamed just when larger drives would help, and too few for 
   still_short = assess(placing.keep(larger, placed.policy, placed.home_ids()), off).no_room
 
   found = assess(placed, off)
-  expect found.obstacles().has(:full_zones) == (still_short < found.no_room)
-  expect found.obstacles().has(:too_few_zones) == (still_short > 0)
+  expect found.obstacles(placed).has(:full_zones) == (still_short < found.no_room)
+  expect found.obstacles(placed).has(:too_few_zones) == (still_short > 0)
 }

@@ -90,3 +90,17 @@ test "a rebuild that only lacks space doesn't blame the number of sites" {
   expect tab.texts(css("#verdict span"))
     == ["24 of 35 copies can't be rebuilt. Every site that could take one is full."]
 }
+
+// Rack 2 has a copy of every item, and with node-04 off it has room for only 64 of the 72.
+test "a rebuild that lacks both a rack and space gives both reasons" {
+  tab = open_tab("/")
+  tab.click("Examples")
+  tab.click("Three racks, no spare")
+  tab.click("Power to Rack 1")
+  tab.click("Power to node-04")
+  expect tab.has_text(
+    css("#verdict"),
+    "80 of 96 copies can't be rebuilt. 3 copies can't be kept apart in 2 racks. "
+      + "Every rack that could take one is full.",
+  )
+}

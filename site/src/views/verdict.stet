@@ -53,7 +53,7 @@ view Recovery() {
   damage = model.damage
 
   if damage.no_room > 0 {
-    reasons = damage.obstacles().map(explain).join(" ")
+    reasons = damage.obstacles(model.placed).map(explain).join(" ")
     <p class="finding risky">
       <b>"No room to recover fully"</b>
       <span>
