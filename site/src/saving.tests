@@ -73,3 +73,13 @@ test "a saved plan that can't be read gives way to the example, with a warning" 
   tab.reload()
   expect tab.is_visible("Your saved plan couldn't be read, so this is an example.")
 }
+
+test "looking at an example in another tab doesn't erase the plan" {
+  first = open_tab("/")
+  first.click("Add site")
+  second = open_tab("/")
+  second.click("Examples")
+  second.click("Five even racks")
+  second.close()
+  expect first.texts(css(".is-site > .plate .name")) == ["Oslo", "Bergen", "Site 1"]
+}
