@@ -1,5 +1,5 @@
 import json
-import test_tabs { css, open_tab }
+import test_tabs { BrowserTab, css, open_tab }
 
 with test_tabs
 
@@ -82,4 +82,46 @@ test "looking at an example in another tab doesn't erase the plan" {
   second.click("Five even racks")
   second.close()
   expect first.texts(css(".is-site > .plate .name")) == ["Oslo", "Bergen", "Site 1"]
+}
+
+// Each button makes a different kind of change to the first example.
+const changes: List<Str> = [
+  "Add site",
+  "2 copies",
+  "Fill to the limit",
+  "Power to Rack 4",
+  "Move node-01 to Rack 4: +32 TB",
+]
+
+fn saved_plan(tab: BrowserTab) -> Plan? { json.try_decode<Plan>(try tab.stored(:local, "plan")) }
+
+fn open_even(tab: BrowserTab, is_file: Bool) {
+  if is_file {
+    tab.add_file("even.json", "application/json", json.encode(Example.even.plan()).bytes)
+    tab.type(css("input[type=file]"), "even.json")
+  } else {
+    tab.click("Examples")
+    tab.click(Example.even.title)
+  }
+}
+
+test "nothing is opened over a plan that has any change, until its owner agrees" {
+  set_time_limit(120s)
+  tab = open_tab("/")
+  is_file = each(false, true)
+  for button in changes {
+    tab.click(button)
+    mine = saved_plan(tab)
+    open_even(tab, is_file)
+    expect saved_plan(tab) == mine
+    tab.click("Keep my plan")
+    expect saved_plan(tab) == mine
+
+    open_even(tab, is_file)
+    tab.click("Replace it")
+    expect saved_plan(tab) == Example.even.plan()
+    tab.click("Undo")
+    expect saved_plan(tab) == mine
+    tab.click("Undo")
+  }
 }
