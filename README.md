@@ -17,7 +17,7 @@ When the sample doesn't fit, should a move delete a later item's last copy to ma
 - **Drag** a machine or a rack on the floor, to see how many copies must move before you drop it. Escape cancels. Those and single drives also move in the outline, or by a field such as "In rack", which shows the same count until you press Move.
 - **Pick a square** of the sample data to find that item's copies.
 
-The plan is saved in the browser, and can be downloaded and opened as a file. Ctrl+Z undoes a change.
+The plan is saved in the browser, and can be downloaded and opened as a file. Ctrl+Z undoes a change, until the tab is closed or reloaded. Only one plan is saved, so the page asks before an example or a file replaces yours.
 
 ## The rules
 
@@ -72,9 +72,8 @@ The proofs stop at what the rules return. Apart from adding a part, they don't r
 
 The rules are in the files that have no vars or views, which read best in this order: cluster, drives, capacity, space, layout, openings, shares, placing, outage and moves. Their longer proofs are in site/src/proofs. The state is in saving, model, editing and moving, and the views are in site/src/views.
 
-The page uses Stet's look, tree_view, data_table, undo, uploads, icons, menus, toasts, tooltips and shortcuts. It leaves these:
+The page uses Stet's look, tree_view, data_table, undo, uploads, icons, dialog, menus, toasts, tooltips and shortcuts. It leaves these:
 
 - **sortable's boards,** since the floor has lists within lists and a drop lands on a whole rack. It does use sortable's `dragging`.
 - **panes,** since the page scrolls as one, and its columns stack on a narrow screen.
-- **dialog,** since every change can be undone, and nothing needs confirming.
 - **tabs,** since a list of lost items shouldn't be hidden behind another list.

@@ -89,8 +89,9 @@ const edges: List<(Str, Str, Str, Str)> = [
 test "a plan at the edge of what's accepted opens, and can be worked on" with test_tabs {
   set_time_limit(5m)
   tab = open_tab("/")
-  for (from, to, usable, healths) in edges {
+  for row, (from, to, usable, healths) in edges {
     open_file(tab, altered(from, to))
+    if row > 0 { tab.click("Replace it") }
     expect tab.texts(css("#usable")) == [usable]
     expect tab.texts(css("#healths li")).join(", ") == healths
 

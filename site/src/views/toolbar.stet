@@ -3,6 +3,7 @@ import browser
 import icons { Icon }
 import json
 import uploads
+import widgets/dialog
 import widgets/menus
 import widgets/toasts
 import ../editing
@@ -49,8 +50,23 @@ pub view Toolbar() {
   </div>
 }
 
-fn open_plan(opened: Plan) {
+// Only one plan is saved, and Undo lasts only as long as the tab. An example can always be had
+// again.
+action open_plan(opened: Plan) {
+  queue if running
+
   if opened == saving.current { return }
+  if not Example.all.any(example => example.plan() == saving.current) {
+    is_agreed = await dialog.confirm(
+      "Replace your plan?",
+      detail: "Undo can bring it back only until this tab is closed or reloaded. To keep it, download it first.",
+      accept: "Replace it",
+      decline: "Keep my plan",
+      is_destructive: true,
+    )
+    if not is_agreed { return }
+  }
+
   saving.revise(opened)
   editing.select(none)
   model.trace_item(none)
