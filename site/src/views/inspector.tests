@@ -64,3 +64,11 @@ test "removing a rack that's off ends its outage" {
   expect tab.count(css("#verdict b, #inspector")) == 0
   expect tab.texts(css("#usable")) == ["48 TB"]
 }
+
+test "the largest size is shown as it has to be typed" {
+  tab = open_tab("/")
+  tab.click(css("#part-25"))
+  tab.type("Size in TB", "1000")
+  tab.press("enter")
+  expect tab.value("Size in TB") == "1000"
+}
