@@ -89,7 +89,7 @@ view SizeField(part: Part) {
     <input
       inputmode="decimal"
       placeholder="Mixed"
-      value={if @sizes.all(gb => gb == first) { words.terabytes(first) } else { "" }}
+      value={if @sizes.all(gb => gb == first) { write_size(first) } else { "" }}
       on.change={enter(value)}
     />
     if @is_refused {
@@ -97,6 +97,8 @@ view SizeField(part: Part) {
     }
   </label>
 }
+
+fn write_size(gb: Gigabytes) -> Text { words.terabytes(gb) }
 
 fn read_size(typed: Str) -> Gigabytes? {
   size = try Terabytes.read(typed.trim())

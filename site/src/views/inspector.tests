@@ -4,6 +4,10 @@ with test_tabs
 
 expect read_size(" 7.68 ") == 7680 and read_size("1000") == 1_000_000
 
+test "every size that can be typed is shown in a way that reads back" {
+  for gb in 10..=1_000_000 by 10 { expect read_size(write_size(gb)) == gb }
+}
+
 test "a drive that's picked on the floor can be resized" {
   tab = open_tab("/")
   tab.click(css("#part-25"))
