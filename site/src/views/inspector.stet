@@ -98,7 +98,8 @@ view SizeField(part: Part) {
   </label>
 }
 
-fn write_size(gb: Gigabytes) -> Text { words.terabytes(gb) }
+// A comma is refused, since 7,68 would be 7.68 to some people.
+fn write_size(gb: Gigabytes) -> Text { words.terabytes(gb).replace(",", "") }
 
 fn read_size(typed: Str) -> Gigabytes? {
   size = try Terabytes.read(typed.trim())
