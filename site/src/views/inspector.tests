@@ -76,3 +76,9 @@ test "the largest size is shown as it has to be typed" {
   tab.press("enter")
   expect tab.value("Size in TB") == "1000"
 }
+
+test "the keyboard can find out how much of a rack is stranded" {
+  tab = open_tab("/")
+  tab.press_in(css(".floor .name", text: "Rack 1"), "enter")
+  expect tab.has_text(css("#inspector"), "156 TB of its 224 TB is stranded.")
+}
