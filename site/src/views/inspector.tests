@@ -82,3 +82,20 @@ test "the keyboard can find out how much of a rack is stranded" {
   tab.press_in(css(".floor .name", text: "Rack 1"), "enter")
   expect tab.has_text(css("#inspector"), "156 TB of its 224 TB is stranded.")
 }
+
+// Part 58 is a drive in Rack 4. At 900 TB, its zone outweighs the rest at every level.
+test "at each level, picking a zone shows the stranded space that its tooltip gives" {
+  set_time_limit(120s)
+  (level, part) = each(("site", 39), ("rack", 56), ("machine", 57), ("drive", 58))
+  tab = open_tab("/")
+  tab.click(css("#part-58"))
+  tab.type("Size in TB", "900")
+  tab.press("enter")
+  tab.click("2 copies")
+  tab.click(css("[data-level={level}]"))
+  tab.click(css("#part-{part}.bay, #part-{part} > .plate .name"))
+
+  tip = tab.attribute(css(".outline [aria-selected=true] .swatch"), "data-tip") else ""
+  amount = tip.strip_suffix(" stranded") else panic("this zone has stranded space")
+  expect tab.has_text(css("#inspector"), "{amount} of its")
+}
