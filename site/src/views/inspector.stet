@@ -21,6 +21,7 @@ pub view Inspector(part: Part) {
         <Icon name={icons.x}/>
       </button>
     </header>
+    <Stranded zone={part.id}/>
     <div class="pair" key={part.id}>
       <label>"Name" <input value={part.name} on.change={editing.rename(part.id, value)}/></label>
       <SizeField part={part}/>
@@ -45,6 +46,15 @@ pub view Inspector(part: Part) {
       </button>
     </div>
   </section>
+}
+
+view Stranded(zone: PartId) {
+  gb = model.room.zones.get(zone) else return
+  stranded = model.room.stranded_in(zone)
+
+  if stranded > 0 {
+    <p>"{words.size(stranded)} of its {words.size(gb)} is stranded."</p>
+  }
 }
 
 // Choosing a place only shows the cost, since the arrow keys choose each one that they pass.
