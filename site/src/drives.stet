@@ -27,6 +27,13 @@ pub fn drives_of(equipment: Cluster) -> List<Drive> {
     part.level != :drive or result.any(drive => drive.id == part.id)
   }
 
+  // The other claims trust `Drive.zone`, so this one says that a zone is of the level asked for.
+  claim every drive in result {
+    every level: Level {
+      any part in equipment.parts { part.id == drive.zone(level) and part.level == level }
+    }
+  }
+
   claim result.size == equipment.parts.count(part => part.level == :drive)
   claim are_the_drives(result, equipment)
 
