@@ -1,4 +1,5 @@
 import ./drives { Drive, drives_of }
+import ./small { Case }
 
 // The site is 1, its racks are 2 and 3, and the first rack has machine 4 with drive 5.
 fn small_cluster() -> Cluster {
@@ -37,6 +38,14 @@ test "removing a rack removes all that's in it" {
   var equipment = small_cluster()
   equipment.remove(2)
   expect equipment.parts.map(part => part.name) == ["Oslo", "B"]
+}
+
+test "removing any part keeps every part that isn't in it" (case: Case, pick: u8) {
+  before = case.equipment()
+  id = before.parts[pick % before.parts.size].id
+  var after = copy before
+  after.remove(id)
+  expect after.parts == before.parts.filter(part => before.path_to(part.id).all(it => it.id != id))
 }
 
 test "saved equipment that isn't nested properly is refused" {

@@ -1,4 +1,5 @@
 import test_tabs { BrowserTab, css, open_tab }
+import ./small { Case }
 
 // A file as someone might write it by hand, with two racks that each have a drive.
 const two_racks = """
@@ -117,4 +118,12 @@ test "moved copies stay put until the drives or the settings change" {
   equipment.resize(4, 5000)
   expect moved.with_equipment(equipment).pinned.is_empty()
   expect moved.with_policy(Policy { ..moved.policy, item_count: 3 }).pinned.is_empty()
+}
+
+test "a plan reads back from its file" (case: Case, name: Text, pinned: List<List<PartId>>) {
+  var equipment = case.equipment()
+  equipment.rename(1, name)
+  equipment.set_off(4, true)
+  saved = Plan { equipment, policy: case.wanted(), pinned }
+  expect json.try_decode<Plan>(json.encode(saved)) == saved
 }
