@@ -5,14 +5,17 @@ A web page, with no server, that shows how much storage is really usable once ea
     stet run --watch    # serves the page, and prints its address
     stet release        # writes the site to site/dist
 
-## An open question
+## Open questions
 
-When the sample doesn't fit, should a move delete a later item's last copy to make an earlier item whole? The page doesn't, since that would destroy data. So after a move in a badly overfull cluster, fewer items may be whole than "There's room for" says. Changing the number of items spreads them afresh.
+1. **When the sample doesn't fit, may a move delete healthy copies?** It does today, so that the first items get all theirs, and it's only proved to spare each item's last one. That can leave the data less safe. In the first example, keep 88 items apart by site, add a site and move Rack 4 there. No copies clash, but 24 items drop from two copies to one, so losing Oslo loses them, where before it lost nothing. The page says only that there's no room for 24 copies. The alternative is that only a clash ever costs a copy, and then fewer items would be whole.
+2. **Or should it go further, and delete a later item's last copy to make an earlier item whole?** It doesn't, since that would destroy data. So after a move in a badly overfull cluster, fewer items may be whole than "There's room for" says. Changing the number of items spreads them afresh.
+3. **Should a move respect what's switched off?** It's worked out with everything on, so it copies from and to dead drives, and the suggestion may name a dead rack. With Rack 2, Bergen and node-01 off, 14 items are lost, and moving node-01 to Rack 3 brings 13 of them back. The alternatives are to refuse moves during a drill, or to use only working drives.
+4. **Should "Store up to" count whole items?** It treats data as divisible. The first example says 24 TB, but six items of 4 TB can't recover from the loss of Rack 1, since they fit on none of the 2 TB drives.
 
 ## Using it
 
 - **Choose** the number of copies, and the level that keeps them apart. Hatched space is stranded.
-- **Build** in the outline. Pick a part to rename it, add to it, duplicate it or size its drives.
+- **Build** in the outline. Pick a part to rename it, add to it, duplicate it or size its drives. Picking a zone shows how much of it is stranded.
 - **Switch off** any branches, to see what's lost and whether the rest has room to recover.
 - **Drag** a machine or a rack on the floor, to see how many copies must move before you drop it. Escape cancels. Those and single drives also move in the outline, or by a field such as "In rack", which shows the same count until you press Move.
 - **Pick a square** of the sample data to find that item's copies.
@@ -33,7 +36,7 @@ These are **proved**, for every cluster:
 | The drill counts exactly the copies to rebuild, and those that the rebuild left out. It finds room to recover just when every surviving item got its copies back. | outage.stet |
 | A move of any part is refused only if the part can't go there. It changes that part's parent and the outline's order, and nothing else in the equipment. | moves.stet |
 | A move counts exactly the copies that it carries and those that clash, and lists exactly those that leave their drives. It leaves every stored item at least one copy. | moves.stet |
-| Each part is in one of the level above it, and a drive's zones are the branches that it's really in. | cluster.stet, drives.stet |
+| Each part is in one of the level above it, and a drive's zone at each level is the branch of that level that it's really in. | cluster.stet, drives.stet |
 | Adding one part never panics, whatever ids a file had. It's refused only if the outline is full or the part doesn't belong there. | cluster.stet |
 | A zone's size is the sum of its drives. The usable amount is the largest whose copies the zones have room for, with none holding more than one. No way of sharing out the copies stores more. | space.stet, capacity.stet |
 | What's stranded is what each zone has beyond the usable amount. Usable space, its extra copies and stranded space add up to the raw size. The extra copies include under 5 GB of rounding. | space.stet |
@@ -54,7 +57,8 @@ The proofs stop at what the rules return. Apart from adding a part, they don't r
   - that a rebuild or a move disturbs the fewest healthy copies, and counts them rightly;
   - which items get their copies when the sample doesn't fit;
   - that it's the arriving copy which leaves after a clash, a move's "no room" count, and its usable space before and after.
-- On generated clusters, that a move's list is what then happens, "There's room for … items", and that a suggested move gains what it says.
+- On generated clusters, that a move's list is what then happens, "There's room for … items", the drill's reasons for having no room, and that a suggested move gains what it says.
+- On generated clusters, that removing a part keeps all the others outside it, that a plan reads back from its file, and that a large, lopsided one takes a limited amount of work.
 - On examples, that drives fill evenly, and files that are nearly valid or at the limits.
 - By page tests, that the page gives the rules the right values and draws their answers, the rounding of sizes, and editing, dragging, saving and undo.
 
