@@ -10,7 +10,7 @@ A web page, with no server, that shows how much storage is really usable once ea
 1. **When the sample doesn't fit, may a move delete healthy copies?** It does today, so that the first items get all theirs, and it's only proved to spare each item's last one. That can leave the data less safe. In the first example, keep 88 items apart by site, add a site and move Rack 4 there. No copies clash, but 24 items drop from two copies to one, so losing Oslo loses them, where before it lost nothing. The page says only that there's no room for 24 copies. The alternative is that only a clash ever costs a copy, and then fewer items would be whole.
 2. **Or should it go further, and delete a later item's last copy to make an earlier item whole?** It doesn't, since that would destroy data. So after a move in a badly overfull cluster, fewer items may be whole than "There's room for" says. Changing the number of items spreads them afresh.
 3. **Should a move respect what's switched off?** It's worked out with everything on, so it copies from and to dead drives, and the suggestion may name a dead rack. With Rack 2, Bergen and node-01 off, 14 items are lost, and moving node-01 to Rack 3 brings 13 of them back. The alternatives are to refuse moves during a drill, or to use only working drives.
-4. **Should "Store up to" count whole items?** It treats data as divisible. The first example says 24 TB, but six items of 4 TB can't recover from the loss of Rack 1, since they fit on none of the 2 TB drives.
+4. **Should "Store up to" count whole items?** It treats data as divisible. The first example says 24 TB, but six items of 4 TB can't recover from the loss of Rack 1, since Rack 4's 2 TB drives can't hold one.
 
 ## Using it
 
