@@ -124,6 +124,29 @@ test "in the outline, a machine goes in a rack and not in a site" {
   expect tab.texts(css("#usable")) == ["120 TB"]
 }
 
+// Bergen's 88 TB are full, so a third site that's made from Rack 4 brings no new room.
+test "a move in which nothing clashes costs no item a copy" {
+  tab = open_wide()
+  tab.click(css("[data-level=site]"))
+  tab.type("Items", "88")
+  tab.press("enter")
+  tab.click("Add site")
+  tab.click(css(".floor .name", text: "Rack 4"))
+  tab.type("In site", "Site 1")
+  tab.click("Move")
+  expect tab.texts(css("#last-move b")) == ["No copies need to move"]
+
+  for _ in 0..2 {
+    expect tab.texts(css("#healths li")) == ["88 short of copies"]
+    expect tab.texts(css("#fit b")) == ["88 copies can't be placed"]
+    expect tab.texts(css("#unplaced td:nth-child(2)")).all(missing => missing == "1")
+    tab.reload()
+  }
+
+  tab.click("Power to Oslo")
+  expect tab.texts(css("#verdict b")).first() == "Nothing is lost"
+}
+
 // The racks hold 13, 10, 6 and 4 items, and machine 1 is the whole of the second.
 test "after a move that leaves too little room, as many items are whole as there's room for" {
   case = Case {
