@@ -46,6 +46,14 @@ pub fn consider(
       == clash_count(drives_of(move.outcome.equipment), current.policy.level, placed.home_ids())
   }
 
+  // Only a clash costs a copy.
+  claim if is_the_plans_layout and result is some(move) {
+    every item, held in placed.home_ids() {
+      move.outcome.pinned[item].size
+        >= zones_with(drives_of(move.outcome.equipment), current.policy.level, held).size
+    }
+  }
+
   // No move destroys an item.
   claim if is_the_plans_layout and result is some(move) {
     every item, held in placed.homes { held.is_empty() or not move.outcome.pinned[item].is_empty() }

@@ -73,24 +73,25 @@ fn moved_as_modeled(current: Plan, part: PartId, parent: PartId?) -> Plan {
   expect next.equipment.get(part)?.parent == parent
   expect (move.usable_before, move.usable_after) == (usable_in(current), usable_in(next))
 
-  var carried = 0, clashes = 0
+  var carried = 0, clashing = List<(Size, PartId)>()
   for item, held in earlier {
     for drive in held.filter(it => is_inside(current.equipment, it, part)) {
       carried += 1
       if held.any(other => other != drive and zone_in(next, other) == zone_in(next, drive)) {
-        clashes += 1
+        clashing.push((item, drive))
         expect move.transfers.any(it => it.item == item and it.from == drive)
       }
     }
   }
 
-  expect (move.carried, move.clashes) == (carried, clashes)
+  expect (move.carried, move.clashes) == (carried, clashing.size)
 
-  best = reference.best_in_order(drives_of(next.equipment), next.policy, earlier)
-  dropped = List.filled_by(earlier.size, item => max(0, earlier[item].size - best.counts[item]))
-  expect next.pinned.map(held => Int(held.size)) == best.counts
-  expect move.displaced() == placed.placed_count() - best.stayed - clashes
-  expect move.no_room() == dropped.sum()
+  all = drives_of(next.equipment)
+  best = reference.best_score(all, next.policy, earlier)
+  expect reference.score_of(all, next.policy, earlier, next.pinned) == best
+  expect best.healthy_lost == 0 and move.no_room() == best.no_room
+  expect move.displaced() == best.left_their_drives - clashing.size
+  expect move.transfers.all(it => it.to is not none or clashing.has((it.item, it.from)))
   expect layout_of(next).home_ids() == next.pinned
   next
 }
@@ -130,11 +131,11 @@ fn racks_of(rooms: [Int], copies: Copies, item_count: Int) -> Plan {
   Plan { equipment: case.equipment(), policy: case.wanted() }
 }
 
-test "after a move that leaves too little room, the first items have all their copies" {
+test "after a move that leaves too little room, only the copies that clashed are gone" {
   start = racks_of([13, 10, 6, 4], 3, 10)
   move = consider(start, layout_of(start), machine_id(1), rack_id(0)) else panic("refused")
-  expect layout_of(move.outcome).homes.map(held => held.size) == [3, 3, 3, 3, 2, 2, 1, 1, 1, 1]
-  expect (move.clashes, move.no_room()) == (10, 10)
+  expect layout_of(move.outcome).homes.map(held => held.size) == List.filled(10, Size(2))
+  expect (move.clashes, move.no_room(), move.displaced()) == (10, 10, 0)
 }
 
 test "no item gives up its last copy to make an earlier one whole" {

@@ -148,7 +148,7 @@ test "a move in which nothing clashes costs no item a copy" {
 }
 
 // The racks hold 13, 10, 6 and 4 items, and machine 1 is the whole of the second.
-test "after a move that leaves too little room, as many items are whole as there's room for" {
+test "with too little room, only the clashes cost a copy, until a fresh spread" {
   case = Case {
     sizes: [(0, 16), (0, 10), (1, 16), (1, 4), (2, 12), (3, 8)],
     copies: 3,
@@ -166,9 +166,20 @@ test "after a move that leaves too little room, as many items are whole as there
   tab.type("In rack", "rack 0")
   tab.click("Move")
   expect tab.has_text(css("#fit"), "There's room for 4 items.")
-  expect tab.texts(css("#healths li")) == ["4 whole", "6 short of copies"]
   expect tab.texts(css("#last-move b")) == ["10 copies must move", "There's no room for 10 copies"]
-  expect tab.is_visible("Making room for others moves another 4 copies.")
+  expect tab.count(css("#last-move p")) == 4
+  expect tab.texts(css("#moved td:nth-child(3)"))
+    == List.filled(10, Text("Nowhere: there's no room"))
+  expect tab.texts(css("#unplaced td:nth-child(2)")) == List.filled(10, Text("1"))
+
+  for count in ["11", "10"] {
+    tab.type("Items", count)
+    tab.press("enter")
+  }
+
+  expect tab.texts(css("#healths li")) == ["4 whole", "6 short of copies"]
+  expect tab.texts(css("#unplaced td:nth-child(1)")) == ["5", "6", "7", "8", "9", "10"]
+  expect tab.texts(css("#unplaced td:nth-child(2)")) == ["1", "1", "2", "2", "2", "2"]
 }
 
 // Machine 5 holds one item. Once it's in a rack of its own, the first item gets that place.

@@ -118,17 +118,45 @@ test "three copies step aside in turn when two aren't enough" {
   expect_restored_as_modeled(start, [2, 4, 5, 5, 3, 5, 5])
 }
 
-test "from any arrangement, the first items get their copies, by the fewest moves" (seed: u32) {
+test "in a fresh spread, the first items get their copies" (seed: u32) {
+  case = small.crowded(seed)
+  all = drives_of(case.equipment())
+  best = reference.best_spread(all, case.wanted())
+  expect place(all, case.wanted()).homes.map(held => Int(held.size)) == best.counts
+}
+
+fn expect_placed_as_modeled(all: [Drive], wanted: Policy, earlier: [List<PartId>]) {
+  placed = place(all, wanted, earlier)
+  best = reference.best_score(all, wanted, earlier)
+  expect reference.score_of(all, wanted, earlier, placed.home_ids()) == best
+  expect place(all, wanted, placed.home_ids()) == placed
+}
+
+test "from any arrangement, no copy is lost, and the fewest move to place the rest" (seed: u32) {
   case = small.crowded(seed)
   var chance = random.new(seed), start = Layout(drives_of(case.equipment()), case.wanted())
   for _ in 0..chance.below(4 * case.item_count * case.copies) {
     _ = start.add(chance.below(case.item_count), chance.below(start.drives.size))
   }
 
-  earlier = start.home_ids()
-  best = reference.best_in_order(start.drives, start.policy, earlier)
-  placed = place(start.drives, start.policy, earlier)
-  expect placed.homes.map(held => Int(held.size)) == best.counts
-  expect start.transfers_to(placed).size == start.placed_count() - best.stayed
-  expect place(start.drives, start.policy, placed.home_ids()) == placed
+  expect_placed_as_modeled(start.drives, start.policy, start.home_ids())
+}
+
+// Each clash adds a place for itself to the other drive of a rack that has its item.
+fn expect_clashes_placed_as_modeled(seed: u32) {
+  var chance = random.new(seed)
+  start = packed(edit chance)
+  var all = copy start.drives, earlier = start.home_ids()
+  for edit held in earlier {
+    if held.is_empty() or held.size == 5 or held[0] >= 4 or chance.below(2) == 0 { continue }
+    neighbor = held[0] ^ 1
+    held.push(neighbor)
+    all[neighbor].gb += 1
+  }
+
+  expect_placed_as_modeled(all, start.policy, earlier)
+}
+
+test "copies that clash are placed ahead of new ones, by the fewest moves in all" (seed: u32) {
+  expect_clashes_placed_as_modeled(seed)
 }

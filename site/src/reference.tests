@@ -42,15 +42,49 @@ pub fn best(all: [Drive], wanted: Policy, earlier: [List<PartId>], worths: [List
   }
 }
 
-// An item's last copy outweighs all else, and after that an earlier item's outweighs a later one's.
-pub fn best_in_order(all: [Drive], wanted: Policy, earlier: [List<PartId>]) -> Best {
+// In a fresh spread, an earlier item's copy outweighs a later one's.
+pub fn best_spread(all: [Drive], wanted: Policy) -> Best {
   count = wanted.item_count
-  var worths = List.filled_by(count, item => List.filled(wanted.copies, Int(count - item)))
+  worths = List.filled_by(count, item => List.filled(wanted.copies, Int(count - item)))
+  best(all, wanted, List.filled(count, List<PartId>()), worths)
+}
+
+// How well a move meets its four aims, in their order. Any outcome with the best score will do.
+pub data Score { healthy_lost: Int, no_room: Int, placed: Int, left_their_drives: Int }
+
+pub fn best_score(all: [Drive], wanted: Policy, earlier: [List<PartId>]) -> Score {
+  worths = earlier.map(held => {
+    healthy = healthy_count(all, wanted, held)
+    List.filled_by(wanted.copies, n => if n < healthy { 10_000 } else if n < held.size { 100 } else { 1 })
+  })
+
+  score(all, wanted, earlier, best(all, wanted, earlier, worths))
+}
+
+pub fn score_of(
+  all: [Drive],
+  wanted: Policy,
+  earlier: [List<PartId>],
+  later: [List<PartId>],
+) -> Score {
+  stayed = List.filled_by(earlier.size, item => earlier[item].count(id => later[item].has(id)))
+  score(all, wanted, earlier, Best { counts: later.map(held => Int(held.size)), stayed: stayed.sum() })
+}
+
+fn score(all: [Drive], wanted: Policy, earlier: [List<PartId>], outcome: Best) -> Score {
+  var healthy_lost = 0, no_room = 0
   for item, held in earlier {
-    if not held.is_empty() { worths[item][0] = 1000 * count }
+    healthy_lost += max(0, healthy_count(all, wanted, held) - outcome.counts[item])
+    no_room += max(0, held.size - outcome.counts[item])
   }
 
-  best(all, wanted, earlier, worths)
+  left_their_drives = earlier.sum(held => held.size) - outcome.stayed
+  Score { healthy_lost, no_room, placed: outcome.counts.sum(), left_their_drives }
+}
+
+// Of the copies that share a zone, all but one clash.
+fn healthy_count(all: [Drive], wanted: Policy, held: [PartId]) -> Int {
+  Set.of(all.filter(drive => held.has(drive.id)).map(drive => drive.zone(wanted.level))).size
 }
 
 data Pipe { from: Size, to: Size, room: Int, cost: Int }
