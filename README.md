@@ -7,10 +7,8 @@ A web page, with no server, that shows how much storage is really usable once ea
 
 ## Open questions
 
-1. **When the sample doesn't fit, may a move delete healthy copies?** It does today, so that the first items get all theirs, and it's only proved to spare each item's last one. That can leave the data less safe. In the first example, keep 88 items apart by site, add a site and move Rack 4 there. No copies clash, but 24 items drop from two copies to one, so losing Oslo loses them, where before it lost nothing. The page says only that there's no room for 24 copies. The alternative is that only a clash ever costs a copy, and then fewer items would be whole.
-2. **Or should it go further, and delete a later item's last copy to make an earlier item whole?** It doesn't, since that would destroy data. So after a move in a badly overfull cluster, fewer items may be whole than "There's room for" says. Changing the number of items spreads them afresh.
-3. **Should a move respect what's switched off?** It's worked out with everything on, so it copies from and to dead drives, and the suggestion may name a dead rack. With Rack 2, Bergen and node-01 off, 14 items are lost, and moving node-01 to Rack 3 brings 13 of them back. The alternatives are to refuse moves during a drill, or to use only working drives.
-4. **Should "Store up to" count whole items?** It treats data as divisible. The first example says 24 TB, but six items of 4 TB can't recover from the loss of Rack 1, since Rack 4's 2 TB drives can't hold one.
+1. **Should a move respect what's switched off?** It's worked out with everything on, so it copies from and to dead drives, and the suggestion may name a dead rack. With Rack 2, Bergen and node-01 off, 14 items are lost, and moving node-01 to Rack 3 brings 13 of them back. The alternatives are to refuse moves during a drill, or to use only working drives.
+2. **Should "Store up to" count whole items?** It treats data as divisible. The first example says 24 TB, but six items of 4 TB can't recover from the loss of Rack 1, since Rack 4's 2 TB drives can't hold one.
 
 ## Using it
 
@@ -35,7 +33,8 @@ These are **proved**, for every cluster:
 | A rebuild uses only working drives. It gives a lost item no copies, gives a rebuilt one as many as it had, and leaves none with fewer than survived. | outage.stet |
 | The drill counts exactly the copies to rebuild, and those that the rebuild left out. It finds room to recover just when every surviving item got its copies back. | outage.stet |
 | A move of any part is refused only if the part can't go there. It changes that part's parent and the outline's order, and nothing else in the equipment. | moves.stet |
-| A move counts exactly the copies that it carries and those that clash, and lists exactly those that leave their drives. It leaves every stored item at least one copy. | moves.stet |
+| A move counts exactly the copies that it carries and those that clash, and lists exactly those that leave their drives. | moves.stet |
+| A move never costs an item a copy that didn't clash, so it leaves every stored item at least one. | moves.stet, placing.stet |
 | Each part is in one of the level above it, and a drive's zone at each level is the branch of that level that it's really in. | cluster.stet, drives.stet |
 | Adding one part never panics, whatever ids a file had. It's refused only if the outline is full or the part doesn't belong there. | cluster.stet |
 | A zone's size is the sum of its drives. The usable amount is the largest whose copies the zones have room for, with none holding more than one. No way of sharing out the copies stores more. | space.stet, capacity.stet |
@@ -46,6 +45,7 @@ These are **proved**, for every cluster:
 These are **checked on every call**, by a test in openings.stet that's proved never to pass a layout that could be bettered. If the search for room ever fell short, the page would panic and not show a wrong answer.
 
 - A copy is listed as unplaced only if every drive is full or is in a zone that has its item, and no arrangement places more copies.
+- After a move, no arrangement gives a new place to more of the copies that clashed.
 - No arrangement of the working drives rebuilds more copies than the drill does.
 
 A file or a saved plan is also checked as it's read, for its nesting, its ids and the limits below.
@@ -55,9 +55,9 @@ The proofs stop at what the rules return. Apart from adding a part, they don't r
 - On generated clusters, against a slow model in reference.tests:
   - that the search finds the room, so the check above passes;
   - that a rebuild or a move disturbs the fewest healthy copies, and counts them rightly;
-  - which items get their copies when the sample doesn't fit;
+  - which items get their copies when a fresh spread doesn't fit;
   - that it's the arriving copy which leaves after a clash, a move's "no room" count, and its usable space before and after.
-- On generated clusters, that a move's list is what then happens, "There's room for … items", the drill's reasons for having no room, and that a suggested move gains what it says.
+- On generated clusters, that a move's list is what then happens and what a reload shows, "There's room for … items", the drill's reasons for having no room, and that a suggested move gains what it says.
 - On generated clusters, that removing a part keeps all the others outside it, that a plan reads back from its file, and that a large, lopsided one takes a limited amount of work.
 - On examples, that drives fill evenly, and files that are nearly valid or at the limits.
 - By page tests, that the page gives the rules the right values and draws their answers, the rounding of sizes, and editing, dragging, saving and undo.
@@ -66,9 +66,11 @@ The proofs stop at what the rules return. Apart from adding a part, they don't r
 
 - **An item with no copy placed is "never stored", and not "lost".** Read to the letter, the brief would call it lost with everything switched on. It's listed among the copies that can't be placed.
 - Usable space treats data as divisible, to the gigabyte. Sample items are all one size and aren't split over drives, so fewer of them may fit. A terabyte is 1,000 GB.
-- If the sample doesn't fit, the first items get all their copies, and the rest get what's left. That holds after a move too, so a later item's copies may move or be dropped, but never its last one.
+- If a fresh spread doesn't fit, the first items get all their copies, and the rest get what's left.
 - To recover is to give each surviving item as many copies as it had. As many are rebuilt as can be. The fewest healthy copies that allow that are moved, and they're counted.
 - A moved part takes its data along. A copy must move if it arrives in a zone that has its item already. Others move only to make room, and are counted apart. Any other change to the drives or the settings spreads the sample afresh.
+- A move has four aims, and an earlier one always outranks a later. Only a clash costs a copy. As many clashing copies as possible get a new place. As many copies as possible are placed in all. The fewest copies leave their drives. So after a move, fewer items may be whole than a fresh spread has room for.
+- A move's "There's no room for … copies" counts those that items had before it and lack after it.
 - Switching off is a drill. Usable space and moves are worked out with everything on.
 - The limits are 5 copies, 2,000 items, 1,500 parts and 1,000 TB a drive. Near them, a change can take a second or two.
 

@@ -2,7 +2,7 @@
 import ./cluster { Cluster, Level, PartId }
 import ./drives { Drive, are_the_drives, drives_of }
 import ./layout { Layout, Transfer }
-import ./placing
+import ./placing { zones_with }
 import ./plan { Plan }
 import ./space { measure }
 
@@ -78,6 +78,13 @@ pub fn consider(
     clashes_are_not_kept(placed, kept, earlier, placed.home_ids(), earlier.size)
   }
 
+  prove every item, held in placed.home_ids() {
+    zones_with(all, current.policy.level, earlier[item])
+      == zones_with(all, current.policy.level, held)
+  } by {
+    zones_ignore_order(all, current.policy.level, held, earlier[item])
+  }
+
   Move {
     part,
     parent,
@@ -104,26 +111,6 @@ fn carried_last(placed: Layout, part: PartId) -> List<List<PartId>> {
 
 spec fn clash_count(all: [Drive], level: Level, homes: [List<PartId>]) -> Int {
   homes.sum(held => held.size - zones_with(all, level, held).size)
-}
-
-// The different zones that some drives are in.
-spec fn zones_with(all: [Drive], level: Level, held: [PartId]) -> [PartId] {
-  claim result.all_distinct(zone => zone)
-  claim every zone in result {
-    any drive in all { held.has(drive.id) and drive.zone(level) == zone }
-  }
-
-  claim every drive in all {
-    if held.has(drive.id) { result.has(drive.zone(level)) }
-  }
-
-  last = all.last() else return []
-  others = zones_with(all[..all.size - 1], level, held)
-  if held.has(last.id) and not others.has(last.zone(level)) {
-    others + [last.zone(level)]
-  } else {
-    others
-  }
 }
 
 pub fn Move.displaced(self) -> Int { @transfers.size - @clashes }

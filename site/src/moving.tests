@@ -182,18 +182,20 @@ test "with too little room, only the clashes cost a copy, until a fresh spread" 
   expect tab.texts(css("#unplaced td:nth-child(2)")) == ["1", "1", "2", "2", "2", "2"]
 }
 
-// Machine 5 holds one item. Once it's in a rack of its own, the first item gets that place.
+// Machine 5 has the first item's only copy, and a free place. Once it's in a rack of its own, the
+// second item can go there, and leave its place to the first.
 test "a copy that moves only to make room is counted apart" {
-  case = Case { sizes: [(0, 4), (5, 2)], copies: 2, level: :rack, item_count: 2 }
-  one_rack = Plan { equipment: case.equipment(), policy: case.wanted(), pinned: [[17], [18]] }
+  case = Case { sizes: [(0, 2), (5, 4), (2, 2)], copies: 2, level: :rack, item_count: 2 }
+  tight = Plan { equipment: case.equipment(), policy: case.wanted(), pinned: [[18], [17, 19]] }
   tab = open_wide()
-  tab.store(:local, "plan", json.encode(one_rack))
+  tab.store(:local, "plan", json.encode(tight))
   tab.click(css(".floor .name", text: "machine 5"))
   tab.type("In rack", "rack 1")
   tab.click("Move")
   expect tab.texts(css("#last-move b")) == ["No copies clash"]
   expect tab.is_visible("Making room for others moves another 1 copy.")
-  expect tab.texts(css("#moved td")) == ["2", "machine 5 / drive", "machine 0 / drive"]
+  expect tab.texts(css("#moved td")) == ["2", "machine 0 / drive", "machine 5 / drive"]
+  expect tab.texts(css("#healths li")) == ["2 whole"]
 }
 
 test "reordering the machines of a rack moves no data" {

@@ -2,7 +2,7 @@
 // get right here is to fill the drives evenly, and to make room by moving as few copies as it can.
 import random
 import ./capacity { max_copies }
-import ./cluster { PartId }
+import ./cluster { Level, PartId }
 import ./drives { Drive }
 import ./layout { Layout, zone_at }
 import ./openings { can_place_more, has_nowhere_to_go, is_unbeatable }
@@ -11,8 +11,8 @@ import ./shares { share_out }
 
 part proofs/placing
 
-// Places the sample data. A copy stays on its drive in `earlier` if it can. If room runs out, the
-// first items get all their copies and the later ones get what's left, but none loses its last.
+// Places the sample data. `earlier` has each item's drives before a move. Without it, the spread is
+// a fresh one, in which the first items get all their copies and the later ones get what's left.
 pub fn place(all: [Drive], wanted: Policy, earlier: [List<PartId>] = []) -> Layout {
   claim result.drives == all and result.policy == wanted
 
@@ -23,19 +23,37 @@ pub fn place(all: [Drive], wanted: Policy, earlier: [List<PartId>] = []) -> Layo
 
   claim openings.is_fullest(result)
 
-  // An item that still has a drive is never left with no copy.
+  // Only a clash costs a copy.
   claim if could_hold(all, wanted, earlier) {
     every item, held in earlier {
-      if any drive in all { held.has(drive.id) } { not result.homes[item].is_empty() }
+      result.homes[item].size >= zones_with(all, wanted.level, held).size
     }
   }
 
-  kept = keep(all, wanted, earlier[..min(earlier.size, wanted.item_count)])
-  placed = restore(kept, share_out(kept))
+  // No arrangement gives the items back more of the copies that they had.
+  claim if could_hold(all, wanted, earlier) and earlier.size == wanted.item_count {
+    is_unbeatable(result, earlier.map(held => held.size))
+  }
 
-  // Nothing proves that the shares use all the room, so the claims rest on this check.
+  kept = keep(all, wanted, earlier[..min(earlier.size, wanted.item_count)])
   every_copy = List.filled(wanted.item_count, Size(wanted.copies))
-  if can_place_more(placed, every_copy) { panic("the shares left some room unused") }
+
+  // After a move, the copies that clashed come first, and any room that's left goes to new ones.
+  first_targets: List<Size> = if earlier.is_empty() {
+    share_out(all, wanted)
+  } else {
+    List.filled_by(wanted.item_count, item => min(earlier.get(item)?.size else 0, wanted.copies))
+  }
+
+  restored = restore(kept, first_targets)
+  placed = restore_further(kept, restored, every_copy)
+
+  proof only_clashes_are_left_out(kept, earlier)
+  proof openings.more_copies_lack_no_more(restored.homes, placed.homes, first_targets)
+  prove if could_hold(all, wanted, earlier) and earlier.size == wanted.item_count {
+    first_targets == earlier.map(held => held.size)
+  }
+
   proof openings.fewest_lacking_is_most_placed(placed, every_copy)
   placed
 }
@@ -119,35 +137,68 @@ pub spec fn is_kept(all: [Drive], wanted: Policy, held: [PartId], homes: [Size])
   }
 }
 
+// The different zones that some drives are in.
+pub spec fn zones_with(all: [Drive], level: Level, held: [PartId]) -> [PartId] {
+  claim result.all_distinct(zone => zone)
+  claim every zone in result {
+    any drive in all { held.has(drive.id) and drive.zone(level) == zone }
+  }
+
+  claim every drive in all {
+    if held.has(drive.id) { result.has(drive.zone(level)) }
+  }
+
+  last = all.last() else return []
+  others = zones_with(all[..all.size - 1], level, held)
+  if held.has(last.id) and not others.has(last.zone(level)) {
+    others + [last.zone(level)]
+  } else {
+    others
+  }
+}
+
 // Brings each item up to its target number of copies, as far as any arrangement could, and moves
-// the fewest copies of `start` that it can. An item that's over its target gives way to the others.
+// the fewest copies of `start` that it can.
 pub fn restore(start: Layout, targets: [Size]) -> Layout {
   require targets.size == start.homes.size
+  require every item, held in start.homes { held.size <= targets[item] }
   claim result.drives == start.drives and result.policy == start.policy
   claim is_on_the_way(start, result, targets)
   claim is_unbeatable(result, targets)
 
-  var placer = Placer(start, targets)
+  restore_further(start, start, targets)
+}
+
+// Goes on from what `restore` made of `start`, to higher targets. Moves still count from `start`.
+fn restore_further(start: Layout, so_far: Layout, targets: [Size]) -> Layout {
+  require targets.size == so_far.homes.size
+  claim result.drives == so_far.drives and result.policy == so_far.policy
+  claim is_on_the_way(so_far, result, targets)
+  claim is_unbeatable(result, targets)
+  claim every item, held in result.homes {
+    held.size >= targets[item] or has_nowhere_to_go(result, held)
+  }
+
+  var placer = Placer(start, so_far, targets), budget = 0
 
   // Each round may disturb one more copy for each that it places, so the cheapest ways are used up
   // first. No chain is longer than `copies`, since all its zones but the first have the item.
-  for budget in 0..=start.policy.copies {
+  while can_place_more(placer.placed, targets) {
+    if budget > start.policy.copies { panic("there's room that the search didn't find") }
     for item in 0..targets.size { placer.top_up(item, budget) }
-    if not can_place_more(placer.placed, targets) { return placer.placed }
     placer.dead_ends.clear()
+    budget += 1
   }
 
-  panic("there's room that the search didn't find")
+  placer.placed
 }
 
-// Each item's number of copies is between what it started with and its target.
+// No item has fewer copies than it started with, and none has gained any beyond its target.
 pub spec fn is_on_the_way(start: Layout, now: Layout, targets: [Size]) -> Bool {
   start.homes.size == targets.size
     and now.homes.size == targets.size
     and every item, target in targets {
-      min(start.homes[item].size, target)
-        <= now.homes[item].size
-        <= max(start.homes[item].size, target)
+      start.homes[item].size <= now.homes[item].size <= max(start.homes[item].size, target)
     }
 }
 
@@ -170,9 +221,9 @@ data Turn { drive: Size, fullness: F64 }
 // since then is only a plan, and costs nothing to move.
 data Link { item: Size, drive: Size, cost: Int, leaves_to: Size? }
 
-fn Placer.new(start: Layout, targets: [Size]) -> Placer {
+fn Placer.new(start: Layout, placed: Layout, targets: [Size]) -> Placer {
   zones = Set.of(start.drives.map(drive => drive.zone(start.policy.level)))
-  var placer = Placer { start, placed: start, targets, zones, chance: random.new(1) }
+  var placer = Placer { start, placed, targets, zones, chance: random.new(1) }
   for drive in 0..start.drives.size { placer.enqueue(drive) }
   placer
 }
@@ -218,16 +269,15 @@ fn Placer.top_up(edit self, item: Size, budget: Int) {
 }
 
 // All the free space is in zones that have the item already. So this looks for a chain of other
-// copies that can each step aside. The last goes into free space, or is dropped if it's one too
-// many. Returns the drive that's freed.
+// copies that can each step aside. The last goes into free space. Returns the drive that's freed.
 fn Placer.make_room(edit self, item: Size, budget: Int) -> Size? {
-  claim is_same_job(old self, self) and drops_only_spares(old self, self)
+  claim is_same_job(old self, self) and has_same_counts(old self, self)
 
   var search = Search { zones: copy @dead_ends, items: List.filled(@targets.size, unreached) }
   search.items[item] = 0
   @widen(edit search, @zones, item, 0, none)
 
-  // The item has just entered every other zone for free, and no chain can beat that.
+  // The item has just entered every other zone for free. Only a chain that saves a move beats that.
   own_zones = Set.of(@placed.homes[item].map(drive => @placed.zone_of(drive)))
 
   // Only those few zones have any free space, but it may be on hundreds of drives.
@@ -237,10 +287,11 @@ fn Placer.make_room(edit self, item: Size, budget: Int) -> Size? {
   while next < search.links.size {
     link = search.links[next]
     if link.cost <= budget and @vacate(link.item, link.drive, free) {
-      return @shift(search.links, next)
+      freed = @shift(search.links, next)
+      return @reclaim(item, freed)
     }
 
-    @widen(edit search, own_zones, link.item, link.cost, next)
+    @widen(edit search, if link.cost < 0 { @zones } else { own_zones }, link.item, link.cost, next)
     next += 1
   }
 
@@ -248,18 +299,13 @@ fn Placer.make_room(edit self, item: Size, budget: Int) -> Size? {
   none
 }
 
-// Takes the item's copy off the drive, if it's one too many or can go to one of the `free` drives.
+// Takes the item's copy off the drive, if it can go to one of the `free` drives.
 fn Placer.vacate(edit self, item: Size, drive: Size, free: [Size]) -> Bool {
-  claim is_same_job(old self, self) and drops_only_spares(old self, self)
+  claim is_same_job(old self, self) and has_same_counts(old self, self)
   claim result or identical(self, old self)
 
-  if @placed.homes[item].size > @targets[item] {
-    @placed.remove(item, drive)
-  } else {
-    target = free.first_where(it => @placed.can_take(item, it)) else return false
-    @relocate(item, drive, target)
-  }
-
+  target = free.first_where(it => @placed.can_take(item, it)) else return false
+  @relocate(item, drive, target)
   true
 }
 
@@ -311,7 +357,15 @@ const unreached = max_copies + 1
 // The zones and the items that a search has reached, each with the least that it cost.
 type Search { zones: Map<PartId, Int>, items: List<Int>, links: List<Link> = [] }
 
-// Adds a link for each copy in `zones` that could give its place to `item`.
+// Returns false if the zone has been reached as cheaply already.
+fn Search.enter(edit self, zone: PartId, cost: Int) -> Bool {
+  if cost >= (@zones.get(zone) else unreached) { return false }
+  @zones[zone] = cost
+  true
+}
+
+// Adds a link for each copy that could give its place to `item`, in `zones` or in a zone that the
+// item has left. Going back to one of those saves a move.
 fn Placer.widen(
   self,
   edit search: Search,
@@ -321,12 +375,15 @@ fn Placer.widen(
   leaves_to: Size?,
 ) {
   var entered = Map<PartId, Int>()
+  for drive in @start.homes[item] {
+    zone = @start.zone_of(drive)
+    if not @placed.has_copy_in(item, zone) and search.enter(zone, cost - 1) {
+      entered[zone] = cost - 1
+    }
+  }
+
   for zone in zones {
-    if @placed.has_copy_in(item, zone) { continue }
-    on_entry = if @start.has_copy_in(item, zone) { cost - 1 } else { cost }
-    if on_entry >= (search.zones.get(zone) else unreached) { continue }
-    search.zones[zone] = on_entry
-    entered[zone] = on_entry
+    if not @placed.has_copy_in(item, zone) and search.enter(zone, cost) { entered[zone] = cost }
   }
 
   if entered.is_empty() { return }

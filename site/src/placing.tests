@@ -143,7 +143,7 @@ test "from any arrangement, no copy is lost, and the fewest move to place the re
 }
 
 // Each clash adds a place for itself to the other drive of a rack that has its item.
-fn expect_clashes_placed_as_modeled(seed: u32) {
+test "copies that clash are placed ahead of new ones, by the fewest moves in all" (seed: u32) {
   var chance = random.new(seed)
   start = packed(edit chance)
   var all = copy start.drives, earlier = start.home_ids()
@@ -157,6 +157,36 @@ fn expect_clashes_placed_as_modeled(seed: u32) {
   expect_placed_as_modeled(all, start.policy, earlier)
 }
 
-test "copies that clash are placed ahead of new ones, by the fewest moves in all" (seed: u32) {
-  expect_clashes_placed_as_modeled(seed)
+// Drives 2n and 2n + 1 share a rack. Many items are whole, so they take room only by stepping
+// aside.
+test "the fewest move in all when the only room is in the rack where copies clash" (seed: u32) {
+  var chance = random.new(seed), earlier = List<List<PartId>>()
+  copies = 2 + chance.below(3)
+  rack_count = copies + 1 + chance.below(2)
+  for _ in 0..3 + chance.below(4) {
+    var others = List.filled_by(rack_count - 1, rack => PartId(2 * rack + 2 + chance.below(2)))
+    chance.shuffle(edit others)
+    in_first: List<PartId> = match chance.below(3) {
+      0 => []
+      1 => [0]
+      else => [0, 1]
+    }
+
+    earlier.push((in_first + others)[..copies - chance.below(2)])
+  }
+
+  all = List.filled_by(2 * rack_count, id => {
+    gb = earlier.count(held => held.has(id)) + if id == 0 { chance.below(3) } else { 0 }
+    Drive { id, machine: 20 + id, rack: 40 + id / 2, site: 50, gb }
+  })
+
+  expect_placed_as_modeled(all, Policy { copies, item_count: earlier.size, item_gb: 1 }, earlier)
+}
+
+// The first item clashes, and the second steps aside for it. For the second to get a new copy too,
+// it's cheaper that the third steps aside instead.
+test "a copy that stepped aside for a clash goes back, when that saves a move for a new copy" {
+  all = two_drives_in_each_rack([1, 2, 1, 0, 1, 0, 1, 0], []).drives
+  wanted = Policy { copies: 2, item_count: 3, item_gb: 1 }
+  expect place(all, wanted, [[0, 1], [2], [4, 6]]).homes == [[0, 4], [1, 2], [6, 1]]
 }

@@ -55,7 +55,13 @@ pub data Score { healthy_lost: Int, no_room: Int, placed: Int, left_their_drives
 pub fn best_score(all: [Drive], wanted: Policy, earlier: [List<PartId>]) -> Score {
   worths = earlier.map(held => {
     healthy = healthy_count(all, wanted, held)
-    List.filled_by(wanted.copies, n => if n < healthy { 10_000 } else if n < held.size { 100 } else { 1 })
+    List.filled_by(wanted.copies, n => if n < healthy {
+      10_000
+    } else if n < held.size {
+      100
+    } else {
+      1
+    })
   })
 
   score(all, wanted, earlier, best(all, wanted, earlier, worths))
@@ -68,7 +74,10 @@ pub fn score_of(
   later: [List<PartId>],
 ) -> Score {
   stayed = List.filled_by(earlier.size, item => earlier[item].count(id => later[item].has(id)))
-  score(all, wanted, earlier, Best { counts: later.map(held => Int(held.size)), stayed: stayed.sum() })
+  score(all, wanted, earlier, Best {
+    counts: later.map(held => Int(held.size)),
+    stayed: stayed.sum(),
+  })
 }
 
 fn score(all: [Drive], wanted: Policy, earlier: [List<PartId>], outcome: Best) -> Score {

@@ -60,16 +60,15 @@ proof fn clashes_are_not_kept(
 
   if end > 0 {
     clashes_are_not_kept(placed, kept, earlier, ids, end - 1)
-    one_copy_is_kept_in_each_zone(kept, end - 1, ids[end - 1])
+    placing.one_copy_is_kept_in_each_zone(kept, end - 1, ids[end - 1])
   }
 }
 
-proof fn one_copy_is_kept_in_each_zone(kept: Layout, item: Size, held: [PartId]) {
-  require item < kept.homes.size, placing.is_kept(kept.drives, kept.policy, held, kept.homes[item])
-  claim kept.homes[item].size == zones_with(kept.drives, kept.policy.level, held).size
+proof fn zones_ignore_order(all: [Drive], level: Level, held: [PartId], reordered: [PartId]) {
+  require is_permutation(reordered, held)
+  claim zones_with(all, level, reordered) == zones_with(all, level, held)
 
-  zones = zones_with(kept.drives, kept.policy.level, held)
-  used = kept.homes[item].map(home => layout.zone_at(kept.drives, home, kept.policy) else 0)
-  pigeonhole(used, zone => zone, zones)
-  pigeonhole(zones, zone => zone, used)
+  if all.size > 0 {
+    zones_ignore_order(all[..all.size - 1], level, held, reordered)
+  }
 }

@@ -147,3 +147,12 @@ pub proof fn lacking_is_the_difference(homes: [List<Size>], targets: [Size]) {
 
   if homes.size > 0 { lacking_is_the_difference(homes[..homes.size - 1], targets) }
 }
+
+pub proof fn more_copies_lack_no_more(fewer: [List<Size>], more: [List<Size>], targets: [Size]) {
+  require fewer.size == more.size, every item, held in fewer { held.size <= more[item].size }
+  claim lacking(more, targets) <= lacking(fewer, targets)
+
+  if fewer.size > 0 {
+    more_copies_lack_no_more(fewer[..fewer.size - 1], more[..more.size - 1], targets)
+  }
+}

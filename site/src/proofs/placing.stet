@@ -10,15 +10,6 @@ spec fn has_same_counts(before: Placer, after: Placer) -> Bool {
   every item, held in before.placed.homes { after.placed.homes.get(item)?.size == held.size }
 }
 
-spec fn drops_only_spares(before: Placer, after: Placer) -> Bool {
-  every item, held in before.placed.homes {
-    item < after.placed.homes.size
-      and min(held.size, before.targets.get(item) else 0)
-        <= after.placed.homes[item].size
-        <= held.size
-  }
-}
-
 spec fn are_positions(positions: Map<PartId, Size>, all: [Drive]) -> Bool {
   (every id, at in positions { at < all.size and all[at].id == id })
     and every drive in all { positions.has(drive.id) }
@@ -83,4 +74,24 @@ proof fn an_id_is_one_drive(all: [Drive], at: Size, held: [Size]) {
   claim layout.ids_of(all, held).count_of(all[at].id) == held.count(home => home == at)
 
   if held.size > 0 { an_id_is_one_drive(all, at, held[..held.size - 1]) }
+}
+
+pub proof fn one_copy_is_kept_in_each_zone(kept: Layout, item: Size, held: [PartId]) {
+  require item < kept.homes.size, is_kept(kept.drives, kept.policy, held, kept.homes[item])
+  claim kept.homes[item].size == zones_with(kept.drives, kept.policy.level, held).size
+
+  zones = zones_with(kept.drives, kept.policy.level, held)
+  used = kept.homes[item].map(home => zone_at(kept.drives, home, kept.policy) else 0)
+  pigeonhole(used, zone => zone, zones)
+  pigeonhole(zones, zone => zone, used)
+}
+
+proof fn only_clashes_are_left_out(kept: Layout, earlier: [List<PartId>]) {
+  claim every item, held in earlier {
+    if item < kept.homes.size and is_kept(kept.drives, kept.policy, held, kept.homes[item]) {
+      kept.homes[item].size == zones_with(kept.drives, kept.policy.level, held).size
+    }
+  } by {
+    one_copy_is_kept_in_each_zone(kept, item, held)
+  }
 }
