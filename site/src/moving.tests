@@ -248,3 +248,24 @@ test "whatever keys choose a place, the move is previewed and then made in one s
     }
   }
 }
+
+const drill_note = "Counted as if made before the failure, with everything on."
+
+test "during a drill no move is suggested, and a move says how it's counted" {
+  tab = open_wide()
+  tab.click("Power to Rack 4")
+  expect tab.count(css(".suggestion")) == 0
+
+  tab.click(css(".floor .name", text: "node-01"))
+  tab.type("In rack", "Rack 3")
+  expect tab.texts(css("#inspector .finding b")) == ["13 copies must move"]
+  expect tab.has_text(css("#inspector"), drill_note)
+  tab.click("Move")
+  expect tab.texts(css("#last-move b")) == ["13 copies must move"]
+  expect tab.has_text(css("#last-move"), drill_note)
+
+  tab.click("Switch all on")
+  expect tab.texts(css("#last-move b")) == ["13 copies must move"]
+    and not tab.is_visible(drill_note)
+  expect tab.count(css(".suggestion")) == 1
+}
