@@ -269,3 +269,29 @@ test "during a drill no move is suggested, and a move says how it's counted" {
     and not tab.is_visible(drill_note)
   expect tab.count(css(".suggestion")) == 1
 }
+
+// What the drag of node-05 to Rack 1 shows, and then what its report does.
+fn drag_and_report(tab: BrowserTab) -> List<List<Text>> {
+  carry(tab, 24, 2)
+  preview = tab.texts(css(".carried p"))
+  tab.pointer_up()
+  [preview, tab.texts(css("#last-move p"))]
+}
+
+// The parts are of every level: some hold the machine or its new rack, and some have no share in
+// it.
+test "whatever is off, a move reads as it does with everything on, and says so" {
+  set_time_limit(120s)
+  tab = open_wide()
+  expect tab.count(css(".suggestion")) == 1
+  usual = drag_and_report(tab)
+  expect usual.all(lines => not lines.has(drill_note))
+
+  for off in [[1], [2], [24], [25], [58], [23, 39, 3]] {
+    var drill = Example.lopsided.plan()
+    for id in off { drill.equipment.set_off(id, true) }
+    tab.store(:local, "plan", json.encode(drill))
+    expect tab.count(css(".suggestion")) == 0
+    expect drag_and_report(tab) == usual.map(lines => lines + [Text(drill_note)])
+  }
+}
