@@ -7,8 +7,7 @@ A web page, with no server, that shows how much storage is really usable once ea
 
 ## Open questions
 
-1. **Should a move respect what's switched off?** It's worked out with everything on, so it copies from and to dead drives, and the suggestion may name a dead rack. With Rack 2, Bergen and node-01 off, 14 items are lost, and moving node-01 to Rack 3 brings 13 of them back. The alternatives are to refuse moves during a drill, or to use only working drives.
-2. **Should "Store up to" count whole items?** It treats data as divisible. The first example says 24 TB, but six items of 4 TB can't recover from the loss of Rack 1, since Rack 4's 2 TB drives can't hold one.
+1. **Should "Store up to" count whole items?** It treats data as divisible. The first example says 24 TB, but six items of 4 TB can't recover from the loss of Rack 1, since Rack 4's 2 TB drives can't hold one.
 
 ## Using it
 
@@ -71,7 +70,7 @@ The proofs stop at what the rules return. Apart from adding a part, they don't r
 - A moved part takes its data along. A copy must move if it arrives in a zone that has its item already. Others move only to make room, and are counted apart. Any other change to the drives or the settings spreads the sample afresh.
 - A move has four aims, and an earlier one always outranks a later. Only a clash costs a copy. As many clashing copies as possible get a new place. As many copies as possible are placed in all. The fewest copies leave their drives. So after a move, fewer items may be whole than a fresh spread has room for.
 - A move's "There's no room for … copies" counts those that items had before it and lack after it.
-- Switching off is a drill. Usable space and moves are worked out with everything on.
+- Switching off is a drill. Usable space and moves are worked out with everything on, so a move may bring lost items back. While anything is off, a move's preview and report say how it's counted, and no move is suggested.
 - The limits are 5 copies, 2,000 items, 1,500 parts and 1,000 TB a drive. Near them, a change can take a second or two.
 
 ## The code

@@ -51,4 +51,7 @@ pub view MoveCost(move: Move) {
       <strong>{words.size(move.usable_after)}</strong>
     }
   </p>
+  if not model.failed.is_empty() {
+    <p class="hint">"Counted as if made before the failure, with everything on."</p>
+  }
 }

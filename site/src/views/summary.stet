@@ -15,7 +15,8 @@ pub view Summary() {
       </p>
       <Breakdown/>
       <p id="reason">{reason()}</p>
-      <Suggestion/>
+      // A move is worked out with everything on, so the best one might be to a dead rack.
+      if model.failed.is_empty() { <Suggestion/> }
     </div>
     if model.room.raw() > 0 { <Skyline/> }
   </section>
