@@ -5,10 +5,6 @@ A web page, with no server, that shows how much storage is really usable once ea
     stet run --watch    # serves the page, and prints its address
     stet release        # writes the site to site/dist
 
-## Open questions
-
-1. **Should "Store up to" count whole items?** It treats data as divisible. The first example says 24 TB, but six items of 4 TB can't recover from the loss of Rack 1, since Rack 4's 2 TB drives can't hold one.
-
 ## Using it
 
 - **Choose** the number of copies, and the level that keeps them apart. Hatched space is stranded.
@@ -38,7 +34,7 @@ These are **proved**, for every cluster:
 | Adding one part never panics, whatever ids a file had. It's refused only if the outline is full or the part doesn't belong there. | cluster.stet |
 | A zone's size is the sum of its drives. The usable amount is the largest whose copies the zones have room for, with none holding more than one. No way of sharing out the copies stores more. | space.stet, capacity.stet |
 | What's stranded is what each zone has beyond the usable amount. Usable space, its extra copies and stranded space add up to the raw size. The extra copies include under 5 GB of rounding. | space.stet |
-| "Store up to" is the most that still fits whichever one zone is lost. | space.stet |
+| "Store up to" is the most that the zones still have room for, whichever one is lost. So is its count of whole items, with none split over drives. | space.stet |
 | "Another … would put it all to use" is the least that does, however it's shared out, if no zone outgrows the largest. It's above zero just when something is stranded. | space.stet |
 
 These are **checked on every call**, by a test in openings.stet that's proved never to pass a layout that could be bettered. If the search for room ever fell short, the page would panic and not show a wrong answer.
@@ -57,6 +53,7 @@ The proofs stop at what the rules return. Apart from adding a part, they don't r
   - which items get their copies when a fresh spread doesn't fit;
   - that it's the arriving copy which leaves after a clash, a move's "no room" count, and its usable space before and after.
 - On generated clusters, that a move's list is what then happens and what a reload shows, "There's room for … items", the drill's reasons for having no room, and that a suggested move gains what it says.
+- On generated clusters, that a sample no larger than the count of whole items recovers from the loss of any one zone, even after a move, and that one more item doesn't.
 - On generated clusters, that removing a part keeps all the others outside it, that a plan reads back from its file, and that a large, lopsided one takes a limited amount of work.
 - On examples, that drives fill evenly, and files that are nearly valid or at the limits.
 - By page tests, that the page gives the rules the right values and draws their answers, the rounding of sizes, and editing, dragging, saving and undo.

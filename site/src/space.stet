@@ -69,8 +69,16 @@ pub fn size_under(all: [Drive], branch: PartId) -> Int {
 
 // The sizes count whole items. An item isn't split, so a drive's odd end goes unused.
 pub fn measure_in_items(all: [Drive], wanted: Policy) -> Space {
+  claim every drive in all { result.zones.has(drive.zone(wanted.level)) }
+  claim every zone, room in result.zones { room == room_for_items(all, wanted, zone) }
+  claim capacity.is_most_that_survives(result.zones.values(), wanted.copies, result.safe_to_fill)
+
   scaled = all.map(drive => Drive { ..drive, gb: drive.gb / wanted.item_gb })
   measure(scaled, wanted.level, wanted.copies)
+}
+
+spec fn room_for_items(all: [Drive], wanted: Policy, zone: PartId) -> Int {
+  all.sum(drive => if drive.zone(wanted.level) == zone { drive.gb / wanted.item_gb } else { 0 })
 }
 
 // How many items can get all their copies.

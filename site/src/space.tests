@@ -1,7 +1,9 @@
 import ./drives { drives_of }
 import ./examples { Example }
+import ./moves
 import ./outage
 import ./placing
+import ./plan { Plan }
 import ./small { Case }
 
 fn lopsided(level: Level, copies: Copies) -> Space {
@@ -52,6 +54,29 @@ test "what's safe to store is rebuilt after any one zone fails, and no more is" 
   wanted = Policy { ..case.wanted(), item_count: found.safe_to_fill + excess, item_gb: 1 }
   placed = placing.place(all, wanted)
   expect found.zones.all((zone, _) => outage.assess(placed, [zone]).no_room == 0) == (excess == 0)
+}
+
+// After a move, the copies are no longer where a fresh spread would put them.
+test "a sample within the safe count recovers from any one zone, even after a move" (
+  seed: u32,
+  machine: small.Pick,
+  rack: small.Pick,
+) {
+  case = small.crowded(seed)
+  var equipment = case.equipment()
+  expect equipment.move(small.machine_id(machine), small.rack_id(rack))
+  all = drives_of(equipment)
+  safe = measure_in_items(all, case.wanted()).safe_to_fill
+  for item_count in 0..=safe + 1 {
+    wanted = Policy { ..case.wanted(), item_count }
+    before = Plan { equipment: case.equipment(), policy: wanted }
+    spread = placing.place(drives_of(before.equipment), wanted)
+    move = moves.consider(before, spread, small.machine_id(machine), small.rack_id(rack))
+    placed = placing.place(all, wanted, move?.outcome.pinned else panic("refused"))
+    recovers = placed.unplaced().is_empty()
+      and all.all(drive => outage.assess(placed, [drive.zone(case.level)]).no_room == 0)
+    expect recovers == (item_count <= safe)
+  }
 }
 
 test "the items that there's room for are all placed, and one more isn't" (case: Case) {

@@ -1,6 +1,7 @@
 // What the branches that are switched off would cost.
 import ../model
 import ../outage { Obstacle }
+import ../space { measure_in_items }
 import ../words
 
 pub view Verdict() {
@@ -94,5 +95,8 @@ fn headroom() -> Text {
   (safe, zone) = (model.room.safe_to_fill, model.wanted.level.name)
   if model.wanted.copies == 1 { return "With one copy, nothing that fails can be rebuilt." }
   if safe == 0 { return "There's no spare {zone} to rebuild in if one fails." }
-  "Store up to {words.size(safe)} to leave room to rebuild after any one {zone} fails."
+
+  count = measure_in_items(model.all_drives, model.wanted).safe_to_fill
+  "Store up to {words.size(safe)} to leave room to rebuild after any one {zone} fails. "
+    + "That's room for {count.with_noun("whole item", "whole items")} of {words.size(model.wanted.item_gb)}."
 }
