@@ -1,5 +1,12 @@
 // Parts that share a name, wherever the page names one away from its place.
+import json
 import test_tabs { BrowserTab, css, open_tab }
+import ./cluster { Level, PartId }
+import ./drives { drives_of }
+import ./examples { Example }
+import ./moves
+import ./placing
+import ./plan { Plan }
 
 with test_tabs
 
@@ -36,3 +43,82 @@ test "a drive that's moved in beside its namesake gets a number" {
   tab.click(css("#inspector .power"))
   expect tab.is_visible("Off: node-05 / Drive 1, node-05 / Drive 1 (2)")
 }
+
+// The first example, in which the parts take turns at these names.
+fn named_from(pool: [Str]) -> Plan {
+  var renamed = Example.lopsided.plan()
+  for at, part in copy renamed.equipment.parts {
+    renamed.equipment.rename(part.id, pool[at % pool.size])
+  }
+
+  renamed
+}
+
+// Two of the texts are the same just when they're about the same part.
+fn are_told_apart(texts: [Text], parts: [PartId]) -> Bool {
+  expect texts.size == parts.size and not parts.is_empty()
+  pairs = Set.of(List.filled_by(parts.size, at => (texts[at], parts[at])))
+  pairs.size == Set.of(texts).size and pairs.size == Set.of(parts).size
+}
+
+// The second pool has names that look like those that the page makes up.
+const pools: List<List<Str>> = [["x"], ["x", "x (2)", "x / x"]]
+
+test "no two parts of a level read the same in a field, a move's report or its list" {
+  set_time_limit(120s)
+  start = named_from(pools[each(0, 1)])
+  tab = open_tab("/")
+  tab.store(:local, "plan", json.encode(start))
+  for (part, level) in [(2, Level.site), (3, Level.rack), (4, Level.machine)] {
+    expect are_told_apart(choices(tab, part), start.equipment.at_level(level).map(it => it.id))
+  }
+
+  // Each of these drives and machines goes to the last place that's offered.
+  movers: List<List<PartId>> = [[4, 5, 7, 9, 25], [3, 8, 18, 24]]
+  for parts in movers {
+    var headings = List<Text>()
+    for part in parts {
+      last = choices(tab, part).last() else panic("there are other places")
+      tab.type(css("#parent"), last)
+      headings.push(copy tab.texts(css("#inspector .findings .hint"))[0])
+      expect headings[headings.size - 1].ends_with(" → {last}")
+    }
+
+    expect are_told_apart(headings, parts)
+  }
+
+  tab.click("Move")
+  placed = placing.place(drives_of(start.equipment), start.policy)
+  transfers = moves.consider(start, placed, 24, 56)?.transfers else panic("refused")
+  expect are_told_apart(
+    tab.texts(css("#moved td:nth-child(2)")) + tab.texts(css("#moved td:nth-child(3)")),
+    transfers.map(it => it.from) + transfers.filter_map(it => it.to),
+  )
+}
+
+test "no two drives read the same in the drill, its list of lost items or a trace" {
+  set_time_limit(120s)
+  var start = named_from(pools[each(0, 1)])
+  start.policy.item_count = 8
+  all = drives_of(start.equipment)
+  for drive in all { start.equipment.set_off(drive.id, true) }
+  tab = open_tab("/")
+  tab.store(:local, "plan", json.encode(start))
+
+  off = tab.texts(css("#verdict .hint"))[0].strip_prefix("Off: ") else panic("nothing is off")
+  expect are_told_apart(split_list(off), all.map(drive => drive.id))
+
+  homes = placing.place(all, start.policy).home_ids().flat_map(held => held)
+  lost = tab.texts(css("#lost td:nth-child(2)")).flat_map(cell => split_list(cell))
+  expect are_told_apart(lost, homes)
+
+  var traced = List<Text>()
+  for item in 1..=8 {
+    tab.click("Item {item}, lost")
+    traced.append(tab.texts(css(".trace p")))
+  }
+
+  expect are_told_apart(traced, homes)
+}
+
+fn split_list(text: Str) -> List<Text> { text.split_text(", ").list().map(name => Text(name)) }
