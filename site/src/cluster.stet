@@ -53,8 +53,6 @@ pub fn Cluster.new() -> Cluster { Cluster { parts: [] } }
 
 pub fn Cluster.get(self, id: PartId) -> Part? { @parts.first_where(part => part.id == id) }
 
-pub fn Cluster.name_of(self, id: PartId) -> Text { @get(id)?.name else "" }
-
 pub fn Cluster.children(self, parent: PartId?) -> List<Part> {
   @parts.filter(part => part.parent == parent)
 }

@@ -1,6 +1,7 @@
 // All that follows from the current plan, and the plain ways to change it.
 import ./cluster { Cluster, PartId }
 import ./drives { drives_of }
+import ./naming
 import ./outage
 import ./placing
 import ./policy { Policy }
@@ -16,6 +17,11 @@ pub live placed = placing.place(@all_drives, @wanted, @pinned)
 pub live unplaced = @placed.unplaced()
 pub live failed = outage.failed_branches(@equipment)
 pub live damage = outage.assess(@placed, @failed)
+
+// A list can name thousands of drives, so each name is worked out once.
+live names = naming.distinct_names(@equipment, :machine)
+
+pub fn name_of(id: PartId) -> Text { @names.get(id) else panic("the part has gone") }
 
 var picked_item: Size? = none
 

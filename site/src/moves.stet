@@ -1,5 +1,5 @@
 // What it costs to carry a drive, a machine or a rack to another place, with its data on it.
-import ./cluster { Cluster, Level, PartId }
+import ./cluster { Cluster, Level, Part, PartId }
 import ./drives { Drive, are_the_drives, drives_of }
 import ./layout { Layout, Transfer }
 import ./placing { zones_with }
@@ -9,10 +9,13 @@ import ./space { measure }
 part proofs/moves
 
 // Of the copies that are `carried`, the `clashes` arrive in a zone that has their item already.
-// `transfers` has those, and any others that step aside to make room for them.
+// `transfers` has those, and any others that step aside to make room for them. The part was in
+// `origin`, just ahead of `follower`.
 pub data Move {
   part: PartId,
   parent: PartId?,
+  origin: PartId?,
+  follower: PartId?,
   outcome: Plan,
   carried: Int,
   clashes: Int,
@@ -85,9 +88,12 @@ pub fn consider(
     zones_ignore_order(all, current.policy.level, held, earlier[item])
   }
 
+  origin = current.equipment.get(part)?.parent
   Move {
     part,
     parent,
+    origin,
+    follower: follower_of(current.equipment.children(origin), part),
     outcome: Plan { equipment, policy: current.policy, pinned: settled.home_ids() },
     carried: placed.copies_under(part),
     clashes: placed.placed_count() - kept.placed_count(),
@@ -95,6 +101,11 @@ pub fn consider(
     usable_before: measure(placed.drives, current.policy.level, current.policy.copies).usable,
     usable_after: measure(all, current.policy.level, current.policy.copies).usable,
   }
+}
+
+fn follower_of(siblings: [Part], part: PartId) -> PartId? {
+  at = try siblings.find_where(sibling => sibling.id == part)
+  siblings.get(at + 1)?.id
 }
 
 // Each item's drives, in an order that lets the copy that was there first stay, of two that clash.
@@ -111,6 +122,12 @@ fn carried_last(placed: Layout, part: PartId) -> List<List<PartId>> {
 
 spec fn clash_count(all: [Drive], level: Level, homes: [List<PartId>]) -> Int {
   homes.sum(held => held.size - zones_with(all, level, held).size)
+}
+
+// The equipment with the part back where it was, unless that place has been removed.
+pub fn Move.undone_in(self, take equipment: Cluster) -> Cluster {
+  _ = equipment.move(@part, @origin, before: @follower)
+  equipment
 }
 
 pub fn Move.displaced(self) -> Int { @transfers.size - @clashes }

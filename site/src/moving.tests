@@ -72,7 +72,7 @@ test "a single drive moves by the list of machines" {
   tab.type("In machine", "node-05")
   tab.click("Move")
   expect rack_sizes(tab) == ["208 TB", "64 TB", "64 TB", "24 TB"]
-  expect tab.texts(css("#last-move .hint")) == ["Drive 1 → node-05"]
+  expect tab.texts(css("#last-move .hint")) == ["node-01 / Drive 1 → node-05"]
 }
 
 test "a drag that's canceled, or dropped where it began, changes nothing" {

@@ -122,3 +122,35 @@ test "no two drives read the same in the drill, its list of lost items or a trac
 }
 
 fn split_list(text: Str) -> List<Text> { text.split_text(", ").list().map(name => Text(name)) }
+
+test "a report names the part as its preview did, and follows a new name" {
+  tab = open_tab("/")
+  rename(tab, 8, "node-01")
+  rename(tab, 24, "node-01")
+  for (part, heading) in [(3, "Rack 1 / node-01 → Rack 2"), (24, "Rack 2 / node-01 → Rack 3")] {
+    tab.click(css("#part-{part} > .plate .name"))
+    tab.type("In rack", heading.cut_text(" → ").1 else "")
+    expect tab.texts(css("#inspector .findings .hint")) == [heading]
+    tab.click("Move")
+    expect tab.texts(css("#last-move .hint")) == [heading]
+  }
+
+  rename(tab, 24, "spare")
+  expect tab.texts(css("#last-move .hint")) == ["spare → Rack 3"]
+}
+
+test "a report outlasts the place that its part came from, but not the part" {
+  tab = open_tab("/")
+  for part in [57, 62] {
+    tab.click(css("#part-{part} > .plate .name"))
+    tab.type("In rack", "Rack 3")
+    tab.click("Move")
+  }
+
+  tab.click(css("#part-56 > .plate .name"))
+  tab.click("Remove")
+  expect tab.texts(css("#last-move .hint")) == ["node-12 → Rack 3"]
+  tab.click(css("#part-62 > .plate .name"))
+  tab.click("Remove")
+  expect tab.count(css("#last-move")) == 0
+}

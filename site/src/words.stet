@@ -1,5 +1,5 @@
 // How sizes and counts are written.
-import ./cluster { Cluster, Level, PartId }
+import ./cluster { Level }
 
 // Terabytes are rounded down to two places, so that a figure never promises too much.
 pub fn terabytes(gb: Int) -> Text {
@@ -26,14 +26,6 @@ pub fn copies(count: Int) -> Text { count.with_noun("copy", "copies") }
 pub fn items(count: Int) -> Text { count.with_noun("item", "items") }
 
 pub fn zones(count: Int, level: Level) -> Text { count.with_noun(level.name, level.plural) }
-
-// A drive's name alone doesn't say which it is, so it comes with its machine's.
-pub fn place(equipment: Cluster, id: PartId) -> Text {
-  match equipment.path_to(id) {
-    [_, _, machine, drive] => "{machine.name} / {drive.name}"
-    else => equipment.name_of(id)
-  }
-}
 
 // A length for a drawing, to a tenth of a percent.
 pub fn percent(part: Int, whole: Int) -> F64 {

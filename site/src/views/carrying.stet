@@ -73,7 +73,9 @@ pub view Carried(part: Part) {
     if @proposed is some(move) {
       <MoveCost move={move}/>
     } else {
-      <p>"Drop " <b>{part.name}</b> " on another {part.level.above?.name else "place"}."</p>
+      <p>
+        "Drop " <b>{model.name_of(part.id)}</b> " on another {part.level.above?.name else "place"}."
+      </p>
     }
   </div>
 }

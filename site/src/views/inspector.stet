@@ -71,7 +71,7 @@ view ParentField(part: Part, parent: PartId, level: Level) {
     "In {level.name}"
     <select id="parent" value={@proposed?.parent else parent} on.change={@chosen = value}>
       for branch in model.equipment.at_level(level) {
-        <option value="{branch.id}">{branch.name}</option>
+        <option value="{branch.id}">{model.name_of(branch.id)}</option>
       }
     </select>
   </label>

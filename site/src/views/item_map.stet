@@ -1,5 +1,6 @@
 // A square for each item, in the color of its health. Picking one marks its copies on the floor.
 import ../model
+import ../naming
 import ../words
 
 table Health | label: Str        | paint: Literal {
@@ -62,14 +63,15 @@ pub view ItemMap() {
 }
 
 view Trace(item: Size) {
+  live names = naming.distinct_names(model.equipment, :site)
+
   <div class="trace">
     <header>
       <b>"Item {item + 1} has {words.copies(model.traced_drives.size)}"</b>
       <button class="link" on.click={model.trace_item(none)}>"Stop tracing"</button>
     </header>
     for id in model.traced_drives {
-      path = model.equipment.path_to(id)
-      <p class.down={path.any(part => part.is_off)}>{path.map(part => part.name).join(" / ")}</p>
+      <p class.down={model.equipment.path_to(id).any(part => part.is_off)}>{@names[id]}</p>
     }
   </div>
 }

@@ -4,7 +4,6 @@ import extra/data_table
 import ../cluster { PartId }
 import ../layout { Transfer }
 import ../model
-import ../words
 
 data UnplacedRow { item: Int, missing: Int, reason: Text }
 data LostRow { item: Int, drives: Text }
@@ -60,7 +59,7 @@ fn lost_rows() -> List<LostRow> {
   var rows = List<LostRow>()
   for item, held in model.placed.home_ids() {
     if model.damage.fates[item] != :lost { continue }
-    rows.push(LostRow { item: item + 1, drives: held.map(id => drive_name(id)).join(", ") })
+    rows.push(LostRow { item: item + 1, drives: held.map(id => model.name_of(id)).join(", ") })
   }
 
   rows
@@ -68,8 +67,8 @@ fn lost_rows() -> List<LostRow> {
 
 pub view MovedList(transfers: [Transfer]) {
   live rows = transfers.map(it => {
-    to = if it.to is some(id) { drive_name(id) } else { "Nowhere: there's no room" }
-    MovedRow { item: it.item + 1, from: drive_name(it.from), to, drive: it.from }
+    to = if it.to is some(id) { model.name_of(id) } else { "Nowhere: there's no room" }
+    MovedRow { item: it.item + 1, from: model.name_of(it.from), to, drive: it.from }
   })
 
   live columns = [
@@ -84,8 +83,3 @@ pub view MovedList(transfers: [Transfer]) {
     <data_table.Table table={@table} label="Copies that had to move" style.max-height="20rem"/>
   </section>
 }
-
-// A list can name thousands of drives, so each name is worked out once.
-live drive_names = Map.of(model.all_drives, it => (it.id, words.place(model.equipment, it.id)))
-
-fn drive_name(id: PartId) -> Text { @drive_names.get(id) else panic("the drive has gone") }

@@ -1,5 +1,6 @@
 import ../model
 import ../moves { Move }
+import ../naming
 import ../words
 
 pub view MoveReport(move: Move) {
@@ -12,10 +13,12 @@ pub view MoveReport(move: Move) {
 
 // The same words describe a move before and after the drop.
 pub view MoveCost(move: Move) {
-  (part, zone) = (model.equipment.name_of(move.part), model.wanted.level.name)
+  // The part is named by where it came from, since the arrow says where it goes.
+  live names = naming.distinct_names(move.undone_in(model.equipment), :drive)
+  (part, zone) = (@names[move.part], model.wanted.level.name)
 
   if move.parent is some(parent) {
-    <p class="hint">"{part} → {model.equipment.name_of(parent)}"</p>
+    <p class="hint">"{part} → {model.name_of(parent)}"</p>
   }
 
   if move.clashes == 0 {

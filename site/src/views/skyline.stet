@@ -34,8 +34,7 @@ pub view Skyline() {
 view Column(zone: Part, tallest: Int) {
   live gb = model.room.zones.get(zone.id) else 0
   live stranded = model.room.stranded_in(zone.id)
-  live description =
-    "{words.place(model.equipment, zone.id)}: {words.size(@gb)}, {words.size(@stranded)} stranded"
+  live description = "{model.name_of(zone.id)}: {words.size(@gb)}, {words.size(@stranded)} stranded"
 
   <div class="zone" role="img" aria-label={@description} data-tip={@description}>
     <div class="paint-stranded" style.height="{words.percent(@stranded, tallest)}%"></div>

@@ -47,7 +47,7 @@ view Suggestion() {
   if @found is some(it) and model.equipment.get(it.machine) is some(machine) {
     <button class="small suggestion" on.click={moving.move_part(machine, it.rack)}>
       <Icon name={icons.lightbulb}/>
-      "Move {machine.name} to {model.equipment.name_of(it.rack)}: +{words.size(it.gain)}"
+      "Move {model.name_of(machine.id)} to {model.name_of(it.rack)}: +{words.size(it.gain)}"
     </button>
   }
 }
@@ -65,7 +65,7 @@ fn reason() -> Text {
   too_big = room.zones.keys().filter(zone => room.stranded_in(zone) > 0)
   culprit = match too_big {
     [] => return "Nothing is stranded: no {level.name} outweighs the rest."
-    [zone] => "{words.place(model.equipment, zone)} outweighs"
+    [zone] => "{model.name_of(zone)} outweighs"
     else => "{words.zones(too_big.size, level)} outweigh"
   }
 

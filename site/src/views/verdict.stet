@@ -23,9 +23,7 @@ pub view Verdict() {
           "Press any power button to see what's lost, and whether the rest has room to recover."
         </p>
       } else {
-        <p class="hint">
-          "Off: {model.failed.map(id => words.place(model.equipment, id)).join(", ")}"
-        </p>
+        <p class="hint">"Off: {model.failed.map(id => model.name_of(id)).join(", ")}"</p>
         <Losses/>
         <Recovery/>
       }
