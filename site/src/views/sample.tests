@@ -40,6 +40,17 @@ test "a count that makes no sense changes nothing" {
   expect tab.texts(css("#healths li")) == ["48 whole"]
 }
 
+const count_rule = "Enter a whole number from 0 to 2,000."
+
+test "a count that's refused says what's allowed" {
+  tab = open_tab("/")
+  for typed in ["3000", "ten"] {
+    tab.type("Items", typed)
+    tab.press("enter")
+    expect tab.is_visible(count_rule) and tab.texts(css("#healths li")) == ["48 whole"]
+  }
+}
+
 test "an item that was never stored isn't called lost" {
   tab = open_tab("/")
   tab.type("Items", "230")
