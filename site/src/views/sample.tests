@@ -1,4 +1,4 @@
-import test_tabs { css, open_tab }
+import test_tabs { css, open_tab, role }
 
 with test_tabs
 
@@ -49,6 +49,43 @@ test "a count that's refused says what's allowed" {
     tab.press("enter")
     expect tab.is_visible(count_rule) and tab.texts(css("#healths li")) == ["48 whole"]
   }
+}
+
+// Each row is what's typed, and the count that it stands for, if any.
+const entries: List<(Str, Int?)> = [
+  ("2001", none),
+  ("2,000", 2000),
+  ("-1", none),
+  ("0", 0),
+  ("", none),
+  (" 12 ", 12),
+  ("1.5", none),
+  ("1,5", none),
+  ("12", 12),
+  ("99999999999999999999", none),
+  ("١٣", 13),
+]
+
+test "every entry is either taken or answered with the rule, until the count next changes" {
+  set_time_limit(120s)
+  tab = open_tab("/")
+  key = each("enter", "tab")
+  var count = 48
+  for (typed, meant) in entries {
+    tab.type("Items", typed)
+    tab.press(key)
+    count = meant else count
+    expect tab.texts(role(:alert)).filter(text => not text.is_empty())
+      == if meant is none { [Text(count_rule)] } else { List<Text>() }
+    expect tab.count(css(".map input")) == count
+  }
+
+  tab.type("Items", "many")
+  tab.press(key)
+  tab.click("Fill to the limit")
+  expect tab.value("Items") == "68" and not tab.is_visible(count_rule)
+  tab.click("Undo")
+  expect tab.value("Items") == "13"
 }
 
 test "an item that was never stored isn't called lost" {
