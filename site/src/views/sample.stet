@@ -1,6 +1,7 @@
 // How much sample data there is, and whether it fits.
+import editing { Draft }
 import ../model
-import ../policy { ItemSize, Policy, max_items }
+import ../policy { ItemCount, ItemSize, Policy, max_items }
 import ../space { items_that_fit }
 import ../words
 import ./item_map { ItemMap }
@@ -41,15 +42,8 @@ pub view Sample() {
 }
 
 view Amounts() {
-  <div class="pair">
-    <label>
-      "Items"
-      <input
-        inputmode="numeric"
-        value={model.wanted.item_count}
-        on.change={model.set_policy(Policy { ..model.wanted, item_count: value })}
-      />
-    </label>
+  <div class="pair" style.align-items="start">
+    <CountField/>
     <label>
       "Size of each"
       <select
@@ -61,5 +55,42 @@ view Amounts() {
         }
       </select>
     </label>
+  </div>
+}
+
+// A draft reads a number as people write it, such as "2,000", and leaves the refusal to this view.
+view CountField() {
+  var entry = Draft<ItemCount>.of(model.wanted.item_count)
+  var is_refused = false
+
+  task follow_the_plan {
+    restart on model.wanted.item_count
+
+    @entry.set(model.wanted.item_count)
+    @is_refused = false
+  }
+
+  fn enter() {
+    typed = @entry.value()
+    @is_refused = typed is none
+    if typed is some(item_count) { model.set_policy(Policy { ..model.wanted, item_count }) }
+    @entry.set(model.wanted.item_count)
+  }
+
+  <div class="stack" style.--gap="4px">
+    <label>
+      "Items"
+      <input
+        inputmode="numeric"
+        value={edit @entry}
+        on.input={@is_refused = false}
+        on.change={enter()}
+      />
+    </label>
+    if @is_refused {
+      <small class="danger" role="alert">
+        "Enter a whole number from 0 to {max_items.with_commas()}."
+      </small>
+    }
   </div>
 }

@@ -54,6 +54,7 @@ test "a count that's refused says what's allowed" {
 // Each row is what's typed, and the count that it stands for, if any.
 const entries: List<(Str, Int?)> = [
   ("2001", none),
+  ("2001", none),
   ("2,000", 2000),
   ("-1", none),
   ("0", 0),
