@@ -74,6 +74,15 @@ test "a saved plan that can't be read gives way to the example, with a warning" 
   expect tab.is_visible("Your saved plan couldn't be read, so this is an example.")
 }
 
+test "the warning about a saved plan offers it for download" {
+  tab = open_tab("/")
+  tab.store(:local, "plan", "not a plan")
+  tab.reload()
+  expect tab.is_visible("Your saved plan couldn't be read, so this is an example.")
+  tab.click("Download the saved plan")
+  expect tab.downloads().map(file => file.text()) == ["not a plan"]
+}
+
 test "looking at an example in another tab doesn't erase the plan" {
   first = open_tab("/")
   first.click("Add site")
