@@ -83,6 +83,30 @@ test "the warning about a saved plan offers it for download" {
   expect tab.downloads().map(file => file.text()) == ["not a plan"]
 }
 
+// Each comes from another tab, so the page has to give the latest, and not what it first found.
+test "whatever was stored is downloaded byte for byte, and stays stored" {
+  set_time_limit(120s)
+  whole = json.encode(Example.even.plan())
+  spoiled: List<Text> = [
+    whole.first_bytes(whole.size - 1),
+    whole.replace(`"copies":2`, `"copies": 9`),
+    "",
+    "null",
+    " \"Tromsø\" 🗄\r\n\t\n",
+    "\u{feff}\u{0}",
+  ]
+
+  tab = open_tab("/")
+  for at, text in spoiled {
+    tab.store(:local, "plan", text)
+    tab.click("Download the saved plan")
+    expect tab.downloads()[at].text() == text and tab.stored(:local, "plan") == text
+  }
+
+  tab.store(:local, "plan", whole)
+  expect not tab.is_visible("Download the saved plan")
+}
+
 test "looking at an example in another tab doesn't erase the plan" {
   first = open_tab("/")
   first.click("Add site")
