@@ -13,7 +13,7 @@ A web page, with no server, that shows how much storage is really usable once ea
 - **Drag** a machine or a rack on the floor, to see how many copies must move before you drop it. Escape cancels. Those and single drives also move in the outline, or by a field such as "In rack", which shows the same count until you press Move.
 - **Pick a square** of the sample data to find that item's copies.
 
-The plan is saved in the browser, and can be downloaded and opened as a file. Ctrl+Z undoes a change, until the tab is closed or reloaded. Only one plan is saved, so the page asks before an example or a file replaces yours.
+The plan is saved in the browser, and can be downloaded and opened as a file. Ctrl+Z undoes a change, until the tab is closed or reloaded. Only one plan is saved, so the page asks before an example or a file replaces yours. If the saved plan can't be read, a warning offers it for download, exactly as it was stored, until the next change replaces it.
 
 ## The rules
 

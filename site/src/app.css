@@ -13,6 +13,7 @@ header {
 h1 { display: flex; align-items: center; gap: 8px; margin: 0; font-size: 17px }
 h1 :global(svg) { color: var(--stored) }
 .tagline { color: var(--muted-foreground) }
+.unreadable { display: flex; flex-wrap: wrap; align-items: center; gap: 6px 12px }
 
 main {
   display: grid;

@@ -1,8 +1,11 @@
 // Keeps the plan in the browser, with a history of its changes.
+import browser
 import storage
 import extra/undo
 import ./examples { Example }
 import ./plan { Plan }
+
+const plan_key = "plan"
 
 // Each step is a whole plan, which can be large.
 const max_undo_steps = 200
@@ -10,7 +13,7 @@ const max_undo_steps = 200
 var history = undo.History<Plan>.new(max_steps: max_undo_steps)
 
 // Undoing past another tab's change would erase it.
-live slot = storage.slot("plan", Example.lopsided.plan(), on.outside_change: @history.clear())
+live slot = storage.slot(plan_key, Example.lopsided.plan(), on.outside_change: @history.clear())
 
 pub live current = @slot.value
 pub live is_unreadable = @slot.is_unreadable
@@ -31,4 +34,10 @@ pub fn undo_change() {
 pub fn redo_change() {
   var restored = copy @current
   if @history.redo(edit restored) { @slot.set(restored) }
+}
+
+// The slot leaves text that it can't read where it is, until the next change is saved.
+pub fn download_unreadable() {
+  text = Storage.get(:local, plan_key) else return
+  Files.download(File([text], "copies-across-racks-unreadable.json"))
 }
