@@ -73,8 +73,8 @@ pub view MovedList(transfers: [Transfer]) {
 
   live columns = [
     data_table.column("item", "Item", width: 90),
-    data_table.column("from", "From"),
-    data_table.column("to", "To"),
+    data_table.column("from", "From", cell_class: "wrap"),
+    data_table.column("to", "To", cell_class: "wrap"),
   ]
   live table = data_table.table(@rows, row => "{row.item} {row.drive}", @columns, is_paged: false)
 
