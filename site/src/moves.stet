@@ -75,7 +75,6 @@ pub fn consider(
       and placed.placed_count() - kept.placed_count()
         == clash_count(all, current.policy.level, placed.home_ids())
   } by {
-    a_move_keeps_the_drives(current.equipment, equipment, part, parent, placed.drives, all)
     placing.still_fits(placed, all, earlier)
     no_drive_goes_missing(placed, all, earlier)
     clashes_are_not_kept(placed, kept, earlier, placed.home_ids(), earlier.size)

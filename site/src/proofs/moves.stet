@@ -15,20 +15,6 @@ spec fn are_all_known(all: [Drive], earlier: [List<PartId>]) -> Bool {
   }
 }
 
-proof fn a_move_keeps_the_drives(
-  before: Cluster,
-  after: Cluster,
-  id: PartId,
-  parent: PartId?,
-  were: [Drive],
-  all: [Drive],
-) {
-  require cluster.is_moved(before, after, id, parent),
-    are_the_drives(were, before),
-    are_the_drives(all, after)
-  claim have_same_sizes(were, all)
-}
-
 proof fn no_drive_goes_missing(placed: Layout, all: [Drive], earlier: [List<PartId>]) {
   require have_same_sizes(placed.drives, all), earlier.size == placed.homes.size
   require every item, held in placed.homes {
