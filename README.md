@@ -31,7 +31,7 @@ These are **proved**, for every cluster:
 | A move counts exactly the copies that it carries and those that clash, and lists exactly those that leave their drives. | moves.stet |
 | A move never costs an item a copy that didn't clash, so it leaves every stored item at least one. | moves.stet, placing.stet |
 | Each part is in one of the level above it, and a drive's zone at each level is the branch of that level that it's really in. | cluster.stet, drives.stet |
-| No two parts of one level are given the same name to be shown by. | naming.stet |
+| The names that are made for lists, fields and reports are never the same for two parts of one level. | naming.stet |
 | Adding one part never panics, whatever ids a file had. It's refused only if the outline is full or the part doesn't belong there. | cluster.stet |
 | A zone's size is the sum of its drives. The usable amount is the largest whose copies the zones have room for, with none holding more than one. No way of sharing out the copies stores more. | space.stet, capacity.stet |
 | What's stranded is what each zone has beyond the usable amount. Usable space, its extra copies and stranded space add up to the raw size. The extra copies include under 5 GB of rounding. | space.stet |
@@ -58,7 +58,7 @@ The proofs stop at what the rules return. Apart from adding a part, they don't r
 - On generated clusters, that removing a part keeps all the others outside it, that a plan reads back from its file, and that a large, lopsided one takes a limited amount of work.
 - On generated names, that a part with no namesake reads as it's stored.
 - On examples, which parents and numbers a name gets, that drives fill evenly, and files that are nearly valid or at the limits.
-- By page tests, that the page gives the rules the right values and draws their answers, the rounding of sizes, and editing, dragging, saving and undo.
+- By page tests, that the page gives the rules the right values and draws their answers and names, the rounding of sizes, and editing, dragging, saving and undo.
 
 ## Where the brief was silent
 
@@ -70,7 +70,7 @@ The proofs stop at what the rules return. Apart from adding a part, they don't r
 - A move has four aims, and an earlier one always outranks a later. Only a clash costs a copy. As many clashing copies as possible get a new place. As many copies as possible are placed in all. The fewest copies leave their drives. So after a move, fewer items may be whole than a fresh spread has room for.
 - A move's "There's no room for … copies" counts those that items had before it and lack after it.
 - Switching off is a drill. Usable space and moves are worked out with everything on, so a move may bring lost items back. While anything is off, a move's preview and report say how it's counted, and no move is suggested.
-- Away from the outline and the floor, a part that shares its name with another of its level gets its parents' names in front, as far up as it takes. Namesakes in one parent are numbered in the outline's order, as in "Bergen / Rack 1 (2)", and keep the number in front of their own parts' names. A number is skipped if a sibling has it in its stored name.
+- In lists, fields, reports, the drill and the suggestion, a part that shares its name with another of its level gets its parents' names in front, as far up as it takes. Namesakes in one parent are numbered in the outline's order, as in "Bergen / Rack 1 (2)", and keep the number in front of their own parts' names. A number is skipped if a sibling has it in its stored name.
 - A list gives a drive's machine too. A move's report names the part by where it came from, as in "node-01 / Drive 1 → node-05".
 - The limits are 5 copies, 2,000 items, 1,500 parts and 1,000 TB a drive. Near them, a change can take a second or two.
 

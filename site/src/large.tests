@@ -4,6 +4,7 @@ import tasks
 import ./cluster { Cluster, Level }
 import ./drives { drives_of }
 import ./moves
+import ./naming
 import ./outage
 import ./placing
 import ./plan { Plan }
@@ -73,4 +74,9 @@ test "spreading, moving and rebuilding are quick in a large lopsided cluster" (s
   placed = quickly(() => placing.place(drives_of(start.equipment), start.policy))
   expect quickly(() => moves.consider(start, placed, machine.id, rack.id)) is not none
   expect quickly(() => outage.assess(placed, [rack.id])).fates.size == 2000
+}
+
+test "naming is quick when the outline is full of namesakes" {
+  equipment = site_of([each((1, 1497, 1000), (749, 1, 1000))])
+  expect quickly(() => naming.distinct_names(equipment, :machine)).size == 1500
 }
