@@ -1,5 +1,6 @@
 // How much sample data there is, and whether it fits.
 import editing { Draft }
+import widgets/toasts
 import ../model
 import ../policy { ItemCount, ItemSize, Policy, max_items }
 import ../space { items_that_fit }
@@ -42,7 +43,7 @@ pub view Sample() {
 }
 
 view Amounts() {
-  <div class="pair" style.align-items="start">
+  <div class="pair">
     <CountField/>
     <label>
       "Size of each"
@@ -61,36 +62,23 @@ view Amounts() {
 // A draft reads a number as people write it, such as "2,000", and leaves the refusal to this view.
 view CountField() {
   var entry = Draft<ItemCount>.of(model.wanted.item_count)
-  var is_refused = false
 
   task follow_the_plan {
     restart on model.wanted.item_count
 
     @entry.set(model.wanted.item_count)
-    @is_refused = false
   }
 
   fn enter() {
-    typed = @entry.value()
-    @is_refused = typed is none
-    if typed is some(item_count) { model.set_policy(Policy { ..model.wanted, item_count }) }
+    if @entry.value() is some(item_count) {
+      model.set_policy(Policy { ..model.wanted, item_count })
+    } else {
+      // A message under the field would move the squares while one of them was being clicked.
+      toasts.show("Enter a whole number from 0 to {max_items.with_commas()}.", kind: :warning)
+    }
+
     @entry.set(model.wanted.item_count)
   }
 
-  <div class="stack" style.--gap="4px">
-    <label>
-      "Items"
-      <input
-        inputmode="numeric"
-        value={edit @entry}
-        on.input={@is_refused = false}
-        on.change={enter()}
-      />
-    </label>
-    if @is_refused {
-      <small class="danger" role="alert">
-        "Enter a whole number from 0 to {max_items.with_commas()}."
-      </small>
-    }
-  </div>
+  <label>"Items" <input inputmode="numeric" value={edit @entry} on.change={enter()}/></label>
 }

@@ -1,4 +1,4 @@
-import test_tabs { css, open_tab, role }
+import test_tabs { css, open_tab, wait }
 
 with test_tabs
 
@@ -48,6 +48,8 @@ test "a count that's refused says what's allowed" {
     tab.type("Items", typed)
     tab.press("enter")
     expect tab.is_visible(count_rule) and tab.texts(css("#healths li")) == ["48 whole"]
+    wait(10s)
+    expect not tab.is_visible(count_rule)
   }
 }
 
@@ -67,7 +69,7 @@ const entries: List<(Str, Int?)> = [
   ("١٣", 13),
 ]
 
-test "every entry is either taken or answered with the rule, until the count next changes" {
+test "every entry is either taken or answered with the rule" {
   set_time_limit(120s)
   tab = open_tab("/")
   key = each("enter", "tab")
@@ -76,17 +78,25 @@ test "every entry is either taken or answered with the rule, until the count nex
     tab.type("Items", typed)
     tab.press(key)
     count = meant else count
-    expect tab.texts(role(:alert)).filter(text => not text.is_empty())
-      == if meant is none { [Text(count_rule)] } else { List<Text>() }
-    expect tab.count(css(".map input")) == count
+    expect tab.is_visible(count_rule) == (meant is none)
+    expect tab.count(css(".toast")) == Int(meant is none) and tab.count(css("#notices")) == 0
+    expect tab.count(css(".map input")) == count and tab.value("Items") == "{count}"
+    wait(10s)
   }
 
   tab.type("Items", "many")
   tab.press(key)
   tab.click("Fill to the limit")
-  expect tab.value("Items") == "68" and not tab.is_visible(count_rule)
+  expect tab.value("Items") == "68"
   tab.click("Undo")
   expect tab.value("Items") == "13"
+}
+
+test "a refused count doesn't move the square that's being clicked" {
+  tab = open_tab("/")
+  tab.type("Items", "-1")
+  tab.click("Item 4, whole")
+  expect tab.is_visible(count_rule) and tab.is_checked("Item 4, whole")
 }
 
 test "an item that was never stored isn't called lost" {
