@@ -46,7 +46,9 @@ view Page() {
     if saving.is_unreadable {
       <p class="alert warning unreadable">
         <span>"Your saved plan couldn't be read, so this is an example."</span>
-        <button class="small" on.click={saving.download_unreadable()}>"Download the saved plan"</button>
+        <button class="small" on.click={saving.download_unreadable()}>
+          "Download the saved plan"
+        </button>
       </p>
     }
     <main class.overlaid={editing.selected is not none or not model.failed.is_empty()}>
