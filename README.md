@@ -8,12 +8,13 @@ A web page, with no server, that shows how much storage is really usable once ea
 ## Using it
 
 - **Choose** the number of copies, and the level that keeps them apart. Hatched space is stranded.
-- **Build** in the outline. Pick a part to rename it, add to it, duplicate it or size its drives. Picking a zone shows how much of it is stranded.
+- **Cap** the copies at 1 to 4 in one site, rack or machine, as in "separate racks, and at most 2 in a site". The branches at the cap's level are its groups.
+- **Build** in the outline. Pick a part to rename it, add to it, duplicate it or size its drives. Picking a zone or a group shows how much of it is stranded.
 - **Switch off** any branches, to see what's lost and whether the rest has room to recover.
 - **Drag** a machine or a rack on the floor, to see how many copies must move before you drop it. Escape cancels. Those and single drives also move in the outline, or by a field such as "In rack", which shows the same count until you press Move.
 - **Pick a square** of the sample data to find that item's copies.
 
-The plan is saved in the browser, and can be downloaded and opened as a file. Ctrl+Z undoes a change, until the tab is closed or reloaded. Only one plan is saved, so the page asks before an example or a file replaces yours. If the saved plan can't be read, a warning offers it for download, exactly as it was stored, until the next change replaces it.
+The plan is saved in the browser, and can be downloaded and opened as a file. Ctrl+Z undoes a change, until the tab is closed or reloaded. Only one plan is saved, so the page asks before an example or a file replaces yours. If the saved plan can't be read, a warning offers it for download, exactly as it was stored, until it's dismissed or the page is reloaded.
 
 ## The rules
 
@@ -60,6 +61,15 @@ The proofs stop at what the rules return. Apart from adding a part, they don't r
 - On examples, which parents and numbers a name gets, that drives fill evenly, and files that are nearly valid or at the limits.
 - By page tests, that the page gives the rules the right values and draws their answers and names, the rounding of sizes, and editing, dragging, saving and undo.
 
+## The cap
+
+- No group ever has more copies of one item than the cap allows, after a spread, a move, a rebuild or opening a plan. A copy is left unplaced or unrebuilt only if no arrangement under both rules places more.
+- A cap is idle if its level isn't above the chosen one, or if it allows all the copies. It's kept, and changes only the other levels' buttons. The examples and older plans have no cap, and a file with a cap that the page doesn't offer is refused.
+- The usable amount is the largest whose copies fit under both rules. "There's room for … items", "Store up to" and a suggested move's gain obey the cap too.
+- A group strands what its zones strand, plus whatever they could still hold beyond the cap times the usable amount. Unless the cap is idle, the page doesn't say what "would put it all to use".
+- The list of unplaced copies and the drill blame the cap where nothing else bars a copy from a drive with room.
+- After a move, an item's copies beyond the cap in a group clash too. One that breaks both rules counts once, as sharing a zone. The four aims below decide which copy leaves, so it may not be the one that arrived.
+
 ## Where the brief was silent
 
 - **An item with no copy placed is "never stored", and not "lost".** Read to the letter, the brief would call it lost with everything switched on. It's listed among the copies that can't be placed.
@@ -67,7 +77,7 @@ The proofs stop at what the rules return. Apart from adding a part, they don't r
 - If a fresh spread doesn't fit, the first items get all their copies, and the rest get what's left.
 - To recover is to give each surviving item as many copies as it had. As many are rebuilt as can be. The fewest healthy copies that allow that are moved, and they're counted.
 - A moved part takes its data along. A copy must move if it arrives in a zone that has its item already. Others move only to make room, and are counted apart. Any other change to the drives or the settings spreads the sample afresh.
-- A move has four aims, and an earlier one always outranks a later. Only a clash costs a copy. As many clashing copies as possible get a new place. As many copies as possible are placed in all. The fewest copies leave their drives. So after a move, fewer items may be whole than a fresh spread has room for.
+- A move has four aims, and an earlier one always outranks a later. Only a clash costs a copy. As many clashing copies as possible get a new place. As many copies as possible are placed in all. The fewest copies leave their drives. So after a move, fewer items may be whole than "There's room for … items" says, since that describes a fresh spread.
 - A move's "There's no room for … copies" counts those that items had before it and lack after it.
 - Switching off is a drill. Usable space and moves are worked out with everything on, so a move may bring lost items back. While anything is off, a move's preview and report say how it's counted, and no move is suggested.
 - In lists, fields, reports, the drill and the suggestion, a part that shares its name with another of its level gets its parents' names in front, as far up as it takes. Namesakes in one parent are numbered in the outline's order, as in "Bergen / Rack 1 (2)", and keep the number in front of their own parts' names. A number is skipped if a sibling has it in its stored name.
