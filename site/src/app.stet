@@ -43,12 +43,13 @@ view Page() {
       <p class="tagline">"How much can you really store once copies must be kept apart?"</p>
       <Toolbar/>
     </header>
-    if saving.is_unreadable {
+    if saving.unreadable is not none {
       <p class="alert warning unreadable">
         <span>"Your saved plan couldn't be read, so this is an example."</span>
         <button class="small" on.click={saving.download_unreadable()}>
           "Download the saved plan"
         </button>
+        <button class="small ghost" on.click={saving.dismiss_unreadable()}>"Dismiss"</button>
       </p>
     }
     <main class.overlaid={editing.selected is not none or not model.failed.is_empty()}>

@@ -104,7 +104,33 @@ test "whatever was stored is downloaded byte for byte, and stays stored" {
   }
 
   tab.store(:local, "plan", whole)
-  expect not tab.is_visible("Download the saved plan")
+  tab.click("Download the saved plan")
+  expect tab.downloads().last()?.text() == spoiled[spoiled.size - 1]
+}
+
+test "the warning and its download outlast edits, until it's dismissed or the page is reloaded" {
+  tab = open_tab("/")
+  tab.store(:local, "plan", "not a plan")
+  tab.reload()
+  for button in ["2 copies", "Add site", "Undo"] { tab.click(button) }
+  open_tab("/").click("1 copy")
+  expect tab.is_visible("Your saved plan couldn't be read, so this is an example.")
+  tab.click("Download the saved plan")
+  expect tab.downloads().map(file => file.text()) == ["not a plan"]
+
+  if each(false, true) { tab.click("Dismiss") } else { tab.reload() }
+  expect tab.count(css(".unreadable")) == 0
+  tab.click("3 copies")
+  expect tab.count(css(".unreadable")) == 0
+}
+
+test "dismissing the warning leaves the saved plan as it was" {
+  tab = open_tab("/")
+  tab.store(:local, "plan", "not a plan")
+  tab.click("Dismiss")
+  expect tab.count(css(".unreadable")) == 0 and tab.stored(:local, "plan") == "not a plan"
+  tab.reload()
+  expect tab.count(css(".unreadable")) == 1
 }
 
 test "looking at an example in another tab doesn't erase the plan" {
