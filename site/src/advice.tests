@@ -5,9 +5,9 @@ import ./small { Case }
 test "taking the advice gains what it promised" (case: Case) {
   var equipment = case.equipment()
   advice = best_move(drives_of(equipment), case.wanted()) else return
-  before = measure(drives_of(equipment), case.level, case.copies).usable
+  before = measure(drives_of(equipment), case.wanted()).usable
   expect equipment.move(advice.machine, advice.rack) and advice.gain > 0
-  expect measure(drives_of(equipment), case.level, case.copies).usable == before + advice.gain
+  expect measure(drives_of(equipment), case.wanted()).usable == before + advice.gain
 }
 
 test "two suggested moves free all of the first example" with test_tabs {

@@ -11,7 +11,7 @@ import ./space { measure }
 pub live equipment = saving.current.equipment
 pub live wanted = saving.current.policy
 pub live all_drives = drives_of(@equipment)
-pub live room = measure(@all_drives, @wanted.level, @wanted.copies)
+pub live room = measure(@all_drives, @wanted)
 live pinned = saving.current.pinned
 pub live placed = placing.place(@all_drives, @wanted, @pinned)
 pub live unplaced = @placed.unplaced()

@@ -97,8 +97,8 @@ pub fn consider(
     carried: placed.copies_under(part),
     clashes: placed.placed_count() - kept.placed_count(),
     transfers: placed.transfers_to(settled),
-    usable_before: measure(placed.drives, current.policy.level, current.policy.copies).usable,
-    usable_after: measure(all, current.policy.level, current.policy.copies).usable,
+    usable_before: measure(placed.drives, current.policy).usable,
+    usable_after: measure(all, current.policy).usable,
   }
 }
 

@@ -62,7 +62,7 @@ fn usable_in(current: Plan) -> Size {
     sizes.get_or_insert(zone_in(current, drive.id), 0) += drive.gb
   }
 
-  usable(sizes.values(), current.policy.copies)
+  usable([sizes.values()], none, current.policy.copies)
 }
 
 // Checks each figure of the move against the model, and returns the plan after it.

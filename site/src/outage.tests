@@ -45,7 +45,7 @@ test "recovery succeeds just when what survives would fit on what's left" (
   found = assess(placed, failed)
   working = placed.drives.filter(drive => not failed.has(drive.machine))
   surviving = case.item_count - found.count(:lost)
-  expect (found.no_room == 0) == (surviving <= usable(case.rooms(working), case.copies))
+  expect (found.no_room == 0) == (surviving <= usable([case.rooms(working)], none, case.copies))
   expect (found.no_room == 0) == (found.count(:stuck) == 0)
 }
 

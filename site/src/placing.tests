@@ -20,7 +20,7 @@ test "as many copies are placed, and as many items made whole, as there's room f
   (rooms, count) = (case.rooms(all), case.item_count)
   expect placed.placed_count() == min(count * case.copies, rooms.sum(room => min(room, count)))
   whole = placed.homes.count(held => held.size == case.copies)
-  expect whole == min(count, usable(rooms, case.copies))
+  expect whole == min(count, usable([rooms], none, case.copies))
 }
 
 test "no earlier arrangement costs a copy" (case: Case, earlier: List<List<small.Pick>>) {

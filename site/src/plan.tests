@@ -1,4 +1,5 @@
 import test_tabs { BrowserTab, css, open_tab }
+import ./policy { Cap }
 import ./small { Case }
 
 // A file as someone might write it by hand, with two racks that each have a drive.
@@ -49,12 +50,26 @@ test "a file that's one slip from a plan isn't read" {
     (`"item_count": 2`, `"item_count": 2001`),
     (`"item_gb": 1000`, `"item_gb": 0`),
     (`"item_gb": 1000`, `"item_gb": 1000001`),
+    (`"item_gb"`, `"cap": {"level": "drive", "copies": 1}, "item_gb"`),
+    (`"item_gb"`, `"cap": {"level": "region", "copies": 1}, "item_gb"`),
+    (`"item_gb"`, `"cap": {"level": "site", "copies": 0}, "item_gb"`),
+    (`"item_gb"`, `"cap": {"level": "site", "copies": 5}, "item_gb"`),
+    (`"item_gb"`, `"cap": {"level": "site", "copies": 1.5}, "item_gb"`),
+    (`"item_gb"`, `"cap": {"level": "site"}, "item_gb"`),
+    (`"item_gb"`, `"cap": {"copies": 1}, "item_gb"`),
+    (`"item_gb"`, `"cap": 2, "item_gb"`),
     (`"policy"`, `"polity"`),
     (`[]`, `[[-1]]`),
     (`[]`, `[4, 7]`),
     (`[]}`, `[]`),
   )
   expect json.try_decode<Plan>(altered(from, to)) is none
+}
+
+test "an older plan has no cap, and a newer one has the cap that it says" {
+  expect json.decode<Plan>(two_racks).policy.cap is none
+  capped = altered(`"item_gb"`, `"cap": {"level": "machine", "copies": 4}, "item_gb"`)
+  expect json.decode<Plan>(capped).policy.cap == Cap { level: :machine, copies: 4 }
 }
 
 test "a file may have 1,500 parts, and no more" {

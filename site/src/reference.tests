@@ -1,6 +1,7 @@
 // A slow model of placing, which shares no code with the real one. It's the textbook search for the
-// cheapest flow through a network, in which each copy runs from its item through a zone to a drive.
-import ./cluster { PartId }
+// cheapest flow through a network, in which each copy runs from its item through a group and a zone
+// to a drive.
+import ./cluster { Level, PartId }
 import ./drives { Drive }
 import ./policy { Policy }
 
@@ -23,12 +24,16 @@ pub fn best(all: [Drive], wanted: Policy, earlier: [List<PartId>], worths: [List
     node = network.node()
     item_nodes.push(node)
     for worth in copies { network.join(source, node, 1, -1_000_000 * worth) }
-    for zone in Set.of(all.map(drive => drive.zone(wanted.level))) {
-      gate = network.node()
-      network.join(node, gate, 1, 0)
-      for at, drive in all {
-        if drive.zone(wanted.level) != zone { continue }
-        network.join(gate, drive_nodes[at], 1, -Int(earlier[item].has(drive.id)))
+    for members in groups_in(all, wanted) {
+      group = network.node()
+      network.join(node, group, most_in_a_group(wanted), 0)
+      for zone in Set.of(members.map(drive => drive.zone(wanted.level))) {
+        gate = network.node()
+        network.join(group, gate, 1, 0)
+        for at, drive in all {
+          if drive.zone(wanted.level) != zone { continue }
+          network.join(gate, drive_nodes[at], 1, -Int(earlier[item].has(drive.id)))
+        }
       }
     }
   }
@@ -41,6 +46,14 @@ pub fn best(all: [Drive], wanted: Policy, earlier: [List<PartId>], worths: [List
     stayed: used.count(pipe => pipe.cost == -1),
   }
 }
+
+// The model applies a cap even if it allows all the copies. One below the zones binds nothing.
+pub fn groups_in(all: [Drive], wanted: Policy) -> List<List<Drive>> {
+  cap = wanted.cap else return [all.list()]
+  all.group_by(drive => drive.zone(Level.all[min(Int(cap.level), Int(wanted.level))])).values()
+}
+
+pub fn most_in_a_group(wanted: Policy) -> Int { Int(wanted.cap?.copies else 5) }
 
 // In a fresh spread, an earlier item's copy outweighs a later one's.
 pub fn best_spread(all: [Drive], wanted: Policy) -> Best {

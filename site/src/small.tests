@@ -20,7 +20,7 @@ pub fn crowded(seed: u32) -> Case {
 
   (copies, level) = (Copies(2 + chance.below(3)), Level.all[chance.below(4)])
   empty = Case { sizes, copies, level, item_count: 0 }
-  limit = usable(empty.rooms(drives_of(empty.equipment())), copies)
+  limit = usable([empty.rooms(drives_of(empty.equipment()))], none, copies)
   Case { ..empty, item_count: (Int(limit) - 3 + chance.below(7)).clamp(1, 16) }
 }
 

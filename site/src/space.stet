@@ -1,28 +1,52 @@
 // Where a cluster's raw space goes: to the data, to its extra copies, or nowhere.
-import ./capacity { Copies }
+import ./capacity { Copies, can_hold, room_of_use }
 import ./cluster { Level, PartId }
 import ./drives { Drive }
 import ./policy { Policy }
 
-// The sizes are in gigabytes. `zones` has the size of each zone that has any drives.
-pub data Space { zones: Map<PartId, Size>, usable: Size, safe_to_fill: Size, to_balance: Size }
+// The sizes are in gigabytes. `zones` has the size of each zone that has any drives, and `groups`
+// has the same sizes, group by group. `to_balance` takes no account of the cap.
+pub data Space {
+  zones: Map<PartId, Size>,
+  groups: Map<PartId?, List<Size>>,
+  cap: Copies?,
+  usable: Size,
+  safe_to_fill: Size,
+  to_balance: Size,
+}
 
-pub fn measure(all: [Drive], level: Level, copies: Copies) -> Space {
-  claim every drive in all { result.zones.has(drive.zone(level)) }
-  claim every zone, gb in result.zones {
-    all.any(drive => drive.zone(level) == zone) and gb == zone_size(all, level, zone)
-  }
+pub fn measure(all: [Drive], wanted: Policy) -> Space {
+  claim are_the_zones(result.zones, all, wanted.level)
+  claim are_the_groups(result.groups, all, wanted) and result.cap == wanted.group_limit()
 
-  claim capacity.is_most_that_fits(result.zones.values(), copies, result.usable)
-  claim capacity.is_most_that_survives(result.zones.values(), copies, result.safe_to_fill)
-  claim capacity.is_least_that_balances(result.zones.values(), copies, result.to_balance)
+  spec sizes = result.groups.values()
+  claim capacity.is_most_that_fits(sizes, result.cap, wanted.copies, result.usable)
+  claim capacity.is_most_that_survives(sizes, result.cap, wanted.copies, result.safe_to_fill)
+  claim capacity.is_least_that_balances(result.zones.values(), wanted.copies, result.to_balance)
 
   // Every gigabyte is accounted for. All that isn't stranded holds copies, but for rounding.
   claim result.raw() == all.sum(drive => drive.gb)
-  claim 0 <= result.extra_copies() - (copies - 1) * result.usable < copies
+  claim 0 <= result.extra_copies() - (wanted.copies - 1) * result.usable < wanted.copies
 
   // Nobody is told to buy drives unless some space is stranded.
-  claim (result.to_balance > 0) == (result.stranded() > 0)
+  claim if result.cap is none { (result.to_balance > 0) == (result.stranded() > 0) }
+
+  zones = zones_of(all, wanted.level)
+  groups = groups_of(all, wanted)
+  (cap, copies) = (wanted.group_limit(), wanted.copies)
+  Space {
+    usable: capacity.usable(groups.values(), cap, copies),
+    safe_to_fill: capacity.usable_after_worst_loss(groups.values(), cap, copies),
+    to_balance: capacity.needed_to_balance(zones.values(), copies),
+    zones,
+    groups,
+    cap,
+  }
+}
+
+fn zones_of(all: [Drive], level: Level) -> Map<PartId, Size> {
+  claim are_the_zones(result, all, level)
+  claim result.values().sum() == all.sum(drive => drive.gb)
 
   var zones = Map<PartId, Size>()
   for drive in all {
@@ -31,18 +55,40 @@ pub fn measure(all: [Drive], level: Level, copies: Copies) -> Space {
     zones.get_or_insert(drive.zone(level), 0) += drive.gb
   }
 
-  sizes = zones.values()
-  usable = capacity.usable(sizes, copies)
-  to_balance = capacity.needed_to_balance(sizes, copies)
-  proof capacity.what_goes_unused(sizes, copies, usable, to_balance)
-  Space { zones, usable, safe_to_fill: capacity.usable_after_worst_loss(sizes, copies), to_balance }
+  zones
+}
+
+fn groups_of(all: [Drive], wanted: Policy) -> Map<PartId?, List<Size>> {
+  claim are_the_groups(result, all, wanted)
+
+  var groups = Map<PartId?, List<Size>>()
+  for group, members in all.group_by(drive => wanted.group_of(drive)) {
+    groups[group] = zones_of(members, wanted.level).values()
+  }
+
+  groups
+}
+
+spec fn are_the_zones(zones: Map<PartId, Size>, all: [Drive], level: Level) -> Bool {
+  (every drive in all { zones.has(drive.zone(level)) }) and every zone, gb in zones {
+    all.any(drive => drive.zone(level) == zone) and gb == zone_size(all, level, zone)
+  }
+}
+
+spec fn are_the_groups(groups: Map<PartId?, List<Size>>, all: [Drive], wanted: Policy) -> Bool {
+  (every drive in all { groups.has(wanted.group_of(drive)) }) and every group, sizes in groups {
+    members = all.filter(drive => wanted.group_of(drive) == group)
+    any zones: Map<PartId, Size> {
+      are_the_zones(zones, members, wanted.level) and sizes == zones.values()
+    }
+  }
 }
 
 spec fn zone_size(all: [Drive], level: Level, zone: PartId) -> Int {
   all.sum(drive => if drive.zone(level) == zone { drive.gb } else { 0 })
 }
 
-pub fn Space.raw(self) -> Int { @zones.values().sum() }
+pub fn Space.raw(self) -> Int { @groups.values().sum(zones => zones.sum()) }
 
 // A zone can hold one copy of all that's usable, and the rest of it is stranded.
 pub fn Space.stranded_in(self, zone: PartId) -> Int {
@@ -51,16 +97,48 @@ pub fn Space.stranded_in(self, zone: PartId) -> Int {
   max(0, (@zones.get(zone) else 0) - @usable)
 }
 
-pub fn Space.stranded(self) -> Int {
-  claim result == @raw() - @zones.values().sum(gb => min(gb, @usable))
+// What a group's zones could still hold, beyond the cap times the usable amount.
+pub fn Space.beyond_cap(self, group: PartId?) -> Int {
+  claim result
+    == if @groups.get(group) is some(zones) and @cap is some(most) {
+      max(0, zones.sum(gb => min(gb, @usable)) - most * @usable)
+    } else {
+      0
+    }
 
-  @zones.values().sum(gb => max(0, gb - @usable))
+  zones = @groups.get(group) else return 0
+  room_of_use(zones, none, @usable) - room_of_use(zones, @cap, @usable)
+}
+
+pub fn Space.stranded_in_group(self, group: PartId?) -> Int {
+  claim result
+    == if @groups.get(group) is some(zones) {
+      zones.sum(gb => max(0, gb - @usable)) + @beyond_cap(group)
+    } else {
+      0
+    }
+
+  zones = @groups.get(group) else return 0
+  zones.sum() - room_of_use(zones, @cap, @usable)
+}
+
+pub fn Space.stranded(self) -> Int {
+  claim result == @raw() - @groups.values().sum(zones => can_hold(zones, @cap, @usable))
+
+  var total = 0
+  for zones in @groups.values() { total += zones.sum() - room_of_use(zones, @cap, @usable) }
+  total
 }
 
 pub fn Space.extra_copies(self) -> Int {
   claim @usable + result + @stranded() == @raw()
 
   @raw() - @stranded() - @usable
+}
+
+// How many copies of one item there could be, if the drives were large enough.
+pub fn Space.places(self) -> Int {
+  @groups.values().sum(zones => min(zones.size, @cap else zones.size))
 }
 
 pub fn size_under(all: [Drive], branch: PartId) -> Int {
@@ -71,10 +149,19 @@ pub fn size_under(all: [Drive], branch: PartId) -> Int {
 pub fn measure_in_items(all: [Drive], wanted: Policy) -> Space {
   claim every drive in all { result.zones.has(drive.zone(wanted.level)) }
   claim every zone, room in result.zones { room == room_for_items(all, wanted, zone) }
-  claim capacity.is_most_that_survives(result.zones.values(), wanted.copies, result.safe_to_fill)
+  claim are_the_groups(result.groups, in_items(all, wanted), wanted)
+  claim capacity.is_most_that_survives(
+    result.groups.values(),
+    wanted.group_limit(),
+    wanted.copies,
+    result.safe_to_fill,
+  )
 
-  scaled = all.map(drive => Drive { ..drive, gb: drive.gb / wanted.item_gb })
-  measure(scaled, wanted.level, wanted.copies)
+  measure(all.map(drive => Drive { ..drive, gb: drive.gb / wanted.item_gb }), wanted)
+}
+
+spec fn in_items(all: [Drive], wanted: Policy) -> [Drive] {
+  all.map(drive => Drive { ..drive, gb: drive.gb / wanted.item_gb })
 }
 
 spec fn room_for_items(all: [Drive], wanted: Policy, zone: PartId) -> Int {

@@ -4,10 +4,11 @@ import ./moves
 import ./outage
 import ./placing
 import ./plan { Plan }
+import ./policy { Cap }
 import ./small { Case }
 
 fn lopsided(level: Level, copies: Copies) -> Space {
-  measure(drives_of(Example.lopsided.plan().equipment), level, copies)
+  measure(drives_of(Example.lopsided.plan().equipment), Policy { level, copies })
 }
 
 // The big rack has one copy of everything, so the other 136 TB have to hold two.
@@ -30,7 +31,7 @@ test "with fewer zones than copies, everything is stranded" {
 
 test "adding what's advised leaves nothing stranded, and adding less doesn't" (case: Case) {
   var all = drives_of(case.equipment())
-  before = measure(all, case.level, case.copies)
+  before = measure(all, case.wanted())
   if before.stranded() == 0 { return }
 
   largest = before.zones.values().max() else 0
@@ -42,12 +43,12 @@ test "adding what's advised leaves nothing stranded, and adding less doesn't" (c
     to_buy -= gb
   }
 
-  expect (measure(all, case.level, case.copies).stranded() == 0) == (shortage == 0)
+  expect (measure(all, case.wanted()).stranded() == 0) == (shortage == 0)
 }
 
 test "what's safe to store is rebuilt after any one zone fails, and no more is" (case: Case) {
   all = drives_of(case.equipment())
-  found = measure(all, case.level, case.copies)
+  found = measure(all, case.wanted())
   excess = each(0, 1)
   if case.copies == 1 or found.safe_to_fill + excess > min(found.usable, 100) { return }
 
@@ -85,4 +86,31 @@ test "the items that there's room for are all placed, and one more isn't" (case:
   item_count = items_that_fit(all, case.wanted()) + excess
   placed = placing.place(all, Policy { ..case.wanted(), item_count })
   expect placed.unplaced().is_empty() == (excess == 0)
+}
+
+fn lopsided_with(level: Level, cap: Cap) -> Space {
+  measure(drives_of(Example.lopsided.plan().equipment), Policy { level, cap })
+}
+
+// Oslo is part 1, and Bergen is part 39. Bergen's 88 TB have to hold one copy of everything.
+test "a group that outweighs the rest strands what it has beyond the cap" {
+  found = lopsided_with(:machine, Cap { level: :site, copies: 2 })
+  expect (found.usable, found.extra_copies(), found.stranded()) == (88_000, 176_000, 96_000)
+  expect (found.stranded_in_group(1), found.stranded_in_group(39)) == (96_000, 0)
+  expect found.safe_to_fill == 56_000
+}
+
+// Oslo's racks can hold 68 and 48 TB, which is within the cap.
+test "a group strands what its zones do, even if the cap strands nothing" {
+  found = lopsided_with(:rack, Cap { level: :site, copies: 2 })
+  expect (found.usable, found.stranded_in_group(1), found.beyond_cap(1)) == (68_000, 156_000, 0)
+}
+
+test "an idle cap changes no size" {
+  cap = each(
+    Cap { level: :site, copies: 3 },
+    Cap { level: :rack, copies: 1 },
+    Cap { level: :machine, copies: 1 },
+  )
+  expect lopsided_with(:rack, cap) == lopsided(:rack, 3)
 }

@@ -35,7 +35,7 @@ pub view Controls() {
 
 // Each choice shows what it would give, so they can be compared without trying them.
 view LevelChoice(level: Level) {
-  live usable = measure(model.all_drives, level, model.wanted.copies).usable
+  live usable = measure(model.all_drives, Policy { ..model.wanted, level }).usable
 
   <button
     data-level={level.name}
