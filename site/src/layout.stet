@@ -18,6 +18,8 @@ pub type Layout {
   }
   // Two copies of one item never share a zone at the chosen level.
   claim every held in @homes { are_apart(held, @drives, @policy) }
+  // No group has more copies of one item than the cap allows.
+  claim every held in @homes { is_within_cap(held, @drives, @policy) }
   // No drive is overfilled.
   claim every drive in 0..@drives.size { @loads[drive] == copies_on(drive, @homes) }
   claim every drive in 0..@drives.size { @loads[drive] * @policy.item_gb <= @drives[drive].gb }
@@ -32,6 +34,32 @@ pub spec fn are_apart(held: [Size], all: [Drive], wanted: Policy) -> Bool {
 
 pub spec fn zone_at(all: [Drive], drive: Size, wanted: Policy) -> PartId? {
   all.get(drive)?.zone(wanted.level)
+}
+
+pub spec fn is_within_cap(held: [Size], all: [Drive], wanted: Policy) -> Bool {
+  most = wanted.group_limit() else return true
+  every drive in held {
+    count_in(group_at(all, drive, wanted), held, all, wanted) <= most
+  }
+}
+
+pub spec fn shares_a_zone(drive: Drive, held: [Size], all: [Drive], wanted: Policy) -> Bool {
+  any home in held {
+    zone_at(all, home, wanted) == drive.zone(wanted.level)
+      and group_at(all, home, wanted) == wanted.group_of(drive)
+  }
+}
+
+pub spec fn has_reached_cap(group: PartId?, held: [Size], all: [Drive], wanted: Policy) -> Bool {
+  wanted.group_limit() is some(most) and count_in(group, held, all, wanted) >= most
+}
+
+pub spec fn count_in(group: PartId?, held: [Size], all: [Drive], wanted: Policy) -> Int {
+  held.count(drive => group_at(all, drive, wanted) == group)
+}
+
+pub spec fn group_at(all: [Drive], drive: Size, wanted: Policy) -> PartId? {
+  wanted.group_of(try all.get(drive))
 }
 
 pub spec fn ids_of(all: [Drive], held: [Size]) -> [PartId] {
@@ -85,7 +113,20 @@ pub fn Layout.has_copy_in(self, item: Size, zone: PartId) -> Bool {
   @homes[item].any(drive => @zone_of(drive) == zone)
 }
 
+pub fn Layout.group_of(self, drive: Size) -> PartId? { @policy.group_of(@drives[drive]) }
+
+pub fn Layout.is_at_cap(self, item: Size, group: PartId?) -> Bool {
+  claim result == has_reached_cap(group, @homes[item], @drives, @policy)
+
+  most = @policy.group_limit() else return false
+  @homes[item].count(drive => @group_of(drive) == group) >= most
+}
+
 pub fn Layout.can_take(self, item: Size, drive: Size) -> Bool {
+  @could_take_but_for_cap(item, drive) and not @is_at_cap(item, @group_of(drive))
+}
+
+pub fn Layout.could_take_but_for_cap(self, item: Size, drive: Size) -> Bool {
   @has_room(drive) and not @has_copy_in(item, @zone_of(drive))
 }
 

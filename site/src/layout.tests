@@ -1,3 +1,5 @@
+import ./policy { Cap }
+
 // Drives 0 and 1 are in different machines of one rack, and drive 2 is in another rack.
 const three_drives: List<Drive> = [
   Drive { id: 1, machine: 11, rack: 21, site: 31, gb: 2500 },
@@ -27,4 +29,9 @@ test "the copies that have no place are listed" {
   var placed = Layout(three_drives, Policy { copies: 2, item_count: 3 })
   expect placed.add(0, 0) and placed.add(1, 0) and placed.add(1, 2)
   expect placed.unplaced() == [Shortfall { item: 0, missing: 1 }, Shortfall { item: 2, missing: 2 }]
+}
+
+test "a copy is refused in a group that's at the cap" {
+  var placed = Layout(three_drives, Policy { level: :drive, cap: Cap { level: :rack, copies: 1 } })
+  expect placed.add(0, 0) and not placed.add(0, 1) and placed.add(0, 2) and placed.add(1, 1)
 }

@@ -8,9 +8,9 @@ import ./space { measure }
 
 part proofs/moves
 
-// Of the copies that are `carried`, the `clashes` arrive in a zone that has their item already.
-// `transfers` has those, and any others that step aside to make room for them. The part was in
-// `origin`, just ahead of `follower`.
+// Of the copies that are `carried`, the `clashes` arrive in a zone that has their item already, or
+// else are `over_cap` in their new group. `transfers` has as many, and any others that step aside
+// to make room for them. The part was in `origin`, just ahead of `follower`.
 pub data Move {
   part: PartId,
   parent: PartId?,
@@ -19,6 +19,7 @@ pub data Move {
   outcome: Plan,
   carried: Int,
   clashes: Int,
+  over_cap: Int,
   transfers: List<Transfer>,
   usable_before: Size,
   usable_after: Size,
@@ -68,6 +69,12 @@ pub fn consider(
   all = drives_of(equipment)
   earlier = carried_last(placed, part)
   kept = placing.keep(all, current.policy, earlier)
+  over_cap = if current.policy.active_cap() is none {
+    0
+  } else {
+    placing.keep(all, current.policy.without_cap(), earlier).placed_count() - kept.placed_count()
+  }
+
   settled = placing.place(all, current.policy, earlier)
   prove if is_the_plans_layout {
     placing.could_hold(all, current.policy, earlier)
@@ -96,6 +103,7 @@ pub fn consider(
     outcome: Plan { equipment, policy: current.policy, pinned: settled.home_ids() },
     carried: placed.copies_under(part),
     clashes: placed.placed_count() - kept.placed_count(),
+    over_cap,
     transfers: placed.transfers_to(settled),
     usable_before: measure(placed.drives, current.policy).usable,
     usable_after: measure(all, current.policy).usable,
@@ -128,6 +136,8 @@ pub fn Move.undone_in(self, take equipment: Cluster) -> Cluster {
   _ = equipment.move(@part, @origin, before: @follower)
   equipment
 }
+
+pub fn Move.sharing_a_zone(self) -> Int { @clashes - @over_cap }
 
 pub fn Move.displaced(self) -> Int { @transfers.size - @clashes }
 

@@ -1,4 +1,4 @@
-import ./capacity { Copies, usable }
+import ./capacity { Copies }
 import ./cluster { Cluster, Level }
 import ./reference
 import ./small { Case, Pick, machine_id, rack_id }
@@ -28,7 +28,7 @@ test "a move counts the copies that would share a zone" (case: Case, machine: Pi
     if holders.any(drive => drive.machine != moved and drive.is_under(zone)) { clashes += on_board }
   }
 
-  expect (move.carried, move.clashes) == (carried, clashes)
+  expect (move.carried, move.sharing_a_zone()) == (carried, clashes)
   expect move.displaced() >= 0
 }
 
@@ -56,13 +56,13 @@ fn is_inside(equipment: Cluster, drive: PartId, branch: PartId) -> Bool {
   equipment.path_to(drive).any(part => part.id == branch)
 }
 
-fn usable_in(current: Plan) -> Size {
-  var sizes = Map<PartId, Size>()
-  for drive in current.equipment.at_level(:drive) {
-    sizes.get_or_insert(zone_in(current, drive.id), 0) += drive.gb
-  }
+fn usable_in(current: Plan) -> Int {
+  drives = current.equipment.at_level(:drive).map(it => {
+    path = current.equipment.path_to(it.id)
+    Drive { id: it.id, machine: path[2].id, rack: path[1].id, site: path[0].id, gb: it.gb }
+  })
 
-  usable([sizes.values()], none, current.policy.copies)
+  reference.usable(drives, current.policy)
 }
 
 // Checks each figure of the move against the model, and returns the plan after it.
@@ -71,7 +71,7 @@ fn moved_as_modeled(current: Plan, part: PartId, parent: PartId?) -> Plan {
   move = consider(current, placed, part, parent) else panic("any part of the level above will do")
   (next, earlier) = (move.outcome, placed.home_ids())
   expect next.equipment.get(part)?.parent == parent
-  expect (move.usable_before, move.usable_after) == (usable_in(current), usable_in(next))
+  expect (Int(move.usable_before), Int(move.usable_after)) == (usable_in(current), usable_in(next))
 
   var carried = 0, clashing = List<(Size, PartId)>()
   for item, held in earlier {
@@ -84,14 +84,20 @@ fn moved_as_modeled(current: Plan, part: PartId, parent: PartId?) -> Plan {
     }
   }
 
-  expect (move.carried, move.clashes) == (carried, clashing.size)
-
   all = drives_of(next.equipment)
+  excesses = earlier.map(held => held.size - reference.healthy_count(all, next.policy, held))
+  expect (move.carried, move.clashes) == (carried, excesses.sum())
+  expect move.over_cap == excesses.sum() - clashing.size
+
   best = reference.best_score(all, next.policy, earlier)
   expect reference.score_of(all, next.policy, earlier, next.pinned) == best
   expect best.healthy_lost == 0 and move.no_room() == best.no_room
-  expect move.displaced() == best.left_their_drives - clashing.size
-  expect move.transfers.all(it => it.to is not none or clashing.has((it.item, it.from)))
+  expect move.displaced() == best.left_their_drives - excesses.sum()
+  for transfer in move.transfers.filter(it => it.to is none) {
+    is_over_cap = excesses[transfer.item] > clashing.count(it => it.0 == transfer.item)
+    expect is_over_cap or clashing.has((transfer.item, transfer.from))
+  }
+
   expect layout_of(next).home_ids() == next.pinned
   next
 }
@@ -115,7 +121,7 @@ test "moving any part costs what the model says" (case: Case, steps: Steps) {
 }
 
 test "moving any part of a crowded cluster costs what the model says" (seed: u32, steps: Steps) {
-  expect_as_modeled(small.crowded(seed), steps)
+  expect_as_modeled(small.crowded_either_way(seed), steps)
 }
 
 test "a machine can't go in another machine" (case: Case) {

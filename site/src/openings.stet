@@ -1,6 +1,6 @@
 // Decides whether any rearrangement would place more copies. The search for one is in placing.
 import ./cluster { PartId }
-import ./layout { Layout, copies_on, zone_at }
+import ./layout { Layout, copies_on, has_reached_cap, zone_at }
 
 part proofs/openings
 
@@ -31,10 +31,12 @@ pub spec fn is_fullest(placed: Layout) -> Bool {
   }
 }
 
-// Each drive is full, or is in a zone that has the item already.
+// Each drive is full, or is in a zone that has the item already, or in a group that's at the cap.
 pub spec fn has_nowhere_to_go(placed: Layout, held: [Size]) -> Bool {
   every at, drive in placed.drives {
-    (copies_on(at, placed.homes) + 1) * placed.policy.item_gb > drive.gb or any home in held {
+    (copies_on(at, placed.homes) + 1) * placed.policy.item_gb > drive.gb
+      or has_reached_cap(placed.policy.group_of(drive), held, placed.drives, placed.policy)
+      or any home in held {
       zone_at(placed.drives, home, placed.policy) == drive.zone(placed.policy.level)
     }
   }
@@ -49,9 +51,9 @@ pub fn can_place_more(placed: Layout, targets: [Size]) -> Bool {
   }
 
   // A zone is open if it has room, or has a copy that's spare or could go to another open zone.
-  var open = Set<PartId>()
+  var open = Openings()
   for drive in 0..placed.drives.size {
-    if placed.has_room(drive) { open.add(placed.zone_of(drive)) }
+    if placed.has_room(drive) { open_zone(edit open, placed, drive) }
   }
 
   loop {
@@ -59,13 +61,15 @@ pub fn can_place_more(placed: Layout, targets: [Size]) -> Bool {
 
     known = copy open
     for item, held in placed.homes {
-      invariant every zone in known { open.has(zone) }
+      invariant is_among(known, open)
       invariant every done in 0..item { is_settled(placed, done, targets[done], known, open) }
 
-      is_spare = held.size > targets[item]
-      if not is_spare and known.all(zone => placed.has_copy_in(item, zone)) { continue }
-      if held.size < targets[item] { return true }
-      open_zones(edit open, placed, held)
+      can_gain = known.any((group, _) => {
+        not placed.is_at_cap(item, group) and has_opening(placed, known, item, group)
+      })
+
+      if can_gain and held.size < targets[item] { return true }
+      open_zones(edit open, placed, known, item, can_gain or held.size > targets[item])
     }
 
     if open == known {
@@ -75,9 +79,26 @@ pub fn can_place_more(placed: Layout, targets: [Size]) -> Bool {
   }
 }
 
-fn open_zones(edit open: Set<PartId>, placed: Layout, held: [Size]) {
-  claim every zone in old open { open.has(zone) }
-  claim every drive in held { open.has(placed.zone_of(drive)) }
+// The open zones, by group.
+type Openings = Map<PartId?, Set<PartId>>
 
-  for drive in held { open.add(placed.zone_of(drive)) }
+// Whether the group has an open zone that the item isn't in.
+fn has_opening(placed: Layout, open: Openings, item: Size, group: PartId?) -> Bool {
+  zones = open.get(group) else return false
+  zones.any(zone => {
+    not placed.homes[item].any(it => placed.zone_of(it) == zone and placed.group_of(it) == group)
+  })
+}
+
+// Even in a group that's at the cap, a copy can go to another of the group's zones.
+fn open_zones(edit open: Openings, placed: Layout, known: Openings, item: Size, can_leave: Bool) {
+  for drive in placed.homes[item] {
+    if can_leave or has_opening(placed, known, item, placed.group_of(drive)) {
+      open_zone(edit open, placed, drive)
+    }
+  }
+}
+
+fn open_zone(edit open: Openings, placed: Layout, drive: Size) {
+  open.get_or_insert(placed.group_of(drive), Set()).add(placed.zone_of(drive))
 }

@@ -1,4 +1,3 @@
-import ./capacity { usable }
 import ./drives { drives_of }
 import ./examples { Example }
 import ./policy { Policy }
@@ -45,7 +44,7 @@ test "recovery succeeds just when what survives would fit on what's left" (
   found = assess(placed, failed)
   working = placed.drives.filter(drive => not failed.has(drive.machine))
   surviving = case.item_count - found.count(:lost)
-  expect (found.no_room == 0) == (surviving <= usable([case.rooms(working)], none, case.copies))
+  expect (found.no_room == 0) == (surviving <= case.whole_items(working))
   expect (found.no_room == 0) == (found.count(:stuck) == 0)
 }
 
@@ -88,7 +87,7 @@ test "the drill's three counts are the model's, whatever fails" (case: Case, fai
 }
 
 test "the drill's three counts are the model's in a crowded cluster" (seed: u32, failed: Branch) {
-  expect_as_modeled(small.crowded(seed), [failed])
+  expect_as_modeled(small.crowded_either_way(seed), [failed])
 }
 
 test "full zones are blamed just when larger drives would help, and too few for the rest" (

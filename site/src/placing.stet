@@ -35,7 +35,9 @@ pub fn place(all: [Drive], wanted: Policy, earlier: [List<PartId>] = []) -> Layo
     is_unbeatable(result, earlier.map(held => held.size))
   }
 
-  kept = keep(all, wanted, earlier[..min(earlier.size, wanted.item_count)])
+  sampled = earlier[..min(earlier.size, wanted.item_count)]
+  kept = keep(all, wanted, sampled)
+  start = with_those_over_the_cap(kept, sampled)
   every_copy = List.filled(wanted.item_count, Size(wanted.copies))
 
   // After a move, the copies that clashed come first, and any room that's left goes to new ones.
@@ -45,8 +47,8 @@ pub fn place(all: [Drive], wanted: Policy, earlier: [List<PartId>] = []) -> Layo
     List.filled_by(wanted.item_count, item => min(earlier.get(item)?.size else 0, wanted.copies))
   }
 
-  restored = restore(kept, first_targets)
-  placed = restore_further(kept, restored, every_copy)
+  restored = restore_further(start, kept, first_targets)
+  placed = restore_further(start, restored, every_copy)
 
   proof only_clashes_are_left_out(kept, earlier)
   proof openings.more_copies_lack_no_more(restored.homes, placed.homes, first_targets)
@@ -58,7 +60,18 @@ pub fn place(all: [Drive], wanted: Policy, earlier: [List<PartId>] = []) -> Layo
   placed
 }
 
-// The copies that can stay where they were. Of two that now share a zone, the first one stays.
+// Any of an item's copies in a group may turn out to be the best one to leave, so the search has to
+// know where they all were.
+fn with_those_over_the_cap(kept: Layout, earlier: [List<PartId>]) -> Layout {
+  if kept.policy.active_cap() is none { return kept }
+
+  positions = positions_of(kept.drives)
+  var start = keep(kept.drives, kept.policy.without_cap(), kept.home_ids())
+  for item, held in earlier { keep_item(edit start, positions, item, held) }
+  start
+}
+
+// The copies that can stay where they were. Of those that now clash, the first ones stay.
 pub fn keep(all: [Drive], wanted: Policy, earlier: [List<PartId>]) -> Layout {
   require earlier.size <= wanted.item_count
   claim result.drives == all and result.policy == wanted
@@ -169,7 +182,8 @@ pub fn restore(start: Layout, targets: [Size]) -> Layout {
   restore_further(start, start, targets)
 }
 
-// Goes on from what `restore` made of `start`, to higher targets. Moves still count from `start`.
+// Goes on from `so_far`, which has as many of the copies of `start` as it could. Moves still count
+// from `start`.
 fn restore_further(start: Layout, so_far: Layout, targets: [Size]) -> Layout {
   require targets.size == so_far.homes.size
   claim result.drives == so_far.drives and result.policy == so_far.policy
@@ -182,7 +196,8 @@ fn restore_further(start: Layout, so_far: Layout, targets: [Size]) -> Layout {
   var placer = Placer(start, so_far, targets), budget = 0
 
   // Each round may disturb one more copy for each that it places, so the cheapest ways are used up
-  // first. No chain is longer than `copies`, since all its zones but the first have the item.
+  // first. No chain is longer than `copies`, since all its zones but the first are barred to the
+  // item, and each of its copies accounts for one of those at most.
   while can_place_more(placer.placed, targets) {
     if budget > start.policy.copies { panic("there's room that the search didn't find") }
     for item in 0..targets.size { placer.top_up(item, budget) }
@@ -208,12 +223,13 @@ type Placer {
   start: Layout,
   placed: Layout,
   targets: List<Size>,
-  zones: Set<PartId>,
+  groups: List<Group>,
   chance: random.Rng,
   queue: List<Turn> = [],
   dead_ends: Map<PartId, Int> = Map(),
 }
 
+data Group { id: PartId?, zones: List<PartId> }
 data Turn { drive: Size, fullness: F64 }
 
 // One link in a chain of moves: `item` would leave `drive` to the item of the link `leaves_to`.
@@ -222,8 +238,11 @@ data Turn { drive: Size, fullness: F64 }
 data Link { item: Size, drive: Size, cost: Int, leaves_to: Size? }
 
 fn Placer.new(start: Layout, placed: Layout, targets: [Size]) -> Placer {
-  zones = Set.of(start.drives.map(drive => drive.zone(start.policy.level)))
-  var placer = Placer { start, placed, targets, zones, chance: random.new(1) }
+  groups = placed.drives.group_by(drive => placed.policy.group_of(drive)).map((id, members) => {
+    Group { id, zones: Set.of(members.map(drive => drive.zone(placed.policy.level))).keys() }
+  })
+
+  var placer = Placer { start, placed, targets, groups, chance: random.new(1) }
   for drive in 0..start.drives.size { placer.enqueue(drive) }
   placer
 }
@@ -241,13 +260,32 @@ fn Placer.open_drive(self, item: Size) -> Size? {
 }
 
 // The drives come in the queue's order, and a zone that's full has none.
-fn Placer.emptiest_of_each_zone(self) -> List<Size> {
+fn Placer.emptiest_of_each_zone(self) -> Map<PartId, Size> {
   var found = Map<PartId, Size>()
   for turn in @queue {
     _ = found.get_or_insert(@placed.zone_of(turn.drive), turn.drive)
   }
 
-  found.values()
+  found
+}
+
+// No item is in more of a group's zones than the cap, so one more than that is choice enough.
+fn Placer.few_of_each_group(self, drives: [Size]) -> List<Size> {
+  most = @placed.policy.group_limit() else return drives
+  var counts = Map<PartId?, Int>(), few = List<Size>()
+  for drive in drives {
+    edit count = counts.get_or_insert(@placed.group_of(drive), 0)
+    if count <= most { few.push(drive) }
+    count += 1
+  }
+
+  few
+}
+
+// A copy may stay in the group that it's `leaving` a drive of, even if that's at the cap.
+fn Placer.may_enter(self, item: Size, leaving: Size?, group: PartId?) -> Bool {
+  not @placed.is_at_cap(item, group)
+    or (leaving is some(drive) and @placed.group_of(drive) == group)
 }
 
 fn Placer.store(edit self, item: Size, drive: Size) {
@@ -268,30 +306,31 @@ fn Placer.top_up(edit self, item: Size, budget: Int) {
   }
 }
 
-// All the free space is in zones that have the item already. So this looks for a chain of other
-// copies that can each step aside. The last goes into free space. Returns the drive that's freed.
+// All the free space is in zones that have the item already, or in groups where it's at the cap. So
+// this looks for a chain of copies that can each step aside. The last goes into free space. Returns
+// the drive that's freed.
 fn Placer.make_room(edit self, item: Size, budget: Int) -> Size? {
   claim is_same_job(old self, self) and has_same_counts(old self, self)
 
   var search = Search { zones: copy @dead_ends, items: List.filled(@targets.size, unreached) }
   search.items[item] = 0
-  @widen(edit search, @zones, item, 0, none)
+  @widen(edit search, item, 0, none)
 
-  // The item has just entered every other zone for free. Only a chain that saves a move beats that.
-  own_zones = Set.of(@placed.homes[item].map(drive => @placed.zone_of(drive)))
-
-  // Only those few zones have any free space, but it may be on hundreds of drives.
-  free = @emptiest_of_each_zone()
+  // Only a few zones or groups have any free space, but it may be on hundreds of drives.
+  emptiest = @emptiest_of_each_zone()
+  free = @few_of_each_group(emptiest.values())
 
   var next: Size = 0
   while next < search.links.size {
     link = search.links[next]
-    if link.cost <= budget and @vacate(link.item, link.drive, free) {
+    if (link.cost <= budget and @vacate(link.item, link.drive, free))
+        or (link.cost == budget + 1
+          and @vacate(link.item, link.drive, @ways_back(link.item, emptiest))) {
       freed = @shift(search.links, next)
       return @reclaim(item, freed)
     }
 
-    @widen(edit search, if link.cost < 0 { @zones } else { own_zones }, link.item, link.cost, next)
+    @widen(edit search, link.item, link.cost, next)
     next += 1
   }
 
@@ -299,13 +338,24 @@ fn Placer.make_room(edit self, item: Size, budget: Int) -> Size? {
   none
 }
 
+// A copy that was over the cap has left room behind it. If another one of the item's takes its
+// place there, that saves a move.
+fn Placer.ways_back(self, item: Size, emptiest: Map<PartId, Size>) -> List<Size> {
+  if @placed.policy.active_cap() is none { return [] }
+  @start.homes[item].filter_map(drive => emptiest.get(@start.zone_of(drive)))
+}
+
 // Takes the item's copy off the drive, if it can go to one of the `free` drives.
 fn Placer.vacate(edit self, item: Size, drive: Size, free: [Size]) -> Bool {
   claim is_same_job(old self, self) and has_same_counts(old self, self)
   claim result or identical(self, old self)
 
-  target = free.first_where(it => @placed.can_take(item, it)) else return false
-  @relocate(item, drive, target)
+  target = free.first_where(it => {
+    @placed.could_take_but_for_cap(item, it) and @may_enter(item, drive, @placed.group_of(it))
+  }) else return false
+
+  own = @reclaim(item, target)
+  @relocate(item, drive, own)
   true
 }
 
@@ -354,8 +404,14 @@ fn Placer.reclaim(edit self, item: Size, freed: Size) -> Size {
 // This is more than any round allows.
 const unreached = max_copies + 1
 
-// The zones and the items that a search has reached, each with the least that it cost.
-type Search { zones: Map<PartId, Int>, items: List<Int>, links: List<Link> = [] }
+// The zones and the items that a search has reached, each with the least that it cost. `untried`
+// has, for each cost, the zones that no link of that cost has been able to go to.
+type Search {
+  zones: Map<PartId, Int>,
+  items: List<Int>,
+  links: List<Link> = [],
+  untried: Map<Int, List<Group>> = Map(),
+}
 
 // Returns false if the zone has been reached as cheaply already.
 fn Search.enter(edit self, zone: PartId, cost: Int) -> Bool {
@@ -364,26 +420,22 @@ fn Search.enter(edit self, zone: PartId, cost: Int) -> Bool {
   true
 }
 
-// Adds a link for each copy that could give its place to `item`, in `zones` or in a zone that the
-// item has left. Going back to one of those saves a move.
-fn Placer.widen(
-  self,
-  edit search: Search,
-  zones: Set<PartId>,
-  item: Size,
-  cost: Int,
-  leaves_to: Size?,
-) {
+// Adds a link for each copy that could give its place to `item`. Going back to a zone that the item
+// has left saves a move.
+fn Placer.widen(self, edit search: Search, item: Size, cost: Int, leaves_to: Size?) {
+  leaving = leaves_to.map(at => search.links[at].drive)
   var entered = Map<PartId, Int>()
   for drive in @start.homes[item] {
     zone = @start.zone_of(drive)
-    if not @placed.has_copy_in(item, zone) and search.enter(zone, cost - 1) {
-      entered[zone] = cost - 1
+    if @placed.has_copy_in(item, zone) or not @may_enter(item, leaving, @placed.group_of(drive)) {
+      continue
     }
+
+    if search.enter(zone, cost - 1) { entered[zone] = cost - 1 }
   }
 
-  for zone in zones {
-    if not @placed.has_copy_in(item, zone) and search.enter(zone, cost) { entered[zone] = cost }
+  for zone in @try_zones(edit search.untried.get_or_insert_by(cost, () => @groups), item, leaving) {
+    if search.enter(zone, cost) { entered[zone] = cost }
   }
 
   if entered.is_empty() { return }
@@ -391,9 +443,31 @@ fn Placer.widen(
     for drive in held {
       on_entry = entered.get(@placed.zone_of(drive)) else continue
       on_exit = if @start.homes[other].has(drive) { on_entry + 1 } else { on_entry }
-      if on_exit >= search.items[other] { continue }
-      search.items[other] = on_exit
+
+      // In a group that's at the cap, a copy has places to go that the item's others don't.
+      if on_exit < search.items[other] {
+        search.items[other] = on_exit
+      } else if not @placed.is_at_cap(other, @placed.group_of(drive)) {
+        continue
+      }
+
       search.links.push(Link { item: other, drive, cost: on_exit, leaves_to })
     }
   }
+}
+
+// Takes out the zones that the item can go to. Few are left after the first item has tried them.
+fn Placer.try_zones(self, edit untried: List<Group>, item: Size, leaving: Size?) -> List<PartId> {
+  var found = List<PartId>()
+  for edit group in untried {
+    if not @may_enter(item, leaving, group.id) { continue }
+    for zone in group.zones {
+      if not @placed.has_copy_in(item, zone) { found.push(zone) }
+    }
+
+    if not found.is_empty() { group.zones.retain(zone => @placed.has_copy_in(item, zone)) }
+  }
+
+  if not found.is_empty() { untried.retain(group => not group.zones.is_empty()) }
+  found
 }

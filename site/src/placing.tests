@@ -1,6 +1,6 @@
 import random
-import ./capacity { usable }
 import ./drives { drives_of }
+import ./policy { Cap }
 import ./reference
 import ./small { Case }
 
@@ -17,10 +17,10 @@ fn one_drive_in_each_rack(sizes: [Int]) -> List<Drive> {
 test "as many copies are placed, and as many items made whole, as there's room for" (case: Case) {
   all = drives_of(case.equipment())
   placed = place(all, case.wanted())
-  (rooms, count) = (case.rooms(all), case.item_count)
-  expect placed.placed_count() == min(count * case.copies, rooms.sum(room => min(room, count)))
+  count = case.item_count
+  expect placed.placed_count() == min(count * case.copies, case.room_for(all, count))
   whole = placed.homes.count(held => held.size == case.copies)
-  expect whole == min(count, usable([rooms], none, case.copies))
+  expect whole == min(count, case.whole_items(all))
 }
 
 test "no earlier arrangement costs a copy" (case: Case, earlier: List<List<small.Pick>>) {
@@ -119,7 +119,7 @@ test "three copies step aside in turn when two aren't enough" {
 }
 
 test "in a fresh spread, the first items get their copies" (seed: u32) {
-  case = small.crowded(seed)
+  case = small.crowded_either_way(seed)
   all = drives_of(case.equipment())
   best = reference.best_spread(all, case.wanted())
   expect place(all, case.wanted()).homes.map(held => Int(held.size)) == best.counts
@@ -133,7 +133,7 @@ fn expect_placed_as_modeled(all: [Drive], wanted: Policy, earlier: [List<PartId>
 }
 
 test "from any arrangement, no copy is lost, and the fewest move to place the rest" (seed: u32) {
-  case = small.crowded(seed)
+  case = small.crowded_either_way(seed)
   var chance = random.new(seed), start = Layout(drives_of(case.equipment()), case.wanted())
   for _ in 0..chance.below(4 * case.item_count * case.copies) {
     _ = start.add(chance.below(case.item_count), chance.below(start.drives.size))
@@ -189,4 +189,64 @@ test "a copy that stepped aside for a clash goes back, when that saves a move fo
   all = two_drives_in_each_rack([1, 2, 1, 0, 1, 0, 1, 0], []).drives
   wanted = Policy { copies: 2, item_count: 3, item_gb: 1 }
   expect place(all, wanted, [[0, 1], [2], [4, 6]]).homes == [[0, 4], [1, 2], [6, 1]]
+}
+
+test "an idle cap changes no copy's place" (case: Case, earlier: List<List<small.Pick>>) {
+  all = drives_of(case.equipment())
+  cap = case.cap else return
+  if Int(cap.level) < Int(case.level) and cap.copies < case.copies { return }
+
+  ids = earlier.map(held => held.filter_map(drive => all.get(drive)?.id))
+  expect place(all, case.wanted(), ids).homes == place(all, case.wanted().without_cap(), ids).homes
+}
+
+// The copies lie anywhere in a few sites, whatever the rules say, and leave little space free.
+fn scattered(edit chance: random.Rng) -> (List<Drive>, Policy, List<List<PartId>>) {
+  copies = 2 + chance.below(4)
+  cap = Cap { level: :site, copies: 1 + chance.below(min(3, copies - 1)) }
+  (site_count, rack_count) = (2 + chance.below(3), 4 + chance.below(6))
+  sites = List.filled_by(rack_count, _ => PartId(60 + chance.below(site_count)))
+  var earlier = List<List<PartId>>(), ids = List.filled_by(2 * rack_count, id => PartId(id))
+  for _ in 0..2 + chance.below(7) {
+    chance.shuffle(edit ids)
+    earlier.push(ids[..copies - chance.below(2)])
+  }
+
+  all = List.filled_by(2 * rack_count, id => {
+    gb = earlier.count(held => held.has(id)) + Int(chance.below(8) == 0)
+    Drive { id, machine: 20 + id, rack: 40 + id / 2, site: sites[id / 2], gb }
+  })
+
+  (all, Policy { copies, cap, item_count: earlier.size, item_gb: 1 }, earlier)
+}
+
+test "the four aims decide which of the copies over the cap leave" (seed: u32) {
+  var chance = random.new(seed)
+  (all, wanted, earlier) = scattered(edit chance)
+  expect_placed_as_modeled(all, wanted, earlier)
+}
+
+// A file can say anything about where the copies were.
+test "copies that overfill their drives are placed within the cap, as fully as any" (seed: u32) {
+  var chance = random.new(seed)
+  (roomy, wanted, earlier) = scattered(edit chance)
+  all = roomy.map(drive => Drive { ..drive, gb: max(0, drive.gb - chance.below(2)) })
+  placed = place(all, wanted, earlier.map(held => held + [PartId(chance.below(20))]))
+  expect placed.placed_count() == reference.best_spread(all, wanted).counts.sum()
+  for held in placed.home_ids() {
+    expect reference.healthy_count(all, wanted, held) == held.size
+  }
+}
+
+// Drives 0 to 2 are in one site, and 3 is in another. The first item has one copy too many there,
+// and the second can only use the place on drive 0 or 1, since it's on drive 2 already.
+test "a copy that was there first leaves, if that makes room for another" {
+  all = List.filled_by(4, id => {
+    Drive { id, machine: 10 + id, rack: 20 + id, site: 30 + id / 3, gb: [1, 1, 2, 2][id] }
+  })
+
+  wanted = Policy { cap: Cap { level: :site, copies: 2 }, item_count: 1, item_gb: 1 }
+  expect place(all, wanted, [[0, 1, 2]]).homes == [[0, 1, 3]]
+  both = place(all, Policy { ..wanted, item_count: 2 }, [[0, 1, 2], [2, 3]])
+  expect both.homes == [[1, 3, 2], [2, 3, 0]]
 }

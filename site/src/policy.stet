@@ -36,6 +36,8 @@ pub fn Policy.active_cap(self) -> Cap? {
   if Int(cap.level) < Int(@level) and cap.copies < @copies { cap } else { none }
 }
 
+pub fn Policy.without_cap(self) -> Policy { Policy { ..self, cap: none } }
+
 // With no active cap, all the drives are in one group, which has no id and no limit.
 pub fn Policy.group_of(self, drive: Drive) -> PartId? { drive.zone(try @active_cap()?.level) }
 

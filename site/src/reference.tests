@@ -55,6 +55,21 @@ pub fn groups_in(all: [Drive], wanted: Policy) -> List<List<Drive>> {
 
 pub fn most_in_a_group(wanted: Policy) -> Int { Int(wanted.cap?.copies else 5) }
 
+// How much of the copies of that much data can be stored.
+pub fn room_for(all: [Drive], wanted: Policy, amount: Int) -> Int {
+  groups_in(all, wanted).sum(members => {
+    zones = members.group_by(drive => drive.zone(wanted.level)).values()
+    in_zones = zones.sum(zone => min(amount, zone.sum(drive => drive.gb)))
+    min(in_zones, most_in_a_group(wanted) * amount)
+  })
+}
+
+pub fn usable(all: [Drive], wanted: Policy) -> Int {
+  var amount = 0
+  while room_for(all, wanted, amount + 1) >= wanted.copies * (amount + 1) { amount += 1 }
+  amount
+}
+
 // In a fresh spread, an earlier item's copy outweighs a later one's.
 pub fn best_spread(all: [Drive], wanted: Policy) -> Best {
   count = wanted.item_count
@@ -104,9 +119,11 @@ fn score(all: [Drive], wanted: Policy, earlier: [List<PartId>], outcome: Best) -
   Score { healthy_lost, no_room, placed: outcome.counts.sum(), left_their_drives }
 }
 
-// Of the copies that share a zone, all but one clash.
-fn healthy_count(all: [Drive], wanted: Policy, held: [PartId]) -> Int {
-  Set.of(all.filter(drive => held.has(drive.id)).map(drive => drive.zone(wanted.level))).size
+// Of the copies that share a zone, all but one clash, and so do a group's beyond the cap.
+pub fn healthy_count(all: [Drive], wanted: Policy, held: [PartId]) -> Int {
+  groups_in(all.filter(drive => held.has(drive.id)), wanted).sum(members => {
+    min(Set.of(members.map(drive => drive.zone(wanted.level))).size, most_in_a_group(wanted))
+  })
 }
 
 data Pipe { from: Size, to: Size, room: Int, cost: Int }

@@ -30,8 +30,10 @@ test "with fewer zones than copies, everything is stranded" {
 }
 
 test "adding what's advised leaves nothing stranded, and adding less doesn't" (case: Case) {
+  // The page gives no such advice under a cap.
+  wanted = case.wanted().without_cap()
   var all = drives_of(case.equipment())
-  before = measure(all, case.wanted())
+  before = measure(all, wanted)
   if before.stranded() == 0 { return }
 
   largest = before.zones.values().max() else 0
@@ -43,7 +45,7 @@ test "adding what's advised leaves nothing stranded, and adding less doesn't" (c
     to_buy -= gb
   }
 
-  expect (measure(all, case.wanted()).stranded() == 0) == (shortage == 0)
+  expect (measure(all, wanted).stranded() == 0) == (shortage == 0)
 }
 
 test "what's safe to store is rebuilt after any one zone fails, and no more is" (case: Case) {
@@ -63,7 +65,7 @@ test "a sample within the safe count recovers from any one zone, even after a mo
   machine: small.Pick,
   rack: small.Pick,
 ) {
-  case = small.crowded(seed)
+  case = small.crowded_either_way(seed)
   var equipment = case.equipment()
   expect equipment.move(small.machine_id(machine), small.rack_id(rack))
   all = drives_of(equipment)

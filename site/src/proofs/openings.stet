@@ -2,9 +2,20 @@
 // open zone already. So it can only gain a copy by taking a place from another that's in that fix.
 part of openings
 
-spec fn has_all_the_room(placed: Layout, open: Set<PartId>) -> Bool {
+spec fn is_open(placed: Layout, open: Openings, drive: Size) -> Bool {
+  it = placed.drives.get(drive) else return false
+  open.get(placed.policy.group_of(it)) is some(zones) and zones.has(it.zone(placed.policy.level))
+}
+
+spec fn is_among(known: Openings, open: Openings) -> Bool {
+  every group, zones in known {
+    every zone in zones { open.get(group) is some(more) and more.has(zone) }
+  }
+}
+
+spec fn has_all_the_room(placed: Layout, open: Openings) -> Bool {
   every drive in 0..placed.drives.size {
-    if placed.has_room(drive) { open.has(placed.zone_of(drive)) }
+    if placed.has_room(drive) { is_open(placed, open, drive) }
   }
 }
 
@@ -12,28 +23,41 @@ spec fn is_settled(
   placed: Layout,
   item: Size,
   target: Size,
-  known: Set<PartId>,
-  open: Set<PartId>,
+  known: Openings,
+  open: Openings,
 ) -> Bool {
   held = placed.homes.get(item) else return false
-  (held.size <= target and every zone in known { placed.has_copy_in(item, zone) })
-    or (held.size >= target and every drive in held { open.has(placed.zone_of(drive)) })
+  (held.size <= target and leaves_no_opening(placed, held, known, open))
+    or (held.size >= target and every drive in held { is_open(placed, open, drive) })
 }
 
-spec fn is_closed(placed: Layout, open: Set<PartId>, drive: Size) -> Bool {
-  drive < placed.drives.size and not open.has(placed.drives[drive].zone(placed.policy.level))
+// The item is in every open zone, except in groups where it's at the cap with only open drives.
+spec fn leaves_no_opening(placed: Layout, held: [Size], known: Openings, open: Openings) -> Bool {
+  every drive in 0..placed.drives.size {
+    group = layout.group_at(placed.drives, drive, placed.policy)
+    if is_open(placed, known, drive) {
+      layout.shares_a_zone(placed.drives[drive], held, placed.drives, placed.policy)
+        or (has_reached_cap(group, held, placed.drives, placed.policy) and every own in held {
+          layout.group_at(placed.drives, own, placed.policy) != group or is_open(placed, open, own)
+        })
+    }
+  }
+}
+
+spec fn is_closed(placed: Layout, open: Openings, drive: Size) -> Bool {
+  drive < placed.drives.size and not is_open(placed, open, drive)
 }
 
 // The copies that are on closed drives, among the first `end` drives.
-spec fn closed_count(placed: Layout, open: Set<PartId>, held: [Size], end: Int) -> Int {
+spec fn closed_count(placed: Layout, open: Openings, held: [Size], end: Int) -> Int {
   held.count(drive => drive < end and is_closed(placed, open, drive))
 }
 
-spec fn closed_total(placed: Layout, open: Set<PartId>, homes: [List<Size>], end: Int) -> Int {
+spec fn closed_total(placed: Layout, open: Openings, homes: [List<Size>], end: Int) -> Int {
   homes.sum(held => closed_count(placed, open, held, end))
 }
 
-proof fn closed_zones_are_the_limit(placed: Layout, targets: [Size], open: Set<PartId>) {
+proof fn closed_zones_are_the_limit(placed: Layout, targets: [Size], open: Openings) {
   require targets.size == placed.homes.size, has_all_the_room(placed, open)
   require every item, target in targets { is_settled(placed, item, target, open, open) }
   claim is_unbeatable(placed, targets)
@@ -48,7 +72,7 @@ proof fn closed_zones_are_the_limit(placed: Layout, targets: [Size], open: Set<P
   }
 }
 
-proof fn closed_drives_hold_no_more(placed: Layout, other: Layout, open: Set<PartId>, end: Size) {
+proof fn closed_drives_hold_no_more(placed: Layout, other: Layout, open: Openings, end: Size) {
   require other.drives == placed.drives, other.policy == placed.policy
   require end <= placed.drives.size, has_all_the_room(placed, open)
   claim closed_total(placed, open, other.homes, end)
@@ -64,7 +88,7 @@ proof fn closed_drives_hold_no_more(placed: Layout, other: Layout, open: Set<Par
   }
 }
 
-proof fn one_more_drive(placed: Layout, open: Set<PartId>, homes: [List<Size>], drive: Size) {
+proof fn one_more_drive(placed: Layout, open: Openings, homes: [List<Size>], drive: Size) {
   claim closed_total(placed, open, homes, drive + 1) - closed_total(placed, open, homes, drive)
     == if is_closed(placed, open, drive) { layout.copies_on(drive, homes) } else { 0 }
 }
@@ -73,7 +97,7 @@ proof fn gains_need_closed_drives(
   placed: Layout,
   other: Layout,
   targets: [Size],
-  open: Set<PartId>,
+  open: Openings,
   end: Size,
 ) {
   require other.drives == placed.drives, other.policy == placed.policy
@@ -95,7 +119,7 @@ proof fn gain_needs_a_closed_drive(
   other: Layout,
   item: Size,
   target: Size,
-  open: Set<PartId>,
+  open: Openings,
 ) {
   require other.drives == placed.drives, other.policy == placed.policy
   require item < placed.homes.size, is_settled(placed, item, target, open, open)
@@ -104,7 +128,7 @@ proof fn gain_needs_a_closed_drive(
     <= max(0, target - other.homes[item].size)
       + closed_count(placed, open, other.homes[item], placed.drives.size)
 
-  if every zone in open { placed.has_copy_in(item, zone) } {
+  if leaves_no_opening(placed, placed.homes[item], open, open) {
     ours = placed.homes[item].filter(drive => not is_closed(placed, open, drive))
     theirs = other.homes[item].filter(drive => not is_closed(placed, open, drive))
     prove layout.are_apart(theirs, placed.drives, placed.policy)
@@ -113,7 +137,7 @@ proof fn gain_needs_a_closed_drive(
         zone_at(placed.drives, own, placed.policy) == zone_at(placed.drives, drive, placed.policy)
       }
     } by {
-      prove drive < placed.drives.size and open.has(placed.zone_of(drive))
+      prove drive < placed.drives.size and is_open(placed, open, drive)
       prove placed.has_copy_in(item, placed.zone_of(drive))
       if placed.homes[item].first_where(it => placed.zone_of(it) == placed.zone_of(drive))
           is some(own) {
@@ -127,7 +151,7 @@ proof fn gain_needs_a_closed_drive(
   }
 }
 
-proof fn each_is_open_or_closed(placed: Layout, open: Set<PartId>, held: [Size]) {
+proof fn each_is_open_or_closed(placed: Layout, open: Openings, held: [Size]) {
   claim held.filter(drive => not is_closed(placed, open, drive)).size
     == held.size - closed_count(placed, open, held, placed.drives.size)
 }
