@@ -130,6 +130,16 @@ pub fn Layout.could_take_but_for_cap(self, item: Size, drive: Size) -> Bool {
   @has_room(drive) and not @has_copy_in(item, @zone_of(drive))
 }
 
+// Whether there's a drive with room that only the cap keeps the item from.
+pub fn Layout.is_barred_by_cap(self, item: Size) -> Bool {
+  if @policy.active_cap() is none { return false }
+  for drive in 0..@drives.size {
+    if @could_take_but_for_cap(item, drive) and @is_at_cap(item, @group_of(drive)) { return true }
+  }
+
+  false
+}
+
 // Returns false, and changes nothing, if the copy isn't wanted or would break a rule.
 pub fn Layout.add(edit self, item: Size, drive: Size) -> Bool {
   if @homes[item].size == @policy.copies or not @can_take(item, drive) { return false }

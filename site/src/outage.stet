@@ -4,6 +4,7 @@ import ./drives { Drive }
 import ./layout { Layout }
 import ./openings { is_unbeatable, lacking }
 import ./placing
+import ./space { measure }
 
 part proofs/outage
 
@@ -165,17 +166,25 @@ pub fn Outage.zones_left(self) -> Size {
 }
 
 // Why some copies can't be rebuilt.
-pub type Obstacle = too_few_zones | full_zones
+pub type Obstacle = too_few_zones | cap | full_zones
 
 // `placed` is the layout that was assessed. An item only needs a zone for each copy that it had,
 // which may be fewer than were asked for.
 pub fn Outage.obstacles(self, placed: Layout) -> List<Obstacle> {
   zones = @zones_left()
-  var found = Set<Obstacle>()
-  for item, held in placed.homes {
-    if @fates[item] != :stuck { continue }
-    if held.size > zones { found.add(:too_few_zones) }
-    if @recovered.homes[item].size < min(held.size, zones) { found.add(:full_zones) }
+  stuck = List.filled_by(@fates.size, item => item).filter(item => @fates[item] == :stuck)
+  var found = Set<Obstacle>(), places = Int(zones)
+
+  // Once the cap is blamed, a full zone only matters if the cap would let it take a copy.
+  if stuck.any(item => @recovered.is_barred_by_cap(item)) {
+    found.add(:cap)
+    places = measure(@recovered.drives, @recovered.policy).places()
+  }
+
+  for item in stuck {
+    had = placed.homes[item].size
+    if had > zones { found.add(:too_few_zones) }
+    if @recovered.homes[item].size < min(had, places) { found.add(:full_zones) }
   }
 
   Obstacle.all.filter(obstacle => found.has(obstacle))

@@ -104,3 +104,30 @@ test "full zones are blamed just when larger drives would help, and too few for 
   expect found.obstacles(placed).has(:full_zones) == (still_short < found.no_room)
   expect found.obstacles(placed).has(:too_few_zones) == (still_short > 0)
 }
+
+test "the cap is blamed just when lifting it would let a copy straight in" (
+  seed: u32,
+  failed: [Branch],
+) {
+  case = small.capped(seed)
+  off = failed.map(id => PartId(id))
+  placed = placing.place(drives_of(case.equipment()), case.wanted())
+  found = assess(placed, off)
+  (working, rebuilt) = (found.recovered.drives, found.recovered.home_ids())
+  var lifted = placing.keep(working, placed.policy.without_cap(), rebuilt), gains = false
+  for item, told in found.fates {
+    for drive in 0..working.size {
+      if told == :stuck and lifted.add(item, drive) { gains = true }
+    }
+  }
+
+  obstacles = found.obstacles(placed)
+  expect obstacles.has(:cap) == gains
+  expect obstacles.is_empty() == (found.no_room == 0)
+
+  larger = placed.drives.map(drive => Drive { ..drive, gb: 1000 })
+  still_short = assess(placing.keep(larger, placed.policy, placed.home_ids()), off).no_room
+  if gains or still_short < found.no_room {
+    expect obstacles.has(:full_zones) == (still_short < found.no_room)
+  }
+}

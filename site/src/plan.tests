@@ -133,6 +133,8 @@ test "moved copies stay put until the drives or the settings change" {
   equipment.resize(4, 5000)
   expect moved.with_equipment(equipment).pinned.is_empty()
   expect moved.with_policy(Policy { ..moved.policy, item_count: 3 }).pinned.is_empty()
+  cap = Cap { level: :site, copies: 4 }
+  expect moved.with_policy(Policy { ..moved.policy, cap }).pinned.is_empty()
 }
 
 test "a plan reads back from its file" (case: Case, name: Text, pinned: List<List<PartId>>) {

@@ -110,6 +110,10 @@ pub fn Space.beyond_cap(self, group: PartId?) -> Int {
   room_of_use(zones, none, @usable) - room_of_use(zones, @cap, @usable)
 }
 
+pub fn Space.groups_over_cap(self) -> List<PartId> {
+  @groups.filter_map((group, _) => if @beyond_cap(group) > 0 { group } else { none })
+}
+
 pub fn Space.stranded_in_group(self, group: PartId?) -> Int {
   claim result
     == if @groups.get(group) is some(zones) {

@@ -1,5 +1,6 @@
 // How sizes and counts are written.
 import ./cluster { Level }
+import ./policy { Cap }
 
 // Terabytes are rounded down to two places, so that a figure never promises too much.
 pub fn terabytes(gb: Int) -> Text {
@@ -26,6 +27,9 @@ pub fn copies(count: Int) -> Text { count.with_noun("copy", "copies") }
 pub fn items(count: Int) -> Text { count.with_noun("item", "items") }
 
 pub fn zones(count: Int, level: Level) -> Text { count.with_noun(level.name, level.plural) }
+
+// This has no article, so that it can begin a sentence or go on with one.
+pub fn cap_rule(cap: Cap) -> Text { "{cap.level.name} may hold only {copies(cap.copies)}" }
 
 // A length for a drawing, to a tenth of a percent.
 pub fn percent(part: Int, whole: Int) -> F64 {

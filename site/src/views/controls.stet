@@ -1,8 +1,8 @@
-// The number of copies, and the level that they're kept apart at.
+// The number of copies, the level that they're kept apart at, and the cap.
 import ../capacity { max_copies }
 import ../cluster { Level }
 import ../model
-import ../policy { Policy }
+import ../policy { Cap, Policy, max_cap }
 import ../space { measure }
 import ../words
 
@@ -30,6 +30,35 @@ pub view Controls() {
         }
       </div>
     </fieldset>
+    <CapField/>
+  </div>
+}
+
+const caps: List<Cap?> = [none] + [Level.site, :rack, :machine].flat_map(level => {
+  List.filled_by(max_cap, n => some(Cap { level, copies: n + 1 }))
+})
+
+view CapField() {
+  live chosen = caps.find(model.wanted.cap) else panic("the cap isn't on offer")
+
+  <div class="cap">
+    <label for="cap">"Cap"</label>
+    <select
+      id="cap"
+      value={@chosen}
+      on.change={model.set_policy(Policy { ..model.wanted, cap: caps[value] })}
+    >
+      for at, cap in caps key at {
+        <option value="{at}">
+          if cap is some(it) { "At most {it.copies} in a {it.level.name}" } else { "No cap" }
+        </option>
+      }
+    </select>
+    <p class="hint" role="status">
+      if model.wanted.cap is not none and model.wanted.active_cap() is none {
+        "This cap changes nothing here."
+      }
+    </p>
   </div>
 }
 

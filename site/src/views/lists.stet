@@ -4,6 +4,7 @@ import extra/data_table
 import ../cluster { PartId }
 import ../layout { Transfer }
 import ../model
+import ../words
 
 data UnplacedRow { item: Int, missing: Int, reason: Text }
 data LostRow { item: Int, drives: Text }
@@ -34,6 +35,10 @@ pub view UnplacedList() {
 fn why_unplaced(item: Size) -> Text {
   (copies, zone) = (model.placed.homes[item].size, model.wanted.level.name)
   if copies == 0 { return "No drive has room, so it isn't stored at all" }
+  if model.wanted.cap is some(cap) and model.placed.is_barred_by_cap(item) {
+    return "A {words.cap_rule(cap)}"
+  }
+
   if copies == model.room.zones.size {
     "Every {zone} has a copy already"
   } else {

@@ -34,8 +34,17 @@ pub view MoveCost(move: Move) {
     <p class="finding risky">
       <b>"{words.copies(move.clashes)} must move"</b>
       <span>
-        "It carries {move.carried.with_commas()}, and that {zone} already has {move.clashes.with_commas()} of the same items."
+        if move.sharing_a_zone() > 0 {
+          "It carries {move.carried.with_commas()}, and that {zone} already has {move.sharing_a_zone().with_commas()} of the same items."
+        } else {
+          "It carries {words.copies(move.carried)}."
+        }
       </span>
+      if move.over_cap > 0 and model.wanted.cap is some(cap) {
+        <span>
+          "{move.over_cap.with_commas()} would be over the cap of {cap.copies} in a {cap.level.name}."
+        </span>
+      }
     </p>
   }
 

@@ -1,6 +1,7 @@
 // The answer: how much is usable, where the rest goes, and why.
 import icons { Icon }
 import ../advice { best_move }
+import ../cluster { Level, PartId }
 import ../model
 import ../moving
 import ../words
@@ -62,15 +63,39 @@ fn reason() -> Text {
     return "{copies} copies need {copies} {level.plural} with drives, and you have {room.zones.size}."
   }
 
-  too_big = room.zones.keys().filter(zone => room.stranded_in(zone) > 0)
-  culprit = match too_big {
-    [] => return "Nothing is stranded: no {level.name} outweighs the rest."
-    [zone] => "{model.name_of(zone)} outweighs"
-    else => "{words.zones(too_big.size, level)} outweigh"
+  cap = model.wanted.active_cap()
+  if cap is some(it) and room.places() < copies {
+    return "With at most {it.copies} in a {it.level.name}, there are places for only {room.places()} of the {copies} copies."
   }
 
-  largest = room.zones.values().max() else 0
-  "{culprit} the rest, and a {level.name} may hold only one copy of anything. "
-    + "Another {words.needed_size(room.to_balance)} in smaller or new {level.plural} would put it all to use, "
-    + "if none grows past {words.size(largest)}."
+  var sentences = List<Text>()
+  big_zones = room.zones.keys().filter(zone => room.stranded_in(zone) > 0)
+  if not big_zones.is_empty() {
+    sentences.push(outweighs(big_zones, level, "{level.name} may hold only one copy"))
+  }
+
+  big_groups = room.groups_over_cap()
+  if cap is some(it) and not big_groups.is_empty() {
+    sentences.push(outweighs(big_groups, it.level, words.cap_rule(it)))
+  }
+
+  if sentences.is_empty() { return "Nothing is stranded: no {level.name} outweighs the rest." }
+  if cap is none {
+    largest = room.zones.values().max() else 0
+    sentences.push(
+      "Another {words.needed_size(room.to_balance)} in smaller or new {level.plural} would put it all to use, "
+        + "if none grows past {words.size(largest)}.",
+    )
+  }
+
+  sentences.join(" ")
+}
+
+fn outweighs(branches: [PartId], level: Level, rule: Str) -> Text {
+  culprit = match branches {
+    [branch] => "{model.name_of(branch)} outweighs"
+    else => "{words.zones(branches.size, level)} outweigh"
+  }
+
+  "{culprit} the rest, and a {rule} of anything."
 }

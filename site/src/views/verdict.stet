@@ -85,6 +85,7 @@ fn explain(obstacle: Obstacle) -> Text {
   match obstacle {
     :too_few_zones =>
       "{words.copies(model.wanted.copies)} can't be kept apart in {words.zones(left, level)}."
+    :cap => "A {words.cap_rule(model.wanted.cap else panic("there's no cap to blame"))}."
     :full_zones => "Every {level.name} that could take one is full."
   }
 }
