@@ -192,6 +192,8 @@ test "the worst machine to lose may be in the smaller rack" {
   tab.type("Cap", "At most 2 in a rack")
   expect tab.texts(css("#shares li")) == ["10 TB usable", "20 TB extra copies", "20 TB stranded"]
   expect tab.has_text(css("#headroom"), "Store up to 5 TB")
+  pick(tab, "Rack 1")
+  expect tab.is_visible("20 TB of its 40 TB is stranded.")
 }
 
 // Parts 4, 9 and 14 are drives of three machines in Oslo.
@@ -202,4 +204,35 @@ test "a plan that puts too many copies in a group opens within the cap" {
   tab.store(:local, "plan", json.encode(opened))
   pick(tab, "Oslo")
   expect tab.is_visible("holds 2 copies") and tab.texts(css("#healths li")) == ["1 whole"]
+}
+
+// Part 4 is a drive in Oslo, and part 42 is one in Bergen. 96 TB is 35.3% of 272 TB.
+test "what a group strands is marked in the outline, on the floor and in the chart" {
+  tab = open_capped()
+  expect tab.count(css(".outline .paint-stranded")) == 1
+  expect tab.attribute(css(".outline .paint-stranded"), "data-tip") == "96 TB stranded"
+  expect tab.attribute(css("#part-4 .paint-stranded"), "style") == "height: 35.3%;"
+  expect tab.attribute(css("#part-42 .paint-stranded"), "style") == "height: 0%;"
+
+  expect tab.attribute(css(".group:nth-child(1)"), "aria-label") == "Oslo: 272 TB, 96 TB stranded"
+  expect tab.attribute(css(".group:nth-child(2)"), "aria-label") == "Bergen: 88 TB, 0 TB stranded"
+  expect tab.attribute(css(".waterline"), "style") == "bottom: 64.7%;"
+  expect tab.attribute(css(".zone:nth-child(1) .paint-stranded"), "style") == "height: 35.3%;"
+  expect tab.texts(css("figcaption"))
+    == ["2 copies of everything", "Each machine's share of what's stranded"]
+
+  pick(tab, "Oslo")
+  expect tab.is_visible("96 TB of its 272 TB is stranded.")
+  pick(tab, "Bergen")
+  expect not tab.has_text(css("#inspector"), "stranded")
+}
+
+// Each of the three racks strands 6 TB, and the cap strands 4 of the 12 TB that they have left.
+test "a group's total has what its zones strand too" {
+  tab = open_sites([[[10], [10], [10]], [[4]]], two_in_a(:site, 8))
+  expect tab.attribute(css("#part-4 .paint-stranded"), "style") == "height: 73.3%;"
+  pick(tab, "Site 1")
+  expect tab.is_visible("22 TB of its 30 TB is stranded.")
+  pick(tab, "Rack 1")
+  expect tab.is_visible("6 TB of its 10 TB is stranded.")
 }

@@ -126,6 +126,19 @@ pub fn Space.stranded_in_group(self, group: PartId?) -> Int {
   zones.sum() - room_of_use(zones, @cap, @usable)
 }
 
+// The branch may be a zone or a group. Any other gets 0.
+pub fn Space.stranded_by(self, branch: PartId) -> Int {
+  @stranded_in(branch) + @stranded_in_group(branch)
+}
+
+// Which of a group's zones the cap leaves empty is arbitrary, so each is drawn with an equal share
+// of that, beside what it strands by itself.
+pub fn Space.drawn_as_stranded(self, zone: PartId, group: PartId?) -> Int {
+  (own, beyond) = (@stranded_in(zone), @beyond_cap(group))
+  if beyond == 0 { return own }
+  own + (@zones[zone] - own) * beyond / room_of_use(@groups[group], none, @usable)
+}
+
 pub fn Space.stranded(self) -> Int {
   claim result == @raw() - @groups.values().sum(zones => can_hold(zones, @cap, @usable))
 

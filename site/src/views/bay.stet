@@ -12,8 +12,8 @@ pub view Bay(part: Part) {
   rebuilt = max(0, model.damage.recovered.load_of(part.id) - load)
 
   // Which of a zone's drives stay empty is arbitrary, so each shows an equal share.
-  zone = drive.zone(model.wanted.level)
-  stranded = percent(model.room.stranded_in(zone), model.room.zones.get(zone) else 0)
+  (zone, group) = (drive.zone(model.wanted.level), model.wanted.group_of(drive))
+  stranded = percent(model.room.drawn_as_stranded(zone, group), model.room.zones.get(zone) else 0)
   description =
     "{part.name}: {words.copies(load)}, {words.size(load * item_gb)} of {words.size(part.gb)}"
 

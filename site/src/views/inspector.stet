@@ -4,6 +4,7 @@ import ../cluster { Gigabytes, Level, Part, PartId }
 import ../editing
 import ../model
 import ../moving
+import ../space { size_under }
 import ../words
 import ./move_report { MoveCost }
 import ./outline { LevelIcon }
@@ -21,7 +22,7 @@ pub view Inspector(part: Part) {
         <Icon name={icons.x}/>
       </button>
     </header>
-    <Stranded zone={part.id}/>
+    <Stranded branch={part.id}/>
     <div class="pair" key={part.id}>
       <label>"Name" <input value={part.name} on.change={editing.rename(part.id, value)}/></label>
       <SizeField part={part}/>
@@ -48,9 +49,8 @@ pub view Inspector(part: Part) {
   </section>
 }
 
-view Stranded(zone: PartId) {
-  gb = model.room.zones.get(zone) else return
-  stranded = model.room.stranded_in(zone)
+view Stranded(branch: PartId) {
+  (gb, stranded) = (size_under(model.all_drives, branch), model.room.stranded_by(branch))
 
   if stranded > 0 {
     <p>"{words.size(stranded)} of its {words.size(gb)} is stranded."</p>

@@ -39,7 +39,7 @@ pub view Outline() {
 
 view RowText(id: Str) {
   part = part_for(id) else return
-  stranded = model.room.stranded_in(part.id)
+  stranded = model.room.stranded_by(part.id)
 
   <span class="line" class.off={model.equipment.path_to(part.id).any(it => it.is_off)}>
     <LevelIcon level={part.level}/>

@@ -1,5 +1,8 @@
+.charts { display: flex; flex-direction: column; gap: 8px }
+
 figure {
   position: relative;
+  flex: 1;
   display: flex;
   min-height: 110px;
   margin: 22px 0 34px;
@@ -20,7 +23,7 @@ figcaption i { display: inline-block; width: 20px; margin-right: 6px; vertical-a
 figcaption i, .waterline { border-top: 2px dashed var(--foreground) }
 .waterline { position: absolute; inset-inline: 0; transition: bottom 0.3s; pointer-events: none }
 
-.zone {
+.zone, .group {
   position: relative;
   flex: 1;
   display: flex;
@@ -29,7 +32,7 @@ figcaption i, .waterline { border-top: 2px dashed var(--foreground) }
   min-width: 0;
 }
 
-.zone > div { margin-inline: 12%; transition: height 0.3s }
+.zone > div, .group > div { margin-inline: 12%; transition: height 0.3s }
 .of-use { background: linear-gradient(var(--stored), var(--spare)) }
 
 .label {

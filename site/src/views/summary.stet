@@ -79,12 +79,15 @@ fn reason() -> Text {
     sentences.push(outweighs(big_groups, it.level, words.cap_rule(it)))
   }
 
-  if sentences.is_empty() { return "Nothing is stranded: no {level.name} outweighs the rest." }
+  if sentences.is_empty() {
+    return "Nothing is stranded: no {level.name} outweighs the rest."
+  }
+
   if cap is none {
     largest = room.zones.values().max() else 0
     sentences.push(
       "Another {words.needed_size(room.to_balance)} in smaller or new {level.plural} would put it all to use, "
-        + "if none grows past {words.size(largest)}.",
+        + "if none grows past {words.size(largest)}."
     )
   }
 
