@@ -8,11 +8,17 @@ import ./naming
 import ./outage
 import ./placing
 import ./plan { Plan }
-import ./policy { Policy }
+import ./policy { Cap, Policy }
+import ./space
 
 // A test counts this time in steps, so it's the same on any machine.
 fn quickly<T: Owned + Copy>(work: fn() -> T) -> T {
   tasks.isolated(limits: tasks.Limits { cpu: :total(2s) }, work)
+}
+
+// A change may take longer under a cap.
+fn in_a_few_seconds<T: Owned + Copy>(work: fn() -> T) -> T {
+  tasks.isolated(limits: tasks.Limits { cpu: :total(5s) }, work)
 }
 
 // Each rack is its number of machines, the drives in each of those, and the size of each drive.
@@ -74,6 +80,33 @@ test "spreading, moving and rebuilding are quick in a large lopsided cluster" (s
   placed = quickly(() => placing.place(drives_of(start.equipment), start.policy))
   expect quickly(() => moves.consider(start, placed, machine.id, rack.id)) is not none
   expect quickly(() => outage.assess(placed, [rack.id])).fates.size == 2000
+}
+
+// The racks are shared out among a few sites, and the sample about fills what the cap allows.
+fn lopsided_under_a_cap(edit chance: random.Rng) -> Plan {
+  var equipment = lopsided(edit chance).equipment
+  for _ in 0..1 + chance.below(2) { _ = equipment.add(none, :site, "site") }
+  sites = equipment.at_level(:site)
+  for rack in equipment.at_level(:rack) {
+    _ = equipment.move(rack.id, sites[chance.below(sites.size)].id)
+  }
+
+  (copies, level) = (3 + chance.below(3), Level.all[1 + chance.below(3)])
+  cap = Cap { level: Level.all[chance.below(Int(level))], copies: 1 + chance.below(copies - 1) }
+  policy = Policy { copies, level, cap, item_count: 2000 }
+  usable = space.measure(drives_of(equipment), policy).usable
+  Plan { equipment, policy: Policy { ..policy, item_gb: max(100, usable / 2000) } }
+}
+
+test "spreading, moving and rebuilding take a few seconds at most under a cap" (seed: u32) {
+  var chance = random.new(seed)
+  start = lopsided_under_a_cap(edit chance)
+  (racks, sites) = (start.equipment.at_level(:rack), start.equipment.at_level(:site))
+  (rack, site) = (racks[chance.below(racks.size)], sites[chance.below(sites.size)])
+
+  placed = in_a_few_seconds(() => placing.place(drives_of(start.equipment), start.policy))
+  expect in_a_few_seconds(() => moves.consider(start, placed, rack.id, site.id)) is not none
+  expect in_a_few_seconds(() => outage.assess(placed, [rack.id])).fates.size == 2000
 }
 
 test "naming is quick when the outline is full of namesakes" {

@@ -37,8 +37,8 @@ pub spec fn has_nowhere_to_go(placed: Layout, held: [Size]) -> Bool {
     (copies_on(at, placed.homes) + 1) * placed.policy.item_gb > drive.gb
       or has_reached_cap(placed.policy.group_of(drive), held, placed.drives, placed.policy)
       or any home in held {
-      zone_at(placed.drives, home, placed.policy) == drive.zone(placed.policy.level)
-    }
+        zone_at(placed.drives, home, placed.policy) == drive.zone(placed.policy.level)
+      }
   }
 }
 

@@ -230,7 +230,7 @@ type Placer {
 }
 
 data Group { id: PartId?, zones: List<PartId> }
-data Turn { drive: Size, fullness: F64 }
+data Turn { drive: Size, zone: PartId, group: PartId?, fullness: F64 }
 
 // One link in a chain of moves: `item` would leave `drive` to the item of the link `leaves_to`.
 // `cost` is how many more copies the chain has taken from where they started. One that was placed
@@ -252,19 +252,22 @@ fn Placer.enqueue(edit self, drive: Size) {
   if not @placed.has_room(drive) { return }
   load = F64(@placed.loads[drive]) + @chance.float()
   fullness = load / F64(@placed.drives[drive].gb)
-  @queue.insert(@queue.partition_point(turn => turn.fullness < fullness), Turn { drive, fullness })
+  turn = Turn { drive, zone: @placed.zone_of(drive), group: @placed.group_of(drive), fullness }
+  @queue.insert(@queue.partition_point(other => other.fullness < fullness), turn)
 }
 
+// Hundreds of drives may be barred to the item, so what bars them is worked out only once.
 fn Placer.open_drive(self, item: Size) -> Size? {
-  @queue.first_where(turn => @placed.can_take(item, turn.drive))?.drive
+  held = @placed.homes[item]
+  zones = held.map(drive => @placed.zone_of(drive))
+  groups = held.map(drive => @placed.group_of(drive)).filter(it => @placed.is_at_cap(item, it))
+  @queue.first_where(turn => not zones.has(turn.zone) and not groups.has(turn.group))?.drive
 }
 
 // The drives come in the queue's order, and a zone that's full has none.
 fn Placer.emptiest_of_each_zone(self) -> Map<PartId, Size> {
   var found = Map<PartId, Size>()
-  for turn in @queue {
-    _ = found.get_or_insert(@placed.zone_of(turn.drive), turn.drive)
-  }
+  for turn in @queue { _ = found.get_or_insert(turn.zone, turn.drive) }
 
   found
 }

@@ -17,7 +17,11 @@ pub fn share_out(all: [Drive], wanted: Policy) -> List<Size> {
     var within_reach = 0
     for at, rooms in groups {
       in_zones[at] += rooms.size - rooms.partition_point(room => room <= item)
-      within_reach += if cap is some(most) { min(in_zones[at], most * (item + 1)) } else { in_zones[at] }
+      within_reach += if cap is some(most) {
+        min(in_zones[at], most * (item + 1))
+      } else {
+        in_zones[at]
+      }
     }
 
     share = min(within_reach - given, wanted.copies)

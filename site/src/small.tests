@@ -10,7 +10,13 @@ pub type Pick = Int where 0 <= it <= 7
 pub type Few = Int where 0 <= it <= 16
 
 // Each drive is a machine's number and a size, and each item takes 2 of that size.
-pub data Case { sizes: List<(Pick, Few)>, copies: Copies, level: Level, item_count: Few, cap: Cap? = none }
+pub data Case {
+  sizes: List<(Pick, Few)>,
+  copies: Copies,
+  level: Level,
+  item_count: Few,
+  cap: Cap? = none,
+}
 
 // A generated Case is seldom near its limit. In this one, the sample about fills the drives.
 pub fn crowded(seed: u32) -> Case {
@@ -36,7 +42,9 @@ pub fn capped(seed: u32) -> Case {
   Case { ..case, item_count: (Int(limit) - 3 + chance.below(7)).clamp(1, 16) }
 }
 
-pub fn crowded_either_way(seed: u32) -> Case { if each(false, true) { capped(seed) } else { crowded(seed) } }
+pub fn crowded_either_way(seed: u32) -> Case {
+  if each(false, true) { capped(seed) } else { crowded(seed) }
+}
 
 // There are always three sites, five racks and eight machines.
 pub fn Case.equipment(self) -> Cluster {
