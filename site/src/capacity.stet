@@ -2,6 +2,8 @@
 // come in groups, and no group may hold more copies of anything than the `cap`, if there is one.
 // Sizes may be in any one unit, such as gigabytes or whole items.
 
+part proofs/capacity
+
 pub const max_copies = 5
 
 pub type Copies = Int where 1 <= it <= max_copies
@@ -15,12 +17,21 @@ pub fn room_of_use(zones: [Size], cap: Copies?, amount: Size) -> Int {
   if cap is some(most) { min(in_zones, most * amount) } else { in_zones }
 }
 
-fn has_room(groups: [List<Size>], cap: Copies?, copies: Copies, amount: Size) -> Bool {
-  claim result == fits(groups, cap, copies, amount)
+pub fn total_of_use(groups: [List<Size>], cap: Copies?, amount: Size) -> Int {
+  claim result == groups.sum(zones => can_hold(zones, cap, amount))
 
   var total = 0
-  for zones in groups { total += room_of_use(zones, cap, amount) }
-  total >= copies * amount
+  for at, zones in groups {
+    invariant total == groups[..at].sum(it => can_hold(it, cap, amount))
+
+    total += room_of_use(zones, cap, amount)
+  }
+
+  total
+}
+
+fn has_room(groups: [List<Size>], cap: Copies?, copies: Copies, amount: Size) -> Bool {
+  total_of_use(groups, cap, amount) >= copies * amount
 }
 
 // The most data that can be stored with every copy in a different zone, and within the cap.
@@ -31,11 +42,15 @@ pub fn usable(groups: [List<Size>], cap: Copies?, copies: Copies) -> Size {
   claim result * copies <= groups.sum(zones => zones.sum())
 
   var enough = 0, too_much = groups.sum(zones => zones.sum()) / copies + 1
+  proof none_holds_more_than_it_has(groups, cap, too_much)
   while too_much - enough > 1 {
+    invariant fits(groups, cap, copies, enough) and not fits(groups, cap, copies, too_much)
+
     middle = (enough + too_much) / 2
     if has_room(groups, cap, copies, middle) { enough = middle } else { too_much = middle }
   }
 
+  proof none_holds_more_than_it_has(groups, cap, enough)
   proof more_fits_no_better(groups, cap, copies, too_much)
   enough
 }
@@ -47,6 +62,10 @@ pub fn usable_after_worst_loss(groups: [List<Size>], cap: Copies?, copies: Copie
 
   var safe: Size? = none, rest = groups.list()
   for at, zones in groups {
+    invariant rest == groups
+    invariant is_safe_so_far(groups, cap, copies, at, safe)
+
+    spec earlier = safe
     largest = zones.max() else continue
     worst = zones.find(largest) else panic("the largest zone isn't among the zones")
     _ = rest[at].remove(worst)
@@ -54,6 +73,8 @@ pub fn usable_after_worst_loss(groups: [List<Size>], cap: Copies?, copies: Copie
       safe = usable(rest, cap, copies)
     }
 
+    prove rest == after_loss(groups, at, worst)
+    proof one_more_group(groups, cap, copies, at, worst, earlier, safe else 0)
     rest[at] = zones
   }
 
@@ -138,6 +159,8 @@ pub proof fn whatever_is_stored_fits(
   }
 
   claim fits(groups, cap, copies, amount)
+
+  shares_are_of_use(groups, cap, amount, held)
 }
 
 // Fewer than `copies` units are lost to rounding.
@@ -146,17 +169,20 @@ pub proof fn little_goes_unused(groups: [List<Size>], cap: Copies?, copies: Copi
   claim 0 <= groups.sum(zones => can_hold(zones, cap, amount)) - copies * amount < copies
 
   prove not fits(groups, cap, copies, amount + 1)
+
+  more_data_uses_more(groups, cap, amount, amount + 1)
 }
 
-proof fn more_fits_no_better(groups: [List<Size>], cap: Copies?, copies: Copies, amount: Int) {
-  require amount > 0 and not fits(groups, cap, copies, amount)
-  claim every more: Int { more < amount or not fits(groups, cap, copies, more) }
-}
+// With no cap, some space is stranded just when there's an imbalance.
+pub proof fn imbalance_strands(zones: List<Size>, copies: Copies, amount: Size, extra: Size) {
+  require is_most_that_fits([zones], none, copies, amount),
+    is_least_that_balances(zones, copies, extra)
+  claim (extra > 0) == (can_hold(zones, none, amount) < zones.sum())
 
-// With half of the data, at least half of the room that was of use still is.
-proof fn shrinks_in_proportion(zones: [Size], less: Int, more: Int) {
-  require 0 <= less <= more
-  claim zones.sum(room => min(room, less)) * more >= zones.sum(room => min(room, more)) * less
-
-  if zones.size > 0 { shrinks_in_proportion(zones[1..], less, more) }
+  if zones.max() is some(largest) {
+    prove can_hold(zones, none, largest) == zones.sum()
+    prove fits([zones], none, copies, largest) == (extra == 0)
+    if largest <= amount { less_fits_too([zones], none, copies, largest, amount) }
+    prove (extra == 0) == (largest <= amount)
+  }
 }

@@ -36,6 +36,7 @@ pub fn drives_of(equipment: Cluster) -> List<Drive> {
 
   claim result.size == equipment.parts.count(part => part.level == :drive)
   claim are_the_drives(result, equipment)
+  claim are_nested(result)
 
   parts = equipment.parts.filter(part => part.level == :drive)
   parts.map(part => locate(equipment, part)).sorted_by(drive => drive.id)
@@ -53,6 +54,17 @@ fn locate(equipment: Cluster, drive: Part) -> Drive {
 fn parent_of(equipment: Cluster, part: Part) -> Part {
   id = part.parent else panic("only a site has no parent")
   equipment.get(id) else panic("a part's parent is missing")
+}
+
+// Two drives in one branch are together in all the branches above it.
+pub spec fn are_nested(all: [Drive]) -> Bool {
+  every one in all {
+    every other in all {
+      (one.id != other.id or one.machine == other.machine)
+        and (one.machine != other.machine or one.rack == other.rack)
+        and (one.rack != other.rack or one.site == other.site)
+    }
+  }
 }
 
 spec fn is_as_nested(drive: Drive, parts: [Part]) -> Bool {

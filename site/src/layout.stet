@@ -4,6 +4,8 @@ import ./cluster { PartId }
 import ./drives { Drive }
 import ./policy { Policy }
 
+part proofs/layout
+
 // `homes` lists the drives that have a copy of each item, and `loads` counts each drive's copies.
 pub type Layout {
   pub readonly drives: List<Drive>,
@@ -70,25 +72,62 @@ pub spec fn copies_on(drive: Int, homes: [List<Size>]) -> Int {
   homes.sum(held => held.count(home => home == drive))
 }
 
-// If each of some copies shares its zone with one of the `others`, there are as many of those.
-pub proof fn no_more_copies_than_zones(
+// The drive can't take one more copy beside those that are `held`, however much room it has.
+pub spec fn is_barred(drive: Drive, held: [Size], all: [Drive], wanted: Policy) -> Bool {
+  shares_a_zone(drive, held, all, wanted)
+    or has_reached_cap(wanted.group_of(drive), held, all, wanted)
+}
+
+// If some copies keep both rules, and the `others` bar each of their drives, there are as many of
+// those.
+pub proof fn no_more_copies_than_bar_them(
   held: [Size],
   all: [Drive],
   others: [Size],
   other_drives: [Drive],
   wanted: Policy,
 ) {
-  require are_apart(held, all, wanted)
+  require are_apart(held, all, wanted), is_within_cap(held, all, wanted)
   require every drive in held {
-    any other in others {
-      zone_at(other_drives, other, wanted) == zone_at(all, drive, wanted)
-    }
+    drive < all.size and is_barred(all[drive], others, other_drives, wanted)
   }
 
   claim held.size <= others.size
 
-  zones = others.map(other => zone_at(other_drives, other, wanted))
-  pigeonhole(held, drive => zone_at(all, drive, wanted), zones)
+  groups = held.map(drive => group_at(all, drive, wanted))
+  other_groups = others.map(other => group_at(other_drives, other, wanted))
+  prove every group in groups { groups.count_of(group) <= other_groups.count_of(group) } by {
+    no_more_in_one_group(held, all, others, other_drives, wanted, group)
+    groups_are_counted(held, all, wanted, group)
+    groups_are_counted(others, other_drives, wanted, group)
+  }
+
+  fewer_of_each_is_fewer(groups, other_groups)
+}
+
+// The cap is obeyed as it was chosen, even where the code takes it to be idle.
+pub proof fn no_branch_is_over_the_cap(placed: Layout, item: Size, branch: PartId) {
+  require drives.are_nested(placed.drives), item < placed.homes.size
+  claim if placed.policy.cap is some(cap) {
+    placed.homes[item].count(at => placed.drives.get(at)?.zone(cap.level) == branch) <= cap.copies
+  }
+
+  if placed.policy.cap is some(cap) {
+    (held, all, wanted) = (placed.homes[item], placed.drives, placed.policy)
+    inside = held.filter(at => all.get(at)?.zone(cap.level) == branch)
+    prove inside.size == held.count(at => all.get(at)?.zone(cap.level) == branch)
+    if wanted.active_cap() is not none {
+      prove inside.size == count_in(branch, held, all, wanted)
+      if inside.size > 0 {
+        prove held.has(inside[0]) and group_at(all, inside[0], wanted) == branch
+      }
+    } else if cap.copies < wanted.copies and inside.size > 1 {
+      prove are_apart(inside, all, wanted)
+      prove held.has(inside[0]) and held.has(inside[1])
+      prove all[inside[0]].zone(cap.level) == all[inside[1]].zone(cap.level)
+      prove all[inside[0]].zone(wanted.level) == all[inside[1]].zone(wanted.level)
+    }
+  }
 }
 
 // Nothing is placed yet.
@@ -116,6 +155,7 @@ pub fn Layout.has_copy_in(self, item: Size, zone: PartId) -> Bool {
 pub fn Layout.group_of(self, drive: Size) -> PartId? { @policy.group_of(@drives[drive]) }
 
 pub fn Layout.is_at_cap(self, item: Size, group: PartId?) -> Bool {
+  require item < @homes.size
   claim result == has_reached_cap(group, @homes[item], @drives, @policy)
 
   most = @policy.group_limit() else return false

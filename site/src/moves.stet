@@ -1,9 +1,10 @@
 // What it costs to carry a drive, a machine or a rack to another place, with its data on it.
-import ./cluster { Cluster, Level, Part, PartId }
+import ./cluster { Cluster, Part, PartId }
 import ./drives { Drive, are_the_drives, drives_of }
 import ./layout { Layout, Transfer }
-import ./placing { zones_with }
+import ./placing { unclashing }
 import ./plan { Plan }
+import ./policy { Policy }
 import ./space { measure }
 
 part proofs/moves
@@ -44,17 +45,27 @@ pub fn consider(
   spec is_the_plans_layout =
     are_the_drives(placed.drives, current.equipment) and placed.policy == current.policy
 
-  // Each item can keep one copy in each zone that its drives end up in, and the others clash.
+  // Each item can keep one copy in each zone that its drives end up in, up to the cap in each
+  // group, and the others clash.
   claim if is_the_plans_layout and result is some(move) {
     move.clashes
-      == clash_count(drives_of(move.outcome.equipment), current.policy.level, placed.home_ids())
+      == clash_count(drives_of(move.outcome.equipment), current.policy, placed.home_ids())
+  }
+
+  // A copy that would clash with no cap isn't said to be over it.
+  claim if is_the_plans_layout and result is some(move) {
+    move.clashes - move.over_cap == clash_count(
+      drives_of(move.outcome.equipment),
+      current.policy.without_cap(),
+      placed.home_ids(),
+    )
   }
 
   // Only a clash costs a copy.
   claim if is_the_plans_layout and result is some(move) {
     every item, held in placed.home_ids() {
       move.outcome.pinned[item].size
-        >= zones_with(drives_of(move.outcome.equipment), current.policy.level, held).size
+        >= unclashing(drives_of(move.outcome.equipment), current.policy, held)
     }
   }
 
@@ -67,31 +78,43 @@ pub fn consider(
   if not equipment.move(part, parent, before: before) { return none }
 
   all = drives_of(equipment)
+  proof policy.nested_zones_are_whole(all, current.policy)
   earlier = carried_last(placed, part)
-  kept = placing.keep(all, current.policy, earlier)
-  over_cap = if current.policy.active_cap() is none {
-    0
+  clashes = count_clashes(placed, all, current.policy, earlier)
+  uncapped = current.policy.without_cap()
+  sharing = if uncapped == current.policy {
+    clashes
   } else {
-    placing.keep(all, current.policy.without_cap(), earlier).placed_count() - kept.placed_count()
+    count_clashes(placed, all, uncapped, earlier)
   }
 
   settled = placing.place(all, current.policy, earlier)
   prove if is_the_plans_layout {
-    placing.could_hold(all, current.policy, earlier)
+    have_same_sizes(placed.drives, all)
+      and placing.could_hold(all, current.policy, earlier)
       and are_all_known(all, earlier)
-      and placed.placed_count() - kept.placed_count()
-        == clash_count(all, current.policy.level, placed.home_ids())
   } by {
     placing.still_fits(placed, all, earlier)
     no_drive_goes_missing(placed, all, earlier)
-    clashes_are_not_kept(placed, kept, earlier, placed.home_ids(), earlier.size)
+  }
+
+  prove if is_the_plans_layout {
+    is_countable(placed, all, current.policy, earlier)
+      and is_countable(placed, all, uncapped, earlier)
+  }
+
+  prove every item, held in placed.homes {
+    if is_the_plans_layout and not held.is_empty() {
+      unclashing(all, current.policy, earlier[item]) > 0
+    }
+  } by {
+    one_copy_always_fits(all, current.policy, earlier[item])
   }
 
   prove every item, held in placed.home_ids() {
-    zones_with(all, current.policy.level, earlier[item])
-      == zones_with(all, current.policy.level, held)
+    unclashing(all, current.policy, earlier[item]) == unclashing(all, current.policy, held)
   } by {
-    zones_ignore_order(all, current.policy.level, held, earlier[item])
+    clashes_ignore_order(all, current.policy, held, earlier[item], all.size)
   }
 
   origin = current.equipment.get(part)?.parent
@@ -102,12 +125,29 @@ pub fn consider(
     follower: follower_of(current.equipment.children(origin), part),
     outcome: Plan { equipment, policy: current.policy, pinned: settled.home_ids() },
     carried: placed.copies_under(part),
-    clashes: placed.placed_count() - kept.placed_count(),
-    over_cap,
+    clashes,
+    over_cap: clashes - sharing,
     transfers: placed.transfers_to(settled),
     usable_before: measure(placed.drives, current.policy).usable,
     usable_after: measure(all, current.policy).usable,
   }
+}
+
+// `earlier` has the copies of `placed`, whose drives are now as in `all`.
+fn count_clashes(placed: Layout, all: [Drive], wanted: Policy, earlier: [List<PartId>]) -> Int {
+  claim if is_countable(placed, all, wanted, earlier) {
+    result == clash_count(all, wanted, placed.home_ids())
+  }
+
+  kept = placing.keep(all, wanted, earlier)
+  spec ids = placed.home_ids()
+  prove if is_countable(placed, all, wanted, earlier) {
+    placed.placed_count() - kept.placed_count() == clash_count(all, wanted, ids)
+  } by {
+    clashes_are_not_kept(placed, kept, earlier, ids, earlier.size)
+  }
+
+  placed.placed_count() - kept.placed_count()
 }
 
 fn follower_of(siblings: [Part], part: PartId) -> PartId? {
@@ -127,8 +167,8 @@ fn carried_last(placed: Layout, part: PartId) -> List<List<PartId>> {
   })
 }
 
-spec fn clash_count(all: [Drive], level: Level, homes: [List<PartId>]) -> Int {
-  homes.sum(held => held.size - zones_with(all, level, held).size)
+spec fn clash_count(all: [Drive], wanted: Policy, homes: [List<PartId>]) -> Int {
+  homes.sum(held => held.size - unclashing(all, wanted, held))
 }
 
 // The equipment with the part back where it was, unless that place has been removed.

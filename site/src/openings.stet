@@ -61,7 +61,7 @@ pub fn can_place_more(placed: Layout, targets: [Size]) -> Bool {
 
     known = copy open
     for item, held in placed.homes {
-      invariant is_among(known, open)
+      invariant is_among(known, open) and has_all_the_room(placed, open)
       invariant every done in 0..item { is_settled(placed, done, targets[done], known, open) }
 
       can_gain = known.any((group, _) => {
@@ -69,10 +69,18 @@ pub fn can_place_more(placed: Layout, targets: [Size]) -> Bool {
       })
 
       if can_gain and held.size < targets[item] { return true }
+      spec before = open
       open_zones(edit open, placed, known, item, can_gain or held.size > targets[item])
+      prove every done in 0..item { is_settled(placed, done, targets[done], known, open) } by {
+        stays_settled(placed, done, targets[done], known, before, open)
+      }
+
+      prove if not can_gain { is_shut_out(placed, known, held) }
+      proof is_now_settled(placed, item, targets[item], known, open, can_gain)
     }
 
     if open == known {
+      prove every item, target in targets { is_settled(placed, item, target, open, open) }
       proof closed_zones_are_the_limit(placed, targets, open)
       return false
     }
@@ -84,6 +92,9 @@ type Openings = Map<PartId?, Set<PartId>>
 
 // Whether the group has an open zone that the item isn't in.
 fn has_opening(placed: Layout, open: Openings, item: Size, group: PartId?) -> Bool {
+  require item < placed.homes.size
+  claim result == lacks_a_zone(placed, open, placed.homes[item], group)
+
   zones = open.get(group) else return false
   zones.any(zone => {
     not placed.homes[item].any(it => placed.zone_of(it) == zone and placed.group_of(it) == group)
@@ -92,7 +103,30 @@ fn has_opening(placed: Layout, open: Openings, item: Size, group: PartId?) -> Bo
 
 // Even in a group that's at the cap, a copy can go to another of the group's zones.
 fn open_zones(edit open: Openings, placed: Layout, known: Openings, item: Size, can_leave: Bool) {
-  for drive in placed.homes[item] {
+  require item < placed.homes.size
+  claim is_among(old open, open)
+  claim every drive in placed.homes[item] {
+    if can_leave
+        or lacks_a_zone(
+          placed,
+          known,
+          placed.homes[item],
+          layout.group_at(placed.drives, drive, placed.policy),
+        ) {
+      is_open(placed, open, drive)
+    }
+  }
+
+  held = placed.homes[item]
+  for done, drive in held {
+    invariant is_among(old open, open)
+    invariant every it in held[..done] {
+      if can_leave
+          or lacks_a_zone(placed, known, held, layout.group_at(placed.drives, it, placed.policy)) {
+        is_open(placed, open, it)
+      }
+    }
+
     if can_leave or has_opening(placed, known, item, placed.group_of(drive)) {
       open_zone(edit open, placed, drive)
     }
@@ -100,5 +134,7 @@ fn open_zones(edit open: Openings, placed: Layout, known: Openings, item: Size, 
 }
 
 fn open_zone(edit open: Openings, placed: Layout, drive: Size) {
+  claim is_among(old open, open) and is_open(placed, open, drive)
+
   open.get_or_insert(placed.group_of(drive), Set()).add(placed.zone_of(drive))
 }

@@ -2,7 +2,7 @@
 // get right here is to fill the drives evenly, and to make room by moving as few copies as it can.
 import random
 import ./capacity { max_copies }
-import ./cluster { Level, PartId }
+import ./cluster { PartId }
 import ./drives { Drive }
 import ./layout { Layout, zone_at }
 import ./openings { can_place_more, has_nowhere_to_go, is_unbeatable }
@@ -24,10 +24,8 @@ pub fn place(all: [Drive], wanted: Policy, earlier: [List<PartId>] = []) -> Layo
   claim openings.is_fullest(result)
 
   // Only a clash costs a copy.
-  claim if could_hold(all, wanted, earlier) {
-    every item, held in earlier {
-      result.homes[item].size >= zones_with(all, wanted.level, held).size
-    }
+  claim if could_hold(all, wanted, earlier) and wanted.has_whole_zones(all) {
+    every item, held in earlier { result.homes[item].size >= unclashing(all, wanted, held) }
   }
 
   // No arrangement gives the items back more of the copies that they had.
@@ -117,7 +115,25 @@ fn keep_item(edit kept: Layout, positions: Map<PartId, Size>, item: Size, held: 
     }
 
     prove held[..done].count_of(id) < held.count_of(id)
+    spec before = kept
     if positions.get(id) is some(drive) { _ = kept.add(item, drive) }
+    prove if has_room_for(old kept, item, held) {
+      is_kept(kept.drives, kept.policy, held[..done + 1], kept.homes[item])
+    } by {
+      prove if positions.get(id) is some(drive) {
+        is_ruled_out(kept.drives[drive], kept.homes[item], kept.drives, kept.policy)
+      }
+
+      one_more_is_kept(
+        kept.drives,
+        kept.policy,
+        positions,
+        held,
+        done,
+        before.homes[item],
+        kept.homes[item],
+      )
+    }
   }
 }
 
@@ -129,7 +145,7 @@ fn positions_of(all: [Drive]) -> Map<PartId, Size> {
   positions
 }
 
-// The copies in `earlier` break no rule on these drives, unless it's by sharing a zone.
+// The copies in `earlier` break no rule on these drives, unless it's by clashing.
 pub spec fn could_hold(all: [Drive], wanted: Policy, earlier: [List<PartId>]) -> Bool {
   all.all_distinct(drive => drive.id)
     and earlier.size <= wanted.item_count
@@ -141,30 +157,38 @@ pub spec fn mentions(id: PartId, earlier: [List<PartId>]) -> Int {
   earlier.sum(held => held.count_of(id))
 }
 
-// The `homes` are among the drives that `held` names, and cover all the zones that those are in.
+// The `homes` are among the drives that `held` names. Each of those is in a zone that has one of
+// them, or in a group that has as many as the cap allows.
 pub spec fn is_kept(all: [Drive], wanted: Policy, held: [PartId], homes: [Size]) -> Bool {
   (every home in homes { home < all.size and held.has(all[home].id) }) and every drive in all {
-    if held.has(drive.id) {
-      any home in homes { zone_at(all, home, wanted) == drive.zone(wanted.level) }
-    }
+    if held.has(drive.id) { is_ruled_out(drive, homes, all, wanted) }
   }
 }
 
-// The different zones that some drives are in.
-pub spec fn zones_with(all: [Drive], level: Level, held: [PartId]) -> [PartId] {
-  claim result.all_distinct(zone => zone)
-  claim every zone in result {
-    any drive in all { held.has(drive.id) and drive.zone(level) == zone }
+pub spec fn is_ruled_out(drive: Drive, homes: [Size], all: [Drive], wanted: Policy) -> Bool {
+  layout.has_reached_cap(wanted.group_of(drive), homes, all, wanted)
+    or any home in homes { zone_at(all, home, wanted) == drive.zone(wanted.level) }
+}
+
+// How many of the copies on some drives don't clash: one in each zone, up to the cap in each group.
+pub spec fn unclashing(all: [Drive], wanted: Policy, held: [PartId]) -> Int {
+  first_to_fit(all, wanted, held, all.size).size
+}
+
+// Goes through the drives before `end`, and takes each of the `held` that breaks neither rule.
+pub spec fn first_to_fit(all: [Drive], wanted: Policy, held: [PartId], end: Size) -> [Size] {
+  claim layout.are_apart(result, all, wanted) and layout.is_within_cap(result, all, wanted)
+  claim every home in result { home < all.size and held.has(all[home].id) }
+  claim every at, drive in all {
+    if at < end and held.has(drive.id) { is_ruled_out(drive, result, all, wanted) }
   }
 
-  claim every drive in all {
-    if held.has(drive.id) { result.has(drive.zone(level)) }
-  }
-
-  last = all.last() else return []
-  others = zones_with(all[..all.size - 1], level, held)
-  if held.has(last.id) and not others.has(last.zone(level)) {
-    others + [last.zone(level)]
+  if end == 0 { return [] }
+  others = first_to_fit(all, wanted, held, end - 1)
+  if end <= all.size
+      and held.has(all[end - 1].id)
+      and not is_ruled_out(all[end - 1], others, all, wanted) {
+    others + [Size(end - 1)]
   } else {
     others
   }

@@ -42,3 +42,17 @@ pub fn Policy.without_cap(self) -> Policy { Policy { ..self, cap: none } }
 pub fn Policy.group_of(self, drive: Drive) -> PartId? { drive.zone(try @active_cap()?.level) }
 
 pub fn Policy.group_limit(self) -> Copies? { Copies(try @active_cap()?.copies) }
+
+// No zone is split between groups. That's so for any cluster's drives, and always with no cap.
+pub spec fn Policy.has_whole_zones(self, all: [Drive]) -> Bool {
+  every one in all {
+    every other in all {
+      if one.zone(@level) == other.zone(@level) { @group_of(one) == @group_of(other) }
+    }
+  }
+}
+
+pub proof fn nested_zones_are_whole(all: [Drive], wanted: Policy) {
+  require drives.are_nested(all)
+  claim wanted.has_whole_zones(all)
+}

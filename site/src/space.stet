@@ -32,16 +32,20 @@ pub fn measure(all: [Drive], wanted: Policy) -> Space {
   claim if result.cap is none { (result.to_balance > 0) == (result.stranded() > 0) }
 
   zones = zones_of(all, wanted.level)
-  groups = groups_of(all, wanted)
   (cap, copies) = (wanted.group_limit(), wanted.copies)
-  Space {
-    usable: capacity.usable(groups.values(), cap, copies),
-    safe_to_fill: capacity.usable_after_worst_loss(groups.values(), cap, copies),
-    to_balance: capacity.needed_to_balance(zones.values(), copies),
-    zones,
-    groups,
-    cap,
+  groups = if cap is none { one_group(zones, all, wanted) } else { groups_of(all, wanted) }
+  usable = capacity.usable(groups.values(), cap, copies)
+  safe_to_fill = capacity.usable_after_worst_loss(groups.values(), cap, copies)
+  to_balance = capacity.needed_to_balance(zones.values(), copies)
+  proof capacity.little_goes_unused(groups.values(), cap, copies, usable)
+  prove if cap is none {
+    (to_balance > 0)
+      == (groups.values().sum(it => can_hold(it, cap, usable)) < all.sum(drive => drive.gb))
+  } by {
+    capacity.imbalance_strands(zones.values(), copies, usable, to_balance)
   }
+
+  Space { zones, groups, cap, usable, safe_to_fill, to_balance }
 }
 
 fn zones_of(all: [Drive], level: Level) -> Map<PartId, Size> {
@@ -58,14 +62,35 @@ fn zones_of(all: [Drive], level: Level) -> Map<PartId, Size> {
   zones
 }
 
+fn one_group(zones: Map<PartId, Size>, all: [Drive], wanted: Policy) -> Map<PartId?, List<Size>> {
+  proved require wanted.group_limit() is none and are_the_zones(zones, all, wanted.level)
+  claim are_the_groups(result, all, wanted)
+  claim result.values() == [zones.values()]
+
+  prove all.filter(drive => wanted.group_of(drive) == none) == all
+  var groups = Map<PartId?, List<Size>>()
+  groups[none] = zones.values()
+  groups
+}
+
 fn groups_of(all: [Drive], wanted: Policy) -> Map<PartId?, List<Size>> {
   claim are_the_groups(result, all, wanted)
+  claim result.values().sum(zones => zones.sum()) == all.sum(drive => drive.gb)
 
+  by_group = all.group_by(drive => wanted.group_of(drive))
+  entries = by_group.entry_list()
   var groups = Map<PartId?, List<Size>>()
-  for group, members in all.group_by(drive => wanted.group_of(drive)) {
-    groups[group] = zones_of(members, wanted.level).values()
+  for at, entry in entries {
+    invariant every later in at..entries.size { not groups.has(entries[later].key) }
+    invariant every done in 0..at { groups.has(entries[done].key) }
+    invariant every group, sizes in groups { is_the_group(sizes, group, all, wanted) }
+    invariant groups.values().sum(zones => zones.sum())
+      == entries[..at].sum(it => it.value.sum(drive => drive.gb))
+
+    groups[entry.key] = zones_of(entry.value, wanted.level).values()
   }
 
+  proof sum_by_groups(all, drive => wanted.group_of(drive), by_group, drive => drive.gb)
   groups
 }
 
@@ -76,11 +101,14 @@ spec fn are_the_zones(zones: Map<PartId, Size>, all: [Drive], level: Level) -> B
 }
 
 spec fn are_the_groups(groups: Map<PartId?, List<Size>>, all: [Drive], wanted: Policy) -> Bool {
-  (every drive in all { groups.has(wanted.group_of(drive)) }) and every group, sizes in groups {
-    members = all.filter(drive => wanted.group_of(drive) == group)
-    any zones: Map<PartId, Size> {
-      are_the_zones(zones, members, wanted.level) and sizes == zones.values()
-    }
+  (every drive in all { groups.has(wanted.group_of(drive)) })
+    and every group, sizes in groups { is_the_group(sizes, group, all, wanted) }
+}
+
+spec fn is_the_group(sizes: [Size], group: PartId?, all: [Drive], wanted: Policy) -> Bool {
+  members = all.filter(drive => wanted.group_of(drive) == group)
+  any zones: Map<PartId, Size> {
+    are_the_zones(zones, members, wanted.level) and sizes == zones.values()
   }
 }
 
@@ -142,9 +170,7 @@ pub fn Space.drawn_as_stranded(self, zone: PartId, group: PartId?) -> Int {
 pub fn Space.stranded(self) -> Int {
   claim result == @raw() - @groups.values().sum(zones => can_hold(zones, @cap, @usable))
 
-  var total = 0
-  for zones in @groups.values() { total += zones.sum() - room_of_use(zones, @cap, @usable) }
-  total
+  @raw() - capacity.total_of_use(@groups.values(), @cap, @usable)
 }
 
 pub fn Space.extra_copies(self) -> Int {

@@ -15,6 +15,25 @@ spec fn are_all_known(all: [Drive], earlier: [List<PartId>]) -> Bool {
   }
 }
 
+spec fn is_countable(
+  placed: Layout,
+  all: [Drive],
+  wanted: Policy,
+  earlier: [List<PartId>],
+) -> Bool {
+  placing.could_hold(all, wanted, earlier)
+    and wanted.has_whole_zones(all)
+    and wanted.item_count == placed.policy.item_count
+    and earlier.size == placed.homes.size
+    and every item, held in placed.homes {
+      is_permutation(earlier[item], layout.ids_of(placed.drives, held))
+    }
+}
+
+proof fn one_copy_always_fits(all: [Drive], wanted: Policy, held: [PartId]) {
+  claim if any drive in all { held.has(drive.id) } { unclashing(all, wanted, held) > 0 }
+}
+
 proof fn no_drive_goes_missing(placed: Layout, all: [Drive], earlier: [List<PartId>]) {
   require have_same_sizes(placed.drives, all), earlier.size == placed.homes.size
   require every item, held in placed.homes {
@@ -31,7 +50,8 @@ proof fn clashes_are_not_kept(
   ids: [List<PartId>],
   end: Size,
 ) {
-  require kept.policy == placed.policy,
+  require kept.policy.item_count == placed.policy.item_count,
+    kept.policy.has_whole_zones(kept.drives),
     end <= ids.size,
     ids.size == placed.homes.size,
     earlier.size == ids.size
@@ -42,19 +62,24 @@ proof fn clashes_are_not_kept(
   }
 
   claim placed.homes[..end].sum(held => held.size) - kept.homes[..end].sum(held => held.size)
-    == clash_count(kept.drives, kept.policy.level, ids[..end])
+    == clash_count(kept.drives, kept.policy, ids[..end])
 
   if end > 0 {
     clashes_are_not_kept(placed, kept, earlier, ids, end - 1)
-    placing.one_copy_is_kept_in_each_zone(kept, end - 1, ids[end - 1])
+    placing.all_that_fit_are_kept(kept, end - 1, ids[end - 1])
   }
 }
 
-proof fn zones_ignore_order(all: [Drive], level: Level, held: [PartId], reordered: [PartId]) {
+proof fn clashes_ignore_order(
+  all: [Drive],
+  wanted: Policy,
+  held: [PartId],
+  reordered: [PartId],
+  end: Size,
+) {
   require is_permutation(reordered, held)
-  claim zones_with(all, level, reordered) == zones_with(all, level, held)
+  claim placing.first_to_fit(all, wanted, reordered, end)
+    == placing.first_to_fit(all, wanted, held, end)
 
-  if all.size > 0 {
-    zones_ignore_order(all[..all.size - 1], level, held, reordered)
-  }
+  if end > 0 { clashes_ignore_order(all, wanted, held, reordered, end - 1) }
 }

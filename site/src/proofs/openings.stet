@@ -44,6 +44,82 @@ spec fn leaves_no_opening(placed: Layout, held: [Size], known: Openings, open: O
   }
 }
 
+spec fn lacks_a_zone(placed: Layout, open: Openings, held: [Size], group: PartId?) -> Bool {
+  zones = open.get(group) else return false
+  any zone in zones {
+    every it in held {
+      zone_at(placed.drives, it, placed.policy) != zone
+        or layout.group_at(placed.drives, it, placed.policy) != group
+    }
+  }
+}
+
+spec fn is_shut_out(placed: Layout, known: Openings, held: [Size]) -> Bool {
+  every group, _ in known {
+    has_reached_cap(group, held, placed.drives, placed.policy)
+      or not lacks_a_zone(placed, known, held, group)
+  }
+}
+
+proof fn stays_settled(
+  placed: Layout,
+  item: Size,
+  target: Size,
+  known: Openings,
+  open: Openings,
+  more: Openings,
+) {
+  require is_settled(placed, item, target, known, open), is_among(open, more)
+  claim is_settled(placed, item, target, known, more)
+
+  prove every drive in 0..placed.drives.size {
+    if is_open(placed, open, drive) { is_open(placed, more, drive) }
+  }
+}
+
+proof fn is_now_settled(
+  placed: Layout,
+  item: Size,
+  target: Size,
+  known: Openings,
+  open: Openings,
+  can_gain: Bool,
+) {
+  require item < placed.homes.size
+  require if can_gain {
+    placed.homes[item].size >= target
+  } else {
+    is_shut_out(placed, known, placed.homes[item])
+  }
+
+  require every drive in placed.homes[item] {
+    if can_gain
+        or placed.homes[item].size > target
+        or lacks_a_zone(
+          placed,
+          known,
+          placed.homes[item],
+          layout.group_at(placed.drives, drive, placed.policy),
+        ) {
+      is_open(placed, open, drive)
+    }
+  }
+
+  claim is_settled(placed, item, target, known, open)
+
+  held = placed.homes[item]
+  if not can_gain and held.size <= target {
+    prove every drive in 0..placed.drives.size {
+      if is_open(placed, known, drive)
+          and not layout.shares_a_zone(placed.drives[drive], held, placed.drives, placed.policy) {
+        lacks_a_zone(placed, known, held, layout.group_at(placed.drives, drive, placed.policy))
+      }
+    }
+
+    prove leaves_no_opening(placed, held, known, open)
+  }
+}
+
 spec fn is_closed(placed: Layout, open: Openings, drive: Size) -> Bool {
   drive < placed.drives.size and not is_open(placed, open, drive)
 }
@@ -131,23 +207,44 @@ proof fn gain_needs_a_closed_drive(
   if leaves_no_opening(placed, placed.homes[item], open, open) {
     ours = placed.homes[item].filter(drive => not is_closed(placed, open, drive))
     theirs = other.homes[item].filter(drive => not is_closed(placed, open, drive))
-    prove layout.are_apart(theirs, placed.drives, placed.policy)
+    layout.some_keep_the_rules(
+      other.homes[item],
+      placed.drives,
+      placed.policy,
+      drive => not is_closed(placed, open, drive),
+    )
     prove every drive in theirs {
-      any own in ours {
-        zone_at(placed.drives, own, placed.policy) == zone_at(placed.drives, drive, placed.policy)
-      }
+      drive < placed.drives.size
+        and layout.is_barred(placed.drives[drive], ours, placed.drives, placed.policy)
     } by {
-      prove drive < placed.drives.size and is_open(placed, open, drive)
-      prove placed.has_copy_in(item, placed.zone_of(drive))
-      if placed.homes[item].first_where(it => placed.zone_of(it) == placed.zone_of(drive))
-          is some(own) {
-        prove ours.has(own)
-      }
+      open_copies_bar_it(placed, open, placed.homes[item], drive)
     }
 
     each_is_open_or_closed(placed, open, placed.homes[item])
     each_is_open_or_closed(placed, open, other.homes[item])
-    layout.no_more_copies_than_zones(theirs, placed.drives, ours, placed.drives, placed.policy)
+    layout.no_more_copies_than_bar_them(theirs, placed.drives, ours, placed.drives, placed.policy)
+  }
+}
+
+proof fn open_copies_bar_it(placed: Layout, open: Openings, held: [Size], drive: Size) {
+  require leaves_no_opening(placed, held, open, open), is_open(placed, open, drive)
+  claim layout.is_barred(
+    placed.drives[drive],
+    held.filter(it => not is_closed(placed, open, it)),
+    placed.drives,
+    placed.policy,
+  )
+
+  (all, wanted) = (placed.drives, placed.policy)
+  ours = held.filter(it => not is_closed(placed, open, it))
+  group = layout.group_at(all, drive, wanted)
+  if held.first_where(
+    it => zone_at(all, it, wanted) == zone_at(all, drive, wanted)
+      and layout.group_at(all, it, wanted) == group
+  ) is some(own) {
+    prove ours.has(own)
+  } else {
+    prove layout.count_in(group, ours, all, wanted) == layout.count_in(group, held, all, wanted)
   }
 }
 

@@ -14,20 +14,14 @@ proof fn every_healthy_copy_is_kept(placed: Layout, failed: [PartId], kept: Layo
 
   (held, homes, wanted) = (placed.homes[item], kept.homes[item], placed.policy)
   left = healthy(placed, failed, held)
-  prove layout.are_apart(left, placed.drives, wanted)
-  prove every drive in left {
-    any home in homes {
-      layout.zone_at(kept.drives, home, wanted) == layout.zone_at(placed.drives, drive, wanted)
-    }
-  } by {
-    prove kept.drives.has(placed.drives[drive])
-    prove layout.ids_of(placed.drives, held).has(placed.drives[drive].id)
-  }
-
+  layout.some_keep_the_rules(
+    held,
+    placed.drives,
+    wanted,
+    at => at < placed.drives.size and not is_down(placed.drives[at], failed),
+  )
   prove every home in homes {
-    any drive in left {
-      layout.zone_at(placed.drives, drive, wanted) == layout.zone_at(kept.drives, home, wanted)
-    }
+    any drive in left { placed.drives[drive] == kept.drives[home] }
   } by {
     prove placed.drives.has(kept.drives[home]) and not is_down(kept.drives[home], failed)
     prove any drive in held { placed.drives[drive].id == kept.drives[home].id }
@@ -37,6 +31,23 @@ proof fn every_healthy_copy_is_kept(placed: Layout, failed: [PartId], kept: Layo
     }
   }
 
-  layout.no_more_copies_than_zones(left, placed.drives, homes, kept.drives, wanted)
-  layout.no_more_copies_than_zones(homes, kept.drives, left, placed.drives, wanted)
+  prove every home in homes {
+    layout.is_barred(kept.drives[home], left, placed.drives, wanted)
+  }
+
+  prove every drive in left {
+    layout.is_barred(placed.drives[drive], homes, kept.drives, wanted)
+  } by {
+    prove kept.drives.has(placed.drives[drive])
+    prove layout.ids_of(placed.drives, held).has(placed.drives[drive].id)
+    prove placing.is_ruled_out(placed.drives[drive], homes, kept.drives, wanted)
+    if homes.first_where(
+      it => layout.zone_at(kept.drives, it, wanted) == layout.zone_at(placed.drives, drive, wanted)
+    ) is some(home) {
+      prove kept.drives[home] == placed.drives[drive]
+    }
+  }
+
+  layout.no_more_copies_than_bar_them(left, placed.drives, homes, kept.drives, wanted)
+  layout.no_more_copies_than_bar_them(homes, kept.drives, left, placed.drives, wanted)
 }

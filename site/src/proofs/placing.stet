@@ -34,6 +34,30 @@ spec fn has_room_for(kept: Layout, item: Size, held: [PartId]) -> Bool {
     }
 }
 
+proof fn one_more_is_kept(
+  all: [Drive],
+  wanted: Policy,
+  positions: Map<PartId, Size>,
+  held: [PartId],
+  done: Size,
+  before: [Size],
+  after: [Size],
+) {
+  require all.all_distinct(drive => drive.id), are_positions(positions, all), done < held.size
+  require is_kept(all, wanted, held[..done], before)
+  require if positions.get(held[done]) is some(drive) {
+    is_ruled_out(all[drive], after, all, wanted) and (after == before or after == before + [drive])
+  } else {
+    after == before
+  }
+
+  claim is_kept(all, wanted, held[..done + 1], after)
+
+  prove every drive in all {
+    if is_ruled_out(drive, before, all, wanted) { is_ruled_out(drive, after, all, wanted) }
+  }
+}
+
 // A layout's copies still fit on its drives, whichever of them are left and wherever they've gone.
 pub proof fn still_fits(placed: Layout, all: [Drive], earlier: [List<PartId>]) {
   require placed.drives.all_distinct(drive => drive.id), all.all_distinct(drive => drive.id)
@@ -76,22 +100,41 @@ proof fn an_id_is_one_drive(all: [Drive], at: Size, held: [Size]) {
   if held.size > 0 { an_id_is_one_drive(all, at, held[..held.size - 1]) }
 }
 
-pub proof fn one_copy_is_kept_in_each_zone(kept: Layout, item: Size, held: [PartId]) {
+// Whichever copies stay, as many do.
+pub proof fn all_that_fit_are_kept(kept: Layout, item: Size, held: [PartId]) {
   require item < kept.homes.size, is_kept(kept.drives, kept.policy, held, kept.homes[item])
-  claim kept.homes[item].size == zones_with(kept.drives, kept.policy.level, held).size
+  require kept.policy.has_whole_zones(kept.drives)
+  claim kept.homes[item].size == unclashing(kept.drives, kept.policy, held)
 
-  zones = zones_with(kept.drives, kept.policy.level, held)
-  used = kept.homes[item].map(home => zone_at(kept.drives, home, kept.policy) else 0)
-  pigeonhole(used, zone => zone, zones)
-  pigeonhole(zones, zone => zone, used)
+  (all, wanted, homes) = (kept.drives, kept.policy, kept.homes[item])
+  first = first_to_fit(all, wanted, held, all.size)
+  prove every drive in homes { layout.is_barred(all[drive], first, all, wanted) } by {
+    ruled_out_is_barred(all, wanted, drive, first)
+  }
+
+  prove every drive in first { layout.is_barred(all[drive], homes, all, wanted) } by {
+    ruled_out_is_barred(all, wanted, drive, homes)
+  }
+
+  layout.no_more_copies_than_bar_them(homes, all, first, all, wanted)
+  layout.no_more_copies_than_bar_them(first, all, homes, all, wanted)
+}
+
+proof fn ruled_out_is_barred(all: [Drive], wanted: Policy, drive: Size, homes: [Size]) {
+  require wanted.has_whole_zones(all),
+    drive < all.size,
+    is_ruled_out(all[drive], homes, all, wanted)
+  claim layout.is_barred(all[drive], homes, all, wanted)
 }
 
 proof fn only_clashes_are_left_out(kept: Layout, earlier: [List<PartId>]) {
   claim every item, held in earlier {
-    if item < kept.homes.size and is_kept(kept.drives, kept.policy, held, kept.homes[item]) {
-      kept.homes[item].size == zones_with(kept.drives, kept.policy.level, held).size
+    if item < kept.homes.size
+        and kept.policy.has_whole_zones(kept.drives)
+        and is_kept(kept.drives, kept.policy, held, kept.homes[item]) {
+      kept.homes[item].size == unclashing(kept.drives, kept.policy, held)
     }
   } by {
-    one_copy_is_kept_in_each_zone(kept, item, held)
+    all_that_fit_are_kept(kept, item, held)
   }
 }
