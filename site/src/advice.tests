@@ -1,13 +1,21 @@
 import test_tabs { css, open_tab }
 import ./drives { drives_of }
+import ./policy { Cap }
 import ./small { Case }
 
-test "taking the advice gains what it promised" (case: Case) {
+fn expect_gain_as_promised(case: Case) {
   var equipment = case.equipment()
   advice = best_move(drives_of(equipment), case.wanted()) else return
   before = measure(drives_of(equipment), case.wanted()).usable
   expect equipment.move(advice.machine, advice.rack) and advice.gain > 0
   expect measure(drives_of(equipment), case.wanted()).usable == before + advice.gain
+}
+
+test "taking the advice gains what it promised" (case: Case) { expect_gain_as_promised(case) }
+
+test "it does so under a cap that binds" (seed: u32) {
+  cap = Cap { level: :site, copies: each(1, 2) }
+  expect_gain_as_promised(Case { ..small.crowded(seed), level: :rack, copies: 3, cap })
 }
 
 test "two suggested moves free all of the first example" with test_tabs {

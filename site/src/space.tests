@@ -5,6 +5,7 @@ import ./outage
 import ./placing
 import ./plan { Plan }
 import ./policy { Cap }
+import ./reference
 import ./small { Case }
 
 fn lopsided(level: Level, copies: Copies) -> Space {
@@ -115,4 +116,23 @@ test "an idle cap changes no size" {
     Cap { level: :machine, copies: 1 },
   )
   expect lopsided_with(:rack, cap) == lopsided(:rack, 3)
+}
+
+test "under a cap, the sizes are the model's, and the groups strand all that's stranded" (
+  seed: u32,
+) {
+  case = small.capped(seed)
+  (all, wanted) = (drives_of(case.equipment()), case.wanted())
+  found = measure(all, wanted)
+  expect found.usable == reference.usable(all, wanted)
+  expect found.safe_to_fill
+    == found.zones.keys()
+      .map(lost => {
+        reference.usable(all.filter(drive => not drive.is_under(lost)), wanted)
+      })
+      .min()
+
+  groups = found.groups.keys().filter_map(group => group)
+  expect groups.sum(group => found.stranded_by(group)) == found.stranded()
+  expect found.places() == reference.healthy_count(all, wanted, all.map(drive => drive.id))
 }
