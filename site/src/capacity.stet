@@ -21,11 +21,7 @@ pub fn total_of_use(groups: [List<Size>], cap: Copies?, amount: Size) -> Int {
   claim result == groups.sum(zones => can_hold(zones, cap, amount))
 
   var total = 0
-  for at, zones in groups {
-    invariant total == groups[..at].sum(it => can_hold(it, cap, amount))
-
-    total += room_of_use(zones, cap, amount)
-  }
+  for zones in groups { total += room_of_use(zones, cap, amount) }
 
   total
 }
@@ -42,7 +38,6 @@ pub fn usable(groups: [List<Size>], cap: Copies?, copies: Copies) -> Size {
   claim result * copies <= groups.sum(zones => zones.sum())
 
   var enough = 0, too_much = groups.sum(zones => zones.sum()) / copies + 1
-  proof none_holds_more_than_it_has(groups, cap, too_much)
   while too_much - enough > 1 {
     invariant fits(groups, cap, copies, enough) and not fits(groups, cap, copies, too_much)
 
@@ -62,7 +57,6 @@ pub fn usable_after_worst_loss(groups: [List<Size>], cap: Copies?, copies: Copie
 
   var safe: Size? = none, rest = groups.list()
   for at, zones in groups {
-    invariant rest == groups
     invariant is_safe_so_far(groups, cap, copies, at, safe)
 
     spec earlier = safe
@@ -73,7 +67,6 @@ pub fn usable_after_worst_loss(groups: [List<Size>], cap: Copies?, copies: Copie
       safe = usable(rest, cap, copies)
     }
 
-    prove rest == after_loss(groups, at, worst)
     proof one_more_group(groups, cap, copies, at, worst, earlier, safe else 0)
     rest[at] = zones
   }
@@ -159,8 +152,6 @@ pub proof fn whatever_is_stored_fits(
   }
 
   claim fits(groups, cap, copies, amount)
-
-  shares_are_of_use(groups, cap, amount, held)
 }
 
 // Fewer than `copies` units are lost to rounding.
@@ -169,8 +160,6 @@ pub proof fn little_goes_unused(groups: [List<Size>], cap: Copies?, copies: Copi
   claim 0 <= groups.sum(zones => can_hold(zones, cap, amount)) - copies * amount < copies
 
   prove not fits(groups, cap, copies, amount + 1)
-
-  more_data_uses_more(groups, cap, amount, amount + 1)
 }
 
 // With no cap, some space is stranded just when there's an imbalance.
@@ -179,10 +168,5 @@ pub proof fn imbalance_strands(zones: List<Size>, copies: Copies, amount: Size, 
     is_least_that_balances(zones, copies, extra)
   claim (extra > 0) == (can_hold(zones, none, amount) < zones.sum())
 
-  if zones.max() is some(largest) {
-    prove can_hold(zones, none, largest) == zones.sum()
-    prove fits([zones], none, copies, largest) == (extra == 0)
-    if largest <= amount { less_fits_too([zones], none, copies, largest, amount) }
-    prove (extra == 0) == (largest <= amount)
-  }
+  if zones.max() is some(largest) { prove fits([zones], none, copies, largest) == (extra == 0) }
 }

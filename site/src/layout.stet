@@ -98,8 +98,6 @@ pub proof fn no_more_copies_than_bar_them(
   other_groups = others.map(other => group_at(other_drives, other, wanted))
   prove every group in groups { groups.count_of(group) <= other_groups.count_of(group) } by {
     no_more_in_one_group(held, all, others, other_drives, wanted, group)
-    groups_are_counted(held, all, wanted, group)
-    groups_are_counted(others, other_drives, wanted, group)
   }
 
   fewer_of_each_is_fewer(groups, other_groups)
@@ -115,17 +113,11 @@ pub proof fn no_branch_is_over_the_cap(placed: Layout, item: Size, branch: PartI
   if placed.policy.cap is some(cap) {
     (held, all, wanted) = (placed.homes[item], placed.drives, placed.policy)
     inside = held.filter(at => all.get(at)?.zone(cap.level) == branch)
-    prove inside.size == held.count(at => all.get(at)?.zone(cap.level) == branch)
     if wanted.active_cap() is not none {
       prove inside.size == count_in(branch, held, all, wanted)
-      if inside.size > 0 {
-        prove held.has(inside[0]) and group_at(all, inside[0], wanted) == branch
-      }
     } else if cap.copies < wanted.copies and inside.size > 1 {
       prove are_apart(inside, all, wanted)
       prove held.has(inside[0]) and held.has(inside[1])
-      prove all[inside[0]].zone(cap.level) == all[inside[1]].zone(cap.level)
-      prove all[inside[0]].zone(wanted.level) == all[inside[1]].zone(wanted.level)
     }
   }
 }

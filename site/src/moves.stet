@@ -98,11 +98,6 @@ pub fn consider(
     no_drive_goes_missing(placed, all, earlier)
   }
 
-  prove if is_the_plans_layout {
-    is_countable(placed, all, current.policy, earlier)
-      and is_countable(placed, all, uncapped, earlier)
-  }
-
   prove every item, held in placed.homes {
     if is_the_plans_layout and not held.is_empty() {
       unclashing(all, current.policy, earlier[item]) > 0

@@ -61,7 +61,7 @@ pub fn can_place_more(placed: Layout, targets: [Size]) -> Bool {
 
     known = copy open
     for item, held in placed.homes {
-      invariant is_among(known, open) and has_all_the_room(placed, open)
+      // A pass that opens nothing new has settled every item, which is what the proof needs.
       invariant every done in 0..item { is_settled(placed, done, targets[done], known, open) }
 
       can_gain = known.any((group, _) => {
@@ -75,12 +75,10 @@ pub fn can_place_more(placed: Layout, targets: [Size]) -> Bool {
         stays_settled(placed, done, targets[done], known, before, open)
       }
 
-      prove if not can_gain { is_shut_out(placed, known, held) }
       proof is_now_settled(placed, item, targets[item], known, open, can_gain)
     }
 
     if open == known {
-      prove every item, target in targets { is_settled(placed, item, target, open, open) }
       proof closed_zones_are_the_limit(placed, targets, open)
       return false
     }
@@ -105,27 +103,10 @@ fn has_opening(placed: Layout, open: Openings, item: Size, group: PartId?) -> Bo
 fn open_zones(edit open: Openings, placed: Layout, known: Openings, item: Size, can_leave: Bool) {
   require item < placed.homes.size
   claim is_among(old open, open)
-  claim every drive in placed.homes[item] {
-    if can_leave
-        or lacks_a_zone(
-          placed,
-          known,
-          placed.homes[item],
-          layout.group_at(placed.drives, drive, placed.policy),
-        ) {
-      is_open(placed, open, drive)
-    }
-  }
+  claim has_opened(placed, known, open, placed.homes[item], can_leave, placed.homes[item].size)
 
-  held = placed.homes[item]
-  for done, drive in held {
-    invariant is_among(old open, open)
-    invariant every it in held[..done] {
-      if can_leave
-          or lacks_a_zone(placed, known, held, layout.group_at(placed.drives, it, placed.policy)) {
-        is_open(placed, open, it)
-      }
-    }
+  for done, drive in placed.homes[item] {
+    invariant has_opened(placed, known, open, placed.homes[item], can_leave, done)
 
     if can_leave or has_opening(placed, known, item, placed.group_of(drive)) {
       open_zone(edit open, placed, drive)

@@ -107,7 +107,6 @@ fn keep_item(edit kept: Layout, positions: Map<PartId, Size>, item: Size, held: 
   }
 
   for done, id in held {
-    invariant kept.drives == old kept.drives and kept.policy == old kept.policy
     invariant adds_only(old kept, kept, item, held[..done])
     invariant if has_room_for(old kept, item, held) {
       kept.homes[item].size <= done
@@ -115,7 +114,6 @@ fn keep_item(edit kept: Layout, positions: Map<PartId, Size>, item: Size, held: 
     }
 
     prove held[..done].count_of(id) < held.count_of(id)
-    spec before = kept
     if positions.get(id) is some(drive) { _ = kept.add(item, drive) }
     prove if has_room_for(old kept, item, held) {
       is_kept(kept.drives, kept.policy, held[..done + 1], kept.homes[item])
@@ -123,16 +121,6 @@ fn keep_item(edit kept: Layout, positions: Map<PartId, Size>, item: Size, held: 
       prove if positions.get(id) is some(drive) {
         is_ruled_out(kept.drives[drive], kept.homes[item], kept.drives, kept.policy)
       }
-
-      one_more_is_kept(
-        kept.drives,
-        kept.policy,
-        positions,
-        held,
-        done,
-        before.homes[item],
-        kept.homes[item],
-      )
     }
   }
 }

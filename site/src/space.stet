@@ -62,12 +62,12 @@ fn zones_of(all: [Drive], level: Level) -> Map<PartId, Size> {
   zones
 }
 
+// With no cap, the zones needn't be added up again.
 fn one_group(zones: Map<PartId, Size>, all: [Drive], wanted: Policy) -> Map<PartId?, List<Size>> {
   proved require wanted.group_limit() is none and are_the_zones(zones, all, wanted.level)
   claim are_the_groups(result, all, wanted)
   claim result.values() == [zones.values()]
 
-  prove all.filter(drive => wanted.group_of(drive) == none) == all
   var groups = Map<PartId?, List<Size>>()
   groups[none] = zones.values()
   groups

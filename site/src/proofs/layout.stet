@@ -34,22 +34,12 @@ proof fn no_more_in_one_group(
   }
 }
 
-proof fn groups_are_counted(held: [Size], all: [Drive], wanted: Policy, group: PartId?) {
-  claim held.map(drive => group_at(all, drive, wanted)).count_of(group)
-    == count_in(group, held, all, wanted)
-
-  if held.size > 0 {
-    groups_are_counted(held[..held.size - 1], all, wanted, group)
-  }
-}
-
 proof fn fewer_of_each_is_fewer(fewer: [PartId?], more: [PartId?]) {
   require every group in fewer { fewer.count_of(group) <= more.count_of(group) }
   claim fewer.size <= more.size
 
   if fewer.size > 0 {
     last = fewer[fewer.size - 1]
-    prove more.has(last)
     if more.find(last) is some(at) {
       fewer_of_each_is_fewer(fewer[..fewer.size - 1], more.without(at))
     }

@@ -1,5 +1,6 @@
-// The zones that aren't open are full. Each item with a copy there, or that's short, is in every
-// open zone already. So it can only gain a copy by taking a place from another that's in that fix.
+// The zones that aren't open are full. Each item with a copy there, or that's short, has as many
+// copies in open zones as both rules allow. So it can only gain a copy by taking a place from
+// another that's in that fix.
 part of openings
 
 spec fn is_open(placed: Layout, open: Openings, drive: Size) -> Bool {
@@ -54,6 +55,23 @@ spec fn lacks_a_zone(placed: Layout, open: Openings, held: [Size], group: PartId
   }
 }
 
+// Of the copies before `end`, each that has somewhere to go is on an open drive.
+spec fn has_opened(
+  placed: Layout,
+  known: Openings,
+  open: Openings,
+  held: [Size],
+  can_leave: Bool,
+  end: Int,
+) -> Bool {
+  every at, drive in held {
+    group = layout.group_at(placed.drives, drive, placed.policy)
+    if at < end and (can_leave or lacks_a_zone(placed, known, held, group)) {
+      is_open(placed, open, drive)
+    }
+  }
+}
+
 spec fn is_shut_out(placed: Layout, known: Openings, held: [Size]) -> Bool {
   every group, _ in known {
     has_reached_cap(group, held, placed.drives, placed.policy)
@@ -92,32 +110,15 @@ proof fn is_now_settled(
     is_shut_out(placed, known, placed.homes[item])
   }
 
-  require every drive in placed.homes[item] {
-    if can_gain
-        or placed.homes[item].size > target
-        or lacks_a_zone(
-          placed,
-          known,
-          placed.homes[item],
-          layout.group_at(placed.drives, drive, placed.policy),
-        ) {
-      is_open(placed, open, drive)
-    }
-  }
-
+  require has_opened(
+    placed,
+    known,
+    open,
+    placed.homes[item],
+    can_gain or placed.homes[item].size > target,
+    placed.homes[item].size,
+  )
   claim is_settled(placed, item, target, known, open)
-
-  held = placed.homes[item]
-  if not can_gain and held.size <= target {
-    prove every drive in 0..placed.drives.size {
-      if is_open(placed, known, drive)
-          and not layout.shares_a_zone(placed.drives[drive], held, placed.drives, placed.policy) {
-        lacks_a_zone(placed, known, held, layout.group_at(placed.drives, drive, placed.policy))
-      }
-    }
-
-    prove leaves_no_opening(placed, held, known, open)
-  }
 }
 
 spec fn is_closed(placed: Layout, open: Openings, drive: Size) -> Bool {
@@ -221,7 +222,6 @@ proof fn gain_needs_a_closed_drive(
     }
 
     each_is_open_or_closed(placed, open, placed.homes[item])
-    each_is_open_or_closed(placed, open, other.homes[item])
     layout.no_more_copies_than_bar_them(theirs, placed.drives, ours, placed.drives, placed.policy)
   }
 }
@@ -234,18 +234,6 @@ proof fn open_copies_bar_it(placed: Layout, open: Openings, held: [Size], drive:
     placed.drives,
     placed.policy,
   )
-
-  (all, wanted) = (placed.drives, placed.policy)
-  ours = held.filter(it => not is_closed(placed, open, it))
-  group = layout.group_at(all, drive, wanted)
-  if held.first_where(
-    it => zone_at(all, it, wanted) == zone_at(all, drive, wanted)
-      and layout.group_at(all, it, wanted) == group
-  ) is some(own) {
-    prove ours.has(own)
-  } else {
-    prove layout.count_in(group, ours, all, wanted) == layout.count_in(group, held, all, wanted)
-  }
 }
 
 proof fn each_is_open_or_closed(placed: Layout, open: Openings, held: [Size]) {

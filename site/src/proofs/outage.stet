@@ -25,10 +25,6 @@ proof fn every_healthy_copy_is_kept(placed: Layout, failed: [PartId], kept: Layo
   } by {
     prove placed.drives.has(kept.drives[home]) and not is_down(kept.drives[home], failed)
     prove any drive in held { placed.drives[drive].id == kept.drives[home].id }
-    if held.first_where(drive => placed.drives[drive].id == kept.drives[home].id) is some(was) {
-      prove placed.drives[was] == kept.drives[home]
-      prove left.has(was)
-    }
   }
 
   prove every home in homes {
@@ -38,8 +34,6 @@ proof fn every_healthy_copy_is_kept(placed: Layout, failed: [PartId], kept: Layo
   prove every drive in left {
     layout.is_barred(placed.drives[drive], homes, kept.drives, wanted)
   } by {
-    prove kept.drives.has(placed.drives[drive])
-    prove layout.ids_of(placed.drives, held).has(placed.drives[drive].id)
     prove placing.is_ruled_out(placed.drives[drive], homes, kept.drives, wanted)
     if homes.first_where(
       it => layout.zone_at(kept.drives, it, wanted) == layout.zone_at(placed.drives, drive, wanted)

@@ -34,30 +34,6 @@ spec fn has_room_for(kept: Layout, item: Size, held: [PartId]) -> Bool {
     }
 }
 
-proof fn one_more_is_kept(
-  all: [Drive],
-  wanted: Policy,
-  positions: Map<PartId, Size>,
-  held: [PartId],
-  done: Size,
-  before: [Size],
-  after: [Size],
-) {
-  require all.all_distinct(drive => drive.id), are_positions(positions, all), done < held.size
-  require is_kept(all, wanted, held[..done], before)
-  require if positions.get(held[done]) is some(drive) {
-    is_ruled_out(all[drive], after, all, wanted) and (after == before or after == before + [drive])
-  } else {
-    after == before
-  }
-
-  claim is_kept(all, wanted, held[..done + 1], after)
-
-  prove every drive in all {
-    if is_ruled_out(drive, before, all, wanted) { is_ruled_out(drive, after, all, wanted) }
-  }
-}
-
 // A layout's copies still fit on its drives, whichever of them are left and wherever they've gone.
 pub proof fn still_fits(placed: Layout, all: [Drive], earlier: [List<PartId>]) {
   require placed.drives.all_distinct(drive => drive.id), all.all_distinct(drive => drive.id)
@@ -108,23 +84,10 @@ pub proof fn all_that_fit_are_kept(kept: Layout, item: Size, held: [PartId]) {
 
   (all, wanted, homes) = (kept.drives, kept.policy, kept.homes[item])
   first = first_to_fit(all, wanted, held, all.size)
-  prove every drive in homes { layout.is_barred(all[drive], first, all, wanted) } by {
-    ruled_out_is_barred(all, wanted, drive, first)
-  }
-
-  prove every drive in first { layout.is_barred(all[drive], homes, all, wanted) } by {
-    ruled_out_is_barred(all, wanted, drive, homes)
-  }
+  prove every drive in homes { layout.is_barred(all[drive], first, all, wanted) }
 
   layout.no_more_copies_than_bar_them(homes, all, first, all, wanted)
   layout.no_more_copies_than_bar_them(first, all, homes, all, wanted)
-}
-
-proof fn ruled_out_is_barred(all: [Drive], wanted: Policy, drive: Size, homes: [Size]) {
-  require wanted.has_whole_zones(all),
-    drive < all.size,
-    is_ruled_out(all[drive], homes, all, wanted)
-  claim layout.is_barred(all[drive], homes, all, wanted)
 }
 
 proof fn only_clashes_are_left_out(kept: Layout, earlier: [List<PartId>]) {
