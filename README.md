@@ -23,25 +23,26 @@ These are **proved**, for every cluster:
 | Rule | In site/src |
 |-|-|
 | Two copies of one item never share a zone at the chosen level, even after a move or a rebuild. | layout.stet |
+| No group has more copies of one item than the cap allows, after a spread, a move, a rebuild or opening a plan. That holds for an idle cap too. | layout.stet |
 | No drive is overfilled. | layout.stet |
 | Each item that lacks copies is listed once, with how many it lacks, and no other item is. | layout.stet |
 | A stored item is reported lost exactly when all its copies are under branches that are off. | outage.stet |
 | A rebuild uses only working drives. It gives a lost item no copies, gives a rebuilt one as many as it had, and leaves none with fewer than survived. | outage.stet |
 | The drill counts exactly the copies to rebuild, and those that the rebuild left out. It finds room to recover just when every surviving item got its copies back. | outage.stet |
 | A move of any part is refused only if the part can't go there. It changes that part's parent and the outline's order, and nothing else in the equipment. | moves.stet |
-| A move counts exactly the copies that it carries and those that clash, and lists exactly those that leave their drives. | moves.stet |
+| A move counts exactly the copies that it carries, those that clash and those of them that are only over the cap, and lists exactly those that leave their drives. | moves.stet |
 | A move never costs an item a copy that didn't clash, so it leaves every stored item at least one. | moves.stet, placing.stet |
 | Each part is in one of the level above it, and a drive's zone at each level is the branch of that level that it's really in. | cluster.stet, drives.stet |
 | The names that are made for lists, fields and reports are never the same for two parts of one level. | naming.stet |
 | Adding one part never panics, whatever ids a file had. It's refused only if the outline is full or the part doesn't belong there. | cluster.stet |
-| A zone's size is the sum of its drives. The usable amount is the largest whose copies the zones have room for, with none holding more than one. No way of sharing out the copies stores more. | space.stet, capacity.stet |
-| What's stranded is what each zone has beyond the usable amount. Usable space, its extra copies and stranded space add up to the raw size. The extra copies include under 5 GB of rounding. | space.stet |
-| "Store up to" is the most that the zones still have room for, whichever one is lost. So is its count of whole items, with none split over drives. | space.stet |
-| "Another … would put it all to use" is the least that does, however it's shared out, if no zone outgrows the largest. It's above zero just when something is stranded. | space.stet |
+| A zone's size is the sum of its drives. The usable amount is the largest whose copies the zones have room for, with no zone holding more than one and no group more than the cap. No way of sharing out the copies stores more. | space.stet, capacity.stet |
+| A zone strands what it has beyond the usable amount. A group strands that, and what its zones could still hold beyond the cap times the usable amount. Usable space, its extra copies and stranded space add up to the raw size. The extra copies include under 5 GB of rounding. | space.stet |
+| "Store up to" is the most that the zones still have room for under the cap, whichever one is lost. So is its count of whole items, with none split over drives. | space.stet |
+| "Another … would put it all to use" is the least that does, however it's shared out, if no zone outgrows the largest. With no cap or an idle one, it's above zero just when something is stranded. | space.stet |
 
 These are **checked on every call**, by a test in openings.stet that's proved never to pass a layout that could be bettered. If the search for room ever fell short, the page would panic and not show a wrong answer.
 
-- A copy is listed as unplaced only if every drive is full or is in a zone that has its item, and no arrangement places more copies.
+- A copy is listed as unplaced only if every drive is full, in a zone that has its item or in a group that's at the cap, and no arrangement under both rules places more copies.
 - After a move, no arrangement gives a new place to more of the copies that clashed.
 - No arrangement of the working drives rebuilds more copies than the drill does.
 
@@ -49,12 +50,14 @@ A file or a saved plan is also checked as it's read, for its nesting, its ids an
 
 The proofs stop at what the rules return. Apart from adding a part, they don't rule out a panic or show that a call ends. These are **only tested**:
 
-- On generated clusters, against a slow model in reference.tests:
+- On generated clusters, with and without a cap, against a slow model in reference.tests:
   - that the search finds the room, so the check above passes;
   - that a rebuild or a move disturbs the fewest healthy copies, and counts them rightly;
   - which items get their copies when a fresh spread doesn't fit;
-  - that it's the arriving copy which leaves after a clash, a move's "no room" count, and its usable space before and after.
+  - that the cap is applied no more tightly than it was chosen;
+  - that it's the arriving copy which leaves a shared zone, that the four aims choose among copies over the cap, a move's "no room" count, and its usable space before and after.
 - On generated clusters, that a move's list is what then happens and what a reload shows, "There's room for … items", the drill's reasons for having no room, and that a suggested move gains what it says.
+- On generated clusters, that an idle cap changes no copy's place, and the number of places that a cap leaves.
 - On generated clusters, that a sample no larger than the count of whole items recovers from the loss of any one zone, even after a move, and that one more item doesn't.
 - On generated clusters, that removing a part keeps all the others outside it, that a plan reads back from its file, and that a large, lopsided one takes a limited amount of work.
 - On generated names, that a part with no namesake reads as it's stored.
@@ -67,8 +70,10 @@ The proofs stop at what the rules return. Apart from adding a part, they don't r
 - A cap is idle if its level isn't above the chosen one, or if it allows all the copies. It's kept, and changes only the other levels' buttons. The examples and older plans have no cap, and a file with a cap that the page doesn't offer is refused.
 - The usable amount is the largest whose copies fit under both rules. "There's room for … items", "Store up to" and a suggested move's gain obey the cap too.
 - A group strands what its zones strand, plus whatever they could still hold beyond the cap times the usable amount. Unless the cap is idle, the page doesn't say what "would put it all to use".
-- The list of unplaced copies and the drill blame the cap where nothing else bars a copy from a drive with room.
+- The list of unplaced copies and the drill blame the cap where nothing else bars a copy from a drive with room. The drill then calls the zones full only if larger drives would help too. With no such drive, both give their usual reasons.
 - After a move, an item's copies beyond the cap in a group clash too. One that breaks both rules counts once, as sharing a zone. The four aims below decide which copy leaves, so it may not be the one that arrived.
+- The chart has a row of columns for the groups. In the zones' columns and on the floor, what the cap strands is drawn as an equal share of each of the group's zones. A zone's own figure leaves that share out.
+- A move is still suggested only when copies are kept apart by site or rack.
 
 ## Where the brief was silent
 
@@ -76,17 +81,17 @@ The proofs stop at what the rules return. Apart from adding a part, they don't r
 - Usable space treats data as divisible, to the gigabyte. Sample items are all one size and aren't split over drives, so fewer of them may fit. A terabyte is 1,000 GB.
 - If a fresh spread doesn't fit, the first items get all their copies, and the rest get what's left.
 - To recover is to give each surviving item as many copies as it had. As many are rebuilt as can be. The fewest healthy copies that allow that are moved, and they're counted.
-- A moved part takes its data along. A copy must move if it arrives in a zone that has its item already. Others move only to make room, and are counted apart. Any other change to the drives or the settings spreads the sample afresh.
+- A moved part takes its data along. A copy must move if it arrives in a zone that has its item already, or is over the cap. Others move only to make room, and are counted apart. Any other change to the drives or the settings spreads the sample afresh.
 - A move has four aims, and an earlier one always outranks a later. Only a clash costs a copy. As many clashing copies as possible get a new place. As many copies as possible are placed in all. The fewest copies leave their drives. So after a move, fewer items may be whole than "There's room for … items" says, since that describes a fresh spread.
 - A move's "There's no room for … copies" counts those that items had before it and lack after it.
 - Switching off is a drill. Usable space and moves are worked out with everything on, so a move may bring lost items back. While anything is off, a move's preview and report say how it's counted, and no move is suggested.
 - In lists, fields, reports, the drill and the suggestion, a part that shares its name with another of its level gets its parents' names in front, as far up as it takes. Namesakes in one parent are numbered in the outline's order, as in "Bergen / Rack 1 (2)", and keep the number in front of their own parts' names. A number is skipped if a sibling has it in its stored name.
 - A list gives a drive's machine too. A move's report names the part by where it came from, as in "node-01 / Drive 1 → node-05".
-- The limits are 5 copies, 2,000 items, 1,500 parts and 1,000 TB a drive. Near them, a change can take a second or two.
+- The limits are 5 copies, 2,000 items, 1,500 parts and 1,000 TB a drive. Near them, a change can take a second or two, or a few with a cap.
 
 ## The code
 
-The rules are in the files that have no vars or views, which read best in this order: cluster, drives, capacity, space, layout, openings, shares, placing, outage, moves and naming. Their longer proofs are in site/src/proofs. The state is in saving, model, editing and moving, and the views are in site/src/views.
+The rules are in the files that have no vars or views, which read best in this order: cluster, drives, policy, capacity, space, layout, openings, shares, placing, outage, moves and naming. Their longer proofs are in site/src/proofs. The state is in saving, model, editing and moving, and the views are in site/src/views.
 
 The page uses Stet's look, tree_view, data_table, undo, uploads, icons, dialog, menus, toasts, tooltips and shortcuts. It leaves these:
 
