@@ -75,18 +75,31 @@ The proofs stop at what the rules return. Apart from adding a part, they don't r
 - The chart has a row of columns for the groups. In the zones' columns and on the floor, what the cap strands is drawn as an equal share of each of the group's zones. A zone's own figure leaves that share out.
 - A move is still suggested only when copies are kept apart by site or rack.
 
+## Changing the size of drives
+
+- A new size for one drive, or for all those in a branch, leaves the copies where they are. Copies that had no place take any room that's gained, and others move only as far as that needs.
+- Afterwards, a copy is unplaced only if no arrangement places more. Of the arrangements that place that many, the page takes one in which the fewest copies leave their drives.
+- The report is shown where a move's is, and for as long. It gives the part and its size, the copies that must move and their list, the copies gained, and usable space before and after. It's worked out with everything on, and says so while anything is off.
+- It's one step to undo, and a reload, or an undo and a redo, shows the same copies on the same drives. Entering the size that the drives already have changes nothing.
+
+The ticket doesn't say what happens when a drive becomes **too small for its copies**, so that was decided here:
+
+- The drive stays full, and the rest of its copies must move. One that finds no place is counted and listed as after a move, with "There's no room for … copies".
+- Where the rules above leave a choice, as many items as possible keep one copy, then two, and so on. Only then does an item get a copy that it didn't have.
+- No extra copy is moved or given up for the sake of that choice. So, unlike a move, a smaller size can leave an item with no copy. The report says how many, and they then read as "never stored".
+
 ## Where the brief was silent
 
 - **An item with no copy placed is "never stored", and not "lost".** Read to the letter, the brief would call it lost with everything switched on. It's listed among the copies that can't be placed.
 - Usable space treats data as divisible, to the gigabyte. Sample items are all one size and aren't split over drives, so fewer of them may fit. A terabyte is 1,000 GB.
 - If a fresh spread doesn't fit, the first items get all their copies, and the rest get what's left.
 - To recover is to give each surviving item as many copies as it had. As many are rebuilt as can be. The fewest healthy copies that allow that are moved, and they're counted.
-- A moved part takes its data along. A copy must move if it arrives in a zone that has its item already, or is over the cap. Others move only to make room, and are counted apart. Any other change to the drives or the settings spreads the sample afresh.
+- A moved part takes its data along. A copy must move if it arrives in a zone that has its item already, or is over the cap. Others move only to make room, and are counted apart. Adding, duplicating or removing drives spreads the sample afresh, as does changing a setting.
 - A move has four aims, and an earlier one always outranks a later. Only a clash costs a copy. As many clashing copies as possible get a new place. As many copies as possible are placed in all. The fewest copies leave their drives. So after a move, fewer items may be whole than "There's room for … items" says, since that describes a fresh spread.
 - A move's "There's no room for … copies" counts those that items had before it and lack after it.
 - Switching off is a drill. Usable space and moves are worked out with everything on, so a move may bring lost items back. While anything is off, a move's preview and report say how it's counted, and no move is suggested.
 - In lists, fields, reports, the drill and the suggestion, a part that shares its name with another of its level gets its parents' names in front, as far up as it takes. Namesakes in one parent are numbered in the outline's order, as in "Bergen / Rack 1 (2)", and keep the number in front of their own parts' names. A number is skipped if a sibling has it in its stored name.
-- A list gives a drive's machine too. A move's report names the part by where it came from, as in "node-01 / Drive 1 → node-05".
+- A list gives a drive's machine too. A move's report names the part by where it came from, as in "node-01 / Drive 1 → node-05". A single drive's new size reads "node-01 / Drive 1: 8 TB".
 - The limits are 5 copies, 2,000 items, 1,500 parts and 1,000 TB a drive. Near them, a change can take a second or two, or a few with a cap.
 
 ## The code
