@@ -134,6 +134,26 @@ pub fn Layout.new(all: [Drive], wanted: Policy) -> Layout {
   }
 }
 
+// The same copies on drives of new sizes, but for all those on a drive that's now too small.
+pub fn Layout.resized(self, all: [Drive]) -> Layout {
+  require all.size == @drives.size
+  require every at, was in @drives { all[at] == Drive { ..was, gb: all[at].gb } }
+  claim result.drives == all and result.policy == @policy
+  claim result.homes == @homes.map(held => held.filter(drive => @fits_on(drive, all)))
+
+  Layout {
+    drives: all,
+    policy: @policy,
+    homes: @homes.map(held => held.filter(drive => @fits_on(drive, all))),
+    loads: List.filled_by(all.size, drive => if @fits_on(drive, all) { @loads[drive] } else { 0 }),
+  }
+}
+
+// Whether all of the drive's copies would fit on it, at the size that it has in `all`.
+pub fn Layout.fits_on(self, drive: Size, all: [Drive]) -> Bool {
+  @loads[drive] * @policy.item_gb <= all[drive].gb
+}
+
 pub fn Layout.has_room(self, drive: Size) -> Bool {
   (@loads[drive] + 1) * @policy.item_gb <= @drives[drive].gb
 }

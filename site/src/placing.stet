@@ -194,8 +194,15 @@ pub fn restore(start: Layout, targets: [Size]) -> Layout {
   restore_further(start, start, targets)
 }
 
-// Goes on from `so_far`, which has as many of the copies of `start` as it could. Moves still count
-// from `start`.
+// Places as many copies as there's room for, now that the drives have the sizes in `all`, and takes
+// the fewest off their drives that it can.
+pub fn refit(before: Layout, all: [Drive]) -> Layout {
+  every_copy = List.filled(before.policy.item_count, Size(before.policy.copies))
+  restore_further(before, before.resized(all), every_copy)
+}
+
+// Goes on from `so_far`, which has as many of the copies of `start` as it could, but for any on
+// drives that have become too small. Moves still count from `start`.
 fn restore_further(start: Layout, so_far: Layout, targets: [Size]) -> Layout {
   require targets.size == so_far.homes.size
   claim result.drives == so_far.drives and result.policy == so_far.policy
@@ -205,13 +212,16 @@ fn restore_further(start: Layout, so_far: Layout, targets: [Size]) -> Layout {
     held.size >= targets[item] or has_nowhere_to_go(result, held)
   }
 
-  var placer = Placer(start, so_far, targets), budget = 0
+  var placer = Placer(start, so_far, targets)
+  has_shrunk = not placer.shrunk.is_empty()
+  var budget = if has_shrunk { only_going_back } else { 0 }
 
   // Each round may disturb one more copy for each that it places, so the cheapest ways are used up
   // first. No chain is longer than `copies`, since all its zones but the first are barred to the
   // item, and each of its copies accounts for one of those at most.
   while can_place_more(placer.placed, targets) {
     if budget > start.policy.copies { panic("there's room that the search didn't find") }
+    if has_shrunk { placer.give_back(budget) }
     for item in 0..targets.size { placer.top_up(item, budget) }
     placer.dead_ends.clear()
     budget += 1
@@ -219,6 +229,10 @@ fn restore_further(start: Layout, so_far: Layout, targets: [Size]) -> Layout {
 
   placer.placed
 }
+
+// The budget of a round in which each copy that's placed has to save a move. It fills the drives
+// that have shrunk with copies of their own.
+const only_going_back = -1
 
 // No item has fewer copies than it started with, and none has gained any beyond its target.
 pub spec fn is_on_the_way(start: Layout, now: Layout, targets: [Size]) -> Bool {
@@ -230,18 +244,21 @@ pub spec fn is_on_the_way(start: Layout, now: Layout, targets: [Size]) -> Bool {
 }
 
 // `queue` has the drives that have room, with the emptiest first. `dead_ends` has the zones where a
-// search of this round has failed to make room, and what it had cost to get there.
+// search of this round has failed to make room, and what it had cost to get there. `shrunk` has the
+// drives that are too small for the copies that started on them.
 type Placer {
   start: Layout,
   placed: Layout,
   targets: List<Size>,
   groups: List<Group>,
+  shrunk: Map<Size, Shrunk>,
   chance: random.Rng,
   queue: List<Turn> = [],
   dead_ends: Map<PartId, Int> = Map(),
 }
 
 data Group { id: PartId?, zones: List<PartId> }
+data Shrunk { own_items: List<Size> = [], newcomers: Int = 0 }
 data Turn { drive: Size, zone: PartId, group: PartId?, fullness: F64 }
 
 // One link in a chain of moves: `item` would leave `drive` to the item of the link `leaves_to`.
@@ -254,7 +271,15 @@ fn Placer.new(start: Layout, placed: Layout, targets: [Size]) -> Placer {
     Group { id, zones: Set.of(members.map(drive => drive.zone(placed.policy.level))).keys() }
   })
 
-  var placer = Placer { start, placed, targets, groups, chance: random.new(1) }
+  var shrunk = Map<Size, Shrunk>()
+  for item, held in start.homes {
+    for drive in held {
+      if start.fits_on(drive, placed.drives) { continue }
+      shrunk.get_or_insert(drive, Shrunk {}).own_items.push(item)
+    }
+  }
+
+  var placer = Placer { start, placed, targets, groups, shrunk, chance: random.new(1) }
   for drive in 0..start.drives.size { placer.enqueue(drive) }
   placer
 }
@@ -307,6 +332,36 @@ fn Placer.store(edit self, item: Size, drive: Size) {
   if not @placed.add(item, drive) { panic("the layout refused a copy") }
   @queue.retain(turn => turn.drive != drive)
   @enqueue(drive)
+  @count_newcomer(item, drive, 1)
+}
+
+fn Placer.count_newcomer(edit self, item: Size, drive: Size, change: Int) {
+  if edit @shrunk.get(drive) is some(it) and not @start.homes[item].has(drive) {
+    it.newcomers += change
+  }
+}
+
+// The drive has shrunk, and is full of its own copies. So another of those can only come back in
+// place of one of them, whatever room is made in the rest of the zone.
+fn Placer.is_contested(self, drive: Size) -> Bool {
+  @shrunk.get(drive)?.newcomers == 0 and not @placed.has_room(drive)
+}
+
+// Places the copies that the items had before. Every item's first comes ahead of any item's second,
+// and so on.
+fn Placer.give_back(edit self, budget: Int) {
+  claim is_same_job(old self, self)
+  claim if old @targets.size == old @placed.homes.size {
+    is_on_the_way(old @placed, @placed, @targets)
+  }
+
+  for count in 0..@placed.policy.copies {
+    for item in 0..@targets.size {
+      had = min(@start.homes[item].size, @targets[item])
+      if @placed.homes[item].size != count or count >= had { continue }
+      if @find_place(item, budget) is some(drive) { @store(item, drive) }
+    }
+  }
 }
 
 fn Placer.top_up(edit self, item: Size, budget: Int) {
@@ -316,9 +371,21 @@ fn Placer.top_up(edit self, item: Size, budget: Int) {
   }
 
   while @placed.homes[item].size < @targets[item] {
-    drive = @open_drive(item) else @make_room(item, budget) else return
+    drive = @find_place(item, budget) else return
     @store(item, drive)
   }
+}
+
+fn Placer.find_place(edit self, item: Size, budget: Int) -> Size? {
+  claim is_same_job(old self, self) and has_same_counts(old self, self)
+
+  open = if budget == only_going_back {
+    @start.homes[item].first_where(drive => @placed.can_take(item, drive))
+  } else {
+    @open_drive(item)
+  }
+
+  if open is none { @make_room(item, budget) } else { open }
 }
 
 // All the free space is in zones that have the item already, or in groups where it's at the cap. So
@@ -327,7 +394,8 @@ fn Placer.top_up(edit self, item: Size, budget: Int) {
 fn Placer.make_room(edit self, item: Size, budget: Int) -> Size? {
   claim is_same_job(old self, self) and has_same_counts(old self, self)
 
-  var search = Search { zones: copy @dead_ends, items: List.filled(@targets.size, unreached) }
+  items = List.filled(@targets.size, unreached)
+  var search = Search { budget, zones: copy @dead_ends, items }
   search.items[item] = 0
   @widen(edit search, item, 0, none)
 
@@ -354,10 +422,11 @@ fn Placer.make_room(edit self, item: Size, budget: Int) -> Size? {
 }
 
 // A copy that was over the cap has left room behind it. If another one of the item's takes its
-// place there, that saves a move.
+// place there, that saves a move. So does going back to a shrunk drive that isn't full yet.
 fn Placer.ways_back(self, item: Size, emptiest: Map<PartId, Size>) -> List<Size> {
-  if @placed.policy.active_cap() is none { return [] }
-  @start.homes[item].filter_map(drive => emptiest.get(@start.zone_of(drive)))
+  if @placed.policy.active_cap() is none and @shrunk.is_empty() { return [] }
+  homes = @start.homes[item].filter(drive => not @is_contested(drive))
+  homes.filter_map(drive => emptiest.get(@start.zone_of(drive)))
 }
 
 // Takes the item's copy off the drive, if it can go to one of the `free` drives.
@@ -394,6 +463,7 @@ fn Placer.relocate(edit self, item: Size, from: Size, to: Size) {
   claim is_same_job(old self, self) and has_same_counts(old self, self)
 
   @placed.remove(item, from)
+  @count_newcomer(item, from, -1)
   @store(item, to)
 }
 
@@ -405,6 +475,7 @@ fn Placer.reclaim(edit self, item: Size, freed: Size) -> Size {
   zone = @start.zone_of(freed)
   home = @start.homes[item].first_where(drive => @start.zone_of(drive) == zone) else return freed
   if @placed.has_room(home) { return home }
+  if @is_contested(home) { return freed }
 
   for other in 0..@placed.homes.size {
     if @placed.homes[other].has(home) and not @start.homes[other].has(home) {
@@ -420,8 +491,10 @@ fn Placer.reclaim(edit self, item: Size, freed: Size) -> Size {
 const unreached = max_copies + 1
 
 // The zones and the items that a search has reached, each with the least that it cost. `untried`
-// has, for each cost, the zones that no link of that cost has been able to go to.
+// has, for each cost, the zones that no link of that cost has been able to go to. A contested drive
+// counts as a zone of its own.
 type Search {
+  budget: Int,
   zones: Map<PartId, Int>,
   items: List<Int>,
   links: List<Link> = [],
@@ -441,6 +514,11 @@ fn Placer.widen(self, edit search: Search, item: Size, cost: Int, leaves_to: Siz
   leaving = leaves_to.map(at => search.links[at].drive)
   var entered = Map<PartId, Int>()
   for drive in @start.homes[item] {
+    if @is_contested(drive) {
+      @contest(edit search, item, drive, cost, leaves_to)
+      continue
+    }
+
     zone = @start.zone_of(drive)
     if @placed.has_copy_in(item, zone) or not @may_enter(item, leaving, @placed.group_of(drive)) {
       continue
@@ -449,8 +527,11 @@ fn Placer.widen(self, edit search: Search, item: Size, cost: Int, leaves_to: Siz
     if search.enter(zone, cost - 1) { entered[zone] = cost - 1 }
   }
 
-  for zone in @try_zones(edit search.untried.get_or_insert_by(cost, () => @groups), item, leaving) {
-    if search.enter(zone, cost) { entered[zone] = cost }
+  if search.budget != only_going_back {
+    zones = @try_zones(edit search.untried.get_or_insert_by(cost, () => @groups), item, leaving)
+    for zone in zones {
+      if search.enter(zone, cost) { entered[zone] = cost }
+    }
   }
 
   if entered.is_empty() { return }
@@ -458,17 +539,45 @@ fn Placer.widen(self, edit search: Search, item: Size, cost: Int, leaves_to: Siz
     for drive in held {
       on_entry = entered.get(@placed.zone_of(drive)) else continue
       on_exit = if @start.homes[other].has(drive) { on_entry + 1 } else { on_entry }
-
-      // In a group that's at the cap, a copy has places to go that the item's others don't.
-      if on_exit < search.items[other] {
-        search.items[other] = on_exit
-      } else if not @placed.is_at_cap(other, @placed.group_of(drive)) {
-        continue
-      }
-
-      search.links.push(Link { item: other, drive, cost: on_exit, leaves_to })
+      @add_link(edit search, Link { item: other, drive, cost: on_exit, leaves_to })
     }
   }
+}
+
+// Adds a link for each copy that could give `item` its contested `home` back. That saves one move
+// and costs another.
+fn Placer.contest(self, edit search: Search, item: Size, home: Size, cost: Int, leaves_to: Size?) {
+  (leaving, zone) = (leaves_to.map(at => search.links[at].drive), @placed.zone_of(home))
+  is_allowed = if leaving is some(drive) and @placed.zone_of(drive) == zone {
+    drive != home
+  } else {
+    not @placed.has_copy_in(item, zone) and @may_enter(item, leaving, @placed.group_of(home))
+  }
+
+  if not is_allowed or not search.enter(@placed.drives[home].id, cost - 1) { return }
+  for other in @shrunk[home].own_items {
+    if not @placed.homes[other].has(home) { continue }
+    @add_link(edit search, Link { item: other, drive: home, cost, leaves_to })
+  }
+}
+
+// An item needs only its cheapest link, unless this copy has places to go that its others don't. It
+// does in a group that's at the cap, or in the zone of a drive that it had to leave.
+fn Placer.add_link(self, edit search: Search, link: Link) {
+  if link.cost < search.items[link.item] {
+    search.items[link.item] = link.cost
+  } else if not @placed.is_at_cap(link.item, @placed.group_of(link.drive))
+      and not @is_beside_its_home(link.item, link.drive) {
+    return
+  }
+
+  search.links.push(link)
+}
+
+fn Placer.is_beside_its_home(self, item: Size, drive: Size) -> Bool {
+  not @shrunk.is_empty() and @start.homes[item].any(home => {
+    home != drive and @placed.zone_of(home) == @placed.zone_of(drive)
+  })
 }
 
 // Takes out the zones that the item can go to. Few are left after the first item has tried them.

@@ -84,6 +84,24 @@ fn expect_restored_as_modeled(start: Layout, targets: [Size]) {
   restored = restore(start, targets)
   expect restored.placed_count() == best.counts.sum()
   expect start.transfers_to(restored).size == start.placed_count() - best.stayed
+
+  // It makes no difference if the full drives have shrunk, by copies that nobody wants back.
+  larger = with_a_copy_more_on_each_full_drive(start)
+  padded = targets + List.filled(larger.homes.size - targets.size, Size(0))
+  refitted = restore_further(larger, larger.resized(start.drives), padded)
+  expect refitted.placed_count() == best.counts.sum()
+  expect start.transfers_to(refitted).size == start.placed_count() - best.stayed
+}
+
+fn with_a_copy_more_on_each_full_drive(start: Layout) -> Layout {
+  var all = copy start.drives, homes = start.home_ids()
+  for at, drive in start.drives {
+    if start.has_room(at) { continue }
+    all[at].gb += start.policy.item_gb
+    homes.push([drive.id])
+  }
+
+  keep(all, Policy { ..start.policy, item_count: homes.size }, homes)
 }
 
 test "restoring places as many copies as the model, and moves as few" (seed: u32) {
@@ -249,4 +267,70 @@ test "a copy that was there first leaves, if that makes room for another" {
   expect place(all, wanted, [[0, 1, 2]]).homes == [[0, 1, 3]]
   both = place(all, Policy { ..wanted, item_count: 2 }, [[0, 1, 2], [2, 3]])
   expect both.homes == [[1, 3, 2], [2, 3, 0]]
+}
+
+fn with_sizes(before: Layout, sizes: [Int]) -> List<Drive> {
+  List.filled_by(sizes.size, at => Drive { ..before.drives[at], gb: sizes[at] })
+}
+
+fn expect_refitted_as_modeled(before: Layout, sizes: [Int]) {
+  (all, earlier) = (with_sizes(before, sizes), before.home_ids())
+  after = refit(before, all)
+  expect reference.refit_of(earlier, after.home_ids())
+    == reference.best_refit(all, before.policy, earlier)
+  expect place(all, before.policy, after.home_ids()) == after
+}
+
+// Some drives shrink by a copy or two, and about as many grow.
+fn nudged_sizes(before: Layout, edit chance: random.Rng) -> List<Int> {
+  var sizes = List<Int>()
+  odds = 1 + chance.below(4)
+  for drive in before.drives {
+    change = if chance.below(odds) == 0 { chance.below(5) - 2 } else { 0 }
+    sizes.push(max(0, drive.gb + change * before.policy.item_gb))
+  }
+
+  sizes
+}
+
+fn tight_layout(kind: Int, seed: u32, edit chance: random.Rng) -> Layout {
+  if kind == 0 { return packed(edit chance) }
+  if kind == 1 {
+    (all, wanted, earlier) = scattered(edit chance)
+    return place(all, wanted, earlier)
+  }
+
+  case = if kind == 2 { small.crowded(seed) } else { small.capped(seed) }
+  place(drives_of(case.equipment()), case.wanted())
+}
+
+test "new sizes place as many copies as the model, move as few and keep as many" (seed: u32) {
+  var chance = random.new(seed)
+  before = tight_layout(each(0..4), seed, edit chance)
+  expect_refitted_as_modeled(before, nudged_sizes(before, edit chance))
+}
+
+// The test above takes a long search to reach this case.
+test "a copy that left a shrunk drive for the one beside it goes back, to make room" {
+  before = two_drives_in_each_rack(
+    [4, 1, 4, 2, 2, 2, 3, 1],
+    [[0, 2, 7], [5], [0, 3, 4, 6], [1, 2, 4], [3], [0, 2, 5, 6], [0, 6]],
+  )
+  expect_refitted_as_modeled(before, [1, 2, 6, 4, 3, 1, 4, 3])
+}
+
+// The only room is in the last rack, which has the second item already.
+test "of the copies on a drive that shrinks, the one that has somewhere to go leaves" {
+  all = one_drive_in_each_rack([2000, 1000, 2000])
+  homes: List<List<PartId>> = each([[0, 1], [0, 2]], [[0, 2], [0, 1]])
+  before = keep(all, Policy { copies: 2, item_count: 2 }, homes)
+  after = refit(before, with_sizes(before, [1000, 1000, 2000]))
+  expect before.transfers_to(after).map(it => (it.from, it.to)) == [(0, some(2))]
+}
+
+test "when every drive shrinks, each item keeps a copy before any keeps two" {
+  before = place(one_drive_in_each_rack([6000, 6000, 6000]), Policy { item_count: 6 })
+  after = refit(before, with_sizes(before, [2000, 2000, 3000]))
+  expect after.homes.map(held => held.size) == [2, 1, 1, 1, 1, 1]
+  expect before.transfers_to(after).all(it => it.to is none)
 }

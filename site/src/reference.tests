@@ -11,6 +11,17 @@ pub data Best { counts: List<Int>, stayed: Int }
 // `worths` has a positive number for each copy that each item wants. The best arrangement is worth
 // the most, and of those that tie, leaves the most copies on their drives in `earlier`.
 pub fn best(all: [Drive], wanted: Policy, earlier: [List<PartId>], worths: [List<Int>]) -> Best {
+  most_valuable(all, wanted, earlier, worths.map(item => item.map(worth => 1_000_000 * worth)), 1)
+}
+
+// Each copy that's on one of its drives in `earlier` is worth `staying` more.
+fn most_valuable(
+  all: [Drive],
+  wanted: Policy,
+  earlier: [List<PartId>],
+  worths: [List<Int>],
+  staying: Int,
+) -> Best {
   var network = Network {}
   (source, sink) = (network.node(), network.node())
   var drive_nodes = List<Size>(), item_nodes = List<Size>()
@@ -23,7 +34,7 @@ pub fn best(all: [Drive], wanted: Policy, earlier: [List<PartId>], worths: [List
   for item, copies in worths {
     node = network.node()
     item_nodes.push(node)
-    for worth in copies { network.join(source, node, 1, -1_000_000 * worth) }
+    for worth in copies { network.join(source, node, 1, -worth) }
     for members in groups_in(all, wanted) {
       group = network.node()
       network.join(node, group, most_in_a_group(wanted), 0)
@@ -32,7 +43,7 @@ pub fn best(all: [Drive], wanted: Policy, earlier: [List<PartId>], worths: [List
         network.join(group, gate, 1, 0)
         for at, drive in all {
           if drive.zone(wanted.level) != zone { continue }
-          network.join(gate, drive_nodes[at], 1, -Int(earlier[item].has(drive.id)))
+          network.join(gate, drive_nodes[at], 1, -staying * Int(earlier[item].has(drive.id)))
         }
       }
     }
@@ -43,7 +54,7 @@ pub fn best(all: [Drive], wanted: Policy, earlier: [List<PartId>], worths: [List
   used = network.pipes.filter(pipe => pipe.cost < 0 and pipe.room == 0)
   Best {
     counts: item_nodes.map(node => Int(used.count(pipe => pipe.to == node))),
-    stayed: used.count(pipe => pipe.cost == -1),
+    stayed: used.count(pipe => pipe.cost == -staying),
   }
 }
 
@@ -101,11 +112,12 @@ pub fn score_of(
   earlier: [List<PartId>],
   later: [List<PartId>],
 ) -> Score {
+  score(all, wanted, earlier, outcome_of(earlier, later))
+}
+
+fn outcome_of(earlier: [List<PartId>], later: [List<PartId>]) -> Best {
   stayed = List.filled_by(earlier.size, item => earlier[item].count(id => later[item].has(id)))
-  score(all, wanted, earlier, Best {
-    counts: later.map(held => Int(held.size)),
-    stayed: stayed.sum(),
-  })
+  Best { counts: later.map(held => Int(held.size)), stayed: stayed.sum() }
 }
 
 fn score(all: [Drive], wanted: Policy, earlier: [List<PartId>], outcome: Best) -> Score {
@@ -117,6 +129,31 @@ fn score(all: [Drive], wanted: Policy, earlier: [List<PartId>], outcome: Best) -
 
   left_their_drives = earlier.sum(held => held.size) - outcome.stayed
   Score { healthy_lost, no_room, placed: outcome.counts.sum(), left_their_drives }
+}
+
+// How well a change of size meets its aims, in their order. `keeping` counts the items that still
+// have one of as many copies as they had, then two, and so on.
+pub data Refit { placed: Int, left_their_drives: Int, keeping: List<Int> }
+
+pub fn best_refit(all: [Drive], wanted: Policy, earlier: [List<PartId>]) -> Refit {
+  worths = earlier.map(held => {
+    List.filled_by(wanted.copies, n => 1_000_000_000 + if n < held.size { 10 - n } else { 0 })
+  })
+
+  refit_score(earlier, most_valuable(all, wanted, earlier, worths, 100_000))
+}
+
+pub fn refit_of(earlier: [List<PartId>], later: [List<PartId>]) -> Refit {
+  refit_score(earlier, outcome_of(earlier, later))
+}
+
+fn refit_score(earlier: [List<PartId>], outcome: Best) -> Refit {
+  kept = List.filled_by(earlier.size, item => min(earlier[item].size, outcome.counts[item]))
+  Refit {
+    placed: outcome.counts.sum(),
+    left_their_drives: earlier.sum(held => held.size) - outcome.stayed,
+    keeping: List.filled_by(5, n => Int(kept.count(count => count > n))),
+  }
 }
 
 // Of the copies that share a zone, all but one clash, and so do a group's beyond the cap.
