@@ -69,13 +69,13 @@ view Page() {
         <Floor/>
         if model.damage.count(:lost) > 0 { <LostList/> }
         if not model.unplaced.is_empty() { <UnplacedList/> }
-        if moving.report is some(move) and not move.transfers.is_empty() {
-          <MovedList transfers={move.transfers}/>
+        if moving.report is some(change) and not change.transfers().is_empty() {
+          <MovedList transfers={change.transfers()}/>
         }
       </div>
       <div class="right">
         <Verdict/>
-        if moving.report is some(move) { <MoveReport move={move}/> }
+        if moving.report is some(change) { <MoveReport change={change}/> }
         <Sample/>
       </div>
     </main>

@@ -17,7 +17,7 @@ fn open_capped() -> BrowserTab {
 }
 
 // Each rack is a list of machines, and each machine has one drive of that many terabytes.
-fn open_sites(sites: [List<List<Int>>], wanted: Policy) -> BrowserTab {
+pub fn open_sites(sites: [List<List<Int>>], wanted: Policy) -> BrowserTab {
   var built = Cluster()
   for racks in sites {
     site = built.add(none, :site, built.unused_name(none, :site))

@@ -2,7 +2,7 @@
 import unicode
 import widgets/toasts
 import ./building
-import ./cluster { Cluster, Gigabytes, Part, PartId, max_parts }
+import ./cluster { Cluster, Part, PartId, max_parts }
 import ./model
 
 var selected_id: PartId? = none
@@ -14,13 +14,6 @@ pub fn select(id: PartId?) { @selected_id = id }
 pub fn rename(id: PartId, typed: Str) {
   name = unicode.trim(typed)
   if not name.is_empty() { model.change_equipment(it => it.rename(id, name)) }
-}
-
-pub fn resize_drives(branch: PartId, gb: Gigabytes) {
-  resized = model.all_drives.filter(drive => drive.is_under(branch))
-  model.change_equipment(it => {
-    for drive in resized { it.resize(drive.id, gb) }
-  })
 }
 
 // Drives are added several at a time, so their machine stays selected.

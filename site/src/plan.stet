@@ -4,8 +4,8 @@ import ./cluster { Cluster, PartId }
 import ./drives { drives_of }
 import ./policy { Policy }
 
-// `pinned` has each item's drives after a move, so that only the copies which were counted have
-// moved. It's empty when the sample is to be spread afresh.
+// `pinned` has each item's drives after a move or a change of size, so that only the copies which
+// were counted have moved. It's empty when the sample is to be spread afresh.
 pub data Plan { equipment: Cluster, policy: Policy, pinned: List<List<PartId>> = [] }
 
 pub Plan is Json

@@ -122,7 +122,7 @@ test "a plan at the edge of what's accepted opens, and can be worked on" with te
   }
 }
 
-test "moved copies stay put until the drives or the settings change" {
+test "moved copies stay put until drives come or go, or the settings change" {
   moved = json.decode<Plan>(altered(`[]`, `[[7, 4]]`))
   var equipment = moved.equipment
   equipment.rename(2, "West")
@@ -130,7 +130,7 @@ test "moved copies stay put until the drives or the settings change" {
   expect moved.with_equipment(equipment) == Plan { ..moved, equipment }
   expect moved.with_policy(moved.policy) == moved
 
-  equipment.resize(4, 5000)
+  equipment.remove(4)
   expect moved.with_equipment(equipment).pinned.is_empty()
   expect moved.with_policy(Policy { ..moved.policy, item_count: 3 }).pinned.is_empty()
   cap = Cap { level: :site, copies: 4 }

@@ -89,7 +89,7 @@ view SizeField(part: Part) {
   fn enter(typed: Str) {
     gb = read_size(typed)
     @is_refused = gb is none
-    if gb is some(size) { editing.resize_drives(part.id, size) }
+    if gb is some(size) { moving.resize_drives(part.id, size) }
   }
 
   first = @sizes.first() else return

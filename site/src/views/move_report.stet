@@ -1,13 +1,22 @@
 import ../model
 import ../moves { Move }
+import ../moving { Change }
 import ../naming
+import ../resizes { Resize }
 import ../words
 
-pub view MoveReport(move: Move) {
-  <section class="panel" aria-label="Last move">
-    <h2>"Last move"</h2>
-    <div id="last-move" class="findings" role="status"><MoveCost move={move}/></div>
-    if not move.transfers.is_empty() { <a href="#moved">"See the copies"</a> }
+pub view MoveReport(change: Change) {
+  title = if change is :move(_) { "Last move" } else { "Last change of size" }
+
+  <section class="panel" aria-label={title}>
+    <h2>{title}</h2>
+    <div id="last-move" class="findings" role="status">
+      match change {
+        :move(move) => <MoveCost move={move}/>
+        :resize(resize) => <ResizeCost resize={resize}/>
+      }
+    </div>
+    if not change.transfers().is_empty() { <a href="#moved">"See the copies"</a> }
   </section>
 }
 
@@ -55,12 +64,44 @@ pub view MoveCost(move: Move) {
     <p class="finding bad"><b>"There's no room for {words.copies(move.no_room())}"</b></p>
   }
 
+  <UsableChange before={move.usable_before} after={move.usable_after}/>
+}
+
+view ResizeCost(resize: Resize) {
+  (name, size) = (model.name_of(resize.part), words.size(resize.gb))
+
+  <p class="hint">
+    "{name}: {size}"
+    if model.equipment.get(resize.part)?.level != :drive { " per drive" }
+  </p>
+  if resize.transfers.is_empty() {
+    <p class="finding good"><b>"No copies need to move"</b></p>
+  } else {
+    <p class="finding risky"><b>"{words.copies(resize.transfers.size)} must move"</b></p>
+  }
+
+  if resize.no_room() > 0 {
+    <p class="finding bad">
+      <b>"There's no room for {words.copies(resize.no_room())}"</b>
+      if resize.emptied > 0 {
+        <span>"That leaves {words.items(resize.emptied)} with no copy."</span>
+      }
+    </p>
+  }
+  if resize.gained > 0 {
+    <p>"{resize.gained.with_noun("more copy is", "more copies are")} placed."</p>
+  }
+
+  <UsableChange before={resize.usable_before} after={resize.usable_after}/>
+}
+
+view UsableChange(before: Size, after: Size) {
   <p class="usable-change">
-    if move.usable_after == move.usable_before {
-      "Usable space stays at {words.size(move.usable_after)}."
+    if after == before {
+      "Usable space stays at {words.size(after)}."
     } else {
-      "Usable space: {words.size(move.usable_before)} → "
-      <strong>{words.size(move.usable_after)}</strong>
+      "Usable space: {words.size(before)} → "
+      <strong>{words.size(after)}</strong>
     }
   </p>
   if not model.failed.is_empty() {

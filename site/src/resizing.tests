@@ -1,0 +1,220 @@
+// Changing the size of drives, as the page shows it.
+import json
+import test_tabs { BrowserTab, css, open_tab }
+import ./capping { open_sites }
+import ./cluster { PartId }
+import ./drives { drives_of }
+import ./examples { Example }
+import ./placing
+import ./plan { Plan }
+import ./policy { Cap, Policy }
+
+with test_tabs
+
+fn pick(tab: BrowserTab, name: Str) { tab.click(css(".floor .name", text: name)) }
+
+fn set_branch(tab: BrowserTab, name: Str, terabytes: Str) {
+  pick(tab, name)
+  tab.type("TB per drive", terabytes)
+  tab.press("enter")
+}
+
+fn set_drive(tab: BrowserTab, id: PartId, terabytes: Str) {
+  tab.click(css("#part-{id}"))
+  tab.type("Size in TB", terabytes)
+  tab.press("enter")
+}
+
+fn report(tab: BrowserTab) -> List<Text> { tab.texts(css("#last-move p")) }
+
+fn saved(tab: BrowserTab) -> Plan {
+  json.decode<Plan>(tab.stored(:local, "plan") else return Example.lopsided.plan())
+}
+
+// Each item's drives, by the saved plan.
+fn homes(tab: BrowserTab) -> List<List<PartId>> {
+  current = saved(tab)
+  placing.place(drives_of(current.equipment), current.policy, current.pinned).home_ids()
+}
+
+// The copies that each drive is drawn with, as in "Drive 1: 3 copies".
+fn loads(tab: BrowserTab) -> List<Text> {
+  drives_of(saved(tab).equipment).map(drive => {
+    tip = tab.attribute(css("#part-{drive.id}"), "data-tip") else panic("a drive has a tooltip")
+    Text(tip.cut(',').0)
+  })
+}
+
+// Each rack has one drive, and those are parts 4, 7, 10 and so on.
+fn open_racks(terabytes: [Int], wanted: Policy) -> BrowserTab {
+  open_sites([terabytes.map(size => List.filled(1, size))], wanted)
+}
+
+test "larger drives leave every copy where it is, until a drive is added" {
+  tab = open_tab("/")
+  before = (homes(tab), loads(tab))
+  set_branch(tab, "Rack 4", "8")
+  expect report(tab)
+    == ["Rack 4: 8 TB per drive", "No copies need to move", "Usable space: 68 TB → 88 TB"]
+  expect (homes(tab), loads(tab)) == before and tab.count(css("#moved")) == 0
+
+  reopened = open_tab("/")
+  expect loads(reopened) == before.1
+
+  pick(tab, "node-12")
+  expect tab.count(css("#last-move")) == 1
+  tab.click("Add drive")
+  expect saved(tab).pinned.is_empty() and homes(tab) != before.0
+  expect tab.count(css("#last-move")) == 0
+}
+
+test "smaller drives that still hold their copies move none, and are one step to undo" {
+  tab = open_tab("/")
+  before = homes(tab)
+  set_branch(tab, "node-01", "15.36")
+  expect report(tab)
+    == ["node-01: 15.36 TB per drive", "No copies need to move", "Usable space stays at 68 TB."]
+  expect homes(tab) == before
+
+  tab.click("Undo")
+  expect tab.value("TB per drive") == "16" and tab.is_disabled("Undo") and report(tab) == []
+}
+
+test "a change of size keeps the layout that a move left, and replaces its report" {
+  tab = open_tab("/")
+  pick(tab, "node-01")
+  tab.type("In rack", "Rack 4")
+  tab.click("Move")
+  expect tab.is_visible("Last move") and tab.count(css("#moved")) == 1
+
+  moved = homes(tab)
+  set_branch(tab, "node-12", "8")
+  expect homes(tab) == moved
+  expect report(tab)
+    == ["node-12: 8 TB per drive", "No copies need to move", "Usable space: 100 TB → 112 TB"]
+  expect tab.is_visible("Last change of size") and tab.count(css("#moved")) == 0
+
+  tab.type("In rack", "Rack 3")
+  tab.click("Move")
+  expect report(tab).first() == "node-12 → Rack 3"
+}
+
+test "during a drill, a change of size is counted with everything on, and says so" {
+  tab = open_tab("/")
+  tab.click("Power to Rack 1")
+  expect tab.has_text(css("#verdict"), "24 of 48 copies can't be rebuilt.")
+  set_branch(tab, "Rack 4", "16")
+  expect tab.is_visible("Off: Rack 1") and tab.is_visible("48 copies to rebuild, which is 48 TB.")
+  expect tab.texts(css("#verdict b")) == ["Nothing is lost", "There's room to recover"]
+
+  usual: List<Text> = [
+    "Rack 4: 16 TB per drive",
+    "No copies need to move",
+    "Usable space: 68 TB → 112 TB",
+  ]
+  expect report(tab) == usual + [Text("Counted as if made before the failure, with everything on.")]
+  tab.click("Switch all on")
+  expect report(tab) == usual
+}
+
+test "copies that had no place take the room that's gained" {
+  tab = open_racks([10, 10, 4], Policy { item_count: 8 })
+  expect tab.texts(css("#fit b")) == ["4 copies can't be placed"]
+  set_drive(tab, 10, "6")
+  expect report(tab) == [
+    "node-03 / Drive 1: 6 TB",
+    "No copies need to move",
+    "2 more copies are placed.",
+    "Usable space: 4 TB → 6 TB",
+  ]
+  expect tab.texts(css("#unplaced td:nth-child(1)")) == ["7", "8"]
+  expect tab.texts(css("#fit b")) == ["2 copies can't be placed"]
+
+  set_drive(tab, 10, "7")
+  expect tab.is_visible("1 more copy is placed.")
+}
+
+test "a copy steps aside for one that had no place" {
+  tab = open_racks([2, 2, 2], Policy { copies: 2, item_count: 4 })
+  expect tab.texts(css("#healths li")) == ["3 whole", "1 never stored"]
+  set_drive(tab, 4, "4")
+  expect report(tab)[1..]
+    == ["1 copy must move", "2 more copies are placed.", "Usable space: 3 TB → 4 TB"]
+  expect tab.texts(css("#moved td:nth-child(3)")) == ["node-01 / Drive 1"]
+  expect tab.texts(css("#moved td:nth-child(2)")) is ["node-02 / Drive 1"] | ["node-03 / Drive 1"]
+  expect tab.texts(css("#healths li")) == ["4 whole"] and tab.is_visible("See the copies")
+}
+
+test "under a cap, only room that the cap allows is taken" {
+  wanted = Policy { cap: Cap { level: :site, copies: 2 }, item_count: 8 }
+  tab = open_sites([[[10], [10], [10]], [[4]]], wanted)
+  before = homes(tab)
+  set_branch(tab, "Site 1", "20")
+  expect report(tab)
+    == ["Site 1: 20 TB per drive", "No copies need to move", "Usable space stays at 4 TB."]
+  expect homes(tab) == before
+
+  set_drive(tab, 14, "8")
+  expect report(tab)[1..]
+    == ["No copies need to move", "4 more copies are placed.", "Usable space: 4 TB → 8 TB"]
+  expect tab.texts(css("#healths li")) == ["8 whole"]
+}
+
+test "the size that the drives already have changes nothing" {
+  tab = open_tab("/")
+  set_branch(tab, "Rack 2", "4.0")
+  expect tab.is_disabled("Undo") and report(tab) == [] and tab.stored(:local, "plan") is none
+
+  set_branch(tab, "Rack 4", "8")
+  set_branch(tab, "node-12", "8.00")
+  expect report(tab).first() == "Rack 4: 8 TB per drive"
+  tab.click("Undo")
+  expect tab.is_disabled("Undo")
+}
+
+// node-01's four drives have 14 copies, and are left with room for 8.
+test "only the copies that no longer fit move, and a redo or a reload shows the same" {
+  tab = open_tab("/")
+  before = (homes(tab), loads(tab))
+  set_branch(tab, "node-01", "2")
+  shown = report(tab)
+  expect shown == ["node-01: 2 TB per drive", "6 copies must move", "Usable space stays at 68 TB."]
+  sources = tab.texts(css("#moved td:nth-child(2)"))
+  expect sources.size == 6 and sources.all(name => name.starts_with("node-01"))
+  expect tab.is_visible("holds 8 copies") and tab.texts(css("#healths li")) == ["48 whole"]
+
+  after = (homes(tab), loads(tab))
+  tab.click("Undo")
+  expect (homes(tab), loads(tab)) == before and report(tab) == []
+  tab.click("Redo")
+  expect (homes(tab), loads(tab)) == after and report(tab) == shown
+  tab.reload()
+  expect (homes(tab), loads(tab)) == after and report(tab) == []
+}
+
+test "the report says which copies find no room, and how many items are left with none" {
+  tab = open_racks([4, 4, 4], Policy { item_count: 4 })
+  set_branch(tab, "Site 1", "2")
+  expect tab.texts(css("#last-move b, #last-move span"))
+    == ["6 copies must move", "There's no room for 6 copies"]
+  expect tab.texts(css("#moved td:nth-child(3)"))
+    == List.filled(6, Text("Nowhere: there's no room"))
+  expect tab.texts(css("#healths li")) == ["4 short of copies"]
+
+  set_branch(tab, "Site 1", "1")
+  expect tab.texts(css("#last-move b, #last-move span"))
+    == ["3 copies must move", "There's no room for 3 copies", "That leaves 1 item with no copy."]
+  expect tab.texts(css("#healths li")) == ["3 short of copies", "1 never stored"]
+}
+
+test "the report follows a new name, and goes when the sample is spread afresh" {
+  set_time_limit(120s)
+  tab = open_tab("/")
+  set_branch(tab, "Rack 4", "8")
+  tab.type("Name", "Rack 1")
+  tab.press("enter")
+  expect report(tab).first() == "Bergen / Rack 1: 8 TB per drive"
+
+  tab.click(each("Duplicate", "Remove", "2 copies"))
+  expect report(tab) == [] and saved(tab).pinned.is_empty()
+}
