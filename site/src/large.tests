@@ -9,6 +9,7 @@ import ./outage
 import ./placing
 import ./plan { Plan }
 import ./policy { Cap, Policy }
+import ./resizes
 import ./space
 
 // A test counts this time in steps, so it's the same on any machine.
@@ -107,6 +108,26 @@ test "spreading, moving and rebuilding take a few seconds at most under a cap" (
   placed = in_a_few_seconds(() => placing.place(drives_of(start.equipment), start.policy))
   expect in_a_few_seconds(() => moves.consider(start, placed, rack.id, site.id)) is not none
   expect in_a_few_seconds(() => outage.assess(placed, [rack.id])).fates.size == 2000
+}
+
+// The new size is from half of what the part's drives hold on average, to twice that.
+test "a change of size takes a few seconds at most, with or without a cap" (seed: u32) {
+  var chance = random.new(seed)
+  start = if seed % 2 == 0 { lopsided(edit chance) } else { lopsided_under_a_cap(edit chance) }
+  placed = placing.place(drives_of(start.equipment), start.policy)
+  part = placed.drives[chance.below(placed.drives.size)].zone(Level.all[chance.below(2)])
+  held = placed.copies_under(part) * start.policy.item_gb
+  gb = held / placed.drives.count(drive => drive.is_under(part)) * (5 + chance.below(16)) / 10
+  expect in_a_few_seconds(() => resizes.consider(start, placed, part, gb)) succeeds
+}
+
+test "a change of size is quick when hundreds of copies on a few huge drives step aside" {
+  equipment = site_of([9, 9, 9, 15, 6, 9, 13, 11, 7, 11].map(size => (1, 1, 1000 * size)))
+  policy = Policy { copies: 5, item_count: 2000, item_gb: 11 }
+  placed = placing.place(drives_of(equipment), policy)
+  start = Plan { equipment, policy }
+  resize = quickly(() => resizes.consider(start, placed, placed.drives[6].id, 23_000))
+  expect resize?.gained == 2000 - 1181
 }
 
 test "naming is quick when the outline is full of namesakes" {

@@ -403,8 +403,16 @@ fn Placer.make_room(edit self, item: Size, budget: Int) -> Size? {
   emptiest = @emptiest_of_each_zone()
   free = @few_of_each_group(emptiest.values())
 
-  var next: Size = 0
-  while next < search.links.size {
+  var next: Size = 0, widened: Size = 0
+  while widened < search.links.size {
+    // Widening is slow, so it waits until all the links so far have been tried.
+    if next == search.links.size {
+      tried = search.links[widened]
+      @widen(edit search, tried.item, tried.cost, widened)
+      widened += 1
+      continue
+    }
+
     link = search.links[next]
     if (link.cost <= budget and @vacate(link.item, link.drive, free))
         or (link.cost == budget + 1
@@ -413,7 +421,6 @@ fn Placer.make_room(edit self, item: Size, budget: Int) -> Size? {
       return @reclaim(item, freed)
     }
 
-    @widen(edit search, link.item, link.cost, next)
     next += 1
   }
 
