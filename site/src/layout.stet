@@ -136,22 +136,45 @@ pub fn Layout.new(all: [Drive], wanted: Policy) -> Layout {
 
 // The same copies on drives of new sizes, but for all those on a drive that's now too small.
 pub fn Layout.resized(self, all: [Drive]) -> Layout {
-  require all.size == @drives.size
-  require every at, was in @drives { all[at] == Drive { ..was, gb: all[at].gb } }
+  require differ_only_in_size(@drives, all)
   claim result.drives == all and result.policy == @policy
-  claim result.homes == @homes.map(held => held.filter(drive => @fits_on(drive, all)))
-
-  Layout {
-    drives: all,
-    policy: @policy,
-    homes: @homes.map(held => held.filter(drive => @fits_on(drive, all))),
-    loads: List.filled_by(all.size, drive => if @fits_on(drive, all) { @loads[drive] } else { 0 }),
+  claim every item, held in @homes {
+    result.homes[item] == held.filter(drive => @fits_on(drive, all))
   }
+
+  fits = List.filled_by(all.size, drive => @fits_on(drive, all))
+  homes = @homes.map(held => held.filter(drive => fits[drive]))
+  loads = List.filled_by(all.size, drive => if fits[drive] { @loads[drive] } else { 0 })
+  prove every item, held in @homes {
+    are_apart(homes[item], all, @policy) and is_within_cap(homes[item], all, @policy)
+  } by {
+    sizes_break_no_rule(held, @drives, all, @policy)
+    some_keep_the_rules(held, all, @policy, drive => drive < fits.size and fits[drive])
+  }
+
+  prove every drive in 0..all.size { loads[drive] == copies_on(drive, homes) } by {
+    whole_drives_are_left(@homes, homes, fits, drive)
+  }
+
+  Layout { drives: all, policy: @policy, homes, loads }
+}
+
+fn differ_only_in_size(before: [Drive], after: [Drive]) -> Bool {
+  before.size == after.size
+    and every at, was in before { after[at] == Drive { ..was, gb: after[at].gb } }
 }
 
 // Whether all of the drive's copies would fit on it, at the size that it has in `all`.
 pub fn Layout.fits_on(self, drive: Size, all: [Drive]) -> Bool {
+  claim result == (copies_on(drive, @homes) * @policy.item_gb <= all[drive].gb)
+
   @loads[drive] * @policy.item_gb <= all[drive].gb
+}
+
+// Every item has all its copies, and they'd all still fit on their drives at the sizes in `all`.
+pub spec fn Layout.is_settled_on(self, all: [Drive]) -> Bool {
+  (every held in @homes { held.size == @policy.copies })
+    and every at, drive in all { copies_on(at, @homes) * @policy.item_gb <= drive.gb }
 }
 
 pub fn Layout.has_room(self, drive: Size) -> Bool {

@@ -46,6 +46,7 @@ pub spec fn has_nowhere_to_go(placed: Layout, held: [Size]) -> Bool {
 pub fn can_place_more(placed: Layout, targets: [Size]) -> Bool {
   require targets.size == placed.homes.size
   claim result or is_unbeatable(placed, targets)
+  claim if result { lacking(placed.homes, targets) > 0 }
   claim result or every item, held in placed.homes {
     held.size >= targets[item] or has_nowhere_to_go(placed, held)
   }

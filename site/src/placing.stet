@@ -197,8 +197,28 @@ pub fn restore(start: Layout, targets: [Size]) -> Layout {
 // Places as many copies as there's room for, now that the drives have the sizes in `all`, and takes
 // the fewest off their drives that it can.
 pub fn refit(before: Layout, all: [Drive]) -> Layout {
+  claim result.drives == all and result.policy == before.policy
+  claim openings.is_fullest(result)
+
+  // Only a drive that's too small costs a copy.
+  claim every item, held in before.homes {
+    result.homes[item].size >= held.count(drive => before.fits_on(drive, all))
+  }
+
+  // If every copy has a place, and still fits there, nothing moves.
+  claim if before.is_settled_on(all) { result.homes == before.homes }
+
   every_copy = List.filled(before.policy.item_count, Size(before.policy.copies))
-  restore_further(before, before.resized(all), every_copy)
+  kept = before.resized(all)
+  prove if before.is_settled_on(all) { kept.homes == before.homes } by {
+    prove every item, held in before.homes { kept.homes[item] == held } by {
+      prove every drive in held { before.fits_on(drive, all) }
+    }
+  }
+
+  placed = restore_further(before, kept, every_copy)
+  proof openings.fewest_lacking_is_most_placed(placed, every_copy)
+  placed
 }
 
 // Goes on from `so_far`, which has as many of the copies of `start` as it could, but for any on
@@ -211,6 +231,8 @@ fn restore_further(start: Layout, so_far: Layout, targets: [Size]) -> Layout {
   claim every item, held in result.homes {
     held.size >= targets[item] or has_nowhere_to_go(result, held)
   }
+
+  claim if openings.lacking(so_far.homes, targets) == 0 { result.homes == so_far.homes }
 
   var placer = Placer(start, so_far, targets)
   has_shrunk = not placer.shrunk.is_empty()

@@ -1,6 +1,6 @@
 // What it costs to swap a drive, or all those in a branch, for another size, with the data kept.
-import ./cluster { Gigabytes, PartId }
-import ./drives { drives_of }
+import ./cluster { Cluster, Gigabytes, Part, PartId }
+import ./drives { Drive, drives_of }
 import ./layout { Layout, Transfer }
 import ./placing
 import ./plan { Plan }
@@ -21,12 +21,62 @@ pub data Resize {
 
 // `placed` is the plan's layout. Returns none if the part's drives all have that size already.
 pub fn consider(current: Plan, placed: Layout, part: PartId, gb: Gigabytes) -> Resize? {
-  changing = placed.drives.filter(drive => drive.is_under(part) and drive.gb != gb)
-  if changing.is_empty() { return none }
+  claim (result is none)
+    == every drive in placed.drives { not drive.is_under(part) or drive.gb == gb }
 
-  var equipment = current.equipment
-  for drive in changing { equipment.resize(drive.id, gb) }
+  // The part's drives get the size, and nothing else in the plan's equipment or settings changes.
+  claim if result is some(resize) {
+    (resize.part, resize.gb, resize.outcome.policy) == (part, gb, current.policy)
+      and are_resized(
+        current.equipment.parts,
+        resize.outcome.equipment.parts,
+        placed.drives.filter(drive => drive.is_under(part)),
+        gb,
+      )
+  }
+
+  // The report lists exactly the copies that have left their drives in the plan that's saved.
+  claim if result is some(resize) {
+    layout.are_the_transfers(resize.transfers, placed.home_ids(), resize.outcome.pinned)
+  }
+
+  // No arrangement on the new drives places more copies.
+  claim if result is some(resize) {
+    every other: Layout {
+      if other.drives == drives_of(resize.outcome.equipment) and other.policy == placed.policy {
+        other.homes.sum(held => held.size) <= resize.outcome.pinned.sum(held => held.size)
+      }
+    }
+  }
+
+  // Only a drive that's too small costs a copy.
+  claim if result is some(resize) {
+    every item, held in placed.homes {
+      resize.outcome.pinned[item].size
+        >= held.count(drive => placed.fits_on(drive, drives_of(resize.outcome.equipment)))
+    }
+  }
+
+  // If every copy has a place, and still fits there, nothing moves.
+  claim if result is some(resize) and placed.is_settled_on(drives_of(resize.outcome.equipment)) {
+    resize.outcome.pinned == placed.home_ids()
+  }
+
+  inside = placed.drives.filter(drive => drive.is_under(part))
+  if inside.all(drive => drive.gb == gb) { return none }
+
+  equipment = with_size(current.equipment, inside, gb)
   settled = placing.refit(placed, drives_of(equipment))
+  pinned = settled.home_ids()
+  prove pinned.map(held => held.size) == settled.homes.map(held => held.size)
+  prove pinned.sum(held => held.size) == settled.homes.sum(held => held.size)
+  prove if settled.homes == placed.homes { pinned == placed.home_ids() } by {
+    prove every at, was in placed.drives { settled.drives[at].id == was.id }
+    prove every held in placed.homes {
+      layout.ids_of(settled.drives, held) == layout.ids_of(placed.drives, held)
+    }
+  }
+
   items = List.filled_by(placed.homes.size, item => {
     (placed.homes[item].size, settled.homes[item].size)
   })
@@ -34,12 +84,31 @@ pub fn consider(current: Plan, placed: Layout, part: PartId, gb: Gigabytes) -> R
   Resize {
     part,
     gb,
-    outcome: Plan { equipment, policy: current.policy, pinned: settled.home_ids() },
+    outcome: Plan { equipment, policy: current.policy, pinned },
     transfers: placed.transfers_to(settled),
     gained: items.sum(((had, has)) => max(0, Int(has) - had)),
     emptied: items.count(((had, has)) => had > 0 and has == 0),
     usable_before: measure(placed.drives, current.policy).usable,
     usable_after: measure(settled.drives, current.policy).usable,
+  }
+}
+
+fn with_size(equipment: Cluster, chosen: [Drive], gb: Gigabytes) -> Cluster {
+  claim are_resized(equipment.parts, result.parts, chosen, gb)
+
+  var resized = equipment
+  for done, drive in chosen {
+    invariant are_resized(equipment.parts, resized.parts, chosen[..done], gb)
+
+    resized.resize(drive.id, gb)
+  }
+
+  resized
+}
+
+spec fn are_resized(before: [Part], after: [Part], chosen: [Drive], gb: Gigabytes) -> Bool {
+  after.size == before.size and every at, was in before {
+    after[at] == if chosen.any(drive => drive.id == was.id) { Part { ..was, gb } } else { was }
   }
 }
 
