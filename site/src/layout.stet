@@ -152,9 +152,7 @@ pub fn Layout.resized(self, all: [Drive]) -> Layout {
     some_keep_the_rules(held, all, @policy, drive => drive < fits.size and fits[drive])
   }
 
-  prove every drive in 0..all.size { loads[drive] == copies_on(drive, homes) } by {
-    whole_drives_are_left(@homes, homes, fits, drive)
-  }
+  prove every drive in 0..all.size { loads[drive] == copies_on(drive, homes) }
 
   Layout { drives: all, policy: @policy, homes, loads }
 }

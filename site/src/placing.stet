@@ -210,6 +210,10 @@ pub fn refit(before: Layout, all: [Drive]) -> Layout {
 
   every_copy = List.filled(before.policy.item_count, Size(before.policy.copies))
   kept = before.resized(all)
+  prove every item, held in before.homes {
+    kept.homes[item].size == held.count(drive => before.fits_on(drive, all))
+  }
+
   prove if before.is_settled_on(all) { kept.homes == before.homes } by {
     prove every item, held in before.homes { kept.homes[item] == held } by {
       prove every drive in held { before.fits_on(drive, all) }

@@ -69,7 +69,6 @@ pub fn consider(current: Plan, placed: Layout, part: PartId, gb: Gigabytes) -> R
   settled = placing.refit(placed, drives_of(equipment))
   pinned = settled.home_ids()
   prove pinned.map(held => held.size) == settled.homes.map(held => held.size)
-  prove pinned.sum(held => held.size) == settled.homes.sum(held => held.size)
   prove if settled.homes == placed.homes { pinned == placed.home_ids() } by {
     prove every at, was in placed.drives { settled.drives[at].id == was.id }
     prove every held in placed.homes {
@@ -97,11 +96,7 @@ fn with_size(equipment: Cluster, chosen: [Drive], gb: Gigabytes) -> Cluster {
   claim are_resized(equipment.parts, result.parts, chosen, gb)
 
   var resized = equipment
-  for done, drive in chosen {
-    invariant are_resized(equipment.parts, resized.parts, chosen[..done], gb)
-
-    resized.resize(drive.id, gb)
-  }
+  for drive in chosen { resized.resize(drive.id, gb) }
 
   resized
 }

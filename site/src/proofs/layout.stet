@@ -62,28 +62,4 @@ proof fn sizes_break_no_rule(held: [Size], before: [Drive], after: [Drive], want
   require differ_only_in_size(before, after)
   require are_apart(held, before, wanted), is_within_cap(held, before, wanted)
   claim are_apart(held, after, wanted) and is_within_cap(held, after, wanted)
-
-  prove every drive in held {
-    group_at(after, drive, wanted) == group_at(before, drive, wanted)
-  }
-}
-
-// A drive keeps all its copies, or none.
-proof fn whole_drives_are_left(
-  homes: [List<Size>],
-  left: [List<Size>],
-  stays: [Bool],
-  drive: Size,
-) {
-  require left.size == homes.size, drive < stays.size
-  require every item, held in homes {
-    left[item] == held.filter(at => at < stays.size and stays[at])
-  }
-
-  claim copies_on(drive, left) == if stays[drive] { copies_on(drive, homes) } else { 0 }
-
-  if homes.size > 0 {
-    last = homes.size - 1
-    whole_drives_are_left(homes[..last], left[..last], stays, drive)
-  }
 }
