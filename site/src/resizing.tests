@@ -218,3 +218,17 @@ test "the report follows a new name, and goes when the sample is spread afresh" 
   tab.click(each("Duplicate", "Remove", "2 copies"))
   expect report(tab) == [] and saved(tab).pinned.is_empty()
 }
+
+test "a click on the sample isn't lost when the report of a typed size appears above it" {
+  tab = open_tab("/")
+  tab.resize(1400, 1000)
+  pick(tab, "Rack 4")
+  tab.type("TB per drive", "8")
+  (target, shown) =
+    each(("Item 30, whole", "Item 30 has 3 copies"), ("Fill to the limit", "88 whole"))
+  tab.point_at(target, 5, 5)
+  tab.pointer_down()
+  expect tab.is_visible("Rack 4: 8 TB per drive")
+  tab.pointer_up()
+  expect tab.is_visible(shown)
+}
