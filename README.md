@@ -9,7 +9,7 @@ A web page, with no server, that shows how much storage is really usable once ea
 
 - **Choose** the number of copies, and the level that keeps them apart. Hatched space is stranded.
 - **Cap** the copies at 1 to 4 in one site, rack or machine, as in "separate racks, and at most 2 in a site". The branches at the cap's level are its groups.
-- **Build** in the outline. Pick a part to rename it, add to it, duplicate it or size its drives. Picking a zone or a group shows how much of it is stranded.
+- **Build** in the outline. Pick a part to rename it, add to it, duplicate it or size its drives. A new size leaves the copies in place where it can, and reports what moved. Picking a zone or a group shows how much of it is stranded.
 - **Switch off** any branches, to see what's lost and whether the rest has room to recover.
 - **Drag** a machine or a rack on the floor, to see how many copies must move before you drop it. Escape cancels. Those and single drives also move in the outline, or by a field such as "In rack", which shows the same count until you press Move.
 - **Pick a square** of the sample data to find that item's copies.
@@ -22,8 +22,8 @@ These are **proved**, for every cluster:
 
 | Rule | In site/src |
 |-|-|
-| Two copies of one item never share a zone at the chosen level, even after a move or a rebuild. | layout.stet |
-| No group has more copies of one item than the cap allows, after a spread, a move, a rebuild or opening a plan. That holds for an idle cap too. | layout.stet |
+| Two copies of one item never share a zone at the chosen level, even after a move, a change of size or a rebuild. | layout.stet |
+| No group has more copies of one item than the cap allows, after a spread, a move, a change of size, a rebuild or opening a plan. That holds for an idle cap too. | layout.stet |
 | No drive is overfilled. | layout.stet |
 | Each item that lacks copies is listed once, with how many it lacks, and no other item is. | layout.stet |
 | A stored item is reported lost exactly when all its copies are under branches that are off. | outage.stet |
@@ -32,6 +32,9 @@ These are **proved**, for every cluster:
 | A move of any part is refused only if the part can't go there. It changes that part's parent and the outline's order, and nothing else in the equipment. | moves.stet |
 | A move counts exactly the copies that it carries, those that clash and those of them that are only over the cap, and lists exactly those that leave their drives. | moves.stet |
 | A move never costs an item a copy that didn't clash, so it leaves every stored item at least one. | moves.stet, placing.stet |
+| A change of size gives that size to the part's drives, and changes nothing else in the equipment or the settings. It's skipped just when they all have it already. | resizes.stet |
+| A change of size lists exactly the copies that leave their drives. None does if every copy had a place and still fits on its drive. | resizes.stet, placing.stet |
+| After a change of size, each item has at least as many copies as it had on the drives that are still large enough for theirs. | resizes.stet, placing.stet |
 | Each part is in one of the level above it, and a drive's zone at each level is the branch of that level that it's really in. | cluster.stet, drives.stet |
 | The names that are made for lists, fields and reports are never the same for two parts of one level. | naming.stet |
 | Adding one part never panics, whatever ids a file had. It's refused only if the outline is full or the part doesn't belong there. | cluster.stet |
@@ -42,7 +45,7 @@ These are **proved**, for every cluster:
 
 These are **checked on every call**, by a test in openings.stet that's proved never to pass a layout that could be bettered. If the search for room ever fell short, the page would panic and not show a wrong answer.
 
-- A copy is listed as unplaced only if every drive is full, in a zone that has its item or in a group that's at the cap, and no arrangement under both rules places more copies.
+- A copy is listed as unplaced only if every drive is full, in a zone that has its item or in a group that's at the cap, and no arrangement under both rules places more copies. That holds after a change of size too.
 - After a move, no arrangement gives a new place to more of the copies that clashed.
 - No arrangement of the working drives rebuilds more copies than the drill does.
 
@@ -53,10 +56,11 @@ The proofs stop at what the rules return. Apart from adding a part, they don't r
 - On generated clusters, with and without a cap, against a slow model in reference.tests:
   - that the search finds the room, so the check above passes;
   - that a rebuild or a move disturbs the fewest healthy copies, and counts them rightly;
+  - that a change of size moves the fewest copies, how many items then keep one copy, two and so on, its counts of copies gained, copies with no room and items left with none, and its usable space before and after;
   - which items get their copies when a fresh spread doesn't fit;
   - that the cap is applied no more tightly than it was chosen;
   - that it's the arriving copy which leaves a shared zone, that the four aims choose among copies over the cap, a move's "no room" count, and its usable space before and after.
-- On generated clusters, that a move's list is what then happens and what a reload shows, "There's room for … items", the drill's reasons for having no room, and that a suggested move gains what it says.
+- On generated clusters, that the list for a move or a change of size is what then happens and what a reload shows, "There's room for … items", the drill's reasons for having no room, and that a suggested move gains what it says.
 - On generated clusters, that an idle cap changes no copy's place, and the number of places that a cap leaves.
 - On generated clusters, that a sample no larger than the count of whole items recovers from the loss of any one zone, even after a move, and that one more item doesn't.
 - On generated clusters, that removing a part keeps all the others outside it, that a plan reads back from its file, and that a large, lopsided one takes a limited amount of work.
@@ -66,7 +70,7 @@ The proofs stop at what the rules return. Apart from adding a part, they don't r
 
 ## The cap
 
-- No group ever has more copies of one item than the cap allows, after a spread, a move, a rebuild or opening a plan. A copy is left unplaced or unrebuilt only if no arrangement under both rules places more.
+- No group ever has more copies of one item than the cap allows, after a spread, a move, a change of size, a rebuild or opening a plan. A copy is left unplaced or unrebuilt only if no arrangement under both rules places more.
 - A cap is idle if its level isn't above the chosen one, or if it allows all the copies. It's kept, and changes only the other levels' buttons. The examples and older plans have no cap, and a file with a cap that the page doesn't offer is refused.
 - The usable amount is the largest whose copies fit under both rules. "There's room for … items", "Store up to" and a suggested move's gain obey the cap too.
 - A group strands what its zones strand, plus whatever they could still hold beyond the cap times the usable amount. Unless the cap is idle, the page doesn't say what "would put it all to use".
@@ -86,7 +90,7 @@ The ticket doesn't say what happens when a drive becomes **too small for its cop
 
 - The drive stays full, and the rest of its copies must move. One that finds no place is counted and listed as after a move, with "There's no room for … copies".
 - Where the rules above leave a choice, as many items as possible keep one copy, then two, and so on. Only then does an item get a copy that it didn't have.
-- No extra copy is moved or given up for the sake of that choice. So, unlike a move, a smaller size can leave an item with no copy. The report says how many, and they then read as "never stored".
+- No extra copy is moved or given up for the sake of that choice, since the fewest moves come first. So, unlike a move, a smaller size can leave an item with no copy, even while others have several. The report says how many, and they then read as "never stored".
 
 ## Where the brief was silent
 
@@ -104,7 +108,7 @@ The ticket doesn't say what happens when a drive becomes **too small for its cop
 
 ## The code
 
-The rules are in the files that have no vars or views, which read best in this order: cluster, drives, policy, capacity, space, layout, openings, shares, placing, outage, moves and naming. Their longer proofs are in site/src/proofs. The state is in saving, model, editing and moving, and the views are in site/src/views.
+The rules are in the files that have no vars or views, which read best in this order: cluster, drives, policy, capacity, space, layout, openings, shares, placing, outage, moves, resizes and naming. Their longer proofs are in site/src/proofs. The state is in saving, model, editing and moving, and the views are in site/src/views.
 
 The page uses Stet's look, tree_view, data_table, undo, uploads, icons, dialog, menus, toasts, tooltips and shortcuts. It leaves these:
 
