@@ -48,7 +48,9 @@ pub view Sample() {
 fn keep_hold(press: PointerEvent) {
   pressed = browser.event_of(press.handle)?.target?.as<browser.Element>() else return
   is_typing = browser.document.query_selector("#inspector input:focus") is not none
-  if pressed.matches("[type=radio]") or (is_typing and pressed.matches("button")) { pressed.set_pointer_capture(press.id) }
+  if pressed.matches("[type=radio]") or (is_typing and pressed.matches("button")) {
+    pressed.set_pointer_capture(press.id)
+  }
 }
 
 view Amounts() {
