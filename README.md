@@ -18,6 +18,8 @@ The plan is saved in the browser, and can be downloaded and opened as a file. Ct
 
 ## The rules
 
+A *zone* is a branch at the chosen level, and a *group* is one at the cap's level. A *spread* places the sample from scratch, and the *drill* is switching branches off. After a move, an item's copies *clash* where they're beyond one in a zone, or beyond the cap in a group. A cap is *idle* if the other settings already keep within it.
+
 These are **proved**, for every cluster:
 
 | Rule | In site/src |
@@ -29,21 +31,24 @@ These are **proved**, for every cluster:
 | A stored item is reported lost exactly when all its copies are under branches that are off. | outage.stet |
 | A rebuild uses only working drives. It gives a lost item no copies, gives a rebuilt one as many as it had, and leaves none with fewer than survived. | outage.stet |
 | The drill counts exactly the copies to rebuild, and those that the rebuild left out. It finds room to recover just when every surviving item got its copies back. | outage.stet |
-| A move of any part is refused only if the part can't go there. It changes that part's parent and the outline's order, and nothing else in the equipment. | moves.stet |
-| A move counts exactly the copies that it carries, those that clash and those of them that are only over the cap, and lists exactly those that leave their drives. | moves.stet |
+| A move is refused only if the part can't go there. It changes that part's parent and the outline's order, and nothing else in the equipment. | moves.stet |
+| A move counts exactly the copies that it carries, those that clash, and those that clash only because of the cap. | moves.stet |
+| A move or a change of size lists exactly the copies that leave their drives. A drive that's listed as a copy's new place did gain that item, but a "no room" in the list is only tested. | moves.stet, resizes.stet |
 | A move never costs an item a copy that didn't clash, so it leaves every stored item at least one. | moves.stet, placing.stet |
 | A change of size gives that size to the part's drives, and changes nothing else in the equipment or the settings. It's skipped just when they all have it already. | resizes.stet |
-| A change of size lists exactly the copies that leave their drives. None does if every copy had a place and still fits on its drive. | resizes.stet, placing.stet |
-| After a change of size, each item has at least as many copies as it had on the drives that are still large enough for theirs. | resizes.stet, placing.stet |
+| A change of size moves nothing if the whole sample was placed and no drive becomes too small for its copies. Otherwise, that it moves the fewest is only tested. | resizes.stet, placing.stet |
+| A change of size costs an item no more copies than it had on drives that became too small. That can be all of them. | resizes.stet, placing.stet |
 | Each part is in one of the level above it, and a drive's zone at each level is the branch of that level that it's really in. | cluster.stet, drives.stet |
-| The names that are made for lists, fields and reports are never the same for two parts of one level. | naming.stet |
-| Adding one part never panics, whatever ids a file had. It's refused only if the outline is full or the part doesn't belong there. | cluster.stet |
+| The names that are made for lists, fields and reports are never the same text for two parts of one level. They can still look alike, as when one has a doubled space. | naming.stet |
+| Putting one more part in the outline never panics, whatever ids a file had. It's refused only if the outline is full or the part doesn't belong there. Naming it, giving a new machine its drives and the spread that follows are only tested. | cluster.stet |
 | A zone's size is the sum of its drives. The usable amount is the largest whose copies the zones have room for, with no zone holding more than one and no group more than the cap. No way of sharing out the copies stores more. | space.stet, capacity.stet |
 | A zone strands what it has beyond the usable amount. A group strands that, and what its zones could still hold beyond the cap times the usable amount. Usable space, its extra copies and stranded space add up to the raw size. The extra copies include under 5 GB of rounding. | space.stet |
-| "Store up to" is the most that the zones still have room for under the cap, whichever one is lost. So is its count of whole items, with none split over drives. | space.stet |
-| "Another … would put it all to use" is the least that does, however it's shared out, if no zone outgrows the largest. With no cap or an idle one, it's above zero just when something is stranded. | space.stet |
+| "Store up to" is the most that still has room, under the cap, whichever one zone is lost. So is its count of whole items, with none split over drives. That the drill then recovers them is only tested. | space.stet |
+| "Another … would put it all to use" is the least extra space that leaves nothing stranded, however it's shared out, so long as no zone outgrows the largest. With no cap or an idle one, it's above zero just when something is stranded. | space.stet |
 
-These are **checked on every call**, by a test in openings.stet that's proved never to pass a layout that could be bettered. If the search for room ever fell short, the page would panic and not show a wrong answer.
+The proofs cover the answers that are worked out, and not what the page then does with them. After a move or a change of size, it saves each copy's drive and places the sample again from that record. **That every copy then shows on the drive that was worked out is only tested.** Nor do the proofs rule out a panic or a hang, except where the table says so.
+
+These are **checked on every call**. The check, in openings.stet, is proved never to pass an arrangement if another would place more copies. If the search for room ever fell short, the page would panic rather than show a wrong answer.
 
 - A copy is listed as unplaced only if every drive is full, in a zone that has its item or in a group that's at the cap, and no arrangement under both rules places more copies. That holds after a change of size too.
 - After a move, no arrangement gives a new place to more of the copies that clashed.
@@ -51,7 +56,7 @@ These are **checked on every call**, by a test in openings.stet that's proved ne
 
 A file or a saved plan is also checked as it's read, for its nesting, its ids and the limits below.
 
-The proofs stop at what the rules return. Apart from adding a part, they don't rule out a panic or show that a call ends. These are **only tested**:
+These are **only tested**:
 
 - On generated clusters, with and without a cap, against a slow model in reference.tests:
   - that the search finds the room, so the check above passes;
@@ -59,9 +64,9 @@ The proofs stop at what the rules return. Apart from adding a part, they don't r
   - that a change of size moves the fewest copies, how many items then keep one copy, two and so on, its counts of copies gained, copies with no room and items left with none, and its usable space before and after;
   - which items get their copies when a fresh spread doesn't fit;
   - that the cap is applied no more tightly than it was chosen;
-  - that it's the arriving copy which leaves a shared zone, that the four aims choose among copies over the cap, a move's "no room" count, and its usable space before and after.
+  - that it's the arriving copy which leaves a shared zone, that a move's four aims (below) choose among copies over the cap, a move's "no room" count, and its usable space before and after.
 - On generated clusters, that the list for a move or a change of size is what then happens and what a reload shows, "There's room for … items", the drill's reasons for having no room, and that a suggested move gains what it says.
-- On generated clusters, that an idle cap changes no copy's place, and the number of places that a cap leaves.
+- On generated clusters, that a spread or a move under an idle cap is the same as under none, and the number of places that a cap leaves.
 - On generated clusters, that a sample no larger than the count of whole items recovers from the loss of any one zone, even after a move, and that one more item doesn't.
 - On generated clusters, that removing a part keeps all the others outside it, that a plan reads back from its file, and that a large, lopsided one takes a limited amount of work.
 - On generated names, that a part with no namesake reads as it's stored.
