@@ -39,3 +39,41 @@ Each starts from "One big new rack", with a mouse, in a window of 1400 × 900.
 - **Should a smaller size take an item's last copy while others keep several?** README.md says that it may, since the fewest moves come first. Choose Machine, press "Fill to the limit", and set Oslo to 1 TB per drive. 22 of the 120 items are left with no copy, while 17 keep two or three. The same drives could keep all but 4. The 22 then read "never stored", and once the report has gone, nothing says that they ever had a copy.
 - **Should choosing an idle cap throw away the layout that moves and new sizes left?** Set node-01 to 2 TB per drive, so that it holds 8 copies, and choose "At most 1 in a rack". The page says "This cap changes nothing here.", but the sample is spread afresh, and node-01 holds 3. The cap's ticket says both that changing the cap spreads afresh and that an idle one changes only the other levels' buttons.
 - **Should adding a part with no drives spread the sample afresh?** The ticket says that adding a part does. After a change of size, "Add site" leaves the copies and the report as they were, which README.md allows. That seems the kinder rule.
+
+## 2027-01-08, at a47d373
+
+This looked where the review above didn't. The code is unchanged since then, so its bugs and questions stand. No wrong placement or size was found, and no panic. There are three more bugs, which are numbered on from those.
+
+### What was tried
+
+All of these used the built page, in Chromium.
+
+- About 6,300 states of 1,359 drawn clusters, reached by adding, duplicating, removing, switching off and taking the suggestion. 564 of the clusters were opened with a made-up record of each copy's drive. A separate model checked the placing rules, the levels' buttons, stranded space, "Store up to", the suggestion's gain, the reasons for unplaced copies and 3,000 drills. All agreed, but for the drill's reason in the question below.
+- About 1,400 moves of racks, machines and drives, on plans of up to 2,000 items and 1,500 parts, with and without a cap. Each preview matched its report, and the floor matched what was saved. Nothing took over 2.9 s.
+- Dragging by mouse and by touch, with Escape, scrolling or an undo partway, and moving in the outline by drags and keys.
+- Double clicks, Ctrl+Z after each kind of change, a change made twice, a second tab, a full store, a list of nearly 2,000 rows and hand-edited files.
+
+### Bugs
+
+Each starts from "One big new rack", with a mouse, in a window of 1400 × 900.
+
+5. **After an undo, the report can give the count of a change that was undone.**
+   - Input: drag node-01 to Rack 4, which reports "4 copies must move". Drag it back to Rack 1, and then to Rack 4 again. Press Undo twice, so that only the first move stands.
+   - Right: the first move's report, with its 4 copies and their list, or else no report. Counting the copies that must move is what SPEC.md asks of a drag.
+   - Seen: "node-01 → Rack 4", "No copies need to move" and "It carries 10 copies". One more Undo and a Redo show the same, while node-01 goes from 14 copies to 10.
+   - Sizes do it too. Set node-01 to 2, 16 and 2 TB per drive, and undo twice. It says "No copies need to move" for a change that moved 6, though the ticket says that the report "counts exactly those that moved". With Rack 4 at 8, 16 and 8 TB, it says "112 TB → 88 TB" for a change from 68 TB.
+6. **A replaced plan can be gone for good while its tab is still open.**
+   - Input: rename Rack 1 to "Mine". Choose the example "Five even racks", and "Replace it". Open the page in a second tab, and press one power button there. Go back to the first tab, and undo.
+   - Right: the plan comes back, or the page had warned that it might not. README.md says that Ctrl+Z works "until the tab is closed or reloaded". The question before replacing gives that same limit and no other, and the toast says "Undo brings back the plan that you had."
+   - Seen: Undo is disabled in the first tab, and the second can go back only to the example. The plan is no longer stored.
+   - It's also lost in a single tab, after 200 presses of power buttons in the example, since Undo stops at 200 steps. Both limits look deliberate, but neither the page nor README.md gives them.
+7. **Pressing a power button twice switches off a second part.**
+   - Input: press Oslo's power button on the floor. Without moving the mouse, press again to switch it back on.
+   - Right: everything is on again, as happens in a window of 1920 × 1080.
+   - Seen: the floor jumps up by 34 pixels at the first press, and the drill ends at "Off: Oslo, Rack 2". Two presses on Rack 2 give "Off: Rack 2, node-05". It jumps back too, so switching Rack 2 on and then off again gives "Off: Oslo". Windows of 1366 × 650 and 1024 × 700 show the first two as well.
+
+Bug 1 also happens in "Name" and "Items", and in "Items" it costs the layout. Set node-01 to 2 TB per drive, so that it holds 8 copies. Enter 60 items, and press Ctrl+Z. The field reads 48 beside "60 whole". Leaving it spreads 48 items afresh, and node-01 holds 3.
+
+### For the owner to decide
+
+- **Should the drill blame full racks when no larger drive would help?** README.md allows it, since the cap is blamed only where a drive has room. One site has one rack with a 6 TB drive, and a second has three racks with a 4 TB drive each. There are 6 items of 1 TB in 3 copies, apart by rack, with at most 2 in a site. With the first site off, the drill says "6 of 6 copies can't be rebuilt. Every rack that could take one is full." With 1,000 TB drives in the second site, the same 6 can't be rebuilt, and only then does it say "A site may hold only 2 copies." Someone could buy drives on the first answer.
