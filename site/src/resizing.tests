@@ -232,3 +232,42 @@ test "a click on the sample isn't lost when the report of a typed size appears a
   tab.pointer_up()
   expect tab.is_visible(shown)
 }
+
+test "48 places keep a copy of all 48 items" {
+  tab = open_tab("/")
+  set_branch(tab, "Oslo", "1")
+  set_branch(tab, "Bergen", "1")
+  expect tab.texts(css("#last-move .bad > *")) == ["There's no room for 52 copies"]
+  for _ in 0..2 {
+    expect homes(tab).all(held => held.size == 1)
+    expect tab.texts(css("#healths li")) == ["48 short of copies"]
+    tab.reload()
+  }
+}
+
+test "116 places for 120 items leave only 4 not stored" {
+  tab = open_tab("/")
+  tab.click(css("[data-level=machine]"))
+  tab.click("Fill to the limit")
+  set_branch(tab, "Oslo", "1")
+  expect tab.texts(css("#last-move .bad > *"))
+    == ["There's no room for 244 copies", "That leaves 4 items with no copy."]
+  expect tab.texts(css("#healths li")) == ["116 short of copies", "4 not stored"]
+}
+
+test "a spare copy on a drive that didn't shrink gives way to another item's last" {
+  tab = open_racks([1, 1, 1, 1], Policy { copies: 2, item_count: 2 })
+  before = homes(tab)
+  set_drive(tab, before[0][0], "0.5")
+  expect tab.texts(css("#last-move b")) == ["1 copy must move", "There's no room for 1 copy"]
+
+  set_drive(tab, before[0][1], "0.5")
+  expect tab.texts(css("#last-move b, #last-move span"))
+    == ["2 copies must move", "There's no room for 1 copy"]
+  [[taken], [left]] = homes(tab) else panic("each item has one copy")
+  expect [taken, left].sorted() == before[1].sorted()
+
+  (shrunk, shared) = ("node-0{before[0][1] / 3} / Drive 1", "node-0{taken / 3} / Drive 1")
+  expect tab.texts(css("#moved td"))
+    == ["1", shrunk, shared, "2", shared, "Nowhere: there's no room"]
+}
