@@ -175,6 +175,11 @@ pub spec fn Layout.is_settled_on(self, all: [Drive]) -> Bool {
     and every at, drive in all { copies_on(at, @homes) * @policy.item_gb <= drive.gb }
 }
 
+// The drives in `all` have a place for one copy of each item that has any now.
+pub spec fn Layout.has_a_place_for_each_on(self, all: [Drive]) -> Bool {
+  all.sum(drive => drive.gb / @policy.item_gb) >= @homes.count(held => not held.is_empty())
+}
+
 pub fn Layout.has_room(self, drive: Size) -> Bool {
   (@loads[drive] + 1) * @policy.item_gb <= @drives[drive].gb
 }

@@ -310,7 +310,20 @@ test "new sizes place as many copies as the model, move as few and keep as many"
   expect_refitted_as_modeled(before, nudged_sizes(before, edit chance))
 }
 
-// The test above takes a long search to reach this case.
+// Many drives are left with one place or none, so some items lose all the drives that they were on.
+test "so do sizes that leave about one place for each item" (seed: u32) {
+  var chance = random.new(seed), sizes = List<Int>()
+  before = tight_layout(each(0..4), seed, edit chance)
+  odds = 2 + chance.below(3)
+  for drive in before.drives {
+    cut = min(drive.gb, chance.below(2) * before.policy.item_gb)
+    sizes.push(if chance.below(odds) == 0 { drive.gb } else { cut })
+  }
+
+  expect_refitted_as_modeled(before, sizes)
+}
+
+// The tests above take a long search to reach this case.
 test "a copy that left a shrunk drive for the one beside it goes back, to make room" {
   before = two_drives_in_each_rack(
     [4, 1, 4, 2, 2, 2, 3, 1],

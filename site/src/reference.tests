@@ -131,13 +131,19 @@ fn score(all: [Drive], wanted: Policy, earlier: [List<PartId>], outcome: Best) -
   Score { healthy_lost, no_room, placed: outcome.counts.sum(), left_their_drives }
 }
 
-// How well a change of size meets its aims, in their order. `keeping` counts the items that still
-// have one of as many copies as they had, then two, and so on.
+// How well a change of size meets its aims. `keeping` counts the items that still have one of as
+// many copies as they had, then two, and so on. The first of those comes ahead of the fewest moves.
 pub data Refit { placed: Int, left_their_drives: Int, keeping: List<Int> }
 
 pub fn best_refit(all: [Drive], wanted: Policy, earlier: [List<PartId>]) -> Refit {
   worths = earlier.map(held => {
-    List.filled_by(wanted.copies, n => 1_000_000_000 + if n < held.size { 10 - n } else { 0 })
+    List.filled_by(wanted.copies, n => 1_000_000_000 + if n >= held.size {
+      0
+    } else if n == 0 {
+      10_000_000
+    } else {
+      10 - n
+    })
   })
 
   refit_score(earlier, most_valuable(all, wanted, earlier, worths, 100_000))

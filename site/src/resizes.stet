@@ -49,6 +49,14 @@ pub fn consider(current: Plan, placed: Layout, part: PartId, gb: Gigabytes) -> R
     }
   }
 
+  // No item is destroyed while the drives have a place for each.
+  claim if result is some(resize)
+      and placed.has_a_place_for_each_on(drives_of(resize.outcome.equipment)) {
+    every item, held in placed.homes {
+      held.is_empty() or not resize.outcome.pinned[item].is_empty()
+    }
+  }
+
   // Only a drive that's too small costs a copy.
   claim if result is some(resize) {
     every item, held in placed.homes {
