@@ -37,7 +37,8 @@ These are **proved**, for every cluster:
 | A move never costs an item a copy that didn't clash, so it leaves every stored item at least one. | moves.stet, placing.stet |
 | A change of size gives that size to the part's drives, and changes nothing else in the equipment or the settings. It's skipped just when they all have it already. | resizes.stet |
 | A change of size moves nothing if the whole sample was placed and no drive becomes too small for its copies. Otherwise, that it moves the fewest is only tested. | resizes.stet, placing.stet |
-| A change of size costs an item no more copies than it had on drives that became too small. That can be all of them. | resizes.stet, placing.stet |
+| A change of size takes a stored item's last copy only if the drives have fewer places than there are stored items, and all of its own drives became too small. | resizes.stet, placing.stet |
+| A change of size costs an item no more copies than it had on drives that became too small, unless it gives up spares. For each of those, an item whose drives all became too small keeps a copy. | resizes.stet, placing.stet |
 | Each part is in one of the level above it, and a drive's zone at each level is the branch of that level that it's really in. | cluster.stet, drives.stet |
 | The names that are made for lists, fields and reports are never the same text for two parts of one level. They can still look alike, as when one has a doubled space. | naming.stet |
 | Putting one more part in the outline never panics, whatever ids a file had. It's refused only if the outline is full or the part doesn't belong there. Naming it, giving a new machine its drives and the spread that follows are only tested. | cluster.stet |
@@ -61,7 +62,7 @@ These are **only tested**:
 - On generated clusters, with and without a cap, against a slow model in reference.tests:
   - that the search finds the room, so the check above passes;
   - that a rebuild or a move disturbs the fewest healthy copies, and counts them rightly;
-  - that a change of size moves the fewest copies, how many items then keep one copy, two and so on, its counts of copies gained, copies with no room and items left with none, and its usable space before and after;
+  - that a change of size saves as many items as it can when there aren't places for all, that it then moves the fewest copies, how many items keep two, three and so on, its counts of copies gained, copies with no room and items left with none, and its usable space before and after;
   - which items get their copies when a fresh spread doesn't fit;
   - that the cap is applied no more tightly than it was chosen;
   - that it's the arriving copy which leaves a shared zone, that a move's four aims (below) choose among copies over the cap, a move's "no room" count, and its usable space before and after.
@@ -87,19 +88,20 @@ These are **only tested**:
 ## Changing the size of drives
 
 - A new size for one drive, or for all those in a branch, leaves the copies where they are. Copies that had no place take any room that's gained, and others move only as far as that needs.
-- Afterwards, a copy is unplaced only if no arrangement places more. Of the arrangements that place that many, the page takes one in which the fewest copies leave their drives.
+- Afterwards, a copy is unplaced only if no arrangement places more. Of the arrangements that place that many, the page takes one in which the most stored items keep a copy, and of those, one in which the fewest copies leave their drives.
 - The report is shown where a move's is, and for as long. It gives the part and its size, the copies that must move and their list, the copies gained, and usable space before and after. It's worked out with everything on, and says so while anything is off.
 - It's one step to undo, and a reload, or an undo and a redo, shows the same copies on the same drives. Entering the size that the drives already have changes nothing.
 
-The ticket doesn't say what happens when a drive becomes **too small for its copies**, so that was decided here:
+When a drive becomes **too small for its copies**:
 
 - The drive stays full, and the rest of its copies must move. One that finds no place is counted and listed as after a move, with "There's no room for … copies".
-- Where the rules above leave a choice, as many items as possible keep one copy, then two, and so on. Only then does an item get a copy that it didn't have.
-- No extra copy is moved or given up for the sake of that choice, since the fewest moves come first. So, unlike a move, a smaller size can leave an item with no copy, even while others have several. The report says how many, and they then read as "never stored".
+- Where the rules above leave a choice, as many items as possible keep two copies, then three, and so on. Only then does an item get a copy that it didn't have.
+- To save an item's last copy, and for nothing else, another item may give up a spare, even on a drive that didn't shrink. That copy is counted and listed as one with no room.
+- An item is left with no copy only if the drives have fewer places than there are stored items. The report says how many, and they then read as "not stored".
 
 ## Where the brief was silent
 
-- **An item with no copy placed is "never stored", and not "lost".** Read to the letter, the brief would call it lost with everything switched on. It's listed among the copies that can't be placed.
+- **An item with no copy placed is "not stored", and not "lost".** Read to the letter, the brief would call it lost with everything switched on. It's listed among the copies that can't be placed.
 - Usable space treats data as divisible, to the gigabyte. Sample items are all one size and aren't split over drives, so fewer of them may fit. A terabyte is 1,000 GB.
 - If a fresh spread doesn't fit, the first items get all their copies, and the rest get what's left.
 - To recover is to give each surviving item as many copies as it had. As many are rebuilt as can be. The fewest healthy copies that allow that are moved, and they're counted.

@@ -130,6 +130,20 @@ test "a change of size is quick when hundreds of copies on a few huge drives ste
   expect resize?.gained == 2000 - 1181
 }
 
+test "a change of size is quick when 1,600 items each take the place of a spare copy" {
+  equipment = site_of([(25, 4, 80_000), (25, 4, 20_000)])
+  (all, policy) = (drives_of(equipment), Policy { copies: 5, level: :machine, item_count: 2000 })
+
+  // Each item has all five of its copies in one rack.
+  pinned = List.filled_by(2000, item => List.filled_by(5, n => {
+    all[100 * Int(item >= 1600) + (item + 20 * n) % 100].id
+  }))
+
+  placed = placing.place(all, policy, pinned)
+  resize = quickly(() => resizes.consider(Plan { equipment, policy }, placed, all[0].rack, 10))
+  expect (resize?.transfers.size, resize?.emptied) == (8000 + 1600, 0)
+}
+
 test "naming is quick when the outline is full of namesakes" {
   equipment = site_of([each((1, 1497, 1000), (749, 1, 1000))])
   expect quickly(() => naming.distinct_names(equipment, :machine)).size == 1500

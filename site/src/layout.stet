@@ -232,6 +232,14 @@ pub fn Layout.remove(edit self, item: Size, drive: Size) {
   @loads[drive] -= 1
 }
 
+// An item that has no copy takes the place of one of the donor's.
+pub fn Layout.hand_over(edit self, donor: Size, item: Size) {
+  require @homes[item].is_empty()
+
+  drive = @homes[donor].pop() else panic("the donor has no copy")
+  @homes[item].push(drive)
+}
+
 // The homes by the drives' ids, which stay the same when the equipment changes.
 pub fn Layout.home_ids(self) -> List<List<PartId>> {
   claim result.size == @homes.size

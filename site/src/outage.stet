@@ -36,7 +36,7 @@ pub fn is_down(drive: Drive, failed: [PartId]) -> Bool {
 pub fn assess(placed: Layout, failed: [PartId]) -> Outage {
   claim result.fates.size == placed.homes.size
 
-  // An item that was never stored has nothing to lose. It's listed as unplaced instead.
+  // An item that isn't stored has nothing to lose. It's listed as unplaced instead.
   claim every item, held in placed.homes {
     (result.fates[item] == :lost)
       == (held.size > 0 and every drive in held { is_down(placed.drives[drive], failed) })

@@ -194,16 +194,19 @@ pub fn restore(start: Layout, targets: [Size]) -> Layout {
   restore_further(start, start, targets)
 }
 
-// Places as many copies as there's room for, now that the drives have the sizes in `all`, and takes
-// the fewest off their drives that it can.
+// Places as many copies as there's room for, now that the drives have the sizes in `all`. It leaves
+// as many items a copy as it can, and within that takes the fewest copies off their drives.
 pub fn refit(before: Layout, all: [Drive]) -> Layout {
   claim result.drives == all and result.policy == before.policy
   claim openings.is_fullest(result)
 
-  // Only a drive that's too small costs a copy.
-  claim every item, held in before.homes {
-    result.homes[item].size >= held.count(drive => before.fits_on(drive, all))
+  // No item is destroyed while the drives have a place for each.
+  claim if before.has_a_place_for_each_on(all) {
+    every item, held in before.homes { held.is_empty() or not result.homes[item].is_empty() }
   }
+
+  // Only a drive that's too small costs a copy, unless a spare gives way to another item's last.
+  claim spares_only_for_last_copies(before, all, result.homes.map(held => held.size))
 
   // If every copy has a place, and still fits there, nothing moves.
   claim if before.is_settled_on(all) { result.homes == before.homes }
@@ -222,7 +225,73 @@ pub fn refit(before: Layout, all: [Drive]) -> Layout {
 
   placed = restore_further(before, kept, every_copy)
   proof openings.fewest_lacking_is_most_placed(placed, every_copy)
-  placed
+  needs: List<Size> = before.homes.map(held => min(held.size, 1))
+  shared = keep_last_copies(placed, needs)
+  proof none_lacks_while_there_are_places(placed, shared, needs)
+  prove needs.sum() == before.homes.count(held => not held.is_empty())
+  proof spares_save_items(before, placed, shared, needs)
+  shared
+}
+
+// The items are left with `counts` copies. One that had a copy on a drive that isn't too small
+// keeps one, and for each such spare that's given up, an item that had none is saved.
+pub spec fn spares_only_for_last_copies(before: Layout, all: [Drive], counts: [Size]) -> Bool {
+  intact = before.homes.map(held => held.count(drive => before.fits_on(drive, all)))
+  needs: [Size] = before.homes.map(held => min(held.size, 1))
+  counts.size == intact.size
+    and (every item, count in counts { count >= min(intact[item], 1) })
+    and short_of(counts, intact) <= short_of(intact, needs) - short_of(counts, needs)
+}
+
+pub spec fn short_of(counts: [Size], targets: [Size]) -> Int {
+  count = counts.last() else return 0
+  item = counts.size - 1
+  short_of(counts[..item], targets) + max(0, (targets.get(item) else 0) - count)
+}
+
+// Each item that `needs` a copy and has none takes the place of a spare one, from the item that has
+// the most to spare. That costs one move, and the search has already saved those that cost none.
+fn keep_last_copies(placed: Layout, needs: [Size]) -> Layout {
+  require needs.size == placed.homes.size, every need in needs { need <= 1 }
+  claim is_shared_out(placed, result, needs)
+  claim if every held in placed.homes { not held.is_empty() } { result.homes == placed.homes }
+  claim (every item, need in needs { result.homes[item].size >= need })
+    or every item, need in needs { result.homes[item].size <= need }
+
+  var shared = placed
+  for item, need in needs {
+    invariant is_shared_out(placed, shared, needs)
+    invariant every done in 0..item { shared.homes[done].size >= needs[done] }
+
+    if shared.homes[item].size >= need { continue }
+    donor = most_to_spare(shared, needs) else break
+    shared.hand_over(donor, item)
+  }
+
+  shared
+}
+
+// Of the items that tie, the last is chosen, as in a fresh spread that doesn't fit.
+fn most_to_spare(placed: Layout, needs: [Size]) -> Size? {
+  claim if result is some(item) {
+    item < needs.size and placed.homes[item].size > needs[item]
+  } else {
+    every item, need in needs { placed.homes[item].size <= need }
+  }
+
+  var found: Size? = none, most = 1
+  for item, need in needs {
+    invariant if found is some(it) {
+      it < item and placed.homes[it].size > needs[it]
+    } else {
+      most == 1 and every done in 0..item { placed.homes[done].size <= needs[done] }
+    }
+
+    spare = Int(placed.homes[item].size) - need
+    if spare >= most { (found, most) = (item, spare) }
+  }
+
+  found
 }
 
 // Goes on from `so_far`, which has as many of the copies of `start` as it could, but for any on

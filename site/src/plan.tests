@@ -98,7 +98,7 @@ const edges: List<(Str, Str, Str, Str)> = [
   (`"copies": 2`, `"copies": 5`, "0 TB", "2 short of copies"),
   (`"item_count": 2`, `"item_count": 0`, "3 TB", ""),
   (`2, "item_gb": 1000`, `2000, "item_gb": 1`, "3 TB", "2,000 whole"),
-  (`"item_gb": 1000`, `"item_gb": 1000000`, "3 TB", "2 never stored"),
+  (`"item_gb": 1000`, `"item_gb": 1000000`, "3 TB", "2 not stored"),
   (`[]`, `[[4, 4, 4, 99, 2], [], [7], [7], [7]]`, "3 TB", "2 whole"),
 ]
 

@@ -137,13 +137,10 @@ pub data Refit { placed: Int, left_their_drives: Int, keeping: List<Int> }
 
 pub fn best_refit(all: [Drive], wanted: Policy, earlier: [List<PartId>]) -> Refit {
   worths = earlier.map(held => {
-    List.filled_by(wanted.copies, n => 1_000_000_000 + if n >= held.size {
-      0
-    } else if n == 0 {
-      10_000_000
-    } else {
-      10 - n
-    })
+    List.filled_by(
+      wanted.copies,
+      n => 1_000_000_000 + if n >= held.size { 0 } else if n == 0 { 10_000_000 } else { 10 - n },
+    )
   })
 
   refit_score(earlier, most_valuable(all, wanted, earlier, worths, 100_000))

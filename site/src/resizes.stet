@@ -57,12 +57,13 @@ pub fn consider(current: Plan, placed: Layout, part: PartId, gb: Gigabytes) -> R
     }
   }
 
-  // Only a drive that's too small costs a copy.
+  // Only a drive that's too small costs a copy, unless a spare gives way to another item's last.
   claim if result is some(resize) {
-    every item, held in placed.homes {
-      resize.outcome.pinned[item].size
-        >= held.count(drive => placed.fits_on(drive, drives_of(resize.outcome.equipment)))
-    }
+    placing.spares_only_for_last_copies(
+      placed,
+      drives_of(resize.outcome.equipment),
+      resize.outcome.pinned.map(held => held.size),
+    )
   }
 
   // If every copy has a place, and still fits there, nothing moves.

@@ -136,7 +136,7 @@ test "copies that had no place take the room that's gained" {
 
 test "a copy steps aside for one that had no place" {
   tab = open_racks([2, 2, 2], Policy { copies: 2, item_count: 4 })
-  expect tab.texts(css("#healths li")) == ["3 whole", "1 never stored"]
+  expect tab.texts(css("#healths li")) == ["3 whole", "1 not stored"]
   set_drive(tab, 4, "4")
   expect report(tab)[1..]
     == ["1 copy must move", "2 more copies are placed.", "Usable space: 3 TB → 4 TB"]
@@ -204,7 +204,7 @@ test "the report says which copies find no room, and how many items are left wit
   set_branch(tab, "Site 1", "1")
   expect tab.texts(css("#last-move b, #last-move span"))
     == ["3 copies must move", "There's no room for 3 copies", "That leaves 1 item with no copy."]
-  expect tab.texts(css("#healths li")) == ["3 short of copies", "1 never stored"]
+  expect tab.texts(css("#healths li")) == ["3 short of copies", "1 not stored"]
 }
 
 test "the report follows a new name, and goes when the sample is spread afresh" {

@@ -8,7 +8,7 @@ table Health | label: Str        | paint: Literal {
   rebuilt    | "rebuilt"         | "paint-rebuilt"
   short      | "short of copies" | "paint-short"
   lost       | "lost"            | "paint-lost"
-  unstored   | "never stored"    | "paint-unstored"
+  unstored   | "not stored"      | "paint-unstored"
 }
 
 // With more items than this, the squares are drawn small.

@@ -104,7 +104,7 @@ test "an item that was never stored isn't called lost" {
   tab.type("Items", "230")
   tab.press("enter")
   tab.click("Power to Rack 1")
-  expect tab.texts(css("#healths li")) == ["68 short of copies", "156 lost", "6 never stored"]
+  expect tab.texts(css("#healths li")) == ["68 short of copies", "156 lost", "6 not stored"]
   expect tab.texts(css("#lost td"))[0] == "69"
 }
 
