@@ -99,6 +99,11 @@ When a drive becomes **too small for its copies**:
 - To save an item's last copy, and for nothing else, another item may give up a spare, even on a drive that didn't shrink. That copy is counted and listed as one with no room.
 - An item is left with no copy only if the drives have fewer places than there are stored items. The report says how many, and they then read as "not stored".
 
+## Undo and the controls
+
+- Enter, or leaving a field, enters what's typed. Once it's entered or refused, Ctrl+Z and Ctrl+Shift+Z in the field do what Undo and Redo do. The field shows the plan's value, and leaving it changes nothing.
+- On text that isn't entered yet, Ctrl+Z takes back all the typing and nothing else, and Ctrl+Shift+Z gives it back.
+
 ## Where the brief was silent
 
 - **An item with no copy placed is "not stored", and not "lost".** Read to the letter, the brief would call it lost with everything switched on. It's listed among the copies that can't be placed.

@@ -1,6 +1,5 @@
 import icons { Icon }
 import widgets/dialog
-import widgets/shortcuts
 import widgets/toasts
 import widgets/tooltips
 import ./editing
@@ -8,6 +7,7 @@ import ./model
 import ./moving
 import ./saving
 import ./views/controls { Controls }
+import ./views/entry { shortcut_for }
 import ./views/floor { Floor }
 import ./views/inspector { Inspector }
 import ./views/lists { LostList, MovedList, UnplacedList }
@@ -18,20 +18,11 @@ import ./views/summary { Summary }
 import ./views/toolbar { Toolbar }
 import ./views/verdict { Verdict }
 
-type Shortcut = undo | redo
-
-const commands: List<shortcuts.Command<Shortcut>> = [
-  shortcuts.Command { id: Shortcut.undo, label: "Undo", keys: "mod+z" },
-  shortcuts.Command { id: Shortcut.redo, label: "Redo", keys: "mod+shift+z" },
-]
-
 view Page() {
-  var listener = shortcuts.Listener()
-
   <div
     class="page"
     on.keydown={
-      shortcut = @listener.press(event, commands) else return
+      shortcut = shortcut_for(event) else return
       match shortcut {
         :undo => saving.undo_change()
         :redo => saving.redo_change()

@@ -42,6 +42,15 @@ test "Ctrl+Z in a field undoes the size, the count or the name that was entered"
   expect tab.value("Name") == "Rack 1" and tab.texts(css("#part-2 > .plate .name")) == ["Rack 1"]
 }
 
+test "an undone size leaves a branch's sizes mixed, and isn't refused as blank" {
+  tab = open_at("Rack 4")
+  enter(tab, "TB per drive", "8")
+  tab.press("ctrl+z")
+  tab.press("tab")
+  expect tab.value("TB per drive") == "" and tab.texts(css("#usable")) == ["68 TB"]
+  expect tab.count(css("#inspector .danger")) == 0 and tab.is_enabled("Redo")
+}
+
 // Each field of node-01's page, with what it starts at and some other values for it.
 const fields: List<(Str, List<Str>)> = [
   ("Name", ["node-01", "a", "Mine"]),

@@ -6,6 +6,7 @@ import ../model
 import ../moving
 import ../space { size_under }
 import ../words
+import ./entry { Entry }
 import ./move_report { MoveCost }
 import ./outline { LevelIcon }
 import ./power { PowerSwitch }
@@ -24,7 +25,7 @@ pub view Inspector(part: Part) {
     </header>
     <Stranded branch={part.id}/>
     <div class="pair" key={part.id}>
-      <label>"Name" <input value={part.name} on.change={editing.rename(part.id, value)}/></label>
+      <NameField part={part}/>
       <SizeField part={part}/>
     </div>
     if part.parent is some(parent) and part.level.above is some(level) {
@@ -81,31 +82,36 @@ view ParentField(part: Part, parent: PartId, level: Level) {
   }
 }
 
+view NameField(part: Part) {
+  var typed = part.name
+
+  <Entry draft={edit @typed} current={part.name} on.enter={editing.rename(part.id, @typed)}>
+    "Name" <input value={edit @typed}/>
+  </Entry>
+}
+
 // For a branch, this sets all the drives in it at once.
 view SizeField(part: Part) {
+  var typed = ""
   var is_refused = false
   live sizes = model.all_drives.filter(drive => drive.is_under(part.id)).map(drive => drive.gb)
 
-  fn enter(typed: Str) {
-    gb = read_size(typed)
+  fn enter() {
+    gb = read_size(@typed)
     @is_refused = gb is none
     if gb is some(size) { moving.resize_drives(part.id, size) }
   }
 
   first = @sizes.first() else return
+  current: Text = if @sizes.all(gb => gb == first) { write_size(first) } else { "" }
 
-  <label>
+  <Entry draft={edit @typed} current={current} on.enter={enter()}>
     if part.level == :drive { "Size in TB" } else { "TB per drive" }
-    <input
-      inputmode="decimal"
-      placeholder="Mixed"
-      value={if @sizes.all(gb => gb == first) { write_size(first) } else { "" }}
-      on.change={enter(value)}
-    />
+    <input inputmode="decimal" placeholder="Mixed" value={edit @typed}/>
     if @is_refused {
       <small class="danger" role="alert">"Use 0.01 to 1000, with up to 2 decimals."</small>
     }
-  </label>
+  </Entry>
 }
 
 // A comma is refused, since 7,68 would be 7.68 to some people.

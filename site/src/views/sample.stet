@@ -6,6 +6,7 @@ import ../model
 import ../policy { ItemCount, ItemSize, Policy, max_items }
 import ../space { items_that_fit }
 import ../words
+import ./entry { Entry }
 import ./item_map { ItemMap }
 
 const usual_sizes: List<ItemSize> = [10, 100, 250, 500, 1000, 2000, 4000]
@@ -72,24 +73,19 @@ view Amounts() {
 
 // A draft reads a number as people write it, such as "2,000", and leaves the refusal to this view.
 view CountField() {
-  var entry = Draft<ItemCount>.of(model.wanted.item_count)
-
-  task follow_the_plan {
-    restart on model.wanted.item_count
-
-    @entry.set(model.wanted.item_count)
-  }
+  live current = Draft<ItemCount>.of(model.wanted.item_count)
+  var typed = @current
 
   fn enter() {
-    if @entry.value() is some(item_count) {
+    if @typed.value() is some(item_count) {
       model.set_policy(Policy { ..model.wanted, item_count })
     } else {
       // A message under the field would move the squares while one of them was being clicked.
       toasts.show("Enter a whole number from 0 to {max_items.with_commas()}.", kind: :warning)
     }
-
-    @entry.set(model.wanted.item_count)
   }
 
-  <label>"Items" <input inputmode="numeric" value={edit @entry} on.change={enter()}/></label>
+  <Entry draft={edit @typed} current={@current} on.enter={enter()}>
+    "Items" <input inputmode="numeric" value={edit @typed}/>
+  </Entry>
 }
