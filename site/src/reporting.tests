@@ -1,4 +1,5 @@
 // Which change the report describes, as the plan is changed, undone and redone.
+import random
 import test_tabs { BrowserTab, css, open_tab }
 
 with test_tabs
@@ -47,4 +48,68 @@ test "undoing a size that was entered twice shows the first one's report" {
     "No copies need to move",
     "Usable space: 68 TB → 88 TB",
   ])
+}
+
+// There are only two racks and two sizes to go between, so the same layouts keep coming back.
+test "an undo or a redo shows the report that the plan had when it was first made" {
+  set_time_limit(120s)
+  tab = open_tab("/")
+  pick(tab, "node-01")
+  var chance = random.new(each(1, 2)), history = [report(tab)].list(), at: Size = 0
+  for _ in 0..50 {
+    match chance.below(12) {
+      0..=3 if at > 0 => {
+        tab.click("Undo")
+        at -= 1
+      }
+      0..=5 if at + 1 < history.size => {
+        tab.click("Redo")
+        at += 1
+      }
+      else => {
+        make_a_change(tab, chance.below(8))
+        at += 1
+        history.truncate(at)
+        history.push(report(tab))
+      }
+    }
+
+    expect report(tab) == history[at]
+  }
+}
+
+// Part 2 is Rack 1.
+fn make_a_change(tab: BrowserTab, kind: Int) {
+  match kind {
+    0..=2 => move_to(tab, if tab.value("In rack") == "2" { "Rack 4" } else { "Rack 1" })
+    3..=5 => set_size(tab, if tab.value("TB per drive") == "2" { "16" } else { "2" })
+    6 => tab.click(css("#inspector .power"))
+    else => {
+      tab.type("Items", if tab.value("Items") == "48" { "47" } else { "48" })
+      tab.press("enter")
+      expect report(tab) == []
+    }
+  }
+}
+
+test "a plan from a file or another tab gets no report for looking like a change's outcome" {
+  tab = open_tab("/")
+  pick(tab, "node-01")
+  move_to(tab, "Rack 4")
+  moved = tab.stored(:local, "plan") else panic("the move was saved")
+  is_file = each(false, true)
+  if is_file {
+    tab.click("Power to Oslo")
+    tab.add_file("moved.json", "application/json", moved.bytes)
+    tab.type(css("input[type=file]"), "moved.json")
+    tab.click("Replace it")
+  } else {
+    other = open_tab("/")
+    other.click("Power to Oslo")
+    expect tab.is_visible("4 copies must move")
+    other.click("2 copies")
+    tab.store(:local, "plan", moved)
+  }
+
+  expect tab.texts(css("#usable")) == ["100 TB"] and report(tab) == []
 }
