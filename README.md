@@ -103,6 +103,7 @@ When a drive becomes **too small for its copies**:
 
 - Enter, or leaving a field, enters what's typed. Once it's entered or refused, Ctrl+Z and Ctrl+Shift+Z in the field do what Undo and Redo do. The field shows the plan's value, and leaving it changes nothing.
 - On text that isn't entered yet, Ctrl+Z takes back all the typing and nothing else, and Ctrl+Shift+Z gives it back.
+- A report is that of the move or the change of size that led to the plan on screen. It lasts through new names and switches, and an undo or a redo brings back the report that the plan had. It goes when the sample is spread afresh, a plan is opened, another tab moves the copies or the page is reloaded.
 
 ## Where the brief was silent
 
@@ -120,7 +121,7 @@ When a drive becomes **too small for its copies**:
 
 ## The code
 
-The rules are in the files that have no vars or views, which read best in this order: cluster, drives, policy, capacity, space, layout, openings, shares, placing, outage, moves, resizes and naming. Their longer proofs are in site/src/proofs. The state is in saving, model, editing and moving, and the views are in site/src/views.
+The rules are in the files that have no vars or views, which read best in this order: cluster, drives, policy, capacity, space, layout, openings, shares, placing, outage, moves, resizes, changes and naming. Their longer proofs are in site/src/proofs. The state is in saving, model, editing and moving, and the views are in site/src/views.
 
 The page uses Stet's look, tree_view, data_table, undo, uploads, icons, dialog, menus, toasts, tooltips and shortcuts. It leaves these:
 

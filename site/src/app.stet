@@ -4,7 +4,6 @@ import widgets/toasts
 import widgets/tooltips
 import ./editing
 import ./model
-import ./moving
 import ./saving
 import ./views/controls { Controls }
 import ./views/entry { shortcut_for }
@@ -60,13 +59,13 @@ view Page() {
         <Floor/>
         if model.damage.count(:lost) > 0 { <LostList/> }
         if not model.unplaced.is_empty() { <UnplacedList/> }
-        if moving.report is some(change) and not change.transfers().is_empty() {
+        if saving.report is some(change) and not change.transfers().is_empty() {
           <MovedList transfers={change.transfers()}/>
         }
       </div>
       <div class="right">
         <Verdict/>
-        if moving.report is some(change) { <MoveReport change={change}/> }
+        if saving.report is some(change) { <MoveReport change={change}/> }
         <Sample/>
       </div>
     </main>

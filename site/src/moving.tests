@@ -1,5 +1,6 @@
 import json
 import test_tabs { BrowserTab, css, open_tab }
+import ./drives { drives_of }
 import ./examples { Example }
 import ./placing
 import ./plan { Plan }

@@ -2,6 +2,7 @@
 import browser
 import storage
 import extra/undo
+import ./changes { Change }
 import ./examples { Example }
 import ./plan { Plan }
 
@@ -10,10 +11,15 @@ const plan_key = "plan"
 // Each step is a whole plan, which can be large.
 const max_undo_steps = 200
 
-var history = undo.History<Plan>.new(max_steps: max_undo_steps)
+// Different changes can lead to equal plans, so each step keeps its own report.
+data Step { plan: Plan, report: Frozen<Change>? }
 
-// Undoing past another tab's change would erase it.
-live slot = storage.slot(plan_key, Example.lopsided.plan(), on.outside_change: @history.clear())
+var history = undo.History<Step>.new(max_steps: max_undo_steps)
+
+// The move or the change of size that led to the current plan. It isn't saved.
+pub var report: Frozen<Change>? = none
+
+live slot = storage.slot(plan_key, Example.lopsided.plan(), on.outside_change: follow_other_tab())
 
 // The next change replaces a saved plan that can't be read, so its text is kept here.
 pub var unreadable: Text? = none
@@ -32,20 +38,46 @@ fn keep_if_unreadable() {
   if @slot.is_unreadable { @unreadable = Storage.get(:local, plan_key) }
 }
 
-pub fn revise(next: Plan) {
-  if next == @current { return }
-  @history.record(@current)
-  @slot.set(next)
+// Undoing past another tab's change would erase it.
+fn follow_other_tab() {
+  @history.clear()
+  @report = report_for(@current)
+}
+
+fn report_for(next: Plan) -> Frozen<Change>? {
+  change = try @report
+  if change.still_stands_in(next) { change } else { none }
+}
+
+pub fn revise(next: Plan) { advance(Step { plan: next, report: report_for(next) }) }
+
+pub fn apply(change: Change) {
+  advance(Step { plan: change.outcome(), report: Frozen.of(change) })
+}
+
+pub fn open(opened: Plan) { advance(Step { plan: opened, report: none }) }
+
+fn advance(next: Step) {
+  if next.plan == @current { return }
+  @history.record(current_step())
+  show(next)
 }
 
 pub fn undo_change() {
-  var restored = copy @current
-  if @history.undo(edit restored) { @slot.set(restored) }
+  var restored = current_step()
+  if @history.undo(edit restored) { show(restored) }
 }
 
 pub fn redo_change() {
-  var restored = copy @current
-  if @history.redo(edit restored) { @slot.set(restored) }
+  var restored = current_step()
+  if @history.redo(edit restored) { show(restored) }
+}
+
+fn current_step() -> Step { Step { plan: @current, report: @report } }
+
+fn show(step: Step) {
+  @slot.set(step.plan)
+  @report = step.report
 }
 
 pub fn dismiss_unreadable() { @unreadable = none }

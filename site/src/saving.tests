@@ -144,7 +144,7 @@ test "looking at an example in another tab doesn't erase the plan" {
 }
 
 // Each button makes a different kind of change to the first example.
-const changes: List<Str> = [
+const edits: List<Str> = [
   "Add site",
   "2 copies",
   "Fill to the limit",
@@ -168,7 +168,7 @@ test "nothing is opened over a plan that has any change, until its owner agrees"
   set_time_limit(120s)
   tab = open_tab("/")
   is_file = each(false, true)
-  for button in changes {
+  for button in edits {
     tab.click(button)
     mine = saved_plan(tab)
     open_even(tab, is_file)

@@ -1,6 +1,6 @@
+import ../changes { Change }
 import ../model
 import ../moves { Move }
-import ../moving { Change }
 import ../naming
 import ../resizes { Resize }
 import ../words

@@ -67,7 +67,7 @@ action open_plan(opened: Plan) {
     if not is_agreed { return }
   }
 
-  saving.revise(opened)
+  saving.open(opened)
   editing.select(none)
   model.trace_item(none)
   toasts.show("Opened. Undo brings back the plan that you had.")
