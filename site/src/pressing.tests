@@ -1,5 +1,7 @@
 // What a click does when the page changes under the pointer.
-import test_tabs { BrowserTab, css, open_tab }
+import json
+import test_tabs { BrowserTab, css, open_blank_tab, open_tab }
+import ./examples { Example }
 
 with test_tabs
 
@@ -56,4 +58,83 @@ test "the suggestion makes the move that it named when it was pressed" {
   press(tab, "Move node-01 to Rack 4: +32 TB")
   expect rack_sizes(tab) == ["160 TB", "48 TB", "64 TB", "128 TB"]
   expect tab.texts(css("#usable")) == ["112 TB"]
+}
+
+// One control of each kind, with the part of it that's pressed.
+fn controls() -> List<Text> {
+  [
+    css("#part-23 > .plate .power"),
+    css("#part-24 > .plate .name"),
+    css("#part-25 .paint-stored"),
+    css(".outline .name", text: "node-12"),
+    css("#inspector .power"),
+    css("#inspector .remove"),
+    css("[data-level=machine] small"),
+    "Add site",
+    "Fill to the limit",
+    css(".map label:nth-child(30) input"),
+  ]
+}
+
+// Each is typed with Rack 1 picked. They move the floor up or down, and the panels beside it too.
+const entries: List<(Str, Str)> = [
+  ("TB per drive", "4"),
+  ("TB per drive", "big"),
+  ("Name", "The big new rack by the door, which we bought last spring"),
+  ("Items", "130"),
+]
+
+fn start_typing(tab: BrowserTab, field: Str, text: Str) {
+  tab.store(:local, "plan", json.encode(Example.lopsided.plan()))
+  tab.reload()
+  tab.click(css("#part-2 > .plate .name"))
+  tab.type(field, text)
+}
+
+fn outcome(tab: BrowserTab) -> (Text?, List<Text>) {
+  (
+    tab.stored(:local, "plan"),
+    tab.texts(css("#inspector h2, #inspector .hint, .trace, #last-move")),
+  )
+}
+
+test "after any typing, a click or a tap does just what it would after Enter" {
+  set_time_limit(120s)
+  tab = open_blank_tab()
+  is_finger = each(false, true)
+  if is_finger { tab.add_touch_screen() }
+  tab.resize(1400, 900)
+  tab.visit("/")
+
+  (field, text) = entries[each(0..entries.size)]
+  for control in controls() {
+    start_typing(tab, field, text)
+    tab.press("enter")
+    tab.click(control)
+    expected = outcome(tab)
+
+    start_typing(tab, field, text)
+    if is_finger { tab.tap(control) } else { press(tab, control) }
+    expect (control, outcome(tab)) == (control, expected)
+  }
+}
+
+test "sliding off a control after a typed size still cancels the click" {
+  tab = open_typing("Rack 1", "4")
+  tab.point_at("Duplicate", 5, 5)
+  tab.pointer_down()
+  tab.point_at(css("h1"), 5, 5)
+  tab.pointer_up()
+  expect rack_sizes(tab) == ["64 TB", "48 TB", "64 TB", "24 TB"]
+}
+
+test "a drag after a typed size carries the machine that was pressed, and clicks nothing" {
+  tab = open_typing("Rack 1", "4")
+  tab.point_at("Power to node-05", 12, 12)
+  tab.pointer_down()
+  tab.point_at(css("#part-56"), 30, 10)
+  tab.point_at(css("#part-56"), 40, 12)
+  tab.pointer_up()
+  expect rack_sizes(tab) == ["64 TB", "32 TB", "64 TB", "40 TB"]
+  expect tab.is_visible("node-05 → Rack 4") and tab.count(css(".floor .off")) == 0
 }
