@@ -103,6 +103,7 @@ When a drive becomes **too small for its copies**:
 
 - Enter, or leaving a field, enters what's typed. Once it's entered or refused, Ctrl+Z and Ctrl+Shift+Z in the field do what Undo and Redo do. The field shows the plan's value, and leaving it changes nothing.
 - On text that isn't entered yet, Ctrl+Z takes back all the typing and nothing else, and Ctrl+Shift+Z gives it back.
+- A click elsewhere enters what's typed, and then does what its control said when it was pressed, even if the page has shifted. The suggestion makes the move that it named, or none if no move is suggested any more.
 - A report is that of the move or the change of size that led to the plan on screen. It lasts through new names and switches, and an undo or a redo brings back the report that the plan had. It goes when the sample is spread afresh, a plan is opened, another tab moves the copies or the page is reloaded.
 
 ## Where the brief was silent

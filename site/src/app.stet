@@ -4,6 +4,7 @@ import widgets/toasts
 import widgets/tooltips
 import ./editing
 import ./model
+import ./pressing
 import ./saving
 import ./views/controls { Controls }
 import ./views/entry { shortcut_for }

@@ -86,7 +86,7 @@ const entries: List<(Str, Str)> = [
 
 fn start_typing(tab: BrowserTab, field: Str, text: Str) {
   tab.store(:local, "plan", json.encode(Example.lopsided.plan()))
-  tab.reload()
+  if tab.is_visible("Stop tracing") { tab.click("Stop tracing") }
   tab.click(css("#part-2 > .plate .name"))
   tab.type(field, text)
 }
@@ -94,15 +94,14 @@ fn start_typing(tab: BrowserTab, field: Str, text: Str) {
 fn outcome(tab: BrowserTab) -> (Text?, List<Text>) {
   (
     tab.stored(:local, "plan"),
-    tab.texts(css("#inspector h2, #inspector .hint, .trace, #last-move")),
+    tab.texts(css("#inspector header, .outline .name, .trace, #last-move")),
   )
 }
 
 test "after any typing, a click or a tap does just what it would after Enter" {
   set_time_limit(120s)
   tab = open_blank_tab()
-  is_finger = each(false, true)
-  if is_finger { tab.add_touch_screen() }
+  tab.add_touch_screen()
   tab.resize(1400, 900)
   tab.visit("/")
 
@@ -113,9 +112,11 @@ test "after any typing, a click or a tap does just what it would after Enter" {
     tab.click(control)
     expected = outcome(tab)
 
-    start_typing(tab, field, text)
-    if is_finger { tab.tap(control) } else { press(tab, control) }
-    expect (control, outcome(tab)) == (control, expected)
+    for is_finger in [false, true] {
+      start_typing(tab, field, text)
+      if is_finger { tab.tap(control) } else { press(tab, control) }
+      expect (control, is_finger, outcome(tab)) == (control, is_finger, expected)
+    }
   }
 }
 
@@ -137,4 +138,17 @@ test "a drag after a typed size carries the machine that was pressed, and clicks
   tab.pointer_up()
   expect rack_sizes(tab) == ["64 TB", "32 TB", "64 TB", "40 TB"]
   expect tab.is_visible("node-05 → Rack 4") and tab.count(css(".floor .off")) == 0
+}
+
+test "a button that was disabled when it was pressed does nothing, though the size enables it" {
+  tab = open_typing("Rack 1", "4")
+  tab.point_at(css(".page > header .row"), 15, 15)  // That's on Undo.
+  press_again(tab)
+  expect rack_sizes(tab)[0] == "64 TB" and tab.is_enabled("Undo")
+}
+
+test "a row of the outline is picked by its mark, though the size takes that away" {
+  tab = open_typing("Oslo", "4")
+  press(tab, css(".outline .swatch"))
+  expect tab.value("Name") == "Rack 1" and tab.count(css(".outline .swatch")) == 0
 }

@@ -44,9 +44,11 @@ view RowText(id: Str) {
   <span class="line" class.off={model.equipment.path_to(part.id).any(it => it.is_off)}>
     <LevelIcon level={part.level}/>
     <span class="name">{part.name}</span>
-    if stranded > 0 {
-      <span class="swatch paint-stranded" data-tip="{words.size(stranded)} stranded"></span>
-    }
+    // The row would lose its click if a typed size removed this while it was being pressed.
+    <span
+      class={if stranded > 0 { "swatch paint-stranded" }}
+      data-tip={if stranded > 0 { "{words.size(stranded)} stranded" }}
+    ></span>
     <small>{words.size(size_under(model.all_drives, part.id))}</small>
   </span>
 }

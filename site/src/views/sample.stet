@@ -1,5 +1,4 @@
 // How much sample data there is, and whether it fits.
-import browser
 import editing { Draft }
 import widgets/toasts
 import ../model
@@ -16,7 +15,7 @@ pub view Sample() {
   live fullest = min(@fitting, max_items)
   live missing = model.unplaced.sum(short => short.missing)
 
-  <section class="panel" aria-label="Sample data" on.pointerdown={keep_hold(event)}>
+  <section class="panel" aria-label="Sample data">
     <header>
       <h2>"Sample data"</h2>
       <button
@@ -42,16 +41,6 @@ pub view Sample() {
     </div>
     if model.wanted.item_count > 0 { <ItemMap/> }
   </section>
-}
-
-// A press here also enters a size that was being typed, whose report pushes this panel down. The
-// click should still go to what was pressed. At other times, sliding off a button cancels it.
-fn keep_hold(press: PointerEvent) {
-  pressed = browser.event_of(press.handle)?.target?.as<browser.Element>() else return
-  is_typing = browser.document.query_selector("#inspector input:focus") is not none
-  if pressed.matches("[type=radio]") or (is_typing and pressed.matches("button")) {
-    pressed.set_pointer_capture(press.id)
-  }
 }
 
 view Amounts() {

@@ -1,6 +1,6 @@
 // The answer: how much is usable, where the rest goes, and why.
 import icons { Icon }
-import ../advice { best_move }
+import ../advice { Advice, best_move }
 import ../cluster { Level, PartId }
 import ../model
 import ../moving
@@ -45,10 +45,24 @@ view Breakdown() {
 view Suggestion() {
   live found = best_move(model.all_drives, model.wanted)
 
-  if @found is some(it) and model.equipment.get(it.machine) is some(machine) {
-    <button class="small suggestion" on.click={moving.move_part(machine, it.rack)}>
+  // A press can enter a typed size, and so change the advice before the click comes.
+  var pressed: Advice? = none
+
+  fn follow(advice: Advice) {
+    if model.equipment.get(advice.machine) is some(machine) {
+      moving.move_part(machine, advice.rack)
+    }
+  }
+
+  if @found is some(it) {
+    <button
+      class="small suggestion"
+      on.pointerdown={@pressed = it}
+      on.keydown={@pressed = none}
+      on.click={follow(@pressed.take() else it)}
+    >
       <Icon name={icons.lightbulb}/>
-      "Move {model.name_of(machine.id)} to {model.name_of(it.rack)}: +{words.size(it.gain)}"
+      "Move {model.name_of(it.machine)} to {model.name_of(it.rack)}: +{words.size(it.gain)}"
     </button>
   }
 }
