@@ -152,3 +152,18 @@ test "a row of the outline is picked by its mark, though the size takes that awa
   press(tab, css(".outline .swatch"))
   expect tab.value("Name") == "Rack 1" and tab.count(css(".outline .swatch")) == 0
 }
+
+test "a second press on a power button switches the same part back on" {
+  set_time_limit(120s)
+  tab = open_tab("/")
+  (width, height) = each((1400, 900), (1366, 650), (1024, 700))
+  tab.resize(width, height)
+  for name in ["Oslo", "Rack 2"] {
+    press(tab, "Power to {name}")
+    press_again(tab)
+    expect tab.count(css(".floor .off")) == 0
+    press_again(tab)
+    expect tab.is_visible("Off: {name}")
+    tab.click("Switch all on")
+  }
+}
