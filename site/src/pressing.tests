@@ -167,3 +167,43 @@ test "a second press on a power button switches the same part back on" {
     tab.click("Switch all on")
   }
 }
+
+// The page's scrolling is to the pixel, and its layout isn't.
+fn expect_to_stay_put(tab: BrowserTab, switch: Str) {
+  tab.hover(switch)
+  before = tab.bounding_box(switch)
+  for _ in 0..3 {
+    was_on = tab.attribute(switch, "aria-checked")
+    press_again(tab)
+    now = tab.bounding_box(switch)
+    expect tab.attribute(switch, "aria-checked") != was_on
+    expect (now.x - before.x).abs() <= 1.0 and (now.y - before.y).abs() <= 1.0
+  }
+}
+
+// A drill takes away the suggestion, widens the floor's legend and lengthens the page. In a narrow
+// window the inspector floats, and it grows upward.
+test "a power button stays where it is, whatever else its press changes" {
+  set_time_limit(120s)
+  tab = open_tab("/")
+  (width, height) = each((1400, 900), (1366, 650), (1024, 700), (830, 900))
+  tab.resize(width, height)
+  for part in [1, 39, 2, 24] { expect_to_stay_put(tab, css("#part-{part} > .plate .power")) }
+
+  // Switching on takes away the list of lost items, at the foot of the page.
+  tab.scroll_by(css("#lost h2"), 0, 2000)
+  expect_to_stay_put(tab, css("#part-39 > .plate .power"))
+  tab.click("Switch all on")
+
+  // The press enters a size too, or adds a line to a move's preview.
+  tab.click(css("#part-2 > .plate .name"))
+  for switch in [css("#part-2 > .plate .power"), css("#inspector .power")] {
+    for terabytes in ["4", "16"] {
+      tab.type("TB per drive", terabytes)
+      expect_to_stay_put(tab, switch)
+    }
+  }
+
+  tab.type("In site", "Bergen")
+  expect_to_stay_put(tab, css("#inspector .power"))
+}
