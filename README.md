@@ -37,7 +37,7 @@ These are **proved**, for every cluster:
 | A move never costs an item a copy that didn't clash, so it leaves every stored item at least one. | moves.stet, placing.stet |
 | A change of size gives that size to the part's drives, and changes nothing else in the equipment or the settings. It's skipped just when they all have it already. | resizes.stet |
 | A change of size moves nothing if the whole sample was placed and no drive becomes too small for its copies. Otherwise, that it moves the fewest is only tested. | resizes.stet, placing.stet |
-| A change of size takes a stored item's last copy only if the drives have fewer places than there are stored items, and all of its own drives became too small. | resizes.stet, placing.stet |
+| A change of size takes a stored item's last copy only if the drives have fewer places than there are stored items, and all the drives that had that item became too small. | resizes.stet, placing.stet |
 | A change of size costs an item no more copies than it had on drives that became too small, unless it gives up spares. For each of those, an item whose drives all became too small keeps a copy. | resizes.stet, placing.stet |
 | Each part is in one of the level above it, and a drive's zone at each level is the branch of that level that it's really in. | cluster.stet, drives.stet |
 | The names that are made for lists, fields and reports are never the same text for two parts of one level. They can still look alike, as when one has a doubled space. | naming.stet |
@@ -73,6 +73,7 @@ These are **only tested**:
 - On generated names, that a part with no namesake reads as it's stored.
 - On examples, which parents and numbers a name gets, that drives fill evenly, and files that are nearly valid or at the limits.
 - By page tests, that the page gives the rules the right values and draws their answers and names, the rounding of sizes, and editing, dragging, saving and undo.
+- By page tests, all the rules under "Undo and the controls". Those for the keys and the report are tried on drawn sequences of changes, and those for clicks in Chromium, with one control of each kind.
 
 ## The cap
 
@@ -104,6 +105,7 @@ When a drive becomes **too small for its copies**:
 - Enter, or leaving a field, enters what's typed. Once it's entered or refused, Ctrl+Z and Ctrl+Shift+Z in the field do what Undo and Redo do. The field shows the plan's value, and leaving it changes nothing.
 - On text that isn't entered yet, Ctrl+Z takes back all the typing and nothing else, and Ctrl+Shift+Z gives it back.
 - A click elsewhere enters what's typed, and then does what its control said when it was pressed, even if the page has shifted. The suggestion makes the move that it named, or none if no move is suggested any more.
+- A power button stays under the pointer when it's pressed. Until the next change, the page makes up for whatever grew or shrank, by scrolling or by leaving some space. On a phone, the drill's verdict goes to the top of the window if it would cover the button.
 - A report is that of the move or the change of size that led to the plan on screen. It lasts through new names and switches, and an undo or a redo brings back the report that the plan had. It goes when the sample is spread afresh, a plan is opened, another tab moves the copies or the page is reloaded.
 
 ## Where the brief was silent
@@ -122,7 +124,7 @@ When a drive becomes **too small for its copies**:
 
 ## The code
 
-The rules are in the files that have no vars or views, which read best in this order: cluster, drives, policy, capacity, space, layout, openings, shares, placing, outage, moves, resizes, changes and naming. Their longer proofs are in site/src/proofs. The state is in saving, model, editing and moving, and the views are in site/src/views.
+The rules are in the files that have no vars or views, which read best in this order: cluster, drives, policy, capacity, space, layout, openings, shares, placing, outage, moves, resizes, changes and naming. Their longer proofs are in site/src/proofs. The state is in saving, model, editing, moving and pressing, and the views are in site/src/views.
 
 The page uses Stet's look, tree_view, data_table, undo, uploads, icons, dialog, menus, toasts, tooltips and shortcuts. It leaves these:
 

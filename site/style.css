@@ -14,6 +14,9 @@
   --hatch: repeating-linear-gradient(135deg, var(--stranded) 0 2px, #f0a92e38 2px 5px);
 }
 
+/* A scroll bar that came and went would shift the power buttons sideways. */
+html { scrollbar-gutter: stable }
+
 body { background: var(--sidebar); font-variant-numeric: tabular-nums }
 h2 { font-size: 1rem; margin: 0 }
 p { margin: 0 }

@@ -1,4 +1,5 @@
-.page { display: flex; flex-direction: column; min-height: 100dvh }
+/* `--scrolled` and `--lift` are the slack that keeps a power button in place (views/steadying). */
+.page { display: flex; flex-direction: column; min-height: calc(100dvh + var(--scrolled)) }
 
 header {
   display: flex;
@@ -43,8 +44,9 @@ main > div { display: flex; flex-direction: column; gap: 14px }
 
 /* The sides stay in view, so that a switch far down the floor still shows what it does. */
 @media (width >= 1200px) {
-  main { grid-template: "left middle right" / 280px minmax(0, 1fr) 300px }
+  main { flex: 1; grid-template: "left middle right" / 280px minmax(0, 1fr) 300px }
   .left, .right { position: sticky; top: 14px; max-height: calc(100dvh - 78px); overflow-y: auto }
+  .left { max-height: calc(100dvh - 78px - var(--lift)) }
 }
 
 @media (prefers-reduced-motion: reduce) {

@@ -4,7 +4,7 @@ import widgets/toasts
 import widgets/tooltips
 import ./editing
 import ./model
-import ./pressing
+import ./pressing  // Its task hears every press.
 import ./saving
 import ./views/controls { Controls }
 import ./views/entry { shortcut_for }
@@ -14,6 +14,7 @@ import ./views/lists { LostList, MovedList, UnplacedList }
 import ./views/move_report { MoveReport }
 import ./views/outline { Outline }
 import ./views/sample { Sample }
+import ./views/steadying
 import ./views/summary { Summary }
 import ./views/toolbar { Toolbar }
 import ./views/verdict { Verdict }
@@ -21,6 +22,8 @@ import ./views/verdict { Verdict }
 view Page() {
   <div
     class="page"
+    style.--scrolled="{steadying.slack.scrolled}px"
+    style.--lift="{steadying.slack.lift}px"
     on.keydown={
       shortcut = shortcut_for(event) else return
       match shortcut {

@@ -1,6 +1,6 @@
 // What a click does when the page changes under the pointer.
 import json
-import test_tabs { BrowserTab, css, open_blank_tab, open_tab }
+import test_tabs { BrowserTab, becomes_true, css, open_blank_tab, open_tab }
 import ./examples { Example }
 
 with test_tabs
@@ -206,4 +206,15 @@ test "a power button stays where it is, whatever else its press changes" {
 
   tab.type("In site", "Bergen")
   expect_to_stay_put(tab, css("#inspector .power"))
+}
+
+test "on a phone, the verdict doesn't cover the power button that was pressed" {
+  tab = open_tab("/")
+  tab.resize(390, 900)
+  tab.hover("Power to Rack 2")
+  expect tab.bounding_box("Power to Rack 2").y > 750.0
+  expect_to_stay_put(tab, "Power to Rack 2")
+
+  tab.scroll_by(css(".floor h2"), 0, 50)
+  expect becomes_true(1s, () => tab.bounding_box(css(".under-way")).y > 600.0)
 }

@@ -16,7 +16,7 @@ h2 { display: flex; align-items: center; gap: 6px }
   .inspector {
     position: fixed;
     z-index: 5;
-    inset: auto 8px 8px auto;
+    inset: auto 8px calc(8px + var(--lift)) auto;
     width: min(380px, 100vw - 16px);
     max-height: calc(100dvh - 16px);
     overflow-y: auto;

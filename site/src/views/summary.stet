@@ -6,9 +6,14 @@ import ../model
 import ../moving
 import ../words
 import ./skyline { Skyline }
+import ./steadying
 
 pub view Summary() {
-  <section class="panel summary" aria-label="Usable storage">
+  <section
+    class="panel summary"
+    aria-label="Usable storage"
+    style.min-height="{steadying.slack.summary_height}px"
+  >
     <div class="figures">
       <p class="headline">
         <strong id="usable">{words.size(model.room.usable)}</strong>

@@ -10,4 +10,6 @@
     padding: 8px 12px;
     box-shadow: 0 8px 32px #0006;
   }
+
+  .under-way.on-top { inset: 8px 8px auto }
 }

@@ -3,11 +3,13 @@ import ../model
 import ../outage { Obstacle }
 import ../space { measure_in_items }
 import ../words
+import ./steadying
 
 pub view Verdict() {
   <section
     class="panel"
     class.under-way={not model.failed.is_empty()}
+    class.on-top={steadying.slack.is_verdict_in_the_way}
     aria-label="Failure drill"
     tabindex="-1"
   >
