@@ -218,9 +218,7 @@ pub fn refit(before: Layout, all: [Drive]) -> Layout {
   }
 
   prove if before.is_settled_on(all) { kept.homes == before.homes } by {
-    prove every item, held in before.homes { kept.homes[item] == held } by {
-      prove every drive in held { before.fits_on(drive, all) }
-    }
+    prove every item, held in before.homes { kept.homes[item] == held }
   }
 
   placed = restore_further(before, kept, every_copy)
@@ -228,7 +226,6 @@ pub fn refit(before: Layout, all: [Drive]) -> Layout {
   needs: List<Size> = before.homes.map(held => min(held.size, 1))
   shared = keep_last_copies(placed, needs)
   proof none_lacks_while_there_are_places(placed, shared, needs)
-  prove needs.sum() == before.homes.count(held => not held.is_empty())
   proof spares_save_items(before, placed, shared, needs)
   shared
 }

@@ -127,7 +127,6 @@ proof fn none_lacks_while_there_are_places(placed: Layout, shared: Layout, needs
   }
 
   if any item, need in needs { shared.homes[item].size < need } {
-    prove every drive in 0..placed.drives.size { not placed.has_room(drive) }
     full_drives_use_every_place(placed, placed.drives.size)
     prove shared.homes.sum(held => held.size) < needs.sum()
   }
@@ -140,7 +139,6 @@ proof fn full_drives_use_every_place(placed: Layout, end: Size) {
 
   if end > 0 {
     full_drives_use_every_place(placed, end - 1)
-    prove placed.loads[end - 1] == placed.drives[end - 1].gb / placed.policy.item_gb
     count_one_more_drive(placed.homes, end - 1)
   }
 }
