@@ -14,7 +14,7 @@ A web page, with no server, that shows how much storage is really usable once ea
 - **Drag** a machine or a rack on the floor, to see how many copies must move before you drop it. Escape cancels. Those and single drives also move in the outline, or by a field such as "In rack", which shows the same count until you press Move.
 - **Pick a square** of the sample data to find that item's copies.
 
-The plan is saved in the browser, and can be downloaded and opened as a file. Ctrl+Z undoes a change, until the tab is closed or reloaded. Only one plan is saved, so the page asks before an example or a file replaces yours. If the saved plan can't be read, a warning offers it for download, exactly as it was stored, until it's dismissed or the page is reloaded.
+The plan is saved in the browser, and can be downloaded and opened as a file. Ctrl+Z undoes a change. Undo keeps 200 steps, and ends when another tab changes the plan, or this one is closed or reloaded. Only one plan is saved, so the page asks before an example or a file replaces yours. If the saved plan can't be read, a warning offers it for download, exactly as it was stored, until it's dismissed or the page is reloaded.
 
 ## The rules
 
@@ -78,10 +78,10 @@ These are **only tested**:
 ## The cap
 
 - No group ever has more copies of one item than the cap allows, after a spread, a move, a change of size, a rebuild or opening a plan. A copy is left unplaced or unrebuilt only if no arrangement under both rules places more.
-- A cap is idle if its level isn't above the chosen one, or if it allows all the copies. It's kept, and changes only the other levels' buttons. The examples and older plans have no cap, and a file with a cap that the page doesn't offer is refused.
+- A cap is idle if its level isn't above the chosen one, or if it allows all the copies. It's kept, and changes no figure but those on the other levels' buttons. Choosing any cap spreads the sample afresh, even an idle one. The examples and older plans have no cap, and a file with a cap that the page doesn't offer is refused.
 - The usable amount is the largest whose copies fit under both rules. "There's room for … items", "Store up to" and a suggested move's gain obey the cap too.
 - A group strands what its zones strand, plus whatever they could still hold beyond the cap times the usable amount. Unless the cap is idle, the page doesn't say what "would put it all to use".
-- The list of unplaced copies and the drill blame the cap where nothing else bars a copy from a drive with room. The drill then calls the zones full only if larger drives would help too. With no such drive, both give their usual reasons.
+- The list of unplaced copies and the drill blame the cap where nothing else bars a copy from a drive with room. The drill then calls the zones full only if larger drives would help too. With no such drive, both give their usual reasons, so under a cap the drill can call the zones full when larger drives wouldn't help.
 - After a move, an item's copies beyond the cap in a group clash too. One that breaks both rules counts once, as sharing a zone. The four aims below decide which copy leaves, so it may not be the one that arrived.
 - The chart has a row of columns for the groups. In the zones' columns and on the floor, what the cap strands is drawn as an equal share of each of the group's zones. A zone's own figure leaves that share out.
 - A move is still suggested only when copies are kept apart by site or rack.
@@ -114,7 +114,7 @@ When a drive becomes **too small for its copies**:
 - Usable space treats data as divisible, to the gigabyte. Sample items are all one size and aren't split over drives, so fewer of them may fit. A terabyte is 1,000 GB.
 - If a fresh spread doesn't fit, the first items get all their copies, and the rest get what's left.
 - To recover is to give each surviving item as many copies as it had. As many are rebuilt as can be. The fewest healthy copies that allow that are moved, and they're counted.
-- A moved part takes its data along. A copy must move if it arrives in a zone that has its item already, or is over the cap. Others move only to make room, and are counted apart. Adding, duplicating or removing drives spreads the sample afresh, as does changing a setting.
+- A moved part takes its data along. A copy must move if it arrives in a zone that has its item already, or is over the cap. Others move only to make room, and are counted apart. Adding, duplicating or removing drives spreads the sample afresh, as does changing a setting. Adding a part with no drives doesn't.
 - A move has four aims, and an earlier one always outranks a later. Only a clash costs a copy. As many clashing copies as possible get a new place. As many copies as possible are placed in all. The fewest copies leave their drives. So after a move, fewer items may be whole than "There's room for … items" says, since that describes a fresh spread.
 - A move's "There's no room for … copies" counts those that items had before it and lack after it.
 - Switching off is a drill. Usable space and moves are worked out with everything on, so a move may bring lost items back. While anything is off, a move's preview and report say how it's counted, and no move is suggested.
