@@ -1,7 +1,7 @@
-import json
 import test_tabs { css, open_blank_tab, open_tab, wait }
 import ./building
 import ./examples { Example }
+import ./helpers { open_plan }
 import ./policy { Policy }
 
 with test_tabs
@@ -37,8 +37,7 @@ test "the largest plan works, and an addition that doesn't fit is refused whole"
   for _ in 0..37 { _ = building.duplicate(edit largest.equipment, oslo, none) }
   largest.policy = Policy { copies: 5, item_count: 2000 }
 
-  tab = open_tab("/")
-  tab.store(:local, "plan", json.encode(largest))
+  tab = open_plan(largest)
   expect tab.texts(css("#usable, #raw")) == ["2,084.8 TB", "usable, of 10,424 TB raw"]
   expect tab.texts(css("#healths li")) == ["2,000 whole"]
 

@@ -3,6 +3,7 @@ import json
 import test_tabs { BrowserTab, css, open_tab }
 import ./cluster { Cluster, Level }
 import ./examples { Example }
+import ./helpers { enter, move_by, open_plan, open_sites, pick }
 import ./plan { Plan }
 import ./policy { Cap, Policy }
 
@@ -16,34 +17,8 @@ fn open_capped() -> BrowserTab {
   tab
 }
 
-// Each rack is a list of machines, and each machine has one drive of that many terabytes.
-pub fn open_sites(sites: [List<List<Int>>], wanted: Policy) -> BrowserTab {
-  var built = Cluster()
-  for racks in sites {
-    site = built.add(none, :site, built.unused_name(none, :site))
-    for machines in racks {
-      rack = built.add(site, :rack, built.unused_name(site, :rack))
-      for terabytes in machines {
-        machine = built.add(rack, :machine, built.unused_name(rack, :machine))
-        _ = built.add(machine, :drive, "Drive 1", gb: terabytes * 1000)
-      }
-    }
-  }
-
-  tab = open_tab("/")
-  tab.store(:local, "plan", json.encode(Plan { equipment: built, policy: wanted }))
-  tab
-}
-
 fn two_in_a(level: Level, item_count: Int) -> Policy {
   Policy { cap: Cap { level, copies: 2 }, item_count }
-}
-
-fn pick(tab: BrowserTab, name: Str) { tab.click(css(".floor .name", text: name)) }
-
-fn set_items(tab: BrowserTab, count: Int) {
-  tab.type("Items", "{count}")
-  tab.press("enter")
 }
 
 test "under a cap, the space is what both rules allow, and the sample survives either site" {
@@ -84,14 +59,14 @@ test "what's safe to store obeys the cap" {
     "Store up to 56 TB to leave room to rebuild after any one machine fails. That's room for 56 whole items of 1 TB.",
   ]
 
-  set_items(tab, 56)
+  enter(tab, "Items", "56")
   for number in 1..=12 {
     tab.click("Power to node-{number.zero_pad(2)}")
     expect tab.is_visible("There's room to recover")
     tab.click("Switch all on")
   }
 
-  set_items(tab, 57)
+  enter(tab, "Items", "57")
   tab.click("Power to node-08")
   expect tab.texts(css("#verdict .risky span"))[0].starts_with("1 of ")
 }
@@ -110,8 +85,7 @@ test "a move between sites counts the copies that would be over the cap" {
 
   tab.click("Undo")
   pick(tab, "node-05")
-  tab.type("In rack", "Rack 4")
-  tab.click("Move")
+  move_by(tab, "In rack", "Rack 4")
   expect tab.texts(css("#last-move b")) == ["No copies need to move"]
   expect tab.texts(css("#last-move .usable-change")) == ["Usable space: 88 TB → 104 TB"]
 }
@@ -177,8 +151,7 @@ test "a copy that breaks both rules counts once, as sharing a zone" {
     ("Rack 3", "It carries 3 copies. 3 would be over the cap of 2 in a site."),
     ("Rack 1", "It carries 3, and that rack already has 3 of the same items."),
   )
-  tab.type("In rack", rack)
-  tab.click("Move")
+  move_by(tab, "In rack", rack)
   expect tab.texts(css("#last-move b")) == ["3 copies must move"]
   expect tab.texts(css("#last-move span")).join(" ") == why
   expect tab.texts(css("#moved td:nth-child(2)")) == List.filled(3, "node-03 / Drive 1")
@@ -200,8 +173,7 @@ test "the worst machine to lose may be in the smaller rack" {
 test "a plan that puts too many copies in a group opens within the cap" {
   policy = Policy { ..two_in_a(:site, 1), level: :machine }
   opened = Plan { ..Example.lopsided.plan(), policy, pinned: [[4, 9, 14]] }
-  tab = open_tab("/")
-  tab.store(:local, "plan", json.encode(opened))
+  tab = open_plan(opened)
   pick(tab, "Oslo")
   expect tab.is_visible("holds 2 copies") and tab.texts(css("#healths li")) == ["1 whole"]
 }

@@ -1,14 +1,10 @@
 import ./capacity { Copies }
 import ./cluster { Cluster, Level }
 import ./reference
-import ./small { Case, Pick, machine_id, rack_id }
-
-fn layout_of(current: Plan) -> Layout {
-  placing.place(drives_of(current.equipment), current.policy, current.pinned)
-}
+import ./small { Case, Pick, layout_of, machine_id, rack_id }
 
 test "a move counts the copies that would share a zone" (case: Case, machine: Pick, rack: Pick) {
-  start = Plan { equipment: case.equipment(), policy: case.wanted() }
+  start = case.plan()
   placed = layout_of(start)
   (moved, target) = (machine_id(machine), rack_id(rack))
   move = consider(start, placed, moved, target) else panic("any rack takes a machine")
@@ -33,7 +29,7 @@ test "a move counts the copies that would share a zone" (case: Case, machine: Pi
 }
 
 test "what was counted is what happens, move after move" (case: Case, steps: [(Pick, Pick)]) {
-  var current = Plan { equipment: case.equipment(), policy: case.wanted() }
+  var current = case.plan()
   for (machine, rack) in steps {
     placed = layout_of(current)
     move = consider(current, placed, machine_id(machine), rack_id(rack)) else panic("refused")
@@ -103,7 +99,7 @@ fn moved_as_modeled(current: Plan, part: PartId, parent: PartId?) -> Plan {
 }
 
 fn expect_as_modeled(case: Case, steps: [Step]) {
-  var current = Plan { equipment: case.equipment(), policy: case.wanted() }
+  var current = case.plan()
   for step in steps {
     parts = current.equipment.at_level(step.level)
     if parts.is_empty() { continue }
@@ -125,7 +121,7 @@ test "moving any part of a crowded cluster costs what the model says" (seed: u32
 }
 
 test "a machine can't go in another machine" (case: Case) {
-  start = Plan { equipment: case.equipment(), policy: case.wanted() }
+  start = case.plan()
   expect consider(start, layout_of(start), machine_id(0), machine_id(1)) is none
 }
 
@@ -134,7 +130,7 @@ fn racks_of(rooms: [Int], copies: Copies, item_count: Int) -> Plan {
   sizes = List.filled_by(rooms.size, n => (Pick(n), small.Few(2 * (rooms[n] / 2))))
     + List.filled_by(rooms.size, n => (Pick(n), small.Few(2 * rooms[n].ceil_div(2))))
   case = Case { sizes, copies, level: :rack, item_count }
-  Plan { equipment: case.equipment(), policy: case.wanted() }
+  case.plan()
 }
 
 test "after a move that leaves too little room, only the copies that clashed are gone" {

@@ -1,28 +1,12 @@
-import json
 import test_tabs { BrowserTab, css, open_tab }
-import ./drives { drives_of }
 import ./examples { Example }
-import ./placing
+import ./helpers {
+  carry, enter, move_by, moved_list, open_wide, pick, rack_sizes, report, saved_plan, store_plan,
+}
 import ./plan { Plan }
-import ./small { Case }
+import ./small { Case, layout_of }
 
 with test_tabs
-
-// Part 3 is node-01, and 24 is node-05. Racks 1 and 4 are parts 2 and 56.
-fn carry(tab: BrowserTab, part: Int, parent: Int) {
-  tab.point_at(css("#part-{part}"), 40, 10)
-  tab.pointer_down()
-  tab.point_at(css("#part-{parent}"), 30, 10)
-  tab.point_at(css("#part-{parent}"), 40, 12)
-}
-
-fn open_wide() -> BrowserTab {
-  tab = open_tab("/")
-  tab.resize(1400, 1000)
-  tab
-}
-
-fn rack_sizes(tab: BrowserTab) -> List<Text> { tab.texts(css(".is-rack > .plate small")) }
 
 // Rack 1 has a copy of every item, so all 10 copies on node-05 clash there.
 test "a drag counts the copies before the drop, and the drop moves just those" {
@@ -43,7 +27,7 @@ test "a drag counts the copies before the drop, and the drop moves just those" {
   targets = tab.texts(css("#moved td:nth-child(3)"))
   expect targets.size == 10 and targets.all(name => name >= "node-06")
 
-  tab.click(css(".floor .name", text: "node-05"))
+  pick(tab, "node-05")
   expect tab.is_visible("holds 0 copies")
 }
 
@@ -53,7 +37,7 @@ test "only the copies that clash leave a machine" {
   tab.pointer_up()
   expect tab.is_visible("It carries 14, and that rack already has 4 of the same items.")
   expect tab.texts(css("#last-move b")) == ["4 copies must move"]
-  tab.click(css(".floor .name", text: "node-01"))
+  pick(tab, "node-01")
   expect tab.is_visible("holds 10 copies")
 }
 
@@ -70,8 +54,7 @@ test "a machine can be carried by one of its drives, and a rack by its name" {
 test "a single drive moves by the list of machines" {
   tab = open_wide()
   tab.click(css("#part-4"))
-  tab.type("In machine", "node-05")
-  tab.click("Move")
+  move_by(tab, "In machine", "node-05")
   expect rack_sizes(tab) == ["208 TB", "64 TB", "64 TB", "24 TB"]
   expect tab.texts(css("#last-move .hint")) == ["node-01 / Drive 1 → node-05"]
 }
@@ -106,9 +89,8 @@ test "a machine moves for free when machines are the zones" {
 test "a move by the list of racks reports the copies that it leaves no room for" {
   tab = open_wide()
   for machine in ["node-05", "node-06"] {
-    tab.click(css(".floor .name", text: machine))
-    tab.type("In rack", "Rack 1")
-    tab.click("Move")
+    pick(tab, machine)
+    move_by(tab, "In rack", "Rack 1")
   }
 
   expect tab.is_visible("There's no room for 8 copies")
@@ -129,12 +111,10 @@ test "in the outline, a machine goes in a rack and not in a site" {
 test "a move in which nothing clashes costs no item a copy" {
   tab = open_wide()
   tab.click(css("[data-level=site]"))
-  tab.type("Items", "88")
-  tab.press("enter")
+  enter(tab, "Items", "88")
   tab.click("Add site")
-  tab.click(css(".floor .name", text: "Rack 4"))
-  tab.type("In site", "Site 1")
-  tab.click("Move")
+  pick(tab, "Rack 4")
+  move_by(tab, "In site", "Site 1")
   expect tab.texts(css("#last-move b")) == ["No copies need to move"]
 
   for _ in 0..2 {
@@ -158,14 +138,10 @@ test "with too little room, only the clashes cost a copy, until a fresh spread" 
   }
 
   tab = open_wide()
-  tab.store(:local, "plan", json.encode(Plan {
-    equipment: case.equipment(),
-    policy: case.wanted(),
-  }))
+  store_plan(tab, case.plan())
 
-  tab.click(css(".floor .name", text: "machine 1"))
-  tab.type("In rack", "rack 0")
-  tab.click("Move")
+  pick(tab, "machine 1")
+  move_by(tab, "In rack", "rack 0")
   expect tab.has_text(css("#fit"), "There's room for 4 items.")
   expect tab.texts(css("#last-move b")) == ["10 copies must move", "There's no room for 10 copies"]
   expect tab.count(css("#last-move p")) == 4
@@ -173,10 +149,7 @@ test "with too little room, only the clashes cost a copy, until a fresh spread" 
     == List.filled(10, Text("Nowhere: there's no room"))
   expect tab.texts(css("#unplaced td:nth-child(2)")) == List.filled(10, Text("1"))
 
-  for count in ["11", "10"] {
-    tab.type("Items", count)
-    tab.press("enter")
-  }
+  for count in ["11", "10"] { enter(tab, "Items", count) }
 
   expect tab.texts(css("#healths li")) == ["4 whole", "6 short of copies"]
   expect tab.texts(css("#unplaced td:nth-child(1)")) == ["5", "6", "7", "8", "9", "10"]
@@ -187,15 +160,14 @@ test "with too little room, only the clashes cost a copy, until a fresh spread" 
 // second item can go there, and leave its place to the first.
 test "a copy that moves only to make room is counted apart" {
   case = Case { sizes: [(0, 2), (5, 4), (2, 2)], copies: 2, level: :rack, item_count: 2 }
-  tight = Plan { equipment: case.equipment(), policy: case.wanted(), pinned: [[18], [17, 19]] }
+  tight = Plan { ..case.plan(), pinned: [[18], [17, 19]] }
   tab = open_wide()
-  tab.store(:local, "plan", json.encode(tight))
-  tab.click(css(".floor .name", text: "machine 5"))
-  tab.type("In rack", "rack 1")
-  tab.click("Move")
+  store_plan(tab, tight)
+  pick(tab, "machine 5")
+  move_by(tab, "In rack", "rack 1")
   expect tab.texts(css("#last-move b")) == ["No copies clash"]
   expect tab.is_visible("Making room for others moves another 1 copy.")
-  expect tab.texts(css("#moved td")) == ["2", "machine 0 / drive", "machine 5 / drive"]
+  expect moved_list(tab) == ["2", "machine 0 / drive", "machine 5 / drive"]
   expect tab.texts(css("#healths li")) == ["2 whole"]
 }
 
@@ -204,14 +176,14 @@ test "reordering the machines of a rack moves no data" {
   tab.drag(css(".outline .name", text: "node-03"), css(".outline .name", text: "node-01"))
   expect tab.texts(css("#part-2 .is-machine .name")) == ["node-03", "node-01", "node-02", "node-04"]
   expect tab.count(css("#last-move")) == 0
-  tab.click(css(".floor .name", text: "node-01"))
+  pick(tab, "node-01")
   expect tab.is_visible("holds 14 copies")
 }
 
 // A closed list changes at each press of an arrow. Dragging node-01 to Rack 4 moves 4 copies.
 test "the arrow keys don't carry a machine through the racks that they pass" {
   tab = open_wide()
-  tab.click(css(".floor .name", text: "node-01"))
+  pick(tab, "node-01")
   tab.focus("In rack")
   for _ in 0..3 { tab.press("down") }
   expect tab.texts(css(".finding b")) == ["4 copies must move"]
@@ -228,7 +200,7 @@ const fields: List<(Str, PartId, Str)> = [
 test "whatever keys choose a place, the move is previewed and then made in one step" {
   set_time_limit(120s)
   start = Example.lopsided.plan()
-  placed = placing.place(drives_of(start.equipment), start.policy)
+  placed = layout_of(start)
   tab = open_wide()
   for (button, part, field) in fields {
     for keys in ["down", "down down down", "end up down", "home down up end"] {
@@ -241,9 +213,8 @@ test "whatever keys choose a place, the move is previewed and then made in one s
       preview = tab.texts(css("#inspector .findings p"))
       tab.press("tab")
       tab.press("enter")
-      expect tab.texts(css("#last-move p")) == preview and tab.is_focused(field)
-      expect json.try_decode<Plan>(tab.stored(:local, "plan") else "")
-        == moves.consider(start, placed, part, parent)?.outcome
+      expect report(tab) == preview and tab.is_focused(field)
+      expect saved_plan(tab) == moves.consider(start, placed, part, parent)?.outcome
 
       tab.click("Undo")
     }
@@ -257,7 +228,7 @@ test "during a drill no move is suggested, and a move says how it's counted" {
   tab.click("Power to Rack 4")
   expect tab.count(css(".suggestion")) == 0
 
-  tab.click(css(".floor .name", text: "node-01"))
+  pick(tab, "node-01")
   tab.type("In rack", "Rack 3")
   expect tab.texts(css("#inspector .finding b")) == ["13 copies must move"]
   expect tab.has_text(css("#inspector"), drill_note)
@@ -276,7 +247,7 @@ fn drag_and_report(tab: BrowserTab) -> List<List<Text>> {
   carry(tab, 24, 2)
   preview = tab.texts(css(".carried p"))
   tab.pointer_up()
-  [preview, tab.texts(css("#last-move p"))]
+  [preview, report(tab)]
 }
 
 // The parts are of every level: some hold the machine or its new rack, and some have no share in
@@ -291,7 +262,7 @@ test "whatever is off, a move reads as it does with everything on, and says so" 
   for off in [[1], [2], [24], [25], [58], [23, 39, 3]] {
     var drill = Example.lopsided.plan()
     for id in off { drill.equipment.set_off(id, true) }
-    tab.store(:local, "plan", json.encode(drill))
+    store_plan(tab, drill)
     expect tab.count(css(".suggestion")) == 0
     expect drag_and_report(tab) == usual.map(lines => lines + [Text(drill_note)])
   }

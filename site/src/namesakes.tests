@@ -4,17 +4,12 @@ import test_tabs { BrowserTab, css, open_tab }
 import ./cluster { Level, PartId }
 import ./drives { drives_of }
 import ./examples { Example }
+import ./helpers { enter, move_by, open_plan }
 import ./moves
 import ./placing
 import ./plan { Plan }
 
 with test_tabs
-
-fn rename(tab: BrowserTab, part: Int, name: Str) {
-  tab.click(css("#part-{part} > .plate .name"))
-  tab.type("Name", name)
-  tab.press("enter")
-}
 
 fn choices(tab: BrowserTab, part: Int) -> List<Text> {
   tab.click(css("#part-{part}.bay, #part-{part} > .plate .name"))
@@ -24,9 +19,11 @@ fn choices(tab: BrowserTab, part: Int) -> List<Text> {
 // Racks 3 and 4 are parts 40 and 56, and part 3 is node-01.
 test "racks that share a name are told apart by their sites, and then by a number" {
   tab = open_tab("/")
-  rename(tab, 40, "Rack 1")
+  tab.click(css("#part-40 > .plate .name"))
+  enter(tab, "Name", "Rack 1")
   expect choices(tab, 3) == ["Oslo / Rack 1", "Rack 2", "Bergen / Rack 1", "Rack 4"]
-  rename(tab, 56, "Rack 1")
+  tab.click(css("#part-56 > .plate .name"))
+  enter(tab, "Name", "Rack 1")
   expect choices(tab, 3) == ["Oslo / Rack 1", "Rack 2", "Bergen / Rack 1", "Bergen / Rack 1 (2)"]
   expect tab.texts(css(".suggestion")) == ["Move node-01 to Bergen / Rack 1 (2): +32 TB"]
   expect tab.texts(css(".is-rack > .plate .name")) == ["Rack 1", "Rack 2", "Rack 1", "Rack 1"]
@@ -36,8 +33,7 @@ test "racks that share a name are told apart by their sites, and then by a numbe
 test "a drive that's moved in beside its namesake gets a number" {
   tab = open_tab("/")
   tab.click(css("#part-4"))
-  tab.type("In machine", "node-05")
-  tab.click("Move")
+  move_by(tab, "In machine", "node-05")
   tab.click(css("#inspector .power"))
   tab.click(css("#part-25"))
   tab.click(css("#inspector .power"))
@@ -67,8 +63,7 @@ const pools: List<List<Str>> = [["x"], ["x", "x (2)", "x / x"]]
 test "no two parts of a level read the same in a field, a move's report or its list" {
   set_time_limit(120s)
   start = named_from(pools[each(0, 1)])
-  tab = open_tab("/")
-  tab.store(:local, "plan", json.encode(start))
+  tab = open_plan(start)
   for (part, level) in [(2, Level.site), (3, Level.rack), (4, Level.machine)] {
     expect are_told_apart(choices(tab, part), start.equipment.at_level(level).map(it => it.id))
   }
@@ -102,8 +97,7 @@ test "no two drives read the same in the drill, its list of lost items or a trac
   start.policy.item_count = 8
   all = drives_of(start.equipment)
   for drive in all { start.equipment.set_off(drive.id, true) }
-  tab = open_tab("/")
-  tab.store(:local, "plan", json.encode(start))
+  tab = open_plan(start)
 
   off = tab.texts(css("#verdict .hint"))[0].strip_prefix("Off: ") else panic("nothing is off")
   expect are_told_apart(split_list(off), all.map(drive => drive.id))
@@ -125,8 +119,10 @@ fn split_list(text: Str) -> List<Text> { text.split_text(", ").list().map(name =
 
 test "a report names the part as its preview did, and follows a new name" {
   tab = open_tab("/")
-  rename(tab, 8, "node-01")
-  rename(tab, 24, "node-01")
+  tab.click(css("#part-8 > .plate .name"))
+  enter(tab, "Name", "node-01")
+  tab.click(css("#part-24 > .plate .name"))
+  enter(tab, "Name", "node-01")
   for (part, heading) in [(3, "Rack 1 / node-01 → Rack 2"), (24, "Rack 2 / node-01 → Rack 3")] {
     tab.click(css("#part-{part} > .plate .name"))
     tab.type("In rack", heading.cut_text(" → ").1 else "")
@@ -135,7 +131,8 @@ test "a report names the part as its preview did, and follows a new name" {
     expect tab.texts(css("#last-move .hint")) == [heading]
   }
 
-  rename(tab, 24, "spare")
+  tab.click(css("#part-24 > .plate .name"))
+  enter(tab, "Name", "spare")
   expect tab.texts(css("#last-move .hint")) == ["spare → Rack 3"]
 }
 
@@ -143,8 +140,7 @@ test "a report outlasts the place that its part came from, but not the part" {
   tab = open_tab("/")
   for part in [57, 62] {
     tab.click(css("#part-{part} > .plate .name"))
-    tab.type("In rack", "Rack 3")
-    tab.click("Move")
+    move_by(tab, "In rack", "Rack 3")
   }
 
   tab.click(css("#part-56 > .plate .name"))

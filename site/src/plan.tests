@@ -1,4 +1,5 @@
 import test_tabs { BrowserTab, css, open_tab }
+import ./helpers { move_by, open_file }
 import ./policy { Cap }
 import ./small { Case }
 
@@ -19,11 +20,6 @@ const two_racks = """
 fn altered(from: Str, to: Str) -> Text {
   expect two_racks.contains(from)
   two_racks.replace(from, to)
-}
-
-fn open_file(tab: BrowserTab, text: Str) {
-  tab.add_file("plan.json", "application/json", text.bytes)
-  tab.type(css("input[type=file]"), "plan.json")
 }
 
 test "a file that's one slip from a plan isn't read" {
@@ -115,8 +111,7 @@ test "a plan at the edge of what's accepted opens, and can be worked on" with te
       tab.click(button)
     }
 
-    tab.type("In rack", "A")
-    tab.click("Move")
+    move_by(tab, "In rack", "A")
     tab.reload()
     expect (tab.count(css(".bay")), tab.count(css(".bay.down"))) == (10, 5)
   }

@@ -1,7 +1,7 @@
 // What a click does when the page changes under the pointer.
-import json
 import test_tabs { BrowserTab, becomes_true, css, open_blank_tab, open_tab }
 import ./examples { Example }
+import ./helpers { pick, rack_sizes, store_plan }
 
 with test_tabs
 
@@ -9,7 +9,7 @@ with test_tabs
 fn open_typing(name: Str, terabytes: Str) -> BrowserTab {
   tab = open_tab("/")
   tab.resize(1400, 900)
-  tab.click(css(".floor .name", text: name))
+  pick(tab, name)
   tab.type("TB per drive", terabytes)
   tab
 }
@@ -25,8 +25,6 @@ fn press_again(tab: BrowserTab) {
   tab.pointer_down()
   tab.pointer_up()
 }
-
-fn rack_sizes(tab: BrowserTab) -> List<Text> { tab.texts(css(".is-rack > .plate small")) }
 
 test "a power button or a name that's pressed after a typed size gets its click" {
   tab = open_typing("Rack 1", "4")
@@ -85,7 +83,7 @@ const entries: List<(Str, Str)> = [
 ]
 
 fn start_typing(tab: BrowserTab, field: Str, text: Str) {
-  tab.store(:local, "plan", json.encode(Example.lopsided.plan()))
+  store_plan(tab, Example.lopsided.plan())
   if tab.is_visible("Stop tracing") { tab.click("Stop tracing") }
   tab.click(css("#part-2 > .plate .name"))
   tab.type(field, text)

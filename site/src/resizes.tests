@@ -2,11 +2,7 @@ import json
 import ./cluster { Level, Part }
 import ./moves
 import ./reference
-import ./small { Case, Few, Pick, machine_id, rack_id }
-
-fn layout_of(current: Plan) -> Layout {
-  placing.place(drives_of(current.equipment), current.policy, current.pinned)
-}
+import ./small { Case, Few, Pick, layout_of, machine_id, rack_id }
 
 // The model finds the part's drives in the outline, and not as the rules do.
 fn parts_resized(current: Plan, branch: PartId, gb: Gigabytes) -> List<Part> {
@@ -45,7 +41,7 @@ type Step = size(level: Level, part: u8, gb: Few) | carry(machine: Pick, rack: P
 type Steps = List<Step> where it.size <= 5
 
 fn expect_as_modeled(case: Case, steps: [Step]) {
-  var current = Plan { equipment: case.equipment(), policy: case.wanted() }
+  var current = case.plan()
   for step in steps {
     match step {
       :size(level, part, gb) => {

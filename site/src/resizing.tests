@@ -1,45 +1,22 @@
 // Changing the size of drives, as the page shows it.
 import json
 import test_tabs { BrowserTab, css, open_tab }
-import ./capping { open_sites }
 import ./cluster { PartId }
 import ./drives { drives_of }
 import ./examples { Example }
-import ./placing
+import ./helpers { enter, move_by, moved_list, open_sites, open_wide, pick, report, saved_plan }
 import ./plan { Plan }
 import ./policy { Cap, Policy }
+import ./small { layout_of }
 
 with test_tabs
 
-fn pick(tab: BrowserTab, name: Str) { tab.click(css(".floor .name", text: name)) }
-
-fn set_branch(tab: BrowserTab, name: Str, terabytes: Str) {
-  pick(tab, name)
-  tab.type("TB per drive", terabytes)
-  tab.press("enter")
-}
-
-fn set_drive(tab: BrowserTab, id: PartId, terabytes: Str) {
-  tab.click(css("#part-{id}"))
-  tab.type("Size in TB", terabytes)
-  tab.press("enter")
-}
-
-fn report(tab: BrowserTab) -> List<Text> { tab.texts(css("#last-move p")) }
-
-fn saved(tab: BrowserTab) -> Plan {
-  json.decode<Plan>(tab.stored(:local, "plan") else return Example.lopsided.plan())
-}
-
 // Each item's drives, by the saved plan.
-fn homes(tab: BrowserTab) -> List<List<PartId>> {
-  current = saved(tab)
-  placing.place(drives_of(current.equipment), current.policy, current.pinned).home_ids()
-}
+fn homes(tab: BrowserTab) -> List<List<PartId>> { layout_of(saved_plan(tab)).home_ids() }
 
 // The copies that each drive is drawn with, as in "Drive 1: 3 copies".
 fn loads(tab: BrowserTab) -> List<Text> {
-  drives_of(saved(tab).equipment).map(drive => {
+  drives_of(saved_plan(tab).equipment).map(drive => {
     tip = tab.attribute(css("#part-{drive.id}"), "data-tip") else panic("a drive has a tooltip")
     Text(tip.cut(',').0)
   })
@@ -53,7 +30,8 @@ fn open_racks(terabytes: [Int], wanted: Policy) -> BrowserTab {
 test "larger drives leave every copy where it is, until a drive is added" {
   tab = open_tab("/")
   before = (homes(tab), loads(tab))
-  set_branch(tab, "Rack 4", "8")
+  pick(tab, "Rack 4")
+  enter(tab, "TB per drive", "8")
   expect report(tab)
     == ["Rack 4: 8 TB per drive", "No copies need to move", "Usable space: 68 TB → 88 TB"]
   expect (homes(tab), loads(tab)) == before and tab.count(css("#moved")) == 0
@@ -64,14 +42,15 @@ test "larger drives leave every copy where it is, until a drive is added" {
   pick(tab, "node-12")
   expect tab.count(css("#last-move")) == 1
   tab.click("Add drive")
-  expect saved(tab).pinned.is_empty() and homes(tab) != before.0
+  expect saved_plan(tab).pinned.is_empty() and homes(tab) != before.0
   expect tab.count(css("#last-move")) == 0
 }
 
 test "smaller drives that still hold their copies move none, and are one step to undo" {
   tab = open_tab("/")
   before = homes(tab)
-  set_branch(tab, "node-01", "15.36")
+  pick(tab, "node-01")
+  enter(tab, "TB per drive", "15.36")
   expect report(tab)
     == ["node-01: 15.36 TB per drive", "No copies need to move", "Usable space stays at 68 TB."]
   expect homes(tab) == before
@@ -83,19 +62,18 @@ test "smaller drives that still hold their copies move none, and are one step to
 test "a change of size keeps the layout that a move left, and replaces its report" {
   tab = open_tab("/")
   pick(tab, "node-01")
-  tab.type("In rack", "Rack 4")
-  tab.click("Move")
+  move_by(tab, "In rack", "Rack 4")
   expect tab.is_visible("Last move") and tab.count(css("#moved")) == 1
 
   moved = homes(tab)
-  set_branch(tab, "node-12", "8")
+  pick(tab, "node-12")
+  enter(tab, "TB per drive", "8")
   expect homes(tab) == moved
   expect report(tab)
     == ["node-12: 8 TB per drive", "No copies need to move", "Usable space: 100 TB → 112 TB"]
   expect tab.is_visible("Last change of size") and tab.count(css("#moved")) == 0
 
-  tab.type("In rack", "Rack 3")
-  tab.click("Move")
+  move_by(tab, "In rack", "Rack 3")
   expect report(tab).first() == "node-12 → Rack 3"
 }
 
@@ -103,7 +81,8 @@ test "during a drill, a change of size is counted with everything on, and says s
   tab = open_tab("/")
   tab.click("Power to Rack 1")
   expect tab.has_text(css("#verdict"), "24 of 48 copies can't be rebuilt.")
-  set_branch(tab, "Rack 4", "16")
+  pick(tab, "Rack 4")
+  enter(tab, "TB per drive", "16")
   expect tab.is_visible("Off: Rack 1") and tab.is_visible("48 copies to rebuild, which is 48 TB.")
   expect tab.texts(css("#verdict b")) == ["Nothing is lost", "There's room to recover"]
 
@@ -120,7 +99,8 @@ test "during a drill, a change of size is counted with everything on, and says s
 test "copies that had no place take the room that's gained" {
   tab = open_racks([10, 10, 4], Policy { item_count: 8 })
   expect tab.texts(css("#fit b")) == ["4 copies can't be placed"]
-  set_drive(tab, 10, "6")
+  tab.click(css("#part-10"))
+  enter(tab, "Size in TB", "6")
   expect report(tab) == [
     "node-03 / Drive 1: 6 TB",
     "No copies need to move",
@@ -130,14 +110,16 @@ test "copies that had no place take the room that's gained" {
   expect tab.texts(css("#unplaced td:nth-child(1)")) == ["7", "8"]
   expect tab.texts(css("#fit b")) == ["2 copies can't be placed"]
 
-  set_drive(tab, 10, "7")
+  tab.click(css("#part-10"))
+  enter(tab, "Size in TB", "7")
   expect tab.is_visible("1 more copy is placed.")
 }
 
 test "a copy steps aside for one that had no place" {
   tab = open_racks([2, 2, 2], Policy { copies: 2, item_count: 4 })
   expect tab.texts(css("#healths li")) == ["3 whole", "1 not stored"]
-  set_drive(tab, 4, "4")
+  tab.click(css("#part-4"))
+  enter(tab, "Size in TB", "4")
   expect report(tab)[1..]
     == ["1 copy must move", "2 more copies are placed.", "Usable space: 3 TB → 4 TB"]
   expect tab.texts(css("#moved td:nth-child(3)")) == ["node-01 / Drive 1"]
@@ -149,12 +131,14 @@ test "under a cap, only room that the cap allows is taken" {
   wanted = Policy { cap: Cap { level: :site, copies: 2 }, item_count: 8 }
   tab = open_sites([[[10], [10], [10]], [[4]]], wanted)
   before = homes(tab)
-  set_branch(tab, "Site 1", "20")
+  pick(tab, "Site 1")
+  enter(tab, "TB per drive", "20")
   expect report(tab)
     == ["Site 1: 20 TB per drive", "No copies need to move", "Usable space stays at 4 TB."]
   expect homes(tab) == before
 
-  set_drive(tab, 14, "8")
+  tab.click(css("#part-14"))
+  enter(tab, "Size in TB", "8")
   expect report(tab)[1..]
     == ["No copies need to move", "4 more copies are placed.", "Usable space: 4 TB → 8 TB"]
   expect tab.texts(css("#healths li")) == ["8 whole"]
@@ -162,11 +146,14 @@ test "under a cap, only room that the cap allows is taken" {
 
 test "the size that the drives already have changes nothing" {
   tab = open_tab("/")
-  set_branch(tab, "Rack 2", "4.0")
+  pick(tab, "Rack 2")
+  enter(tab, "TB per drive", "4.0")
   expect tab.is_disabled("Undo") and report(tab) == [] and tab.stored(:local, "plan") is none
 
-  set_branch(tab, "Rack 4", "8")
-  set_branch(tab, "node-12", "8.00")
+  pick(tab, "Rack 4")
+  enter(tab, "TB per drive", "8")
+  pick(tab, "node-12")
+  enter(tab, "TB per drive", "8.00")
   expect report(tab).first() == "Rack 4: 8 TB per drive"
   tab.click("Undo")
   expect tab.is_disabled("Undo")
@@ -176,7 +163,8 @@ test "the size that the drives already have changes nothing" {
 test "only the copies that no longer fit move, and a redo or a reload shows the same" {
   tab = open_tab("/")
   before = (homes(tab), loads(tab))
-  set_branch(tab, "node-01", "2")
+  pick(tab, "node-01")
+  enter(tab, "TB per drive", "2")
   shown = report(tab)
   expect shown == ["node-01: 2 TB per drive", "6 copies must move", "Usable space stays at 68 TB."]
   sources = tab.texts(css("#moved td:nth-child(2)"))
@@ -194,14 +182,16 @@ test "only the copies that no longer fit move, and a redo or a reload shows the 
 
 test "the report says which copies find no room, and how many items are left with none" {
   tab = open_racks([4, 4, 4], Policy { item_count: 4 })
-  set_branch(tab, "Site 1", "2")
+  pick(tab, "Site 1")
+  enter(tab, "TB per drive", "2")
   expect tab.texts(css("#last-move b, #last-move span"))
     == ["6 copies must move", "There's no room for 6 copies"]
   expect tab.texts(css("#moved td:nth-child(3)"))
     == List.filled(6, Text("Nowhere: there's no room"))
   expect tab.texts(css("#healths li")) == ["4 short of copies"]
 
-  set_branch(tab, "Site 1", "1")
+  pick(tab, "Site 1")
+  enter(tab, "TB per drive", "1")
   expect tab.texts(css("#last-move b, #last-move span"))
     == ["3 copies must move", "There's no room for 3 copies", "That leaves 1 item with no copy."]
   expect tab.texts(css("#healths li")) == ["3 short of copies", "1 not stored"]
@@ -210,18 +200,17 @@ test "the report says which copies find no room, and how many items are left wit
 test "the report follows a new name, and goes when the sample is spread afresh" {
   set_time_limit(120s)
   tab = open_tab("/")
-  set_branch(tab, "Rack 4", "8")
-  tab.type("Name", "Rack 1")
-  tab.press("enter")
+  pick(tab, "Rack 4")
+  enter(tab, "TB per drive", "8")
+  enter(tab, "Name", "Rack 1")
   expect report(tab).first() == "Bergen / Rack 1: 8 TB per drive"
 
   tab.click(each("Duplicate", "Remove", "2 copies"))
-  expect report(tab) == [] and saved(tab).pinned.is_empty()
+  expect report(tab) == [] and saved_plan(tab).pinned.is_empty()
 }
 
 test "a click on the sample isn't lost when the report of a typed size appears above it" {
-  tab = open_tab("/")
-  tab.resize(1400, 1000)
+  tab = open_wide()
   pick(tab, "Rack 4")
   tab.type("TB per drive", "8")
   (target, shown) =
@@ -235,8 +224,10 @@ test "a click on the sample isn't lost when the report of a typed size appears a
 
 test "48 places keep a copy of all 48 items" {
   tab = open_tab("/")
-  set_branch(tab, "Oslo", "1")
-  set_branch(tab, "Bergen", "1")
+  pick(tab, "Oslo")
+  enter(tab, "TB per drive", "1")
+  pick(tab, "Bergen")
+  enter(tab, "TB per drive", "1")
   expect tab.texts(css("#last-move .bad > *")) == ["There's no room for 52 copies"]
   for _ in 0..2 {
     expect homes(tab).all(held => held.size == 1)
@@ -249,7 +240,8 @@ test "116 places for 120 items leave only 4 not stored" {
   tab = open_tab("/")
   tab.click(css("[data-level=machine]"))
   tab.click("Fill to the limit")
-  set_branch(tab, "Oslo", "1")
+  pick(tab, "Oslo")
+  enter(tab, "TB per drive", "1")
   expect tab.texts(css("#last-move .bad > *"))
     == ["There's no room for 244 copies", "That leaves 4 items with no copy."]
   expect tab.texts(css("#healths li")) == ["116 short of copies", "4 not stored"]
@@ -258,16 +250,17 @@ test "116 places for 120 items leave only 4 not stored" {
 test "a spare copy on a drive that didn't shrink gives way to another item's last" {
   tab = open_racks([1, 1, 1, 1], Policy { copies: 2, item_count: 2 })
   before = homes(tab)
-  set_drive(tab, before[0][0], "0.5")
+  tab.click(css("#part-{before[0][0]}"))
+  enter(tab, "Size in TB", "0.5")
   expect tab.texts(css("#last-move b")) == ["1 copy must move", "There's no room for 1 copy"]
 
-  set_drive(tab, before[0][1], "0.5")
+  tab.click(css("#part-{before[0][1]}"))
+  enter(tab, "Size in TB", "0.5")
   expect tab.texts(css("#last-move b, #last-move span"))
     == ["2 copies must move", "There's no room for 1 copy"]
   [[taken], [left]] = homes(tab) else panic("each item has one copy")
   expect [taken, left].sorted() == before[1].sorted()
 
   (shrunk, shared) = ("node-0{before[0][1] / 3} / Drive 1", "node-0{taken / 3} / Drive 1")
-  expect tab.texts(css("#moved td"))
-    == ["1", shrunk, shared, "2", shared, "Nowhere: there's no room"]
+  expect moved_list(tab) == ["1", shrunk, shared, "2", shared, "Nowhere: there's no room"]
 }

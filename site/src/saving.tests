@@ -1,13 +1,13 @@
 import json
 import test_tabs { BrowserTab, css, open_tab }
+import ./helpers { move_by, open_example, open_file, open_wide, pick, saved_plan }
 
 with test_tabs
 
 test "a move and an outage are just the same after a reload" {
   tab = open_tab("/")
-  tab.click(css(".floor .name", text: "node-05"))
-  tab.type("In rack", "Rack 1")
-  tab.click("Move")
+  pick(tab, "node-05")
+  move_by(tab, "In rack", "Rack 1")
   tab.click("Power to Bergen")
   tab.reload()
   expect tab.texts(css("#usable")) == ["56 TB"] and tab.is_visible("Off: Bergen")
@@ -19,9 +19,8 @@ test "each change is one step to undo, and a choice that changes nothing is none
   tab.click("3 copies")
   expect tab.is_disabled("Undo")
 
-  tab.click(css(".floor .name", text: "node-05"))
-  tab.type("In rack", "Rack 1")
-  tab.click("Move")
+  pick(tab, "node-05")
+  move_by(tab, "In rack", "Rack 1")
   tab.click("Remove")
   tab.click("Undo")
   expect tab.texts(css("#last-move b")) == ["10 copies must move"]
@@ -40,11 +39,9 @@ test "Undo can't erase another tab's work" {
 }
 
 test "each example opens, with its outline unfolded as far as the machines" {
-  tab = open_tab("/")
-  tab.resize(1400, 1000)
+  tab = open_wide()
   for at, usable in ["68 TB", "48 TB", "96 TB", "120 TB", "0 TB"] {
-    tab.click("Examples")
-    tab.click(Example.all[at].title)
+    open_example(tab, Example.all[at])
     expect tab.texts(css("#usable")) == [usable]
     expect tab.texts(css(".outline .name")) == tab.texts(css(".floor .name"))
   }
@@ -58,12 +55,10 @@ test "a plan is downloaded and opened, and any other file is refused" {
   tab.click("Download")
   expect json.try_decode<Plan>(tab.downloads()[0].text()) == Example.lopsided.plan()
 
-  tab.add_file("notes.json", "application/json", "[1, 2]".bytes)
-  tab.type(css("input[type=file]"), "notes.json")
+  open_file(tab, "[1, 2]")
   expect tab.is_visible("That file isn't a plan from this page.")
 
-  tab.add_file("even.json", "application/json", json.encode(Example.even.plan()).bytes)
-  tab.type(css("input[type=file]"), "even.json")
+  open_file(tab, json.encode(Example.even.plan()))
   expect tab.texts(css("#usable")) == ["120 TB"]
 }
 
@@ -137,8 +132,7 @@ test "looking at an example in another tab doesn't erase the plan" {
   first = open_tab("/")
   first.click("Add site")
   second = open_tab("/")
-  second.click("Examples")
-  second.click("Five even racks")
+  open_example(second, :even)
   second.close()
   expect first.texts(css(".is-site > .plate .name")) == ["Oslo", "Bergen", "Site 1"]
 }
@@ -152,31 +146,20 @@ const edits: List<Str> = [
   "Move node-01 to Rack 4: +32 TB",
 ]
 
-fn saved_plan(tab: BrowserTab) -> Plan? { json.try_decode<Plan>(try tab.stored(:local, "plan")) }
-
-fn open_even(tab: BrowserTab, is_file: Bool) {
-  if is_file {
-    tab.add_file("even.json", "application/json", json.encode(Example.even.plan()).bytes)
-    tab.type(css("input[type=file]"), "even.json")
-  } else {
-    tab.click("Examples")
-    tab.click(Example.even.title)
-  }
-}
-
 test "nothing is opened over a plan that has any change, until its owner agrees" {
   set_time_limit(120s)
   tab = open_tab("/")
   is_file = each(false, true)
+  even = json.encode(Example.even.plan())
   for button in edits {
     tab.click(button)
     mine = saved_plan(tab)
-    open_even(tab, is_file)
+    if is_file { open_file(tab, even) } else { open_example(tab, :even) }
     expect saved_plan(tab) == mine
     tab.click("Keep my plan")
     expect saved_plan(tab) == mine
 
-    open_even(tab, is_file)
+    if is_file { open_file(tab, even) } else { open_example(tab, :even) }
     tab.click("Replace it")
     expect saved_plan(tab) == Example.even.plan()
     tab.click("Undo")

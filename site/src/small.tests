@@ -3,6 +3,9 @@ import random
 import ./capacity { Copies }
 import ./cluster { Cluster, Level, PartId }
 import ./drives { Drive, drives_of }
+import ./layout { Layout }
+import ./placing
+import ./plan { Plan }
 import ./policy { Cap, Policy }
 import ./reference
 
@@ -61,6 +64,13 @@ pub fn Case.equipment(self) -> Cluster {
 
 pub fn Case.wanted(self) -> Policy {
   Policy { copies: @copies, level: @level, cap: @cap, item_count: @item_count, item_gb: 2 }
+}
+
+pub fn Case.plan(self) -> Plan { Plan { equipment: @equipment(), policy: @wanted() } }
+
+// Where the page puts the copies of a plan.
+pub fn layout_of(current: Plan) -> Layout {
+  placing.place(drives_of(current.equipment), current.policy, current.pinned)
 }
 
 pub fn rack_id(number: Pick) -> PartId { 4 + number % 5 }

@@ -1,6 +1,7 @@
 // The keys for Undo and Redo in a text field. Only a real browser has an undo of its own there.
 import random
 import test_tabs { BrowserTab, css, open_tab }
+import ./helpers { enter, pick }
 
 with test_tabs
 
@@ -8,13 +9,8 @@ fn open_at(name: Str) -> BrowserTab {
   tab = open_tab("/")
   tab.resize(1400, 900)
   _ = tab.bounding_box(css(".floor"))  // Measuring moves the test to Chromium.
-  tab.click(css(".floor .name", text: name))
+  pick(tab, name)
   tab
-}
-
-fn enter(tab: BrowserTab, field: Str, text: Str) {
-  tab.type(field, text)
-  tab.press("enter")
 }
 
 test "Ctrl+Z in a field undoes the size, the count or the name that was entered" {
@@ -24,10 +20,10 @@ test "Ctrl+Z in a field undoes the size, the count or the name that was entered"
   tab.press("ctrl+z")
   expect tab.value("TB per drive") == "16" and tab.is_visible("holds 14 copies")
 
-  tab.click(css(".floor .name", text: "node-02"))
+  pick(tab, "node-02")
   expect tab.is_disabled("Undo")
   tab.click("Redo")
-  tab.click(css(".floor .name", text: "node-01"))
+  pick(tab, "node-01")
   expect tab.value("TB per drive") == "2" and tab.is_visible("holds 8 copies")
 
   enter(tab, "Items", "60")
@@ -36,7 +32,7 @@ test "Ctrl+Z in a field undoes the size, the count or the name that was entered"
   expect tab.value("Items") == "48" and tab.texts(css("#healths li")) == ["48 whole"]
   expect tab.is_visible("holds 8 copies")
 
-  tab.click(css(".floor .name", text: "Rack 1"))
+  pick(tab, "Rack 1")
   enter(tab, "Name", "Mine")
   tab.press("ctrl+z")
   expect tab.value("Name") == "Rack 1" and tab.texts(css("#part-2 > .plate .name")) == ["Rack 1"]

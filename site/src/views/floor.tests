@@ -1,5 +1,5 @@
-import json
 import test_tabs { css, open_tab }
+import ../helpers { enter, open_example, open_plan }
 import ../plan { Plan }
 import ../small { Case }
 
@@ -57,10 +57,8 @@ test "the floor shows each branch's size and each drive's contents" {
 
 test "no healthy copy is said to move when the rebuilt ones fit around them" {
   tab = open_tab("/")
-  tab.click("Examples")
-  tab.click("Five even racks")
-  tab.type("Items", "96")
-  tab.press("enter")
+  open_example(tab, :even)
+  enter(tab, "Items", "96")
   tab.click("Power to Rack 3")
   expect tab.texts(css("#verdict span, #verdict .hint"))
     == ["Off: Rack 3", "38 copies to rebuild, which is 38 TB."]
@@ -70,10 +68,9 @@ test "no healthy copy is said to move when the rebuilt ones fit around them" {
 // first item already, so the second item has to go there and leave its place to the first.
 test "a healthy copy that has to move is counted" {
   case = Case { sizes: [(0, 2), (1, 4), (2, 2), (3, 2)], copies: 2, level: :rack, item_count: 2 }
-  tight = Plan { equipment: case.equipment(), policy: case.wanted(), pinned: [[17, 18], [19, 20]] }
+  tight = Plan { ..case.plan(), pinned: [[17, 18], [19, 20]] }
 
-  tab = open_tab("/")
-  tab.store(:local, "plan", json.encode(tight))
+  tab = open_plan(tight)
   tab.click("Power to rack 0")
   expect tab.texts(css("#verdict span, #verdict .hint")) == [
     "Off: rack 0",
@@ -94,8 +91,7 @@ test "a rebuild that only lacks space doesn't blame the number of sites" {
 // Rack 2 has a copy of every item, and with node-04 off it has room for only 64 of the 72.
 test "a rebuild that lacks both a rack and space gives both reasons" {
   tab = open_tab("/")
-  tab.click("Examples")
-  tab.click("Three racks, no spare")
+  open_example(tab, :no_spare)
   tab.click("Power to Rack 1")
   tab.click("Power to node-04")
   expect tab.has_text(

@@ -1,4 +1,5 @@
 import test_tabs { css, open_tab }
+import ../helpers { enter, pick, rack_sizes }
 
 with test_tabs
 
@@ -12,8 +13,7 @@ test "a drive that's picked on the floor can be resized" {
   tab = open_tab("/")
   tab.click(css("#part-25"))
   expect tab.value("Size in TB") == "4"
-  tab.type("Size in TB", "7.68")
-  tab.press("enter")
+  enter(tab, "Size in TB", "7.68")
   expect tab.texts(css("#usable, #raw")) == ["69.84 TB", "usable, of 363.68 TB raw"]
 }
 
@@ -21,8 +21,7 @@ test "a size that makes no sense is refused, with a reason" {
   tab = open_tab("/")
   tab.click(css("#part-25"))
   for typed in ["", "0", "-4", "big", "1000.01", "1.234"] {
-    tab.type("Size in TB", typed)
-    tab.press("enter")
+    enter(tab, "Size in TB", typed)
     expect tab.is_visible("Use 0.01 to 1000, with up to 2 decimals.")
     expect tab.texts(css("#usable")) == ["68 TB"]
   }
@@ -34,18 +33,16 @@ test "what's typed goes to its own part when another is picked" {
   expect tab.value("TB per drive") == ""
   tab.type("TB per drive", "10")
   tab.click(css(".outline .name", text: "Rack 1"))
-  expect tab.texts(css(".is-rack > .plate small")) == ["224 TB", "48 TB", "64 TB", "80 TB"]
+  expect rack_sizes(tab) == ["224 TB", "48 TB", "64 TB", "80 TB"]
   expect tab.texts(css(".outline small"))[..3] == ["272 TB", "224 TB", "64 TB"]
   expect tab.is_visible("holds 48 copies")
 }
 
 test "a part can be renamed, but not to nothing" {
   tab = open_tab("/")
-  tab.click(css(".floor .name", text: "Rack 1"))
-  tab.type("Name", " Big one ")
-  tab.press("enter")
-  tab.type("Name", "  ")
-  tab.press("enter")
+  pick(tab, "Rack 1")
+  enter(tab, "Name", " Big one ")
+  enter(tab, "Name", "  ")
   expect tab.value("Name") == "Big one" and tab.has_text(css("#reason"), "Big one outweighs")
 }
 
@@ -61,7 +58,7 @@ test "a third site is built from the top down" {
 
 test "removing a rack that's off ends its outage" {
   tab = open_tab("/")
-  tab.click(css(".floor .name", text: "Rack 4"))
+  pick(tab, "Rack 4")
   tab.click(css("#inspector .power"))
   expect tab.is_visible("Off: Rack 4")
   tab.click("Remove")
@@ -72,8 +69,7 @@ test "removing a rack that's off ends its outage" {
 test "the largest size is shown as it has to be typed" {
   tab = open_tab("/")
   tab.click(css("#part-25"))
-  tab.type("Size in TB", "1000")
-  tab.press("enter")
+  enter(tab, "Size in TB", "1000")
   expect tab.value("Size in TB") == "1000"
 }
 
@@ -89,8 +85,7 @@ test "at each level, picking a zone shows the stranded space that its tooltip gi
   (level, part) = each(("site", 39), ("rack", 56), ("machine", 57), ("drive", 58))
   tab = open_tab("/")
   tab.click(css("#part-58"))
-  tab.type("Size in TB", "900")
-  tab.press("enter")
+  enter(tab, "Size in TB", "900")
   tab.click("2 copies")
   tab.click(css("[data-level={level}]"))
   tab.click(css("#part-{part}.bay, #part-{part} > .plate .name"))

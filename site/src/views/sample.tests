@@ -1,11 +1,11 @@
 import test_tabs { css, open_tab, wait }
+import ../helpers { enter }
 
 with test_tabs
 
 test "the copies beyond the limit are counted and listed" {
   tab = open_tab("/")
-  tab.type("Items", "70")
-  tab.press("enter")
+  enter(tab, "Items", "70")
   expect tab.texts(css("#fit b")) == ["4 copies can't be placed"]
   expect tab.texts(css("#healths li")) == ["68 whole", "2 short of copies"]
   expect tab.texts(css("#unplaced td"))
@@ -35,8 +35,7 @@ test "too few zones is given as the reason" {
 
 test "a count that makes no sense changes nothing" {
   tab = open_tab("/")
-  tab.type("Items", each("", "-1", "2001", "lots"))
-  tab.press("enter")
+  enter(tab, "Items", each("", "-1", "2001", "lots"))
   expect tab.texts(css("#healths li")) == ["48 whole"]
 }
 
@@ -45,8 +44,7 @@ const count_rule = "Enter a whole number from 0 to 2,000."
 test "a count that's refused says what's allowed" {
   tab = open_tab("/")
   for typed in ["3000", "ten"] {
-    tab.type("Items", typed)
-    tab.press("enter")
+    enter(tab, "Items", typed)
     expect tab.is_visible(count_rule) and tab.texts(css("#healths li")) == ["48 whole"]
     wait(10s)
     expect not tab.is_visible(count_rule)
@@ -101,8 +99,7 @@ test "a refused count doesn't move the square that's being clicked" {
 
 test "an item that was never stored isn't called lost" {
   tab = open_tab("/")
-  tab.type("Items", "230")
-  tab.press("enter")
+  enter(tab, "Items", "230")
   tab.click("Power to Rack 1")
   expect tab.texts(css("#healths li")) == ["68 short of copies", "156 lost", "6 not stored"]
   expect tab.texts(css("#lost td"))[0] == "69"
@@ -127,7 +124,6 @@ test "an item is lost when the last of its traced drives goes, and not before" {
 test "tracing ends when its item goes" {
   tab = open_tab("/")
   tab.click("Item 48, whole")
-  tab.type("Items", "47")
-  tab.press("enter")
+  enter(tab, "Items", "47")
   expect tab.count(css(".trace, .traced")) == 0
 }

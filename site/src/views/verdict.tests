@@ -1,8 +1,8 @@
-import json
 import test_tabs { css, open_tab }
 import ../cluster { Level }
 import ../drives { drives_of }
 import ../examples { Example }
+import ../helpers { enter, store_plan }
 import ../outage
 import ../placing
 import ../plan { Plan }
@@ -20,16 +20,14 @@ test "what's safe to store is given in whole items too" {
   tab.type("Size of each", "4 TB")
   expect tab.texts(css("#headroom")) == ["{amount} That's room for 4 whole items of 4 TB."]
 
-  tab.type("Items", "4")
-  tab.press("enter")
+  enter(tab, "Items", "4")
   for rack in 1..=4 {
     tab.click("Power to Rack {rack}")
     expect tab.is_visible("Nothing is lost") and not tab.is_visible("No room to recover fully")
     tab.click("Switch all on")
   }
 
-  tab.type("Items", "5")
-  tab.press("enter")
+  enter(tab, "Items", "5")
   tab.click("Power to Rack 1")
   expect tab.is_visible("No room to recover fully")
 }
@@ -48,7 +46,7 @@ test "at any level and size, the count that's shown is the most items that alway
       (1500, "1.5 TB"), (5000, "5 TB"), (16_000, "16 TB"), (20_000, "20 TB"),
     ] {
       tried = Plan { ..Example.lopsided.plan(), policy: Policy { copies: 2, level, item_gb } }
-      tab.store(:local, "plan", json.encode(tried))
+      store_plan(tab, tried)
       (_, some(rest)) = tab.texts(css("#headroom"))[0].cut_text("That's room for ") else {
         panic("the page gives no count")
       }
