@@ -1,9 +1,9 @@
 // The cap, as the page shows it.
-import json
 import test_tabs { BrowserTab, css, open_tab }
-import ./cluster { Cluster, Level }
+import ./cluster { Level }
+import ./example_ids { node_01_drive_1, node_02_drive_1, node_03_drive_1, node_08_drive_1 }
 import ./examples { Example }
-import ./helpers { enter, move_by, open_plan, open_sites, pick }
+import ./helpers { drive_in, enter, move_by, on_floor, open_plan, open_sites, pick }
 import ./plan { Plan }
 import ./policy { Cap, Policy }
 
@@ -93,7 +93,7 @@ test "a move between sites counts the copies that would be over the cap" {
 test "a cap may leave too few places, or be idle" {
   tab = open_tab("/")
   answers = css("#shares li, #reason, .suggestion, #headroom, #fit, #healths li")
-  (uncapped, bays) = (tab.texts(answers), tab.attribute(css("#part-4"), "aria-label"))
+  (uncapped, bays) = (tab.texts(answers), tab.attribute(on_floor(node_01_drive_1), "aria-label"))
   tab.click(css("[data-level=machine]"))
   tab.type("Cap", "At most 1 in a site")
   expect tab.texts(css("#usable, #reason"))
@@ -105,7 +105,8 @@ test "a cap may leave too few places, or be idle" {
 
   tab.click(css("[data-level=rack]"))
   expect tab.is_visible("This cap changes nothing here.")
-  expect (tab.texts(answers), tab.attribute(css("#part-4"), "aria-label")) == (uncapped, bays)
+  expect (tab.texts(answers), tab.attribute(on_floor(node_01_drive_1), "aria-label"))
+    == (uncapped, bays)
   expect tab.texts(css(".levels small")) == ["0 TB", "68 TB", "68 TB", "68 TB"]
 }
 
@@ -169,22 +170,22 @@ test "the worst machine to lose may be in the smaller rack" {
   expect tab.is_visible("20 TB of its 40 TB is stranded.")
 }
 
-// Parts 4, 9 and 14 are drives of three machines in Oslo.
 test "a plan that puts too many copies in a group opens within the cap" {
   policy = Policy { ..two_in_a(:site, 1), level: :machine }
-  opened = Plan { ..Example.lopsided.plan(), policy, pinned: [[4, 9, 14]] }
+  in_oslo = [node_01_drive_1, node_02_drive_1, node_03_drive_1]
+  opened = Plan { ..Example.lopsided.plan(), policy, pinned: [in_oslo] }
   tab = open_plan(opened)
   pick(tab, "Oslo")
   expect tab.is_visible("holds 2 copies") and tab.texts(css("#healths li")) == ["1 whole"]
 }
 
-// Part 4 is a drive in Oslo, and part 42 is one in Bergen. 96 TB is 35.3% of 272 TB.
+// 96 TB is 35.3% of 272 TB.
 test "what a group strands is marked in the outline, on the floor and in the chart" {
   tab = open_capped()
   expect tab.count(css(".outline .paint-stranded")) == 1
   expect tab.attribute(css(".outline .paint-stranded"), "data-tip") == "96 TB stranded"
-  expect tab.attribute(css("#part-4 .paint-stranded"), "style") == "height: 35.3%;"
-  expect tab.attribute(css("#part-42 .paint-stranded"), "style") == "height: 0%;"
+  expect tab.attribute(on_floor(node_01_drive_1, ".paint-stranded"), "style") == "height: 35.3%;"
+  expect tab.attribute(on_floor(node_08_drive_1, ".paint-stranded"), "style") == "height: 0%;"
 
   expect tab.attribute(css(".group:nth-child(1)"), "aria-label") == "Oslo: 272 TB, 96 TB stranded"
   expect tab.attribute(css(".group:nth-child(2)"), "aria-label") == "Bergen: 88 TB, 0 TB stranded"
@@ -202,7 +203,8 @@ test "what a group strands is marked in the outline, on the floor and in the cha
 // Each of the three racks strands 6 TB, and the cap strands 4 of the 12 TB that they have left.
 test "a group's total has what its zones strand too" {
   tab = open_sites([[[10], [10], [10]], [[4]]], two_in_a(:site, 8))
-  expect tab.attribute(css("#part-4 .paint-stranded"), "style") == "height: 73.3%;"
+  hatching = on_floor(drive_in(tab, "node-01"), ".paint-stranded")
+  expect tab.attribute(hatching, "style") == "height: 73.3%;"
   pick(tab, "Site 1")
   expect tab.is_visible("22 TB of its 30 TB is stranded.")
   pick(tab, "Rack 1")

@@ -32,6 +32,13 @@ pub fn open_sites(sites: [List<List<Int>>], wanted: Policy) -> BrowserTab {
   open_plan(Plan { equipment: built, policy: wanted })
 }
 
+// A machine's drive, in a plan from `open_sites`.
+pub fn drive_in(tab: BrowserTab, machine: Str) -> PartId {
+  equipment = saved_plan(tab).equipment
+  found = equipment.parts.first_where(part => part.name == machine) else panic("no such machine")
+  equipment.children(found.id)[0].id
+}
+
 // The window has room for all three columns, and for the whole floor of the first example.
 pub fn open_wide() -> BrowserTab {
   tab = open_tab("/")
@@ -49,6 +56,14 @@ pub fn open_file(tab: BrowserTab, text: Str) {
   tab.type(css("input[type=file]"), "plan.json")
 }
 
+// A part on the floor, or what's `inside` it there.
+pub fn on_floor(part: PartId, inside: Str = "") -> Text { css("#part-{part} {inside}".trim()) }
+
+// A drive's bay or a branch's name, which picks the part whatever it's called.
+pub fn button_of(part: PartId) -> Text { css("#part-{part}.bay, #part-{part} > .plate .name") }
+
+pub fn switch_of(branch: PartId) -> Text { on_floor(branch, "> .plate .power") }
+
 // Picks a site, a rack or a machine on the floor.
 pub fn pick(tab: BrowserTab, name: Str) { tab.click(css(".floor .name", text: name)) }
 
@@ -65,10 +80,10 @@ pub fn move_by(tab: BrowserTab, field: Str, parent: Str) {
 
 // Drags a part over another on the floor, and doesn't let go.
 pub fn carry(tab: BrowserTab, part: PartId, over: PartId) {
-  tab.point_at(css("#part-{part}"), 40, 10)
+  tab.point_at(on_floor(part), 40, 10)
   tab.pointer_down()
-  tab.point_at(css("#part-{over}"), 30, 10)
-  tab.point_at(css("#part-{over}"), 40, 12)
+  tab.point_at(on_floor(over), 30, 10)
+  tab.point_at(on_floor(over), 40, 12)
 }
 
 pub fn rack_sizes(tab: BrowserTab) -> List<Text> { tab.texts(css(".is-rack > .plate small")) }

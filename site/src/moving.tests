@@ -1,17 +1,22 @@
-import test_tabs { BrowserTab, css, open_tab }
+import test_tabs { BrowserTab, css }
+import ./example_ids {
+  bergen, node_01, node_01_drive_1, node_05, node_05_drive_1, node_11_drive_1, oslo, rack_1, rack_2,
+  rack_4,
+}
 import ./examples { Example }
 import ./helpers {
-  carry, enter, move_by, moved_list, open_wide, pick, rack_sizes, report, saved_plan, store_plan,
+  button_of, carry, enter, move_by, moved_list, on_floor, open_wide, pick, rack_sizes, report,
+  saved_plan, store_plan,
 }
 import ./plan { Plan }
-import ./small { Case, layout_of }
+import ./small { Case, drive_id, layout_of }
 
 with test_tabs
 
 // Rack 1 has a copy of every item, so all 10 copies on node-05 clash there.
 test "a drag counts the copies before the drop, and the drop moves just those" {
   tab = open_wide()
-  carry(tab, 24, 2)
+  carry(tab, node_05, rack_1)
   expect tab.texts(css(".carried b")) == ["10 copies must move"]
   expect tab.texts(css(".carried .usable-change")) == ["Usable space: 68 TB → 56 TB"]
   expect tab.texts(css("#usable")) == ["68 TB"]
@@ -33,7 +38,7 @@ test "a drag counts the copies before the drop, and the drop moves just those" {
 
 test "only the copies that clash leave a machine" {
   tab = open_wide()
-  carry(tab, 3, 56)
+  carry(tab, node_01, rack_4)
   tab.pointer_up()
   expect tab.is_visible("It carries 14, and that rack already has 4 of the same items.")
   expect tab.texts(css("#last-move b")) == ["4 copies must move"]
@@ -41,19 +46,18 @@ test "only the copies that clash leave a machine" {
   expect tab.is_visible("holds 10 copies")
 }
 
-// Part 4 is a drive of node-01, part 23 is Rack 2, and part 39 is Bergen.
 test "a machine can be carried by one of its drives, and a rack by its name" {
   tab = open_wide()
-  tab.drag(css("#part-4"), css("#part-23"))
+  tab.drag(on_floor(node_01_drive_1), on_floor(rack_2))
   expect rack_sizes(tab) == ["160 TB", "112 TB", "64 TB", "24 TB"]
-  carry(tab, 2, 39)
+  carry(tab, rack_1, bergen)
   tab.pointer_up()
   expect tab.texts(css(".is-site > .plate small")) == ["112 TB", "248 TB"]
 }
 
 test "a single drive moves by the list of machines" {
   tab = open_wide()
-  tab.click(css("#part-4"))
+  tab.click(button_of(node_01_drive_1))
   move_by(tab, "In machine", "node-05")
   expect rack_sizes(tab) == ["208 TB", "64 TB", "64 TB", "24 TB"]
   expect tab.texts(css("#last-move .hint")) == ["node-01 / Drive 1 → node-05"]
@@ -61,12 +65,12 @@ test "a single drive moves by the list of machines" {
 
 test "a drag that's canceled, or dropped where it began, changes nothing" {
   tab = open_wide()
-  carry(tab, 3, 56)
+  carry(tab, node_01, rack_4)
   expect tab.count(css(".carried, .target")) == 2
   tab.press("escape")
   tab.pointer_up()
 
-  carry(tab, 3, 2)
+  carry(tab, node_01, rack_1)
   tab.pointer_up()
   expect tab.count(css(".carried, .target, #last-move")) == 0
   expect rack_sizes(tab) == ["224 TB", "48 TB", "64 TB", "24 TB"]
@@ -75,7 +79,7 @@ test "a drag that's canceled, or dropped where it began, changes nothing" {
 test "a machine moves for free when machines are the zones" {
   tab = open_wide()
   tab.click(css("[data-level=machine]"))
-  carry(tab, 3, 56)
+  carry(tab, node_01, rack_4)
   tab.pointer_up()
   expect tab.texts(css("#last-move b")) == ["No copies need to move"]
 
@@ -160,7 +164,8 @@ test "with too little room, only the clashes cost a copy, until a fresh spread" 
 // second item can go there, and leave its place to the first.
 test "a copy that moves only to make room is counted apart" {
   case = Case { sizes: [(0, 2), (5, 4), (2, 2)], copies: 2, level: :rack, item_count: 2 }
-  tight = Plan { ..case.plan(), pinned: [[18], [17, 19]] }
+  pinned: List<List<PartId>> = [[drive_id(1)], [drive_id(0), drive_id(2)]]
+  tight = Plan { ..case.plan(), pinned }
   tab = open_wide()
   store_plan(tab, tight)
   pick(tab, "machine 5")
@@ -174,7 +179,8 @@ test "a copy that moves only to make room is counted apart" {
 test "reordering the machines of a rack moves no data" {
   tab = open_wide()
   tab.drag(css(".outline .name", text: "node-03"), css(".outline .name", text: "node-01"))
-  expect tab.texts(css("#part-2 .is-machine .name")) == ["node-03", "node-01", "node-02", "node-04"]
+  expect tab.texts(on_floor(rack_1, ".is-machine .name"))
+    == ["node-03", "node-01", "node-02", "node-04"]
   expect tab.count(css("#last-move")) == 0
   pick(tab, "node-01")
   expect tab.is_visible("holds 14 copies")
@@ -190,11 +196,11 @@ test "the arrow keys don't carry a machine through the racks that they pass" {
   expect rack_sizes(tab) == ["224 TB", "48 TB", "64 TB", "24 TB"]
 }
 
-// Each row is what to click, the part that this picks, and the field that moves it.
-const fields: List<(Str, PartId, Str)> = [
-  ("#part-2 > .plate .name", 2, "In site"),
-  ("#part-24 .name", 24, "In rack"),
-  ("#part-25", 25, "In machine"),
+// Each row is a part, and the field that moves it.
+const fields: List<(PartId, Str)> = [
+  (rack_1, "In site"),
+  (node_05, "In rack"),
+  (node_05_drive_1, "In machine"),
 ]
 
 test "whatever keys choose a place, the move is previewed and then made in one step" {
@@ -202,9 +208,9 @@ test "whatever keys choose a place, the move is previewed and then made in one s
   start = Example.lopsided.plan()
   placed = layout_of(start)
   tab = open_wide()
-  for (button, part, field) in fields {
+  for (part, field) in fields {
     for keys in ["down", "down down down", "end up down", "home down up end"] {
-      tab.click(css(button))
+      tab.click(button_of(part))
       tab.focus(field)
       for key in keys.split(' ') { tab.press(key) }
       expect tab.is_disabled("Undo")
@@ -244,7 +250,7 @@ test "during a drill no move is suggested, and a move says how it's counted" {
 
 // What the drag of node-05 to Rack 1 shows, and then what its report does.
 fn drag_and_report(tab: BrowserTab) -> List<List<Text>> {
-  carry(tab, 24, 2)
+  carry(tab, node_05, rack_1)
   preview = tab.texts(css(".carried p"))
   tab.pointer_up()
   [preview, report(tab)]
@@ -259,7 +265,15 @@ test "whatever is off, a move reads as it does with everything on, and says so" 
   usual = drag_and_report(tab)
   expect usual.all(lines => not lines.has(drill_note))
 
-  for off in [[1], [2], [24], [25], [58], [23, 39, 3]] {
+  outages: List<List<PartId>> = [
+    [oslo],
+    [rack_1],
+    [node_05],
+    [node_05_drive_1],
+    [node_11_drive_1],
+    [rack_2, bergen, node_01],
+  ]
+  for off in outages {
     var drill = Example.lopsided.plan()
     for id in off { drill.equipment.set_off(id, true) }
     store_plan(tab, drill)

@@ -1,41 +1,43 @@
 // Parts that share a name, wherever the page names one away from its place.
-import json
 import test_tabs { BrowserTab, css, open_tab }
 import ./cluster { Level, PartId }
 import ./drives { drives_of }
+import ./example_ids {
+  node_01, node_01_drive_1, node_01_drive_2, node_01_drive_4, node_02, node_02_drive_1, node_04,
+  node_05, node_05_drive_1, node_11, node_12, rack_1, rack_3, rack_4,
+}
 import ./examples { Example }
-import ./helpers { enter, move_by, open_plan }
+import ./helpers { button_of, enter, move_by, open_plan }
 import ./moves
 import ./placing
 import ./plan { Plan }
 
 with test_tabs
 
-fn choices(tab: BrowserTab, part: Int) -> List<Text> {
-  tab.click(css("#part-{part}.bay, #part-{part} > .plate .name"))
+fn choices(tab: BrowserTab, part: PartId) -> List<Text> {
+  tab.click(button_of(part))
   tab.texts(css("#parent option"))
 }
 
-// Racks 3 and 4 are parts 40 and 56, and part 3 is node-01.
 test "racks that share a name are told apart by their sites, and then by a number" {
   tab = open_tab("/")
-  tab.click(css("#part-40 > .plate .name"))
+  tab.click(button_of(rack_3))
   enter(tab, "Name", "Rack 1")
-  expect choices(tab, 3) == ["Oslo / Rack 1", "Rack 2", "Bergen / Rack 1", "Rack 4"]
-  tab.click(css("#part-56 > .plate .name"))
+  expect choices(tab, node_01) == ["Oslo / Rack 1", "Rack 2", "Bergen / Rack 1", "Rack 4"]
+  tab.click(button_of(rack_4))
   enter(tab, "Name", "Rack 1")
-  expect choices(tab, 3) == ["Oslo / Rack 1", "Rack 2", "Bergen / Rack 1", "Bergen / Rack 1 (2)"]
+  expect choices(tab, node_01)
+    == ["Oslo / Rack 1", "Rack 2", "Bergen / Rack 1", "Bergen / Rack 1 (2)"]
   expect tab.texts(css(".suggestion")) == ["Move node-01 to Bergen / Rack 1 (2): +32 TB"]
   expect tab.texts(css(".is-rack > .plate .name")) == ["Rack 1", "Rack 2", "Rack 1", "Rack 1"]
 }
 
-// Parts 4 and 25 are the first drives of node-01 and node-05.
 test "a drive that's moved in beside its namesake gets a number" {
   tab = open_tab("/")
-  tab.click(css("#part-4"))
+  tab.click(button_of(node_01_drive_1))
   move_by(tab, "In machine", "node-05")
   tab.click(css("#inspector .power"))
-  tab.click(css("#part-25"))
+  tab.click(button_of(node_05_drive_1))
   tab.click(css("#inspector .power"))
   expect tab.is_visible("Off: node-05 / Drive 1, node-05 / Drive 1 (2)")
 }
@@ -64,12 +66,19 @@ test "no two parts of a level read the same in a field, a move's report or its l
   set_time_limit(120s)
   start = named_from(pools[each(0, 1)])
   tab = open_plan(start)
-  for (part, level) in [(2, Level.site), (3, Level.rack), (4, Level.machine)] {
+  for (part, level) in [
+    (rack_1, Level.site),
+    (node_01, Level.rack),
+    (node_01_drive_1, Level.machine),
+  ] {
     expect are_told_apart(choices(tab, part), start.equipment.at_level(level).map(it => it.id))
   }
 
   // Each of these drives and machines goes to the last place that's offered.
-  movers: List<List<PartId>> = [[4, 5, 7, 9, 25], [3, 8, 18, 24]]
+  movers: List<List<PartId>> = [
+    [node_01_drive_1, node_01_drive_2, node_01_drive_4, node_02_drive_1, node_05_drive_1],
+    [node_01, node_02, node_04, node_05],
+  ]
   for parts in movers {
     var headings = List<Text>()
     for part in parts {
@@ -84,7 +93,7 @@ test "no two parts of a level read the same in a field, a move's report or its l
 
   tab.click("Move")
   placed = placing.place(drives_of(start.equipment), start.policy)
-  transfers = moves.consider(start, placed, 24, 56)?.transfers else panic("refused")
+  transfers = moves.consider(start, placed, node_05, rack_4)?.transfers else panic("refused")
   expect are_told_apart(
     tab.texts(css("#moved td:nth-child(2)")) + tab.texts(css("#moved td:nth-child(3)")),
     transfers.map(it => it.from) + transfers.filter_map(it => it.to),
@@ -119,34 +128,37 @@ fn split_list(text: Str) -> List<Text> { text.split_text(", ").list().map(name =
 
 test "a report names the part as its preview did, and follows a new name" {
   tab = open_tab("/")
-  tab.click(css("#part-8 > .plate .name"))
+  tab.click(button_of(node_02))
   enter(tab, "Name", "node-01")
-  tab.click(css("#part-24 > .plate .name"))
+  tab.click(button_of(node_05))
   enter(tab, "Name", "node-01")
-  for (part, heading) in [(3, "Rack 1 / node-01 → Rack 2"), (24, "Rack 2 / node-01 → Rack 3")] {
-    tab.click(css("#part-{part} > .plate .name"))
+  for (part, heading) in [
+    (node_01, "Rack 1 / node-01 → Rack 2"),
+    (node_05, "Rack 2 / node-01 → Rack 3"),
+  ] {
+    tab.click(button_of(part))
     tab.type("In rack", heading.cut_text(" → ").1 else "")
     expect tab.texts(css("#inspector .findings .hint")) == [heading]
     tab.click("Move")
     expect tab.texts(css("#last-move .hint")) == [heading]
   }
 
-  tab.click(css("#part-24 > .plate .name"))
+  tab.click(button_of(node_05))
   enter(tab, "Name", "spare")
   expect tab.texts(css("#last-move .hint")) == ["spare → Rack 3"]
 }
 
 test "a report outlasts the place that its part came from, but not the part" {
   tab = open_tab("/")
-  for part in [57, 62] {
-    tab.click(css("#part-{part} > .plate .name"))
+  for part in [node_11, node_12] {
+    tab.click(button_of(part))
     move_by(tab, "In rack", "Rack 3")
   }
 
-  tab.click(css("#part-56 > .plate .name"))
+  tab.click(button_of(rack_4))
   tab.click("Remove")
   expect tab.texts(css("#last-move .hint")) == ["node-12 → Rack 3"]
-  tab.click(css("#part-62 > .plate .name"))
+  tab.click(button_of(node_12))
   tab.click("Remove")
   expect tab.count(css("#last-move")) == 0
 }

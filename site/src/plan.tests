@@ -1,4 +1,4 @@
-import test_tabs { BrowserTab, css, open_tab }
+import test_tabs { css, open_tab }
 import ./helpers { move_by, open_file }
 import ./policy { Cap }
 import ./small { Case }

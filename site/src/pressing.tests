@@ -1,7 +1,8 @@
 // What a click does when the page changes under the pointer.
 import test_tabs { BrowserTab, becomes_true, css, open_blank_tab, open_tab }
+import ./example_ids { bergen, node_05, node_05_drive_1, oslo, rack_1, rack_2, rack_4 }
 import ./examples { Example }
-import ./helpers { pick, rack_sizes, store_plan }
+import ./helpers { button_of, on_floor, pick, rack_sizes, store_plan, switch_of }
 
 with test_tabs
 
@@ -44,7 +45,7 @@ test "so do Add machine and Duplicate" {
   tab = open_typing("Rack 1", "4")
   if each(false, true) {
     press(tab, "Add machine")
-    expect tab.count(css("#part-2 .is-machine")) == 5 and rack_sizes(tab)[0] == "96 TB"
+    expect tab.count(on_floor(rack_1, ".is-machine")) == 5 and rack_sizes(tab)[0] == "96 TB"
   } else {
     press(tab, "Duplicate")
     expect rack_sizes(tab) == ["64 TB", "48 TB", "64 TB", "64 TB", "24 TB"]
@@ -61,9 +62,9 @@ test "the suggestion makes the move that it named when it was pressed" {
 // One control of each kind, with the part of it that's pressed.
 fn controls() -> List<Text> {
   [
-    css("#part-23 > .plate .power"),
-    css("#part-24 > .plate .name"),
-    css("#part-25 .paint-stored"),
+    switch_of(rack_2),
+    button_of(node_05),
+    on_floor(node_05_drive_1, ".paint-stored"),
     css(".outline .name", text: "node-12"),
     css("#inspector .power"),
     css("#inspector .remove"),
@@ -85,7 +86,7 @@ const entries: List<(Str, Str)> = [
 fn start_typing(tab: BrowserTab, field: Str, text: Str) {
   store_plan(tab, Example.lopsided.plan())
   if tab.is_visible("Stop tracing") { tab.click("Stop tracing") }
-  tab.click(css("#part-2 > .plate .name"))
+  tab.click(button_of(rack_1))
   tab.type(field, text)
 }
 
@@ -131,8 +132,8 @@ test "a drag after a typed size carries the machine that was pressed, and clicks
   tab = open_typing("Rack 1", "4")
   tab.point_at("Power to node-05", 12, 12)
   tab.pointer_down()
-  tab.point_at(css("#part-56"), 30, 10)
-  tab.point_at(css("#part-56"), 40, 12)
+  tab.point_at(on_floor(rack_4), 30, 10)
+  tab.point_at(on_floor(rack_4), 40, 12)
   tab.pointer_up()
   expect rack_sizes(tab) == ["64 TB", "32 TB", "64 TB", "40 TB"]
   expect tab.is_visible("node-05 → Rack 4") and tab.count(css(".floor .off")) == 0
@@ -186,16 +187,16 @@ test "a power button stays where it is, whatever else its press changes" {
   tab = open_tab("/")
   (width, height) = each((1400, 900), (1366, 650), (1024, 700), (830, 900))
   tab.resize(width, height)
-  for part in [1, 39, 2, 24] { expect_to_stay_put(tab, css("#part-{part} > .plate .power")) }
+  for part in [oslo, bergen, rack_1, node_05] { expect_to_stay_put(tab, switch_of(part)) }
 
   // Switching on takes away the list of lost items, at the foot of the page.
   tab.scroll_by(css("#lost h2"), 0, 2000)
-  expect_to_stay_put(tab, css("#part-39 > .plate .power"))
+  expect_to_stay_put(tab, switch_of(bergen))
   tab.click("Switch all on")
 
   // The press enters a size too, or adds a line to a move's preview.
-  tab.click(css("#part-2 > .plate .name"))
-  for switch in [css("#part-2 > .plate .power"), css("#inspector .power")] {
+  tab.click(button_of(rack_1))
+  for switch in [switch_of(rack_1), css("#inspector .power")] {
     for terabytes in ["4", "16"] {
       tab.type("TB per drive", terabytes)
       expect_to_stay_put(tab, switch)

@@ -1,6 +1,7 @@
 // Which change the report describes, as the plan is changed, undone and redone.
 import random
 import test_tabs { BrowserTab, css, open_tab }
+import ./example_ids { rack_1 }
 import ./helpers { enter, move_by, moved_list, open_file, pick, report }
 
 with test_tabs
@@ -66,10 +67,10 @@ test "an undo or a redo shows the report that the plan had when it was first mad
   }
 }
 
-// Part 2 is Rack 1.
 fn make_a_change(tab: BrowserTab, kind: Int) {
   match kind {
-    0..=2 => move_by(tab, "In rack", if tab.value("In rack") == "2" { "Rack 4" } else { "Rack 1" })
+    0..=2 =>
+      move_by(tab, "In rack", if tab.value("In rack") == "{rack_1}" { "Rack 4" } else { "Rack 1" })
     3..=5 => enter(tab, "TB per drive", if tab.value("TB per drive") == "2" { "16" } else { "2" })
     6 => tab.click(css("#inspector .power"))
     else => {

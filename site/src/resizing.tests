@@ -1,11 +1,11 @@
 // Changing the size of drives, as the page shows it.
-import json
 import test_tabs { BrowserTab, css, open_tab }
 import ./cluster { PartId }
 import ./drives { drives_of }
-import ./examples { Example }
-import ./helpers { enter, move_by, moved_list, open_sites, open_wide, pick, report, saved_plan }
-import ./plan { Plan }
+import ./helpers {
+  button_of, drive_in, enter, move_by, moved_list, on_floor, open_sites, open_wide, pick, report,
+  saved_plan,
+}
 import ./policy { Cap, Policy }
 import ./small { layout_of }
 
@@ -17,12 +17,12 @@ fn homes(tab: BrowserTab) -> List<List<PartId>> { layout_of(saved_plan(tab)).hom
 // The copies that each drive is drawn with, as in "Drive 1: 3 copies".
 fn loads(tab: BrowserTab) -> List<Text> {
   drives_of(saved_plan(tab).equipment).map(drive => {
-    tip = tab.attribute(css("#part-{drive.id}"), "data-tip") else panic("a drive has a tooltip")
+    tip = tab.attribute(on_floor(drive.id), "data-tip") else panic("a drive has a tooltip")
     Text(tip.cut(',').0)
   })
 }
 
-// Each rack has one drive, and those are parts 4, 7, 10 and so on.
+// Each rack has one machine, with one drive.
 fn open_racks(terabytes: [Int], wanted: Policy) -> BrowserTab {
   open_sites([terabytes.map(size => List.filled(1, size))], wanted)
 }
@@ -99,7 +99,7 @@ test "during a drill, a change of size is counted with everything on, and says s
 test "copies that had no place take the room that's gained" {
   tab = open_racks([10, 10, 4], Policy { item_count: 8 })
   expect tab.texts(css("#fit b")) == ["4 copies can't be placed"]
-  tab.click(css("#part-10"))
+  tab.click(button_of(drive_in(tab, "node-03")))
   enter(tab, "Size in TB", "6")
   expect report(tab) == [
     "node-03 / Drive 1: 6 TB",
@@ -110,7 +110,7 @@ test "copies that had no place take the room that's gained" {
   expect tab.texts(css("#unplaced td:nth-child(1)")) == ["7", "8"]
   expect tab.texts(css("#fit b")) == ["2 copies can't be placed"]
 
-  tab.click(css("#part-10"))
+  tab.click(button_of(drive_in(tab, "node-03")))
   enter(tab, "Size in TB", "7")
   expect tab.is_visible("1 more copy is placed.")
 }
@@ -118,7 +118,7 @@ test "copies that had no place take the room that's gained" {
 test "a copy steps aside for one that had no place" {
   tab = open_racks([2, 2, 2], Policy { copies: 2, item_count: 4 })
   expect tab.texts(css("#healths li")) == ["3 whole", "1 not stored"]
-  tab.click(css("#part-4"))
+  tab.click(button_of(drive_in(tab, "node-01")))
   enter(tab, "Size in TB", "4")
   expect report(tab)[1..]
     == ["1 copy must move", "2 more copies are placed.", "Usable space: 3 TB → 4 TB"]
@@ -137,7 +137,7 @@ test "under a cap, only room that the cap allows is taken" {
     == ["Site 1: 20 TB per drive", "No copies need to move", "Usable space stays at 4 TB."]
   expect homes(tab) == before
 
-  tab.click(css("#part-14"))
+  tab.click(button_of(drive_in(tab, "node-04")))
   enter(tab, "Size in TB", "8")
   expect report(tab)[1..]
     == ["No copies need to move", "4 more copies are placed.", "Usable space: 4 TB → 8 TB"]
@@ -250,17 +250,19 @@ test "116 places for 120 items leave only 4 not stored" {
 test "a spare copy on a drive that didn't shrink gives way to another item's last" {
   tab = open_racks([1, 1, 1, 1], Policy { copies: 2, item_count: 2 })
   before = homes(tab)
-  tab.click(css("#part-{before[0][0]}"))
+  tab.click(button_of(before[0][0]))
   enter(tab, "Size in TB", "0.5")
   expect tab.texts(css("#last-move b")) == ["1 copy must move", "There's no room for 1 copy"]
 
-  tab.click(css("#part-{before[0][1]}"))
+  tab.click(button_of(before[0][1]))
   enter(tab, "Size in TB", "0.5")
   expect tab.texts(css("#last-move b, #last-move span"))
     == ["2 copies must move", "There's no room for 1 copy"]
   [[taken], [left]] = homes(tab) else panic("each item has one copy")
   expect [taken, left].sorted() == before[1].sorted()
 
-  (shrunk, shared) = ("node-0{before[0][1] / 3} / Drive 1", "node-0{taken / 3} / Drive 1")
+  equipment = saved_plan(tab).equipment
+  shrunk = "{equipment.path_to(before[0][1])[2].name} / Drive 1"
+  shared = "{equipment.path_to(taken)[2].name} / Drive 1"
   expect moved_list(tab) == ["1", shrunk, shared, "2", shared, "Nowhere: there's no room"]
 }

@@ -1,6 +1,7 @@
 import json
-import test_tabs { BrowserTab, css, open_tab }
-import ./helpers { move_by, open_example, open_file, open_wide, pick, saved_plan }
+import test_tabs { css, open_tab }
+import ./example_ids { node_05_drive_1 }
+import ./helpers { move_by, on_floor, open_example, open_file, open_wide, pick, saved_plan }
 
 with test_tabs
 
@@ -11,7 +12,7 @@ test "a move and an outage are just the same after a reload" {
   tab.click("Power to Bergen")
   tab.reload()
   expect tab.texts(css("#usable")) == ["56 TB"] and tab.is_visible("Off: Bergen")
-  expect tab.attribute(css("#part-25"), "aria-label") == "Drive 1: 0 copies, 0 TB of 4 TB"
+  expect tab.attribute(on_floor(node_05_drive_1), "aria-label") == "Drive 1: 0 copies, 0 TB of 4 TB"
 }
 
 test "each change is one step to undo, and a choice that changes nothing is none" {

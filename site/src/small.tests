@@ -76,6 +76,9 @@ pub fn layout_of(current: Plan) -> Layout {
 pub fn rack_id(number: Pick) -> PartId { 4 + number % 5 }
 pub fn machine_id(number: Pick) -> PartId { 9 + number }
 
+// The drives are numbered in the order of a case's `sizes`.
+pub fn drive_id(number: Few) -> PartId { 17 + number }
+
 // How many copies of that many items the zones and the groups have room for.
 pub fn Case.room_for(self, all: [Drive], count: Int) -> Int {
   reference.room_for(all.map(drive => Drive { ..drive, gb: drive.gb / 2 }), @wanted(), count)

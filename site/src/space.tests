@@ -1,4 +1,5 @@
 import ./drives { drives_of }
+import ./example_ids { bergen, oslo }
 import ./examples { Example }
 import ./moves
 import ./outage
@@ -95,18 +96,19 @@ fn lopsided_with(level: Level, cap: Cap) -> Space {
   measure(drives_of(Example.lopsided.plan().equipment), Policy { level, cap })
 }
 
-// Oslo is part 1, and Bergen is part 39. Bergen's 88 TB have to hold one copy of everything.
+// Bergen's 88 TB have to hold one copy of everything.
 test "a group that outweighs the rest strands what it has beyond the cap" {
   found = lopsided_with(:machine, Cap { level: :site, copies: 2 })
   expect (found.usable, found.extra_copies(), found.stranded()) == (88_000, 176_000, 96_000)
-  expect (found.stranded_in_group(1), found.stranded_in_group(39)) == (96_000, 0)
+  expect (found.stranded_in_group(oslo), found.stranded_in_group(bergen)) == (96_000, 0)
   expect found.safe_to_fill == 56_000
 }
 
 // Oslo's racks can hold 68 and 48 TB, which is within the cap.
 test "a group strands what its zones do, even if the cap strands nothing" {
   found = lopsided_with(:rack, Cap { level: :site, copies: 2 })
-  expect (found.usable, found.stranded_in_group(1), found.beyond_cap(1)) == (68_000, 156_000, 0)
+  expect (found.usable, found.stranded_in_group(oslo), found.beyond_cap(oslo))
+    == (68_000, 156_000, 0)
 }
 
 test "an idle cap changes no size" {

@@ -1,7 +1,8 @@
 // The keys for Undo and Redo in a text field. Only a real browser has an undo of its own there.
 import random
 import test_tabs { BrowserTab, css, open_tab }
-import ./helpers { enter, pick }
+import ./example_ids { rack_1 }
+import ./helpers { button_of, enter, pick }
 
 with test_tabs
 
@@ -35,7 +36,7 @@ test "Ctrl+Z in a field undoes the size, the count or the name that was entered"
   pick(tab, "Rack 1")
   enter(tab, "Name", "Mine")
   tab.press("ctrl+z")
-  expect tab.value("Name") == "Rack 1" and tab.texts(css("#part-2 > .plate .name")) == ["Rack 1"]
+  expect tab.value("Name") == "Rack 1" and tab.texts(button_of(rack_1)) == ["Rack 1"]
 }
 
 test "an undone size leaves a branch's sizes mixed, and isn't refused as blank" {

@@ -1,18 +1,20 @@
 import test_tabs { css, open_tab }
-import ../helpers { enter, open_example, open_plan }
+import ../cluster { PartId }
+import ../example_ids { node_01_drive_1, node_05_drive_1, rack_1 }
+import ../helpers { enter, on_floor, open_example, open_plan }
 import ../plan { Plan }
-import ../small { Case }
+import ../small { Case, drive_id }
 
 with test_tabs
 
-// Rack 1 is part 2. It has a copy of all 48 items, and the other racks have room for only 120
-// copies in all, since Rack 3 can use just 48 of its 64 TB.
+// Rack 1 has a copy of all 48 items, and the other racks have room for only 120 copies in all,
+// since Rack 3 can use just 48 of its 64 TB.
 test "switching off the big rack loses nothing, but leaves too little room" {
   tab = open_tab("/")
   tab.click("Power to Rack 1")
   expect tab.texts(css("#verdict b")) == ["Nothing is lost", "No room to recover fully"]
   expect tab.is_visible("24 of 48 copies can't be rebuilt. Every rack that could take one is full.")
-  expect tab.count(css(".bay.down")) == 16 and tab.count(css("#part-2 .bay.down")) == 16
+  expect tab.count(css(".bay.down")) == 16 and tab.count(on_floor(rack_1, ".bay.down")) == 16
 
   tab.click("Switch all on")
   expect tab.count(css("#verdict b, .bay.down")) == 0
@@ -42,17 +44,17 @@ test "a rack stays off when its site comes back" {
   expect tab.is_visible("Off: Oslo, Rack 3")
 }
 
-// Part 25 is a 4 TB drive of Rack 2, which has to fill up when Rack 4 is off.
+// Rack 2's drives of 4 TB have to fill up when Rack 4 is off.
 test "the floor shows each branch's size and each drive's contents" {
   tab = open_tab("/")
   expect tab.texts(css(".plate small")) == ["272 TB", "224 TB", "48 TB", "88 TB", "64 TB", "24 TB"]
-  expect tab.attribute(css("#part-4 .paint-stranded"), "style") == "height: 69.6%;"
+  expect tab.attribute(on_floor(node_01_drive_1, ".paint-stranded"), "style") == "height: 69.6%;"
 
   tab.click("Power to Rack 4")
-  expect tab.attribute(css("#part-25"), "aria-label") == "Drive 1: 3 copies, 3 TB of 4 TB"
-  expect tab.attribute(css("#part-25 .paint-stored"), "style") == "height: 75%;"
-  expect tab.attribute(css("#part-25 .paint-rebuilt"), "style") == "height: 25%;"
-  expect tab.attribute(css("#part-25 .paint-stranded"), "style") == "height: 0%;"
+  expect tab.attribute(on_floor(node_05_drive_1), "aria-label") == "Drive 1: 3 copies, 3 TB of 4 TB"
+  expect tab.attribute(on_floor(node_05_drive_1, ".paint-stored"), "style") == "height: 75%;"
+  expect tab.attribute(on_floor(node_05_drive_1, ".paint-rebuilt"), "style") == "height: 25%;"
+  expect tab.attribute(on_floor(node_05_drive_1, ".paint-stranded"), "style") == "height: 0%;"
 }
 
 test "no healthy copy is said to move when the rebuilt ones fit around them" {
@@ -64,11 +66,12 @@ test "no healthy copy is said to move when the rebuilt ones fit around them" {
     == ["Off: Rack 3", "38 copies to rebuild, which is 38 TB."]
 }
 
-// Parts 17 to 20 are the drives of racks 0 to 3. The only free space is in rack 1, which has the
-// first item already, so the second item has to go there and leave its place to the first.
+// The only free space is in rack 1, which has the first item already, so the second item has to go
+// there and leave its place to the first.
 test "a healthy copy that has to move is counted" {
   case = Case { sizes: [(0, 2), (1, 4), (2, 2), (3, 2)], copies: 2, level: :rack, item_count: 2 }
-  tight = Plan { ..case.plan(), pinned: [[17, 18], [19, 20]] }
+  pinned: List<List<PartId>> = [[drive_id(0), drive_id(1)], [drive_id(2), drive_id(3)]]
+  tight = Plan { ..case.plan(), pinned }
 
   tab = open_plan(tight)
   tab.click("Power to rack 0")

@@ -1,5 +1,6 @@
 import test_tabs { css, open_tab }
-import ../helpers { enter, pick, rack_sizes }
+import ../example_ids { bergen, node_05_drive_1, node_11, node_11_drive_1, rack_4 }
+import ../helpers { button_of, enter, pick, rack_sizes }
 
 with test_tabs
 
@@ -11,7 +12,7 @@ test "every size that can be typed is shown in a way that reads back" {
 
 test "a drive that's picked on the floor can be resized" {
   tab = open_tab("/")
-  tab.click(css("#part-25"))
+  tab.click(button_of(node_05_drive_1))
   expect tab.value("Size in TB") == "4"
   enter(tab, "Size in TB", "7.68")
   expect tab.texts(css("#usable, #raw")) == ["69.84 TB", "usable, of 363.68 TB raw"]
@@ -19,7 +20,7 @@ test "a drive that's picked on the floor can be resized" {
 
 test "a size that makes no sense is refused, with a reason" {
   tab = open_tab("/")
-  tab.click(css("#part-25"))
+  tab.click(button_of(node_05_drive_1))
   for typed in ["", "0", "-4", "big", "1000.01", "1.234"] {
     enter(tab, "Size in TB", typed)
     expect tab.is_visible("Use 0.01 to 1000, with up to 2 decimals.")
@@ -68,7 +69,7 @@ test "removing a rack that's off ends its outage" {
 
 test "the largest size is shown as it has to be typed" {
   tab = open_tab("/")
-  tab.click(css("#part-25"))
+  tab.click(button_of(node_05_drive_1))
   enter(tab, "Size in TB", "1000")
   expect tab.value("Size in TB") == "1000"
 }
@@ -79,16 +80,17 @@ test "the keyboard can find out how much of a rack is stranded" {
   expect tab.has_text(css("#inspector"), "156 TB of its 224 TB is stranded.")
 }
 
-// Part 58 is a drive in Rack 4. At 900 TB, its zone outweighs the rest at every level.
+// At 900 TB, the drive's zone outweighs the rest at every level.
 test "at each level, picking a zone shows the stranded space that its tooltip gives" {
   set_time_limit(120s)
-  (level, part) = each(("site", 39), ("rack", 56), ("machine", 57), ("drive", 58))
+  (level, part) =
+    each(("site", bergen), ("rack", rack_4), ("machine", node_11), ("drive", node_11_drive_1))
   tab = open_tab("/")
-  tab.click(css("#part-58"))
+  tab.click(button_of(node_11_drive_1))
   enter(tab, "Size in TB", "900")
   tab.click("2 copies")
   tab.click(css("[data-level={level}]"))
-  tab.click(css("#part-{part}.bay, #part-{part} > .plate .name"))
+  tab.click(button_of(part))
 
   tip = tab.attribute(css(".outline [aria-selected=true] .swatch"), "data-tip") else ""
   amount = tip.strip_suffix(" stranded") else panic("this zone has stranded space")
