@@ -13,7 +13,7 @@ fn expect_gain_as_promised(case: Case) {
 
 test "taking the advice gains what it promised" (case: Case) { expect_gain_as_promised(case) }
 
-test "it does so under a cap that binds" (seed: u32) {
+test "taking the advice gains what it promised under a cap that binds" (seed: u32) {
   cap = Cap { level: :site, copies: each(1, 2) }
   expect_gain_as_promised(Case { ..small.crowded(seed), level: :rack, copies: 3, cap })
 }

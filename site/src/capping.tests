@@ -201,7 +201,7 @@ test "what a group strands is marked in the outline, on the floor and in the cha
 }
 
 // Each of the three racks strands 6 TB, and the cap strands 4 of the 12 TB that they have left.
-test "a group's total has what its zones strand too" {
+test "what a group is shown to strand includes what its zones do" {
   tab = open_sites([[[10], [10], [10]], [[4]]], two_in_a(:site, 8))
   hatching = on_floor(drive_in(tab, "node-01"), ".paint-stranded")
   expect tab.attribute(hatching, "style") == "height: 73.3%;"

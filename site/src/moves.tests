@@ -28,7 +28,10 @@ test "a move counts the copies that would share a zone" (case: Case, machine: Pi
   expect move.displaced() >= 0
 }
 
-test "what was counted is what happens, move after move" (case: Case, steps: [(Pick, Pick)]) {
+test "the copies that a move lists are those that then move, move after move" (
+  case: Case,
+  steps: [(Pick, Pick)],
+) {
   var current = case.plan()
   for (machine, rack) in steps {
     placed = layout_of(current)

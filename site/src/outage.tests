@@ -4,7 +4,7 @@ import ./policy { Policy }
 import ./reference
 import ./small { Case, Pick }
 
-// Drive n is alone in rack 20 + n. The last of the four items was never stored.
+// Drive n is alone in rack 20 + n. The last of the four items is not stored.
 fn three_racks(last_gb: Int) -> Layout {
   all = [
     Drive { id: 1, machine: 11, rack: 21, site: 31, gb: 3000 },
@@ -20,7 +20,7 @@ test "the copies of a failed rack are rebuilt if there's room" {
   expect (found.to_rebuild, found.no_room, found.displaced) == (2, 0, 0)
 }
 
-test "free space in the wrong zone is no help" {
+test "free space in a zone that has the item already is no help to a rebuild" {
   found = assess(three_racks(2000), [21])
   expect found.fates == [:stuck, :untouched, :rebuilt, :untouched]
   expect (found.to_rebuild, found.no_room) == (2, 1)
@@ -90,7 +90,7 @@ test "the drill's three counts are the model's in a crowded cluster" (seed: u32,
   expect_as_modeled(small.crowded_either_way(seed), [failed])
 }
 
-test "full zones are blamed just when larger drives would help, and too few for the rest" (
+test "with no cap, full zones are blamed just when larger drives would help, else too few" (
   seed: u32,
   failed: [Branch],
 ) {

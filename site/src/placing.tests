@@ -29,7 +29,7 @@ test "no earlier arrangement costs a copy" (case: Case, earlier: List<List<small
   expect place(all, case.wanted(), ids).placed_count() == place(all, case.wanted()).placed_count()
 }
 
-test "nothing moves if nothing has changed" (case: Case) {
+test "placing a layout again from its own record moves nothing" (case: Case) {
   placed = place(drives_of(case.equipment()), case.wanted())
   expect place(placed.drives, placed.policy, placed.home_ids()) == placed
 }
@@ -120,7 +120,7 @@ test "a copy that stepped aside goes back when that saves a move" {
   expect_restored_as_modeled(start, [4, 4, 2, 5, 5, 4, 2])
 }
 
-test "a copy that goes back gets its own drive again" {
+test "a copy that goes back to its zone gets its own drive again" {
   start = two_drives_in_each_rack(
     [4, 3, 6, 2, 2, 1, 4, 2, 1, 4],
     [[1, 3, 9], [0, 2, 7, 9], [1, 2, 6, 9], [0, 2, 4, 6], [0, 2, 7, 9], [2, 5, 6, 8], [4, 6]],
@@ -311,7 +311,7 @@ test "new sizes place as many copies as the model, move as few and keep as many"
 }
 
 // Many drives are left with one place or none, so some items lose all the drives that they were on.
-test "so do sizes that leave about one place for each item" (seed: u32) {
+test "sizes that leave about one place for each item do as well as the model" (seed: u32) {
   var chance = random.new(seed), sizes = List<Int>()
   before = tight_layout(each(0..4), seed, edit chance)
   odds = 2 + chance.below(3)

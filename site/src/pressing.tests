@@ -41,7 +41,7 @@ test "a power button or a name that's pressed after a typed size gets its click"
 }
 
 // A new machine has four drives of 8 TB.
-test "so do Add machine and Duplicate" {
+test "Add machine and Duplicate get their click when they're pressed after a typed size" {
   tab = open_typing("Rack 1", "4")
   if each(false, true) {
     press(tab, "Add machine")
@@ -139,14 +139,14 @@ test "a drag after a typed size carries the machine that was pressed, and clicks
   expect tab.is_visible("node-05 → Rack 4") and tab.count(css(".floor .off")) == 0
 }
 
-test "a button that was disabled when it was pressed does nothing, though the size enables it" {
+test "a button that was disabled when it was pressed does nothing, though a typed size enables it" {
   tab = open_typing("Rack 1", "4")
   tab.point_at(css(".page > header .row"), 15, 15)  // That's on Undo.
   press_again(tab)
   expect rack_sizes(tab)[0] == "64 TB" and tab.is_enabled("Undo")
 }
 
-test "a row of the outline is picked by its mark, though the size takes that away" {
+test "a row of the outline is picked by its mark, though a typed size takes that away" {
   tab = open_typing("Oslo", "4")
   press(tab, css(".outline .swatch"))
   expect tab.value("Name") == "Rack 1" and tab.count(css(".outline .swatch")) == 0

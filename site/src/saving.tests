@@ -80,7 +80,7 @@ test "the warning about a saved plan offers it for download" {
 }
 
 // Each comes from another tab, so the page has to give the latest, and not what it first found.
-test "whatever was stored is downloaded byte for byte, and stays stored" {
+test "any unreadable plan is downloaded byte for byte, and stays stored" {
   set_time_limit(120s)
   whole = json.encode(Example.even.plan())
   spoiled: List<Text> = [
@@ -104,7 +104,7 @@ test "whatever was stored is downloaded byte for byte, and stays stored" {
   expect tab.downloads().last()?.text() == spoiled[spoiled.size - 1]
 }
 
-test "the warning and its download outlast edits, until it's dismissed or the page is reloaded" {
+test "the warning about an unreadable plan outlasts edits, until a dismissal or a reload" {
   tab = open_tab("/")
   tab.store(:local, "plan", "not a plan")
   tab.reload()
@@ -120,7 +120,7 @@ test "the warning and its download outlast edits, until it's dismissed or the pa
   expect tab.count(css(".unreadable")) == 0
 }
 
-test "dismissing the warning leaves the saved plan as it was" {
+test "dismissing the warning about an unreadable plan leaves that plan stored" {
   tab = open_tab("/")
   tab.store(:local, "plan", "not a plan")
   tab.click("Dismiss")

@@ -21,7 +21,7 @@ test "a rack that outweighs the rest strands its excess" {
   expect (found.safe_to_fill, found.to_balance) == (24_000, 312_000)
 }
 
-test "the same drives strand nothing when only the machines have to differ" {
+test "a lopsided rack strands nothing when only the machines have to differ" {
   found = lopsided(:machine, 3)
   expect (found.usable, found.stranded()) == (120_000, 0)
 }

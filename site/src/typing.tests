@@ -57,7 +57,7 @@ const fields: List<(Str, List<Str>)> = [
 
 // Whatever's typed, entered, undone and redone, the plan is the one that the Undo and Redo buttons
 // would give, and the field shows its value unless there's typing.
-test "the keys take back typing, and otherwise walk the plan's history, in every field" {
+test "the keys for Undo and Redo take back typing, or else walk the history, in every field" {
   set_time_limit(120s)
   tab = open_at("node-01")
   expect tab.count(css("input:not([type])")) == fields.size

@@ -68,7 +68,7 @@ test "no healthy copy is said to move when the rebuilt ones fit around them" {
 
 // The only free space is in rack 1, which has the first item already, so the second item has to go
 // there and leave its place to the first.
-test "a healthy copy that has to move is counted" {
+test "the drill counts a healthy copy that has to move" {
   case = Case { sizes: [(0, 2), (1, 4), (2, 2), (3, 2)], copies: 2, level: :rack, item_count: 2 }
   pinned: List<List<PartId>> = [[drive_id(0), drive_id(1)], [drive_id(2), drive_id(3)]]
   tight = Plan { ..case.plan(), pinned }

@@ -26,14 +26,14 @@ test "an item isn't split over drives" {
   expect tab.has_text(css("#verdict"), "That's 128 TB with no copy left.")
 }
 
-test "too few zones is given as the reason" {
+test "the list of unplaced copies says when there are too few zones" {
   tab = open_tab("/")
   tab.click(css("[data-level=site]"))
   expect tab.texts(css("#fit b")) == ["48 copies can't be placed"]
   expect tab.texts(css("#unplaced td"))[..3] == ["1", "1", "Every site has a copy already"]
 }
 
-test "a count that makes no sense changes nothing" {
+test "a count of items that makes no sense changes nothing" {
   tab = open_tab("/")
   enter(tab, "Items", each("", "-1", "2001", "lots"))
   expect tab.texts(css("#healths li")) == ["48 whole"]
@@ -41,7 +41,7 @@ test "a count that makes no sense changes nothing" {
 
 const count_rule = "Enter a whole number from 0 to 2,000."
 
-test "a count that's refused says what's allowed" {
+test "a count of items that's refused says what's allowed" {
   tab = open_tab("/")
   for typed in ["3000", "ten"] {
     enter(tab, "Items", typed)
@@ -67,7 +67,7 @@ const entries: List<(Str, Int?)> = [
   ("١٣", 13),
 ]
 
-test "every entry is either taken or answered with the rule" {
+test "every count of items that's entered is either taken or answered with the rule" {
   set_time_limit(120s)
   tab = open_tab("/")
   key = each("enter", "tab")
@@ -97,7 +97,7 @@ test "a refused count doesn't move the square that's being clicked" {
   expect tab.is_visible(count_rule) and tab.is_checked("Item 4, whole")
 }
 
-test "an item that was never stored isn't called lost" {
+test "an item that's not stored isn't called lost" {
   tab = open_tab("/")
   enter(tab, "Items", "230")
   tab.click("Power to Rack 1")

@@ -13,7 +13,7 @@ test "the first screen shows what a lopsided rack strands, and what would mend i
   expect tab.texts(css(".levels small")) == ["0 TB", "68 TB", "120 TB", "120 TB"]
 }
 
-test "the columns are drawn to scale" {
+test "the chart's columns are drawn to scale" {
   tab = open_tab("/")
   expect tab.count(css(".zone")) == 4
   expect tab.attribute(css(".zone:nth-child(1)"), "aria-label") == "Rack 1: 224 TB, 156 TB stranded"
