@@ -1,8 +1,9 @@
 // What it costs to carry a drive, a machine or a rack to another place, with its data on it.
 import ./cluster { Cluster, Part, PartId }
 import ./drives { Drive, are_the_drives, drives_of }
+import ./keeping { unclashing }
 import ./layout { Layout, Transfer }
-import ./placing { unclashing }
+import ./placing
 import ./plan { Plan }
 import ./policy { Policy }
 import ./space { measure }
@@ -91,10 +92,10 @@ pub fn consider(
   settled = placing.place(all, current.policy, earlier)
   prove if is_the_plans_layout {
     have_same_sizes(placed.drives, all)
-      and placing.could_hold(all, current.policy, earlier)
+      and keeping.could_hold(all, current.policy, earlier)
       and are_all_known(all, earlier)
   } by {
-    placing.still_fits(placed, all, earlier)
+    keeping.still_fits(placed, all, earlier)
     no_drive_goes_missing(placed, all, earlier)
   }
 
@@ -134,7 +135,7 @@ fn count_clashes(placed: Layout, all: [Drive], wanted: Policy, earlier: [List<Pa
     result == clash_count(all, wanted, placed.home_ids())
   }
 
-  kept = placing.keep(all, wanted, earlier)
+  kept = keeping.keep(all, wanted, earlier)
   spec ids = placed.home_ids()
   prove if is_countable(placed, all, wanted, earlier) {
     placed.placed_count() - kept.placed_count() == clash_count(all, wanted, ids)

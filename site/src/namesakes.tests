@@ -2,7 +2,10 @@
 import test_tabs { BrowserTab, css, open_tab }
 import ./cluster { Level, PartId }
 import ./drives { drives_of }
-import ./example_ids { node_01, node_01_drive_1, node_01_drive_2, node_01_drive_4, node_02, node_02_drive_1, node_04, node_05, node_05_drive_1, node_11, node_12, rack_1, rack_3, rack_4 }
+import ./example_ids {
+  node_01, node_01_drive_1, node_01_drive_2, node_01_drive_4, node_02, node_02_drive_1, node_04,
+  node_05, node_05_drive_1, node_11, node_12, rack_1, rack_3, rack_4,
+}
 import ./examples { Example }
 import ./helpers { button_of, enter, move_by, open_plan }
 import ./moves

@@ -1,6 +1,7 @@
 // What's lost when some branches fail, and whether the rest has room to rebuild the other copies.
 import ./cluster { Cluster, Level, PartId }
 import ./drives { Drive }
+import ./keeping
 import ./layout { Layout }
 import ./openings { is_unbeatable, lacking }
 import ./placing
@@ -131,11 +132,11 @@ fn survivors_of(placed: Layout, failed: [PartId]) -> Layout {
 
   working = placed.drives.filter(drive => not is_down(drive, failed))
   earlier = placed.home_ids()
-  kept = placing.keep(working, placed.policy, earlier)
+  kept = keeping.keep(working, placed.policy, earlier)
   prove if placed.drives.all_distinct(drive => drive.id) {
     every item, held in placed.homes { kept.homes[item].size == healthy(placed, failed, held).size }
   } by {
-    placing.still_fits(placed, working, earlier)
+    keeping.still_fits(placed, working, earlier)
     prove every item, held in placed.homes {
       kept.homes[item].size == healthy(placed, failed, held).size
     } by {

@@ -11,7 +11,7 @@ fn three_racks(last_gb: Int) -> Layout {
     Drive { id: 2, machine: 12, rack: 22, site: 31, gb: 3000 },
     Drive { id: 3, machine: 13, rack: 23, site: 32, gb: last_gb },
   ]
-  placing.keep(all, Policy { copies: 2, item_count: 4 }, [[1, 2], [2, 3], [1, 3]])
+  keeping.keep(all, Policy { copies: 2, item_count: 4 }, [[1, 2], [2, 3], [1, 3]])
 }
 
 test "the copies of a failed rack are rebuilt if there's room" {
@@ -98,7 +98,7 @@ test "with no cap, full zones are blamed just when larger drives would help, els
   off = failed.map(id => PartId(id))
   placed = placing.place(drives_of(case.equipment()), case.wanted())
   larger = placed.drives.map(drive => Drive { ..drive, gb: 1000 })
-  still_short = assess(placing.keep(larger, placed.policy, placed.home_ids()), off).no_room
+  still_short = assess(keeping.keep(larger, placed.policy, placed.home_ids()), off).no_room
 
   found = assess(placed, off)
   expect found.obstacles(placed).has(:full_zones) == (still_short < found.no_room)
@@ -114,7 +114,7 @@ test "the cap is blamed just when lifting it would let a copy straight in" (
   placed = placing.place(drives_of(case.equipment()), case.wanted())
   found = assess(placed, off)
   (working, rebuilt) = (found.recovered.drives, found.recovered.home_ids())
-  var lifted = placing.keep(working, placed.policy.without_cap(), rebuilt), gains = false
+  var lifted = keeping.keep(working, placed.policy.without_cap(), rebuilt), gains = false
   for item, told in found.fates {
     for drive in 0..working.size {
       if told == :stuck and lifted.add(item, drive) { gains = true }
@@ -126,7 +126,7 @@ test "the cap is blamed just when lifting it would let a copy straight in" (
   expect obstacles.is_empty() == (found.no_room == 0)
 
   larger = placed.drives.map(drive => Drive { ..drive, gb: 1000 })
-  still_short = assess(placing.keep(larger, placed.policy, placed.home_ids()), off).no_room
+  still_short = assess(keeping.keep(larger, placed.policy, placed.home_ids()), off).no_room
   if gains or still_short < found.no_room {
     expect obstacles.has(:full_zones) == (still_short < found.no_room)
   }

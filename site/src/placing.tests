@@ -1,5 +1,6 @@
 import random
 import ./drives { drives_of }
+import ./keeping { keep }
 import ./policy { Cap }
 import ./reference
 import ./small { Case }

@@ -2,7 +2,10 @@
 import test_tabs { BrowserTab, css, open_tab }
 import ./cluster { PartId }
 import ./drives { drives_of }
-import ./helpers { button_of, drive_in, enter, move_by, moved_list, on_floor, open_sites, open_wide, pick, report, saved_plan }
+import ./helpers {
+  button_of, drive_in, enter, move_by, moved_list, on_floor, open_sites, open_wide, pick, report,
+  saved_plan,
+}
 import ./policy { Cap, Policy }
 import ./small { layout_of }
 

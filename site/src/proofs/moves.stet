@@ -21,7 +21,7 @@ spec fn is_countable(
   wanted: Policy,
   earlier: [List<PartId>],
 ) -> Bool {
-  placing.could_hold(all, wanted, earlier)
+  keeping.could_hold(all, wanted, earlier)
     and wanted.has_whole_zones(all)
     and wanted.item_count == placed.policy.item_count
     and earlier.size == placed.homes.size
@@ -58,7 +58,7 @@ proof fn clashes_are_not_kept(
   require every item, held in ids {
     held.size == placed.homes[item].size
       and is_permutation(earlier[item], held)
-      and placing.is_kept(kept.drives, kept.policy, earlier[item], kept.homes[item])
+      and keeping.is_kept(kept.drives, kept.policy, earlier[item], kept.homes[item])
   }
 
   claim placed.homes[..end].sum(held => held.size) - kept.homes[..end].sum(held => held.size)
@@ -66,7 +66,7 @@ proof fn clashes_are_not_kept(
 
   if end > 0 {
     clashes_are_not_kept(placed, kept, earlier, ids, end - 1)
-    placing.all_that_fit_are_kept(kept, end - 1, ids[end - 1])
+    keeping.all_that_fit_are_kept(kept, end - 1, ids[end - 1])
   }
 }
 
@@ -78,8 +78,8 @@ proof fn clashes_ignore_order(
   end: Size,
 ) {
   require is_permutation(reordered, held)
-  claim placing.first_to_fit(all, wanted, reordered, end)
-    == placing.first_to_fit(all, wanted, held, end)
+  claim keeping.first_to_fit(all, wanted, reordered, end)
+    == keeping.first_to_fit(all, wanted, held, end)
 
   if end > 0 { clashes_ignore_order(all, wanted, held, reordered, end - 1) }
 }

@@ -4,7 +4,7 @@ proof fn every_healthy_copy_is_kept(placed: Layout, failed: [PartId], kept: Layo
   require placed.drives.all_distinct(drive => drive.id), item < placed.homes.size
   require kept.policy == placed.policy
   require kept.drives == placed.drives.filter(drive => not is_down(drive, failed))
-  require placing.is_kept(
+  require keeping.is_kept(
     kept.drives,
     kept.policy,
     layout.ids_of(placed.drives, placed.homes[item]),
@@ -34,7 +34,7 @@ proof fn every_healthy_copy_is_kept(placed: Layout, failed: [PartId], kept: Layo
   prove every drive in left {
     layout.is_barred(placed.drives[drive], homes, kept.drives, wanted)
   } by {
-    prove placing.is_ruled_out(placed.drives[drive], homes, kept.drives, wanted)
+    prove keeping.is_ruled_out(placed.drives[drive], homes, kept.drives, wanted)
     if homes.first_where(
       it => layout.zone_at(kept.drives, it, wanted) == layout.zone_at(placed.drives, drive, wanted)
     ) is some(home) {
