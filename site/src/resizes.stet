@@ -1,6 +1,7 @@
 // What it costs to swap a drive, or all those in a branch, for another size, with the data kept.
 import ./cluster { Cluster, Gigabytes, Part, PartId }
 import ./drives { Drive, drives_of }
+import ./last_copies
 import ./layout { Layout, Transfer }
 import ./placing
 import ./plan { Plan }
@@ -59,7 +60,7 @@ pub fn consider(current: Plan, placed: Layout, part: PartId, gb: Gigabytes) -> R
 
   // Only a drive that's too small costs a copy, unless a spare gives way to another item's last.
   claim if result is some(resize) {
-    placing.spares_only_for_last_copies(
+    last_copies.spares_only_for_last_copies(
       placed,
       drives_of(resize.outcome.equipment),
       resize.outcome.pinned.map(held => held.size),
