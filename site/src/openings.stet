@@ -1,4 +1,4 @@
-// Decides whether any rearrangement would place more copies. The search for one is in placing.
+// Decides whether any rearrangement would place more copies. The search for one is in filling.
 import ./cluster { PartId }
 import ./layout { Layout, copies_on, has_reached_cap, zone_at }
 

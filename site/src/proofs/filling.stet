@@ -1,4 +1,4 @@
-part of placing
+part of filling
 
 spec fn is_same_job(before: Placer, after: Placer) -> Bool {
   after.targets == before.targets
