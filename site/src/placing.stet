@@ -3,7 +3,7 @@
 // it to filling.stet to choose drives for the rest.
 import ./cluster { PartId }
 import ./drives { Drive }
-import ./filling { fill, is_on_the_way }
+import ./filling { fill, is_on_the_way, refill }
 import ./keeping { could_hold, unclashing }
 import ./last_copies { keep_last_copies, spares_only_for_last_copies }
 import ./layout { Layout }
@@ -97,7 +97,7 @@ pub fn refit(before: Layout, all: [Drive]) -> Layout {
     prove every item, held in before.homes { kept.homes[item] == held }
   }
 
-  placed = fill(before, kept, every_copy)
+  placed = refill(before, kept, every_copy)
   proof openings.fewest_lacking_is_most_placed(placed, every_copy)
   needs: List<Size> = before.homes.map(held => min(held.size, 1))
   shared = keep_last_copies(placed, needs)

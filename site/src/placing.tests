@@ -89,7 +89,7 @@ fn expect_restored_as_modeled(start: Layout, targets: [Size]) {
   // It makes no difference if the full drives have shrunk, by copies that nobody wants back.
   larger = with_a_copy_more_on_each_full_drive(start)
   padded = targets + List.filled(larger.homes.size - targets.size, Size(0))
-  refitted = fill(larger, larger.resized(start.drives), padded)
+  refitted = refill(larger, larger.resized(start.drives), padded)
   expect refitted.placed_count() == best.counts.sum()
   expect start.transfers_to(refitted).size == start.placed_count() - best.stayed
 }

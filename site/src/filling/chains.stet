@@ -6,14 +6,38 @@ part of filling
 // since then is only a plan, and costs nothing to move.
 data Link { item: Size, drive: Size, cost: Int, leaves_to: Size? }
 
+// What a search enters, to look for a copy that could leave: a zone, or a contested drive by itself
+// (filling/shrinking). Both are parts, so where each drive is a zone, the two are the same area.
+type Area = PartId
+
+// This is more than any round allows.
+const unreached = max_copies + 1
+
+// The areas and the items that a search has reached, each with the least that it cost. `untried`
+// has, for each cost, those of the `destinations` that no link of that cost has been able to go to.
+type Search {
+  destinations: List<Group>,
+  areas: Map<Area, Int>,
+  items: List<Int>,
+  links: List<Link> = [],
+  untried: Map<Int, List<Group>> = Map(),
+}
+
+// Returns false if the area has been reached as cheaply already.
+fn Search.enter(edit self, area: Area, cost: Int) -> Bool {
+  if cost >= (@areas.get(area) else unreached) { return false }
+  @areas[area] = cost
+  true
+}
+
 // All the free space is in zones that have the item already, or in groups where it's at the cap. So
-// this looks for a chain of copies that can each step aside. The last goes into free space. Returns
-// the drive that's freed.
-fn Placer.make_room(edit self, item: Size, budget: Int) -> Size? {
+// this looks for a chain of copies that can each step aside. The last goes into free space. The
+// others go home, or to a zone among the `destinations`. Returns the drive that's freed.
+fn Placer.make_room(edit self, item: Size, budget: Int, take destinations: List<Group>) -> Size? {
   claim is_same_job(old self, self) and has_same_counts(old self, self)
 
   items = List.filled(@targets.size, unreached)
-  var search = Search { budget, zones: copy @dead_ends, items }
+  var search = Search { destinations, areas: copy @dead_ends, items }
   search.items[item] = 0
   @widen(edit search, item, 0, none)
 
@@ -42,7 +66,7 @@ fn Placer.make_room(edit self, item: Size, budget: Int) -> Size? {
     next += 1
   }
 
-  @dead_ends = search.zones
+  @dead_ends = search.areas
   none
 }
 
@@ -73,10 +97,10 @@ fn Placer.may_enter(self, item: Size, leaving: Size?, group: PartId?) -> Bool {
     or (leaving is some(drive) and @placed.group_of(drive) == group)
 }
 
-// A copy that was over the cap has left room behind it. If another one of the item's takes its
-// place there, that saves a move. So does going back to a shrunk drive that isn't full yet.
+// The free drives in the item's home zones, where going back would save a move. A copy can leave
+// room behind it there if it was over the cap, or on a drive that shrank.
 fn Placer.ways_back(self, item: Size, emptiest: Map<PartId, Size>) -> List<Size> {
-  if @placed.policy.active_cap() is none and @shrunk.is_empty() { return [] }
+  if @start.homes[item].all(drive => @placed.homes[item].has(drive)) { return [] }
   homes = @start.homes[item].filter(drive => not @is_contested(drive))
   homes.filter_map(drive => emptiest.get(@start.zone_of(drive)))
 }
@@ -139,27 +163,6 @@ fn Placer.reclaim(edit self, item: Size, freed: Size) -> Size {
   home
 }
 
-// This is more than any round allows.
-const unreached = max_copies + 1
-
-// The zones and the items that a search has reached, each with the least that it cost. `untried`
-// has, for each cost, the zones that no link of that cost has been able to go to. A contested drive
-// counts as a zone of its own.
-type Search {
-  budget: Int,
-  zones: Map<PartId, Int>,
-  items: List<Int>,
-  links: List<Link> = [],
-  untried: Map<Int, List<Group>> = Map(),
-}
-
-// Returns false if the zone has been reached as cheaply already.
-fn Search.enter(edit self, zone: PartId, cost: Int) -> Bool {
-  if cost >= (@zones.get(zone) else unreached) { return false }
-  @zones[zone] = cost
-  true
-}
-
 // Adds a link for each copy that could give its place to `item`. Going back to a zone that the item
 // has left saves a move.
 fn Placer.widen(self, edit search: Search, item: Size, cost: Int, leaves_to: Size?) {
@@ -179,11 +182,10 @@ fn Placer.widen(self, edit search: Search, item: Size, cost: Int, leaves_to: Siz
     if search.enter(zone, cost - 1) { entered[zone] = cost - 1 }
   }
 
-  if search.budget != only_going_back {
-    zones = @try_zones(edit search.untried.get_or_insert_by(cost, () => @groups), item, leaving)
-    for zone in zones {
-      if search.enter(zone, cost) { entered[zone] = cost }
-    }
+  if not search.untried.has(cost) { search.untried[cost] = search.destinations }
+  zones = @try_zones(edit search.untried[cost], item, leaving)
+  for zone in zones {
+    if search.enter(zone, cost) { entered[zone] = cost }
   }
 
   if entered.is_empty() { return }
@@ -193,23 +195,6 @@ fn Placer.widen(self, edit search: Search, item: Size, cost: Int, leaves_to: Siz
       on_exit = if @start.homes[other].has(drive) { on_entry + 1 } else { on_entry }
       @add_link(edit search, Link { item: other, drive, cost: on_exit, leaves_to })
     }
-  }
-}
-
-// Adds a link for each copy that could give `item` its contested `home` back. That saves one move
-// and costs another.
-fn Placer.contest(self, edit search: Search, item: Size, home: Size, cost: Int, leaves_to: Size?) {
-  (leaving, zone) = (leaves_to.map(at => search.links[at].drive), @placed.zone_of(home))
-  is_allowed = if leaving is some(drive) and @placed.zone_of(drive) == zone {
-    drive != home
-  } else {
-    not @placed.has_copy_in(item, zone) and @may_enter(item, leaving, @placed.group_of(home))
-  }
-
-  if not is_allowed or not search.enter(@placed.drives[home].id, cost - 1) { return }
-  for other in @shrunk[home].own_items {
-    if not @placed.homes[other].has(home) { continue }
-    @add_link(edit search, Link { item: other, drive: home, cost, leaves_to })
   }
 }
 
@@ -224,12 +209,6 @@ fn Placer.add_link(self, edit search: Search, link: Link) {
   }
 
   search.links.push(link)
-}
-
-fn Placer.is_beside_its_home(self, item: Size, drive: Size) -> Bool {
-  not @shrunk.is_empty() and @start.homes[item].any(home => {
-    home != drive and @placed.zone_of(home) == @placed.zone_of(drive)
-  })
 }
 
 // Takes out the zones that the item can go to. Few are left after the first item has tried them.
