@@ -2,7 +2,7 @@
 // beyond one in a zone, or beyond the cap in a group.
 import ./cluster { PartId }
 import ./drives { Drive }
-import ./layout { Layout, zone_at }
+import ./layout { Layout, is_ruled_out }
 import ./policy { Policy }
 
 part proofs/keeping
@@ -100,11 +100,6 @@ pub spec fn is_kept(all: [Drive], wanted: Policy, held: [PartId], homes: [Size])
   (every home in homes { home < all.size and held.has(all[home].id) }) and every drive in all {
     if held.has(drive.id) { is_ruled_out(drive, homes, all, wanted) }
   }
-}
-
-pub spec fn is_ruled_out(drive: Drive, homes: [Size], all: [Drive], wanted: Policy) -> Bool {
-  layout.has_reached_cap(wanted.group_of(drive), homes, all, wanted)
-    or any home in homes { zone_at(all, home, wanted) == drive.zone(wanted.level) }
 }
 
 // How many of the copies on some drives don't clash: one in each zone, up to the cap in each group.

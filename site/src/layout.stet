@@ -73,14 +73,27 @@ pub spec fn copies_on(drive: Int, homes: [List<Size>]) -> Int {
 }
 
 // The drive can't take one more copy beside those that are `held`, however much room it has.
-pub spec fn is_barred(drive: Drive, held: [Size], all: [Drive], wanted: Policy) -> Bool {
+pub spec fn is_ruled_out(drive: Drive, held: [Size], all: [Drive], wanted: Policy) -> Bool {
+  has_reached_cap(wanted.group_of(drive), held, all, wanted)
+    or any home in held { zone_at(all, home, wanted) == drive.zone(wanted.level) }
+}
+
+// The drive is ruled out by copies in its own group, which the proofs that count group by group
+// need. In a real cluster that's the same thing, since a zone lies in one group. But a Layout can
+// be given any drives, and its claims hold for those too.
+pub spec fn is_ruled_out_in_group(
+  drive: Drive,
+  held: [Size],
+  all: [Drive],
+  wanted: Policy,
+) -> Bool {
   shares_a_zone(drive, held, all, wanted)
     or has_reached_cap(wanted.group_of(drive), held, all, wanted)
 }
 
-// If some copies keep both rules, and the `others` bar each of their drives, there are as many of
-// those.
-pub proof fn no_more_copies_than_bar_them(
+// If some copies keep both rules, and the `others` rule out each of their drives, there are as many
+// of those.
+pub proof fn no_more_copies_than_rule_them_out(
   held: [Size],
   all: [Drive],
   others: [Size],
@@ -89,7 +102,7 @@ pub proof fn no_more_copies_than_bar_them(
 ) {
   require are_apart(held, all, wanted), is_within_cap(held, all, wanted)
   require every drive in held {
-    drive < all.size and is_barred(all[drive], others, other_drives, wanted)
+    drive < all.size and is_ruled_out_in_group(all[drive], others, other_drives, wanted)
   }
 
   claim held.size <= others.size

@@ -1,6 +1,6 @@
 // Decides whether any rearrangement would place more copies. The search for one is in filling.
 import ./cluster { PartId }
-import ./layout { Layout, copies_on, has_reached_cap, zone_at }
+import ./layout { Layout, copies_on, has_reached_cap, is_ruled_out, zone_at }
 
 part proofs/openings
 
@@ -31,14 +31,11 @@ pub spec fn is_fullest(placed: Layout) -> Bool {
   }
 }
 
-// Each drive is full, or is in a zone that has the item already, or in a group that's at the cap.
+// Each drive is full, or is ruled out by the copies that the item has.
 pub spec fn has_nowhere_to_go(placed: Layout, held: [Size]) -> Bool {
   every at, drive in placed.drives {
     (copies_on(at, placed.homes) + 1) * placed.policy.item_gb > drive.gb
-      or has_reached_cap(placed.policy.group_of(drive), held, placed.drives, placed.policy)
-      or any home in held {
-        zone_at(placed.drives, home, placed.policy) == drive.zone(placed.policy.level)
-      }
+      or is_ruled_out(drive, held, placed.drives, placed.policy)
   }
 }
 

@@ -74,10 +74,10 @@ pub proof fn all_that_fit_are_kept(kept: Layout, item: Size, held: [PartId]) {
 
   (all, wanted, homes) = (kept.drives, kept.policy, kept.homes[item])
   first = first_to_fit(all, wanted, held, all.size)
-  prove every drive in homes { layout.is_barred(all[drive], first, all, wanted) }
+  prove every drive in homes { layout.is_ruled_out_in_group(all[drive], first, all, wanted) }
 
-  layout.no_more_copies_than_bar_them(homes, all, first, all, wanted)
-  layout.no_more_copies_than_bar_them(first, all, homes, all, wanted)
+  layout.no_more_copies_than_rule_them_out(homes, all, first, all, wanted)
+  layout.no_more_copies_than_rule_them_out(first, all, homes, all, wanted)
 }
 
 pub proof fn only_clashes_are_left_out(kept: Layout, earlier: [List<PartId>]) {

@@ -10,7 +10,7 @@ proof fn no_more_in_one_group(
 ) {
   require are_apart(held, all, wanted), is_within_cap(held, all, wanted)
   require every drive in held {
-    drive < all.size and is_barred(all[drive], others, other_drives, wanted)
+    drive < all.size and is_ruled_out_in_group(all[drive], others, other_drives, wanted)
   }
 
   claim count_in(group, held, all, wanted) <= count_in(group, others, other_drives, wanted)

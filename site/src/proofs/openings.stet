@@ -216,19 +216,21 @@ proof fn gain_needs_a_closed_drive(
     )
     prove every drive in theirs {
       drive < placed.drives.size
-        and layout.is_barred(placed.drives[drive], ours, placed.drives, placed.policy)
+        and layout.is_ruled_out_in_group(placed.drives[drive], ours, placed.drives, placed.policy)
     } by {
-      open_copies_bar_it(placed, open, placed.homes[item], drive)
+      open_copies_rule_it_out(placed, open, placed.homes[item], drive)
     }
 
     each_is_open_or_closed(placed, open, placed.homes[item])
-    layout.no_more_copies_than_bar_them(theirs, placed.drives, ours, placed.drives, placed.policy)
+    layout.no_more_copies_than_rule_them_out(
+      theirs, placed.drives, ours, placed.drives, placed.policy,
+    )
   }
 }
 
-proof fn open_copies_bar_it(placed: Layout, open: Openings, held: [Size], drive: Size) {
+proof fn open_copies_rule_it_out(placed: Layout, open: Openings, held: [Size], drive: Size) {
   require leaves_no_opening(placed, held, open, open), is_open(placed, open, drive)
-  claim layout.is_barred(
+  claim layout.is_ruled_out_in_group(
     placed.drives[drive],
     held.filter(it => not is_closed(placed, open, it)),
     placed.drives,

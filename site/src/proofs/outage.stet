@@ -28,13 +28,13 @@ proof fn every_healthy_copy_is_kept(placed: Layout, failed: [PartId], kept: Layo
   }
 
   prove every home in homes {
-    layout.is_barred(kept.drives[home], left, placed.drives, wanted)
+    layout.is_ruled_out_in_group(kept.drives[home], left, placed.drives, wanted)
   }
 
   prove every drive in left {
-    layout.is_barred(placed.drives[drive], homes, kept.drives, wanted)
+    layout.is_ruled_out_in_group(placed.drives[drive], homes, kept.drives, wanted)
   } by {
-    prove keeping.is_ruled_out(placed.drives[drive], homes, kept.drives, wanted)
+    prove layout.is_ruled_out(placed.drives[drive], homes, kept.drives, wanted)
     if homes.first_where(
       it => layout.zone_at(kept.drives, it, wanted) == layout.zone_at(placed.drives, drive, wanted)
     ) is some(home) {
@@ -42,6 +42,6 @@ proof fn every_healthy_copy_is_kept(placed: Layout, failed: [PartId], kept: Layo
     }
   }
 
-  layout.no_more_copies_than_bar_them(left, placed.drives, homes, kept.drives, wanted)
-  layout.no_more_copies_than_bar_them(homes, kept.drives, left, placed.drives, wanted)
+  layout.no_more_copies_than_rule_them_out(left, placed.drives, homes, kept.drives, wanted)
+  layout.no_more_copies_than_rule_them_out(homes, kept.drives, left, placed.drives, wanted)
 }
