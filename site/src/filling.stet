@@ -39,7 +39,7 @@ pub spec fn is_filled(so_far: Layout, filled: Layout, targets: [Size]) -> Bool {
     and (every item, held in filled.homes {
       held.size >= targets[item] or has_nowhere_to_go(filled, held)
     })
-    and if openings.lacking(so_far.homes, targets) == 0 { filled.homes == so_far.homes }
+    and if openings.lacking(so_far.counts(), targets) == 0 { filled.homes == so_far.homes }
 }
 
 // No item has fewer copies than it started with, and none has gained any beyond its target.

@@ -1,7 +1,7 @@
 // When drives shrink, an item that's left with no copy takes the place of another item's spare.
 import ./drives { Drive }
 import ./layout { Layout }
-import ./openings { has_nowhere_to_go }
+import ./openings { has_nowhere_to_go, lacking }
 
 part proofs/last_copies
 
@@ -57,11 +57,5 @@ pub spec fn spares_only_for_last_copies(before: Layout, all: [Drive], counts: [S
   needs: [Size] = before.homes.map(held => min(held.size, 1))
   counts.size == intact.size
     and (every item, count in counts { count >= min(intact[item], 1) })
-    and short_of(counts, intact) <= short_of(intact, needs) - short_of(counts, needs)
-}
-
-pub spec fn short_of(counts: [Size], targets: [Size]) -> Int {
-  count = counts.last() else return 0
-  item = counts.size - 1
-  short_of(counts[..item], targets) + max(0, (targets.get(item) else 0) - count)
+    and lacking(counts, intact) <= lacking(intact, needs) - lacking(counts, needs)
 }

@@ -261,6 +261,9 @@ pub fn Layout.home_ids(self) -> List<List<PartId>> {
   @homes.map(held => held.map(drive => @drives[drive].id))
 }
 
+// How many copies each item has.
+pub spec fn Layout.counts(self) -> [Size] { @homes.map(held => held.size) }
+
 pub fn Layout.placed_count(self) -> Int { @homes.sum(held => held.size) }
 
 pub fn Layout.position(self, id: PartId) -> Size? { @drives.find_where(drive => drive.id == id) }

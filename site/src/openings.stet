@@ -4,21 +4,21 @@ import ./layout { Layout, copies_on, has_reached_cap, is_ruled_out, zone_at }
 
 part proofs/openings
 
-// How many copies the items are short of their targets.
-pub spec fn lacking(homes: [List<Size>], targets: [Size]) -> Int {
+// How many copies the items are short of their targets, when they have `counts`.
+pub spec fn lacking(counts: [Size], targets: [Size]) -> Int {
   claim result >= 0
-  claim (result == 0) == every at, copies in homes { copies.size >= (targets.get(at) else 0) }
+  claim (result == 0) == every at, it in counts { it >= (targets.get(at) else 0) }
 
-  held = homes.last() else return 0
-  item = homes.size - 1
-  lacking(homes[..item], targets) + max(0, (targets.get(item) else 0) - held.size)
+  count = counts.last() else return 0
+  item = counts.size - 1
+  lacking(counts[..item], targets) + max(0, (targets.get(item) else 0) - count)
 }
 
 // No arrangement on the same drives that keeps the rules comes closer to the targets.
 pub spec fn is_unbeatable(placed: Layout, targets: [Size]) -> Bool {
   every other: Layout {
     if other.drives == placed.drives and other.policy == placed.policy {
-      lacking(other.homes, targets) >= lacking(placed.homes, targets)
+      lacking(other.counts(), targets) >= lacking(placed.counts(), targets)
     }
   }
 }
@@ -43,7 +43,7 @@ pub spec fn has_nowhere_to_go(placed: Layout, held: [Size]) -> Bool {
 pub fn can_place_more(placed: Layout, targets: [Size]) -> Bool {
   require targets.size == placed.homes.size
   claim result or is_unbeatable(placed, targets)
-  claim if result { lacking(placed.homes, targets) > 0 }
+  claim if result { lacking(placed.counts(), targets) > 0 }
   claim result or every item, held in placed.homes {
     held.size >= targets[item] or has_nowhere_to_go(placed, held)
   }

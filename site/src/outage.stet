@@ -75,7 +75,7 @@ pub fn assess(placed: Layout, failed: [PartId]) -> Outage {
 
   // Nobody is told that there's no room if any arrangement of the working drives would do better.
   claim if has_real_ids {
-    result.no_room == lacking(result.recovered.homes, owed(placed, failed))
+    result.no_room == lacking(result.recovered.counts(), owed(placed, failed))
       and is_unbeatable(result.recovered, owed(placed, failed))
   }
 
@@ -88,9 +88,9 @@ pub fn assess(placed: Layout, failed: [PartId]) -> Outage {
   recovered = placing.restore(survivors, targets)
   prove if has_real_ids { targets == owed(placed, failed) }
   prove if has_real_ids {
-    lacking(recovered.homes, targets) == targets.sum() - recovered.homes.sum(held => held.size)
+    lacking(recovered.counts(), targets) == targets.sum() - recovered.homes.sum(held => held.size)
   } by {
-    openings.lacking_is_the_difference(recovered.homes, targets)
+    openings.lacking_is_the_difference(recovered.counts(), targets)
   }
 
   Outage {

@@ -49,7 +49,7 @@ pub fn place(all: [Drive], wanted: Policy, earlier: [List<PartId>] = []) -> Layo
   placed = fill(start, restored, every_copy)
 
   proof keeping.only_clashes_are_left_out(kept, earlier)
-  proof openings.more_copies_lack_no_more(restored.homes, placed.homes, first_targets)
+  proof openings.more_copies_lack_no_more(restored.counts(), placed.counts(), first_targets)
   prove if could_hold(all, wanted, earlier) and earlier.size == wanted.item_count {
     first_targets == earlier.map(held => held.size)
   }
@@ -82,7 +82,7 @@ pub fn refit(before: Layout, all: [Drive]) -> Layout {
   }
 
   // Only a drive that's too small costs a copy, unless a spare gives way to another item's last.
-  claim spares_only_for_last_copies(before, all, result.homes.map(held => held.size))
+  claim spares_only_for_last_copies(before, all, result.counts())
 
   // If every copy has a place, and still fits there, nothing moves.
   claim if before.is_settled_on(all) { result.homes == before.homes }

@@ -5,7 +5,7 @@ spec fn is_under_way(placer: Placer, so_far: Layout, targets: [Size]) -> Bool {
     and placer.placed.drives == so_far.drives
     and placer.placed.policy == so_far.policy
     and is_on_the_way(so_far, placer.placed, targets)
-    and if openings.lacking(so_far.homes, targets) == 0 { placer.placed.homes == so_far.homes }
+    and if openings.lacking(so_far.counts(), targets) == 0 { placer.placed.homes == so_far.homes }
 }
 
 spec fn is_same_job(before: Placer, after: Placer) -> Bool {

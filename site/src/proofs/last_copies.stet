@@ -53,13 +53,13 @@ pub proof fn spares_save_items(before: Layout, placed: Layout, shared: Layout, n
       and placed.homes[item].size >= held.count(drive => before.fits_on(drive, placed.drives))
   }
 
-  claim spares_only_for_last_copies(before, placed.drives, shared.homes.map(held => held.size))
+  claim spares_only_for_last_copies(before, placed.drives, shared.counts())
 
   intact = before.homes.map(held => held.count(drive => before.fits_on(drive, placed.drives)))
-  counts = shared.homes.map(held => held.size)
+  counts = shared.counts()
   prove needs == before.homes.map(held => Size(min(held.size, 1)))
-  each_spare_saves_an_item(intact, placed.homes.map(held => held.size), counts, needs, needs.size)
-  prove short_of(counts, intact) <= short_of(intact, needs) - short_of(counts, needs)
+  each_spare_saves_an_item(intact, placed.counts(), counts, needs, needs.size)
+  prove lacking(counts, intact) <= lacking(intact, needs) - lacking(counts, needs)
 }
 
 proof fn each_spare_saves_an_item(
@@ -76,8 +76,8 @@ proof fn each_spare_saves_an_item(
         and min(placed[item], need) <= shared[item] <= max(placed[item], need)
     }
 
-  claim short_of(shared[..end], intact) + short_of(shared[..end], needs) + shared[..end].sum()
-    <= short_of(intact[..end], needs) + placed[..end].sum()
+  claim lacking(shared[..end], intact) + lacking(shared[..end], needs) + shared[..end].sum()
+    <= lacking(intact[..end], needs) + placed[..end].sum()
 
   if end > 0 {
     each_spare_saves_an_item(intact, placed, shared, needs, end - 1)

@@ -141,7 +141,7 @@ proof fn closed_zones_are_the_limit(placed: Layout, targets: [Size], open: Openi
 
   prove every other: Layout {
     if other.drives == placed.drives and other.policy == placed.policy {
-      lacking(other.homes, targets) >= lacking(placed.homes, targets)
+      lacking(other.counts(), targets) >= lacking(placed.counts(), targets)
     }
   } by {
     closed_drives_hold_no_more(placed, other, open, placed.drives.size)
@@ -180,9 +180,9 @@ proof fn gains_need_closed_drives(
   require other.drives == placed.drives, other.policy == placed.policy
   require end <= targets.size, targets.size == placed.homes.size
   require every item, target in targets { is_settled(placed, item, target, open, open) }
-  claim lacking(placed.homes[..end], targets)
+  claim lacking(placed.counts()[..end], targets)
       + closed_total(placed, open, placed.homes[..end], placed.drives.size)
-    <= lacking(other.homes[..end], targets)
+    <= lacking(other.counts()[..end], targets)
       + closed_total(placed, open, other.homes[..end], placed.drives.size)
 
   if end > 0 {
@@ -249,18 +249,20 @@ pub proof fn fewest_lacking_is_most_placed(placed: Layout, targets: [Size]) {
   require is_unbeatable(placed, targets)
   claim is_fullest(placed)
 
-  lacking_is_the_difference(placed.homes, targets)
+  lacking_is_the_difference(placed.counts(), targets)
 }
 
-pub proof fn lacking_is_the_difference(homes: [List<Size>], targets: [Size]) {
-  require homes.size <= targets.size, every item, held in homes { held.size <= targets[item] }
-  claim lacking(homes, targets) == targets[..homes.size].sum() - homes.sum(held => held.size)
+pub proof fn lacking_is_the_difference(counts: [Size], targets: [Size]) {
+  require counts.size <= targets.size, every item, count in counts { count <= targets[item] }
+  claim lacking(counts, targets) == targets[..counts.size].sum() - counts.sum()
 
-  if homes.size > 0 { lacking_is_the_difference(homes[..homes.size - 1], targets) }
+  if counts.size > 0 {
+    lacking_is_the_difference(counts[..counts.size - 1], targets)
+  }
 }
 
-pub proof fn more_copies_lack_no_more(fewer: [List<Size>], more: [List<Size>], targets: [Size]) {
-  require fewer.size == more.size, every item, held in fewer { held.size <= more[item].size }
+pub proof fn more_copies_lack_no_more(fewer: [Size], more: [Size], targets: [Size]) {
+  require fewer.size == more.size, every item, count in fewer { count <= more[item] }
   claim lacking(more, targets) <= lacking(fewer, targets)
 
   if fewer.size > 0 {
