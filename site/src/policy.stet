@@ -7,7 +7,7 @@ import ./drives { Drive }
 // The page draws every item, and places them all again at each change.
 pub const max_items = 2000
 
-pub type ItemCount = Int where 0 <= it <= max_items, "Enter a whole number from 0 to 2,000."
+pub type ItemCount = Int where 0 <= it <= max_items
 pub type ItemSize = Int where 1 <= it <= max_drive_gb
 
 pub const max_cap = 4
