@@ -63,8 +63,8 @@ view Page() {
         <Floor/>
         if model.damage.count(:lost) > 0 { <LostList/> }
         if not model.unplaced.is_empty() { <UnplacedList/> }
-        if saving.report is some(change) and not change.transfers().is_empty() {
-          <MovedList transfers={change.transfers()}/>
+        if saving.report is some(change) and not change.transfers.is_empty() {
+          <MovedList transfers={change.transfers}/>
         }
       </div>
       <div class="right">

@@ -52,8 +52,8 @@ test "a move is quick when the only free space is on hundreds of drives in two b
   racks = equipment.at_level(:rack)
   machine = equipment.children(racks[4].id)[1]
   start = Plan { equipment, policy }
-  move = quickly(() => moves.consider(start, placed, machine.id, racks[0].id))
-  expect (move?.carried, move?.clashes) == (512, 98)
+  change = quickly(() => moves.consider(start, placed, machine.id, racks[0].id))
+  expect change?.kind is some(:move(move)) and (move.carried, move.clashes) == (512, 98)
 }
 
 // Two racks have most of the drives, and the small ones leave the sample short of room.
@@ -126,8 +126,8 @@ test "a change of size is quick when hundreds of copies on a few huge drives ste
   policy = Policy { copies: 5, item_count: 2000, item_gb: 11 }
   placed = placing.place(drives_of(equipment), policy)
   start = Plan { equipment, policy }
-  resize = quickly(() => resizes.consider(start, placed, placed.drives[6].id, 23_000))
-  expect resize?.gained == 2000 - 1181
+  change = quickly(() => resizes.consider(start, placed, placed.drives[6].id, 23_000))
+  expect change?.kind is some(:resize(resize)) and resize.gained == 2000 - 1181
 }
 
 test "a change of size is quick when 1,600 items each take the place of a spare copy" {
@@ -140,8 +140,9 @@ test "a change of size is quick when 1,600 items each take the place of a spare 
   }))
 
   placed = placing.place(all, policy, pinned)
-  resize = quickly(() => resizes.consider(Plan { equipment, policy }, placed, all[0].rack, 10))
-  expect (resize?.transfers.size, resize?.emptied) == (8000 + 1600, 0)
+  change = quickly(() => resizes.consider(Plan { equipment, policy }, placed, all[0].rack, 10))
+  expect change?.transfers.size == 8000 + 1600
+  expect change?.kind is some(:resize(resize)) and resize.emptied == 0
 }
 
 test "naming is quick when the outline is full of namesakes" {

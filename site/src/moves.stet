@@ -1,30 +1,25 @@
 // What it costs to carry a drive, a machine or a rack to another place, with its data on it.
+import ./changes { Change }
 import ./cluster { Cluster, Part, PartId }
 import ./drives { Drive, are_the_drives, drives_of }
 import ./keeping { unclashing }
-import ./layout { Layout, Transfer }
+import ./layout { Layout }
 import ./placing
 import ./plan { Plan }
 import ./policy { Policy }
-import ./space { measure }
 
 part proofs/moves
 
 // Of the copies that are `carried`, the `clashes` arrive in a zone that has their item already, or
-// else are `over_cap` in their new group. `transfers` has as many, and any others that step aside
-// to make room for them. The part was in `origin`, just ahead of `follower`.
+// else are `over_cap` in their new group. The part was in `origin`, just ahead of `follower`.
 pub data Move {
   part: PartId,
   parent: PartId?,
   origin: PartId?,
   follower: PartId?,
-  outcome: Plan,
   carried: Int,
   clashes: Int,
   over_cap: Int,
-  transfers: List<Transfer>,
-  usable_before: Size,
-  usable_after: Size,
 }
 
 // `placed` is the plan's layout. Returns none if the part can't go in that parent.
@@ -34,13 +29,14 @@ pub fn consider(
   part: PartId,
   parent: PartId?,
   before: PartId? = none,
-) -> Move? {
+) -> Change? {
   claim (result is not none) == cluster.can_go(current.equipment, part, parent)
-  claim if result is some(move) {
-    (move.part, move.parent, move.outcome.policy) == (part, parent, current.policy)
-      and cluster.is_moved(current.equipment, move.outcome.equipment, part, parent)
+  claim if result is some(change) {
+    change.kind is :move(move)
+      and (move.part, move.parent, change.outcome.policy) == (part, parent, current.policy)
+      and cluster.is_moved(current.equipment, change.outcome.equipment, part, parent)
       and move.carried == layout.count_under(part, placed.drives, placed.homes)
-      and layout.are_the_transfers(move.transfers, placed.home_ids(), move.outcome.pinned)
+      and layout.are_the_transfers(change.transfers, placed.home_ids(), change.outcome.pinned)
   }
 
   spec is_the_plans_layout =
@@ -48,31 +44,33 @@ pub fn consider(
 
   // Each item can keep one copy in each zone that its drives end up in, up to the cap in each
   // group, and the others clash.
-  claim if is_the_plans_layout and result is some(move) {
+  claim if is_the_plans_layout and result is some(change) and change.kind is :move(move) {
     move.clashes
-      == clash_count(drives_of(move.outcome.equipment), current.policy, placed.home_ids())
+      == clash_count(drives_of(change.outcome.equipment), current.policy, placed.home_ids())
   }
 
   // A copy that would clash with no cap isn't said to be over it.
-  claim if is_the_plans_layout and result is some(move) {
+  claim if is_the_plans_layout and result is some(change) and change.kind is :move(move) {
     move.clashes - move.over_cap == clash_count(
-      drives_of(move.outcome.equipment),
+      drives_of(change.outcome.equipment),
       current.policy.without_cap(),
       placed.home_ids(),
     )
   }
 
   // Only a clash costs a copy.
-  claim if is_the_plans_layout and result is some(move) {
+  claim if is_the_plans_layout and result is some(change) {
     every item, held in placed.home_ids() {
-      move.outcome.pinned[item].size
-        >= unclashing(drives_of(move.outcome.equipment), current.policy, held)
+      change.outcome.pinned[item].size
+        >= unclashing(drives_of(change.outcome.equipment), current.policy, held)
     }
   }
 
   // No move destroys an item.
-  claim if is_the_plans_layout and result is some(move) {
-    every item, held in placed.homes { held.is_empty() or not move.outcome.pinned[item].is_empty() }
+  claim if is_the_plans_layout and result is some(change) {
+    every item, held in placed.homes {
+      held.is_empty() or not change.outcome.pinned[item].is_empty()
+    }
   }
 
   var equipment = current.equipment
@@ -114,19 +112,17 @@ pub fn consider(
   }
 
   origin = current.equipment.get(part)?.parent
-  Move {
+  move = Move {
     part,
     parent,
     origin,
     follower: follower_of(current.equipment.children(origin), part),
-    outcome: Plan { equipment, policy: current.policy, pinned: settled.home_ids() },
     carried: placed.copies_under(part),
     clashes,
     over_cap: clashes - sharing,
-    transfers: placed.transfers_to(settled),
-    usable_before: measure(placed.drives, current.policy).usable,
-    usable_after: measure(all, current.policy).usable,
   }
+
+  Change(:move(move), placed, settled, equipment, current.policy)
 }
 
 // `earlier` has the copies of `placed`, whose drives are now as in `all`.
@@ -175,6 +171,5 @@ pub fn Move.undone_in(self, take equipment: Cluster) -> Cluster {
 
 pub fn Move.sharing_a_zone(self) -> Int { @clashes - @over_cap }
 
-pub fn Move.displaced(self) -> Int { @transfers.size - @clashes }
-
-pub fn Move.no_room(self) -> Int { @transfers.count(transfer => transfer.to is none) }
+// How many of the copies that leave their drives in the move's `change` only step aside for others.
+pub fn Move.displaced_in(self, change: Change) -> Int { change.transfers.size - @clashes }

@@ -3,11 +3,17 @@ import ./cluster { Cluster, Level }
 import ./reference
 import ./small { Case, Pick, layout_of, machine_id, rack_id }
 
+fn move_in(change: Change) -> Move {
+  :move(move) = change.kind else panic("the change isn't a move")
+  move
+}
+
 test "a move counts the copies that would share a zone" (case: Case, machine: Pick, rack: Pick) {
   start = case.plan()
   placed = layout_of(start)
   (moved, target) = (machine_id(machine), rack_id(rack))
-  move = consider(start, placed, moved, target) else panic("any rack takes a machine")
+  change = consider(start, placed, moved, target) else panic("any rack takes a machine")
+  move = move_in(change)
 
   // Below the rack's level, a zone travels with the machine.
   zone = match case.level {
@@ -25,7 +31,7 @@ test "a move counts the copies that would share a zone" (case: Case, machine: Pi
   }
 
   expect (move.carried, move.sharing_a_zone()) == (carried, clashes)
-  expect move.displaced() >= 0
+  expect move.displaced_in(change) >= 0
 }
 
 test "the copies that a move lists are those that then move, move after move" (
@@ -35,10 +41,12 @@ test "the copies that a move lists are those that then move, move after move" (
   var current = case.plan()
   for (machine, rack) in steps {
     placed = layout_of(current)
-    move = consider(current, placed, machine_id(machine), rack_id(rack)) else panic("refused")
-    current = move.outcome
-    expect placed.transfers_to(layout_of(current)) == move.transfers
-    if move.clashes == 0 and placed.unplaced().is_empty() { expect move.transfers.is_empty() }
+    change = consider(current, placed, machine_id(machine), rack_id(rack)) else panic("refused")
+    current = change.outcome
+    expect placed.transfers_to(layout_of(current)) == change.transfers
+    if move_in(change).clashes == 0 and placed.unplaced().is_empty() {
+      expect change.transfers.is_empty()
+    }
   }
 }
 
@@ -67,10 +75,12 @@ fn usable_in(current: Plan) -> Int {
 // Checks each figure of the move against the model, and returns the plan after it.
 fn moved_as_modeled(current: Plan, part: PartId, parent: PartId?) -> Plan {
   placed = layout_of(current)
-  move = consider(current, placed, part, parent) else panic("any part of the level above will do")
-  (next, earlier) = (move.outcome, placed.home_ids())
+  change = consider(current, placed, part, parent) else panic("any part of the level above will do")
+  move = move_in(change)
+  (next, earlier) = (change.outcome, placed.home_ids())
   expect next.equipment.get(part)?.parent == parent
-  expect (Int(move.usable_before), Int(move.usable_after)) == (usable_in(current), usable_in(next))
+  expect (Int(change.usable_before), Int(change.usable_after))
+    == (usable_in(current), usable_in(next))
 
   var carried = 0, clashing = List<(Size, PartId)>()
   for item, held in earlier {
@@ -78,7 +88,7 @@ fn moved_as_modeled(current: Plan, part: PartId, parent: PartId?) -> Plan {
       carried += 1
       if held.any(other => other != drive and zone_in(next, other) == zone_in(next, drive)) {
         clashing.push((item, drive))
-        expect move.transfers.any(it => it.item == item and it.from == drive)
+        expect change.transfers.any(it => it.item == item and it.from == drive)
       }
     }
   }
@@ -90,9 +100,9 @@ fn moved_as_modeled(current: Plan, part: PartId, parent: PartId?) -> Plan {
 
   best = reference.best_score(all, next.policy, earlier)
   expect reference.score_of(all, next.policy, earlier, next.pinned) == best
-  expect best.healthy_lost == 0 and move.no_room() == best.no_room
-  expect move.displaced() == best.left_their_drives - excesses.sum()
-  for transfer in move.transfers.filter(it => it.to is none) {
+  expect best.healthy_lost == 0 and change.no_room() == best.no_room
+  expect move.displaced_in(change) == best.left_their_drives - excesses.sum()
+  for transfer in change.transfers.filter(it => it.to is none) {
     is_over_cap = excesses[transfer.item] > clashing.count(it => it.0 == transfer.item)
     expect is_over_cap or clashing.has((transfer.item, transfer.from))
   }
@@ -138,14 +148,15 @@ fn racks_of(rooms: [Int], copies: Copies, item_count: Int) -> Plan {
 
 test "after a move that leaves too little room, only the copies that clashed are gone" {
   start = racks_of([13, 10, 6, 4], 3, 10)
-  move = consider(start, layout_of(start), machine_id(1), rack_id(0)) else panic("refused")
-  expect layout_of(move.outcome).homes.map(held => held.size) == List.filled(10, Size(2))
-  expect (move.clashes, move.no_room(), move.displaced()) == (10, 10, 0)
+  change = consider(start, layout_of(start), machine_id(1), rack_id(0)) else panic("refused")
+  expect layout_of(change.outcome).homes.map(held => held.size) == List.filled(10, Size(2))
+  move = move_in(change)
+  expect (move.clashes, change.no_room(), move.displaced_in(change)) == (10, 10, 0)
 }
 
 test "no item gives up its last copy to make an earlier one whole" {
   var start = racks_of([2, 2], 2, 3)
   expect start.equipment.move(machine_id(1), rack_id(0))
-  move = consider(start, layout_of(start), machine_id(1), rack_id(1)) else panic("refused")
-  expect layout_of(move.outcome).homes.map(held => held.size) == [2, 1, 1]
+  change = consider(start, layout_of(start), machine_id(1), rack_id(1)) else panic("refused")
+  expect layout_of(change.outcome).homes.map(held => held.size) == [2, 1, 1]
 }

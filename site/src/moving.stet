@@ -1,30 +1,31 @@
 // Makes the changes that take the data along.
 import widgets/toasts
+import ./changes { Change }
 import ./cluster { Gigabytes, Part, PartId }
 import ./model
-import ./moves { Move }
+import ./moves
 import ./resizes
 import ./saving
 
-pub fn preview(part: PartId, parent: PartId) -> Move? {
+pub fn preview(part: PartId, parent: PartId) -> Change? {
   moves.consider(saving.current, model.placed, part, parent)
 }
 
 pub fn move_part(part: Part, parent: PartId?, before: PartId? = none) {
-  move = moves.consider(saving.current, model.placed, part.id, parent, before: before) else {
+  change = moves.consider(saving.current, model.placed, part.id, parent, before: before) else {
     home = if part.level.above is some(above) { "in a {above.name}" } else { "at the top level" }
     toasts.show("A {part.level.name} has to go {home}.", kind: :warning)
     return
   }
 
   if parent == part.parent {
-    model.set_equipment(move.outcome.equipment)
+    model.set_equipment(change.outcome.equipment)
   } else {
-    saving.apply(:move(move))
+    saving.apply(change)
   }
 }
 
 pub fn resize_drives(part: PartId, gb: Gigabytes) {
-  resize = resizes.consider(saving.current, model.placed, part, gb) else return
-  saving.apply(:resize(resize))
+  change = resizes.consider(saving.current, model.placed, part, gb) else return
+  saving.apply(change)
 }

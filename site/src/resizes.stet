@@ -1,75 +1,67 @@
 // What it costs to swap a drive, or all those in a branch, for another size, with the data kept.
+import ./changes { Change }
 import ./cluster { Cluster, Gigabytes, Part, PartId }
 import ./drives { Drive, drives_of }
 import ./last_copies
-import ./layout { Layout, Transfer }
+import ./layout { Layout }
 import ./placing
 import ./plan { Plan }
-import ./space { measure }
 
 // `gained` counts the copies that items lacked before and now have. `emptied` counts the items that
 // were stored, and are left with no copy.
-pub data Resize {
-  part: PartId,
-  gb: Gigabytes,
-  outcome: Plan,
-  transfers: List<Transfer>,
-  gained: Int,
-  emptied: Int,
-  usable_before: Size,
-  usable_after: Size,
-}
+pub data Resize { part: PartId, gb: Gigabytes, gained: Int, emptied: Int }
 
 // `placed` is the plan's layout. Returns none if the part's drives all have that size already.
-pub fn consider(current: Plan, placed: Layout, part: PartId, gb: Gigabytes) -> Resize? {
+pub fn consider(current: Plan, placed: Layout, part: PartId, gb: Gigabytes) -> Change? {
   claim (result is none)
     == every drive in placed.drives { not drive.is_under(part) or drive.gb == gb }
 
   // The part's drives get the size, and nothing else in the plan's equipment or settings changes.
-  claim if result is some(resize) {
-    (resize.part, resize.gb, resize.outcome.policy) == (part, gb, current.policy)
+  claim if result is some(change) {
+    change.kind is :resize(resize)
+      and (resize.part, resize.gb, change.outcome.policy) == (part, gb, current.policy)
       and are_resized(
         current.equipment.parts,
-        resize.outcome.equipment.parts,
+        change.outcome.equipment.parts,
         placed.drives.filter(drive => drive.is_under(part)),
         gb,
       )
   }
 
   // The report lists exactly the copies that have left their drives in the plan that's saved.
-  claim if result is some(resize) {
-    layout.are_the_transfers(resize.transfers, placed.home_ids(), resize.outcome.pinned)
+  claim if result is some(change) {
+    layout.are_the_transfers(change.transfers, placed.home_ids(), change.outcome.pinned)
   }
 
   // No arrangement on the new drives places more copies.
-  claim if result is some(resize) {
+  claim if result is some(change) {
     every other: Layout {
-      if other.drives == drives_of(resize.outcome.equipment) and other.policy == placed.policy {
-        other.homes.sum(held => held.size) <= resize.outcome.pinned.sum(held => held.size)
+      if other.drives == drives_of(change.outcome.equipment) and other.policy == placed.policy {
+        other.homes.sum(held => held.size) <= change.outcome.pinned.sum(held => held.size)
       }
     }
   }
 
   // No item is destroyed while the drives have a place for each.
-  claim if result is some(resize)
-      and placed.has_a_place_for_each_on(drives_of(resize.outcome.equipment)) {
+  claim if result is some(change)
+      and placed.has_a_place_for_each_on(drives_of(change.outcome.equipment)) {
     every item, held in placed.homes {
-      held.is_empty() or not resize.outcome.pinned[item].is_empty()
+      held.is_empty() or not change.outcome.pinned[item].is_empty()
     }
   }
 
   // Only a drive that's too small costs a copy, unless a spare gives way to another item's last.
-  claim if result is some(resize) {
+  claim if result is some(change) {
     last_copies.spares_only_for_last_copies(
       placed,
-      drives_of(resize.outcome.equipment),
-      resize.outcome.pinned.map(held => held.size),
+      drives_of(change.outcome.equipment),
+      change.outcome.pinned.map(held => held.size),
     )
   }
 
   // If every copy has a place, and still fits there, nothing moves.
-  claim if result is some(resize) and placed.is_settled_on(drives_of(resize.outcome.equipment)) {
-    resize.outcome.pinned == placed.home_ids()
+  claim if result is some(change) and placed.is_settled_on(drives_of(change.outcome.equipment)) {
+    change.outcome.pinned == placed.home_ids()
   }
 
   inside = placed.drives.filter(drive => drive.is_under(part))
@@ -77,7 +69,7 @@ pub fn consider(current: Plan, placed: Layout, part: PartId, gb: Gigabytes) -> R
 
   equipment = with_size(current.equipment, inside, gb)
   settled = placing.refit(placed, drives_of(equipment))
-  pinned = settled.home_ids()
+  spec pinned = settled.home_ids()
   prove pinned.map(held => held.size) == settled.homes.map(held => held.size)
   prove if settled.homes == placed.homes { pinned == placed.home_ids() } by {
     prove every at, was in placed.drives { settled.drives[at].id == was.id }
@@ -90,16 +82,14 @@ pub fn consider(current: Plan, placed: Layout, part: PartId, gb: Gigabytes) -> R
     (placed.homes[item].size, settled.homes[item].size)
   })
 
-  Resize {
+  resize = Resize {
     part,
     gb,
-    outcome: Plan { equipment, policy: current.policy, pinned },
-    transfers: placed.transfers_to(settled),
     gained: items.sum(((had, has)) => max(0, Int(has) - had)),
     emptied: items.count(((had, has)) => had > 0 and has == 0),
-    usable_before: measure(placed.drives, current.policy).usable,
-    usable_after: measure(settled.drives, current.policy).usable,
   }
+
+  Change(:resize(resize), placed, settled, equipment, current.policy)
 }
 
 fn with_size(equipment: Cluster, chosen: [Drive], gb: Gigabytes) -> Cluster {
@@ -116,5 +106,3 @@ spec fn are_resized(before: [Part], after: [Part], chosen: [Drive], gb: Gigabyte
     after[at] == if chosen.any(drive => drive.id == was.id) { Part { ..was, gb } } else { was }
   }
 }
-
-pub fn Resize.no_room(self) -> Int { @transfers.count(transfer => transfer.to is none) }

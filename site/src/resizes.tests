@@ -17,23 +17,24 @@ fn resized_as_modeled(current: Plan, part: PartId, gb: Gigabytes) -> Plan {
   (placed, parts) = (layout_of(current), parts_resized(current, part, gb))
   considered = consider(current, placed, part, gb)
   expect (considered is none) == (parts == current.equipment.parts)
-  resize = considered else return current
+  change = considered else return current
+  :resize(resize) = change.kind else panic("the change isn't one of size")
 
-  (next, earlier) = (resize.outcome, placed.home_ids())
+  (next, earlier) = (change.outcome, placed.home_ids())
   (all, wanted) = (drives_of(next.equipment), current.policy)
   expect next.equipment.parts == parts and next.policy == wanted
-  expect (Int(resize.usable_before), Int(resize.usable_after))
+  expect (Int(change.usable_before), Int(change.usable_after))
     == (reference.usable(placed.drives, wanted), reference.usable(all, wanted))
 
   best = reference.best_refit(all, wanted, earlier)
   expect reference.refit_of(earlier, next.pinned) == best
-  expect resize.transfers.size == best.left_their_drives
+  expect change.transfers.size == best.left_their_drives
   expect resize.gained == best.placed - best.keeping.sum()
-  expect resize.no_room() == placed.placed_count() - best.keeping.sum()
+  expect change.no_room() == placed.placed_count() - best.keeping.sum()
   expect resize.emptied == earlier.count(held => not held.is_empty()) - best.keeping[0]
 
   reloaded = layout_of(json.decode<Plan>(json.encode(next)))
-  expect reloaded.home_ids() == next.pinned and placed.transfers_to(reloaded) == resize.transfers
+  expect reloaded.home_ids() == next.pinned and placed.transfers_to(reloaded) == change.transfers
   next
 }
 

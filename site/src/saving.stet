@@ -52,7 +52,7 @@ fn report_for(next: Plan) -> Frozen<Change>? {
 pub fn revise(next: Plan) { advance(Step { plan: next, report: report_for(next) }) }
 
 pub fn apply(change: Change) {
-  advance(Step { plan: change.outcome(), report: Frozen.of(change) })
+  advance(Step { plan: change.outcome, report: Frozen.of(change) })
 }
 
 pub fn open(opened: Plan) { advance(Step { plan: opened, report: none }) }

@@ -2,11 +2,11 @@
 import browser
 import page
 import extra/sortable/dragging
+import ../changes { Change }
 import ../cluster { Part, PartId }
 import ../model
-import ../moves { Move }
 import ../moving
-import ./move_report { MoveCost }
+import ./move_report { Cost }
 
 var held_id: PartId? = none
 pub var target: PartId? = none
@@ -63,15 +63,15 @@ task scroll_while_held {
   }
 }
 
-fn preview() -> Move? { moving.preview(try @held_id, try @target) }
+fn preview() -> Change? { moving.preview(try @held_id, try @target) }
 
 // A card that follows the pointer, and says what a drop there would cost.
 pub view Carried(part: Part) {
   live proposed = preview()
 
   <div class="carried findings" style.--x="{@drag.pointer.x}px" style.--y="{@drag.pointer.y}px">
-    if @proposed is some(move) {
-      <MoveCost move={move}/>
+    if @proposed is some(change) {
+      <Cost change={change}/>
     } else {
       <p>
         "Drop " <b>{model.name_of(part.id)}</b> " on another {part.level.above?.name else "place"}."

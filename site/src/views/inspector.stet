@@ -7,7 +7,7 @@ import ../moving
 import ../space { size_under }
 import ../words
 import ./entry { Entry }
-import ./move_report { MoveCost }
+import ./move_report { Cost }
 import ./outline { LevelIcon }
 import ./power { PowerSwitch }
 
@@ -70,14 +70,18 @@ view ParentField(part: Part, parent: PartId, level: Level) {
 
   <label class="parent">
     "In {level.name}"
-    <select id="parent" value={@proposed?.parent else parent} on.change={@chosen = value}>
+    <select
+      id="parent"
+      value={if @proposed is none { parent } else { @chosen }}
+      on.change={@chosen = value}
+    >
       for branch in model.equipment.at_level(level) {
         <option value="{branch.id}">{model.name_of(branch.id)}</option>
       }
     </select>
   </label>
-  if @proposed is some(move) {
-    <div class="findings" role="status"><MoveCost move={move}/></div>
+  if @proposed is some(change) {
+    <div class="findings" role="status"><Cost change={change}/></div>
     <button class="small primary" on.click={confirm()}>"Move"</button>
   }
 }

@@ -6,22 +6,26 @@ import ../resizes { Resize }
 import ../words
 
 pub view MoveReport(change: Change) {
-  title = if change is :move(_) { "Last move" } else { "Last change of size" }
+  title = if change.kind is :move(_) { "Last move" } else { "Last change of size" }
 
   <section class="panel" aria-label={title}>
     <h2>{title}</h2>
-    <div id="last-move" class="findings" role="status">
-      match change {
-        :move(move) => <MoveCost move={move}/>
-        :resize(resize) => <ResizeCost resize={resize}/>
-      }
-    </div>
-    if not change.transfers().is_empty() { <a href="#moved">"See the copies"</a> }
+    <div id="last-move" class="findings" role="status"><Cost change={change}/></div>
+    if not change.transfers.is_empty() { <a href="#moved">"See the copies"</a> }
   </section>
 }
 
-// The same words describe a move before and after the drop.
-pub view MoveCost(move: Move) {
+// The same words describe a change before and after it's made.
+pub view Cost(change: Change) {
+  match change.kind {
+    :move(move) => <MoveCost move={move} change={change}/>
+    :resize(resize) => <ResizeCost resize={resize} change={change}/>
+  }
+
+  <UsableChange before={change.usable_before} after={change.usable_after}/>
+}
+
+view MoveCost(move: Move, change: Change) {
   // The part is named by where it came from, since the arrow says where it goes.
   live names = naming.distinct_names(move.undone_in(model.equipment), :drive)
   (part, zone) = (@names[move.part], model.wanted.level.name)
@@ -33,7 +37,7 @@ pub view MoveCost(move: Move) {
   if move.clashes == 0 {
     <p class="finding good">
       <b>
-        if move.transfers.is_empty() { "No copies need to move" } else { "No copies clash" }
+        if change.transfers.is_empty() { "No copies need to move" } else { "No copies clash" }
       </b>
       <span>
         "It carries {words.copies(move.carried)}, and none lands in a {zone} that has its item."
@@ -57,32 +61,30 @@ pub view MoveCost(move: Move) {
     </p>
   }
 
-  if move.displaced() > 0 {
-    <p>"Making room for others moves another {words.copies(move.displaced())}."</p>
+  if move.displaced_in(change) > 0 {
+    <p>"Making room for others moves another {words.copies(move.displaced_in(change))}."</p>
   }
-  if move.no_room() > 0 {
-    <p class="finding bad"><b>"There's no room for {words.copies(move.no_room())}"</b></p>
+  if change.no_room() > 0 {
+    <p class="finding bad"><b>"There's no room for {words.copies(change.no_room())}"</b></p>
   }
-
-  <UsableChange before={move.usable_before} after={move.usable_after}/>
 }
 
-view ResizeCost(resize: Resize) {
+view ResizeCost(resize: Resize, change: Change) {
   (name, size) = (model.name_of(resize.part), words.size(resize.gb))
 
   <p class="hint">
     "{name}: {size}"
     if model.equipment.get(resize.part)?.level != :drive { " per drive" }
   </p>
-  if resize.transfers.is_empty() {
+  if change.transfers.is_empty() {
     <p class="finding good"><b>"No copies need to move"</b></p>
   } else {
-    <p class="finding risky"><b>"{words.copies(resize.transfers.size)} must move"</b></p>
+    <p class="finding risky"><b>"{words.copies(change.transfers.size)} must move"</b></p>
   }
 
-  if resize.no_room() > 0 {
+  if change.no_room() > 0 {
     <p class="finding bad">
-      <b>"There's no room for {words.copies(resize.no_room())}"</b>
+      <b>"There's no room for {words.copies(change.no_room())}"</b>
       if resize.emptied > 0 {
         <span>"That leaves {words.items(resize.emptied)} with no copy."</span>
       }
@@ -91,8 +93,6 @@ view ResizeCost(resize: Resize) {
   if resize.gained > 0 {
     <p>"{resize.gained.with_noun("more copy is", "more copies are")} placed."</p>
   }
-
-  <UsableChange before={resize.usable_before} after={resize.usable_after}/>
 }
 
 view UsableChange(before: Size, after: Size) {
