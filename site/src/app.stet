@@ -6,12 +6,12 @@ import ./editing
 import ./model
 import ./pressing  // Its task hears every press.
 import ./saving
+import ./views/change_report { ChangeReport }
 import ./views/controls { Controls }
 import ./views/entry { shortcut_for }
 import ./views/floor { Floor }
 import ./views/inspector { Inspector }
 import ./views/lists { LostList, MovedList, UnplacedList }
-import ./views/move_report { MoveReport }
 import ./views/outline { Outline }
 import ./views/sample { Sample }
 import ./views/steadying
@@ -69,7 +69,7 @@ view Page() {
       </div>
       <div class="right">
         <Verdict/>
-        if saving.report is some(change) { <MoveReport change={change}/> }
+        if saving.report is some(change) { <ChangeReport change={change}/> }
         <Sample/>
       </div>
     </main>

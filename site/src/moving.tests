@@ -1,4 +1,6 @@
+// Moving parts, as the page shows it.
 import test_tabs { BrowserTab, css }
+import ./cluster { PartId }
 import ./example_ids {
   bergen, node_01, node_01_drive_1, node_05, node_05_drive_1, node_11_drive_1, oslo, rack_1, rack_2,
   rack_4,
@@ -8,6 +10,7 @@ import ./helpers {
   button_of, carry, enter, move_by, moved_list, on_floor, open_wide, pick, rack_sizes, report,
   saved_plan, store_plan,
 }
+import ./moves
 import ./plan { Plan }
 import ./small { Case, drive_id, layout_of }
 

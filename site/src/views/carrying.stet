@@ -3,10 +3,10 @@ import browser
 import page
 import extra/sortable/dragging
 import ../changes { Change }
+import ../changing
 import ../cluster { Part, PartId }
 import ../model
-import ../moving
-import ./move_report { Cost }
+import ./change_report { Cost }
 
 var held_id: PartId? = none
 pub var target: PartId? = none
@@ -36,7 +36,7 @@ fn is_under_pointer(id: PartId) -> Bool {
 }
 
 fn drop() {
-  if @held is some(part) and @target is some(parent) { moving.move_part(part, parent) }
+  if @held is some(part) and @target is some(parent) { changing.move_part(part, parent) }
   let_go()
 }
 
@@ -63,7 +63,7 @@ task scroll_while_held {
   }
 }
 
-fn preview() -> Change? { moving.preview(try @held_id, try @target) }
+fn preview() -> Change? { changing.preview(try @held_id, try @target) }
 
 // A card that follows the pointer, and says what a drop there would cost.
 pub view Carried(part: Part) {

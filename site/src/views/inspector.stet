@@ -1,13 +1,13 @@
 // The fields and buttons for the selected part.
 import icons { Icon }
+import ../changing
 import ../cluster { Gigabytes, Level, Part, PartId }
 import ../editing
 import ../model
-import ../moving
 import ../space { size_under }
 import ../words
+import ./change_report { Cost }
 import ./entry { Entry }
-import ./move_report { Cost }
 import ./outline { LevelIcon }
 import ./power { PowerSwitch }
 
@@ -61,10 +61,10 @@ view Stranded(branch: PartId) {
 // Choosing a place only shows the cost, since the arrow keys choose each one that they pass.
 view ParentField(part: Part, parent: PartId, level: Level) {
   var chosen = parent
-  live proposed = if @chosen == parent { none } else { moving.preview(part.id, @chosen) }
+  live proposed = if @chosen == parent { none } else { changing.preview(part.id, @chosen) }
 
   fn confirm() {
-    moving.move_part(part, @chosen)
+    changing.move_part(part, @chosen)
     Window.focus("parent")
   }
 
@@ -103,7 +103,7 @@ view SizeField(part: Part) {
   fn enter() {
     gb = read_size(@typed)
     @is_refused = gb is none
-    if gb is some(size) { moving.resize_drives(part.id, size) }
+    if gb is some(size) { changing.resize_drives(part.id, size) }
   }
 
   first = @sizes.first() else return

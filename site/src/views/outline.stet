@@ -3,10 +3,10 @@ import icons { Icon }
 import extra/tree_view
 import extra/tree_view/movable
 import extra/viewers/trees
+import ../changing
 import ../cluster { Level, Part, PartId }
 import ../editing
 import ../model
-import ../moving
 import ../space { size_under }
 import ../words
 
@@ -67,9 +67,9 @@ fn move_row(move: movable.Move) {
   part = part_for(move.id) else return
   parent = part_for(move.parent else "")
   if parent is some(peer) and peer.level == part.level {
-    moving.move_part(part, peer.parent, before: peer.id)
+    changing.move_part(part, peer.parent, before: peer.id)
   } else {
-    moving.move_part(part, parent?.id, before: part_id(move.before else ""))
+    changing.move_part(part, parent?.id, before: part_id(move.before else ""))
   }
 }
 

@@ -1,9 +1,9 @@
 // The answer: how much is usable, where the rest goes, and why.
 import icons { Icon }
 import ../advice { Advice, best_move }
+import ../changing
 import ../cluster { Level, PartId }
 import ../model
-import ../moving
 import ../words
 import ./skyline { Skyline }
 import ./steadying
@@ -55,7 +55,7 @@ view Suggestion() {
 
   fn follow(advice: Advice) {
     if model.equipment.get(advice.machine) is some(machine) {
-      moving.move_part(machine, advice.rack)
+      changing.move_part(machine, advice.rack)
     }
   }
 

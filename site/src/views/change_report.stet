@@ -1,3 +1,4 @@
+// What a move or a change of size costs, as a report afterward and as a preview before.
 import ../changes { Change }
 import ../model
 import ../moves { Move }
@@ -5,7 +6,7 @@ import ../naming
 import ../resizes { Resize }
 import ../words
 
-pub view MoveReport(change: Change) {
+pub view ChangeReport(change: Change) {
   title = if change.kind is :move(_) { "Last move" } else { "Last change of size" }
 
   <section class="panel" aria-label={title}>

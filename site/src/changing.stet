@@ -1,4 +1,4 @@
-// Makes the changes that take the data along.
+// Makes the changes that take the data along: moves, and changes of size.
 import widgets/toasts
 import ./changes { Change }
 import ./cluster { Gigabytes, Part, PartId }
