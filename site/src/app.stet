@@ -3,9 +3,10 @@ import widgets/dialog
 import widgets/toasts
 import widgets/tooltips
 import ./editing
+import ./history
 import ./model
 import ./pressing  // Its task hears every press.
-import ./saving
+import ./unreadable
 import ./views/change_report { ChangeReport }
 import ./views/controls { Controls }
 import ./views/entry { shortcut_for }
@@ -27,8 +28,8 @@ view Page() {
     on.keydown={
       shortcut = shortcut_for(event) else return
       match shortcut {
-        :undo => saving.undo_change()
-        :redo => saving.redo_change()
+        :undo => history.undo_change()
+        :redo => history.redo_change()
       }
     }
   >
@@ -37,13 +38,11 @@ view Page() {
       <p class="tagline">"How much can you really store once copies must be kept apart?"</p>
       <Toolbar/>
     </header>
-    if saving.unreadable is not none {
+    if unreadable.text is not none {
       <p class="alert warning unreadable">
         <span>"Your saved plan couldn't be read, so this is an example."</span>
-        <button class="small" on.click={saving.download_unreadable()}>
-          "Download the saved plan"
-        </button>
-        <button class="small ghost" on.click={saving.dismiss_unreadable()}>"Dismiss"</button>
+        <button class="small" on.click={unreadable.download()}>"Download the saved plan"</button>
+        <button class="small ghost" on.click={unreadable.dismiss()}>"Dismiss"</button>
       </p>
     }
     <main class.overlaid={editing.selected is not none or not model.failed.is_empty()}>
@@ -63,13 +62,13 @@ view Page() {
         <Floor/>
         if model.damage.count(:lost) > 0 { <LostList/> }
         if not model.unplaced.is_empty() { <UnplacedList/> }
-        if saving.report is some(change) and not change.transfers.is_empty() {
+        if history.report is some(change) and not change.transfers.is_empty() {
           <MovedList transfers={change.transfers}/>
         }
       </div>
       <div class="right">
         <Verdict/>
-        if saving.report is some(change) { <ChangeReport change={change}/> }
+        if history.report is some(change) { <ChangeReport change={change}/> }
         <Sample/>
       </div>
     </main>

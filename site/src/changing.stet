@@ -2,6 +2,7 @@
 import widgets/toasts
 import ./changes { Change }
 import ./cluster { Gigabytes, Part, PartId }
+import ./history
 import ./model
 import ./moves
 import ./resizes
@@ -21,11 +22,11 @@ pub fn move_part(part: Part, parent: PartId?, before: PartId? = none) {
   if parent == part.parent {
     model.set_equipment(change.outcome.equipment)
   } else {
-    saving.apply(change)
+    history.apply(change)
   }
 }
 
 pub fn resize_drives(part: PartId, gb: Gigabytes) {
   change = resizes.consider(saving.current, model.placed, part, gb) else return
-  saving.apply(change)
+  history.apply(change)
 }

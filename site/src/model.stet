@@ -1,6 +1,7 @@
 // All that follows from the current plan, and the plain ways to change it.
 import ./cluster { Cluster, PartId }
 import ./drives { drives_of }
+import ./history
 import ./naming
 import ./outage
 import ./placing
@@ -39,9 +40,9 @@ pub live traced_drives: List<PartId> = if @traced is some(item) {
 
 pub fn trace_item(item: Size?) { @picked_item = item }
 
-pub fn set_policy(next: Policy) { saving.revise(saving.current.with_policy(next)) }
+pub fn set_policy(next: Policy) { history.revise(saving.current.with_policy(next)) }
 
-pub fn set_equipment(take next: Cluster) { saving.revise(saving.current.with_equipment(next)) }
+pub fn set_equipment(take next: Cluster) { history.revise(saving.current.with_equipment(next)) }
 
 pub fn change_equipment(change: fn(edit Cluster)) {
   var changed = @equipment

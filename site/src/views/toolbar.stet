@@ -8,6 +8,7 @@ import widgets/menus
 import widgets/toasts
 import ../editing
 import ../examples { Example }
+import ../history
 import ../model
 import ../plan { Plan }
 import ../saving
@@ -18,8 +19,8 @@ pub view Toolbar() {
       class="ghost icon"
       aria-label="Undo"
       data-tip="Undo"
-      disabled={not saving.can_undo}
-      on.click={saving.undo_change()}
+      disabled={not history.can_undo}
+      on.click={history.undo_change()}
     >
       <Icon name={icons.undo_2}/>
     </button>
@@ -27,8 +28,8 @@ pub view Toolbar() {
       class="ghost icon"
       aria-label="Redo"
       data-tip="Redo"
-      disabled={not saving.can_redo}
-      on.click={saving.redo_change()}
+      disabled={not history.can_redo}
+      on.click={history.redo_change()}
     >
       <Icon name={icons.redo_2}/>
     </button>
@@ -67,7 +68,7 @@ action open_plan(opened: Plan) {
     if not is_agreed { return }
   }
 
-  saving.open(opened)
+  history.open(opened)
   editing.select(none)
   model.trace_item(none)
   toasts.show("Opened. Undo brings back the plan that you had.")
