@@ -6,10 +6,10 @@ import ./editing
 import ./history
 import ./model
 import ./pressing  // Its task hears every press.
+import ./undo_keys
 import ./unreadable
 import ./views/change_report { ChangeReport }
 import ./views/controls { Controls }
-import ./views/entry { shortcut_for }
 import ./views/floor { Floor }
 import ./views/inspector { Inspector }
 import ./views/lists { LostList, MovedList, UnplacedList }
@@ -25,13 +25,7 @@ view Page() {
     class="page"
     style.--scrolled="{steadying.slack.scrolled}px"
     style.--lift="{steadying.slack.lift}px"
-    on.keydown={
-      shortcut = shortcut_for(event) else return
-      match shortcut {
-        :undo => history.undo_change()
-        :redo => history.redo_change()
-      }
-    }
+    on.keydown={undo_keys.press(event)}
   >
     <header>
       <h1><Icon name={icons.server}/>"Copies Across Racks"</h1>

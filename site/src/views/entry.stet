@@ -1,20 +1,5 @@
 // A text field for one of the plan's values. Enter or leaving the field enters what's typed.
-import widgets/shortcuts
-
-pub type Shortcut = undo | redo
-
-const commands: List<shortcuts.Command<Shortcut>> = [
-  shortcuts.Command { id: Shortcut.undo, label: "Undo", keys: "mod+z" },
-  shortcuts.Command { id: Shortcut.redo, label: "Redo", keys: "mod+shift+z" },
-]
-
-var listener = shortcuts.Listener()
-
-// The browser's own undo is never used, even in a field, since it would bring back text that the
-// plan no longer has.
-pub fn shortcut_for(key: KeyEvent) -> Shortcut? {
-  @listener.press(KeyEvent { ..key, in_text_field: false }, commands)
-}
+import ../undo_keys { shortcut_for }
 
 // The label round a field that's tied to `draft`. Unless there's typing, that follows `current`,
 // so an entry that the plan doesn't take goes away.
