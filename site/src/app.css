@@ -1,4 +1,4 @@
-/* `--scrolled` and `--lift` are the slack that keeps a power button in place (views/steadying). */
+/* `--scrolled` and `--lift` are the slack that keeps a power button in place (steadying.stet). */
 .page { display: flex; flex-direction: column; min-height: calc(100dvh + var(--scrolled)) }
 
 header {

@@ -5,7 +5,7 @@ import widgets/tooltips
 import ./editing
 import ./history
 import ./model
-import ./pressing  // Its task hears every press.
+import ./steadying
 import ./undo_keys
 import ./unreadable
 import ./views/change_report { ChangeReport }
@@ -15,7 +15,6 @@ import ./views/inspector { Inspector }
 import ./views/lists { LostList, MovedList, UnplacedList }
 import ./views/outline { Outline }
 import ./views/sample { Sample }
-import ./views/steadying
 import ./views/summary { Summary }
 import ./views/toolbar { Toolbar }
 import ./views/verdict { Verdict }

@@ -61,6 +61,7 @@ test "the keys for Undo and Redo take back typing, or else walk the history, in 
   set_time_limit(120s)
   tab = open_at("node-01")
   expect tab.count(css("input:not([type])")) == fields.size
+  expect tab.count(css("[data-entry] input")) == fields.size
 
   (field, values) = fields[each(0..fields.size)]
   tab.click("2 copies")

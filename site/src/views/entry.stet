@@ -2,7 +2,7 @@
 import ../undo_keys { shortcut_for }
 
 // The label round a field that's tied to `draft`. Unless there's typing, that follows `current`,
-// so an entry that the plan doesn't take goes away.
+// so an entry that the plan doesn't take goes away. pressing.stet finds the field by `data-entry`.
 pub view Entry<T: Copy + Equal + Owned>(edit draft: T, current: T, children: view(), on.enter) {
   var is_typing = false
   var taken_back: T? = none
@@ -34,6 +34,7 @@ pub view Entry<T: Copy + Equal + Owned>(edit draft: T, current: T, children: vie
 
   // The browser reports no change for typing that was given back, so Enter and leaving are heard.
   <label
+    data-entry=""
     on.input={@is_typing = true}
     on.change={enter()}
     on.focusout={enter()}

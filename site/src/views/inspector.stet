@@ -5,6 +5,7 @@ import ../cluster { Gigabytes, Level, Part, PartId }
 import ../editing
 import ../model
 import ../space { size_under }
+import ../steadying { Measured }
 import ../words
 import ./change_report { Cost }
 import ./entry { Entry }
@@ -14,7 +15,12 @@ import ./power { PowerSwitch }
 type Terabytes = Decimal(2)
 
 pub view Inspector(part: Part) {
-  <section class="panel inspector" id="inspector" aria-label="Selected {part.level.name}">
+  <section
+    class="panel inspector"
+    id="inspector"
+    data-measured={Measured.inspector.name}
+    aria-label="Selected {part.level.name}"
+  >
     <header>
       <h2><LevelIcon level={part.level}/>{part.level.title}</h2>
       <span class="hint">"holds {words.copies(model.placed.copies_under(part.id))}"</span>

@@ -44,7 +44,7 @@ view RowText(id: Str) {
   <span class="line" class.off={model.equipment.path_to(part.id).any(it => it.is_off)}>
     <LevelIcon level={part.level}/>
     <span class="name">{part.name}</span>
-    // The row would lose its click if a typed size removed this while it was being pressed.
+    // This is always drawn, or a typed size could remove it during a press (pressing.stet).
     <span
       class={if stranded > 0 { "swatch paint-stranded" }}
       data-tip={if stranded > 0 { "{words.size(stranded)} stranded" }}

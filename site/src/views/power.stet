@@ -1,7 +1,7 @@
 import icons { Icon }
 import ../cluster { Part }
 import ../model
-import ./steadying
+import ../steadying
 
 pub view PowerSwitch(part: Part) {
   <button
@@ -11,10 +11,10 @@ pub view PowerSwitch(part: Part) {
     aria-checked={not part.is_off}
     aria-label="Power to {part.name}"
     data-tip={if part.is_off { "Switch on" } else { "Switch off" }}
-    on.pointerdown={steadying.note_press(event)}
+    on.pointerdown={steadying.note_press()}
     on.click={
       model.set_off([part.id], not part.is_off)
-      if event.click_count > 0 { steadying.keep_in_place() }
+      steadying.keep_in_place()
     }
   >
     <Icon name={icons.power}/>

@@ -69,7 +69,7 @@ view CountField() {
     if @typed.value() is some(item_count) {
       model.set_policy(Policy { ..model.wanted, item_count })
     } else {
-      // A message under the field would move the squares while one of them was being clicked.
+      // A message under the field would shift the squares during a press (pressing.stet).
       toasts.show("Enter a whole number from 0 to {max_items.with_commas()}.", kind: :warning)
     }
   }

@@ -4,14 +4,16 @@ import ../advice { Advice, best_move }
 import ../changing
 import ../cluster { Level, PartId }
 import ../model
+import ../pressing
+import ../steadying { Measured }
 import ../words
 import ./skyline { Skyline }
-import ./steadying
 
 pub view Summary() {
   <section
     class="panel summary"
     aria-label="Usable storage"
+    data-measured={Measured.summary.name}
     style.min-height="{steadying.slack.summary_height}px"
   >
     <div class="figures">
@@ -51,9 +53,8 @@ view Suggestion() {
   live found = best_move(model.all_drives, model.wanted)
 
   // A press can enter a typed size, and so change the advice before the click comes.
-  var pressed: Advice? = none
-
-  fn follow(advice: Advice) {
+  fn follow(shown: Advice) {
+    advice = if pressing.clicked?.note is some(:advice(pressed)) { pressed } else { shown }
     if model.equipment.get(advice.machine) is some(machine) {
       changing.move_part(machine, advice.rack)
     }
@@ -62,9 +63,8 @@ view Suggestion() {
   if @found is some(it) {
     <button
       class="small suggestion"
-      on.pointerdown={@pressed = it}
-      on.keydown={@pressed = none}
-      on.click={follow(@pressed.take() else it)}
+      on.pointerdown={pressing.note(:advice(it))}
+      on.click={follow(it)}
     >
       <Icon name={icons.lightbulb}/>
       "Move {model.name_of(it.machine)} to {model.name_of(it.rack)}: +{words.size(it.gain)}"

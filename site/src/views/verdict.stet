@@ -2,14 +2,15 @@
 import ../model
 import ../outage { Obstacle }
 import ../space { measure_in_items }
+import ../steadying { Measured }
 import ../words
-import ./steadying
 
 pub view Verdict() {
   <section
     class="panel"
     class.under-way={not model.failed.is_empty()}
     class.on-top={steadying.slack.is_verdict_in_the_way}
+    data-measured={if not model.failed.is_empty() { Measured.verdict.name }}
     aria-label="Failure drill"
     tabindex="-1"
   >

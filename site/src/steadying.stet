@@ -1,9 +1,14 @@
 // Keeps a power button under the pointer. Its press changes the size of what's around it, so the
-// page makes up the difference with slack, and by scrolling.
+// page makes up the difference with slack, and by scrolling. pressing.stet says how things stood.
 import browser
 import page
-import ../editing
-import ../saving
+import ./editing
+import ./pressing { Press }
+import ./saving
+
+// The panels that are measured here. Each has its name in `data-measured`, though the verdict has
+// it only during a drill.
+pub type Measured = summary | inspector | verdict
 
 // The summary is at least `summary_height` tall, the page is long enough to be `scrolled` that far,
 // and the foot of the inspector is raised by `lift`. They're in pixels. On a phone the verdict
@@ -42,46 +47,41 @@ task lower_verdict_at_a_scroll {
   }
 }
 
-// How things stood when a button was pressed, which is before that enters a typed size.
-data Spot { button: Element, top: F64, scrolled: F64, inspector_height: F64 }
-
-var pressed: Spot? = none
-
-pub fn note_press(press: PointerEvent) {
-  button = browser.event_of(press.handle)?.target?.as<Element>() else return
-  @pressed = Spot {
-    button,
-    top: button.get_bounding_client_rect().top,
-    scrolled: window.scroll_y,
-    inspector_height: height_of("#inspector") + @slack.lift,
-  }
+// A button calls this in its `on.pointerdown`, and `keep_in_place` in its `on.click`. A
+// click by the keyboard has no press, and needs no steadying.
+pub fn note_press() {
+  pressing.note(:inspector_height(height_of(:inspector) + @slack.lift))
 }
 
 pub action keep_in_place() {
   restart if running
 
-  spot = @pressed.take() else return
+  press = pressing.clicked else return
+  some(:inspector_height(inspector_height)) = press.note else return
   @slack = Slack {}
   await next_draw()
-  @slack = slack_for(spot)
+  @slack = slack_for(press, inspector_height)
   await next_draw()
   window.scroll_to(top: @slack.scrolled, behavior: :instant)
 }
 
-fn slack_for(spot: Spot) -> Slack {
+fn slack_for(press: Press, inspector_height: F64) -> Slack {
   // The inspector doesn't scroll with the page, and may stand on the foot of the window.
-  if spot.button.closest("#inspector") is not none {
-    return Slack { scrolled: spot.scrolled, lift: spot.inspector_height - height_of("#inspector") }
+  if press.target.closest(selector_of(:inspector)) is not none {
+    return Slack { scrolled: press.scrolled, lift: inspector_height - height_of(:inspector) }
   }
 
-  box = spot.button.get_bounding_client_rect()
-  scrolled = window.scroll_y + box.top - spot.top
+  box = press.target.get_bounding_client_rect()
+  scrolled = window.scroll_y + box.top - press.top
+  verdict = page.rect(selector_of(:verdict))
   Slack {
     // The page can't scroll up past its top, so then the summary pushes the floor down.
-    summary_height: if scrolled < 0.0 { height_of(".summary") - scrolled } else { 0.0 },
+    summary_height: if scrolled < 0.0 { height_of(:summary) - scrolled } else { 0.0 },
     scrolled: max(scrolled, 0.0),
-    is_verdict_in_the_way: page.rect(".under-way") is some(it) and it.y < spot.top + box.height,
+    is_verdict_in_the_way: verdict is some(it) and it.y < press.top + box.height,
   }
 }
 
-fn height_of(selector: Str) -> F64 { page.rect(selector)?.height else 0.0 }
+fn selector_of(panel: Measured) -> Text { "[data-measured={panel.name}]" }
+
+fn height_of(panel: Measured) -> F64 { page.rect(selector_of(panel))?.height else 0.0 }
