@@ -1,130 +1,161 @@
 # Copies Across Racks
 
-A web page, with no server, that shows how much storage is really usable once each item's copies must be kept in separate sites, racks, machines or drives. It's written in Stet, whose pages are experimental, and it has only been tried in Chromium.
+This web page shows how much storage is really usable once each item's copies must be kept in separate sites, racks, machines or drives. It's for engineers who plan a storage cluster, and want to know what a lopsided rack wastes, what a failure would lose, and how much data a move would shift.
 
-    stet run --watch    # serves the page, and prints its address
-    stet release        # writes the site to site/dist
+The page has no server, and keeps your plan in your browser. It's written in Stet, whose pages are experimental, and it has only been tried in Chromium.
 
-## Using it
+## Try it
 
-- **Choose** the number of copies, and the level that keeps them apart. Hatched space is stranded.
-- **Cap** the copies at 1 to 4 in one site, rack or machine, as in "separate racks, and at most 2 in a site". The branches at the cap's level are its groups.
-- **Build** in the outline. Pick a part to rename it, add to it, duplicate it or size its drives. A new size leaves the copies in place where it can, and reports what moved. Picking a zone or a group shows how much of it is stranded.
-- **Switch off** any branches, to see what's lost and whether the rest has room to recover.
+Run this in the project's folder, and open the address that it prints:
+
+    stet run --watch
+
+1. **Read the first screen.** It shows the example "One big new rack", which keeps 3 copies of each item in different racks. Of 360 TB raw, 68 TB is usable and 156 TB is stranded. Rack 1 outweighs the rest, and it may hold only one copy of anything.
+2. **Move a machine.** Click "Move node-01 to Rack 4: +32 TB". The report says "4 copies must move", since Rack 4 already had those items. Now 100 TB is usable, and 60 TB is stranded.
+3. **Run a drill.** Press Rack 1's power button. The page says "Nothing is lost", "There's room to recover" and "38 copies to rebuild, which is 38 TB."
+
+To model your own cluster, choose "Start from nothing" under Examples.
+
+- **Build** in the outline. Pick a part to rename it, add to it, duplicate it or size its drives.
+- **Choose** the number of copies, and the level that keeps them apart. You can add a cap, as in "separate racks, and at most 2 in a site". Stranded space is hatched.
 - **Drag** a machine or a rack on the floor, to see how many copies must move before you drop it. Escape cancels. Those and single drives also move in the outline, or by a field such as "In rack", which shows the same count until you press Move.
 - **Pick a square** of the sample data to find that item's copies.
+- **Download** the plan to keep it, and open the file later.
 
-The plan is saved in the browser, and can be downloaded and opened as a file. Ctrl+Z undoes a change. Undo keeps 200 steps, and ends when another tab changes the plan, or this one is closed or reloaded. Only one plan is saved, so the page asks before an example or a file replaces yours. If the saved plan can't be read, a warning offers it for download, exactly as it was stored, until it's dismissed or the page is reloaded.
+`stet release` writes the site to site/dist, ready to host.
+
+## How far you can trust it
+
+The rules below are marked **Proved**, or **Checked** on every call. A rule with no mark is only tested.
+
+**The basic promises are proved,** for every cluster. They cover where a copy may go, the list of copies that have no place, the sums for usable and stranded space, which items a drill loses, and which copies a move or a change of size shifts. The proofs are about the answers that are worked out, and not what the page then does with them. They don't rule out a panic or a hang, except where a rule says so.
+
+**That no arrangement would do better is checked on every call.** The check, in openings.stet, is proved never to pass an arrangement if another would place more copies. If the search for room ever fell short, the page would panic rather than show a wrong answer. A file or a saved plan is also checked as it's read.
+
+**The rest is only tested.**
+
+- Tests compare the code with a slow model on generated clusters, with and without a cap. They show that the search finds the room, disturbs the fewest copies, chooses the right ones to keep and applies the cap no more tightly than it was chosen. They also cover the counts in a report that aren't proved, and its usable space before and after.
+- After a move or a change of size, the page saves each copy's drive and places the sample again from that record. Only tests show that every copy then lands on the drive that was worked out.
+- Other generated tests try the advice that the page gives, the drill's reasons, idle caps, names, removing a part, reading a plan back from its file, and the work that a large cluster takes.
+- Examples show that drives fill evenly, which parents and numbers a name gets, and what happens to files that are nearly valid or at the limits.
+- Page tests show that the page gives the rules the right values and draws their answers, and they cover rounding, editing, dragging, saving and undo. The keys and the report are tried on drawn sequences of changes, and clicks are tried in Chromium with one control of each kind.
 
 ## The rules
 
-A *zone* is a branch at the chosen level, and a *group* is one at the cap's level. A *spread* places the sample from scratch, and the *drill* is switching branches off. After a move, an item's copies *clash* where they're beyond one in a zone, or beyond the cap in a group. A cap is *idle* if the other settings already keep within it.
+A *zone* is a branch at the level that keeps copies apart. A *cap* allows 1 to 4 copies of an item in one site, rack or machine, and the branches at its level are its *groups*. A *spread* places the sample from scratch, and the *drill* is switching branches off.
 
-These are **proved**, for every cluster:
+### Where copies go
 
-| Rule | In site/src |
-|-|-|
-| Two copies of one item never share a zone at the chosen level, even after a move, a change of size or a rebuild. | layout.stet |
-| No group has more copies of one item than the cap allows, after a spread, a move, a change of size, a rebuild or opening a plan. That holds for an idle cap too. | layout.stet |
-| No drive is overfilled. | layout.stet |
-| Each item that lacks copies is listed once, with how many it lacks, and no other item is. | layout.stet |
-| A stored item is reported lost exactly when all its copies are under branches that are off. | outage.stet |
-| A rebuild uses only working drives. It gives a lost item no copies, gives a rebuilt one as many as it had, and leaves none with fewer than survived. | outage.stet |
-| The drill counts exactly the copies to rebuild, and those that the rebuild left out. It finds room to recover just when every surviving item got its copies back. | outage.stet |
-| A move is refused only if the part can't go there. It changes that part's parent and the outline's order, and nothing else in the equipment. | moves.stet |
-| A move counts exactly the copies that it carries, those that clash, and those that clash only because of the cap. | moves.stet |
-| A move or a change of size lists exactly the copies that leave their drives. A drive that's listed as a copy's new place did gain that item, but a "no room" in the list is only tested. | moves.stet, resizes.stet |
-| A move never costs an item a copy that didn't clash, so it leaves every stored item at least one. | moves.stet, placing.stet |
-| A change of size gives that size to the part's drives, and changes nothing else in the equipment or the settings. It's skipped just when they all have it already. | resizes.stet |
-| A change of size moves nothing if the whole sample was placed and no drive becomes too small for its copies. Otherwise, that it moves the fewest is only tested. | resizes.stet, placing.stet |
-| A change of size takes a stored item's last copy only if the drives have fewer places than there are stored items, and all the drives that had that item became too small. | resizes.stet, placing.stet |
-| A change of size costs an item no more copies than it had on drives that became too small, unless it gives up spares. For each of those, an item whose drives all became too small keeps a copy. | resizes.stet, placing.stet |
-| Each part is in one of the level above it, and a drive's zone at each level is the branch of that level that it's really in. | cluster.stet, drives.stet |
-| The names that are made for lists, fields and reports are never the same text for two parts of one level. They can still look alike, as when one has a doubled space. | naming.stet |
-| Putting one more part in the outline never panics, whatever ids a file had. It's refused only if the outline is full or the part doesn't belong there. Naming it, giving a new machine its drives and the spread that follows are only tested. | cluster.stet |
-| A zone's size is the sum of its drives. The usable amount is the largest whose copies the zones have room for, with no zone holding more than one and no group more than the cap. No way of sharing out the copies stores more. | space.stet, capacity.stet |
-| A zone strands what it has beyond the usable amount. A group strands that, and what its zones could still hold beyond the cap times the usable amount. Usable space, its extra copies and stranded space add up to the raw size. The extra copies include under 5 GB of rounding. | space.stet |
-| "Store up to" is the most that still has room, under the cap, whichever one zone is lost. So is its count of whole items, with none split over drives. That the drill then recovers them is only tested. | space.stet |
-| "Another … would put it all to use" is the least extra space that leaves nothing stranded, however it's shared out, so long as no zone outgrows the largest. With no cap or an idle one, it's above zero just when something is stranded. | space.stet |
+- **Proved:** Two copies of one item never share a zone, no group has more of them than the cap allows, and no drive is overfilled. That holds after a spread, a move, a change of size, a rebuild or opening a plan, and for an idle cap too.
+- **Proved:** Each item that lacks copies is listed once, with how many it lacks, and no other item is.
+- **Checked:** A copy is left unplaced only if no drive can take it and no arrangement places more copies. That holds after a change of size too.
+- Sample items are all one size, and aren't split over drives. If a spread doesn't fit, the first items get all their copies, and the rest get what's left.
+- An item with no copy placed is "not stored", and not "lost". Read to the letter, SPEC.md would call it lost with everything switched on.
+- Adding, duplicating or removing drives spreads the sample afresh. So does changing a setting, which includes choosing any cap, even an idle one. Adding a part with no drives doesn't.
 
-The proofs cover the answers that are worked out, and not what the page then does with them. After a move or a change of size, it saves each copy's drive and places the sample again from that record. **That every copy then shows on the drive that was worked out is only tested.** Nor do the proofs rule out a panic or a hang, except where the table says so.
+### Usable and stranded space
 
-These are **checked on every call**. The check, in openings.stet, is proved never to pass an arrangement if another would place more copies. If the search for room ever fell short, the page would panic rather than show a wrong answer.
+Space is treated as divisible, to the gigabyte, so fewer whole items may fit. A terabyte is 1,000 GB.
 
-- A copy is listed as unplaced only if every drive is full, in a zone that has its item or in a group that's at the cap, and no arrangement under both rules places more copies. That holds after a change of size too.
-- After a move, no arrangement gives a new place to more of the copies that clashed.
-- No arrangement of the working drives rebuilds more copies than the drill does.
+- **Proved:** A zone's size is the sum of its drives. The usable amount is the largest whose copies fit in the zones and the groups, however they're shared out.
+- **Proved:** A zone strands what it has beyond the usable amount. A group strands what its zones do, and whatever they could still hold beyond the cap times the usable amount.
+- Picking a zone or a group shows how much of it is stranded.
+- **Proved:** Usable space, its extra copies and stranded space add up to the raw size. The extra copies include under 5 GB of rounding.
+- **Proved:** "Store up to" is the most that still has room, under the cap, whichever one zone is lost. So is its count of whole items.
+- A sample no larger than that count recovers from the loss of any one zone, even after a move, and one more item doesn't.
+- **Proved:** "Another … would put it all to use" is the least extra space that leaves nothing stranded, however it's shared out, so long as no zone outgrows the largest. With no cap or an idle one, it's above zero just when something is stranded.
+- "There's room for … items" describes a spread, so fewer may be whole after a move. It obeys the cap, and so does the gain that a suggested move promises.
+- A move is suggested only when copies are kept apart by site or rack, and nothing is off.
 
-A file or a saved plan is also checked as it's read, for its nesting, its ids and the limits below.
+### The cap
 
-These are **only tested**:
+- A cap is *idle* if its level isn't above the zones', or if it allows all the copies. It's kept, but it then binds only the figures on the other levels' buttons.
+- Under any other cap, the page doesn't say what "would put it all to use", and the chart has a row of columns for the groups.
+- In the zones' columns and on the floor, what the cap strands is drawn as an equal share of each of the group's zones. A zone's own figure leaves that share out.
+- The list of unplaced copies and the drill blame the cap where nothing else keeps a copy from a drive with room. The drill then calls the zones full only if larger drives would help too.
+- With no such drive, both give their usual reasons. So under a cap, the drill can call the zones full when larger drives wouldn't help.
 
-- On generated clusters, with and without a cap, against a slow model in reference.tests:
-  - that the search finds the room, so the check above passes;
-  - that a rebuild or a move disturbs the fewest healthy copies, and counts them rightly;
-  - that a change of size saves as many items as it can when there aren't places for all, that it then moves the fewest copies, how many items keep two, three and so on, its counts of copies gained, copies with no room and items left with none, and its usable space before and after;
-  - which items get their copies when a fresh spread doesn't fit;
-  - that the cap is applied no more tightly than it was chosen;
-  - that it's the arriving copy which leaves a shared zone, that a move's four aims (below) choose among copies over the cap, a move's "no room" count, and its usable space before and after.
-- On generated clusters, that the list for a move or a change of size is what then happens and what a reload shows, "There's room for … items", the drill's reasons for having no room, and that a suggested move gains what it says.
-- On generated clusters, that a spread or a move under an idle cap is the same as under none, and the number of places that a cap leaves.
-- On generated clusters, that a sample no larger than the count of whole items recovers from the loss of any one zone, even after a move, and that one more item doesn't.
-- On generated clusters, that removing a part keeps all the others outside it, that a plan reads back from its file, and that a large, lopsided one takes a limited amount of work.
-- On generated names, that a part with no namesake reads as it's stored.
-- On examples, which parents and numbers a name gets, that drives fill evenly, and files that are nearly valid or at the limits.
-- By page tests, that the page gives the rules the right values and draws their answers and names, the rounding of sizes, and editing, dragging, saving and undo.
-- By page tests, all the rules under "Undo and the controls". Those for the keys and the report are tried on drawn sequences of changes, and those for clicks in Chromium, with one control of each kind.
+### The drill
 
-## The cap
+To recover is to give each surviving item as many copies as it had.
 
-- No group ever has more copies of one item than the cap allows, after a spread, a move, a change of size, a rebuild or opening a plan. A copy is left unplaced or unrebuilt only if no arrangement under both rules places more.
-- A cap is idle if its level isn't above the chosen one, or if it allows all the copies. It's kept, and changes no figure but those on the other levels' buttons. Choosing any cap spreads the sample afresh, even an idle one. The examples and older plans have no cap, and a file with a cap that the page doesn't offer is refused.
-- The usable amount is the largest whose copies fit under both rules. "There's room for … items", "Store up to" and a suggested move's gain obey the cap too.
-- A group strands what its zones strand, plus whatever they could still hold beyond the cap times the usable amount. Unless the cap is idle, the page doesn't say what "would put it all to use".
-- The list of unplaced copies and the drill blame the cap where nothing else bars a copy from a drive with room. The drill then calls the zones full only if larger drives would help too. With no such drive, both give their usual reasons, so under a cap the drill can call the zones full when larger drives wouldn't help.
-- After a move, an item's copies beyond the cap in a group clash too. One that breaks both rules counts once, as sharing a zone. The four aims below decide which copy leaves, so it may not be the one that arrived.
-- The chart has a row of columns for the groups. In the zones' columns and on the floor, what the cap strands is drawn as an equal share of each of the group's zones. A zone's own figure leaves that share out.
-- A move is still suggested only when copies are kept apart by site or rack.
+- **Proved:** A stored item is reported lost exactly when all its copies are under branches that are off.
+- **Proved:** A rebuild uses only working drives. It gives a lost item no copies, gives a rebuilt one as many as it had, and leaves none with fewer than survived.
+- **Proved:** The drill counts exactly the copies to rebuild, and those that the rebuild left out. It finds room to recover just when every surviving item got its copies back.
+- **Checked:** No arrangement of the working drives rebuilds more copies.
+- The fewest healthy copies that allow that are moved, and they're counted.
+- Usable space, moves and changes of size are worked out with everything on, so a move may bring lost items back. While anything is off, a preview or a report says how it's counted.
 
-## Changing the size of drives
+### Moving a part
 
-- A new size for one drive, or for all those in a branch, leaves the copies where they are. Copies that had no place take any room that's gained, and others move only as far as that needs.
-- Afterwards, a copy is unplaced only if no arrangement places more. Of the arrangements that place that many, the page takes one in which the most stored items keep a copy, and of those, one in which the fewest copies leave their drives.
-- The report is shown where a move's is, and for as long. It gives the part and its size, the copies that must move and their list, the copies gained, and usable space before and after. It's worked out with everything on, and says so while anything is off.
-- It's one step to undo, and a reload, or an undo and a redo, shows the same copies on the same drives. Entering the size that the drives already have changes nothing.
+A part takes its data along. An item's copies then *clash* where they're beyond one in a zone, or beyond the cap in a group, and that many must move.
 
-When a drive becomes **too small for its copies**:
+- **Proved:** A move is refused only if the part can't go there. It changes that part's parent and the outline's order, and nothing else in the equipment.
+- **Proved:** A move counts exactly the copies that it carries, those that clash, and those that clash only because of the cap. One that breaks both rules counts once, as sharing a zone.
+- A move has four aims, and an earlier one always outranks a later:
+  1. **Proved:** Only a clash costs an item a copy, so every stored item keeps at least one.
+  2. **Checked:** As many clashing copies as possible get a new place.
+  3. **Checked:** As many copies as possible are placed in all.
+  4. The fewest copies leave their drives.
+- In a shared zone, the copy that arrived is the one to leave. In a group that's over the cap, the four aims decide, so it may be another. Copies that don't clash move only to make room, and are counted apart.
 
-- The drive stays full, and the rest of its copies must move. One that finds no place is counted and listed as after a move, with "There's no room for … copies".
-- Where the rules above leave a choice, as many items as possible keep two copies, then three, and so on. Only then does an item get a copy that it didn't have.
-- To save an item's last copy, and for nothing else, another item may give up a spare, even on a drive that didn't shrink. That copy is counted and listed as one with no room.
-- An item is left with no copy only if the drives have fewer places than there are stored items. The report says how many, and they then read as "not stored".
+### Changing the size of drives
 
-## Undo and the controls
+A new size, for one drive or for all those in a branch, leaves the copies where they are if it can. Copies that had no place take any room that's gained. A drive that becomes too small stays full, and the rest of its copies must move.
+
+- **Proved:** The part's drives get the size, and nothing else in the equipment or the settings changes. The change is skipped just when they all have that size already.
+- **Proved:** Nothing moves if the whole sample was placed and no drive becomes too small.
+- **Proved:** A stored item loses its last copy only if the drives have fewer places than there are stored items, and all the drives that had it became too small.
+- **Proved:** An item loses no more copies than it had on drives that became too small, unless it gives up spares, which may be on any drive. Each of those saves the last copy of an item whose drives all became too small.
+- Among the arrangements that place the most copies, the page first keeps a copy of as many stored items as it can, and then takes the fewest copies off their drives. Where that leaves a choice, as many items as possible keep two copies, then three, and so on. Only then does an item get a copy that it didn't have.
+
+### The report
+
+- **Proved:** A move or a change of size lists exactly the copies that leave their drives, and a drive that's listed as a copy's new place did gain that item.
+- "There's no room for … copies" counts those that items had before and lack afterward, including any spare that's given up. The list shows each as going nowhere.
+- Every report gives the part, the copies that must move, and usable space before and after. One for a change of size also gives the size, the copies gained and how many items are left with no copy.
+- The report is that of the change which led to the plan on screen. It lasts through new names and switches, and an undo or a redo brings back the one that the plan had. It goes when the sample is spread afresh, a plan is opened, another tab moves the copies or the page is reloaded.
+
+### Parts and their names
+
+- **Proved:** Each part is in one of the level above it, and a drive's zone at each level is the branch of that level that it's really in.
+- **Proved:** Putting one more part in the outline never panics, whatever ids a file had. It's refused only if the outline is full or the part doesn't belong there. Naming it, giving a new machine its drives and the spread that follows are only tested.
+- **Proved:** The names that are made for lists, fields and reports are never the same text for two parts of one level. They can still look alike, as when one has a doubled space.
+- In lists, fields, reports, the drill and the suggestion, a part with no namesake reads as it's stored. One that shares its name with another of its level gets its parents' names in front, as far up as it takes. Namesakes in one parent are numbered in the outline's order, as in "Bergen / Rack 1 (2)", and keep the number in front of their own parts' names. A number is skipped if a sibling has it in its stored name.
+- A list gives a drive's machine too. A move's report names the part by where it came from, as in "node-01 / Drive 1 → node-05". A single drive's new size reads "node-01 / Drive 1: 8 TB".
+
+### Saving and undo
+
+- Only one plan is saved, so the page asks before an example or a file replaces yours. If the saved plan can't be read, a warning offers it for download, exactly as it was stored, until it's dismissed or the page is reloaded.
+- The limits are 5 copies, 2,000 items, 1,500 parts and 1,000 TB a drive. Near them, a change can take a second or two, or a few with a cap.
+- **Checked:** A file or a saved plan is refused if it has bad nesting or ids, is beyond the limits, or has a cap that the page doesn't offer.
+- The examples and older plans have no cap.
+- Each change is one step to undo, with the Undo button or Ctrl+Z. A reload, or an undo and a redo, shows the same copies on the same drives.
+- Undo keeps 200 steps. A change in another tab ends it, and so does closing or reloading this one. A plan that was replaced is then gone, so download one that you want to keep.
+
+### Typing and clicking
 
 - Enter, or leaving a field, enters what's typed. Once it's entered or refused, Ctrl+Z and Ctrl+Shift+Z in the field do what Undo and Redo do. The field shows the plan's value, and leaving it changes nothing.
 - On text that isn't entered yet, Ctrl+Z takes back all the typing and nothing else, and Ctrl+Shift+Z gives it back.
 - A click elsewhere enters what's typed, and then does what its control said when it was pressed, even if the page has shifted. The suggestion makes the move that it named, or none if no move is suggested any more.
 - A power button stays under the pointer when it's pressed. Until the next change, the page makes up for whatever grew or shrank, by scrolling or by leaving some space. On a phone, the drill's verdict goes to the top of the window if it would cover the button.
-- A report is that of the move or the change of size that led to the plan on screen. It lasts through new names and switches, and an undo or a redo brings back the report that the plan had. It goes when the sample is spread afresh, a plan is opened, another tab moves the copies or the page is reloaded.
-
-## Where the brief was silent
-
-- **An item with no copy placed is "not stored", and not "lost".** Read to the letter, the brief would call it lost with everything switched on. It's listed among the copies that can't be placed.
-- Usable space treats data as divisible, to the gigabyte. Sample items are all one size and aren't split over drives, so fewer of them may fit. A terabyte is 1,000 GB.
-- If a fresh spread doesn't fit, the first items get all their copies, and the rest get what's left.
-- To recover is to give each surviving item as many copies as it had. As many are rebuilt as can be. The fewest healthy copies that allow that are moved, and they're counted.
-- A moved part takes its data along. A copy must move if it arrives in a zone that has its item already, or is over the cap. Others move only to make room, and are counted apart. Adding, duplicating or removing drives spreads the sample afresh, as does changing a setting. Adding a part with no drives doesn't.
-- A move has four aims, and an earlier one always outranks a later. Only a clash costs a copy. As many clashing copies as possible get a new place. As many copies as possible are placed in all. The fewest copies leave their drives. So after a move, fewer items may be whole than "There's room for … items" says, since that describes a fresh spread.
-- A move's "There's no room for … copies" counts those that items had before it and lack after it.
-- Switching off is a drill. Usable space and moves are worked out with everything on, so a move may bring lost items back. While anything is off, a move's preview and report say how it's counted, and no move is suggested.
-- In lists, fields, reports, the drill and the suggestion, a part that shares its name with another of its level gets its parents' names in front, as far up as it takes. Namesakes in one parent are numbered in the outline's order, as in "Bergen / Rack 1 (2)", and keep the number in front of their own parts' names. A number is skipped if a sibling has it in its stored name.
-- A list gives a drive's machine too. A move's report names the part by where it came from, as in "node-01 / Drive 1 → node-05". A single drive's new size reads "node-01 / Drive 1: 8 TB".
-- The limits are 5 copies, 2,000 items, 1,500 parts and 1,000 TB a drive. Near them, a change can take a second or two, or a few with a cap.
 
 ## The code
 
-The rules are in the files that have no vars or views, which read best in this order: cluster, drives, policy, capacity, space, layout, openings, shares, placing, outage, moves, resizes, changes and naming. Their longer proofs are in site/src/proofs. The state is in saving, model, editing, moving and pressing, and the views are in site/src/views.
+It's all in site/src. `stet prove` proves the claims, and `stet test` runs the tests. The rules are in files that have no vars or views, with their longer proofs in proofs/. The files read best in this order:
+
+| Subject | Files |
+|-|-|
+| The plan | cluster, drives, policy, plan and naming |
+| Usable space | capacity, space and advice |
+| Where copies may go | layout, and openings for whether more would fit |
+| Placing them | placing has the entry points, which use shares, keeping, filling and last_copies |
+| What a failure or a change costs | outage, changes, moves and resizes |
+| The page's state | saving, history, unreadable, model, editing and changing |
+| The pointer and the keys | pressing, steadying and undo_keys. Read the top of pressing before you add a control |
+| What's drawn | app and views/ |
+
+Page tests share their steps in helpers.tests, and the first example's parts in example_ids.tests. Generated clusters come from small.tests. The slow model is in reference.tests, and has to stay apart from the code that it checks.
 
 The page uses Stet's look, tree_view, data_table, undo, uploads, icons, dialog, menus, toasts, tooltips and shortcuts. It leaves these:
 

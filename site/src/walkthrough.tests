@@ -9,6 +9,8 @@ with test_tabs
 // README.md shows this visit.
 test "from the first screen, the suggested move leaves room to recover from losing Rack 1" {
   tab = open_tab("/")
+  expect tab.texts(css("#raw")) == ["usable, of 360 TB raw"]
+  expect tab.texts(css("#shares li")) == ["68 TB usable", "136 TB extra copies", "156 TB stranded"]
   tab.click("Item 1, whole")
   expect tab.texts(css(".trace p")) == [
     "Bergen / Rack 3 / node-08 / Drive 3",
